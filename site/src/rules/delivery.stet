@@ -1,0 +1,66 @@
+// What the office knows about a delivery, wherever its bags are now.
+import json { Json }
+import time { Date }
+
+// These limits are far above any real load. They keep every sum of products exact.
+pub const max_bags = 100_000
+pub const max_kilograms = 10_000_000
+
+pub type BagCount = Int where 1 <= it <= max_bags
+pub type Tenths = Decimal(1)
+pub type Kilograms = Tenths where 0 <= it <= 10_000_000
+
+// A reading, or a contract's limit on one.
+pub type Figure = Tenths where 0 <= it <= 1000
+
+pub table Measure | label: Str      | unit: Str    | most: Int {
+  moisture        | "Moisture"      | "%"          | 100
+  bean_count      | "Bean count"    | " per 100 g" | 1000
+  mouldy          | "Mouldy beans"  | "%"          | 100
+  slaty           | "Slaty beans"   | "%"          | 100
+  other_defects   | "Other defects" | "%"          | 100
+}
+
+pub table Scheme | label: Str            | initials: Str {
+  fairtrade      | "Fairtrade"           | "FT"
+  rainforest     | "Rainforest Alliance" | "RA"
+  organic        | "Organic"             | "ORG"
+}
+
+pub data Certificate { scheme: Scheme, number: Text, valid_from: Date, valid_until: Date }
+
+// A measure that `readings` leaves out hasn't been taken. Every bag weighs at least a kilogram, so
+// none can drop out of an average.
+pub data Delivery {
+  waybill: Text,
+  society: Text,
+  district: Text,
+  received: Date,
+  bags: BagCount,
+  weight: Kilograms,
+  readings: Map<Measure, Figure>,
+  certificates: List<Certificate>,
+} where weight.units >= bags * 10
+
+pub Delivery is Json
+
+// Finds a certificate that's valid on this day. Its first and last days both count.
+pub fn Delivery.certificate_on(self, scheme: Scheme, day: Date) -> Certificate? {
+  claim (result is not none) == any held in @certificates {
+    held.scheme == scheme and held.valid_from <= day <= held.valid_until
+  }
+
+  @certificates.first_where(held => held.scheme == scheme and held.covers(day))
+}
+
+fn Certificate.covers(self, day: Date) -> Bool { @valid_from <= day <= @valid_until }
+
+// The weight of the first `count` bags, in tenths of a kilogram. A delivery is weighed whole, so
+// any run of its bags weighs the difference between two of these, and rounding loses nothing.
+pub fn Delivery.weight_of_first(self, count: Int) -> Int {
+  require 0 <= count <= @bags
+  claim if count == 0 { result == 0 }
+  claim if count == @bags { result == @weight.units }
+
+  @weight.units * count / @bags
+}

@@ -1,0 +1,49 @@
+// Values that the rules' tests share.
+import time { Date }
+import ./delivery { BagCount, Certificate, Delivery, Figure, Measure, Scheme, Tenths }
+
+pub fn day(text: Str) -> Date { Date.parse(text) else panic("that isn't a date") }
+
+// Dry, Grade I cocoa in bags of 62.5 kg, with no certificate.
+pub fn sound(bags: BagCount, waybill: Str = "WB-1") -> Delivery {
+  var readings = Map<Measure, Figure>()
+  for measure in Measure.all { readings[measure] = 1.0 }
+  readings[:moisture] = 7.0
+  readings[:bean_count] = 95.0
+  Delivery {
+    waybill,
+    society: "Nkabom",
+    district: "Tepa",
+    received: day("2027-01-04"),
+    bags,
+    weight: Tenths.units(bags * 625),
+    readings,
+    certificates: [],
+  }
+}
+
+pub fn reading(take given: Delivery, measure: Measure, figure: Figure?) -> Delivery {
+  if figure is some(taken) {
+    given.readings[measure] = taken
+  } else {
+    _ = given.readings.swap_remove(measure)
+  }
+
+  given
+}
+
+pub fn certified(
+  take given: Delivery,
+  scheme: Scheme,
+  from: Str = "2027-01-01",
+  until: Str = "2027-12-31",
+) -> Delivery {
+  given.certificates.push(Certificate {
+    scheme,
+    number: "C-{from}",
+    valid_from: day(from),
+    valid_until: day(until),
+  })
+
+  given
+}

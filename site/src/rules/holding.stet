@@ -1,0 +1,104 @@
+// Where each bag of one delivery is.
+import json { Json }
+import ./delivery { BagCount, Delivery }
+
+pub type Place = stock | lot(Int)
+
+// Bags with consecutive numbers that are in the same place.
+pub data Run { bags: BagCount, place: Place }
+
+// The runs are in the order of the bags' numbers, so a bag can't be in two places.
+pub type Holding { pub readonly delivery: Delivery, pub readonly runs: List<Run> }
+  // However a delivery is split, its parts add up to the bags that came in.
+  claim @runs.sum(run => Int(run.bags)) == @delivery.bags
+
+pub Holding is Json
+
+pub fn Holding.new(take delivery: Delivery, place: Place) -> Holding {
+  runs: List<Run> = [Run { bags: delivery.bags, place }]
+  Holding { delivery, runs }
+}
+
+pub fn Holding.bags_at(self, place: Place) -> Int {
+  claim result == count_at(@runs, place)
+
+  @runs.sum(run => if run.place == place { Int(run.bags) } else { 0 })
+}
+
+spec fn total(runs: [Run]) -> Int { runs.sum(run => Int(run.bags)) }
+
+spec fn count_at(runs: [Run], place: Place) -> Int {
+  runs.sum(run => if run.place == place { Int(run.bags) } else { 0 })
+}
+
+// Moves the lowest-numbered bags among those at `from`.
+pub fn Holding.move(edit self, bags: Int, from: Place, to: Place) {
+  require from != to and 0 <= bags <= @bags_at(from)
+  claim identical(@delivery, old @delivery)
+  claim count_at(@runs, from) == count_at(old @runs, from) - bags
+  claim count_at(@runs, to) == count_at(old @runs, to) + bags
+  claim every other: Place {
+    other == from or other == to or count_at(@runs, other) == count_at(old @runs, other)
+  }
+
+  var runs = List<Run>(), left = bags
+  for at, run in @runs {
+    invariant left == max(0, bags - count_at(@runs[..at], from))
+    invariant total(runs) == total(@runs[..at])
+    invariant count_at(runs, from) == count_at(@runs[..at], from) - (bags - left)
+    invariant count_at(runs, to) == count_at(@runs[..at], to) + (bags - left)
+    invariant every other: Place {
+      other == from or other == to or count_at(runs, other) == count_at(@runs[..at], other)
+    }
+
+    moved = if run.place == from { min(left, run.bags) } else { 0 }
+    append(edit runs, moved, to)
+    append(edit runs, run.bags - moved, run.place)
+    left -= moved
+  }
+
+  @runs = runs
+}
+
+// Neighbours in the same place are joined, so a split that's taken back leaves no trace.
+fn append(edit runs: List<Run>, bags: Int, place: Place) {
+  if bags == 0 { return }
+  if runs.last()?.place == place {
+    runs[runs.size - 1].bags += bags
+  } else {
+    runs.push(Run { bags, place })
+  }
+}
+
+// Bags are numbered from 1, and a range includes both of its ends.
+pub data BagRange { first: Int, last: Int }
+
+pub fn Holding.ranges_at(self, place: Place) -> List<BagRange> {
+  var ranges = List<BagRange>(), passed = 0
+  for run in @runs {
+    if run.place == place {
+      ranges.push(BagRange { first: passed + 1, last: passed + run.bags })
+    }
+
+    passed += run.bags
+  }
+
+  ranges
+}
+
+// The weight of the bags at this place, in tenths of a kilogram.
+pub fn Holding.weight_at(self, place: Place) -> Int {
+  @ranges_at(place).sum(
+    range => @delivery.weight_of_first(range.last) - @delivery.weight_of_first(range.first - 1)
+  )
+}
+
+// Each place that has any of the bags, in the order of their numbers.
+pub fn Holding.places(self) -> List<Place> {
+  var places = List<Place>()
+  for run in @runs {
+    if not places.has(run.place) { places.push(run.place) }
+  }
+
+  places
+}
