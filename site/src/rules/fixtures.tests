@@ -1,5 +1,6 @@
 // Values that the rules' tests share.
 import time { Date }
+import ./contract { Contract, Shipment }
 import ./delivery { BagCount, Certificate, Delivery, Figure, Measure, Scheme, Tenths }
 
 pub fn day(text: Str) -> Date { Date.parse(text) else panic("that isn't a date") }
@@ -46,4 +47,15 @@ pub fn certified(
   })
 
   given
+}
+
+// A shipment on 1 February 2027 whose contract sets only the count.
+pub fn order(bags: BagCount) -> Shipment {
+  Shipment {
+    buyer: "Amstel",
+    reference: "C-1",
+    destination: "Amsterdam",
+    ships_on: day("2027-02-01"),
+    contract: Contract { bags },
+  }
 }

@@ -60,6 +60,23 @@ pub fn Holding.move(edit self, bags: Int, from: Place, to: Place) {
   @runs = runs
 }
 
+pub fn Holding.return_to_stock(edit self, lot: Int) {
+  claim identical(@delivery, old @delivery)
+  claim every run in @runs { run.place != :lot(lot) }
+  claim every run in @runs {
+    run.place == :stock or any earlier in old @runs { earlier.place == run.place }
+  }
+
+  @move(@bags_at(:lot(lot)), :lot(lot), :stock)
+}
+
+// Returns none for a new count while the bags are split, since nothing says which part it changes.
+pub fn Holding.corrected(self, delivery: Delivery) -> Holding? {
+  if delivery.bags == @delivery.bags { return Holding { delivery, runs: @runs } }
+  [only] = @runs else return none
+  Holding(delivery, only.place)
+}
+
 // Neighbours in the same place are joined, so a split that's taken back leaves no trace.
 fn append(edit runs: List<Run>, bags: Int, place: Place) {
   if bags == 0 { return }

@@ -1,0 +1,150 @@
+// The office's record of deliveries, lots and shipments, and every way that it can change.
+import json { Json }
+import ./contract { Shipment }
+import ./delivery { Delivery }
+import ./holding { Holding, Place }
+
+pub type Refusal = gone | same_place | too_few_bags | waybill_taken(Text) | count_of_split_delivery
+
+pub data Lot { shipment: Int? }
+
+// Each kind of thing is numbered from 1, and a deleted one's number isn't used again.
+pub type Book {
+  pub readonly holdings: Map<Int, Holding> = Map(),
+  pub readonly lots: Map<Int, Lot> = Map(),
+  pub readonly shipments: Map<Int, Shipment> = Map(),
+  last_delivery: Int = 0,
+  last_lot: Int = 0,
+  last_shipment: Int = 0,
+}
+  // No bag is stranded in a lot that has gone, and no lot in a shipment that has gone.
+  claim every _, held in @holdings {
+    every run in held.runs {
+      if run.place is :lot(id) { @lots.has(id) }
+    }
+  }
+  claim every _, lot in @lots {
+    if lot.shipment is some(id) { @shipments.has(id) }
+  }
+  // Nothing new is written over something older.
+  claim every id, _ in @holdings { id <= @last_delivery }
+  claim every id, _ in @lots { id <= @last_lot }
+  claim every id, _ in @shipments { id <= @last_shipment }
+
+pub Book is Json
+
+pub fn Book.new() -> Book { Book {} }
+
+// Both books have the same deliveries with the same counts. Since a holding's parts add up to its
+// count, no bag has been made or lost between the two.
+pub spec fn has_same_bags(before: Book, after: Book) -> Bool {
+  every id: Int {
+    after.holdings.get(id)?.delivery == before.holdings.get(id)?.delivery
+  }
+}
+
+pub fn Book.lots_in(self, shipment: Int?) -> List<Int> {
+  @lots.keys().filter(id => @lots.get(id) == Lot { shipment })
+}
+
+// A waybill can be entered only once, so that its bags aren't counted twice.
+pub fn Book.receive(edit self, delivery: Delivery) -> Int {
+  if @with_waybill(delivery.waybill) is not none { fail Refusal.waybill_taken(delivery.waybill) }
+  @last_delivery += 1
+  @holdings[@last_delivery] = Holding(delivery, :stock)
+  @last_delivery
+}
+
+pub fn Book.with_waybill(self, waybill: Str) -> Int? {
+  for id, held in @holdings {
+    if held.delivery.waybill.equals_no_case_ascii(waybill) { return id }
+  }
+
+  none
+}
+
+pub fn Book.correct(edit self, id: Int, delivery: Delivery) {
+  held = @holdings.get(id) else fail Refusal.gone
+  if (@with_waybill(delivery.waybill) else id) != id {
+    fail Refusal.waybill_taken(delivery.waybill)
+  }
+
+  @holdings[id] = held.corrected(delivery) else fail Refusal.count_of_split_delivery
+}
+
+pub fn Book.remove_delivery(edit self, id: Int) { @holdings.retain((other, _) => other != id) }
+
+pub fn Book.move_bags(edit self, id: Int, bags: Int, from: Place, to: Place) {
+  claim has_same_bags(old self, self)
+  claim if fails { identical(self, old self) }
+
+  if from == to { fail Refusal.same_place }
+  if to is :lot(lot) and not @lots.has(lot) { fail Refusal.gone }
+  edit held = @holdings.get(id) else fail Refusal.gone
+  if not (1 <= bags <= held.bags_at(from)) { fail Refusal.too_few_bags }
+  held.move(bags, from, to)
+}
+
+pub fn Book.add_lot(edit self, shipment: Int?) -> Int {
+  claim identical(@holdings, old @holdings)
+
+  if shipment is some(id) and not @shipments.has(id) { fail Refusal.gone }
+  @last_lot += 1
+  @lots[@last_lot] = Lot { shipment }
+  @last_lot
+}
+
+pub fn Book.move_lot(edit self, lot: Int, shipment: Int?) {
+  claim identical(@holdings, old @holdings)
+
+  if not @lots.has(lot) { fail Refusal.gone }
+  if shipment is some(id) and not @shipments.has(id) { fail Refusal.gone }
+  @lots[lot] = Lot { shipment }
+}
+
+// The lot's bags go back to stock.
+pub fn Book.break_up_lot(edit self, lot: Int) {
+  claim has_same_bags(old self, self)
+
+  for _, edit held in @holdings {
+    invariant every id: Int {
+      @holdings.get(id)?.delivery == (old @holdings).get(id)?.delivery
+    }
+
+    invariant every id, kept in @holdings {
+      every run in kept.runs {
+        if run.place is :lot(other) { @lots.has(other) and (other != lot or _rest.has(id)) }
+      }
+    }
+
+    held.return_to_stock(lot)
+  }
+
+  @lots.retain((other, _) => other != lot)
+}
+
+pub fn Book.add_shipment(edit self, shipment: Shipment) -> Int {
+  claim identical(@holdings, old @holdings)
+
+  @last_shipment += 1
+  @shipments[@last_shipment] = shipment
+  @last_shipment
+}
+
+pub fn Book.amend_shipment(edit self, id: Int, shipment: Shipment) {
+  claim identical(@holdings, old @holdings)
+
+  if not @shipments.has(id) { fail Refusal.gone }
+  @shipments[id] = shipment
+}
+
+// The shipment's lots stay whole, and wait for another.
+pub fn Book.remove_shipment(edit self, id: Int) {
+  claim identical(@holdings, old @holdings)
+
+  for _, edit lot in @lots {
+    if lot.shipment == id { lot.shipment = none }
+  }
+
+  @shipments.retain((other, _) => other != id)
+}
