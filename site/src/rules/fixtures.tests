@@ -1,5 +1,6 @@
 // Values that the rules' tests share.
 import time { Date }
+import ./book { Book }
 import ./contract { Contract, Shipment }
 import ./delivery { BagCount, Certificate, Delivery, Figure, Measure, Scheme, Tenths }
 
@@ -58,4 +59,18 @@ pub fn order(bags: BagCount) -> Shipment {
     ships_on: day("2027-02-01"),
     contract: Contract { bags },
   }
+}
+
+pub fn from_district(given: Delivery, district: Str) -> Delivery { Delivery { ..given, district } }
+
+// Shipment 1 has `aboard` in lot 1. The deliveries are numbered in order, with the stock last.
+pub fn loaded(shipment: Shipment, aboard: [Delivery], stock: [Delivery] = []) -> Book {
+  var book = Book()
+  lot = book.add_lot(book.add_shipment(shipment))
+  for index, given in aboard + stock {
+    id = book.receive(Delivery { ..given, waybill: "WB-{index + 1}" })
+    if index < aboard.size { book.move_bags(id, given.bags, :stock, :lot(lot)) }
+  }
+
+  book
 }

@@ -1,0 +1,53 @@
+// The cocoa districts that the page offers. A clerk can type any other, which then has no region.
+import unicode
+
+pub table Region | label: Str {
+  ashanti        | "Ashanti"
+  brong_ahafo    | "Brong Ahafo"
+  central        | "Central"
+  eastern        | "Eastern"
+  volta          | "Volta"
+  western_north  | "Western North"
+  western_south  | "Western South"
+}
+
+fn Region.districts(self) -> List<Text> {
+  match self {
+    :ashanti => [
+      "Agona", "Antoakrom", "Bekwai", "Juaso", "Mankranso", "New Edubiase", "Nkawie", "Nyinahin",
+      "Obuasi", "Offinso", "Tepa",
+    ]
+    :brong_ahafo => ["Asumura", "Dormaa", "Goaso", "Hwidiem", "Kasapin", "Sankore", "Sunyani"]
+    :central => ["Agona Swedru", "Assin Fosu", "Breman Asikuma", "Cape Coast", "Twifo Praso"]
+    :eastern => ["Akim Oda", "Asamankese", "Kade", "Kibi", "Nkawkaw", "Suhum", "Tafo"]
+    :volta => ["Hohoe", "Jasikan"]
+    :western_north => [
+      "Akontombra", "Bodi", "Debiso", "Essam", "Juaboso", "Sefwi Bekwai", "Sefwi Wiawso",
+    ]
+    :western_south => [
+      "Asankragwa", "Dunkwa", "Manso Amenfi", "Samreboi", "Tarkwa", "Wassa Akropong",
+    ]
+  }
+}
+
+const regions: Map<Text, Region> = Map.of(
+  Region.all.flat_map(region => region.districts().map(name => (name, region))),
+  pair => pair,
+)
+
+pub const known: List<Text> = regions.keys().sorted()
+
+pub fn region_of(district: Str) -> Region? { regions.get(district) }
+
+// Gives a name one spelling, so that "sefwi  wiawso" and "SEFWI WIAWSO" are the same district.
+pub fn respell(typed: Str) -> Text {
+  unicode.lower(unicode.trim(typed)).words().list().map(word => capitalize(word)).join(" ")
+}
+
+fn capitalize(word: Str) -> Text {
+  initial = word.first_bytes(1)
+  "{initial.upper_ascii()}{word[initial.size..]}"
+}
+
+expect respell(" sefwi  WIAWSO ") == "Sefwi Wiawso"
+expect known.all(name => respell(name) == name)

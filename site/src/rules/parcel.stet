@@ -1,0 +1,73 @@
+// A parcel is the bags of one delivery that are in one place. Every group is a list of them.
+import ./book { Book }
+import ./delivery { BagCount, Delivery }
+import ./holding { BagRange, Holding, Place }
+
+// In tenths of a kilogram.
+pub type Weight = Int where 1 <= it <= 100_000_000
+
+// `id` is the delivery's.
+pub data Parcel {
+  id: Int,
+  delivery: Delivery,
+  place: Place,
+  ranges: List<BagRange>,
+  bags: BagCount,
+  weight: Weight,
+}
+
+pub fn parcel_of(id: Int, held: Holding, place: Place) -> Parcel? {
+  claim (result is not none) == any run in held.runs { run.place == place }
+  claim if result is some(made) {
+    made.id == id and made.place == place and identical(made.delivery, held.delivery)
+  }
+
+  if not held.runs.any(run => run.place == place) { return none }
+  Parcel {
+    id,
+    delivery: held.delivery,
+    place,
+    ranges: held.ranges_at(place),
+    bags: held.bags_at(place),
+    weight: held.weight_at(place),
+  }
+}
+
+pub fn parcels_at(book: Book, place: Place) -> List<Parcel> {
+  claim every _, held in book.holdings {
+    every run in held.runs {
+      if run.place == place {
+        any found in result { identical(found.delivery, held.delivery) }
+      }
+    }
+  }
+
+  var parcels = List<Parcel>()
+  for id, held in book.holdings {
+    if parcel_of(id, held, place) is some(found) { parcels.push(found) }
+  }
+
+  parcels
+}
+
+// All that's in a shipment, lot by lot.
+pub fn cargo_of(book: Book, shipment: Int) -> List<Parcel> {
+  claim every _, held in book.holdings {
+    if is_aboard(book, held, shipment) {
+      any found in result { identical(found.delivery, held.delivery) }
+    }
+  }
+
+  book.lots_in(shipment).flat_map(lot => parcels_at(book, :lot(lot)))
+}
+
+// Whether even one of a delivery's bags is in the shipment.
+pub spec fn is_aboard(book: Book, held: Holding, shipment: Int) -> Bool {
+  any run in held.runs {
+    run.place is :lot(lot) and book.lots.get(lot)?.shipment == shipment
+  }
+}
+
+pub fn total_bags(parcels: [Parcel]) -> Int { parcels.sum(part => Int(part.bags)) }
+
+pub fn total_weight(parcels: [Parcel]) -> Int { parcels.sum(part => Int(part.weight)) }
