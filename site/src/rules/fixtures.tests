@@ -1,7 +1,7 @@
 // Values that the rules' tests share.
 import time { Date }
 import ./book { Book }
-import ./contract { Contract, Shipment }
+import ./contract { Contract, Limit, Shipment }
 import ./delivery { BagCount, Certificate, Delivery, Figure, Measure, Scheme, Tenths }
 
 pub fn day(text: Str) -> Date { Date.parse(text) else panic("that isn't a date") }
@@ -73,4 +73,41 @@ pub fn loaded(shipment: Shipment, aboard: [Delivery], stock: [Delivery] = []) ->
   }
 
   book
+}
+
+pub fn limited(take shipment: Shipment, limit: Limit, most: Figure) -> Shipment {
+  shipment.contract.limits[limit] = most
+  shipment
+}
+
+pub type Digit = Int where 0 <= it <= 9
+
+// A delivery for generated tests. Its readings lie close to the limits that `Demands` sets.
+pub data Recipe { size: Digit, heaviness: Digit, wetness: Digit, smallness: Digit, flaw: Digit }
+
+pub fn Recipe.delivery(self) -> Delivery {
+  var made = certified(sound(@size * 3 + 1), :organic)
+  made.weight = Tenths.units(made.weight.units + @heaviness * 17)
+  made.readings[:moisture] = Tenths.units(68 + @wetness * 2)
+  made.readings[:bean_count] = Tenths.units(940 + @smallness * 10)
+  match @flaw {
+    1 => reading(made, :moisture, none)
+    2 => from_district(made, "Suhum")
+    3 => Delivery { ..made, certificates: [] }
+    else => made
+  }
+}
+
+pub data Demands { averages: Bool, worst: Bool, origin: Bool, organic: Bool }
+
+pub fn Demands.shipment(self, bags: BagCount) -> Shipment {
+  var made = order(bags)
+  if @averages {
+    made = limited(limited(made, :moisture, 7.5), :bean_count, 100.0)
+  }
+
+  if @worst { made = limited(made, :wettest, 8.2) }
+  if @origin { made.contract.districts = ["Tepa"] }
+  if @organic { made.contract.schemes = [:organic] }
+  made
 }

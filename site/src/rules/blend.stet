@@ -1,0 +1,83 @@
+// How the readings of several parcels combine, and whether the result is within a limit.
+import ./contract { Limit }
+import ./delivery { Figure, Measure }
+import ./parcel { Parcel, total_weight }
+
+pub type Hundredths = Decimal(2)
+
+// A verdict is unknown when there's no cocoa to judge, or a reading that it needs is missing.
+pub type Verdict = met | broken | unknown
+
+pub fn judge(parcels: [Parcel], limit: Limit, most: Figure) -> Verdict {
+  // A missing reading never counts as a pass, and nor does an empty group.
+  claim if result == :met {
+    not parcels.is_empty() and every part in parcels { part.delivery.readings.has(limit.measure) }
+  }
+
+  // With every reading there, a worst value passes just when each one is within the limit.
+  claim if limit.method == :worst and is_measured(parcels, limit.measure) {
+    (result == :met) == every part in parcels { tenths(part, limit.measure) <= most.units }
+  }
+
+  // An average passes just when the mean by weight is within it, with no rounding.
+  claim if limit.method == :average and is_measured(parcels, limit.measure) {
+    (result == :met)
+      == (parcels.sum(part => part.weight * tenths(part, limit.measure))
+        <= most.units * parcels.sum(part => Int(part.weight)))
+  }
+
+  measure = limit.measure
+  if limit.method == :worst and parcels.any(part => is_above(part, measure, most)) {
+    return :broken
+  }
+
+  if not is_measured(parcels, measure) { return :unknown }
+  if limit.method == :average
+      and weighted_sum(parcels, measure) > most.units * total_weight(parcels) {
+    return :broken
+  }
+
+  :met
+}
+
+spec fn tenths(part: Parcel, measure: Measure) -> Int {
+  part.delivery.readings.get(measure)?.units else 0
+}
+
+pub fn is_above(part: Parcel, measure: Measure, most: Figure) -> Bool {
+  part.delivery.readings.get(measure) is some(figure) and figure > most
+}
+
+fn is_measured(parcels: [Parcel], measure: Measure) -> Bool {
+  claim result
+    == (parcels.size > 0 and every part in parcels { part.delivery.readings.has(measure) })
+
+  not parcels.is_empty() and parcels.all(part => part.delivery.readings.has(measure))
+}
+
+fn weighted_sum(parcels: [Parcel], measure: Measure) -> Int {
+  parcels.sum(part => part.weight * reading_of(part, measure).units)
+}
+
+fn reading_of(part: Parcel, measure: Measure) -> Figure {
+  part.delivery.readings.get(measure) else panic("the parcels were found to be measured")
+}
+
+// The group's figure, or none if any reading is missing. An average is rounded up, so that one
+// that's over its limit never looks as if it's within it.
+pub fn combined(parcels: [Parcel], limit: Limit) -> Hundredths? {
+  if not is_measured(parcels, limit.measure) { return none }
+  Hundredths.units(match limit.method {
+    :average => (weighted_sum(parcels, limit.measure) * 10).ceil_div(total_weight(parcels))
+    :worst => try parcels.map(part => reading_of(part, limit.measure).units * 10).max()
+  })
+}
+
+// How hard the parcels that have a reading pull an average above its limit, or below it if this is
+// negative. It can be added up parcel by parcel, as an average can't.
+pub fn pull(parcels: [Parcel], measure: Measure, most: Figure) -> Int {
+  parcels.sum(part => {
+    figure = part.delivery.readings.get(measure) else return 0
+    part.weight * (figure.units - most.units)
+  })
+}

@@ -1,0 +1,121 @@
+// Holds a cargo to each term of its contract, and finds the parcels that are to blame.
+import ./blend { Verdict, is_above, judge, pull }
+import ./claims { Claim, has_valid_certificate }
+import ./contract { Contract, Limit, Shipment }
+import ./delivery { Figure, Measure, Scheme }
+import ./parcel { Parcel, total_bags }
+
+pub type Term = count | limit(Limit, Figure) | origin | certified(Scheme)
+
+pub fn terms_of(contract: Contract) -> List<Term> {
+  claim result.has(:count)
+  claim every limit, most in contract.limits { result.has(:limit(limit, most)) }
+  claim contract.districts.is_empty() or result.has(:origin)
+  claim every scheme in contract.schemes { result.has(:certified(scheme)) }
+
+  var terms: List<Term> = [:count]
+  for limit, most in contract.limits { terms.push(:limit(limit, most)) }
+  if not contract.districts.is_empty() { terms.push(:origin) }
+  for scheme in contract.schemes { terms.push(:certified(scheme)) }
+  terms
+}
+
+pub fn Term.verdict(self, shipment: Shipment, cargo: [Parcel]) -> Verdict {
+  if cargo.is_empty() and self != :count { return :unknown }
+  is_met = match self {
+    :count => total_bags(cargo) == shipment.contract.bags
+    :limit(limit, most) => return judge(cargo, limit, most)
+    :origin => cargo.all(part => shipment.contract.districts.has(part.delivery.district))
+    :certified(scheme) => Claim.certified(scheme).survives(cargo, shipment.ships_on)
+  }
+
+  if is_met { :met } else { :broken }
+}
+
+pub fn is_ready(shipment: Shipment, cargo: [Parcel]) -> Bool {
+  // A buyer who's told that the contract is met gets the bags that were ordered, and not one that's
+  // untested, from a district that's ruled out, or without a certificate that was asked for.
+  claim if result { cargo.sum(part => Int(part.bags)) == shipment.contract.bags }
+  claim if result {
+    every limit, _ in shipment.contract.limits {
+      every part in cargo { part.delivery.readings.has(limit.measure) }
+    }
+  }
+
+  claim if result and not shipment.contract.districts.is_empty() {
+    every part in cargo { shipment.contract.districts.has(part.delivery.district) }
+  }
+
+  claim if result {
+    every scheme in shipment.contract.schemes {
+      every part in cargo {
+        has_valid_certificate(part.delivery, scheme, shipment.ships_on)
+      }
+    }
+  }
+
+  terms_of(shipment.contract).all(term => term.verdict(shipment, cargo) == :met)
+}
+
+pub type Fault = missing(Measure) | above(Limit, Figure) | wrong_district | uncertified(Scheme)
+
+// Other cocoa can make up for a reading that's above an average's limit, but for no other fault.
+pub fn Fault.can_be_diluted(self) -> Bool { self is :above(limit, _) and limit.method == :average }
+
+// What this term has against a parcel, if that were shipped alone.
+pub fn Term.fault(self, shipment: Shipment, part: Parcel) -> Fault? {
+  match self {
+    :limit(limit, _) if not part.delivery.readings.has(limit.measure) => :missing(limit.measure)
+    :limit(limit, most) if is_above(part, limit.measure, most) => :above(limit, most)
+    :origin if not shipment.contract.districts.has(part.delivery.district) => :wrong_district
+    :certified(scheme) if part.delivery.certificate_on(scheme, shipment.ships_on) is none =>
+      :uncertified(scheme)
+    :count | :limit(_, _) | :origin | :certified(_) => none
+  }
+}
+
+// How hard these parcels pull above this term's limit. It's 0 for a term that isn't an average.
+pub fn Term.excess(self, parcels: [Parcel]) -> Int {
+  if self is :limit(limit, most) and limit.method == :average {
+    pull(parcels, limit.measure, most)
+  } else {
+    0
+  }
+}
+
+pub data Spoiler { parcel: Parcel, faults: List<Fault> }
+
+pub fn Spoiler.must_go(self) -> Bool { @faults.any(fault => not fault.can_be_diluted()) }
+
+// A parcel is blamed for an average only while the readings that were taken put that over its
+// limit.
+pub fn spoilers(shipment: Shipment, cargo: [Parcel]) -> List<Spoiler> {
+  var found = cargo.map(part => Spoiler { parcel: part, faults: [] })
+  for term in terms_of(shipment.contract) {
+    is_diluted = term.excess(cargo) <= 0
+    for edit suspect in found {
+      fault = term.fault(shipment, suspect.parcel) else continue
+      if is_diluted and fault.can_be_diluted() { continue }
+      if not suspect.faults.has(fault) { suspect.faults.push(fault) }
+    }
+  }
+
+  found.retain(suspect => not suspect.faults.is_empty())
+  found
+}
+
+// The one thing to say about a shipment, with the worst news first.
+pub type Status = ready | spoiled | untested | short(Int) | over(Int)
+
+pub fn status_of(shipment: Shipment, cargo: [Parcel]) -> Status {
+  claim if is_ready(shipment, cargo) returns is_met { (result == :ready) == is_met }
+
+  if is_ready(shipment, cargo) { return :ready }
+  verdicts = terms_of(shipment.contract)
+    .filter(term => term != :count)
+    .map(term => term.verdict(shipment, cargo))
+  if verdicts.has(:broken) { return :spoiled }
+  if verdicts.has(:unknown) and not cargo.is_empty() { return :untested }
+  wanted = shipment.contract.bags - total_bags(cargo)
+  if wanted > 0 { :short(wanted) } else { :over(-wanted) }
+}
