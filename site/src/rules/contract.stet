@@ -6,13 +6,13 @@ import ./delivery { BagCount, Figure, Measure, Scheme }
 pub type Method = average | worst
 
 // Each of these is an upper limit. A lower bean count means larger beans.
-pub table Limit | label: Str         | measure: Measure | method: Method {
-  moisture      | "Average moisture" | :moisture        | :average
-  wettest       | "Highest moisture" | :moisture        | :worst
-  bean_count    | "Bean count"       | :bean_count      | :average
-  mouldy        | "Mouldy beans"     | :mouldy          | :worst
-  slaty         | "Slaty beans"      | :slaty           | :worst
-  other_defects | "Other defects"    | :other_defects   | :worst
+pub table Limit | label: Str         | measure: Measure | method: Method | usual: Figure {
+  moisture      | "Average moisture" | :moisture        | :average       | 7.5
+  wettest       | "Highest moisture" | :moisture        | :worst         | 8.0
+  bean_count    | "Bean count"       | :bean_count      | :average       | 100.0
+  mouldy        | "Mouldy beans"     | :mouldy          | :worst         | 3.0
+  slaty         | "Slaty beans"      | :slaty           | :worst         | 3.0
+  other_defects | "Other defects"    | :other_defects   | :worst         | 3.0
 }
 
 // With no districts, cocoa from anywhere will do. Each of the schemes is required.
@@ -30,3 +30,6 @@ pub data Shipment {
   ships_on: Date,
   contract: Contract,
 }
+
+// The limits that a new contract starts with, which ask for dry Grade I cocoa.
+pub fn usual_limits() -> Map<Limit, Figure> { Map.of(Limit.all, limit => (limit, limit.usual)) }

@@ -1,0 +1,101 @@
+// The book as the lines of an outline: shipments, their lots, and the parcels in those.
+import time { Date }
+import ./book { Book }
+import ./holding { Place }
+import ./parcel { Parcel, cargo_of, parcels_at }
+import ./review { Spoiler, Status, spoilers, status_of }
+import ./words
+
+// `waiting` holds the lots that are in no shipment.
+pub type Node = shipment(Int) | waiting | lot(Int) | stock | parcel(Int, Place)
+
+pub fn Node.id(self) -> Text {
+  match self {
+    :shipment(id) => "shipment-{id}"
+    :waiting => "waiting"
+    :lot(id) => "lot-{id}"
+    :stock => "stock"
+    :parcel(id, place) => "{node_at(place).id()}-delivery-{id}"
+  }
+}
+
+pub fn node_at(place: Place) -> Node {
+  match place {
+    :stock => :stock
+    :lot(id) => :lot(id)
+  }
+}
+
+// Certificates are judged on `day`, which is the shipping date, or today outside a shipment.
+// `blamed` has those of the parcels that spoil their shipment's contract.
+pub data Line {
+  node: Node,
+  parent: Node? = none,
+  title: Text,
+  parcels: List<Parcel>,
+  day: Date,
+  blamed: List<Spoiler> = [],
+  status: Status? = none,
+}
+
+// The lines in reading order, by their nodes' ids.
+pub fn lines_of(book: Book, today: Date) -> Map<Text, Line> {
+  var lines = List<Line>()
+  for id, shipment in book.shipments {
+    cargo = cargo_of(book, id)
+    top = Line {
+      node: :shipment(id),
+      title: words.shipment_name(id, shipment),
+      parcels: cargo,
+      day: shipment.ships_on,
+      blamed: spoilers(shipment, cargo),
+      status: status_of(shipment, cargo),
+    }
+
+    lines.append(top.with_lots(book.lots_in(id)))
+  }
+
+  idle = book.lots_in(none)
+  waiting = Line {
+    node: :waiting,
+    title: "Lots without a shipment",
+    parcels: idle.flat_map(lot => parcels_at(book, :lot(lot))),
+    day: today,
+  }
+
+  stock = Line {
+    node: :stock,
+    title: words.place(:stock),
+    parcels: parcels_at(book, :stock),
+    day: today,
+  }
+
+  lines.append(waiting.with_lots(idle))
+  lines.append(stock.with_parcels())
+  Map.of(lines, line => (line.node.id(), line))
+}
+
+fn Line.with_lots(self, lots: [Int]) -> List<Line> {
+  var lines: List<Line> = [self]
+  for id in lots {
+    parcels = @parcels.filter(part => part.place == :lot(id))
+    lines.append(@child(:lot(id), words.place(:lot(id)), parcels).with_parcels())
+  }
+
+  lines
+}
+
+fn Line.with_parcels(self) -> List<Line> {
+  var lines: List<Line> = [self]
+  for part in @parcels {
+    title = "{words.delivery_code(part.id)} {part.delivery.society}"
+    lines.push(@child(:parcel(part.id, part.place), title, [part]))
+  }
+
+  lines
+}
+
+fn Line.child(self, node: Node, title: Str, parcels: [Parcel]) -> Line {
+  blamed = @blamed.filter(spoiler => parcels.has(spoiler.parcel))
+  Line { node, parent: @node, title, parcels, day: @day, blamed }
+}

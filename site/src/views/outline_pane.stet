@@ -1,0 +1,98 @@
+// The outline. Its columns line up, so the eye can follow a claim up from the bags to where it's
+// lost.
+import icons { Icon }
+import extra/tree_view
+import extra/viewers/trees
+import ../office
+import ../rules/blend { combined }
+import ../rules/claims { Claim, districts_of, surviving }
+import ../rules/outline { Line }
+import ../rules/parcel { total_bags }
+import ./marks { GradeMark, OriginMark, SchemeMarks, StatusBadge }
+
+pub view OutlinePane() {
+  live content =
+    trees.from_records(office.lines.values(), line => item_of(line), line => line.parent?.id())
+  live tree = tree_view.tree(
+    @content,
+    selected: office.selected.node.id(),
+    selects_branches: true,
+    on.select: choose(value),
+  )
+
+  fn choose(id: Str) {
+    if office.lines.get(id) is some(line) { office.select(line.node) }
+  }
+
+  <section class="outline" aria-label="Outline">
+    <div class="line headings" aria-hidden="true">
+      <span class="name">"Shipment, lot and delivery"</span>
+      <span class="bags">"Bags"</span>
+      <span class="moisture">"Moisture"</span>
+      <span class="origin">"Origin"</span>
+      <span class="grade">"Grade"</span>
+      <span class="schemes">"Certified"</span>
+    </div>
+    <tree_view.Rows tree={@tree} label="Shipments, lots and deliveries" class="lines">
+      view row(it) {
+        <tree_view.TreeRow tree={@tree} row={it}>
+          if office.lines.get(it.id) is some(line) { <OutlineLine line={line}/> }
+        </tree_view.TreeRow>
+      }
+    </tree_view.Rows>
+    <p class="legend">
+      <span><span class="mark fairtrade">"FT"</span>"every bag qualifies"</span>
+      <span><s class="mark">"FT"</s>"lost in the mix"</span>
+    </p>
+  </section>
+}
+
+fn item_of(line: Line) -> trees.Item {
+  trees.Item {
+    id: line.node.id(),
+    label: line.title,
+    is_branch: line.node is not :parcel(_, _),
+    starts_open: true,
+  }
+}
+
+view OutlineLine(line: Line) {
+  is_parcel = line.node is :parcel(_, _)
+  is_blamed = is_parcel and not line.blamed.is_empty()
+
+  <span
+    class="line"
+    class.top={line.parent is none}
+    class.blamed={is_blamed}
+    data-line={line.node.id()}
+  >
+    <span class="name">
+      match line.node {
+        :shipment(_) => <Icon name={icons.ship}/>
+        :waiting => <Icon name={icons.hourglass}/>
+        :lot(_) => <Icon name={icons.layers}/>
+        :stock => <Icon name={icons.warehouse}/>
+        :parcel(_, _) => {}
+      }
+      <span class="title">{line.title}</span>
+      if is_blamed {
+        <Icon name={icons.triangle_alert}/>
+        <span class="sr-only">"spoils its contract"</span>
+      }
+      if line.status is some(status) { <StatusBadge status={status}/> }
+    </span>
+    <span class="bags">{total_bags(line.parcels).with_commas()}</span>
+    // Stock and the waiting lots aren't sold as one, so nothing is claimed for them.
+    if line.node is :stock | :waiting or line.parcels.is_empty() { return }
+    <span class="moisture">
+      if combined(line.parcels, :moisture) is some(figure) {
+        "{figure}%"
+      } else {
+        <span class="warning">"missing"</span>
+      }
+    </span>
+    <span class="origin"><OriginMark parcels={line.parcels} day={line.day}/></span>
+    <span class="grade"><GradeMark parcels={line.parcels} day={line.day}/></span>
+    <span class="schemes"><SchemeMarks parcels={line.parcels} day={line.day}/></span>
+  </span>
+}
