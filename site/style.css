@@ -32,3 +32,21 @@
 .mark.organic { background: #7b4397 }
 s.mark { border: 1px dashed var(--muted-foreground); color: var(--muted-foreground); font-weight: 500 }
 .numeral { font-family: var(--font-heading); font-weight: 700 }
+
+.details { display: flex; flex-direction: column; gap: 1.4rem; height: 100%; overflow-y: auto; padding: 1.25rem clamp(1rem, 3%, 2rem) 4rem; outline: none; container-type: inline-size; overflow-wrap: break-word }
+.details > * { flex: none }
+.details > header { display: flex; flex-wrap: wrap; gap: 0.6rem 1rem; align-items: start; justify-content: space-between }
+.details hgroup { min-width: 0 }
+.details h2 { font-size: 1.6rem }
+.details > section { display: grid; grid-template-columns: minmax(0, 1fr); gap: 0.6rem }
+.details h3 { display: flex; flex-wrap: wrap; gap: 0 0.6rem; align-items: baseline; font-size: 1.15rem }
+.details h3 small { color: var(--muted-foreground); font: 0.8rem var(--font-sans) }
+
+.facts { display: grid; grid-template-columns: repeat(auto-fit, minmax(7.5rem, 1fr)); gap: 0.75rem; margin: 0 }
+.facts dt { color: var(--muted-foreground); font-size: 0.75rem }
+.facts dd { margin: 0; font-weight: 600 }
+
+h2, h3 { font-family: var(--font-heading) }
+
+/* The palette's own tint is too close to the red that marks a fault. */
+.app [role=treeitem][aria-selected=true] { background: color-mix(in srgb, var(--pod) 24%, var(--card)) }

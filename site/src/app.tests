@@ -1,9 +1,10 @@
-import test_tabs { css, open_tab }
+import test_tabs { css }
+import ./steps { line, open_office }
 
 with test_tabs
 
 test "a first visit shows the sample's shipments" {
-  tab = open_tab("/")
+  tab = open_office()
   expect tab.texts(css(".top .title")) == [
     "S-1 Amstel Cacao",
     "S-2 Kitano Chocolate",
@@ -11,4 +12,15 @@ test "a first visit shows the sample's shipments" {
     "Lots without a shipment",
     "Unassigned stock",
   ]
+}
+
+test "a phone shows the outline or the details, and both fit it" {
+  tab = open_office()
+  tab.resize(390, 800)
+  expect not tab.is_visible(css(".details")) and not tab.overflows_horizontally(css("html"))
+  tab.click(line("shipment-1"))
+  expect tab.texts(css("h2")) == ["S-1 Amstel Cacao"]
+  expect not tab.overflows_horizontally(css(".details"))
+  tab.click("Back to the outline")
+  expect tab.is_visible(line("lot-1"))
 }

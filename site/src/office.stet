@@ -8,6 +8,9 @@ import ./rules/sample { sample_book }
 pub var today = local_date()
 var chosen: Node? = none
 
+// This matters only in a window that has no room for the outline and the details together.
+pub var shows_details = false
+
 live saved = storage.slot("book", sample_book(@today), area: :unsent)
 
 pub live book = @saved.value
@@ -26,4 +29,6 @@ task follow_the_date {
   }
 }
 
-pub fn select(node: Node) { @chosen = node }
+pub fn select(node: Node) { (@chosen, @shows_details) = (node, true) }
+
+pub fn show_outline() { @shows_details = false }

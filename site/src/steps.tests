@@ -1,9 +1,17 @@
 // Steps and questions that the page's tests share.
-import test_tabs { BrowserTab, css }
+import test_tabs { BrowserTab, css, open_blank_tab }
 
 pub fn line(id: Str, part: Str = ".title") -> Text { css("[data-line={id}] {part}") }
 
 // A line's bags, moisture, origin and grade, and then the certificates that it keeps.
 pub fn figures(tab: BrowserTab, id: Str) -> Text {
   tab.texts(line(id, ":is(.bags, .moisture, .origin, .grade, span.mark)")).join(" | ")
+}
+
+// The page in a window that has room for both panes. A test's first day is 1 March 2027.
+pub fn open_office() -> BrowserTab {
+  tab = open_blank_tab()
+  tab.resize(1440, 1400)
+  tab.visit("/")
+  tab
 }

@@ -98,6 +98,10 @@ pub fn Claim.qualifying_bags(self, parcels: [Parcel], day: Date) -> Int {
   parcels.sum(part => if @is_true_of(part.delivery, day) { Int(part.bags) } else { 0 })
 }
 
+pub fn Claim.lost_by(self, parcels: [Parcel], day: Date) -> List<Parcel> {
+  parcels.filter(part => not @is_true_of(part.delivery, day))
+}
+
 pub fn districts_of(parcels: [Parcel]) -> List<Text> {
   var names = List<Text>()
   for part in parcels {

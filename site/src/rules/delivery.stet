@@ -53,7 +53,7 @@ pub fn Delivery.certificate_on(self, scheme: Scheme, day: Date) -> Certificate? 
   @certificates.first_where(held => held.scheme == scheme and held.covers(day))
 }
 
-fn Certificate.covers(self, day: Date) -> Bool { @valid_from <= day <= @valid_until }
+pub fn Certificate.covers(self, day: Date) -> Bool { @valid_from <= day <= @valid_until }
 
 // The weight of the first `count` bags, in tenths of a kilogram. A delivery is weighed whole, so
 // any run of its bags weighs the difference between two of these, and rounding loses nothing.

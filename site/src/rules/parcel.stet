@@ -68,6 +68,12 @@ pub spec fn is_aboard(book: Book, held: Holding, shipment: Int) -> Bool {
   }
 }
 
+// The parcels that one delivery is split into.
+pub fn parts_of(book: Book, id: Int) -> List<Parcel> {
+  held = book.holdings.get(id) else return []
+  held.places().filter_map(place => parcel_of(id, held, place))
+}
+
 pub fn total_bags(parcels: [Parcel]) -> Int { parcels.sum(part => Int(part.bags)) }
 
 pub fn total_weight(parcels: [Parcel]) -> Int { parcels.sum(part => Int(part.weight)) }

@@ -3,7 +3,9 @@ import time { Date }
 import zone
 import ./claims { Claim }
 import ./contract { Shipment }
-import ./holding { Place }
+import ./delivery { Delivery, Measure }
+import ./holding { BagRange, Place }
+import ./parcel { Parcel, total_bags, total_weight }
 import ./review { Status }
 
 pub fn delivery_code(id: Int) -> Text { "D-{id.zero_pad(2)}" }
@@ -39,5 +41,32 @@ pub fn status(found: Status) -> Text {
     :untested => "Reading missing"
     :short(count) => "{bags(count)} short"
     :over(count) => "{bags(count)} over"
+  }
+}
+
+pub fn kilograms(tenths: Int) -> Text { "{(tenths / 10).with_commas()}.{tenths % 10} kg" }
+
+pub fn amount(parcels: [Parcel]) -> Text {
+  "{bags(total_bags(parcels))} · {kilograms(total_weight(parcels))}"
+}
+
+pub fn reading(delivery: Delivery, measure: Measure) -> Text {
+  if delivery.readings.get(measure) is some(figure) { "{figure}{measure.unit}" } else { "missing" }
+}
+
+pub fn bag_numbers(ranges: [BagRange]) -> Text {
+  ranges
+    .map(it => if it.first == it.last { "{it.first}" } else { "{it.first}–{it.last}" })
+    .join(", ")
+}
+
+// Names each delivery once, though it may be in several lots, and counts those past the fourth.
+pub fn delivery_codes(parcels: [Parcel]) -> Text {
+  var codes = List<Text>()
+  for id in Set.of(parcels.map(part => part.id)) { codes.push(delivery_code(id)) }
+  if codes.size <= 4 {
+    codes.join(", ")
+  } else {
+    "{codes[..4].join(", ")} and {codes.size - 4} more"
   }
 }

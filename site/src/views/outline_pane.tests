@@ -1,10 +1,10 @@
-import test_tabs { css, open_tab }
-import ../steps { figures, line }
+import test_tabs { css }
+import ../steps { figures, line, open_office }
 
 with test_tabs
 
 test "each line shows the figures and the claims that survive its grouping" {
-  tab = open_tab("/")
+  tab = open_office()
   expect figures(tab, "lot-1-delivery-1") == "80 | 7.10% | Sefwi Wiawso | I | FT | RA"
 
   // This certificate is valid today, but not on the shipping date.
@@ -22,7 +22,7 @@ test "each line shows the figures and the claims that survive its grouping" {
 }
 
 test "the outline flags each shipment, and the deliveries that spoil one" {
-  tab = open_tab("/")
+  tab = open_office()
   expect tab.texts(css(".line .badge")) == ["Breaks contract", "Meets contract", "Breaks contract"]
   expect tab.texts(css(".line.blamed .title"))
     == ["D-03 Boafo Ye Na", "D-05 Nhyira", "D-06 Odo Na Eye", "D-10 Nkosuo"]

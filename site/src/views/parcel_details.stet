@@ -1,0 +1,80 @@
+// A delivery's readings and certificates, and where each of its bags is.
+import time { Date }
+import ../office
+import ../rules/delivery { Certificate, Measure }
+import ../rules/outline { Line }
+import ../rules/parcel { Parcel, parts_of }
+import ../rules/words
+
+pub view ParcelDetails(part: Parcel, line: Line) {
+  given = part.delivery
+
+  <header>
+    <hgroup>
+      <h2>{line.title}</h2>
+      <p>
+        "{given.district} district · Waybill {given.waybill} · Received {words.date(given.received)}"
+      </p>
+    </hgroup>
+  </header>
+  <Whereabouts part={part}/>
+  <section>
+    <h3>"Readings"</h3>
+    <dl class="facts">
+      for measure in Measure.all {
+        <div>
+          <dt>{measure.label}</dt>
+          <dd class.warning={not given.readings.has(measure)}>{words.reading(given, measure)}</dd>
+        </div>
+      }
+    </dl>
+  </section>
+  <section>
+    <h3>"Certificates on {words.date(line.day)}"</h3>
+    if given.certificates.is_empty() { <p class="muted">"This delivery came with none."</p> }
+    <ul class="list certificates">
+      for at, held in given.certificates key at { <CertificateRow held={held} day={line.day}/> }
+    </ul>
+  </section>
+}
+
+view Whereabouts(part: Parcel) {
+  live parts = parts_of(office.book, part.id)
+
+  <section>
+    <h3>"Where its bags are"<small>{words.amount(@parts)}</small></h3>
+    <ul class="list whereabouts">
+      for other in @parts key other.place {
+        <li>
+          <div>
+            if other.place == part.place {
+              <strong>{words.place(other.place)}</strong>
+            } else {
+              <button class="link" on.click={office.select(:parcel(other.id, other.place))}>
+                {words.place(other.place)}
+              </button>
+            }
+            <small>"Numbered {words.bag_numbers(other.ranges)}"</small>
+          </div>
+          <span class="number">{words.amount([other])}</span>
+        </li>
+      }
+    </ul>
+  </section>
+}
+
+view CertificateRow(held: Certificate, day: Date) {
+  <li>
+    <div>
+      "{held.scheme.label} {held.number}"
+      <small>"{words.date(held.valid_from)} to {words.date(held.valid_until)}"</small>
+    </div>
+    if held.covers(day) {
+      <span class="badge success">"Valid"</span>
+    } else {
+      <span class="badge danger">
+        if day < held.valid_from { "Not yet valid" } else { "Expired" }
+      </span>
+    }
+  </li>
+}

@@ -1,0 +1,18 @@
+import ../rules/contract { Shipment }
+import ../rules/outline { Line }
+import ../rules/words
+import ./claims_panel { ClaimsPanel }
+import ./marks { StatusBadge }
+
+pub view ShipmentDetails(shipment: Shipment, line: Line) {
+  <header>
+    <hgroup>
+      <h2>{line.title}</h2>
+      <p>
+        "To {shipment.destination} on {words.date(shipment.ships_on)} · {words.amount(line.parcels)}"
+      </p>
+    </hgroup>
+    if line.status is some(status) { <StatusBadge status={status}/> }
+  </header>
+  <ClaimsPanel line={line}/>
+}
