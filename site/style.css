@@ -5,7 +5,7 @@
 :root {
   --font-heading: "Iowan Old Style", "Palatino Linotype", Palatino, Georgia, serif;
   --radius: 6px;
-  --paper: light-dark(#faf5ec, #191411);
+  --background: light-dark(#faf5ec, #191411);
   --husk: #33190c;
   --pod: #f0b440;
   --jute: light-dark(#c9a671, #9c7f52);
@@ -14,7 +14,7 @@
   --unsure: light-dark(#8a5a00, #f0c060);
 }
 
-.app { display: flex; flex-direction: column; background: var(--paper) }
+.app { display: flex; flex-direction: column }
 .app > main { flex: 1; min-height: 0 }
 
 @media screen {
@@ -39,7 +39,7 @@ s.mark { border: 1px dashed var(--muted-foreground); color: var(--muted-foregrou
 .details hgroup { min-width: 0 }
 .details h2 { font-size: 1.6rem }
 .details > section { display: grid; grid-template-columns: minmax(0, 1fr); gap: 0.6rem }
-.details h3 { display: flex; flex-wrap: wrap; gap: 0 0.6rem; align-items: baseline; font-size: 1.15rem }
+.details h3 { display: flex; flex-wrap: wrap; gap: 0 0.6rem; align-items: baseline; margin: 0; font-size: 1.15rem }
 .details h3 small { color: var(--muted-foreground); font: 0.8rem var(--font-sans) }
 
 .facts { display: grid; grid-template-columns: repeat(auto-fit, minmax(7.5rem, 1fr)); gap: 0.75rem; margin: 0 }

@@ -88,8 +88,7 @@ fn Line.with_lots(self, lots: [Int]) -> List<Line> {
 fn Line.with_parcels(self) -> List<Line> {
   var lines: List<Line> = [self]
   for part in @parcels {
-    title = "{words.delivery_code(part.id)} {part.delivery.society}"
-    lines.push(@child(:parcel(part.id, part.place), title, [part]))
+    lines.push(@child(:parcel(part.id, part.place), words.delivery_name(part), [part]))
   }
 
   lines

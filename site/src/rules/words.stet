@@ -10,6 +10,8 @@ import ./review { Status }
 
 pub fn delivery_code(id: Int) -> Text { "D-{id.zero_pad(2)}" }
 
+pub fn delivery_name(part: Parcel) -> Text { "{delivery_code(part.id)} {part.delivery.society}" }
+
 pub fn shipment_name(id: Int, shipment: Shipment) -> Text { "S-{id} {shipment.buyer}" }
 
 pub fn place(at: Place) -> Text {

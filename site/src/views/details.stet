@@ -3,6 +3,7 @@ import ../office
 import ../rules/outline { Line }
 import ../rules/words
 import ./claims_panel { ClaimsPanel, Sacks }
+import ./marks { QualityFacts }
 import ./parcel_details { ParcelDetails }
 import ./shipment_details { ShipmentDetails }
 
@@ -35,6 +36,9 @@ view LotDetails(line: Line) {
     <hgroup><h2>{line.title}</h2><p>{words.amount(line.parcels)}</p></hgroup>
   </header>
   <ClaimsPanel line={line}/>
+  if not line.parcels.is_empty() {
+    <section><h3>"Quality of the lot"</h3><QualityFacts parcels={line.parcels}/></section>
+  }
 }
 
 view StoreDetails(line: Line, about: Str) {

@@ -2,7 +2,9 @@
 import icons { Icon }
 import time { Date }
 import ../rules/claims { Claim, Grade, districts_of, surviving }
+import ../rules/contract { Limit }
 import ../rules/delivery { Scheme }
+import ../rules/findings
 import ../rules/parcel { Parcel }
 import ../rules/review { Status }
 import ../rules/words
@@ -27,6 +29,14 @@ pub view StatusBadge(status: Status) {
     />
     <span>{words.status(status)}</span>
   </span>
+}
+
+pub view QualityFacts(parcels: [Parcel]) {
+  <dl class="facts quality">
+    for limit in Limit.all {
+      <div><dt>{limit.label}</dt><dd>{findings.figure(parcels, limit)}</dd></div>
+    }
+  </dl>
 }
 
 // The narrowest origin that's true of every bag.

@@ -5,6 +5,7 @@ import ../rules/delivery { Certificate, Measure }
 import ../rules/outline { Line }
 import ../rules/parcel { Parcel, parts_of }
 import ../rules/words
+import ./spoilers_panel { Faults }
 
 pub view ParcelDetails(part: Parcel, line: Line) {
   given = part.delivery
@@ -17,6 +18,14 @@ pub view ParcelDetails(part: Parcel, line: Line) {
       </p>
     </hgroup>
   </header>
+  if line.blamed.first() is some(spoiler) {
+    <div class="alert danger">
+      <div>
+        <strong>"These bags spoil their shipment's contract."</strong>
+        <Faults spoiler={spoiler} ships_on={line.day}/>
+      </div>
+    </div>
+  }
   <Whereabouts part={part}/>
   <section>
     <h3>"Readings"</h3>

@@ -3,6 +3,8 @@ import ../rules/outline { Line }
 import ../rules/words
 import ./claims_panel { ClaimsPanel }
 import ./marks { StatusBadge }
+import ./spoilers_panel { SpoilersPanel }
+import ./terms_table { TermsTable }
 
 pub view ShipmentDetails(shipment: Shipment, line: Line) {
   <header>
@@ -15,4 +17,6 @@ pub view ShipmentDetails(shipment: Shipment, line: Line) {
     if line.status is some(status) { <StatusBadge status={status}/> }
   </header>
   <ClaimsPanel line={line}/>
+  if not line.blamed.is_empty() { <SpoilersPanel line={line}/> }
+  <TermsTable shipment={shipment} cargo={line.parcels}/>
 }
