@@ -1,14 +1,31 @@
 // Cocoa Lots and Claims: what can still be said of cocoa once it's grouped for a buyer.
-import icons { Icon }
+import widgets/shortcuts { Command }
+import widgets/toasts
 import widgets/tooltips
+import ./office
+import ./views/masthead { Masthead }
 import ./views/workbench { Workbench }
 
+type Shortcut = undo | redo
+
 view Page() {
-  <div class="app">
-    <header class="masthead">
-      <h1><Icon name={icons.bean}/>"Cocoa Lots and Claims"</h1>
-    </header>
+  var listener = shortcuts.Listener()
+  live commands = [
+    Command { id: Shortcut.undo, label: "Undo", keys: "mod+z" },
+    Command { id: Shortcut.redo, label: "Redo", keys: "mod+shift+z" },
+  ]
+
+  fn press(key: KeyEvent) {
+    match @listener.press(key, @commands) else return {
+      :undo => office.undo()
+      :redo => office.redo()
+    }
+  }
+
+  <div class="app" on.keydown={press(event)}>
+    <Masthead/>
     <main><Workbench/></main>
+    <toasts.ToastList/>
     <tooltips.Tooltips/>
   </div>
 }

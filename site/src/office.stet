@@ -2,6 +2,11 @@
 import locale
 import storage
 import time { Date }
+import extra/undo { History }
+import widgets/toasts
+import ./rules/book { Book }
+import ./rules/regrouping { Regrouping }
+import ./rules/words
 import ./rules/outline { Line, Node, lines_of }
 import ./rules/sample { sample_book }
 
@@ -11,9 +16,15 @@ var chosen: Node? = none
 // This matters only in a window that has no room for the outline and the details together.
 pub var shows_details = false
 
-live saved = storage.slot("book", sample_book(@today), area: :unsent)
+var history = History<Book>.new(max_steps: 100)
+
+// Undo would erase another tab's work, so its history ends there.
+live saved =
+  storage.slot("book", sample_book(@today), area: :unsent, on.outside_change: @history.clear())
 
 pub live book = @saved.value
+pub live can_undo = @history.can_undo()
+pub live can_redo = @history.can_redo()
 pub live lines = lines_of(@book, @today)
 
 // If the chosen line has gone, the first one stands in for it.
@@ -32,3 +43,36 @@ task follow_the_date {
 pub fn select(node: Node) { (@chosen, @shows_details) = (node, true) }
 
 pub fn show_outline() { @shows_details = false }
+
+// Every change to the book goes through here, as one step to undo. One that fails isn't saved.
+pub fn change<R: Owned, E>(make: pure fn(edit Book) -> R fails E) -> R fails E {
+  (before, answer) = @saved.change(newest => {
+    untouched = copy newest
+    (untouched, make(edit newest))
+  })
+
+  if before != @book { @history.record(before) }
+  answer
+}
+
+pub fn undo() {
+  @saved.read_again()
+  var restored = copy @book
+  if @history.undo(edit restored) { @saved.set(restored) }
+}
+
+pub fn redo() {
+  @saved.read_again()
+  var restored = copy @book
+  if @history.redo(edit restored) { @saved.set(restored) }
+}
+
+// Makes the move and follows it, or else says why it can't be made.
+pub fn regroup(step: Regrouping) {
+  @chosen = change(newest => regrouping.apply(edit newest, step)) catch refusal {
+    toasts.show(words.refusal(refusal), kind: :error)
+    return
+  }
+
+  toasts.show(step.report())
+}

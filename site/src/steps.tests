@@ -15,3 +15,5 @@ pub fn open_office() -> BrowserTab {
   tab.visit("/")
   tab
 }
+
+pub fn bag_totals(tab: BrowserTab) -> Text { tab.texts(css(".tally")).join("") }

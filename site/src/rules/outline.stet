@@ -2,7 +2,7 @@
 import time { Date }
 import ./book { Book }
 import ./holding { Place }
-import ./parcel { Parcel, cargo_of, parcels_at }
+import ./parcel { Parcel, cargo_of, parcels_at, total_bags }
 import ./review { Spoiler, Status, spoilers, status_of }
 import ./words
 
@@ -97,4 +97,21 @@ fn Line.with_parcels(self) -> List<Line> {
 fn Line.child(self, node: Node, title: Str, parcels: [Parcel]) -> Line {
   blamed = @blamed.filter(spoiler => parcels.has(spoiler.parcel))
   Line { node, parent: @node, title, parcels, day: @day, blamed }
+}
+
+// Where all the bags are. The total is from the waybills, so a reader can check the parts by it.
+pub fn tally(book: Book, lines: Map<Text, Line>) -> Text {
+  var shipped = 0, waiting = 0, stock = 0
+  for _, line in lines {
+    match line.node {
+      :shipment(_) => shipped += total_bags(line.parcels)
+      :waiting => waiting += total_bags(line.parcels)
+      :stock => stock += total_bags(line.parcels)
+      :lot(_) | :parcel(_, _) => {}
+    }
+  }
+
+  received = book.holdings.values().sum(held => Int(held.delivery.bags))
+  "{words.bags(received)}: {shipped.with_commas()} in shipments, "
+    + "{waiting.with_commas()} waiting, {stock.with_commas()} in stock"
 }

@@ -1,6 +1,7 @@
 // How the page words its names, figures and findings.
 import time { Date }
 import zone
+import ./book { Refusal }
 import ./claims { Claim }
 import ./contract { Shipment }
 import ./delivery { Delivery, Measure }
@@ -70,5 +71,16 @@ pub fn delivery_codes(parcels: [Parcel]) -> Text {
     codes.join(", ")
   } else {
     "{codes[..4].join(", ")} and {codes.size - 4} more"
+  }
+}
+
+pub fn refusal(reason: Refusal) -> Text {
+  match reason {
+    :gone => "That's no longer in the book. It may have been changed in another tab."
+    :same_place => "Those bags are there already."
+    :too_few_bags => "There aren't that many bags there."
+    :waybill_taken(waybill) => "Waybill {waybill} is already in the book."
+    :count_of_split_delivery =>
+      "This delivery is split. Bring its bags together before you change their count."
   }
 }

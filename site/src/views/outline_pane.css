@@ -33,6 +33,7 @@
 
 .legend { display: flex; flex-wrap: wrap; gap: 0.25rem 1rem; margin: 0; padding: 0.5rem 1rem; border-top: 1px solid var(--border); color: var(--muted-foreground); font-size: 0.75rem }
 .legend > span { display: flex; gap: 0.35rem; align-items: center }
+.tally { margin-inline-start: auto }
 
 /* Where there's no room for a status's words, its icon stands for them. */
 @container (width < 52rem) {

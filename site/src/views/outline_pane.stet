@@ -2,11 +2,14 @@
 // lost.
 import icons { Icon }
 import extra/tree_view
+import extra/tree_view/movable
 import extra/viewers/trees
+import widgets/toasts
 import ../office
 import ../rules/blend { combined }
 import ../rules/claims { Claim, districts_of, surviving }
-import ../rules/outline { Line }
+import ../rules/outline { Line, tally }
+import ../rules/regrouping { Regrouping, drop_into }
 import ../rules/parcel { total_bags }
 import ./marks { GradeMark, OriginMark, SchemeMarks, StatusBadge }
 
@@ -33,18 +36,34 @@ pub view OutlinePane() {
       <span class="grade">"Grade"</span>
       <span class="schemes">"Certified"</span>
     </div>
-    <tree_view.Rows tree={@tree} label="Shipments, lots and deliveries" class="lines">
-      view row(it) {
-        <tree_view.TreeRow tree={@tree} row={it}>
-          if office.lines.get(it.id) is some(line) { <OutlineLine line={line}/> }
-        </tree_view.TreeRow>
+    <movable.Movable
+      tree={@tree}
+      label="Shipments, lots and deliveries"
+      class="lines"
+      on.move={drop(value)}
+    >
+      view text(row) {
+        if office.lines.get(row.id) is some(line) { <OutlineLine line={line}/> }
       }
-    </tree_view.Rows>
+    </movable.Movable>
     <p class="legend">
       <span><span class="mark fairtrade">"FT"</span>"every bag qualifies"</span>
       <span><s class="mark">"FT"</s>"lost in the mix"</span>
+      <span class="tally">{tally(office.book, office.lines)}</span>
     </p>
   </section>
+}
+
+fn drop(move: movable.Move) {
+  if meaning_of(move) is some(step) {
+    office.regroup(step)
+  } else {
+    toasts.show("Drop a delivery into another lot, or a lot into another shipment.")
+  }
+}
+
+fn meaning_of(move: movable.Move) -> Regrouping? {
+  drop_into(try office.lines.get(move.id), try office.lines.get(try move.parent))
 }
 
 fn item_of(line: Line) -> trees.Item {

@@ -1,5 +1,5 @@
 import test_tabs { css }
-import ../steps { figures, line, open_office }
+import ../steps { figures, line, open_office, bag_totals }
 
 with test_tabs
 
@@ -26,4 +26,45 @@ test "the outline flags each shipment, and the deliveries that spoil one" {
   expect tab.texts(css(".line .badge")) == ["Breaks contract", "Meets contract", "Breaks contract"]
   expect tab.texts(css(".line.blamed .title"))
     == ["D-03 Boafo Ye Na", "D-05 Nhyira", "D-06 Odo Na Eye", "D-10 Nkosuo"]
+}
+
+test "a delivery that's dragged into a lot can cost it a claim, and Undo gives that back" {
+  tab = open_office()
+  tab.drag(line("stock-delivery-17"), line("lot-3"))
+  expect figures(tab, "shipment-2") == "224 | 6.94% | Mixed | I"
+  expect bag_totals(tab) == "1,229 bags: 864 in shipments, 100 waiting, 265 in stock"
+  tab.press("ctrl+z")
+  expect figures(tab, "shipment-2") == "160 | 7.04% | Suhum | I | ORG"
+  expect tab.is_disabled("Undo")
+  tab.click("Redo")
+  tab.reload()
+  expect figures(tab, "shipment-2") == "224 | 6.94% | Mixed | I"
+}
+
+test "a lot's certificates are judged again when it leaves its shipment" {
+  tab = open_office()
+  tab.drag(line("lot-1"), line("waiting"))
+  expect figures(tab, "lot-1") == "200 | 7.15% | Western North | I | FT"
+  tab.drag(line("lot-1"), line("lot-4"))
+  expect tab.texts(line("shipment-3", ".bags")) == ["440"]
+  expect figures(tab, "lot-1") == "200 | 7.15% | Western North | I"
+  tab.drag(line("lot-1"), line("stock"))
+  expect bag_totals(tab) == "1,229 bags: 600 in shipments, 100 waiting, 529 in stock"
+}
+
+test "a delivery that's dropped on a shipment gets a new lot" {
+  tab = open_office()
+  tab.drag(line("stock-delivery-18"), line("shipment-3"))
+  expect tab.texts(line("lot-6", ".bags")) == ["52"]
+  expect tab.texts(line("shipment-3", ".bags")) == ["292"]
+}
+
+test "Escape cancels a drag" {
+  tab = open_office()
+  tab.point_at(line("stock-delivery-17"), 10.0, 8.0)
+  tab.pointer_down()
+  tab.point_at(line("lot-3"), 10.0, 8.0)
+  tab.press("escape")
+  tab.pointer_up()
+  expect tab.texts(line("lot-3", ".bags")) == ["160"] and tab.is_disabled("Undo")
 }

@@ -1,0 +1,80 @@
+// The moves that a clerk makes in the outline, and what a drop on each kind of line means.
+import ./book { Book, Refusal, has_same_bags }
+import ./holding { Place }
+import ./outline { Line, Node }
+import ./parcel { total_bags }
+import ./words
+
+// A new lot is made in the given shipment, or in none.
+pub type Destination = place(Place) | new_lot(Int?)
+
+pub type Regrouping =
+  | bags(delivery: Int, count: Int, from: Place, to: Destination)
+  | lot(lot: Int, shipment: Int?)
+  | break_up(lot: Int)
+
+// Returns the line where the bags are afterward.
+pub fn apply(edit book: Book, step: Regrouping) -> Node {
+  claim has_same_bags(old book, book)
+
+  match step {
+    :bags(id, count, from, to) => {
+      target = match to {
+        :place(place) => place
+        :new_lot(shipment) => Place.lot(book.add_lot(shipment))
+      }
+
+      book.move_bags(id, count, from, target)
+      :parcel(id, target)
+    }
+    :lot(lot, shipment) => {
+      book.move_lot(lot, shipment)
+      :lot(lot)
+    }
+    :break_up(lot) => {
+      book.break_up_lot(lot)
+      :stock
+    }
+  }
+}
+
+// Returns none for a drop that would change nothing, or that has no meaning.
+pub fn drop_into(moved: Line, target: Line) -> Regrouping? {
+  // Lots don't nest, so one that's dropped in another goes beside it.
+  parent = if moved.node is :lot(_) and target.node is :lot(_) {
+    try target.parent
+  } else {
+    target.node
+  }
+
+  if moved.parent == parent { return none }
+  match (moved.node, parent) {
+    (:parcel(id, from), _) => :bags(id, total_bags(moved.parcels), from, try destination_at(parent))
+    (:lot(lot), :shipment(id)) => :lot(lot, id)
+    (:lot(lot), :waiting) => :lot(lot, none)
+    (:lot(lot), :stock) => :break_up(lot)
+    else => none
+  }
+}
+
+pub fn destination_at(node: Node) -> Destination? {
+  match node {
+    :shipment(id) => :new_lot(id)
+    :waiting => :new_lot(none)
+    :lot(id) => :place(:lot(id))
+    :stock => :place(:stock)
+    :parcel(_, _) => none
+  }
+}
+
+pub fn Regrouping.report(self) -> Text {
+  match self {
+    :bags(id, count, _, to) => {
+      target = if to is :place(place) { words.place(place) } else { "a new lot" }
+      "Moved {words.bags(count)} of {words.delivery_code(id)} to {target}."
+    }
+    :lot(lot, some(shipment)) => "Moved Lot {lot} to S-{shipment}."
+    :lot(lot, none) => "Took Lot {lot} out of its shipment."
+    :break_up(lot) => "Broke up Lot {lot}. Its bags are back in stock."
+  }
+}

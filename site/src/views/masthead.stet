@@ -1,0 +1,28 @@
+import icons { Icon }
+import ../office
+
+pub view Masthead() {
+  <header class="masthead dark">
+    <h1><Icon name={icons.bean}/>"Cocoa Lots and Claims"</h1>
+    <div class="row end">
+      <button
+        class="ghost icon"
+        aria-label="Undo"
+        data-tip="Undo"
+        disabled={not office.can_undo}
+        on.click={office.undo()}
+      >
+        <Icon name={icons.undo_2}/>
+      </button>
+      <button
+        class="ghost icon"
+        aria-label="Redo"
+        data-tip="Redo"
+        disabled={not office.can_redo}
+        on.click={office.redo()}
+      >
+        <Icon name={icons.redo_2}/>
+      </button>
+    </div>
+  </header>
+}
