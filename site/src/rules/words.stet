@@ -37,6 +37,8 @@ pub fn claim_name(said: Claim) -> Text {
   }
 }
 
+pub fn claim_names(listed: [Claim]) -> Text { listed.map(said => claim_name(said)).join(", ") }
+
 pub fn status(found: Status) -> Text {
   match found {
     :ready => "Meets contract"

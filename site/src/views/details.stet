@@ -2,8 +2,8 @@
 import ../office
 import ../rules/outline { Line }
 import ../rules/words
-import ./claims_panel { ClaimsPanel, Sacks }
-import ./marks { QualityFacts }
+import ./claims_panel { Sacks }
+import ./lot_details { LotDetails }
 import ./parcel_details { ParcelDetails }
 import ./shipment_details { ShipmentDetails }
 
@@ -15,7 +15,7 @@ pub view Details() {
       :shipment(id) => if office.book.shipments.get(id) is some(shipment) {
         <ShipmentDetails shipment={shipment} line={line}/>
       }
-      :lot(_) => <LotDetails line={line}/>
+      :lot(id) => <LotDetails id={id} line={line}/>
       :parcel(_, _) => if line.parcels.first() is some(part) {
         <ParcelDetails part={part} line={line}/>
       }
@@ -29,16 +29,6 @@ pub view Details() {
       />
     }
   </article>
-}
-
-view LotDetails(line: Line) {
-  <header>
-    <hgroup><h2>{line.title}</h2><p>{words.amount(line.parcels)}</p></hgroup>
-  </header>
-  <ClaimsPanel line={line}/>
-  if not line.parcels.is_empty() {
-    <section><h3>"Quality of the lot"</h3><QualityFacts parcels={line.parcels}/></section>
-  }
 }
 
 view StoreDetails(line: Line, about: Str) {

@@ -1,13 +1,17 @@
 // A delivery's readings and certificates, and where each of its bags is.
+import icons { Icon }
 import time { Date }
 import ../office
 import ../rules/delivery { Certificate, Measure }
 import ../rules/outline { Line }
 import ../rules/parcel { Parcel, parts_of }
 import ../rules/words
+import ./move_dialog { MoveDialog }
 import ./spoilers_panel { Faults }
 
 pub view ParcelDetails(part: Parcel, line: Line) {
+  var is_moving = false
+
   given = part.delivery
 
   <header>
@@ -17,7 +21,11 @@ pub view ParcelDetails(part: Parcel, line: Line) {
         "{given.district} district · Waybill {given.waybill} · Received {words.date(given.received)}"
       </p>
     </hgroup>
+    <div class="row">
+      <button on.click={@is_moving = true}><Icon name={icons.split}/>"Move or split"</button>
+    </div>
   </header>
+  if @is_moving { <MoveDialog part={part} on.close={@is_moving = false}/> }
   if line.blamed.first() is some(spoiler) {
     <div class="alert danger">
       <div>

@@ -1,0 +1,52 @@
+import test_tabs { css, role }
+import ../steps { bag_totals, line, open_office }
+
+with test_tabs
+
+test "a split warns of the claims that it costs, and keeps every bag and kilogram" {
+  tab = open_office()
+  tab.click(line("stock-delivery-17"))
+  tab.click("Move or split")
+  tab.type("Bags to move", "21")
+  tab.type("To", "Lot 3 in S-2")
+  expect tab.texts(css(".cost"))
+    == ["Lot 3 would lose: Suhum district, Eastern region, Organic certified."]
+  tab.click("Move bags")
+  expect tab.texts(css(".whereabouts :is(strong, button, small, .number)")) == [
+    "Lot 3",
+    "Numbered 1–21",
+    "21 bags · 1,309.8 kg",
+    "Unassigned stock",
+    "Numbered 22–64",
+    "43 bags · 2,682.2 kg",
+  ]
+  expect tab.is_visible("64 bags · 3,992.0 kg")
+  expect bag_totals(tab) == "1,229 bags: 821 in shipments, 100 waiting, 308 in stock"
+}
+
+test "a move needs a place, and a count of bags that are there" {
+  tab = open_office()
+  tab.click(line("stock-delivery-17"))
+  tab.click("Move or split")
+  tab.click("Move bags")
+  expect tab.is_visible("Choose where the bags go.")
+  tab.type("To", "A new lot without a shipment")
+  for count in ["65", "0", "-3", "2.5", ""] {
+    tab.type("Bags to move", count)
+    tab.click("Move bags")
+    expect tab.is_visible("Enter a whole number of bags from 1 to 64.")
+  }
+
+  tab.click("Cancel")
+  expect tab.is_disabled("Undo")
+}
+
+test "a lot can be moved and broken up without dragging" {
+  tab = open_office()
+  tab.click(line("lot-5"))
+  tab.click("Move lot")
+  tab.click(role(:menuitem, "S-3 Elbe Grinders"))
+  expect tab.texts(line("shipment-3", ".bags")) == ["340"]
+  tab.click("Break up")
+  expect bag_totals(tab) == "1,229 bags: 800 in shipments, 0 waiting, 429 in stock"
+}
