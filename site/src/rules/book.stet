@@ -4,7 +4,13 @@ import ./contract { Shipment }
 import ./delivery { Delivery }
 import ./holding { Holding, Place }
 
-pub type Refusal = gone | same_place | too_few_bags | waybill_taken(Text) | count_of_split_delivery
+pub type Refusal =
+  | gone
+  | same_place
+  | too_few_bags
+  | waybill_taken(Text)
+  | count_of_split_delivery
+  | harmful_swap
 
 pub data Lot { shipment: Int? }
 

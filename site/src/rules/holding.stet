@@ -103,11 +103,11 @@ pub fn Holding.ranges_at(self, place: Place) -> List<BagRange> {
   ranges
 }
 
-// The weight of the bags at this place, in tenths of a kilogram.
-pub fn Holding.weight_at(self, place: Place) -> Int {
-  @ranges_at(place).sum(
-    range => @delivery.weight_of_first(range.last) - @delivery.weight_of_first(range.first - 1)
-  )
+pub fn Holding.weight_at(self, place: Place) -> Int { weight_of(@delivery, @ranges_at(place)) }
+
+// The weight of these bags, in tenths of a kilogram.
+pub fn weight_of(delivery: Delivery, ranges: [BagRange]) -> Int {
+  ranges.sum(it => delivery.weight_of_first(it.last) - delivery.weight_of_first(it.first - 1))
 }
 
 // Each place that has any of the bags, in the order of their numbers.

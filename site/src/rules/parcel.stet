@@ -1,7 +1,7 @@
 // A parcel is the bags of one delivery that are in one place. Every group is a list of them.
 import ./book { Book }
 import ./delivery { BagCount, Delivery }
-import ./holding { BagRange, Holding, Place }
+import ./holding { BagRange, Holding, Place, weight_of }
 
 // In tenths of a kilogram.
 pub type Weight = Int where 1 <= it <= 100_000_000
@@ -77,3 +77,23 @@ pub fn parts_of(book: Book, id: Int) -> List<Parcel> {
 pub fn total_bags(parcels: [Parcel]) -> Int { parcels.sum(part => Int(part.bags)) }
 
 pub fn total_weight(parcels: [Parcel]) -> Int { parcels.sum(part => Int(part.weight)) }
+
+// The bags that a move of this many would take, and those that it would leave.
+pub fn Parcel.split(self, count: Int) -> (List<Parcel>, List<Parcel>) {
+  var taken = List<BagRange>(), kept = List<BagRange>(), left = count
+  for range in @ranges {
+    cut = min(range.first + left, range.last + 1)
+    if cut > range.first { taken.push(BagRange { first: range.first, last: cut - 1 }) }
+    if cut <= range.last { kept.push(BagRange { first: cut, last: range.last }) }
+    left -= cut - range.first
+  }
+
+  (@only(taken), @only(kept))
+}
+
+// A parcel can't be empty, so this is a list of one or none.
+fn Parcel.only(self, ranges: [BagRange]) -> List<Parcel> {
+  if ranges.is_empty() { return [] }
+  bags = ranges.sum(range => range.last - range.first + 1)
+  [Parcel { ..self, ranges, bags, weight: weight_of(@delivery, ranges) }]
+}

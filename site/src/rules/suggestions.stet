@@ -1,0 +1,118 @@
+// Searches the stock for bags to swap with those that spoil a contract.
+import ./book { Book }
+import ./claims { Claim, surviving }
+import ./contract { Shipment }
+import ./parcel { Parcel, cargo_of, parcels_at }
+import ./review { Spoiler, Term, is_ready, spoilers, terms_of }
+import ./swaps { Swap }
+
+// A shipment as it stands. `excess` is how hard the cargo pulls above each average's limit, and
+// `stock` leaves out what could never go in this shipment.
+pub data Situation {
+  shipment: Shipment,
+  cargo: List<Parcel>,
+  claims: List<Claim>,
+  excess: Map<Term, Int>,
+  stock: List<Parcel>,
+}
+
+pub fn situation_of(book: Book, id: Int) -> Situation? {
+  shipment = try book.shipments.get(id)
+  (cargo, terms) = (cargo_of(book, id), terms_of(shipment.contract))
+  averages = terms.filter(term => term is :limit(limit, _) and limit.method == :average)
+  Situation {
+    shipment,
+    cargo,
+    claims: surviving(cargo, shipment.ships_on),
+    excess: Map.of(averages, term => (term, term.excess(cargo))),
+    stock: parcels_at(book, :stock)
+      .filter(part => terms.all(term => term.fault(shipment, part)?.can_be_diluted() else true)),
+  }
+}
+
+// The swaps that would help with this spoiler, best first. The best deals with the most of it, and
+// then costs the fewest claims, uses up the fewest certificates and takes the oldest cocoa.
+pub fn Situation.swaps_for(self, spoiler: Spoiler) -> List<Swap> {
+  :lot(lot) = spoiler.parcel.place else return []
+  var ranked = @stock.filter_map(offered => {
+    bags = try @bags_to_trade(spoiler, offered)
+    after = @excess_after(spoiler.parcel.split(bags).0, offered.split(bags).0)
+    if not @is_no_worse(after) { return none }
+    unsolved = if spoiler.must_go() {
+      spoiler.parcel.bags - bags
+    } else {
+      blamed_excess(spoiler, after)
+    }
+
+    some(
+      (
+        (unsolved, @cost_of(offered)),
+        Swap { lot, outgoing: spoiler.parcel.id, incoming: offered.id, bags },
+      )
+    )
+  })
+
+  ranked.sort_by(pair => pair.0)
+  ranked.map(pair => pair.1)
+}
+
+// A parcel that's blamed only for averages gives up no more bags than it takes to mend those.
+fn Situation.bags_to_trade(self, spoiler: Spoiler, offered: Parcel) -> Int? {
+  var low = 1, high = Int(min(spoiler.parcel.bags, offered.bags))
+  if spoiler.must_go() { return high }
+  least = @left_after(spoiler, offered, high)
+  if least >= blamed_excess(spoiler, @excess) { return none }
+  while low < high {
+    middle = (low + high) / 2
+    if @left_after(spoiler, offered, middle) <= least { high = middle } else { low = middle + 1 }
+  }
+
+  high
+}
+
+fn Situation.left_after(self, spoiler: Spoiler, offered: Parcel, bags: Int) -> Int {
+  blamed_excess(spoiler, @excess_after(spoiler.parcel.split(bags).0, offered.split(bags).0))
+}
+
+fn blamed_excess(spoiler: Spoiler, excess: Map<Term, Int>) -> Int {
+  spoiler.faults.sum(fault => {
+    :above(limit, most) = fault else return 0
+    max(0, excess.get(:limit(limit, most)) else 0)
+  })
+}
+
+pub fn Situation.excess_after(self, removed: [Parcel], added: [Parcel]) -> Map<Term, Int> {
+  var after = @excess
+  for term, edit amount in after { amount += term.excess(added) - term.excess(removed) }
+  after
+}
+
+// No average goes over its limit, or further over it.
+pub fn Situation.is_no_worse(self, after: Map<Term, Int>) -> Bool {
+  after.all((term, amount) => amount <= max(0, @excess.get(term) else 0))
+}
+
+pub fn Situation.cost_of(self, offered: Parcel) -> (Int, Int, Int) {
+  given = offered.delivery
+  lost = @claims.count(said => not said.is_true_of(given, @shipment.ships_on))
+  (lost, given.certificates.size, given.received.day_number())
+}
+
+pub data Effect { offered: Parcel, mended: List<Term>, lost: List<Claim> }
+
+pub fn Situation.effect_of(self, swap: Swap) -> Effect? {
+  offered = try @stock.first_where(part => part.id == swap.incoming)
+  var after = offered.split(swap.bags).0
+  for part in @cargo {
+    is_outgoing = part.id == swap.outgoing and part.place == :lot(swap.lot)
+    after.append(part.split(if is_outgoing { swap.bags } else { 0 }).1)
+  }
+
+  Effect {
+    offered,
+    mended: terms_of(@shipment.contract).filter(
+      term => term.verdict(@shipment, @cargo) != :met and term.verdict(@shipment, after) == :met
+    ),
+    lost: @claims.filter(said => not said.survives(after, @shipment.ships_on)),
+  }
+}

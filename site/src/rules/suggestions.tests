@@ -1,0 +1,60 @@
+import ./book { Refusal }
+import ./fixtures {
+  Demands, Recipe, certified, from_district, limited, loaded, order, reading, sound,
+}
+import ./swaps { make_swaps }
+
+fn suggested(book: Book) -> List<Swap> {
+  now = situation_of(book, 1) else panic("there's a shipment")
+  spoilers(now.shipment, now.cargo).flat_map(spoiler => now.swaps_for(spoiler))
+}
+
+test "an average is mended with the fewest bags" {
+  book =
+    loaded(limited(order(20), :moisture, 7.5), [reading(sound(20), :moisture, 8.0)], [sound(30)])
+  expect suggested(book) == [Swap { lot: 1, outgoing: 1, incoming: 2, bags: 10 }]
+}
+
+test "stock that's untested, or that would break another term, isn't offered" {
+  shipment = limited(limited(order(20), :slaty, 3.0), :moisture, 7.5)
+  stock = [reading(sound(20), :slaty, none), reading(sound(20), :moisture, 7.6)]
+  var book = loaded(shipment, [reading(sound(20), :slaty, 5.0)], stock)
+  expect suggested(book).is_empty()
+  wet = Swap { lot: 1, outgoing: 1, incoming: 3, bags: 20 }
+  expect make_swaps(edit book, 1, [wet]) fails Refusal.harmful_swap
+}
+
+test "the best swap replaces every bad bag, keeps the claims and spares certified stock" {
+  stock = [sound(19), from_district(sound(20), "Suhum"), certified(sound(20), :organic), sound(25)]
+  book = loaded(limited(order(20), :slaty, 3.0), [reading(sound(20), :slaty, 5.0)], stock)
+  expect suggested(book).map(swap => (swap.incoming, swap.bags))
+    == [(5, 20), (4, 20), (3, 20), (2, 19)]
+}
+
+test "every suggestion is accepted, and does just what it said" (
+  aboard: List<Recipe>,
+  stock: List<Recipe>,
+  demands: Demands,
+) {
+  shipment = demands.shipment(40)
+  var book = loaded(shipment, aboard.map(it => it.delivery()), stock.map(it => it.delivery()))
+
+  // With its second bag in stock, the first parcel has a gap in its numbers.
+  if (aboard.first()?.size else 0) > 0 {
+    book.move_bags(1, 2, :lot(1), :stock)
+    book.move_bags(1, 1, :stock, :lot(1))
+  }
+
+  now = situation_of(book, 1) else panic("there's a shipment")
+  for swap in suggested(book) {
+    effect = now.effect_of(swap) else panic("the swap is from this stock")
+    var swapped = copy book
+    make_swaps(edit swapped, 1, [swap])
+    after = cargo_of(swapped, 1)
+    expect effect.lost == now.claims.filter(said => not said.survives(after, shipment.ships_on))
+    for term in terms_of(shipment.contract) {
+      was_met = term.verdict(shipment, now.cargo) == :met
+      expect (term.verdict(shipment, after) == :met) == (was_met or effect.mended.has(term))
+    }
+  }
+}
