@@ -36,6 +36,7 @@ s.mark { border: 1px dashed var(--muted-foreground); color: var(--muted-foregrou
 .details { display: flex; flex-direction: column; gap: 1.4rem; height: 100%; overflow-y: auto; padding: 1.25rem clamp(1rem, 3%, 2rem) 4rem; outline: none; container-type: inline-size; overflow-wrap: break-word }
 .details > * { flex: none }
 .details > header { display: flex; flex-wrap: wrap; gap: 0.6rem 1rem; align-items: start; justify-content: space-between }
+.details section p { margin: 0 }
 .details hgroup { min-width: 0 }
 .details h2 { font-size: 1.6rem }
 .details > section { display: grid; grid-template-columns: minmax(0, 1fr); gap: 0.6rem }
@@ -50,3 +51,6 @@ h2, h3 { font-family: var(--font-heading) }
 
 /* The palette's own tint is too close to the red that marks a fault. */
 .app [role=treeitem][aria-selected=true] { background: color-mix(in srgb, var(--pod) 24%, var(--card)) }
+
+/* A step that the page offers to take. */
+.plan { display: flex; flex-wrap: wrap; gap: 0.6rem 1rem; align-items: center; justify-content: space-between; padding: 0.7rem 0.85rem; border: 1px solid var(--pod); border-radius: var(--radius); background: color-mix(in srgb, var(--pod) 16%, var(--card)) }

@@ -4,7 +4,8 @@ import storage
 import time { Date }
 import extra/undo { History }
 import widgets/toasts
-import ./rules/book { Book }
+import ./rules/book { Book, Refusal }
+import ./rules/swaps { Swap, make_swaps }
 import ./rules/regrouping { Regrouping }
 import ./rules/words
 import ./rules/outline { Line, Node, lines_of }
@@ -70,9 +71,18 @@ pub fn redo() {
 // Makes the move and follows it, or else says why it can't be made.
 pub fn regroup(step: Regrouping) {
   @chosen = change(newest => regrouping.apply(edit newest, step)) catch refusal {
-    toasts.show(words.refusal(refusal), kind: :error)
-    return
+    return complain(refusal)
   }
 
   toasts.show(step.report())
 }
+
+pub fn swap(shipment: Int, swaps: [Swap]) {
+  change(newest => make_swaps(edit newest, shipment, swaps)) catch refusal {
+    return complain(refusal)
+  }
+
+  toasts.show("Swapped {words.bags(swaps.sum(it => it.bags))} with stock.", kind: :success)
+}
+
+fn complain(refusal: Refusal) { toasts.show(words.refusal(refusal), kind: :error) }

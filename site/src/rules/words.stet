@@ -8,6 +8,7 @@ import ./delivery { Delivery, Measure }
 import ./holding { BagRange, Place }
 import ./parcel { Parcel, total_bags, total_weight }
 import ./review { Status }
+import ./swaps { Swap }
 
 pub fn delivery_code(id: Int) -> Text { "D-{id.zero_pad(2)}" }
 
@@ -86,4 +87,8 @@ pub fn refusal(reason: Refusal) -> Text {
     :count_of_split_delivery =>
       "This delivery is split. Bring its bags together before you change their count."
   }
+}
+
+pub fn swap(trade: Swap) -> Text {
+  "{bags(trade.bags)} of {delivery_code(trade.outgoing)} for {delivery_code(trade.incoming)}"
 }

@@ -13,7 +13,7 @@ pub view Details() {
   <article class="details" aria-label="Details" tabindex="-1" key={line.node.id()}>
     match line.node {
       :shipment(id) => if office.book.shipments.get(id) is some(shipment) {
-        <ShipmentDetails shipment={shipment} line={line}/>
+        <ShipmentDetails id={id} shipment={shipment} line={line}/>
       }
       :lot(id) => <LotDetails id={id} line={line}/>
       :parcel(_, _) => if line.parcels.first() is some(part) {

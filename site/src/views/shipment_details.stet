@@ -6,7 +6,7 @@ import ./marks { StatusBadge }
 import ./spoilers_panel { SpoilersPanel }
 import ./terms_table { TermsTable }
 
-pub view ShipmentDetails(shipment: Shipment, line: Line) {
+pub view ShipmentDetails(id: Int, shipment: Shipment, line: Line) {
   <header>
     <hgroup>
       <h2>{line.title}</h2>
@@ -17,6 +17,6 @@ pub view ShipmentDetails(shipment: Shipment, line: Line) {
     if line.status is some(status) { <StatusBadge status={status}/> }
   </header>
   <ClaimsPanel line={line}/>
-  if not line.blamed.is_empty() { <SpoilersPanel line={line}/> }
+  if not line.blamed.is_empty() { <SpoilersPanel id={id} blamed={line.blamed}/> }
   <TermsTable shipment={shipment} cargo={line.parcels}/>
 }

@@ -1,21 +1,56 @@
-// The deliveries that spoil a contract, and why.
+// The deliveries that spoil a contract, why they do, and what could take their place.
+import icons { Icon }
 import time { Date }
 import ../office
-import ../rules/findings { explain }
-import ../rules/outline { Line }
-import ../rules/review { Spoiler }
+import ../rules/findings { explain, term_name }
+import ../rules/plans { Plan, plan_swaps }
+import ../rules/review { Spoiler, Status }
+import ../rules/suggestions { Effect, Situation, situation_of }
+import ../rules/swaps { Swap }
 import ../rules/words
 
-pub view SpoilersPanel(line: Line) {
+const most_offers = 3
+
+pub view SpoilersPanel(id: Int, blamed: [Spoiler]) {
+  live situation = situation_of(office.book, id)
+  live plan = plan_swaps(office.book, id)
+
+  now = @situation else return
+
   <section>
     <h3>"What spoils the contract"</h3>
-    for spoiler in line.blamed key (spoiler.parcel.id, spoiler.parcel.place) {
-      <SpoilerCard spoiler={spoiler} ships_on={line.day}/>
+    if @plan is some(plan) { <PlanCard id={id} plan={plan}/> }
+    for spoiler in blamed key (spoiler.parcel.id, spoiler.parcel.place) {
+      <SpoilerCard id={id} spoiler={spoiler} now={now}/>
     }
   </section>
 }
 
-view SpoilerCard(spoiler: Spoiler, ships_on: Date) {
+view PlanCard(id: Int, plan: Plan) {
+  count = plan.swaps.size.with_noun("swap", "swaps")
+
+  <div class="plan">
+    <div>
+      <strong>"{count} with stock would {promise(plan.outcome)}."</strong>
+      <ol>
+        for at, swap in plan.swaps key at { <li>{words.swap(swap)}</li> }
+      </ol>
+    </div>
+    <button class="primary" on.click={office.swap(id, plan.swaps)}>
+      <Icon name={icons.arrow_left_right}/>"Make {count}"
+    </button>
+  </div>
+}
+
+table promise(outcome: Status) -> Str {
+  :ready                => "meet the contract"
+  :short(_) or :over(_) => "meet every term but the count"
+  :spoiled or :untested => "help, but not meet the contract"
+}
+
+view SpoilerCard(id: Int, spoiler: Spoiler, now: Situation) {
+  live offers = now.swaps_for(spoiler)
+
   part = spoiler.parcel
 
   <div class="spoiler">
@@ -25,7 +60,36 @@ view SpoilerCard(spoiler: Spoiler, ships_on: Date) {
       </button>
       <small>"{words.bags(part.bags)} in {words.place(part.place)}"</small>
     </h4>
-    <Faults spoiler={spoiler} ships_on={ships_on}/>
+    <Faults spoiler={spoiler} ships_on={now.shipment.ships_on}/>
+    if @offers.is_empty() {
+      <p class="muted">"No swap that would help was found in the stock."</p>
+    }
+    for swap in @offers[..min(@offers.size, most_offers)] key swap {
+      if now.effect_of(swap) is some(effect) {
+        <Offer swap={swap} effect={effect} on.accept={office.swap(id, [swap])}/>
+      }
+    }
+  </div>
+}
+
+view Offer(swap: Swap, effect: Effect, on.accept) {
+  <div class="offer">
+    <p>
+      <span>"{words.bags(swap.bags)} of {words.delivery_name(effect.offered)}"</span>
+      if effect.mended.is_empty() {
+        <small class="muted">"Helps, but isn't enough alone"</small>
+      } else {
+        <small class="success">
+          "Mends {effect.mended.map(term => term_name(term)).join(", ")}"
+        </small>
+      }
+      if not effect.lost.is_empty() {
+        <small class="warning">"Loses {words.claim_names(effect.lost)}"</small>
+      }
+    </p>
+    <button class="small" aria-label="Swap {words.swap(swap)}" on.click={on.accept()}>
+      "Swap"
+    </button>
   </div>
 }
 

@@ -1,0 +1,37 @@
+// Plans of several steps, each of which is the best one at its turn. That's quick, but can miss a
+// combination that would work.
+import ./book { Book }
+import ./parcel { total_bags }
+import ./review { Status, spoilers, status_of }
+import ./suggestions { Situation, situation_of }
+import ./swaps { Swap }
+
+// A longer plan would be slow to find and too long to read. The next one goes on from its end.
+const most_swaps = 20
+
+// `outcome` is the shipment's status once the swaps have been made.
+pub data Plan { swaps: List<Swap>, outcome: Status }
+
+pub fn plan_swaps(book: Book, id: Int) -> Plan? {
+  var trial = copy book, swaps = List<Swap>()
+  var now = try situation_of(book, id)
+  while swaps.size < most_swaps {
+    swap = next_swap(now) else break
+    swap.carry_out(edit trial) catch _ { panic("the swap was found in this book") }
+    swaps.push(swap)
+    now = try situation_of(trial, id)
+  }
+
+  if swaps.is_empty() { none } else { Plan { swaps, outcome: status_of(now.shipment, now.cargo) } }
+}
+
+// The parcels that have to go come first, since their going may mend an average too. The largest
+// of those gets first pick of the stock.
+fn next_swap(now: Situation) -> Swap? {
+  for spoiler in spoilers(now.shipment, now.cargo)
+      .sorted_by(it => (not it.must_go(), -it.parcel.bags)) {
+    if now.swaps_for(spoiler).first() is some(best) { return best }
+  }
+
+  none
+}

@@ -1,0 +1,27 @@
+import ./fixtures { Demands, Recipe, limited, loaded, order, reading, sound }
+import ./parcel { cargo_of }
+import ./swaps { make_swaps }
+
+test "a plan draws on several deliveries, and uses no bag twice" {
+  bad = reading(sound(10), :slaty, 5.0)
+  shipment = limited(order(20), :slaty, 3.0)
+  enough =
+    plan_swaps(loaded(shipment, [bad, bad], [sound(14), sound(6)]), 1) else panic("there's a plan")
+  expect enough.swaps.map(it => (it.outgoing, it.incoming, it.bags))
+    == [(1, 3, 10), (2, 4, 6), (2, 3, 4)]
+  expect enough.outcome == :ready
+  expect plan_swaps(loaded(shipment, [bad, bad], [sound(19)]), 1)?.outcome == some(:spoiled)
+}
+
+test "a plan is accepted, and ends as it promised" (
+  aboard: List<Recipe>,
+  stock: List<Recipe>,
+  demands: Demands,
+) {
+  deliveries = aboard.map(it => it.delivery())
+  shipment = demands.shipment(max(1, deliveries.sum(it => Int(it.bags))))
+  var book = loaded(shipment, deliveries, stock.map(it => it.delivery()))
+  plan = plan_swaps(book, 1) else return
+  make_swaps(edit book, 1, plan.swaps)
+  expect status_of(shipment, cargo_of(book, 1)) == plan.outcome
+}

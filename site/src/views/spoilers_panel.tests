@@ -1,0 +1,50 @@
+import test_tabs { css }
+import ../steps { bag_totals, figures, line, open_office }
+
+with test_tabs
+
+test "the plan mends the contract, brings back its claims, and is one step to undo" {
+  tab = open_office()
+  before = bag_totals(tab)
+  expect tab.texts(css(".plan :is(strong, li)")) == [
+    "3 swaps with stock would meet the contract.",
+    "64 bags of D-06 for D-16",
+    "48 bags of D-03 for D-14",
+    "40 bags of D-05 for D-15",
+  ]
+  tab.click("Make 3 swaps")
+  expect figures(tab, "shipment-1") == "400 | 7.17% | Western North | I | FT | RA"
+  expect tab.texts(css(".details header .badge")) == ["Meets contract"]
+  expect bag_totals(tab) == before
+  tab.click("Undo")
+  expect tab.count(css(".spoiler")) == 3
+}
+
+test "an offer says what it mends and what it loses" {
+  tab = open_office()
+  tab.click(line("shipment-3"))
+
+  // The cargo is 1,170.6 kg·% too wet, and each bag that's swapped for D-17 takes off 81.4.
+  expect tab.texts(css(".offer :is(span, small)"))[..2]
+    == ["15 bags of D-17 Adwuma Pa", "Mends Average moisture"]
+  tab.drag(line("lot-4-delivery-11"), line("lot-5"))
+  tab.click(line("shipment-3"))
+  expect tab.texts(css(".offer .warning"))[0] == "Loses Rainforest Alliance certified"
+}
+
+test "a double click makes one swap, though another offer moves under the pointer" {
+  tab = open_office()
+  tab.double_click("Swap 48 bags of D-03 for D-14")
+  expect tab.texts(css(".spoiler h4 button")) == ["D-05 Nhyira", "D-06 Odo Na Eye"]
+  expect tab.texts(line("stock-delivery-14", ".bags")) == ["12"]
+  tab.click("Undo")
+  expect tab.is_disabled("Undo")
+}
+
+test "with no suitable stock, the page says so" {
+  tab = open_office()
+  tab.drag(line("stock-delivery-17"), line("lot-3"))
+  tab.click(line("shipment-2"))
+  expect tab.is_visible("It's from Tepa, which the contract doesn't allow.")
+  expect tab.is_visible("No swap that would help was found in the stock.")
+}
