@@ -21,6 +21,11 @@
   .app { height: 100dvh }
 }
 
+@media print {
+  :root { --background: white }
+  .app:has(> dialog) > :not(dialog), .toasts { display: none }
+}
+
 .masthead { display: flex; flex-wrap: wrap; gap: 0.25rem 1.5rem; align-items: center; padding: 0.5rem 1rem; border-bottom: 3px solid var(--pod); background: var(--husk); color: #fbf1e0 }
 .masthead h1 { display: flex; gap: 0.5rem; align-items: center; margin: 0; font-size: 1.2rem }
 .masthead h1 svg { color: var(--pod) }
@@ -43,7 +48,7 @@ s.mark { border: 1px dashed var(--muted-foreground); color: var(--muted-foregrou
 .details h3 { display: flex; flex-wrap: wrap; gap: 0 0.6rem; align-items: baseline; margin: 0; font-size: 1.15rem }
 .details h3 small { color: var(--muted-foreground); font: 0.8rem var(--font-sans) }
 
-.facts { display: grid; grid-template-columns: repeat(auto-fit, minmax(7.5rem, 1fr)); gap: 0.75rem; margin: 0 }
+.facts { display: grid; grid-template-columns: repeat(auto-fit, minmax(6.4rem, 1fr)); gap: 0.6rem; margin: 0 }
 .facts dt { color: var(--muted-foreground); font-size: 0.75rem }
 .facts dd { margin: 0; font-weight: 600 }
 

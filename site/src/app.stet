@@ -3,6 +3,7 @@ import widgets/shortcuts { Command }
 import widgets/toasts
 import widgets/tooltips
 import ./office
+import ./views/dialogs { OpenDialog }
 import ./views/masthead { Masthead }
 import ./views/workbench { Workbench }
 
@@ -25,6 +26,7 @@ view Page() {
   <div class="app" on.keydown={press(event)}>
     <Masthead/>
     <main><Workbench/></main>
+    <OpenDialog/>
     <toasts.ToastList/>
     <tooltips.Tooltips/>
   </div>

@@ -80,7 +80,7 @@ fn Row.delivery(self, index: Int, today: Date) -> Delivery {
 
   certificates = @schemes.map(scheme => Certificate {
     scheme,
-    number: "{scheme.initials}-GH-{3100 + index * 37}",
+    number: "GH-{3100 + Int(scheme) * 2000 + index * 37}",
     valid_from: shift(today, @days_left - 364),
     valid_until: shift(today, @days_left),
   })

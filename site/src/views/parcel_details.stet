@@ -6,12 +6,10 @@ import ../rules/delivery { Certificate, Measure }
 import ../rules/outline { Line }
 import ../rules/parcel { Parcel, parts_of }
 import ../rules/words
-import ./move_dialog { MoveDialog }
+import ./dialogs
 import ./spoilers_panel { Faults }
 
 pub view ParcelDetails(part: Parcel, line: Line) {
-  var is_moving = false
-
   given = part.delivery
 
   <header>
@@ -22,10 +20,11 @@ pub view ParcelDetails(part: Parcel, line: Line) {
       </p>
     </hgroup>
     <div class="row">
-      <button on.click={@is_moving = true}><Icon name={icons.split}/>"Move or split"</button>
+      <button on.click={dialogs.open(:move(part.id, part.place))}>
+        <Icon name={icons.split}/>"Move or split"
+      </button>
     </div>
   </header>
-  if @is_moving { <MoveDialog part={part} on.close={@is_moving = false}/> }
   if line.blamed.first() is some(spoiler) {
     <div class="alert danger">
       <div>

@@ -1,0 +1,46 @@
+// The dialog that's open. It's drawn outside the panes, which are replaced when the window narrows.
+import widgets/dialog
+import ../office
+import ../rules/holding { Place }
+import ../rules/parcel { cargo_of, parts_of }
+import ../rules/words
+import ./move_dialog { MoveDialog }
+import ./packing_list { PackingList }
+
+pub type Purpose = move(Int, Place) | packing_list(Int)
+
+var current: Purpose? = none
+
+pub fn open(purpose: Purpose) { @current = purpose }
+
+fn close() { @current = none }
+
+pub view OpenDialog() {
+  match @current {
+    none => {}
+    some(:move(id, place)) => if parts_of(office.book, id).first_where(it => it.place == place)
+        is some(part) {
+      <MoveDialog part={part} on.close={close()}/>
+    } else {
+      <Gone/>
+    }
+    some(:packing_list(id)) => if office.book.shipments.get(id) is some(shipment) {
+      <PackingList
+        id={id}
+        shipment={shipment}
+        cargo={cargo_of(office.book, id)}
+        on.close={close()}
+      />
+    } else {
+      <Gone/>
+    }
+  }
+}
+
+// Takes the place of a dialog whose subject another tab has removed.
+view Gone() {
+  <dialog.Dialog aria-label="No longer there" on.close={close()}>
+    <p>{words.refusal(:gone)}</p>
+    <button on.click={close()}>"Close"</button>
+  </dialog.Dialog>
+}

@@ -1,0 +1,21 @@
+@media screen {
+  .packing { width: 58rem; max-width: calc(100vw - 1rem) }
+}
+
+.paper :global(td.wrap) { min-width: 0 }
+.tools { margin-bottom: 1rem }
+.paper { display: flex; flex-direction: column; gap: 0.9rem }
+.paper > header { display: flex; flex-wrap: wrap; align-items: baseline; justify-content: space-between; padding-bottom: 0.4rem; border-bottom: 3px double var(--foreground) }
+h2 { margin: 0; font-size: 1.7rem }
+p { max-width: none; margin: 0 }
+.draft { padding: 0.5rem 0.75rem; border: 2px solid var(--bad); color: var(--bad); font-weight: 650 }
+.valid { display: block; white-space: pre-line }
+.total { font-weight: 700; text-align: end }
+.signatures { display: flex; gap: 3rem; padding-top: 2.5rem; break-inside: avoid }
+.signatures span { flex: 1; border-top: 1px solid var(--foreground); font-size: 0.75rem }
+
+@media print {
+  .tools { display: none }
+  small { font-size: 8pt }
+  .paper :global(:is(td, th)) { min-width: 0; padding-inline: 0.35rem; font-size: 9pt }
+}

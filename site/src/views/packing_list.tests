@@ -1,0 +1,48 @@
+import test_tabs { css }
+import ../steps { line, open_office }
+
+with test_tabs
+
+test "the packing list traces every bag, including those of a split delivery" {
+  tab = open_office()
+  tab.click(line("shipment-3"))
+  tab.click("Make 1 swap")
+  tab.click("Packing list")
+  expect tab.texts(css(".parties dd")) == ["Elbe Grinders", "EG-5540", "Hamburg", "27 Mar 2027"]
+  expect tab.texts(css(".packing tbody td"))
+      .filter(it => it != "")
+      .chunks(8)
+      .map(row => row.join("|"))
+    == [
+      "Lot 4|D-09 WB-48314|Mmoa Tepa|1–88|88|5,497.0 kg|7.3%|RA GH-5396 to 27 Sep 2027",
+      "Lot 4|D-10 WB-48327|Nkosuo Offinso|16–72|57|3,594.2 kg|8.0%|RA GH-5433 to 27 Sep 2027",
+      "Lot 4|D-11 WB-48340|Biakoye Goaso|1–80|80|5,008.5 kg|7.5%|none",
+      "Lot 4|D-17 WB-48418|Adwuma Pa Tepa|1–15|15|935.6 kg|6.7%|none",
+    ]
+  expect tab.is_visible("Total: 240 bags · 15,035.3 kg")
+  expect tab.count(css(".draft")) == 0
+  tab.click("Download CSV")
+  expect tab.downloads()[0].text().lines()[4]
+    == "Lot 4,D-17,WB-48418,Adwuma Pa,Tepa,1–15,15,935.6,6.7,"
+}
+
+test "a list for a spoiled shipment prints as a draft, and isn't called certified" {
+  tab = open_office()
+  tab.click("Packing list")
+  tab.set_printing(true)
+  tab.resize(720, 1000)  // A sheet is too narrow for two panes.
+  expect not tab.is_visible("Print") and not tab.is_visible(line("lot-1"))
+  expect tab.has_text(
+    css(".draft"),
+    "met: Average moisture, Highest moisture, Mouldy beans, Fairtrade.",
+  )
+  expect tab.texts(css(".valid"))[2] == "none"
+  expect tab.texts(css(".claimed"))
+    == ["True of every bag: Western North region, Grade II or better."]
+  tab.set_printing(false)
+  tab.resize(1440, 1400)
+  tab.click("Close")
+  tab.click("Make 3 swaps")
+  tab.click("Packing list")
+  expect tab.is_visible("Print") and tab.has_text(css(".claimed"), "Fairtrade certified")
+}
