@@ -1,4 +1,5 @@
 // Cocoa Lots and Claims: what can still be said of cocoa once it's grouped for a buyer.
+import widgets/dialog
 import widgets/shortcuts { Command }
 import widgets/toasts
 import widgets/tooltips
@@ -27,6 +28,7 @@ view Page() {
     <Masthead/>
     <main><Workbench/></main>
     <OpenDialog/>
+    <dialog.ConfirmDialog/>
     <toasts.ToastList/>
     <tooltips.Tooltips/>
   </div>

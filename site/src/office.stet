@@ -8,6 +8,7 @@ import ./rules/book { Book, Refusal }
 import ./rules/swaps { Swap, make_swaps }
 import ./rules/regrouping { Regrouping }
 import ./rules/words
+import ./rules/delivery { Delivery }
 import ./rules/outline { Line, Node, lines_of }
 import ./rules/sample { sample_book }
 
@@ -83,6 +84,16 @@ pub fn swap(shipment: Int, swaps: [Swap]) {
   }
 
   toasts.show("Swapped {words.bags(swaps.sum(it => it.bags))} with stock.", kind: :success)
+}
+
+// `existing` is the id and the delivery that the form began with, or none for a new one.
+pub fn save_delivery(existing: (Int, Delivery)?, entered: Delivery) {
+  (id, seen) =
+    existing else return select(:parcel(change(newest => newest.receive(entered)), :stock))
+  change(newest => {
+    if newest.holdings.get(id)?.delivery != seen { fail Refusal.changed }
+    newest.correct(id, entered)
+  })
 }
 
 fn complain(refusal: Refusal) { toasts.show(words.refusal(refusal), kind: :error) }

@@ -6,6 +6,7 @@ import ./holding { Holding, Place }
 
 pub type Refusal =
   | gone
+  | changed
   | same_place
   | too_few_bags
   | waybill_taken(Text)

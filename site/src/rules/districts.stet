@@ -1,4 +1,5 @@
 // The cocoa districts that the page offers. A clerk can type any other, which then has no region.
+import text_search
 import unicode
 
 pub table Region | label: Str {
@@ -35,7 +36,11 @@ const regions: Map<Text, Region> = Map.of(
   pair => pair,
 )
 
-pub const known: List<Text> = regions.keys().sorted()
+const known: List<Text> = regions.keys().sorted()
+
+pub fn matching(typed: Str) -> List<Text> {
+  known.filter(name => text_search.contains(name, typed.trim()))
+}
 
 pub fn region_of(district: Str) -> Region? { regions.get(district) }
 

@@ -4,10 +4,11 @@ import ../office
 import ../rules/holding { Place }
 import ../rules/parcel { cargo_of, parts_of }
 import ../rules/words
+import ./delivery_form { DeliveryForm }
 import ./move_dialog { MoveDialog }
 import ./packing_list { PackingList }
 
-pub type Purpose = move(Int, Place) | packing_list(Int)
+pub type Purpose = move(Int, Place) | packing_list(Int) | new_delivery | edit_delivery(Int)
 
 var current: Purpose? = none
 
@@ -21,6 +22,12 @@ pub view OpenDialog() {
     some(:move(id, place)) => if parts_of(office.book, id).first_where(it => it.place == place)
         is some(part) {
       <MoveDialog part={part} on.close={close()}/>
+    } else {
+      <Gone/>
+    }
+    some(:new_delivery) => <DeliveryForm existing={none} on.close={close()}/>
+    some(:edit_delivery(id)) => if office.book.holdings.get(id) is some(held) {
+      <DeliveryForm existing={(id, held.delivery)} on.close={close()}/>
     } else {
       <Gone/>
     }

@@ -1,10 +1,14 @@
 import icons { Icon }
 import ../office
+import ./dialogs
 
 pub view Masthead() {
   <header class="masthead dark">
     <h1><Icon name={icons.bean}/>"Cocoa Lots and Claims"</h1>
     <div class="row end">
+      <button class="ghost" on.click={dialogs.open(:new_delivery)}>
+        <Icon name={icons.plus}/>"New delivery"
+      </button>
       <button
         class="ghost icon"
         aria-label="Undo"

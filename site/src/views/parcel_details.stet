@@ -1,6 +1,7 @@
 // A delivery's readings and certificates, and where each of its bags is.
 import icons { Icon }
 import time { Date }
+import widgets/dialog
 import ../office
 import ../rules/delivery { Certificate, Measure }
 import ../rules/outline { Line }
@@ -22,6 +23,17 @@ pub view ParcelDetails(part: Parcel, line: Line) {
     <div class="row">
       <button on.click={dialogs.open(:move(part.id, part.place))}>
         <Icon name={icons.split}/>"Move or split"
+      </button>
+      <button on.click={dialogs.open(:edit_delivery(part.id))}>
+        <Icon name={icons.pencil}/>"Edit"
+      </button>
+      <button
+        class="ghost icon"
+        aria-label="Delete delivery"
+        data-tip="Delete delivery"
+        on.click={ask_to_delete(part.id, given.bags)}
+      >
+        <Icon name={icons.trash_2}/>
       </button>
     </div>
   </header>
@@ -52,6 +64,20 @@ pub view ParcelDetails(part: Parcel, line: Line) {
       for at, held in given.certificates key at { <CertificateRow held={held} day={line.day}/> }
     </ul>
   </section>
+}
+
+action ask_to_delete(id: Int, bags: Int) {
+  skip if running
+
+  detail = "That takes {words.bags(bags)} out of the book, wherever they are."
+  if await dialog.confirm(
+    "Delete {words.delivery_code(id)}?",
+    detail,
+    accept: "Delete",
+    is_destructive: true,
+  ) {
+    office.change(book => book.remove_delivery(id))
+  }
 }
 
 view Whereabouts(part: Parcel) {

@@ -1,0 +1,73 @@
+// A delivery as it's typed, before anything in it has been checked.
+import ./delivery { Certificate, Delivery, Figure, Measure, Scheme, max_kilograms }
+import ./districts
+import ./typed { Mistake }
+
+pub data CertificateEntry {
+  scheme: Scheme = :fairtrade,
+  number: Text = "",
+  valid_from: Text = "",
+  valid_until: Text = "",
+}
+
+// `readings` is in the order of `Measure.all`.
+pub data DeliveryEntry {
+  waybill: Text = "",
+  society: Text = "",
+  district: Text = "",
+  received: Text,
+  bags: Text = "",
+  weight: Text = "",
+  readings: List<Text> = List.filled(Measure.all.size, ""),
+  certificates: List<CertificateEntry> = [],
+}
+
+pub fn DeliveryEntry.from(given: Delivery) -> DeliveryEntry {
+  DeliveryEntry {
+    waybill: given.waybill,
+    society: given.society,
+    district: given.district,
+    received: "{given.received}",
+    bags: "{given.bags}",
+    weight: "{given.weight}",
+    readings: Measure.all.map(measure => given.readings.get(measure)?.text() else ""),
+    certificates: given.certificates.map(held => CertificateEntry {
+      scheme: held.scheme,
+      number: held.number,
+      valid_from: "{held.valid_from}",
+      valid_until: "{held.valid_until}",
+    }),
+  }
+}
+
+// Fails with the first mistake.
+pub fn DeliveryEntry.parse(self) -> Delivery {
+  waybill = typed.words(@waybill, "Waybill")
+  society = typed.words(@society, "Society")
+  district = districts.respell(typed.words(@district, "District"))
+  received = typed.date(@received, "Received")
+  bags = typed.bags(@bags)
+  weight = typed.tenths(@weight, "Net weight", max_kilograms)
+  if weight.units < bags * 10 {
+    fail Mistake { message: "Net weight must be at least 1 kg for each bag." }
+  }
+
+  var readings = Map<Measure, Figure>()
+  for at, measure in Measure.all {
+    if typed.figure(@readings[at], measure.label, measure.most) is some(figure) {
+      readings[measure] = figure
+    }
+  }
+
+  certificates = @certificates.map(entry => entry.parse())
+  Delivery { waybill, society, district, received, bags, weight, readings, certificates }
+}
+
+fn CertificateEntry.parse(self) -> Certificate {
+  name = "The {@scheme.label} certificate"
+  number = typed.words(@number, "{name}'s number")
+  valid_from = typed.date(@valid_from, "{name}'s start")
+  valid_until = typed.date(@valid_until, "{name}'s end")
+  if valid_until < valid_from { fail Mistake { message: "{name} ends before it starts." } }
+  Certificate { scheme: @scheme, number, valid_from, valid_until }
+}

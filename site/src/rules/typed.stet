@@ -1,0 +1,63 @@
+// Reads what a clerk has typed. Text that can't be read is a mistake, and is never taken for blank.
+import time { Date }
+import unicode
+import ./delivery { BagCount, Figure, Tenths, max_bags }
+
+pub data Mistake { message: Text }
+
+pub fn words(text: Str, label: Str) -> Text {
+  trimmed = unicode.trim(text)
+  if trimmed.is_empty() { fail Mistake { message: "{label} can't be blank." } }
+  trimmed
+}
+
+pub fn date(text: Str, label: Str) -> Date {
+  Date.parse(text.trim()) else fail Mistake { message: "{label} needs a date, such as 2027-03-01." }
+}
+
+pub fn bags(text: Str) -> BagCount {
+  BagCount.of(ungrouped(text).to_int() else 0)
+    else fail Mistake { message: "Bags must be a whole number from 1 to {max_bags.with_commas()}." }
+}
+
+pub fn tenths(text: Str, label: Str, most: Int) -> Tenths {
+  digits = ungrouped(text)
+
+  // Tenths.read would also take an exponent, which here can only be a slip.
+  is_plain = digits.bytes.all(byte => byte is '0'..='9' | '.')
+  if is_plain and Tenths.read(digits) is some(number) and number.units <= most * 10 {
+    return number
+  }
+
+  fail Mistake {
+    message: "{label} must be a number from 0 to {most.with_commas()}, with at most one decimal place.",
+  }
+}
+
+// Returns none for a blank.
+pub fn figure(text: Str, label: Str, most: Int) -> Figure? {
+  if text.is_blank() { none } else { Figure(tenths(text, label, most)) }
+}
+
+// Drops the commas from "5,012.0", but not from "7,5", which would then be read as 75.
+fn ungrouped(text: Str) -> Text {
+  (whole, fraction) = text.trim().cut('.')
+  groups = whole.split(',').list()
+  digits: Text = if groups[1..].all(group => group.size == 3) {
+    whole.replace(",", "")
+  } else {
+    whole
+  }
+
+  if fraction is some(places) { "{digits}.{places}" } else { digits }
+}
+
+test "a number is read as the page writes it, or else refused" {
+  expect tenths(" 5,012.5 ", "Weight", 9999) == 5012.5
+  expect tenths("7.50", "Moisture", 100) == 7.5
+  expect figure(" ", "Moisture", 100) is none
+  expect figure("0", "Moisture", 100) == some(0.0)
+  for text in ["7,5", "7.55", "-1", "100.1", "dry", "1e1"] {
+    expect figure(text, "Moisture", 100) fails Mistake { .. }
+  }
+}
