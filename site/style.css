@@ -60,13 +60,17 @@ h2, h3 { font-family: var(--font-heading) }
 /* A step that the page offers to take. */
 .plan { display: flex; flex-wrap: wrap; gap: 0.6rem 1rem; align-items: center; justify-content: space-between; padding: 0.7rem 0.85rem; border: 1px solid var(--pod); border-radius: var(--radius); background: color-mix(in srgb, var(--pod) 16%, var(--card)) }
 
+dialog form h2 { font-size: 1.35rem }
 dialog.entry { width: 44rem; max-width: calc(100vw - 1rem) }
 .entry fieldset { display: grid; grid-template-columns: minmax(0, 1fr); gap: 0.6rem }
+.entry .row { column-gap: 1.5rem }
 .entry legend { font-weight: 700 }
 .entry legend small { color: var(--muted-foreground); font-weight: 400 }
 .fields { display: grid; grid-template-columns: repeat(2, minmax(0, 1fr)); gap: 0.6rem 0.75rem; align-items: end }
 .fields :is(input, select) { width: 100%; min-width: 0 }
-.labelled { display: grid; gap: 0.375rem }
+.labelled { display: grid }
+.labelled > label { margin-bottom: 0.375rem }
+.labelled > small { margin-top: 0.375rem }
 
 @media (width >= 44rem) {
   .fields { grid-template-columns: repeat(3, minmax(0, 1fr)) }

@@ -11,6 +11,7 @@ import ./rules/words
 import ./rules/delivery { Delivery }
 import ./rules/outline { Line, Node, lines_of }
 import ./rules/sample { sample_book }
+import ./rules/contract { Shipment }
 
 pub var today = local_date()
 var chosen: Node? = none
@@ -93,6 +94,15 @@ pub fn save_delivery(existing: (Int, Delivery)?, entered: Delivery) {
   change(newest => {
     if newest.holdings.get(id)?.delivery != seen { fail Refusal.changed }
     newest.correct(id, entered)
+  })
+}
+
+pub fn save_shipment(existing: (Int, Shipment)?, entered: Shipment) {
+  (id, seen) =
+    existing else return select(:shipment(change(newest => newest.add_shipment(entered))))
+  change(newest => {
+    if newest.shipments.get(id) != seen { fail Refusal.changed }
+    newest.amend_shipment(id, entered)
   })
 }
 

@@ -17,3 +17,13 @@ pub fn open_office() -> BrowserTab {
 }
 
 pub fn bag_totals(tab: BrowserTab) -> Text { tab.texts(css(".tally")).join("") }
+
+// Fills in all that a new shipment needs, and leaves its form open.
+pub fn begin_shipment(tab: BrowserTab, bags: Str) {
+  tab.click("New shipment")
+  tab.type("Buyer", "Maison Noir")
+  tab.type("Contract number", "MN-1")
+  tab.type("Destination", "Le Havre")
+  tab.type("Shipping date", "2027-04-02")
+  tab.type("Bags ordered", bags)
+}

@@ -7,8 +7,15 @@ import ../rules/words
 import ./delivery_form { DeliveryForm }
 import ./move_dialog { MoveDialog }
 import ./packing_list { PackingList }
+import ./shipment_form { ShipmentForm }
 
-pub type Purpose = move(Int, Place) | packing_list(Int) | new_delivery | edit_delivery(Int)
+pub type Purpose =
+  | move(Int, Place)
+  | packing_list(Int)
+  | new_delivery
+  | edit_delivery(Int)
+  | new_shipment
+  | edit_shipment(Int)
 
 var current: Purpose? = none
 
@@ -28,6 +35,12 @@ pub view OpenDialog() {
     some(:new_delivery) => <DeliveryForm existing={none} on.close={close()}/>
     some(:edit_delivery(id)) => if office.book.holdings.get(id) is some(held) {
       <DeliveryForm existing={(id, held.delivery)} on.close={close()}/>
+    } else {
+      <Gone/>
+    }
+    some(:new_shipment) => <ShipmentForm existing={none} on.close={close()}/>
+    some(:edit_shipment(id)) => if office.book.shipments.get(id) is some(shipment) {
+      <ShipmentForm existing={(id, shipment)} on.close={close()}/>
     } else {
       <Gone/>
     }

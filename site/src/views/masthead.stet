@@ -6,6 +6,9 @@ pub view Masthead() {
   <header class="masthead dark">
     <h1><Icon name={icons.bean}/>"Cocoa Lots and Claims"</h1>
     <div class="row end">
+      <button class="ghost" on.click={dialogs.open(:new_shipment)}>
+        <Icon name={icons.ship}/>"New shipment"
+      </button>
       <button class="ghost" on.click={dialogs.open(:new_delivery)}>
         <Icon name={icons.plus}/>"New delivery"
       </button>

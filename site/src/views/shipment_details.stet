@@ -1,4 +1,6 @@
 import icons { Icon }
+import widgets/dialog
+import ../office
 import ../rules/contract { Shipment }
 import ../rules/outline { Line }
 import ../rules/words
@@ -23,9 +25,29 @@ pub view ShipmentDetails(id: Int, shipment: Shipment, line: Line) {
       <button on.click={dialogs.open(:packing_list(id))}>
         <Icon name={icons.printer}/>"Packing list"
       </button>
+      <button on.click={dialogs.open(:edit_shipment(id))}>
+        <Icon name={icons.pencil}/>"Edit contract"
+      </button>
+      <button
+        class="ghost icon"
+        aria-label="Delete shipment"
+        data-tip="Delete shipment"
+        on.click={ask_to_delete(id)}
+      >
+        <Icon name={icons.trash_2}/>
+      </button>
     </div>
   </header>
   <ClaimsPanel line={line}/>
   if not line.blamed.is_empty() { <SpoilersPanel id={id} blamed={line.blamed}/> }
   <TermsTable shipment={shipment} cargo={line.parcels}/>
+}
+
+action ask_to_delete(id: Int) {
+  skip if running
+
+  detail = "Its lots stay whole, and wait for another shipment."
+  if await dialog.confirm("Delete S-{id}?", detail, accept: "Delete", is_destructive: true) {
+    office.change(book => book.remove_shipment(id))
+  }
 }

@@ -1,0 +1,101 @@
+import widgets/combobox { MultiSelect, Option }
+import ../office
+import ../rules/book { Refusal }
+import ../rules/contract { Limit, Shipment }
+import ../rules/delivery { Scheme }
+import ../rules/districts
+import ../rules/shipment_entry { ShipmentEntry }
+import ../rules/typed { Mistake }
+import ../rules/words
+import ./form_dialog { FormDialog }
+
+// `existing` is the shipment to amend and its id, or none for a new one.
+pub view ShipmentForm(existing: (Int, Shipment)?, on.close) {
+  var opened_with = existing
+  var entry = if existing is some((_, given)) {
+    ShipmentEntry.from(given)
+  } else {
+    ShipmentEntry {}
+  }
+
+  var problem: Text? = none
+
+  fn save() {
+    office.save_shipment(@opened_with, @entry.parse()) catch failure {
+      @problem = match failure {
+        Mistake(mistake) => mistake.message
+        Refusal(refusal) => words.refusal(refusal)
+      }
+
+      return
+    }
+
+    on.close()
+  }
+
+  title = if existing is some((id, _)) { "Edit S-{id} and its contract" } else { "Open a shipment" }
+
+  <FormDialog title={title} problem={@problem} on.save={save()} on.close={on.close()}>
+    <div class="fields">
+      <label>"Buyer" <input value={edit @entry.buyer}/></label>
+      <label>"Contract number" <input value={edit @entry.reference}/></label>
+      <label>"Destination" <input value={edit @entry.destination}/></label>
+      <label>"Shipping date" <input type="date" value={edit @entry.ships_on}/></label>
+      <label>"Bags ordered" <input inputmode="numeric" value={edit @entry.bags}/></label>
+    </div>
+    <fieldset>
+      <legend>
+        "Upper limits " <small>"Leave one blank if the contract doesn't set it."</small>
+      </legend>
+      <div class="fields">
+        for at, limit in Limit.all key limit {
+          <label>
+            "{limit.label} ({limit.measure.unit.trim()})"
+            <input inputmode="decimal" value={edit @entry.limits[at]}/>
+          </label>
+        }
+      </div>
+    </fieldset>
+    <fieldset>
+      <legend>"Required of every bag"</legend>
+      <div class="row">
+        for at, scheme in Scheme.all key scheme {
+          <label><input type="checkbox" checked={edit @entry.requires[at]}/>{scheme.label}</label>
+        }
+      </div>
+      <DistrictsField names={edit @entry.districts}/>
+    </fieldset>
+  </FormDialog>
+}
+
+view DistrictsField(edit names: List<Text>) {
+  var search = ""
+
+  <div class="labelled">
+    <label for="districts">"Allowed districts"</label>
+    <MultiSelect
+      id="districts"
+      chosen={as_options(@names)}
+      options={as_options(districts.matching(@search))}
+      allows_custom={true}
+      no_options=""
+      on.search={@search = value}
+      on.change={@names = names_of(value)}
+    />
+    <small class="muted">"With none chosen, any district will do."</small>
+  </div>
+}
+
+fn as_options(names: [Text]) -> List<Option> {
+  names.map(name => Option { value: name, label: name })
+}
+
+fn names_of(options: [Option]) -> List<Text> {
+  var names = List<Text>()
+  for option in options {
+    name = districts.respell(option.value)
+    if not names.has(name) { names.push(name) }
+  }
+
+  names
+}

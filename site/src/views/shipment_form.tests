@@ -1,0 +1,56 @@
+import test_tabs { css, role }
+import ../steps { bag_totals, begin_shipment, figures, line, open_office }
+
+with test_tabs
+
+test "a new shipment has just the terms that were entered, and passes none while it's empty" {
+  tab = open_office()
+  begin_shipment(tab, bags: "100")
+  tab.type("Slaty beans (%)", "")
+  tab.type("Mouldy beans (%)", "low")
+  tab.click(role(:checkbox, "Organic"))
+  tab.paste(css("#districts"), "tepa, TEPA, new town,")
+  tab.press("tab")
+  tab.click("Save")
+  expect tab.has_text(css(".problem"), "Mouldy beans must be a number")
+  tab.type("Mouldy beans (%)", "2.5")
+  tab.click("Save")
+  expect tab.texts(css(".terms :is(b, .wanted)")).chunks(2).map(row => row.join(" ")) == [
+    "Bags 100",
+    "Average moisture ≤ 7.5%",
+    "Highest moisture ≤ 8.0%",
+    "Bean count ≤ 100.0 per 100 g",
+    "Mouldy beans ≤ 2.5%",
+    "Other defects ≤ 3.0%",
+    "District Tepa, New Town",
+    "Organic Valid on 2 Apr 2027",
+  ]
+  expect tab.texts(css(".terms .badge")) == ["Fail"] + List<Text>.filled(7, "Unknown")
+}
+
+test "a shipment that's delayed past a certificate's last day is no longer certified" {
+  tab = open_office()
+  tab.click(line("shipment-2"))
+  for (date, marks) in [("2027-09-27", " | ORG"), ("2027-09-28", "")] {
+    tab.click("Edit contract")
+    tab.type("Shipping date", date)
+    tab.click("Save")
+    expect figures(tab, "shipment-2") == "160 | 7.04% | Suhum | I{marks}"
+  }
+
+  expect tab.texts(css(".spoiler h4 button")) == ["D-07 Yayra", "D-08 Gye Nyame"]
+}
+
+test "saving a contract untouched changes nothing" {
+  tab = open_office()
+  tab.click("Edit contract")
+  tab.click("Save")
+  expect tab.count(css("dialog")) == 0 and tab.is_disabled("Undo")
+}
+
+test "a deleted shipment's lots wait for another" {
+  tab = open_office()
+  tab.click("Delete shipment")
+  tab.click("Delete")
+  expect bag_totals(tab) == "1,229 bags: 400 in shipments, 500 waiting, 329 in stock"
+}
