@@ -9,6 +9,8 @@ import ./rules/swaps { Swap, make_swaps }
 import ./rules/regrouping { Regrouping }
 import ./rules/words
 import ./rules/delivery { Delivery }
+import ./rules/filling { pack_lot }
+import ./rules/parcel { Parcel, total_bags }
 import ./rules/outline { Line, Node, lines_of }
 import ./rules/sample { sample_book }
 import ./rules/contract { Shipment }
@@ -85,6 +87,14 @@ pub fn swap(shipment: Int, swaps: [Swap]) {
   }
 
   toasts.show("Swapped {words.bags(swaps.sum(it => it.bags))} with stock.", kind: :success)
+}
+
+pub fn pack(shipment: Int?, parcels: [Parcel]) {
+  lot = change(newest => pack_lot(edit newest, shipment, parcels)) catch refusal {
+    return complain(refusal)
+  }
+
+  toasts.show("Made Lot {lot} from {words.bags(total_bags(parcels))}.", kind: :success)
 }
 
 // `existing` is the id and the delivery that the form began with, or none for a new one.

@@ -5,6 +5,8 @@ import ../rules/contract { Shipment }
 import ../rules/outline { Line }
 import ../rules/words
 import ./claims_panel { ClaimsPanel }
+import ./filling_card { FillingCard }
+import ../rules/parcel { total_bags }
 import ./marks { StatusBadge }
 import ./dialogs
 import ./spoilers_panel { SpoilersPanel }
@@ -38,6 +40,15 @@ pub view ShipmentDetails(id: Int, shipment: Shipment, line: Line) {
       </button>
     </div>
   </header>
+
+  wanted = shipment.contract.bags - total_bags(line.parcels)
+
+  if wanted > 0 { <FillingCard id={id} wanted={wanted}/> }
+  if wanted < 0 {
+    <p class="plan">
+      "This shipment is {words.bags(-wanted)} over. Choose a delivery, and move some of it out."
+    </p>
+  }
   <ClaimsPanel line={line}/>
   if not line.blamed.is_empty() { <SpoilersPanel id={id} blamed={line.blamed}/> }
   <TermsTable shipment={shipment} cargo={line.parcels}/>

@@ -1,0 +1,28 @@
+// Offers to fill a short shipment from stock.
+import icons { Icon }
+import ../office
+import ../rules/filling { plan_filling }
+import ../rules/parcel { total_bags }
+import ../rules/words
+
+pub view FillingCard(id: Int, wanted: Int) {
+  live picked = plan_filling(office.book, id)
+
+  <div class="plan filling">
+    <div>
+      <strong>"This shipment is {words.bags(wanted)} short."</strong>
+      <p>
+        if @picked.is_empty() {
+          "No stock that suits its contract was found."
+        } else {
+          "Stock can supply {words.bags(total_bags(@picked))}, from {words.delivery_codes(@picked)}."
+        }
+      </p>
+    </div>
+    if not @picked.is_empty() {
+      <button class="primary" on.click={office.pack(id, @picked)}>
+        <Icon name={icons.layers}/>"Add them as a lot"
+      </button>
+    }
+  </div>
+}
