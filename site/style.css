@@ -16,6 +16,7 @@
 
 .app { display: flex; flex-direction: column }
 .app > main { flex: 1; min-height: 0 }
+.screen { height: 100%; margin: 0; padding: 0 }
 
 @media screen {
   .app { height: 100dvh }
@@ -28,6 +29,7 @@
 
 .masthead { display: flex; flex-wrap: wrap; gap: 0.25rem 1.5rem; align-items: center; padding: 0.5rem 1rem; border-bottom: 3px solid var(--pod); background: var(--husk); color: #fbf1e0 }
 .masthead h1 { display: flex; gap: 0.5rem; align-items: center; margin: 0; font-size: 1.2rem }
+.masthead [role=tablist] { border: 0; box-shadow: none }
 .masthead h1 svg { color: var(--pod) }
 
 /* A certificate's initials. */

@@ -1,11 +1,13 @@
 // Cocoa Lots and Claims: what can still be said of cocoa once it's grouped for a buyer.
 import widgets/dialog
 import widgets/shortcuts { Command }
+import widgets/tabs
 import widgets/toasts
 import widgets/tooltips
 import ./office
 import ./views/dialogs { OpenDialog }
 import ./views/masthead { Masthead }
+import ./views/register_screen { RegisterScreen }
 import ./views/workbench { Workbench }
 
 type Shortcut = undo | redo
@@ -26,7 +28,14 @@ view Page() {
 
   <div class="app" on.keydown={press(event)}>
     <Masthead/>
-    <main><Workbench/></main>
+    <main>
+      <tabs.Panel id="screens" class="screen">
+        match office.screen {
+          :outline => <Workbench/>
+          :register => <RegisterScreen/>
+        }
+      </tabs.Panel>
+    </main>
     <OpenDialog/>
     <dialog.ConfirmDialog/>
     <toasts.ToastList/>

@@ -15,6 +15,12 @@ import ./rules/outline { Line, Node, lines_of }
 import ./rules/sample { sample_book }
 import ./rules/contract { Shipment }
 
+pub table Screen | label: Str {
+  outline        | "Outline"
+  register       | "Deliveries"
+}
+
+pub var screen = Screen.outline
 pub var today = local_date()
 var chosen: Node? = none
 
@@ -45,7 +51,13 @@ task follow_the_date {
   }
 }
 
-pub fn select(node: Node) { (@chosen, @shows_details) = (node, true) }
+pub fn select(node: Node) { (@chosen, @shows_details, @screen) = (node, true, :outline) }
+
+pub fn select_by_id(id: Str) {
+  if @lines.get(id) is some(line) { select(line.node) }
+}
+
+pub fn show(next: Screen) { @screen = next }
 
 pub fn show_outline() { @shows_details = false }
 

@@ -1,10 +1,20 @@
 import icons { Icon }
-import ../office
+import widgets/tabs
+import ../office { Screen }
 import ./dialogs
 
 pub view Masthead() {
   <header class="masthead dark">
     <h1><Icon name={icons.bean}/>"Cocoa Lots and Claims"</h1>
+    <tabs.Tabs
+      id="screens"
+      aria-label="Screens"
+      items={Screen.all}
+      selected={office.screen}
+      on.select={office.show(value)}
+    >
+      view label(screen) { "{screen.label}" }
+    </tabs.Tabs>
     <div class="row end">
       <button class="ghost" on.click={dialogs.open(:new_shipment)}>
         <Icon name={icons.ship}/>"New shipment"

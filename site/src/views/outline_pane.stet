@@ -20,12 +20,8 @@ pub view OutlinePane() {
     @content,
     selected: office.selected.node.id(),
     selects_branches: true,
-    on.select: choose(value),
+    on.select: office.select_by_id(value),
   )
-
-  fn choose(id: Str) {
-    if office.lines.get(id) is some(line) { office.select(line.node) }
-  }
 
   <section class="outline" aria-label="Outline">
     <div class="line headings" aria-hidden="true">

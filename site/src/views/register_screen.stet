@@ -1,0 +1,71 @@
+// Every delivery in one table, to search, sort and make lots from.
+import icons { Icon }
+import extra/data_table { DataTable, column }
+import ../office
+import ../rules/parcel { total_bags }
+import ../rules/register { register_of }
+import ../rules/words
+import ./marks { SchemeMarks }
+
+pub view RegisterScreen() {
+  live columns = [
+    column("delivery", "Delivery"),
+    column("waybill", "Waybill"),
+    column("district", "District", filter: true),
+    column("place", "Place", filter: true),
+    column("received", "Received"),
+    column("bags", "Bags"),
+    column("weight", "Net weight"),
+    column("moisture", "Moisture %"),
+    column("bean_count", "Bean count"),
+    column("mouldy", "Mouldy %"),
+    column("slaty", "Slaty %"),
+    column("other_defects", "Other %"),
+    column("certified", "Certified", has_data: false),
+  ]
+  live table =
+    data_table.table(register_of(office.book), row => row.line, @columns, selectable: true)
+  live ticked = @table.selected_rows().flat_map(row => office.lines.get(row.line)?.parcels else [])
+  live are_all_in_stock = @ticked.all(part => part.place == :stock)
+
+  fn make_lot() {
+    office.pack(none, @ticked)
+    @table.clear_selection()
+  }
+
+  <section class="register" aria-label="Deliveries">
+    <DataTable table={@table} label="Deliveries" empty="There are no deliveries yet.">
+      view buttons() {
+        <button
+          class="primary"
+          disabled={@ticked.is_empty() or not @are_all_in_stock}
+          on.click={make_lot()}
+        >
+          <Icon name={icons.layers}/>
+          if @ticked.is_empty() {
+            "Tick stock to make a lot"
+          } else if @are_all_in_stock {
+            "Make a lot of {words.bags(total_bags(@ticked))}"
+          } else {
+            "Some are in a lot already"
+          }
+        </button>
+      }
+      view cell(row, field) {
+        text = @table.cell_text(row, field)
+        match field {
+          "delivery" => <button class="link" on.click={office.select_by_id(row.line)}>
+            {text}
+          </button>
+          "weight" => "{words.kilograms(row.weight.units)}"
+          "certified" => if office.lines.get(row.line) is some(line) {
+            <span class="marks"><SchemeMarks parcels={line.parcels} day={line.day}/></span>
+          }
+          "received" => "{words.date(row.received)}"
+          _ if text.is_empty() => <span class="warning">"missing"</span>
+          else => "{text}"
+        }
+      }
+    </DataTable>
+  </section>
+}

@@ -1,0 +1,29 @@
+import test_tabs { css, in_row, role }
+import ../steps { figures, open_office }
+
+with test_tabs
+
+test "a waybill is traced to its row, and from there to the outline" {
+  tab = open_office()
+  tab.click(role(:tab, "Deliveries"))
+  tab.type(css("input[type=search]"), "48275")
+  expect tab.texts(css("tbody td"))[1..].join("|")
+    == "D-06 Odo Na Eye|WB-48275|Bodi|Lot 2|15 Feb 2027|64|3,995.0 kg|missing|99.0|1.0|2.7|0.7|FT RA"
+  tab.click(css("tbody button"))
+  expect tab.texts(css("h2")) == ["D-06 Odo Na Eye"]
+}
+
+test "ticked stock becomes a lot, but bags that are in a lot don't" {
+  tab = open_office()
+  tab.click(role(:tab, "Deliveries"))
+  for name in ["D-14 Ahoto", "D-15 Emmanuel", "D-01 Nkabom"] {
+    tab.click(in_row(name, role(:checkbox)))
+  }
+
+  expect tab.is_disabled("Some are in a lot already")
+  tab.click(in_row("D-01 Nkabom", role(:checkbox)))
+  tab.click("Make a lot of 105 bags")
+  expect tab.is_disabled("Tick stock to make a lot")
+  tab.click(role(:tab, "Outline"))
+  expect figures(tab, "lot-6") == "105 | 7.13% | Western North | I | FT | RA"
+}
