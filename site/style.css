@@ -78,3 +78,11 @@ dialog.entry { width: 44rem; max-width: calc(100vw - 1rem) }
   .fields { grid-template-columns: repeat(3, minmax(0, 1fr)) }
   .fields.certificate { grid-template-columns: 10.5rem minmax(0, 1fr) 9rem 9rem auto }
 }
+
+/* A dialog that's read from top to bottom. */
+dialog.topics { width: 42rem; max-width: calc(100vw - 1rem) }
+.topics h2 { font-size: 1.35rem }
+.topics h3 { margin: 1.1rem 0 0.4rem; font-size: 1.05rem }
+.topics > p { margin: 0.4rem 0 0.6rem }
+.topics .empty { padding: 1.25rem }
+.topics footer { display: flex; justify-content: end; margin-top: 1rem }

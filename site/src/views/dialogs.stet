@@ -5,6 +5,7 @@ import ../rules/holding { Place }
 import ../rules/parcel { cargo_of, parts_of }
 import ../rules/words
 import ./delivery_form { DeliveryForm }
+import ./files_dialog { FilesDialog }
 import ./move_dialog { MoveDialog }
 import ./packing_list { PackingList }
 import ./shipment_form { ShipmentForm }
@@ -16,6 +17,7 @@ pub type Purpose =
   | edit_delivery(Int)
   | new_shipment
   | edit_shipment(Int)
+  | files
 
 var current: Purpose? = none
 
@@ -26,6 +28,7 @@ fn close() { @current = none }
 pub view OpenDialog() {
   match @current {
     none => {}
+    some(:files) => <FilesDialog on.close={close()}/>
     some(:move(id, place)) => if parts_of(office.book, id).first_where(it => it.place == place)
         is some(part) {
       <MoveDialog part={part} on.close={close()}/>

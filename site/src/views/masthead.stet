@@ -22,6 +22,7 @@ pub view Masthead() {
       <button class="ghost" on.click={dialogs.open(:new_delivery)}>
         <Icon name={icons.plus}/>"New delivery"
       </button>
+      <button class="ghost" on.click={dialogs.open(:files)}><Icon name={icons.folder_open}/>"Files"</button>
       <button
         class="ghost icon"
         aria-label="Undo"

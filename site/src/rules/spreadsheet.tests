@@ -1,0 +1,27 @@
+const heading = "Waybill,society,district,received,bags,net_kg"
+const row = "WB-1,Adom,Tepa,2027-01-04,2,125"
+
+fn complaint(text: Str) -> Text {
+  var book = Book()
+  _ = receive_all(edit book, text) catch mistake {
+    expect book == Book()
+    return mistake.message
+  }
+
+  ""
+}
+
+test "a file with a mistake adds nothing, and says where the mistake is" {
+  expect complaint("{heading}\n{row}\n,,,,,\n") == ""
+  expect complaint("{heading}\n{row}\n{row}") == "Line 3: Waybill WB-1 is already in the book."
+  expect complaint("{heading},moldy\n{row},9") == "The template has no column called “moldy”."
+  expect complaint("{heading},organic_number\n{row},GH-1")
+    .starts_with("Line 2: The Organic certificate's start")
+  expect complaint("society\nAdom") == "The file needs a column called “waybill”."
+  expect complaint(template()) == "That file has no deliveries in it."
+}
+
+test "any text is either taken or explained" (text: Text) {
+  _ = complaint(text)
+  _ = complaint("{heading},moisture\n{row},{text}")
+}

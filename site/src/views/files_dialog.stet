@@ -1,0 +1,100 @@
+// Bringing deliveries in, keeping a copy of the book, and starting over.
+import browser
+import json
+import uploads { DropZone, FileButton }
+import widgets/dialog
+import widgets/toasts
+import ../office
+import ../rules/book { Book }
+import ../rules/sample { sample_book }
+import ../rules/spreadsheet
+
+pub view FilesDialog(on.close) {
+  var problem: Text? = none
+
+  action import_deliveries(file: File) {
+    queue if running
+
+    text = await Files.read_text(file) else {
+      @problem = "Nothing was added. Save the sheet as “CSV UTF-8”, and try again."
+      return
+    }
+
+    count = office.change(newest => spreadsheet.receive_all(edit newest, text)) catch mistake {
+      @problem = "Nothing was added. {mistake.message}"
+      return
+    }
+
+    toasts.show("Added {count.with_noun("delivery", "deliveries")} to stock.", kind: :success)
+    await on.close()
+  }
+
+  fn import_one(files: [File]) {
+    if files is [file] { import_deliveries(file) } else { @problem = "Add one file at a time." }
+  }
+
+  action restore(file: File) {
+    skip if running
+
+    text = (await Files.read_text(file)) else ""
+    if json.try_decode<Book>(text) is some(restored) {
+      replace_with(restored, "the backup")
+    } else {
+      @problem = "That file isn't a backup from this page, or it's damaged."
+    }
+  }
+
+  action replace_with(next: Book, name: Text) {
+    skip if running
+
+    detail = "Undo can bring this one back, until the page is closed or reloaded."
+    if not await dialog.confirm(
+      "Replace this book with {name}?",
+      detail,
+      accept: "Replace",
+      is_destructive: true,
+    ) {
+      return
+    }
+
+    office.change(newest => newest = copy next)
+    await on.close()
+  }
+
+  <dialog.Dialog aria-label="Files" class="topics" on.close={on.close()}>
+    <h2>"Files"</h2>
+    <h3>"Deliveries from a spreadsheet"</h3>
+    <DropZone class="empty" on.files={import_one(value)}>
+      <p>"Drop a CSV file here, with a row for each delivery and dates such as 2027-03-01."</p>
+      <div class="row">
+        <FileButton accept=".csv" multiple={false} on.files={import_one(value)}>
+          "Choose a CSV file"
+        </FileButton>
+        <button
+          class="ghost"
+          on.click={Files.download(File([spreadsheet.template()], "deliveries.csv"))}
+        >
+          "Download the template"
+        </button>
+      </div>
+    </DropZone>
+    <h3>"The whole book"</h3>
+    <p>"It's saved only in this browser, so keep a backup."</p>
+    <div class="row backup">
+      <button
+        on.click={Files.download(File([json.encode(office.book)], "cocoa-{office.today}.json"))}
+      >
+        "Download a backup"
+      </button>
+      <FileButton accept=".json" multiple={false} on.files={for file in value { restore(file) }}>
+        "Restore a backup"
+      </FileButton>
+      <button on.click={replace_with(Book(), "an empty one")}>"Start an empty book"</button>
+      <button on.click={replace_with(sample_book(office.today), "the sample")}>
+        "Load the sample"
+      </button>
+    </div>
+    if @problem is some(message) { <p class="alert danger problem" role="alert">{message}</p> }
+    <footer><button on.click={on.close()}>"Close"</button></footer>
+  </dialog.Dialog>
+}

@@ -1,0 +1,39 @@
+import test_tabs { css }
+import ../steps { bag_totals, figures, open_office }
+
+with test_tabs
+
+test "a spreadsheet's deliveries are added once, however often it's dropped" {
+  tab = open_office()
+  sheet = spreadsheet.template()
+    + "WB-9,Ebenezer,kade,2027-02-27,16,1000,7.4,98,1,5,1,,,,,,,GH-9,2027-01-01,2027-12-31"
+  tab.add_file("new.csv", "text/csv", sheet.bytes)
+  for _ in 0..2 {
+    tab.click("Files")
+    tab.drop_files(css(".drop-zone"), ["new.csv"])
+  }
+
+  expect tab.is_visible("Nothing was added. Line 2: Waybill WB-9 is already in the book.")
+  tab.click("Close")
+  expect figures(tab, "stock-delivery-20") == "16 | 7.40% | Kade | II | ORG"
+  expect bag_totals(tab).starts_with("1,245 bags")
+}
+
+test "a backup brings back an emptied book, but one that's a bag out is refused" {
+  tab = open_office()
+  tab.click("Make 3 swaps")
+  tab.click("Files")
+  tab.click("Download a backup")
+  backup = tab.downloads()[0].text()
+  tab.add_file("good.json", "application/json", backup.bytes)
+  tab.add_file("bad.json", "application/json", backup.replace(`"bags":12,`, `"bags":13,`).bytes)
+  tab.click("Start an empty book")
+  tab.click("Replace")
+  expect bag_totals(tab) == "0 bags: 0 in shipments, 0 waiting, 0 in stock"
+  tab.click("Files")
+  tab.type(css(".backup input"), "bad.json")
+  expect tab.is_visible("That file isn't a backup from this page, or it's damaged.")
+  tab.type(css(".backup input"), "good.json")
+  tab.click("Replace")
+  expect figures(tab, "shipment-1") == "400 | 7.17% | Western North | I | FT | RA"
+}
