@@ -31,6 +31,19 @@
 .masthead h1 { display: flex; gap: 0.5rem; align-items: center; margin: 0; font-size: 1.2rem }
 .masthead [role=tablist] { border: 0; box-shadow: none }
 .masthead h1 svg { color: var(--pod) }
+.notice { max-width: none; margin: 0; padding: 0.35rem 1rem; background: var(--pod); color: var(--husk); font-size: 0.8rem }
+
+@media (width < 66rem) {
+  .masthead { column-gap: 0.5rem }
+  .masthead .row { gap: 0 }
+  .opener { padding-inline: 0.55rem }
+  .opener span { display: none }
+}
+
+@media (width < 40rem) {
+  .masthead { row-gap: 0; padding: 0.5rem 0.75rem 0.25rem }
+  .masthead h1 { width: 100% }
+}
 
 /* A certificate's initials. */
 .mark { padding: 0 0.3rem; border: 1px solid transparent; border-radius: 4px; color: white; font-size: 0.65rem; font-weight: 700; line-height: 1.05rem; text-align: center }
@@ -81,7 +94,7 @@ dialog.entry { width: 44rem; max-width: calc(100vw - 1rem) }
 
 /* A dialog that's read from top to bottom. */
 dialog.topics { width: 42rem; max-width: calc(100vw - 1rem) }
-.topics h2 { font-size: 1.35rem }
+.topics h2 { outline: none; font-size: 1.35rem }
 .topics h3 { margin: 1.1rem 0 0.4rem; font-size: 1.05rem }
 .topics > p { margin: 0.4rem 0 0.6rem }
 .topics .empty { padding: 1.25rem }

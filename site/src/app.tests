@@ -35,3 +35,28 @@ test "two tabs keep each other's moves, and Undo can't erase the other's" {
 
   expect first.is_disabled("Undo") and second.is_enabled("Undo")
 }
+
+test "a saved book that can't be read is reported, and not passed off as a first visit" {
+  tab = open_office()
+  expect tab.has_text(css(".notice"), "This is an invented sample.")
+  tab.store(:unsent, "book", "damaged")
+  expect tab.has_text(css(".notice"), "The saved book couldn't be read")
+}
+
+test "the help gives the limits of each grade" {
+  tab = open_office()
+  tab.click("Help")
+  expect tab.is_visible("Grade II allows 4.0% mouldy, 8.0% slaty and 6.0% other.")
+}
+
+test "after a move is undone, the same delivery is still selected" {
+  tab = open_office()
+  tab.drag(line("stock-delivery-17"), line("lot-4"))
+  tab.click("Undo")
+  expect tab.texts(css("h2")) == ["D-17 Adwuma Pa"]
+}
+
+test "clicking and typing at random breaks nothing" {
+  set_time_limit(120s)
+  open_office().run_random_steps(40)
+}

@@ -11,7 +11,7 @@ import ./rules/words
 import ./rules/delivery { Delivery }
 import ./rules/filling { pack_lot }
 import ./rules/parcel { Parcel, total_bags }
-import ./rules/outline { Line, Node, lines_of }
+import ./rules/outline { Line, Node, lines_of, nearest_line }
 import ./rules/sample { sample_book }
 import ./rules/contract { Shipment }
 
@@ -34,12 +34,12 @@ live saved =
   storage.slot("book", sample_book(@today), area: :unsent, on.outside_change: @history.clear())
 
 pub live book = @saved.value
+pub live is_unreadable = @saved.is_unreadable
+pub live is_first_visit = @saved.found is none
 pub live can_undo = @history.can_undo()
 pub live can_redo = @history.can_redo()
 pub live lines = lines_of(@book, @today)
-
-// If the chosen line has gone, the first one stands in for it.
-pub live selected: Line = @lines.get(@chosen?.id() else "") else @lines.values()[0]
+pub live selected: Line = nearest_line(@lines, @chosen)
 
 fn local_date() -> Date { locale.local_date(Clock.now()) else time.date(Clock.now()) }
 

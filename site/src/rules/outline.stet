@@ -99,6 +99,14 @@ fn Line.child(self, node: Node, title: Str, parcels: [Parcel]) -> Line {
   Line { node, parent: @node, title, parcels, day: @day, blamed }
 }
 
+// The line for this node. If that has gone, it's the same delivery elsewhere, or else the first.
+pub fn nearest_line(lines: Map<Text, Line>, node: Node?) -> Line {
+  if node is some(wanted) and lines.get(wanted.id()) is some(line) { return line }
+  listed = lines.values()
+  some(:parcel(id, _)) = node else return listed[0]
+  listed.first_where(line => line.node is :parcel(other, _) and other == id) else listed[0]
+}
+
 // Where all the bags are. The total is from the waybills, so a reader can check the parts by it.
 pub fn tally(book: Book, lines: Map<Text, Line>) -> Text {
   var shipped = 0, waiting = 0, stock = 0

@@ -6,6 +6,7 @@ import ../rules/parcel { cargo_of, parts_of }
 import ../rules/words
 import ./delivery_form { DeliveryForm }
 import ./files_dialog { FilesDialog }
+import ./help_dialog { HelpDialog }
 import ./move_dialog { MoveDialog }
 import ./packing_list { PackingList }
 import ./shipment_form { ShipmentForm }
@@ -18,6 +19,7 @@ pub type Purpose =
   | new_shipment
   | edit_shipment(Int)
   | files
+  | help
 
 var current: Purpose? = none
 
@@ -28,6 +30,7 @@ fn close() { @current = none }
 pub view OpenDialog() {
   match @current {
     none => {}
+    some(:help) => <HelpDialog on.close={close()}/>
     some(:files) => <FilesDialog on.close={close()}/>
     some(:move(id, place)) => if parts_of(office.book, id).first_where(it => it.place == place)
         is some(part) {

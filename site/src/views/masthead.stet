@@ -1,7 +1,7 @@
 import icons { Icon }
 import widgets/tabs
 import ../office { Screen }
-import ./dialogs
+import ./dialogs { Purpose }
 
 pub view Masthead() {
   <header class="masthead dark">
@@ -16,13 +16,10 @@ pub view Masthead() {
       view label(screen) { "{screen.label}" }
     </tabs.Tabs>
     <div class="row end">
-      <button class="ghost" on.click={dialogs.open(:new_shipment)}>
-        <Icon name={icons.ship}/>"New shipment"
-      </button>
-      <button class="ghost" on.click={dialogs.open(:new_delivery)}>
-        <Icon name={icons.plus}/>"New delivery"
-      </button>
-      <button class="ghost" on.click={dialogs.open(:files)}><Icon name={icons.folder_open}/>"Files"</button>
+      <Opener purpose={:new_shipment} label="New shipment"><Icon name={icons.ship}/></Opener>
+      <Opener purpose={:new_delivery} label="New delivery"><Icon name={icons.plus}/></Opener>
+      <Opener purpose={:files} label="Files"><Icon name={icons.folder_open}/></Opener>
+      <Opener purpose={:help} label="Help"><Icon name={icons.info}/></Opener>
       <button
         class="ghost icon"
         aria-label="Undo"
@@ -43,4 +40,28 @@ pub view Masthead() {
       </button>
     </div>
   </header>
+  <Notice/>
+}
+
+view Opener(purpose: Purpose, label: Str, children: view()) {
+  <button class="ghost opener" aria-label={label} on.click={dialogs.open(purpose)}>
+    children()
+    <span>{label}</span>
+  </button>
+}
+
+view Notice() {
+  if office.is_unreadable {
+    <p class="notice" role="alert">
+      "The saved book couldn't be read, so this is the sample. Restore a backup from Files."
+    </p>
+  } else if office.is_first_visit {
+    <p class="notice">
+      "This is an invented sample. Drag a delivery into another lot, and see which claims survive. To start your own book, open Files."
+    </p>
+  } else if office.book.holdings.is_empty() {
+    <p class="notice">
+      "There's no cocoa in this book yet. Press New delivery, or bring in a spreadsheet from Files."
+    </p>
+  }
 }

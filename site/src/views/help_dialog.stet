@@ -1,0 +1,36 @@
+import widgets/dialog
+import widgets/shortcuts { KeyCaps }
+import ../rules/claims { Grade }
+
+pub view HelpDialog(on.close) {
+  <dialog.Dialog aria-label="How it works" class="topics" on.close={on.close()}>
+    <h2 tabindex="-1" autofocus>"How it works"</h2>
+    <h3>"Grouping"</h3>
+    <p>
+      "Drag a delivery into a lot, or a lot into a shipment. A delivery that's dropped on a "
+      "shipment starts a new lot. To move only some bags, select their line and press “Move or split”. "
+      <KeyCaps keys="mod+z"/> " undoes a change, and " <KeyCaps keys="mod+shift+z"/> " redoes it."
+    </p>
+    <h3>"Averaged by weight"</h3>
+    <p>"Moisture and bean count. Dry cocoa can make up for damp, and large beans for small."</p>
+    <h3>"The worst value"</h3>
+    <p>
+      "Highest moisture, mouldy beans, slaty beans and other defects. The last three set the grade."
+    </p>
+    <ul>
+      for grade in Grade.all {
+        <li>
+          "{grade.label} allows {grade.mouldy}% mouldy, {grade.slaty}% slaty and {grade.other_defects}% other."
+        </li>
+      }
+    </ul>
+    <h3>"True of every bag, or lost"</h3>
+    <p>
+      "District, region and certificates: Fairtrade (FT), Rainforest Alliance (RA) and Organic (ORG). "
+      "A certificate is judged on the shipping date, or on today's for bags in no shipment."
+    </p>
+    <h3>"Missing readings"</h3>
+    <p>"A reading that hasn't been taken never passes. Edit the delivery to enter it."</p>
+    <footer><button on.click={on.close()}>"Close"</button></footer>
+  </dialog.Dialog>
+}
