@@ -11,7 +11,6 @@
   --jute: light-dark(#c9a671, #9c7f52);
   --good: light-dark(#24703c, #7fd19a);
   --bad: light-dark(#b3261e, #ff9288);
-  --unsure: light-dark(#8a5a00, #f0c060);
 }
 
 .app { display: flex; flex-direction: column }
@@ -31,17 +30,16 @@
 .masthead h1 { display: flex; gap: 0.5rem; align-items: center; margin: 0; font-size: 1.2rem }
 .masthead [role=tablist] { border: 0; box-shadow: none }
 .masthead h1 svg { color: var(--pod) }
-.notice { max-width: none; margin: 0; padding: 0.35rem 1rem; background: var(--pod); color: var(--husk); font-size: 0.8rem }
+.notice { max-width: none; margin: 0; padding: 0.35rem 1rem; background: color-mix(in srgb, var(--pod) 30%, var(--card)); font-size: 0.8rem }
 
 @media (width < 66rem) {
-  .masthead { column-gap: 0.5rem }
   .masthead .row { gap: 0 }
   .opener { padding-inline: 0.55rem }
   .opener span { display: none }
 }
 
 @media (width < 40rem) {
-  .masthead { row-gap: 0; padding: 0.5rem 0.75rem 0.25rem }
+  .masthead { gap: 0 0.5rem; padding: 0.5rem 0.75rem 0.25rem }
   .masthead h1 { width: 100% }
 }
 

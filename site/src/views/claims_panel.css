@@ -6,11 +6,15 @@
 .flagged small { color: var(--bad); font-weight: 700 }
 
 /* The sacks are stacked from the pallet upward. */
-.sacks { display: flex; flex-wrap: wrap-reverse; justify-content: center; max-width: 100% }
-.sacks i { width: 13px; height: 7px; margin: 0 0.5px 1px; border-radius: 4px / 3px; background: var(--sack); box-shadow: inset 0 -2px 0 #0002; transition: background 0.25s }
+.sacks { display: flex; flex-wrap: wrap-reverse; justify-content: center; max-width: 100%; font-size: 14px }
+.sacks i { width: calc(1em - 1px); height: 0.5em; margin: 0 0.5px 1px; border-radius: 4px / 3px; background: var(--sack); box-shadow: inset 0 -2px 0 #0002; transition: background 0.25s }
+
+@container (width < 41rem) {
+  .sacks { font-size: 12px }
+}
 
 .caption { color: var(--muted-foreground); font-size: 0.8rem }
-.claims { display: grid; grid-template-columns: repeat(auto-fill, minmax(13rem, 1fr)); gap: 0.5rem }
+.claims { display: grid; grid-template-columns: repeat(auto-fill, minmax(max(10rem, 30%), 1fr)); gap: 0.5rem }
 
 .claim { display: grid; grid-template-columns: auto 1fr; gap: 0 0.4rem; align-content: start; align-items: center; padding: 0.4rem 0.55rem; border: 1px dashed var(--input); border-radius: var(--radius); color: var(--muted-foreground); font-size: 0.8rem; text-align: start }
 .claim strong { font-weight: 500; text-decoration: line-through }

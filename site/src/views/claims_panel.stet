@@ -83,7 +83,7 @@ pub view Sacks(parcels: [Parcel], flagged: [Parcel]) {
         data-tip="{part.delivery.society}, {words.bags(part.bags)} in {words.place(part.place)}"
         on.click={office.select(:parcel(part.id, part.place))}
       >
-        <span class="sacks" style.width="{count.ceil_div(10) * 14}px">
+        <span class="sacks" style.width="{count.ceil_div(10)}em">
           for at in 0..count key at { <i></i> }
         </span>
         <small>{code}</small>

@@ -37,10 +37,17 @@
 
 /* Where there's no room for a status's words, its icon stands for them. */
 @container (width < 52rem) {
+  .name :global(.badge) { position: relative; padding-inline: 0.2rem }
   .name :global(.badge span) { position: absolute; width: 1px; overflow: hidden; clip-path: inset(50%) }
 }
 
+@container (width < 44rem) {
+  .line { grid-template-columns: minmax(0, 1fr) 2.6rem 3.4rem 6.4rem 2.25rem 5.75rem; gap: 0.3rem }
+  .line:not(.headings) { font-size: 0.82rem }
+}
+
 @container (width < 38rem) {
-  .line { grid-template-columns: minmax(0, 1fr) 2.25rem 2.25rem 5.75rem }
+  .title { line-height: 1.15; white-space: normal }
+  .line { grid-template-columns: minmax(0, 1fr) 2.6rem 2.25rem 5.75rem }
   .moisture, .origin { display: none }
 }

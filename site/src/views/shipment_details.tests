@@ -57,3 +57,11 @@ test "a lot shows its own averages and worst values" {
   expect tab.texts(css(".facts dd"))
     == ["7.29%", "7.40%", "99.76 per 100 g", "2.00%", "2.30%", "1.30%"]
 }
+
+test "the verdicts stay in view on a small laptop" {
+  tab = open_office()
+  for width in [1280, 1024, 900] {
+    tab.resize(width, 700)
+    expect not tab.overflows_horizontally(css(".terms"))
+  }
+}

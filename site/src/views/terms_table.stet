@@ -12,7 +12,7 @@ pub view TermsTable(shipment: Shipment, cargo: List<Parcel>) {
   live columns = [
     column("term", "Term", sortable: false),
     column("wanted", "Contract", sortable: false, cell_class: "wrap"),
-    column("found", "Shipment", sortable: false),
+    column("found", "Shipment", sortable: false, cell_class: "wrap"),
     column("spread", "Deliveries", cell_class: "wide-only", has_data: false),
     column("verdict", "Verdict", sortable: false, cell_class: "card-top"),
   ]
@@ -21,7 +21,7 @@ pub view TermsTable(shipment: Shipment, cargo: List<Parcel>) {
 
   <section>
     <h3>
-      "Contract {shipment.reference}"<small>"● a delivery, ▲ the shipment, │ the limit"</small>
+      "Contract {shipment.reference}"<small class="key">"● a delivery, ▲ the shipment, │ the limit"</small>
     </h3>
     <data_table.Table table={@table} label="Contract terms" class="terms">
       view cell(row, field) {
