@@ -15,14 +15,15 @@ pub type Refusal =
 
 pub data Lot { shipment: Int? }
 
-// Each kind of thing is numbered from 1, and a deleted one's number isn't used again.
+// Each kind of thing is numbered from 1, and a deleted one's number isn't used again. The fields
+// have no defaults, or any JSON file would read as an empty book.
 pub type Book {
-  pub readonly holdings: Map<Int, Holding> = Map(),
-  pub readonly lots: Map<Int, Lot> = Map(),
-  pub readonly shipments: Map<Int, Shipment> = Map(),
-  last_delivery: Int = 0,
-  last_lot: Int = 0,
-  last_shipment: Int = 0,
+  pub readonly holdings: Map<Int, Holding>,
+  pub readonly lots: Map<Int, Lot>,
+  pub readonly shipments: Map<Int, Shipment>,
+  last_delivery: Int,
+  last_lot: Int,
+  last_shipment: Int,
 }
   // No bag is stranded in a lot that has gone, and no lot in a shipment that has gone.
   claim every _, held in @holdings {
@@ -40,7 +41,16 @@ pub type Book {
 
 pub Book is Json
 
-pub fn Book.new() -> Book { Book {} }
+pub fn Book.new() -> Book {
+  Book {
+    holdings: Map(),
+    lots: Map(),
+    shipments: Map(),
+    last_delivery: 0,
+    last_lot: 0,
+    last_shipment: 0,
+  }
+}
 
 // Both books have the same deliveries with the same counts. Since a holding's parts add up to its
 // count, no bag has been made or lost between the two.

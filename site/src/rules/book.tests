@@ -54,6 +54,10 @@ test "a saved book reads back, unless its bags don't add up or are stranded" {
   expect json.try_decode<Book>(saved.replace(`"lot":1`, `"lot":2`)) is none
 }
 
+test "some other JSON file isn't taken for an empty book" {
+  expect json.try_decode<Book>(`{"name":"something else"}`) is none
+}
+
 type Id = Int where 0 <= it <= 3
 
 type Step =
