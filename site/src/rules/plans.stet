@@ -2,6 +2,7 @@
 // combination that would work.
 import ./book { Book }
 import ./parcel { total_bags }
+import ./claims { Claim }
 import ./review { Status, spoilers, status_of }
 import ./suggestions { Situation, situation_of }
 import ./swaps { Swap }
@@ -9,12 +10,14 @@ import ./swaps { Swap }
 // A longer plan would be slow to find and too long to read. The next one goes on from its end.
 const most_swaps = 20
 
-// `outcome` is the shipment's status once the swaps have been made.
-pub data Plan { swaps: List<Swap>, outcome: Status }
+// `outcome` is the shipment's status once the swaps have been made, and `lost` has the claims
+// that they'd cost it.
+pub data Plan { swaps: List<Swap>, outcome: Status, lost: List<Claim> }
 
 pub fn plan_swaps(book: Book, id: Int) -> Plan? {
   var trial = copy book, swaps = List<Swap>()
   var now = try situation_of(book, id)
+  held = now.claims
   while swaps.size < most_swaps {
     swap = next_swap(now) else break
     swap.carry_out(edit trial) catch _ { panic("the swap was found in this book") }
@@ -22,7 +25,9 @@ pub fn plan_swaps(book: Book, id: Int) -> Plan? {
     now = try situation_of(trial, id)
   }
 
-  if swaps.is_empty() { none } else { Plan { swaps, outcome: status_of(now.shipment, now.cargo) } }
+  if swaps.is_empty() { return none }
+  lost = held.filter(said => not said.survives(now.cargo, now.shipment.ships_on))
+  Plan { swaps, outcome: status_of(now.shipment, now.cargo), lost }
 }
 
 // The parcels that have to go come first, since their going may mend an average too. The largest

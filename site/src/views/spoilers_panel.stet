@@ -2,6 +2,7 @@
 import icons { Icon }
 import time { Date }
 import ../office
+import ../rules/claims { Claim }
 import ../rules/findings { explain, term_name }
 import ../rules/plans { Plan, plan_swaps }
 import ../rules/review { Spoiler, Status }
@@ -35,6 +36,7 @@ view PlanCard(id: Int, plan: Plan) {
       <ol>
         for at, swap in plan.swaps key at { <li>{words.swap(swap)}</li> }
       </ol>
+      <Losses lost={plan.lost}/>
     </div>
     <button class="primary" on.click={office.swap(id, plan.swaps)}>
       <Icon name={icons.arrow_left_right}/>"Make {count}"
@@ -83,14 +85,18 @@ view Offer(swap: Swap, effect: Effect, on.accept) {
           "Mends {effect.mended.map(term => term_name(term)).join(", ")}"
         </small>
       }
-      if not effect.lost.is_empty() {
-        <small class="warning">"Loses {words.claim_names(effect.lost)}"</small>
-      }
+      <Losses lost={effect.lost}/>
     </p>
     <button class="small" aria-label="Swap {words.swap(swap)}" on.click={on.accept()}>
       "Swap"
     </button>
   </div>
+}
+
+view Losses(lost: [Claim]) {
+  if not lost.is_empty() {
+    <small class="warning">"Loses {words.claim_names(lost)}"</small>
+  }
 }
 
 pub view Faults(spoiler: Spoiler, ships_on: Date) {
