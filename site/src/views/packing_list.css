@@ -15,6 +15,8 @@ p { max-width: none; margin: 0 }
 .signatures span { flex: 1; border-top: 1px solid var(--foreground); font-size: 0.75rem }
 
 @media print {
+  /* A dialog that's still fading in would print faintly. */
+  .packing { opacity: 1; animation: none; transition: none }
   .tools { display: none }
   small { font-size: 8pt }
   .paper :global(:is(td, th)) { min-width: 0; padding-inline: 0.35rem; font-size: 9pt }

@@ -15,12 +15,19 @@ import ./marks { QualityFacts }
 
 pub view PackingList(id: Int, shipment: Shipment, cargo: [Parcel], on.close) {
   live rows = packing_rows(cargo, shipment.ships_on)
+  live is_draft = not is_ready(shipment, cargo)
+  live file_name = if @is_draft {
+    "DRAFT-packing-list-S-{id}.csv"
+  } else {
+    "packing-list-S-{id}.csv"
+  }
+
   live claimed = printed_claims(cargo, shipment.ships_on)
 
   <dialog.Dialog aria-label="Packing list" class="packing" on.close={on.close()}>
     <div class="row tools">
       <button class="primary" on.click={Window.print()}><Icon name={icons.printer}/>"Print"</button>
-      <button on.click={Files.download(File([packing_csv(@rows)], "packing-list-S-{id}.csv"))}>
+      <button on.click={Files.download(File([packing_csv(@rows)], @file_name))}>
         <Icon name={icons.download}/>"Download CSV"
       </button>
       <button class="ghost end" on.click={on.close()}>"Close"</button>
@@ -29,7 +36,7 @@ pub view PackingList(id: Int, shipment: Shipment, cargo: [Parcel], on.close) {
       <header>
         <h2>"Packing list S-{id}"</h2><p>"Ghana cocoa beans · Issued {words.date(office.today)}"</p>
       </header>
-      if not is_ready(shipment, cargo) {
+      if @is_draft {
         unmet = findings_of(shipment, cargo).filter(it => it.verdict != :met).map(it => it.term)
         <p class="draft">"DRAFT. These terms of the contract aren't met: {unmet.join(", ")}."</p>
       }

@@ -1,4 +1,6 @@
+import json
 import test_tabs { css }
+import ../rules/fixtures { loaded, order, sound }
 import ../steps { line, open_office }
 
 with test_tabs
@@ -29,6 +31,8 @@ test "the packing list traces every bag, including those of a split delivery" {
 test "a list for a spoiled shipment prints as a draft, and isn't called certified" {
   tab = open_office()
   tab.click("Packing list")
+  tab.click("Download CSV")
+  expect tab.downloads()[0].name == "DRAFT-packing-list-S-1.csv"
   tab.set_printing(true)
   tab.resize(720, 1000)  // A sheet is too narrow for two panes.
   expect not tab.is_visible("Print") and not tab.is_visible(line("lot-1"))
@@ -45,4 +49,13 @@ test "a list for a spoiled shipment prints as a draft, and isn't called certifie
   tab.click("Make 3 swaps")
   tab.click("Packing list")
   expect tab.is_visible("Print") and tab.has_text(css(".claimed"), "Fairtrade certified")
+}
+
+test "a long packing list leaves out no row" {
+  tab = open_office()
+  tab.store(:unsent, "book", json.encode(loaded(order(6000), List.filled(120, sound(50)))))
+  expect tab.is_visible("Each sack stands for up to 10 bags.")
+  tab.click("Packing list")
+  expect tab.count(css(".packing tbody tr")) == 120
+  expect tab.is_visible("Total: 6,000 bags · 375,000.0 kg")
 }
