@@ -1,5 +1,7 @@
-import test_tabs { css }
-import ./steps { line, open_office, bag_totals }
+import json
+import test_tabs { css, open_blank_tab, wait }
+import ./rules/fixtures { certified, loaded, order, sound }
+import ./steps { line, open_office, bag_totals, figures }
 
 with test_tabs
 
@@ -34,6 +36,30 @@ test "two tabs keep each other's moves, and Undo can't erase the other's" {
   }
 
   expect first.is_disabled("Undo") and second.is_enabled("Undo")
+}
+
+test "a move of bags that another tab has just taken is refused, and leaves no empty lot" {
+  tab = open_office()
+  var book = loaded(order(10), [], [sound(10)])
+  tab.store(:unsent, "book", json.encode(book))
+  book.move_bags(1, 4, :stock, :lot(1))
+  tab.store(:unsent, "book", json.encode(book), is_heard: false)
+  tab.drag(line("stock-delivery-1"), line("waiting"))
+  expect tab.is_visible("There aren't that many bags there.")
+  expect tab.stored(:unsent, "book") == json.encode(book)
+  expect tab.count(line("lot-2")) == 0 and tab.is_disabled("Undo")
+}
+
+test "a certificate in stock lapses while the page is open overnight" {
+  tab = open_blank_tab()
+  tab.set_time_zone("Pacific/Kiritimati")  // It's 11 at night there.
+  tab.resize(1440, 900)
+  tab.visit("/")
+  ending = certified(sound(10), :organic, until: "2027-03-01")
+  tab.store(:unsent, "book", json.encode(loaded(order(10), [], [ending])))
+  expect figures(tab, "stock-delivery-1") == "10 | 7.00% | Tepa | I | ORG"
+  wait(62m)
+  expect figures(tab, "stock-delivery-1") == "10 | 7.00% | Tepa | I"
 }
 
 test "a saved book that can't be read is reported, and not passed off as a first visit" {
