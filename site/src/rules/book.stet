@@ -2,7 +2,7 @@
 import json { Json }
 import ./contract { Shipment }
 import ./delivery { Delivery }
-import ./holding { Holding, Place }
+import ./holding { Holding, Place, count_at }
 
 pub type Refusal =
   | gone
@@ -60,6 +60,10 @@ pub spec fn has_same_bags(before: Book, after: Book) -> Bool {
   }
 }
 
+spec fn bags_of(book: Book, id: Int, place: Place) -> Int {
+  if book.holdings.get(id) is some(held) { count_at(held.runs, place) } else { 0 }
+}
+
 pub fn Book.lots_in(self, shipment: Int?) -> List<Int> {
   @lots.keys().filter(id => @lots.get(id) == Lot { shipment })
 }
@@ -94,6 +98,16 @@ pub fn Book.remove_delivery(edit self, id: Int) { @holdings.retain((other, _) =>
 pub fn Book.move_bags(edit self, id: Int, bags: Int, from: Place, to: Place) {
   claim has_same_bags(old self, self)
   claim if fails { identical(self, old self) }
+
+  // A move is made whenever the bags are there and have somewhere to go, and it moves just those.
+  claim succeeds
+    == (from != to
+      and (if to is :lot(lot) { @lots.has(lot) })
+      and 1 <= bags <= bags_of(old self, id, from))
+  claim if succeeds {
+    bags_of(self, id, from) == bags_of(old self, id, from) - bags
+      and bags_of(self, id, to) == bags_of(old self, id, to) + bags
+  }
 
   if from == to { fail Refusal.same_place }
   if to is :lot(lot) and not @lots.has(lot) { fail Refusal.gone }

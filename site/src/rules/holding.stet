@@ -27,7 +27,7 @@ pub fn Holding.bags_at(self, place: Place) -> Int {
 
 spec fn total(runs: [Run]) -> Int { runs.sum(run => Int(run.bags)) }
 
-spec fn count_at(runs: [Run], place: Place) -> Int {
+pub spec fn count_at(runs: [Run], place: Place) -> Int {
   runs.sum(run => if run.place == place { Int(run.bags) } else { 0 })
 }
 

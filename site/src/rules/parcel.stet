@@ -1,7 +1,7 @@
 // A parcel is the bags of one delivery that are in one place. Every group is a list of them.
 import ./book { Book }
 import ./delivery { BagCount, Delivery }
-import ./holding { BagRange, Holding, Place, weight_of }
+import ./holding { BagRange, Holding, Place, count_at, weight_of }
 
 // In tenths of a kilogram.
 pub type Weight = Int where 1 <= it <= 100_000_000
@@ -18,6 +18,7 @@ pub data Parcel {
 
 pub fn parcel_of(id: Int, held: Holding, place: Place) -> Parcel? {
   claim (result is not none) == any run in held.runs { run.place == place }
+  claim if result is some(made) { made.bags == count_at(held.runs, place) }
   claim if result is some(made) {
     made.id == id and made.place == place and identical(made.delivery, held.delivery)
   }

@@ -21,7 +21,8 @@ pub view TermsTable(shipment: Shipment, cargo: List<Parcel>) {
 
   <section>
     <h3>
-      "Contract {shipment.reference}"<small class="key">"● a delivery, ▲ the shipment, │ the limit"</small>
+      "Contract {shipment.reference}"
+      <small class="key">"● a delivery, ▲ the shipment, │ the limit"</small>
     </h3>
     <data_table.Table table={@table} label="Contract terms" class="terms">
       view cell(row, field) {
