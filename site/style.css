@@ -54,7 +54,7 @@ s.mark { border: 1px dashed var(--muted-foreground); color: var(--muted-foregrou
 .details { display: flex; flex-direction: column; gap: 1.4rem; height: 100%; overflow-y: auto; padding: 1.25rem clamp(1rem, 3%, 2rem) 4rem; outline: none; container-type: inline-size; overflow-wrap: break-word }
 .details > * { flex: none }
 .details > header { display: flex; flex-wrap: wrap; gap: 0.6rem 1rem; align-items: start; justify-content: space-between }
-.details section p { margin: 0 }
+.details p.plan, .details section p { margin: 0 }
 .details hgroup { min-width: 0 }
 .details h2 { font-size: 1.6rem }
 .details > section { display: grid; grid-template-columns: minmax(0, 1fr); gap: 0.6rem }

@@ -1,7 +1,7 @@
 import json
 import test_tabs { css, open_blank_tab, wait }
 import ./rules/fixtures { certified, loaded, order, sound }
-import ./steps { line, open_office, bag_totals, figures }
+import ./steps { bag_totals, figures, line, open_office }
 
 with test_tabs
 

@@ -5,15 +5,15 @@ import time { Date }
 import extra/undo { History }
 import widgets/toasts
 import ./rules/book { Book, Refusal }
-import ./rules/swaps { Swap, make_swaps }
-import ./rules/regrouping { Regrouping }
-import ./rules/words
+import ./rules/contract { Shipment }
 import ./rules/delivery { Delivery }
 import ./rules/filling { pack_lot }
-import ./rules/parcel { Parcel, total_bags }
 import ./rules/outline { Line, Node, lines_of, nearest_line }
+import ./rules/parcel { Parcel, total_bags }
+import ./rules/regrouping { Regrouping }
 import ./rules/sample { sample_book }
-import ./rules/contract { Shipment }
+import ./rules/swaps { Swap, make_swaps }
+import ./rules/words
 
 pub table Screen | label: Str {
   outline        | "Outline"
@@ -111,8 +111,11 @@ pub fn pack(shipment: Int?, parcels: [Parcel]) {
 
 // `existing` is the id and the delivery that the form began with, or none for a new one.
 pub fn save_delivery(existing: (Int, Delivery)?, entered: Delivery) {
-  (id, seen) =
-    existing else return select(:parcel(change(newest => newest.receive(entered)), :stock))
+  (id, seen) = existing else {
+    added = change(newest => newest.receive(entered))
+    return select(:parcel(added, :stock))
+  }
+
   change(newest => {
     if newest.holdings.get(id)?.delivery != seen { fail Refusal.changed }
     newest.correct(id, entered)
@@ -120,8 +123,11 @@ pub fn save_delivery(existing: (Int, Delivery)?, entered: Delivery) {
 }
 
 pub fn save_shipment(existing: (Int, Shipment)?, entered: Shipment) {
-  (id, seen) =
-    existing else return select(:shipment(change(newest => newest.add_shipment(entered))))
+  (id, seen) = existing else {
+    added = change(newest => newest.add_shipment(entered))
+    return select(:shipment(added))
+  }
+
   change(newest => {
     if newest.shipments.get(id) != seen { fail Refusal.changed }
     newest.amend_shipment(id, entered)

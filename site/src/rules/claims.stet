@@ -3,7 +3,7 @@ import time { Date }
 import ./book { Book }
 import ./delivery { Delivery, Figure, Measure, Scheme }
 import ./districts { Region, region_of }
-import ./parcel { Parcel, cargo_of, is_aboard, total_bags }
+import ./parcel { Parcel, cargo_of, is_aboard }
 
 // The most of each defect that a grade allows, as a percentage of the beans that were cut.
 pub table Grade | label: Str | mouldy: Figure | slaty: Figure | other_defects: Figure {

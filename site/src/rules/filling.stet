@@ -10,9 +10,8 @@ pub fn plan_filling(book: Book, id: Int) -> List<Parcel> {
   var offers = now.stock.sorted_by(offered => now.cost_of(offered))
   var picked = List<Parcel>(), wanted = now.shipment.contract.bags - total_bags(now.cargo)
   while wanted > 0 {
-    at = offers.find_where(it => now.is_no_worse(now.excess_after([], it.split(wanted).0)))
-      else break
-    taken = offers.remove(at).split(wanted).0
+    at = offers.find_where(it => now.is_no_worse(now.excess_after([], it.first(wanted)))) else break
+    taken = offers.remove(at).first(wanted)
     now.excess = now.excess_after([], taken)
     wanted -= total_bags(taken)
     picked.append(taken)

@@ -92,6 +92,8 @@ pub fn Parcel.split(self, count: Int) -> (List<Parcel>, List<Parcel>) {
   (@only(taken), @only(kept))
 }
 
+pub fn Parcel.first(self, count: Int) -> List<Parcel> { @split(count).0 }
+
 // A parcel can't be empty, so this is a list of one or none.
 fn Parcel.only(self, ranges: [BagRange]) -> List<Parcel> {
   if ranges.is_empty() { return [] }

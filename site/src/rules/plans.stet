@@ -1,7 +1,6 @@
 // Plans of several steps, each of which is the best one at its turn. That's quick, but can miss a
 // combination that would work.
 import ./book { Book }
-import ./parcel { total_bags }
 import ./claims { Claim }
 import ./review { Status, spoilers, status_of }
 import ./suggestions { Situation, situation_of }

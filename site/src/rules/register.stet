@@ -3,7 +3,7 @@ import fields
 import time { Date }
 import ./book { Book }
 import ./delivery { Figure, Tenths }
-import ./outline { Node }
+import ./outline { Line, Node }
 import ./parcel { Parcel, parts_of }
 import ./words
 
@@ -28,6 +28,15 @@ pub RegisterRow is fields.Fields
 
 pub fn register_of(book: Book) -> List<RegisterRow> {
   book.holdings.keys().flat_map(id => parts_of(book, id)).map(part => row_of(part))
+}
+
+pub fn parcels_in(lines: Map<Text, Line>, rows: [RegisterRow]) -> List<Parcel> {
+  var parcels = List<Parcel>()
+  for row in rows {
+    if lines.get(row.line) is some(line) { parcels.extend(line.parcels) }
+  }
+
+  parcels
 }
 
 fn row_of(part: Parcel) -> RegisterRow {

@@ -1,5 +1,5 @@
 // The moves that a clerk makes in the outline, and what a drop on each kind of line means.
-import ./book { Book, Refusal, has_same_bags }
+import ./book { Book, has_same_bags }
 import ./holding { Place }
 import ./outline { Line, Node }
 import ./parcel { total_bags }

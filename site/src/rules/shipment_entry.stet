@@ -1,6 +1,6 @@
 // A shipment and its contract as they're typed, before anything in them has been checked.
 import ./contract { Contract, Limit, Shipment }
-import ./delivery { Figure, Scheme }
+import ./delivery { Scheme }
 import ./typed
 
 // `limits` is in the order of `Limit.all`, and `requires` in that of `Scheme.all`.

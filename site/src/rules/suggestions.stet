@@ -3,7 +3,7 @@ import ./book { Book }
 import ./claims { Claim, surviving }
 import ./contract { Shipment }
 import ./parcel { Parcel, cargo_of, parcels_at }
-import ./review { Spoiler, Term, is_ready, spoilers, terms_of }
+import ./review { Spoiler, Term, spoilers, terms_of }
 import ./swaps { Swap }
 
 // A shipment as it stands. `excess` is how hard the cargo pulls above each average's limit, and
@@ -34,23 +34,16 @@ pub fn situation_of(book: Book, id: Int) -> Situation? {
 // then costs the fewest claims, uses up the fewest certificates and takes the oldest cocoa.
 pub fn Situation.swaps_for(self, spoiler: Spoiler) -> List<Swap> {
   :lot(lot) = spoiler.parcel.place else return []
-  var ranked = @stock.filter_map(offered => {
-    bags = try @bags_to_trade(spoiler, offered)
-    after = @excess_after(spoiler.parcel.split(bags).0, offered.split(bags).0)
-    if not @is_no_worse(after) { return none }
-    unsolved = if spoiler.must_go() {
-      spoiler.parcel.bags - bags
-    } else {
-      blamed_excess(spoiler, after)
-    }
-
-    some(
-      (
-        (unsolved, @cost_of(offered)),
-        Swap { lot, outgoing: spoiler.parcel.id, incoming: offered.id, bags },
-      )
-    )
-  })
+  outgoing = spoiler.parcel
+  var ranked = List<((Int, Cost), Swap)>()
+  for offered in @stock {
+    bags = @bags_to_trade(spoiler, offered) else continue
+    after = @excess_after(outgoing.first(bags), offered.first(bags))
+    if not @is_no_worse(after) { continue }
+    left = if spoiler.must_go() { outgoing.bags - bags } else { blamed_excess(spoiler, after) }
+    swap = Swap { lot, outgoing: outgoing.id, incoming: offered.id, bags }
+    ranked.push(((left, @cost_of(offered)), swap))
+  }
 
   ranked.sort_by(pair => pair.0)
   ranked.map(pair => pair.1)
@@ -71,7 +64,7 @@ fn Situation.bags_to_trade(self, spoiler: Spoiler, offered: Parcel) -> Int? {
 }
 
 fn Situation.left_after(self, spoiler: Spoiler, offered: Parcel, bags: Int) -> Int {
-  blamed_excess(spoiler, @excess_after(spoiler.parcel.split(bags).0, offered.split(bags).0))
+  blamed_excess(spoiler, @excess_after(spoiler.parcel.first(bags), offered.first(bags)))
 }
 
 fn blamed_excess(spoiler: Spoiler, excess: Map<Term, Int>) -> Int {
@@ -92,7 +85,10 @@ pub fn Situation.is_no_worse(self, after: Map<Term, Int>) -> Bool {
   after.all((term, amount) => amount <= max(0, @excess.get(term) else 0))
 }
 
-pub fn Situation.cost_of(self, offered: Parcel) -> (Int, Int, Int) {
+// The claims that a parcel would lose the shipment, its certificates, and the day that it came in.
+pub type Cost = (Int, Int, Int)
+
+pub fn Situation.cost_of(self, offered: Parcel) -> Cost {
   given = offered.delivery
   lost = @claims.count(said => not said.is_true_of(given, @shipment.ships_on))
   (lost, given.certificates.size, given.received.day_number())
@@ -102,7 +98,7 @@ pub data Effect { offered: Parcel, mended: List<Term>, lost: List<Claim> }
 
 pub fn Situation.effect_of(self, swap: Swap) -> Effect? {
   offered = try @stock.first_where(part => part.id == swap.incoming)
-  var after = offered.split(swap.bags).0
+  var after = offered.first(swap.bags)
   for part in @cargo {
     is_outgoing = part.id == swap.outgoing and part.place == :lot(swap.lot)
     after.append(part.split(if is_outgoing { swap.bags } else { 0 }).1)

@@ -19,6 +19,7 @@
 .claim { display: grid; grid-template-columns: auto 1fr; gap: 0 0.4rem; align-content: start; align-items: center; padding: 0.4rem 0.55rem; border: 1px dashed var(--input); border-radius: var(--radius); color: var(--muted-foreground); font-size: 0.8rem; text-align: start }
 .claim strong { font-weight: 500; text-decoration: line-through }
 .claim small { grid-column: 2 }
+.claim small span { white-space: nowrap }
 .claim.holds { border: 1px solid var(--good); background: color-mix(in srgb, var(--good) 8%, var(--card)); color: var(--good) }
 .claim.holds strong { font-weight: 650; text-decoration: none }
 .claim[aria-pressed=true] { box-shadow: 0 0 0 3px var(--pod) }

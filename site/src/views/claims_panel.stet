@@ -63,7 +63,10 @@ view ClaimCard(said: Claim, line: Line, ...button) {
       if holds {
         "True of every bag"
       } else {
-        "Lost to {words.delivery_codes(said.lost_by(line.parcels, line.day))}"
+        "Lost to"
+        // Each word has a span, so that a code isn't broken at its hyphen.
+        codes = words.delivery_codes(said.lost_by(line.parcels, line.day))
+        for at, word in codes.words().list() key at { " " <span>{word}</span> }
       }
     </small>
   </button>

@@ -1,7 +1,7 @@
 // The small labels that say what can be claimed for a group of bags.
 import icons { Icon }
 import time { Date }
-import ../rules/claims { Claim, Grade, districts_of, surviving }
+import ../rules/claims { Claim, Grade, surviving }
 import ../rules/contract { Limit }
 import ../rules/delivery { Scheme }
 import ../rules/findings

@@ -7,10 +7,10 @@ import extra/viewers/trees
 import widgets/toasts
 import ../office
 import ../rules/blend { combined }
-import ../rules/claims { Claim, districts_of, surviving }
+import ../rules/claims
 import ../rules/outline { Line, tally }
-import ../rules/regrouping { Regrouping, drop_into }
 import ../rules/parcel { total_bags }
+import ../rules/regrouping { Regrouping, drop_into }
 import ./marks { GradeMark, OriginMark, SchemeMarks, StatusBadge }
 
 pub view OutlinePane() {

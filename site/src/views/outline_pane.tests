@@ -1,5 +1,5 @@
 import test_tabs { css }
-import ../steps { figures, line, open_office, bag_totals }
+import ../steps { bag_totals, figures, line, open_office }
 
 with test_tabs
 

@@ -4,7 +4,7 @@ import icons { Icon }
 import extra/data_table { Query, column }
 import widgets/dialog
 import ../office
-import ../rules/claims { surviving }
+import ../rules/claims
 import ../rules/contract { Shipment }
 import ../rules/findings { findings_of }
 import ../rules/packing { PackingRow, packing_csv, packing_rows, printed_claims }

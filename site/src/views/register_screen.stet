@@ -3,7 +3,7 @@ import icons { Icon }
 import extra/data_table { DataTable, column }
 import ../office
 import ../rules/parcel { total_bags }
-import ../rules/register { register_of }
+import ../rules/register { parcels_in, register_of }
 import ../rules/words
 import ./marks { SchemeMarks }
 
@@ -25,7 +25,7 @@ pub view RegisterScreen() {
   ]
   live table =
     data_table.table(register_of(office.book), row => row.line, @columns, selectable: true)
-  live ticked = @table.selected_rows().flat_map(row => office.lines.get(row.line)?.parcels else [])
+  live ticked = parcels_in(office.lines, @table.selected_rows())
   live are_all_in_stock = @ticked.all(part => part.place == :stock)
 
   fn make_lot() {

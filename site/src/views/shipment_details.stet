@@ -3,12 +3,12 @@ import widgets/dialog
 import ../office
 import ../rules/contract { Shipment }
 import ../rules/outline { Line }
+import ../rules/parcel { total_bags }
 import ../rules/words
 import ./claims_panel { ClaimsPanel }
-import ./filling_card { FillingCard }
-import ../rules/parcel { total_bags }
-import ./marks { StatusBadge }
 import ./dialogs
+import ./filling_card { FillingCard }
+import ./marks { StatusBadge }
 import ./spoilers_panel { SpoilersPanel }
 import ./terms_table { TermsTable }
 

@@ -1,6 +1,6 @@
 // A contract's terms, each beside what the cargo comes to.
 import extra/data_table { column }
-import ../rules/blend { Verdict, combined, is_above }
+import ../rules/blend { Verdict, combined }
 import ../rules/contract { Limit, Shipment }
 import ../rules/delivery { Figure }
 import ../rules/findings { findings_of }
