@@ -50,3 +50,12 @@ test "a lot can be moved and broken up without dragging" {
   tab.click("Break up")
   expect bag_totals(tab) == "1,229 bags: 800 in shipments, 0 waiting, 429 in stock"
 }
+
+test "the warning goes by the shipping date of the place that the bags would go to" {
+  tab = open_office()
+  tab.click(line("lot-1-delivery-3"))
+  tab.click("Move or split")
+  tab.type("To", "Lot 2 in S-1")
+  expect tab.texts(css(".cost"))
+    == ["Lot 2 would lose: Fairtrade certified, Rainforest Alliance certified."]
+}

@@ -22,6 +22,8 @@ test "the packing list traces every bag, including those of a split delivery" {
       "Lot 4|D-17 WB-48418|Adwuma Pa Tepa|1–15|15|935.6 kg|6.7%|none",
     ]
   expect tab.is_visible("Total: 240 bags · 15,035.3 kg")
+  expect tab.texts(css(".quality dd"))
+    == ["7.50%", "8.00%", "100.75 per 100 g", "2.70%", "5.30%", "2.00%"]
   expect tab.count(css(".draft")) == 0
   tab.click("Download CSV")
   expect tab.downloads()[0].text().lines()[4]
@@ -48,7 +50,8 @@ test "a list for a spoiled shipment prints as a draft, and isn't called certifie
   tab.click("Close")
   tab.click("Make 3 swaps")
   tab.click("Packing list")
-  expect tab.is_visible("Print") and tab.has_text(css(".claimed"), "Fairtrade certified")
+  expect tab.is_visible("Print")
+  expect tab.has_text(css(".claimed"), "region, Grade I, Fairtrade certified, Rainforest")
 }
 
 test "a long packing list leaves out no row" {

@@ -54,3 +54,13 @@ test "a deleted shipment's lots wait for another" {
   tab.click("Delete")
   expect bag_totals(tab) == "1,229 bags: 400 in shipments, 500 waiting, 329 in stock"
 }
+
+test "a form doesn't put back a shipping date that another tab has changed" {
+  (first, second) = (open_office(), open_office())
+  for tab in [first, second] { tab.click("Edit contract") }
+  second.type("Shipping date", "2027-12-01")
+  second.click("Save")
+  first.click("Save")
+  expect first.has_text(css(".problem"), "Another tab has changed this")
+  expect second.has_text(css(".details hgroup"), "on 1 Dec 2027")
+}
