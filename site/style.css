@@ -75,6 +75,7 @@ h2, h3 { font-family: var(--font-heading) }
 
 dialog form h2 { font-size: 1.35rem }
 dialog.entry { width: 44rem; max-width: calc(100vw - 1rem) }
+.entry .problem { position: sticky; bottom: 0 }
 .entry fieldset { display: grid; grid-template-columns: minmax(0, 1fr); gap: 0.6rem }
 .entry .row { column-gap: 1.5rem }
 .entry legend { font-weight: 700 }

@@ -88,3 +88,12 @@ test "deleting a delivery asks first" {
   expect bag_totals(tab) == "1,159 bags: 730 in shipments, 100 waiting, 329 in stock"
   expect tab.texts(line("shipment-2", ".badge")) == ["70 bags short"]
 }
+
+test "in a short window, a mistake shows without scrolling" {
+  tab = open_office()
+  tab.resize(390, 500)
+  tab.click("New delivery")
+  tab.press_in("Waybill", "enter")
+  message = tab.bounding_box(css(".problem"))
+  expect message.y + message.height <= 500.0
+}

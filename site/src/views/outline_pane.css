@@ -47,7 +47,6 @@
 }
 
 @container (width < 38rem) {
-  .title { line-height: 1.15; white-space: normal }
   .line { grid-template-columns: minmax(0, 1fr) 2.6rem 2.25rem 5.75rem }
   .moisture, .origin { display: none }
 }
