@@ -1,7 +1,7 @@
 // The things that a seller can say about a group of bags. Each holds only if every bag qualifies.
 import time { Date }
 import ./book { Book }
-import ./delivery { Delivery, Figure, Measure, Scheme }
+import ./delivery { Delivery, Figure, Measure, Scheme, has_valid_certificate }
 import ./districts { Region, region_of }
 import ./parcel { Parcel, cargo_of, is_aboard }
 
@@ -47,12 +47,6 @@ pub fn Claim.survives(self, parcels: [Parcel], day: Date) -> Bool {
   }
 
   not parcels.is_empty() and parcels.all(part => @is_true_of(part.delivery, day))
-}
-
-pub spec fn has_valid_certificate(delivery: Delivery, scheme: Scheme, day: Date) -> Bool {
-  any held in delivery.certificates {
-    held.scheme == scheme and held.valid_from <= day <= held.valid_until
-  }
 }
 
 // This follows the rule from the book itself: one uncertified bag in any lot is enough to stop it.

@@ -44,16 +44,30 @@ pub data Delivery {
 
 pub Delivery is Json
 
-// Finds a certificate that's valid on this day. Its first and last days both count.
+// A certificate's first and last days both count. One with no number can't be traced, so it's never
+// valid.
+pub spec fn is_valid_for(held: Certificate, scheme: Scheme, day: Date) -> Bool {
+  held.scheme == scheme
+    and not held.number.is_blank()
+    and held.valid_from <= day <= held.valid_until
+}
+
+pub spec fn has_valid_certificate(delivery: Delivery, scheme: Scheme, day: Date) -> Bool {
+  any held in delivery.certificates { is_valid_for(held, scheme, day) }
+}
+
 pub fn Delivery.certificate_on(self, scheme: Scheme, day: Date) -> Certificate? {
-  claim (result is not none) == any held in @certificates {
-    held.scheme == scheme and held.valid_from <= day <= held.valid_until
+  claim (result is not none) == has_valid_certificate(self, scheme, day)
+  claim if result is some(found) {
+    @certificates.has(found) and is_valid_for(found, scheme, day)
   }
 
   @certificates.first_where(held => held.scheme == scheme and held.covers(day))
 }
 
-pub fn Certificate.covers(self, day: Date) -> Bool { @valid_from <= day <= @valid_until }
+pub fn Certificate.covers(self, day: Date) -> Bool {
+  @valid_from <= day <= @valid_until and not @number.is_blank()
+}
 
 // The weight of the first `count` bags, in tenths of a kilogram. A delivery is weighed whole, so
 // any run of its bags weighs the difference between two of these, and rounding loses nothing.

@@ -1,8 +1,8 @@
 // Holds a cargo to each term of its contract, and finds the parcels that are to blame.
 import ./blend { Verdict, is_above, judge, pull }
-import ./claims { Claim, has_valid_certificate }
+import ./claims { Claim }
 import ./contract { Contract, Limit, Shipment }
-import ./delivery { Figure, Measure, Scheme }
+import ./delivery { Figure, Measure, Scheme, has_valid_certificate }
 import ./parcel { Parcel, total_bags }
 
 pub type Term = count | limit(Limit, Figure) | origin | certified(Scheme)

@@ -7,7 +7,7 @@ pub data Mistake { message: Text }
 
 pub fn words(text: Str, label: Str) -> Text {
   trimmed = unicode.trim(text)
-  if trimmed.is_empty() { fail Mistake { message: "{label} can't be blank." } }
+  if trimmed.is_blank() { fail Mistake { message: "{label} can't be blank." } }
   trimmed
 }
 
@@ -60,4 +60,8 @@ test "a number is read as the page writes it, or else refused" {
   for text in ["7,5", "7.55", "-1", "100.1", "dry", "1e1"] {
     expect figure(text, "Moisture", 100) fails Mistake { .. }
   }
+}
+
+test "a space of no width is still blank" {
+  expect words("\u{200b}", "Number") fails Mistake { message: "Number can't be blank." }
 }

@@ -1,5 +1,7 @@
+import json
 import test_tabs { css }
-import ../steps { line, open_office }
+import ../rules/fixtures { certified, loaded, order, sound }
+import ../steps { figures, line, open_office }
 
 with test_tabs
 
@@ -40,4 +42,13 @@ test "a delivery shows its readings, and its certificates as of the shipping dat
   expect tab.texts(css(".facts dd")) == ["missing", "99.0 per 100 g", "1.0%", "2.7%", "0.7%"]
   expect tab.texts(css(".whereabouts :is(strong, small, .number)"))
     == ["Lot 2", "Numbered 1–64", "64 bags · 3,995.0 kg"]
+}
+
+test "a saved certificate with no number certifies nothing" {
+  tab = open_office()
+  saved = json.encode(loaded(order(10), [certified(sound(10), :organic)]))
+  tab.store(:unsent, "book", saved.replace("C-2027-01-01", ""))
+  expect figures(tab, "shipment-1") == "10 | 7.00% | Tepa | I"
+  tab.click(line("lot-1-delivery-1"))
+  expect tab.is_visible("No number") and not tab.is_visible("Valid")
 }

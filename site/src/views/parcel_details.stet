@@ -113,6 +113,8 @@ view CertificateRow(held: Certificate, day: Date) {
     </div>
     if held.covers(day) {
       <span class="badge success">"Valid"</span>
+    } else if held.number.is_blank() {
+      <span class="badge danger">"No number"</span>
     } else {
       <span class="badge danger">
         if day < held.valid_from { "Not yet valid" } else { "Expired" }
