@@ -60,8 +60,25 @@ pub spec fn has_same_bags(before: Book, after: Book) -> Bool {
   }
 }
 
-spec fn bags_of(book: Book, id: Int, place: Place) -> Int {
+// The delivery's record is as it was, and so is the place of each of its numbered bags.
+pub spec fn is_untouched(before: Book, after: Book, id: Int) -> Bool {
+  identical(after.holdings.get(id), before.holdings.get(id))
+}
+
+pub spec fn has_same_groups(before: Book, after: Book) -> Bool {
+  identical(after.lots, before.lots) and identical(after.shipments, before.shipments)
+}
+
+// How many of a delivery's bags the book has in a place.
+pub spec fn bags_of(book: Book, id: Int, place: Place) -> Int {
   if book.holdings.get(id) is some(held) { count_at(held.runs, place) } else { 0 }
+}
+
+// The lot is in the same shipment, with as many bags of each delivery.
+pub spec fn is_same_lot(before: Book, after: Book, lot: Int) -> Bool {
+  after.lots.get(lot) == before.lots.get(lot) and every id: Int {
+    bags_of(after, id, :lot(lot)) == bags_of(before, id, :lot(lot))
+  }
 }
 
 pub fn Book.lots_in(self, shipment: Int?) -> List<Int> {
@@ -109,6 +126,14 @@ pub fn Book.move_bags(edit self, id: Int, bags: Int, from: Place, to: Place) {
       and bags_of(self, id, to) == bags_of(old self, id, to) + bags
   }
 
+  // No other delivery's bags move, and nor do this one's that are elsewhere.
+  claim every other: Int { other == id or is_untouched(old self, self, other) }
+  claim every place: Place {
+    place == from or place == to or bags_of(self, id, place) == bags_of(old self, id, place)
+  }
+
+  claim has_same_groups(old self, self)
+
   if from == to { fail Refusal.same_place }
   if to is :lot(lot) and not @lots.has(lot) { fail Refusal.gone }
   edit held = @holdings.get(id) else fail Refusal.gone
@@ -118,6 +143,14 @@ pub fn Book.move_bags(edit self, id: Int, bags: Int, from: Place, to: Place) {
 
 pub fn Book.add_lot(edit self, shipment: Int?) -> Int {
   claim identical(@holdings, old @holdings)
+  claim identical(@shipments, old @shipments)
+  claim succeeds == (if shipment is some(id) { @shipments.has(id) })
+  claim if fails { identical(self, old self) }
+  claim if succeeds {
+    not (old @lots).has(result) and @lots.get(result) == Lot { shipment } and every other: Int {
+      other == result or @lots.get(other) == (old @lots).get(other)
+    }
+  }
 
   if shipment is some(id) and not @shipments.has(id) { fail Refusal.gone }
   @last_lot += 1
@@ -127,6 +160,10 @@ pub fn Book.add_lot(edit self, shipment: Int?) -> Int {
 
 pub fn Book.move_lot(edit self, lot: Int, shipment: Int?) {
   claim identical(@holdings, old @holdings)
+  claim identical(@shipments, old @shipments)
+  claim succeeds == ((old @lots).has(lot) and if shipment is some(id) { @shipments.has(id) })
+  claim if fails { identical(self, old self) } else { @lots.get(lot) == Lot { shipment } }
+  claim every other: Int { other == lot or @lots.get(other) == (old @lots).get(other) }
 
   if not @lots.has(lot) { fail Refusal.gone }
   if shipment is some(id) and not @shipments.has(id) { fail Refusal.gone }
@@ -136,6 +173,18 @@ pub fn Book.move_lot(edit self, lot: Int, shipment: Int?) {
 // The lot's bags go back to stock.
 pub fn Book.break_up_lot(edit self, lot: Int) {
   claim has_same_bags(old self, self)
+  claim every id: Int {
+    bags_of(self, id, :stock) == bags_of(old self, id, :stock) + bags_of(old self, id, :lot(lot))
+  }
+
+  // The lot goes, and every other keeps its bags and its shipment.
+  claim not @lots.has(lot)
+  claim every other: Int { other == lot or is_same_lot(old self, self, other) }
+  claim every id: Int {
+    bags_of(old self, id, :lot(lot)) > 0 or is_untouched(old self, self, id)
+  }
+
+  claim identical(@shipments, old @shipments)
 
   for _, edit held in @holdings {
     invariant every id: Int {
@@ -156,6 +205,11 @@ pub fn Book.break_up_lot(edit self, lot: Int) {
 
 pub fn Book.add_shipment(edit self, shipment: Shipment) -> Int {
   claim identical(@holdings, old @holdings)
+  claim identical(@lots, old @lots)
+  claim not (old @shipments).has(result) and @shipments.get(result) == shipment
+  claim every other: Int {
+    other == result or @shipments.get(other) == (old @shipments).get(other)
+  }
 
   @last_shipment += 1
   @shipments[@last_shipment] = shipment
@@ -164,6 +218,12 @@ pub fn Book.add_shipment(edit self, shipment: Shipment) -> Int {
 
 pub fn Book.amend_shipment(edit self, id: Int, shipment: Shipment) {
   claim identical(@holdings, old @holdings)
+  claim identical(@lots, old @lots)
+  claim succeeds == (old @shipments).has(id)
+  claim if fails { identical(self, old self) } else { @shipments.get(id) == shipment }
+  claim every other: Int {
+    other == id or @shipments.get(other) == (old @shipments).get(other)
+  }
 
   if not @shipments.has(id) { fail Refusal.gone }
   @shipments[id] = shipment
@@ -172,6 +232,14 @@ pub fn Book.amend_shipment(edit self, id: Int, shipment: Shipment) {
 // The shipment's lots stay whole, and wait for another.
 pub fn Book.remove_shipment(edit self, id: Int) {
   claim identical(@holdings, old @holdings)
+  claim every number, was in old @lots {
+    @lots.get(number) == if was.shipment == id { Lot { shipment: none } } else { was }
+  }
+
+  claim not @shipments.has(id)
+  claim every other: Int {
+    other == id or @shipments.get(other) == (old @shipments).get(other)
+  }
 
   for _, edit lot in @lots {
     if lot.shipment == id { lot.shipment = none }

@@ -67,7 +67,15 @@ pub fn Holding.return_to_stock(edit self, lot: Int) {
     run.place == :stock or any earlier in old @runs { earlier.place == run.place }
   }
 
-  @move(@bags_at(:lot(lot)), :lot(lot), :stock)
+  claim count_at(@runs, :stock) == count_at(old @runs, :stock) + count_at(old @runs, :lot(lot))
+  claim every other: Int {
+    other == lot or count_at(@runs, :lot(other)) == count_at(old @runs, :lot(other))
+  }
+
+  claim count_at(old @runs, :lot(lot)) > 0 or identical(self, old self)
+
+  bags = @bags_at(:lot(lot))
+  if bags > 0 { @move(bags, :lot(lot), :stock) }
 }
 
 // Returns none for a new count while the bags are split, since nothing says which part it changes.

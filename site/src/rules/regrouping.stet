@@ -1,5 +1,5 @@
 // The moves that a clerk makes in the outline, and what a drop on each kind of line means.
-import ./book { Book, has_same_bags }
+import ./book { Book, Lot, bags_of, has_same_bags, is_same_lot, is_untouched }
 import ./holding { Place }
 import ./outline { Line, Node }
 import ./parcel { total_bags }
@@ -13,9 +13,42 @@ pub type Regrouping =
   | lot(lot: Int, shipment: Int?)
   | break_up(lot: Int)
 
+spec fn involves(step: Regrouping, lot: Int) -> Bool {
+  match step {
+    :bags(_, _, from, to) => from == :lot(lot) or to == :place(:lot(lot))
+    :lot(named, _) | :break_up(named) => named == lot
+  }
+}
+
+spec fn is_destination(before: Book, after: Book, to: Destination, place: Place) -> Bool {
+  match to {
+    :place(wanted) => place == wanted
+    :new_lot(shipment) => place is :lot(lot)
+      and not before.lots.has(lot)
+      and after.lots.get(lot) == Lot { shipment }
+  }
+}
+
 // Returns the line where the bags are afterward.
 pub fn apply(edit book: Book, step: Regrouping) -> Node {
   claim has_same_bags(old book, book)
+  claim identical(book.shipments, (old book).shipments)
+  claim every lot, _ in (old book).lots { involves(step, lot) or is_same_lot(old book, book, lot) }
+  claim if step is :bags(id, _, _, _) {
+    every other: Int { other == id or is_untouched(old book, book, other) }
+  }
+
+  claim if succeeds {
+    match step {
+      :bags(id, count, from, to) => result is :parcel(_, target)
+        and is_destination(old book, book, to, target)
+        and bags_of(book, id, from) == bags_of(old book, id, from) - count
+        and bags_of(book, id, target) == bags_of(old book, id, target) + count
+      :lot(lot, shipment) =>
+        book.lots.get(lot) == Lot { shipment } and identical(book.holdings, (old book).holdings)
+      :break_up(lot) => not book.lots.has(lot)
+    }
+  }
 
   match step {
     :bags(id, count, from, to) => {
