@@ -85,8 +85,32 @@ pub fn Book.lots_in(self, shipment: Int?) -> List<Int> {
   @lots.keys().filter(id => @lots.get(id) == Lot { shipment })
 }
 
+pub spec fn has_waybill(held: Holding, waybill: Str) -> Bool {
+  held.delivery.waybill.equals_no_case_ascii(waybill)
+}
+
 // A waybill can be entered only once, so that its bags aren't counted twice.
+pub spec fn has_distinct_waybills(book: Book) -> Bool {
+  every id, held in book.holdings {
+    every other_id, other in book.holdings {
+      id == other_id or not has_waybill(other, held.delivery.waybill)
+    }
+  }
+}
+
 pub fn Book.receive(edit self, delivery: Delivery) -> Int {
+  claim fails == any _, held in old @holdings { has_waybill(held, delivery.waybill) }
+  claim if has_distinct_waybills(old self) { has_distinct_waybills(self) }
+  claim if fails { identical(self, old self) }
+  claim if succeeds {
+    not (old @holdings).has(result)
+      and identical(@holdings.get(result)?.delivery, some(delivery))
+      and bags_of(self, result, :stock) == delivery.bags
+      and every other: Int { other == result or is_untouched(old self, self, other) }
+  }
+
+  claim has_same_groups(old self, self)
+
   if @with_waybill(delivery.waybill) is not none { fail Refusal.waybill_taken(delivery.waybill) }
   @last_delivery += 1
   @holdings[@last_delivery] = Holding(delivery, :stock)
@@ -94,6 +118,11 @@ pub fn Book.receive(edit self, delivery: Delivery) -> Int {
 }
 
 pub fn Book.with_waybill(self, waybill: Str) -> Int? {
+  claim (result is none) == every _, held in @holdings { not has_waybill(held, waybill) }
+  claim if result is some(id) {
+    @holdings.get(id) is some(held) and has_waybill(held, waybill)
+  }
+
   for id, held in @holdings {
     if held.delivery.waybill.equals_no_case_ascii(waybill) { return id }
   }
@@ -102,6 +131,21 @@ pub fn Book.with_waybill(self, waybill: Str) -> Int? {
 }
 
 pub fn Book.correct(edit self, id: Int, delivery: Delivery) {
+  claim if has_distinct_waybills(old self) { has_distinct_waybills(self) }
+  claim if fails {
+    identical(self, old self)
+  } else {
+    identical(@holdings.get(id)?.delivery, some(delivery))
+  }
+
+  // Unless it's the count that's corrected, every bag stays where it is.
+  claim if (old @holdings).get(id) is some(was) and was.delivery.bags == delivery.bags {
+    @holdings.get(id)?.runs == was.runs
+  }
+
+  claim every other: Int { other == id or is_untouched(old self, self, other) }
+  claim has_same_groups(old self, self)
+
   held = @holdings.get(id) else fail Refusal.gone
   if (@with_waybill(delivery.waybill) else id) != id {
     fail Refusal.waybill_taken(delivery.waybill)
@@ -110,7 +154,13 @@ pub fn Book.correct(edit self, id: Int, delivery: Delivery) {
   @holdings[id] = held.corrected(delivery) else fail Refusal.count_of_split_delivery
 }
 
-pub fn Book.remove_delivery(edit self, id: Int) { @holdings.retain((other, _) => other != id) }
+pub fn Book.remove_delivery(edit self, id: Int) {
+  claim not @holdings.has(id)
+  claim every other: Int { other == id or is_untouched(old self, self, other) }
+  claim has_same_groups(old self, self)
+
+  @holdings.retain((other, _) => other != id)
+}
 
 pub fn Book.move_bags(edit self, id: Int, bags: Int, from: Place, to: Place) {
   claim has_same_bags(old self, self)
