@@ -1,6 +1,7 @@
 // How the page words its names, figures and findings.
 import time { Date }
 import zone
+import ./audit { BadBackup, Flaw, Slip }
 import ./book { Refusal }
 import ./claims { Claim }
 import ./contract { Shipment }
@@ -87,6 +88,34 @@ pub fn refusal(reason: Refusal) -> Text {
     :waybill_taken(waybill) => "Waybill {waybill} is already in the book."
     :count_of_split_delivery =>
       "This delivery is split. Bring its bags together before you change their count."
+  }
+}
+
+pub fn bad_backup(reason: BadBackup) -> Text {
+  match reason {
+    :unreadable => "That file isn't a backup from this page, or it's damaged."
+    :flawed(found) => "That backup wasn't restored. {flaw(found)}"
+  }
+}
+
+pub fn flaw(found: Flaw) -> Text {
+  match found {
+    :delivery(id, made) => "{delivery_code(id)} has {slip(made)}."
+    :shipment(id, made) => "S-{id} has {slip(made)}."
+  }
+}
+
+fn slip(made: Slip) -> Text {
+  match made {
+    :blank(field) => "no {field}"
+    :padded_waybill => "a space before or after its waybill"
+    :same_waybill_as(id) => "the same waybill as {delivery_code(id)}"
+    :impossible_reading(measure, figure) =>
+      "a reading of {figure}{measure.unit} for {measure.label.lower_ascii()}"
+    :impossible_limit(limit, most) =>
+      "a limit of {most}{limit.measure.unit} on {limit.label.lower_ascii()}"
+    :unnumbered(scheme) => "no number on its {scheme.label} certificate"
+    :ends_before_start(scheme) => "an end before the start on its {scheme.label} certificate"
   }
 }
 

@@ -5,9 +5,11 @@ import uploads { DropZone, FileButton }
 import widgets/dialog
 import widgets/toasts
 import ../office
+import ../rules/audit { read_backup }
 import ../rules/book { Book }
 import ../rules/sample { sample_book }
 import ../rules/spreadsheet
+import ../rules/words
 
 pub view FilesDialog(on.close) {
   var problem: Text? = none
@@ -37,11 +39,12 @@ pub view FilesDialog(on.close) {
     skip if running
 
     text = (await Files.read_text(file)) else ""
-    if json.try_decode<Book>(text) is some(restored) {
-      replace_with(restored, "the backup")
-    } else {
-      @problem = "That file isn't a backup from this page, or it's damaged."
+    restored = read_backup(text) catch reason {
+      @problem = words.bad_backup(reason)
+      return
     }
+
+    replace_with(restored, "the backup")
   }
 
   action replace_with(next: Book, name: Text) {

@@ -37,3 +37,21 @@ test "a backup brings back an emptied book, but one that's a bag out is refused"
   tab.click("Replace")
   expect figures(tab, "shipment-1") == "400 | 7.17% | Western North | I | FT | RA"
 }
+
+test "a backup that was edited into something that no form would take is refused, with the reason" {
+  tab = open_office()
+  tab.click("Files")
+  tab.click("Download a backup")
+  backup = tab.downloads()[0].text()
+  edits = [
+    ("WB-48223", "WB-48210", "D-02 has the same waybill as D-01."),
+    (`["moisture",8.6]`, `["moisture",900]`, "D-05 has a reading of 900.0% for moisture."),
+    ("GH-3174", "", "D-03 has no number on its Fairtrade certificate."),
+  ]
+  for at, (was, edited, reason) in edits {
+    tab.add_file("{at}.json", "application/json", backup.replace(was, edited).bytes)
+    tab.type(css(".backup input"), "{at}.json")
+    expect tab.is_visible("That backup wasn't restored. {reason}")
+    expect not tab.is_visible("Replace") and tab.stored(:unsent, "book") is none
+  }
+}

@@ -1,0 +1,129 @@
+// Finds what no form would have taken, in a book that came from a file.
+//
+// These rules aren't on the saved types. The page used to restore such files, and a book that was
+// saved from one has to go on opening, so that the clerk can correct it.
+import json
+import unicode
+import ./book { Book, has_distinct_waybills }
+import ./contract { Limit, Shipment }
+import ./delivery { Delivery, Figure, Measure, Scheme }
+
+// With a space at its end, a waybill could pass for a new one.
+pub spec fn is_sound_delivery(given: Delivery) -> Bool {
+  not (given.waybill.is_blank() or given.society.is_blank() or given.district.is_blank())
+    and unicode.trim(given.waybill) == given.waybill
+    and (every measure, figure in given.readings { is_possible(measure, figure) })
+    and every held in given.certificates {
+      not held.number.is_blank() and held.valid_from <= held.valid_until
+    }
+}
+
+pub spec fn is_sound_shipment(given: Shipment) -> Bool {
+  not (given.buyer.is_blank() or given.reference.is_blank() or given.destination.is_blank())
+    and every limit, most in given.contract.limits { is_possible(limit.measure, most) }
+}
+
+// Every measure but the bean count is a percentage.
+pub spec fn is_possible(measure: Measure, figure: Figure) -> Bool {
+  measure == :bean_count or figure <= 100.0
+}
+
+pub spec fn is_sound(book: Book) -> Bool {
+  has_distinct_waybills(book)
+    and (every _, held in book.holdings { is_sound_delivery(held.delivery) })
+    and every _, shipment in book.shipments { is_sound_shipment(shipment) }
+}
+
+// `blank` has the field's name.
+pub type Slip =
+  | blank(Text)
+  | padded_waybill
+  | same_waybill_as(Int)
+  | impossible_reading(Measure, Figure)
+  | impossible_limit(Limit, Figure)
+  | unnumbered(Scheme)
+  | ends_before_start(Scheme)
+
+pub type Flaw = delivery(Int, Slip) | shipment(Int, Slip)
+
+pub type BadBackup = unreadable | flawed(Flaw)
+
+pub fn read_backup(text: Str) -> Book {
+  claim if succeeds { is_sound(result) }
+  claim if json.try_decode<Book>(text) is some(saved) and is_sound(saved) {
+    succeeds and identical(result, saved)
+  }
+
+  restored = json.try_decode<Book>(text) else fail BadBackup.unreadable
+  if first_flaw(restored) is some(flaw) { fail BadBackup.flawed(flaw) }
+  restored
+}
+
+pub fn first_flaw(book: Book) -> Flaw? {
+  claim (result is none) == is_sound(book)
+
+  for id, held in book.holdings {
+    if slip_in_delivery(held.delivery) is some(slip) { return :delivery(id, slip) }
+  }
+
+  for id, shipment in book.shipments {
+    if slip_in_shipment(shipment) is some(slip) { return :shipment(id, slip) }
+  }
+
+  repeated_waybill(book)
+}
+
+fn slip_in_delivery(given: Delivery) -> Slip? {
+  claim (result is none) == is_sound_delivery(given)
+
+  if given.waybill.is_blank() { return :blank("waybill") }
+  if given.society.is_blank() { return :blank("society") }
+  if given.district.is_blank() { return :blank("district") }
+  if unicode.trim(given.waybill) != given.waybill { return :padded_waybill }
+  for measure, figure in given.readings {
+    if figure.units > measure.most * 10 { return :impossible_reading(measure, figure) }
+  }
+
+  for held in given.certificates {
+    if held.number.is_blank() { return :unnumbered(held.scheme) }
+    if held.valid_until < held.valid_from { return :ends_before_start(held.scheme) }
+  }
+
+  none
+}
+
+fn slip_in_shipment(given: Shipment) -> Slip? {
+  claim (result is none) == is_sound_shipment(given)
+
+  if given.buyer.is_blank() { return :blank("buyer") }
+  if given.reference.is_blank() { return :blank("contract number") }
+  if given.destination.is_blank() { return :blank("destination") }
+  for limit, most in given.contract.limits {
+    if most.units > limit.measure.most * 10 { return :impossible_limit(limit, most) }
+  }
+
+  none
+}
+
+fn repeated_waybill(book: Book) -> Flaw? {
+  claim (result is none) == has_distinct_waybills(book)
+
+  var seen = Map<Text, Int>()
+  for id, held in book.holdings {
+    invariant every spelling, earlier in seen {
+      not _rest.has(earlier)
+        and book.holdings.get(earlier) is some(other)
+        and other.delivery.waybill.lower_ascii() == spelling
+    }
+
+    invariant every earlier, other in book.holdings {
+      _rest.has(earlier) or seen.get(other.delivery.waybill.lower_ascii()) == earlier
+    }
+
+    waybill = held.delivery.waybill.lower_ascii()
+    if seen.get(waybill) is some(first) { return :delivery(id, :same_waybill_as(first)) }
+    seen[waybill] = id
+  }
+
+  none
+}

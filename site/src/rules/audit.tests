@@ -1,0 +1,44 @@
+import ./fixtures { certified, day, limited, loaded, order, sound }
+import ./sample { sample_book }
+import ./words
+
+// What a clerk is told of a backup with this edit, which is nothing if it's restored.
+fn complaint(was: Str, edited: Str) -> Text {
+  shipment = limited(order(25), :wettest, 8.0)
+  saved = json.encode(loaded(shipment, [certified(sound(25), :organic)], [sound(5)]))
+  expect saved.contains(was)
+  _ = read_backup(saved.replace(was, edited)) catch reason {
+    return if reason is :flawed(found) { words.flaw(found) } else { "unreadable" }
+  }
+
+  ""
+}
+
+test complaint {
+  "WB-2", "WB-1"             => "D-02 has the same waybill as D-01."
+  "WB-2", "wb-1"             => "D-02 has the same waybill as D-01."
+  "WB-2", "WB-1 "            => "D-02 has a space before or after its waybill."
+  "WB-2", "WB-11"            => ""
+  "WB-2", ""                 => "D-02 has no waybill."
+  "Nkabom", " "              => "D-01 has no society."
+  "Tepa", ""                 => "D-01 has no district."
+  ",7.0]", ",900]"           => "D-01 has a reading of 900.0% for moisture."
+  ",7.0]", ",100]"           => ""
+  ",7.0]", ",-1]"            => "unreadable"
+  ",1.0]", ",100.1]"         => "D-01 has a reading of 100.1% for mouldy beans."
+  ",95.0]", ",1000]"         => ""
+  "C-2027-01-01", ""         => "D-01 has no number on its Organic certificate."
+  "2027-12-31", "2026-12-31" => "D-01 has an end before the start on its Organic certificate."
+  "2027-12-31", "2027-01-01" => ""
+  "1562.5", "24.9"           => "unreadable"
+  "Amstel", ""               => "S-1 has no buyer."
+  "C-1", ""                  => "S-1 has no contract number."
+  "Amsterdam", ""            => "S-1 has no destination."
+  ",8.0]", ",100.1]"         => "S-1 has a limit of 100.1% on highest moisture."
+  "[2,", "[1,"               => "unreadable"
+}
+
+test "the sample and an empty book are restored as they were" {
+  book = each(Book(), sample_book(day("2027-03-01")))
+  expect read_backup(json.encode(book)) == book
+}
