@@ -4,7 +4,7 @@
 // saved from one has to go on opening, so that the clerk can correct it.
 import json
 import unicode
-import ./book { Book, has_distinct_waybills }
+import ./book { Book, has_distinct_waybills, has_same_bags }
 import ./contract { Limit, Shipment }
 import ./delivery { Delivery, Figure, Measure, Scheme }
 
@@ -32,6 +32,12 @@ pub spec fn is_sound(book: Book) -> Bool {
   has_distinct_waybills(book)
     and (every _, held in book.holdings { is_sound_delivery(held.delivery) })
     and every _, shipment in book.shipments { is_sound_shipment(shipment) }
+}
+
+// Each regrouping claims both of these, so none can make a book whose backup would be refused.
+pub proof fn regrouping_keeps_a_book_sound(before: Book, after: Book) {
+  require has_same_bags(before, after), identical(after.shipments, before.shipments)
+  claim if is_sound(before) { is_sound(after) }
 }
 
 // `blank` has the field's name.

@@ -1,4 +1,5 @@
 // A delivery as it's typed, before anything in it has been checked.
+import ./audit { is_possible, is_sound_delivery }
 import ./delivery { Certificate, Delivery, Figure, Measure, Scheme, max_kilograms }
 import ./districts
 import ./typed { Mistake }
@@ -42,9 +43,11 @@ pub fn DeliveryEntry.from(given: Delivery) -> DeliveryEntry {
 
 // Fails with the first mistake.
 pub fn DeliveryEntry.parse(self) -> Delivery {
+  claim if succeeds { is_sound_delivery(result) }
+
   waybill = typed.words(@waybill, "Waybill")
   society = typed.words(@society, "Society")
-  district = districts.respell(typed.words(@district, "District"))
+  district = typed.words(districts.respell(@district), "District")
   received = typed.date(@received, "Received")
   bags = typed.bags(@bags)
   weight = typed.tenths(@weight, "Net weight", max_kilograms)
@@ -52,15 +55,34 @@ pub fn DeliveryEntry.parse(self) -> Delivery {
     fail Mistake { message: "Net weight must be at least 1 kg for each bag." }
   }
 
+  readings = parse_readings(@readings)
+  certificates = @certificates.map(entry => entry.parse())
+  Delivery { waybill, society, district, received, bags, weight, readings, certificates }
+}
+
+fn parse_readings(texts: [Text]) -> Map<Measure, Figure> {
+  require texts.size == Measure.all.size
+  claim if succeeds {
+    every measure, figure in result { is_possible(measure, figure) }
+  }
+
+  // A blank is never taken for a reading, nor a reading for a blank.
+  claim if succeeds {
+    every measure: Measure { result.has(measure) == not texts[Int(measure)].is_blank() }
+  }
+
   var readings = Map<Measure, Figure>()
   for at, measure in Measure.all {
-    if typed.figure(@readings[at], measure.label, measure.most) is some(figure) {
+    invariant every other: Measure {
+      readings.has(other) == (Int(other) < at and not texts[Int(other)].is_blank())
+    }
+
+    if typed.figure(texts[at], measure.label, measure.most) is some(figure) {
       readings[measure] = figure
     }
   }
 
-  certificates = @certificates.map(entry => entry.parse())
-  Delivery { waybill, society, district, received, bags, weight, readings, certificates }
+  readings
 }
 
 fn CertificateEntry.parse(self) -> Certificate {

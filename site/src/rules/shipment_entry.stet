@@ -1,4 +1,5 @@
 // A shipment and its contract as they're typed, before anything in them has been checked.
+import ./audit { is_sound_shipment }
 import ./contract { Contract, Limit, Shipment }
 import ./delivery { Scheme }
 import ./typed
@@ -30,6 +31,8 @@ pub fn ShipmentEntry.from(given: Shipment) -> ShipmentEntry {
 
 // Fails with the first mistake.
 pub fn ShipmentEntry.parse(self) -> Shipment {
+  claim if succeeds { is_sound_shipment(result) }
+
   Shipment {
     buyer: typed.words(@buyer, "Buyer"),
     reference: typed.words(@reference, "Contract number"),

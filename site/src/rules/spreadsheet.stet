@@ -1,5 +1,6 @@
 // Takes deliveries from a spreadsheet, by the same checks as the form.
 import csv
+import ./audit { is_sound }
 import ./book { Book, Refusal }
 import ./delivery { Measure, Scheme }
 import ./delivery_entry { CertificateEntry, DeliveryEntry }
@@ -21,6 +22,9 @@ pub fn template() -> Text { "{columns().join(",")}\r\n" }
 
 // Adds every row or none of them, and returns how many there were.
 pub fn receive_all(edit book: Book, text: Str) -> Int {
+  claim if fails { identical(book, old book) }
+  claim if is_sound(old book) { is_sound(book) }
+
   var trial = copy book
   count = receive_rows(edit trial, text) catch csv.ParseError(error) {
     fail Mistake { message: "That isn't a CSV file that can be read: {error}." }
@@ -39,6 +43,8 @@ fn receive_rows(edit book: Book, text: Str) -> Int {
   sheet.rename_columns(name => name.trim().lower_ascii())
   check_columns(sheet.names)
   while sheet.next() {
+    invariant if is_sound(old book) { is_sound(book) }
+
     if sheet.row.all(it => it.is_blank()) { continue }
     _ = book.receive(entry_at(sheet).parse()) catch failure {
       reason = match failure {

@@ -6,6 +6,8 @@ import ./delivery { BagCount, Figure, Tenths, max_bags }
 pub data Mistake { message: Text }
 
 pub fn words(text: Str, label: Str) -> Text {
+  claim if succeeds { not result.is_blank() and unicode.trim(result) == result }
+
   trimmed = unicode.trim(text)
   if trimmed.is_blank() { fail Mistake { message: "{label} can't be blank." } }
   trimmed
