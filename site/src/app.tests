@@ -69,6 +69,19 @@ test "a saved book that can't be read is reported, and not passed off as a first
   expect tab.has_text(css(".notice"), "The saved book couldn't be read")
 }
 
+test "a book that was saved with a repeated waybill still opens, and says so until it's mended" {
+  tab = open_office()
+  saved = json.encode(loaded(order(10), [sound(10)], [sound(5)]))
+  tab.store(:unsent, "book", saved.replace("WB-2", "WB-1"))
+  expect bag_totals(tab) == "15 bags: 10 in shipments, 0 waiting, 5 in stock"
+  expect tab.has_text(css(".notice"), "D-02 has the same waybill as D-01.")
+  tab.click(line("stock-delivery-2"))
+  tab.click("Edit")
+  tab.type("Waybill", "WB-2")
+  tab.click("Save")
+  expect tab.count(css(".notice")) == 0 and tab.stored(:unsent, "book") == saved
+}
+
 test "the help gives the limits of each grade" {
   tab = open_office()
   tab.click("Help")

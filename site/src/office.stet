@@ -4,6 +4,7 @@ import storage
 import time { Date }
 import extra/undo { History }
 import widgets/toasts
+import ./rules/audit { first_flaw }
 import ./rules/book { Book, Refusal }
 import ./rules/contract { Shipment }
 import ./rules/delivery { Delivery }
@@ -35,6 +36,7 @@ live saved =
 
 pub live book = @saved.value
 pub live is_unreadable = @saved.is_unreadable
+pub live flaw = first_flaw(@book)
 pub live is_first_visit = @saved.found is none
 pub live can_undo = @history.can_undo()
 pub live can_redo = @history.can_redo()

@@ -1,6 +1,7 @@
 import icons { Icon }
 import widgets/tabs
 import ../office { Screen }
+import ../rules/words
 import ./dialogs { Purpose }
 
 pub view Masthead() {
@@ -54,6 +55,10 @@ view Notice() {
   if office.is_unreadable {
     <p class="notice" role="alert">
       "The saved book couldn't be read, so this is the sample. Restore a backup from Files."
+    </p>
+  } else if office.flaw is some(found) {
+    <p class="notice" role="alert">
+      "{words.flaw(found)} Edit or delete it, or a backup of this book can't be restored."
     </p>
   } else if office.is_first_visit {
     <p class="notice">
