@@ -2,7 +2,7 @@
 import json { Json }
 import ./contract { Shipment }
 import ./delivery { Delivery }
-import ./holding { Holding, Place, count_at }
+import ./holding { Holding, Place, count_at, place_of_bag }
 
 pub type Refusal =
   | gone
@@ -74,11 +74,23 @@ pub spec fn bags_of(book: Book, id: Int, place: Place) -> Int {
   if book.holdings.get(id) is some(held) { count_at(held.runs, place) } else { 0 }
 }
 
-// The lot is in the same shipment, with as many bags of each delivery.
-pub spec fn is_same_lot(before: Book, after: Book, lot: Int) -> Bool {
-  after.lots.get(lot) == before.lots.get(lot) and every id: Int {
-    bags_of(after, id, :lot(lot)) == bags_of(before, id, :lot(lot))
+// Where the book has this numbered bag of a delivery, or none if there's no such bag.
+pub spec fn where_is(book: Book, id: Int, number: Int) -> Place? {
+  if book.holdings.get(id) is some(held) { place_of_bag(held.runs, number) } else { none }
+}
+
+// The place has as many bags of each delivery as it had, and they have the same numbers.
+pub spec fn holds_the_same(before: Book, after: Book, place: Place) -> Bool {
+  every id: Int {
+    bags_of(after, id, place) == bags_of(before, id, place) and every number: Int {
+      (where_is(after, id, number) == place) == (where_is(before, id, number) == place)
+    }
   }
+}
+
+// The lot is in the same shipment, with the same bags.
+pub spec fn is_same_lot(before: Book, after: Book, lot: Int) -> Bool {
+  after.lots.get(lot) == before.lots.get(lot) and holds_the_same(before, after, :lot(lot))
 }
 
 pub fn Book.lots_in(self, shipment: Int?) -> List<Int> {
@@ -179,7 +191,7 @@ pub fn Book.move_bags(edit self, id: Int, bags: Int, from: Place, to: Place) {
   // No other delivery's bags move, and nor do this one's that are elsewhere.
   claim every other: Int { other == id or is_untouched(old self, self, other) }
   claim every place: Place {
-    place == from or place == to or bags_of(self, id, place) == bags_of(old self, id, place)
+    place == from or place == to or holds_the_same(old self, self, place)
   }
 
   claim has_same_groups(old self, self)

@@ -31,6 +31,27 @@ pub spec fn count_at(runs: [Run], place: Place) -> Int {
   runs.sum(run => if run.place == place { Int(run.bags) } else { 0 })
 }
 
+// Where the bag with this number is. Each number from 1 to the count has a place, and no other
+// does.
+pub spec fn place_of_bag(runs: [Run], number: Int) -> Place? {
+  claim (result is not none) == (1 <= number <= total(runs))
+  claim if result is some(place) {
+    any run in runs { run.place == place }
+  }
+
+  last = runs.last() else return none
+  earlier = runs[..runs.size - 1]
+  if total(earlier) < number <= total(runs) { last.place } else { place_of_bag(earlier, number) }
+}
+
+// Each numbered bag is where it was, unless it went from the one place to the other.
+pub spec fn moves_only(before: [Run], after: [Run], from: Place, to: Place) -> Bool {
+  every number: Int {
+    place_of_bag(after, number) == place_of_bag(before, number)
+      or (place_of_bag(before, number) == from and place_of_bag(after, number) == to)
+  }
+}
+
 // Moves the lowest-numbered bags among those at `from`.
 pub fn Holding.move(edit self, bags: Int, from: Place, to: Place) {
   require from != to and 0 <= bags <= @bags_at(from)
@@ -41,6 +62,8 @@ pub fn Holding.move(edit self, bags: Int, from: Place, to: Place) {
     other == from or other == to or count_at(@runs, other) == count_at(old @runs, other)
   }
 
+  claim moves_only(old @runs, @runs, from, to)
+
   var runs = List<Run>(), left = bags
   for at, run in @runs {
     invariant left == max(0, bags - count_at(@runs[..at], from))
@@ -50,6 +73,8 @@ pub fn Holding.move(edit self, bags: Int, from: Place, to: Place) {
     invariant every other: Place {
       other == from or other == to or count_at(runs, other) == count_at(@runs[..at], other)
     }
+
+    invariant moves_only(@runs[..at], runs, from, to)
 
     moved = if run.place == from { min(left, run.bags) } else { 0 }
     append(edit runs, moved, to)
@@ -72,6 +97,7 @@ pub fn Holding.return_to_stock(edit self, lot: Int) {
     other == lot or count_at(@runs, :lot(other)) == count_at(old @runs, :lot(other))
   }
 
+  claim moves_only(old @runs, @runs, :lot(lot), :stock)
   claim count_at(old @runs, :lot(lot)) > 0 or identical(self, old self)
 
   bags = @bags_at(:lot(lot))
@@ -87,6 +113,21 @@ pub fn Holding.corrected(self, delivery: Delivery) -> Holding? {
 
 // Neighbours in the same place are joined, so a split that's taken back leaves no trace.
 fn append(edit runs: List<Run>, bags: Int, place: Place) {
+  require bags >= 0
+  claim total(runs) == total(old runs) + bags
+  claim every other: Place {
+    count_at(runs, other) == count_at(old runs, other) + if other == place { bags } else { 0 }
+  }
+
+  claim every number: Int {
+    place_of_bag(runs, number)
+      == if total(old runs) < number <= total(runs) {
+        some(place)
+      } else {
+        place_of_bag(old runs, number)
+      }
+  }
+
   if bags == 0 { return }
   if runs.last()?.place == place {
     runs[runs.size - 1].bags += bags
@@ -98,9 +139,29 @@ fn append(edit runs: List<Run>, bags: Int, place: Place) {
 // Bags are numbered from 1, and a range includes both of its ends.
 pub data BagRange { first: Int, last: Int }
 
+pub spec fn times_listed(ranges: [BagRange], number: Int) -> Int {
+  ranges.count(range => range.first <= number <= range.last)
+}
+
+// The ranges have the number of each bag that's in this place once, and no other number.
+pub spec fn lists_bags_at(ranges: [BagRange], runs: [Run], place: Place) -> Bool {
+  every number: Int {
+    times_listed(ranges, number) == if place_of_bag(runs, number) == place { 1 } else { 0 }
+  }
+}
+
 pub fn Holding.ranges_at(self, place: Place) -> List<BagRange> {
+  claim lists_bags_at(result, @runs, place)
+  claim result.sum(range => range.last - range.first + 1) == count_at(@runs, place)
+  claim every range in result { 1 <= range.first <= range.last <= @delivery.bags }
+
   var ranges = List<BagRange>(), passed = 0
-  for run in @runs {
+  for at, run in @runs {
+    invariant passed == total(@runs[..at])
+    invariant lists_bags_at(ranges, @runs[..at], place)
+    invariant ranges.sum(range => range.last - range.first + 1) == count_at(@runs[..at], place)
+    invariant every range in ranges { 1 <= range.first <= range.last <= passed }
+
     if run.place == place {
       ranges.push(BagRange { first: passed + 1, last: passed + run.bags })
     }
