@@ -75,6 +75,17 @@ pub fn Delivery.weight_of_first(self, count: Int) -> Int {
   require 0 <= count <= @bags
   claim if count == 0 { result == 0 }
   claim if count == @bags { result == @weight.units }
+  claim result == share_of_first(self, count)
 
   @weight.units * count / @bags
+}
+
+// It's those bags' share of the delivery's weight, rounded down.
+pub spec fn share_of_first(delivery: Delivery, count: Int) -> Int {
+  opaque
+
+  claim if count == 0 { result == 0 }
+  claim if count == delivery.bags { result == delivery.weight.units }
+
+  delivery.weight.units * count / delivery.bags
 }

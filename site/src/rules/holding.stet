@@ -1,6 +1,6 @@
 // Where each bag of one delivery is.
 import json { Json }
-import ./delivery { BagCount, Delivery }
+import ./delivery { BagCount, Delivery, share_of_first }
 
 pub type Place = stock | lot(Int)
 
@@ -154,6 +154,7 @@ pub fn Holding.ranges_at(self, place: Place) -> List<BagRange> {
   claim lists_bags_at(result, @runs, place)
   claim result.sum(range => range.last - range.first + 1) == count_at(@runs, place)
   claim every range in result { 1 <= range.first <= range.last <= @delivery.bags }
+  claim share_of(@delivery, result) == share_at(@delivery, @runs, place)
 
   var ranges = List<BagRange>(), passed = 0
   for at, run in @runs {
@@ -161,6 +162,7 @@ pub fn Holding.ranges_at(self, place: Place) -> List<BagRange> {
     invariant lists_bags_at(ranges, @runs[..at], place)
     invariant ranges.sum(range => range.last - range.first + 1) == count_at(@runs[..at], place)
     invariant every range in ranges { 1 <= range.first <= range.last <= passed }
+    invariant share_of(@delivery, ranges) == share_at(@delivery, @runs[..at], place)
 
     if run.place == place {
       ranges.push(BagRange { first: passed + 1, last: passed + run.bags })
@@ -172,19 +174,82 @@ pub fn Holding.ranges_at(self, place: Place) -> List<BagRange> {
   ranges
 }
 
-pub fn Holding.weight_at(self, place: Place) -> Int { weight_of(@delivery, @ranges_at(place)) }
+// What the bags in this place weigh, in tenths of a kilogram.
+pub spec fn share_at(delivery: Delivery, runs: [Run], place: Place) -> Int {
+  last = runs.last() else return 0
+  earlier = runs[..runs.size - 1]
+  share = share_of_first(delivery, total(runs)) - share_of_first(delivery, total(earlier))
+  share_at(delivery, earlier, place) + if last.place == place { share } else { 0 }
+}
+
+// Rounding moves less than 0.1 kg for each run, so no part counts for too much in an average.
+pub proof fn shares_are_fair(delivery: Delivery, runs: [Run], place: Place) {
+  spec error =
+    share_at(delivery, runs, place) * delivery.bags - count_at(runs, place) * delivery.weight.units
+  spec most = runs.count(run => run.place == place) * (delivery.bags - 1)
+  claim -most <= error <= most
+
+  if runs.size > 0 { shares_are_fair(delivery, runs[..runs.size - 1], place) }
+}
+
+pub fn Holding.weight_at(self, place: Place) -> Int {
+  claim result == share_at(@delivery, @runs, place)
+
+  weight_of(@delivery, @ranges_at(place))
+}
+
+spec fn share_of(delivery: Delivery, ranges: [BagRange]) -> Int {
+  ranges.sum(it => share_of_first(delivery, it.last) - share_of_first(delivery, it.first - 1))
+}
 
 // The weight of these bags, in tenths of a kilogram.
 pub fn weight_of(delivery: Delivery, ranges: [BagRange]) -> Int {
+  require ranges.all(it => 1 <= it.first <= it.last <= delivery.bags)
+  claim result == share_of(delivery, ranges)
+
   ranges.sum(it => delivery.weight_of_first(it.last) - delivery.weight_of_first(it.first - 1))
 }
 
 // Each place that has any of the bags, in the order of their numbers.
 pub fn Holding.places(self) -> List<Place> {
+  claim result.all_distinct(place => place)
+  claim every place: Place {
+    result.has(place) == any run in @runs { run.place == place }
+  }
+
   var places = List<Place>()
   for run in @runs {
     if not places.has(run.place) { places.push(run.place) }
   }
 
   places
+}
+
+// However a delivery is split, a count of each place finds all its bags and all its weight.
+pub proof fn parts_add_up(held: Holding, places: [Place]) {
+  require places.all_distinct(place => place), every run in held.runs { places.has(run.place) }
+  claim places.sum(place => count_at(held.runs, place)) == held.delivery.bags
+  claim places.sum(place => share_at(held.delivery, held.runs, place)) == held.delivery.weight.units
+
+  runs_add_up(held.delivery, held.runs, places)
+}
+
+proof fn runs_add_up(delivery: Delivery, runs: [Run], places: [Place]) {
+  require places.all_distinct(place => place), every run in runs { places.has(run.place) }
+  claim places.sum(place => count_at(runs, place)) == total(runs)
+  claim places.sum(place => share_at(delivery, runs, place))
+    == share_of_first(delivery, total(runs))
+
+  // The last run adds to just one of the places.
+  if runs.last() is some(last) and places.find(last.place) is some(at) {
+    earlier = runs[..runs.size - 1]
+    runs_add_up(delivery, earlier, places)
+    sum_differs_at(places, at, place => count_at(runs, place), place => count_at(earlier, place))
+    sum_differs_at(
+      places,
+      at,
+      place => share_at(delivery, runs, place),
+      place => share_at(delivery, earlier, place),
+    )
+  }
 }

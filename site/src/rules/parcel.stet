@@ -1,7 +1,9 @@
 // A parcel is the bags of one delivery that are in one place. Every group is a list of them.
 import ./book { Book }
 import ./delivery { BagCount, Delivery }
-import ./holding { BagRange, Holding, Place, count_at, weight_of }
+import ./holding {
+  BagRange, Holding, Place, count_at, lists_bags_at, parts_add_up, share_at, weight_of,
+}
 
 // In tenths of a kilogram.
 pub type Weight = Int where 1 <= it <= 100_000_000
@@ -16,11 +18,19 @@ pub data Parcel {
   weight: Weight,
 }
 
+// The parcel has the delivery's record, and the count, weight and numbers of all its bags in that
+// place.
+pub spec fn is_part_of(part: Parcel, held: Holding) -> Bool {
+  identical(part.delivery, held.delivery)
+    and part.bags == count_at(held.runs, part.place)
+    and part.weight == share_at(held.delivery, held.runs, part.place)
+    and lists_bags_at(part.ranges, held.runs, part.place)
+}
+
 pub fn parcel_of(id: Int, held: Holding, place: Place) -> Parcel? {
   claim (result is not none) == any run in held.runs { run.place == place }
-  claim if result is some(made) { made.bags == count_at(held.runs, place) }
   claim if result is some(made) {
-    made.id == id and made.place == place and identical(made.delivery, held.delivery)
+    made.id == id and made.place == place and is_part_of(made, held)
   }
 
   if not held.runs.any(run => run.place == place) { return none }
@@ -71,8 +81,28 @@ pub spec fn is_aboard(book: Book, held: Holding, shipment: Int) -> Bool {
 
 // The parcels that one delivery is split into.
 pub fn parts_of(book: Book, id: Int) -> List<Parcel> {
+  claim if book.holdings.get(id) is some(whole) {
+    result.sum(part => Int(part.bags)) == whole.delivery.bags
+      and result.sum(part => Int(part.weight)) == whole.delivery.weight.units
+      and every part in result { part.id == id and is_part_of(part, whole) }
+  } else {
+    result.is_empty()
+  }
+
   held = book.holdings.get(id) else return []
-  held.places().filter_map(place => parcel_of(id, held, place))
+  places = held.places()
+  proof parts_add_up(held, places)
+  var parts = List<Parcel>()
+  for at, place in places {
+    invariant parts.sum(part => Int(part.bags))
+      == places[..at].sum(done => count_at(held.runs, done))
+    invariant parts.sum(part => Int(part.weight))
+      == places[..at].sum(done => share_at(held.delivery, held.runs, done))
+
+    parts.push(parcel_of(id, held, place) else panic("each of its places has some bags"))
+  }
+
+  parts
 }
 
 pub fn total_bags(parcels: [Parcel]) -> Int { parcels.sum(part => Int(part.bags)) }

@@ -1,0 +1,24 @@
+import ./delivery { Tenths, max_bags, max_kilograms }
+import ./fixtures { loaded, order, sound }
+
+test "the lightest and the heaviest deliveries split without losing any weight" {
+  weight = each(max_bags * 10, max_bags * 11 - 1, max_kilograms * 10 - 1, max_kilograms * 10)
+  var book = loaded(order(1), [], [Delivery { ..sound(max_bags), weight: Tenths.units(weight) }])
+  book.move_bags(1, each(1, max_bags - 1, max_bags), :stock, :lot(1))
+  expect total_weight(cargo_of(book, 1)) + total_weight(parcels_at(book, :stock)) == weight
+}
+
+test "a split foretells the numbers and weights that the move will give" (extra: u8) {
+  uneven = Delivery { ..sound(7), weight: Tenths.units(4375 + Int(extra)) }
+  var book = loaded(order(1), [], [uneven])
+
+  // This leaves bags 1, 2, 5, 6 and 7 in stock.
+  aside = Place.lot(book.add_lot(none))
+  book.move_bags(1, 4, :stock, aside)
+  book.move_bags(1, 2, aside, :stock)
+  count = each(1..=5)
+  (taken, kept) = parcels_at(book, :stock)[0].split(count)
+  book.move_bags(1, count, :stock, :lot(1))
+  expect cargo_of(book, 1) == taken.map(part => Parcel { ..part, place: :lot(1) })
+  expect parcels_at(book, :stock) == kept
+}
