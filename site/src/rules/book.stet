@@ -94,6 +94,11 @@ pub spec fn is_same_lot(before: Book, after: Book, lot: Int) -> Bool {
 }
 
 pub fn Book.lots_in(self, shipment: Int?) -> List<Int> {
+  claim result.all_distinct(id => id)
+  claim every id: Int {
+    result.has(id) == (@lots.get(id) is some(lot) and lot.shipment == shipment)
+  }
+
   @lots.keys().filter(id => @lots.get(id) == Lot { shipment })
 }
 

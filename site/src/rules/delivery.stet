@@ -44,6 +44,11 @@ pub data Delivery {
 
 pub Delivery is Json
 
+// A reading in tenths. Each claim that uses this says too that the reading is there.
+pub spec fn tenths_of(delivery: Delivery, measure: Measure) -> Int {
+  delivery.readings.get(measure)?.units else 0
+}
+
 // A certificate's first and last days both count. One with no number can't be traced, so it's never
 // valid.
 pub spec fn is_valid_for(held: Certificate, scheme: Scheme, day: Date) -> Bool {

@@ -1,6 +1,6 @@
 // A parcel is the bags of one delivery that are in one place. Every group is a list of them.
-import ./book { Book }
-import ./delivery { BagCount, Delivery }
+import ./book { Book, bags_of }
+import ./delivery { BagCount, Delivery, Measure, tenths_of }
 import ./holding {
   BagRange, Holding, Place, count_at, lists_bags_at, parts_add_up, share_at, weight_of,
 }
@@ -44,7 +44,56 @@ pub fn parcel_of(id: Int, held: Holding, place: Place) -> Parcel? {
   }
 }
 
+pub spec fn is_in_book(book: Book, part: Parcel) -> Bool {
+  book.holdings.get(part.id) is some(held) and is_part_of(part, held)
+}
+
+pub spec fn times_found(parcels: [Parcel], id: Int, place: Place) -> Int {
+  parcels.count(part => part.id == id and part.place == place)
+}
+
+// What a contract adds up. An average is a measure's `weighted` amount, divided by the weight.
+pub type Amount = bags | weight | weighted(Measure)
+
+pub spec fn amount_in(parcels: [Parcel], amount: Amount) -> Int {
+  parcels.sum(part => match amount {
+    :bags => Int(part.bags)
+    :weight => Int(part.weight)
+    :weighted(measure) => part.weight * tenths_of(part.delivery, measure)
+  })
+}
+
+// The same, but from the book's own record of where the bags are.
+pub spec fn amount_at(holdings: [Holding], place: Place, amount: Amount) -> Int {
+  holdings.sum(held => match amount {
+    :bags => count_at(held.runs, place)
+    :weight => share_at(held.delivery, held.runs, place)
+    :weighted(measure) =>
+      share_at(held.delivery, held.runs, place) * tenths_of(held.delivery, measure)
+  })
+}
+
+pub spec fn amount_aboard(book: Book, shipment: Int, amount: Amount) -> Int {
+  book.lots.keys()
+    .filter(lot => is_in_shipment(book, :lot(lot), shipment))
+    .sum(lot => amount_at(book.holdings.values(), :lot(lot), amount))
+}
+
+pub spec fn is_in_shipment(book: Book, place: Place, shipment: Int) -> Bool {
+  place is :lot(lot) and book.lots.get(lot)?.shipment == shipment
+}
+
 pub fn parcels_at(book: Book, place: Place) -> List<Parcel> {
+  // There's one parcel for each delivery that has bags here, and no other.
+  claim every part in result { part.place == place and is_in_book(book, part) }
+  claim every id: Int {
+    times_found(result, id, place) == if bags_of(book, id, place) > 0 { 1 } else { 0 }
+  }
+
+  claim every amount: Amount {
+    amount_in(result, amount) == amount_at(book.holdings.values(), place, amount)
+  }
+
   claim every _, held in book.holdings {
     every run in held.runs {
       if run.place == place {
@@ -54,7 +103,14 @@ pub fn parcels_at(book: Book, place: Place) -> List<Parcel> {
   }
 
   var parcels = List<Parcel>()
+  spec var done = 0
   for id, held in book.holdings {
+    invariant done == book.holdings.size - _rest.size()
+    invariant every amount: Amount {
+      amount_in(parcels, amount) == amount_at(book.holdings.values()[..done], place, amount)
+    }
+
+    spec done += 1
     if parcel_of(id, held, place) is some(found) { parcels.push(found) }
   }
 
@@ -63,20 +119,85 @@ pub fn parcels_at(book: Book, place: Place) -> List<Parcel> {
 
 // All that's in a shipment, lot by lot.
 pub fn cargo_of(book: Book, shipment: Int) -> List<Parcel> {
+  // There's one parcel for each part of a delivery that's in one of its lots, and no other.
+  claim every part in result {
+    is_in_shipment(book, part.place, shipment) and is_in_book(book, part)
+  }
+
+  claim every id: Int {
+    every place: Place {
+      times_found(result, id, place)
+        == if is_in_shipment(book, place, shipment) and bags_of(book, id, place) > 0 {
+          1
+        } else {
+          0
+        }
+    }
+  }
+
+  claim every amount: Amount {
+    amount_in(result, amount) == amount_aboard(book, shipment, amount)
+  }
+
   claim every _, held in book.holdings {
     if is_aboard(book, held, shipment) {
       any found in result { identical(found.delivery, held.delivery) }
     }
   }
 
-  book.lots_in(shipment).flat_map(lot => parcels_at(book, :lot(lot)))
+  lots = book.lots_in(shipment)
+  var cargo = List<Parcel>()
+  for at, lot in lots {
+    invariant every part in cargo {
+      is_in_shipment(book, part.place, shipment) and is_in_book(book, part)
+    }
+
+    invariant every id: Int {
+      every place: Place {
+        times_found(cargo, id, place)
+          == if place is :lot(done) and lots[..at].has(done) and bags_of(book, id, place) > 0 {
+            1
+          } else {
+            0
+          }
+      }
+    }
+
+    invariant every amount: Amount {
+      amount_in(cargo, amount)
+        == lots[..at].sum(done => amount_at(book.holdings.values(), :lot(done), amount))
+    }
+
+    cargo.append(parcels_at(book, :lot(lot)))
+  }
+
+  prove lots == book.lots.keys().filter(lot => is_in_shipment(book, :lot(lot), shipment))
+  prove every id, held in book.holdings {
+    every run in held.runs {
+      if is_in_shipment(book, run.place, shipment) { times_found(cargo, id, run.place) == 1 }
+    }
+  }
+
+  prove every id, held in book.holdings {
+    every run in held.runs {
+      if is_in_shipment(book, run.place, shipment) {
+        any part in cargo { part.id == id }
+      }
+    }
+  }
+
+  prove every id, held in book.holdings {
+    if is_aboard(book, held, shipment) {
+      any part in cargo { part.id == id }
+    }
+  }
+
+  cargo
 }
 
 // Whether even one of a delivery's bags is in the shipment.
 pub spec fn is_aboard(book: Book, held: Holding, shipment: Int) -> Bool {
-  any run in held.runs {
-    run.place is :lot(lot) and book.lots.get(lot)?.shipment == shipment
-  }
+  any run in held.runs { is_in_shipment(book, run.place, shipment) }
 }
 
 // The parcels that one delivery is split into.

@@ -22,3 +22,16 @@ test "a split foretells the numbers and weights that the move will give" (extra:
   expect cargo_of(book, 1) == taken.map(part => Parcel { ..part, place: :lot(1) })
   expect parcels_at(book, :stock) == kept
 }
+
+test "a cargo has both of a delivery's parts that are aboard, and none that's elsewhere" {
+  var book = loaded(order(3), [], [sound(15)])
+  shipments: List<Int?> = [1, book.add_shipment(order(3)), none]
+  book.move_bags(1, 1, :stock, :lot(1))
+  for at, shipment in shipments {
+    book.move_bags(1, at + 2, :stock, :lot(book.add_lot(shipment)))
+  }
+
+  expect cargo_of(book, 1).map(part => (part.place, part.ranges))
+    == [(:lot(1), [BagRange { first: 1, last: 1 }]), (:lot(2), [BagRange { first: 2, last: 3 }])]
+  expect cargo_of(book, 3).is_empty()
+}
