@@ -1,14 +1,25 @@
 // How the readings of several parcels combine, and whether the result is within a limit.
 import ./contract { Limit }
-import ./delivery { Figure, Measure }
-import ./parcel { Parcel, total_weight }
+import ./delivery { Figure, Measure, tenths_of }
+import ./parcel { Parcel, amount_in, total_weight }
 
 pub type Hundredths = Decimal(2)
 
 // A verdict is unknown when there's no cocoa to judge, or a reading that it needs is missing.
 pub type Verdict = met | broken | unknown
 
+// Every reading is there, and the worst of them or their exact mean by weight is within the limit.
+pub spec fn keeps_limit(parcels: [Parcel], limit: Limit, most: Figure) -> Bool {
+  (every part in parcels { part.delivery.readings.has(limit.measure) }) and match limit.method {
+    :worst => every part in parcels { tenths_of(part.delivery, limit.measure) <= most.units }
+    :average =>
+      amount_in(parcels, :weighted(limit.measure)) <= most.units * amount_in(parcels, :weight)
+  }
+}
+
 pub fn judge(parcels: [Parcel], limit: Limit, most: Figure) -> Verdict {
+  claim (result == :met) == (not parcels.is_empty() and keeps_limit(parcels, limit, most))
+
   // A missing reading never counts as a pass, and nor does an empty group.
   claim if result == :met {
     not parcels.is_empty() and every part in parcels { part.delivery.readings.has(limit.measure) }
@@ -16,13 +27,14 @@ pub fn judge(parcels: [Parcel], limit: Limit, most: Figure) -> Verdict {
 
   // With every reading there, a worst value passes just when each one is within the limit.
   claim if limit.method == :worst and is_measured(parcels, limit.measure) {
-    (result == :met) == every part in parcels { tenths(part, limit.measure) <= most.units }
+    (result == :met)
+      == every part in parcels { tenths_of(part.delivery, limit.measure) <= most.units }
   }
 
   // An average passes just when the mean by weight is within it, with no rounding.
   claim if limit.method == :average and is_measured(parcels, limit.measure) {
     (result == :met)
-      == (parcels.sum(part => part.weight * tenths(part, limit.measure))
+      == (parcels.sum(part => part.weight * tenths_of(part.delivery, limit.measure))
         <= most.units * parcels.sum(part => Int(part.weight)))
   }
 
@@ -38,10 +50,6 @@ pub fn judge(parcels: [Parcel], limit: Limit, most: Figure) -> Verdict {
   }
 
   :met
-}
-
-spec fn tenths(part: Parcel, measure: Measure) -> Int {
-  part.delivery.readings.get(measure)?.units else 0
 }
 
 pub fn is_above(part: Parcel, measure: Measure, most: Figure) -> Bool {
@@ -66,6 +74,13 @@ fn reading_of(part: Parcel, measure: Measure) -> Figure {
 // The group's figure, or none if any reading is missing. An average is rounded up, so that one
 // that's over its limit never looks as if it's within it.
 pub fn combined(parcels: [Parcel], limit: Limit) -> Hundredths? {
+  claim (result is not none) == is_measured(parcels, limit.measure)
+  claim if result is some(shown) {
+    every most: Figure {
+      (shown.units <= most.units * 10) == keeps_limit(parcels, limit, most)
+    }
+  }
+
   if not is_measured(parcels, limit.measure) { return none }
   Hundredths.units(match limit.method {
     :average => (weighted_sum(parcels, limit.measure) * 10).ceil_div(total_weight(parcels))

@@ -145,6 +145,10 @@ pub fn cargo_of(book: Book, shipment: Int) -> List<Parcel> {
     }
   }
 
+  claim every part in result {
+    book.holdings.get(part.id) is some(held) and is_aboard(book, held, shipment)
+  }
+
   lots = book.lots_in(shipment)
   var cargo = List<Parcel>()
   for at, lot in lots {

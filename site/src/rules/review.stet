@@ -1,9 +1,10 @@
 // Holds a cargo to each term of its contract, and finds the parcels that are to blame.
-import ./blend { Verdict, is_above, judge, pull }
+import ./blend { Verdict, is_above, judge, keeps_limit, pull }
+import ./book { Book }
 import ./claims { Claim }
 import ./contract { Contract, Limit, Shipment }
-import ./delivery { Figure, Measure, Scheme, has_valid_certificate }
-import ./parcel { Parcel, total_bags }
+import ./delivery { Delivery, Figure, Measure, Scheme, has_valid_certificate }
+import ./parcel { Parcel, amount_aboard, amount_in, cargo_of, is_aboard, total_bags }
 
 pub type Term = count | limit(Limit, Figure) | origin | certified(Scheme)
 
@@ -12,6 +13,14 @@ pub fn terms_of(contract: Contract) -> List<Term> {
   claim every limit, most in contract.limits { result.has(:limit(limit, most)) }
   claim contract.districts.is_empty() or result.has(:origin)
   claim every scheme in contract.schemes { result.has(:certified(scheme)) }
+  claim every term in result {
+    match term {
+      :count => true
+      :limit(limit, most) => contract.limits.get(limit) == most
+      :origin => not contract.districts.is_empty()
+      :certified(scheme) => contract.schemes.has(scheme)
+    }
+  }
 
   var terms: List<Term> = [:count]
   for limit, most in contract.limits { terms.push(:limit(limit, most)) }
@@ -32,6 +41,19 @@ pub fn Term.verdict(self, shipment: Shipment, cargo: [Parcel]) -> Verdict {
   if is_met { :met } else { :broken }
 }
 
+pub spec fn meets_contract(shipment: Shipment, cargo: [Parcel]) -> Bool {
+  amount_in(cargo, :bags) == shipment.contract.bags
+    and (every limit, most in shipment.contract.limits { keeps_limit(cargo, limit, most) })
+    and every part in cargo { has_origin_and_certificates(part.delivery, shipment) }
+}
+
+pub spec fn has_origin_and_certificates(given: Delivery, shipment: Shipment) -> Bool {
+  (shipment.contract.districts.is_empty() or shipment.contract.districts.has(given.district))
+    and every scheme in shipment.contract.schemes {
+      has_valid_certificate(given, scheme, shipment.ships_on)
+    }
+}
+
 pub fn is_ready(shipment: Shipment, cargo: [Parcel]) -> Bool {
   // A buyer who's told that the contract is met gets the bags that were ordered, and not one that's
   // untested, from a district that's ruled out, or without a certificate that was asked for.
@@ -40,6 +62,10 @@ pub fn is_ready(shipment: Shipment, cargo: [Parcel]) -> Bool {
     every limit, _ in shipment.contract.limits {
       every part in cargo { part.delivery.readings.has(limit.measure) }
     }
+  }
+
+  claim if result {
+    every limit, most in shipment.contract.limits { keeps_limit(cargo, limit, most) }
   }
 
   claim if result and not shipment.contract.districts.is_empty() {
@@ -53,6 +79,9 @@ pub fn is_ready(shipment: Shipment, cargo: [Parcel]) -> Bool {
       }
     }
   }
+
+  // Nothing else holds a shipment up.
+  claim result == meets_contract(shipment, cargo)
 
   terms_of(shipment.contract).all(term => term.verdict(shipment, cargo) == :met)
 }
@@ -109,6 +138,7 @@ pub type Status = ready | spoiled | untested | short(Int) | over(Int)
 
 pub fn status_of(shipment: Shipment, cargo: [Parcel]) -> Status {
   claim if is_ready(shipment, cargo) returns is_met { (result == :ready) == is_met }
+  claim (result == :ready) == meets_contract(shipment, cargo)
 
   if is_ready(shipment, cargo) { return :ready }
   verdicts = terms_of(shipment.contract)
@@ -118,4 +148,54 @@ pub fn status_of(shipment: Shipment, cargo: [Parcel]) -> Status {
   if verdicts.has(:unknown) and not cargo.is_empty() { return :untested }
   wanted = shipment.contract.bags - total_bags(cargo)
   if wanted > 0 { :short(wanted) } else { :over(-wanted) }
+}
+
+// The same as `meets_contract`, but of the bags that the book itself has in the shipment's lots.
+pub spec fn is_fit_to_sail(book: Book, id: Int, shipment: Shipment) -> Bool {
+  amount_aboard(book, id, :bags) == shipment.contract.bags
+    and (every _, held in book.holdings {
+      if is_aboard(book, held, id) { is_acceptable(held.delivery, shipment) }
+    })
+    and every limit, most in shipment.contract.limits {
+      if limit.method == :average {
+        amount_aboard(book, id, :weighted(limit.measure))
+          <= most.units * amount_aboard(book, id, :weight)
+      }
+    }
+}
+
+// A delivery may be over the limit on an average, but it has to keep every other term by itself.
+spec fn is_acceptable(given: Delivery, shipment: Shipment) -> Bool {
+  has_origin_and_certificates(given, shipment) and every limit, most in shipment.contract.limits {
+    given.readings.get(limit.measure) is some(figure)
+      and (limit.method == :average or figure <= most)
+  }
+}
+
+pub proof fn the_status_is_true_of_the_book(book: Book, id: Int, shipment: Shipment) {
+  claim if cargo_of(book, id) returns cargo {
+    if status_of(shipment, cargo) returns status {
+      (status == :ready) == is_fit_to_sail(book, id, shipment)
+    }
+  }
+
+  if cargo_of(book, id) returns cargo {
+    prove (every part in cargo { is_acceptable(part.delivery, shipment) })
+      == every _, held in book.holdings {
+        if is_aboard(book, held, id) { is_acceptable(held.delivery, shipment) }
+      }
+
+    terms_by_parcel(shipment, cargo)
+  }
+}
+
+proof fn terms_by_parcel(shipment: Shipment, cargo: [Parcel]) {
+  claim meets_contract(shipment, cargo)
+    == (amount_in(cargo, :bags) == shipment.contract.bags
+      and (every part in cargo { is_acceptable(part.delivery, shipment) })
+      and every limit, most in shipment.contract.limits {
+        if limit.method == :average {
+          amount_in(cargo, :weighted(limit.measure)) <= most.units * amount_in(cargo, :weight)
+        }
+      })
 }

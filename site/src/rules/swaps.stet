@@ -3,7 +3,7 @@
 import ./book { Book, Refusal, bags_of, has_same_bags, has_same_groups, is_same_lot, is_untouched }
 import ./contract { Shipment }
 import ./holding { Place }
-import ./parcel { Parcel, cargo_of, total_bags }
+import ./parcel { Parcel, amount_aboard, cargo_of, total_bags }
 import ./review { terms_of }
 
 pub data Swap { lot: Int, outgoing: Int, incoming: Int, bags: Int }
@@ -68,6 +68,9 @@ pub fn make_swaps(edit book: Book, id: Int, swaps: [Swap]) {
   claim every lot: Int {
     book.lots.get(lot)?.shipment == id or is_same_lot(old book, book, lot)
   }
+
+  // This holds because of the check at the end.
+  claim amount_aboard(book, id, :bags) == amount_aboard(old book, id, :bags)
 
   shipment = book.shipments.get(id) else fail Refusal.gone
   var trial = copy book
