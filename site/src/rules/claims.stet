@@ -18,7 +18,37 @@ pub fn is_within(delivery: Delivery, measure: Measure, most: Figure) -> Bool {
   delivery.readings.get(measure) is some(figure) and figure <= most
 }
 
+// What each claim promises a buyer. The grades' limits are written out again here, so that a slip
+// in the table breaks a proof.
+pub spec fn qualifies(delivery: Delivery, said: Claim, day: Date) -> Bool {
+  match said {
+    :district(name) => delivery.district == name
+    :region(region) => region_of(delivery.district) == region
+    :grade(:one) => passes_cut_test(delivery, 3.0, 3.0, 3.0)
+    :grade(:two) => passes_cut_test(delivery, 4.0, 8.0, 6.0)
+    :certified(scheme) => has_valid_certificate(delivery, scheme, day)
+  }
+}
+
+spec fn passes_cut_test(
+  delivery: Delivery,
+  most_mouldy: Figure,
+  most_slaty: Figure,
+  most_other: Figure,
+) -> Bool {
+  mouldy = delivery.readings.get(:mouldy) else return false
+  slaty = delivery.readings.get(:slaty) else return false
+  other = delivery.readings.get(:other_defects) else return false
+  mouldy <= most_mouldy and slaty <= most_slaty and other <= most_other
+}
+
+pub spec fn is_true_of_every_bag(said: Claim, parcels: [Parcel], day: Date) -> Bool {
+  not parcels.is_empty() and every part in parcels { qualifies(part.delivery, said, day) }
+}
+
 pub fn Claim.is_true_of(self, delivery: Delivery, day: Date) -> Bool {
+  claim result == qualifies(delivery, self, day)
+
   match self {
     :district(name) => delivery.district == name
     :region(region) => region_of(delivery.district) == region
@@ -30,6 +60,8 @@ pub fn Claim.is_true_of(self, delivery: Delivery, day: Date) -> Bool {
 }
 
 pub fn Claim.survives(self, parcels: [Parcel], day: Date) -> Bool {
+  claim result == is_true_of_every_bag(self, parcels, day)
+
   // Nothing is said of an empty group, and no grade is given without a whole cut test.
   claim if parcels.is_empty() { not result }
   claim if result and self is :grade(_) {
@@ -69,22 +101,44 @@ pub proof fn no_uncertified_bag_ships_as_certified(
 
 // The claims that are worth asking about. The origins are those that most of the bags have.
 pub fn candidates(parcels: [Parcel], day: Date) -> List<Claim> {
+  claim every said: Claim {
+    if is_true_of_every_bag(said, parcels, day) { result.has(said) }
+  }
+
   names = districts_of(parcels)
   by_district = names.map(name => Claim.district(name))
   by_region = names.filter_map(name => region_of(name)).map(region => Claim.region(region))
-  var found = List<Claim>()
-  for origins in [by_district, by_region] {
-    if origins.max_by(origin => origin.qualifying_bags(parcels, day)) is some(main) {
-      found.push(main)
+  grades = Grade.all.map(grade => Claim.grade(grade))
+  schemes = Scheme.all.map(scheme => Claim.certified(scheme))
+  prove every grade: Grade { grades[Int(grade)] == :grade(grade) }
+  prove every scheme: Scheme { schemes[Int(scheme)] == :certified(scheme) }
+  prove parcels.is_empty() or names.has(parcels[0].delivery.district)
+  prove every name: Text {
+    if is_true_of_every_bag(:district(name), parcels, day) {
+      not by_district.is_empty() and every origin in by_district { origin == :district(name) }
     }
   }
 
-  found
-    + Grade.all.map(grade => Claim.grade(grade))
-    + Scheme.all.map(scheme => Claim.certified(scheme))
+  prove every region: Region {
+    if is_true_of_every_bag(:region(region), parcels, day) {
+      not by_region.is_empty() and every origin in by_region { origin == :region(region) }
+    }
+  }
+
+  commonest(by_district, parcels, day) + commonest(by_region, parcels, day) + grades + schemes
+}
+
+// This is a list of one, or of none if there are no origins.
+fn commonest(origins: [Claim], parcels: [Parcel], day: Date) -> List<Claim> {
+  claim origins.is_empty() or (result.size == 1 and origins.has(result[0]))
+
+  main = origins.max_by(origin => origin.qualifying_bags(parcels, day)) else return []
+  [main]
 }
 
 pub fn surviving(parcels: [Parcel], day: Date) -> List<Claim> {
+  claim every said: Claim { result.has(said) == is_true_of_every_bag(said, parcels, day) }
+
   candidates(parcels, day).filter(candidate => candidate.survives(parcels, day))
 }
 
@@ -93,10 +147,16 @@ pub fn Claim.qualifying_bags(self, parcels: [Parcel], day: Date) -> Int {
 }
 
 pub fn Claim.lost_by(self, parcels: [Parcel], day: Date) -> List<Parcel> {
+  claim identical(result, parcels.filter(part => not qualifies(part.delivery, self, day)))
+
   parcels.filter(part => not @is_true_of(part.delivery, day))
 }
 
 pub fn districts_of(parcels: [Parcel]) -> List<Text> {
+  claim every name: Text {
+    result.has(name) == any part in parcels { part.delivery.district == name }
+  }
+
   var names = List<Text>()
   for part in parcels {
     if not names.has(part.delivery.district) { names.push(part.delivery.district) }

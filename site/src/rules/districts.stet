@@ -56,3 +56,13 @@ fn capitalize(word: Str) -> Text {
 
 expect respell(" sefwi  WIAWSO ") == "Sefwi Wiawso"
 expect known.all(name => respell(name) == name)
+
+test "each listed district is in its own region, and no other name is in any" {
+  for region in Region.all {
+    expect region.districts().all(name => region_of(name) == region)
+  }
+
+  expect regions.size == Region.all.sum(region => region.districts().size)
+  expect region_of("Bekwai") == some(:ashanti) and region_of("Sefwi Bekwai") == some(:western_north)
+  expect region_of("Sefwi") is none and region_of("") is none
+}

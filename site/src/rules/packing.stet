@@ -2,9 +2,10 @@
 import csv
 import fields
 import time { Date }
-import ./claims { Claim, surviving }
+import ./book { Book }
+import ./claims { Claim, is_true_of_every_bag, qualifies, surviving }
 import ./delivery { Figure, Scheme, Tenths }
-import ./parcel { Parcel }
+import ./parcel { Parcel, cargo_of, is_aboard }
 import ./words
 
 // `certificates` has only those that are valid on the shipping date.
@@ -47,8 +48,27 @@ pub fn packing_rows(cargo: [Parcel], ships_on: Date) -> List<PackingRow> {
 
 // A buyer is told only the best grade that holds.
 pub fn printed_claims(cargo: [Parcel], ships_on: Date) -> List<Claim> {
+  claim every said: Claim {
+    result.has(said)
+      == (is_true_of_every_bag(said, cargo, ships_on)
+        and not (said == :grade(:two) and is_true_of_every_bag(:grade(:one), cargo, ships_on)))
+  }
+
   held = surviving(cargo, ships_on)
   held.filter(said => said != :grade(:two) or not held.has(:grade(:one)))
+}
+
+// Whichever bag the buyer opens, all that the list says of every bag is true of that one.
+pub proof fn no_bag_belies_a_printed_claim(book: Book, shipment: Int, ships_on: Date) {
+  claim if cargo_of(book, shipment) returns cargo {
+    if printed_claims(cargo, ships_on) returns printed {
+      every _, held in book.holdings {
+        if is_aboard(book, held, shipment) {
+          every said in printed { qualifies(held.delivery, said, ships_on) }
+        }
+      }
+    }
+  }
 }
 
 pub fn packing_csv(rows: [PackingRow]) -> Text {
