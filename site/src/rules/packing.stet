@@ -2,10 +2,11 @@
 import csv
 import fields
 import time { Date }
-import ./book { Book }
+import ./book { Book, where_is }
 import ./claims { Claim, is_true_of_every_bag, qualifies, surviving }
 import ./delivery { Figure, Scheme, Tenths }
-import ./parcel { Parcel, cargo_of, is_aboard }
+import ./holding { times_listed }
+import ./parcel { Parcel, cargo_of, is_aboard, is_in_book, is_in_shipment, times_found }
 import ./words
 
 // `certificates` has only those that are valid on the shipping date.
@@ -25,7 +26,19 @@ pub data PackingRow {
 pub PackingRow is fields.Fields
 PackingRow is csv.Csv
 
+spec fn is_row_for(row: PackingRow, part: Parcel) -> Bool {
+  row.waybill == part.delivery.waybill
+    and row.society == part.delivery.society
+    and row.district == part.delivery.district
+    and row.bag_numbers == words.bag_numbers(part.ranges)
+    and row.bags == part.bags
+    and row.net_kg.units == part.weight
+    and row.moisture == part.delivery.readings.get(:moisture)
+}
+
 pub fn packing_rows(cargo: [Parcel], ships_on: Date) -> List<PackingRow> {
+  claim result.size == cargo.size and every at, part in cargo { is_row_for(result[at], part) }
+
   cargo.map(part => {
     given = part.delivery
     valid = Scheme.all.filter_map(scheme => given.certificate_on(scheme, ships_on))
@@ -44,6 +57,34 @@ pub fn packing_rows(cargo: [Parcel], ships_on: Date) -> List<PackingRow> {
         .join("\n"),
     }
   })
+}
+
+// How often this numbered bag of a delivery comes up in a cargo.
+spec fn times_packed(cargo: [Parcel], id: Int, number: Int) -> Int {
+  cargo.sum(part => if part.id == id { times_listed(part.ranges, number) } else { 0 })
+}
+
+// A bag that's in the shipment is listed once, and any other isn't listed at all.
+pub proof fn each_bag_is_in_one_row(book: Book, shipment: Int, id: Int, number: Int) {
+  spec is_shipped =
+    where_is(book, id, number) is some(place) and is_in_shipment(book, place, shipment)
+  claim if cargo_of(book, shipment) returns cargo {
+    times_packed(cargo, id, number) == if is_shipped { 1 } else { 0 }
+  }
+
+  if cargo_of(book, shipment) returns cargo {
+    only_its_own_parcel_has_a_bag(book, cargo, id, number)
+  }
+}
+
+proof fn only_its_own_parcel_has_a_bag(book: Book, cargo: [Parcel], id: Int, number: Int) {
+  require every part in cargo { is_in_book(book, part) }
+  claim times_packed(cargo, id, number)
+    == if where_is(book, id, number) is some(place) { times_found(cargo, id, place) } else { 0 }
+
+  if cargo.size > 0 {
+    only_its_own_parcel_has_a_bag(book, cargo[..cargo.size - 1], id, number)
+  }
 }
 
 // A buyer is told only the best grade that holds.
