@@ -2,8 +2,8 @@
 import time { Date }
 import ./book { Book }
 import ./holding { Place }
-import ./parcel { Parcel, cargo_of, parcels_at, total_bags }
-import ./review { Spoiler, Status, spoilers, status_of }
+import ./parcel { Parcel, cargo_of, is_cargo_of, parcels_at, total_bags }
+import ./review { Spoiler, Status, meets_contract, spoilers, status_of }
 import ./words
 
 // `waiting` holds the lots that are in no shipment.
@@ -38,10 +38,24 @@ pub data Line {
   status: Status? = none,
 }
 
+// A shipment's line has the shipment's own cargo, and judges it by its contract on its shipping
+// date.
+spec fn is_faithful(book: Book, line: Line) -> Bool {
+  :shipment(id) = line.node else return line.status is none
+  shipment = book.shipments.get(id) else return false
+  is_cargo_of(book, id, line.parcels)
+    and line.day == shipment.ships_on
+    and (line.status == some(:ready)) == meets_contract(shipment, line.parcels)
+}
+
 // The lines in reading order, by their nodes' ids.
 pub fn lines_of(book: Book, today: Date) -> Map<Text, Line> {
+  claim every _, line in result { is_faithful(book, line) }
+
   var lines = List<Line>()
   for id, shipment in book.shipments {
+    invariant every line in lines { is_faithful(book, line) }
+
     cargo = cargo_of(book, id)
     top = Line {
       node: :shipment(id),
@@ -75,7 +89,15 @@ pub fn lines_of(book: Book, today: Date) -> Map<Text, Line> {
   Map.of(lines, line => (line.node.id(), line))
 }
 
+// A lot or a parcel has no status of its own, and is judged on the same day as the line above it.
+spec fn is_at_or_under(top: Line, line: Line) -> Bool {
+  identical(line, top)
+    or (line.node is (:lot(_) | :parcel(_, _)) and line.status is none and line.day == top.day)
+}
+
 fn Line.with_lots(self, lots: [Int]) -> List<Line> {
+  claim every line in result { is_at_or_under(self, line) }
+
   var lines: List<Line> = [self]
   for id in lots {
     parcels = @parcels.filter(part => part.place == :lot(id))
@@ -86,6 +108,8 @@ fn Line.with_lots(self, lots: [Int]) -> List<Line> {
 }
 
 fn Line.with_parcels(self) -> List<Line> {
+  claim every line in result { is_at_or_under(self, line) }
+
   var lines: List<Line> = [self]
   for part in @parcels {
     lines.push(@child(:parcel(part.id, part.place), words.delivery_name(part), [part]))

@@ -52,6 +52,10 @@ pub spec fn times_found(parcels: [Parcel], id: Int, place: Place) -> Int {
   parcels.count(part => part.id == id and part.place == place)
 }
 
+pub spec fn parcels_due(book: Book, id: Int, place: Place) -> Int {
+  if bags_of(book, id, place) > 0 { 1 } else { 0 }
+}
+
 // What a contract adds up. An average is a measure's `weighted` amount, divided by the weight.
 pub type Amount = bags | weight | weighted(Measure)
 
@@ -87,7 +91,7 @@ pub fn parcels_at(book: Book, place: Place) -> List<Parcel> {
   // There's one parcel for each delivery that has bags here, and no other.
   claim every part in result { part.place == place and is_in_book(book, part) }
   claim every id: Int {
-    times_found(result, id, place) == if bags_of(book, id, place) > 0 { 1 } else { 0 }
+    times_found(result, id, place) == parcels_due(book, id, place)
   }
 
   claim every amount: Amount {
@@ -117,24 +121,22 @@ pub fn parcels_at(book: Book, place: Place) -> List<Parcel> {
   parcels
 }
 
+// There's one parcel for each part of a delivery that's in the shipment's lots, and no other.
+pub spec fn is_cargo_of(book: Book, shipment: Int, parcels: [Parcel]) -> Bool {
+  (every part in parcels {
+    is_in_shipment(book, part.place, shipment) and is_in_book(book, part)
+  })
+    and every id: Int {
+      every place: Place {
+        times_found(parcels, id, place)
+          == if is_in_shipment(book, place, shipment) { parcels_due(book, id, place) } else { 0 }
+      }
+    }
+}
+
 // All that's in a shipment, lot by lot.
 pub fn cargo_of(book: Book, shipment: Int) -> List<Parcel> {
-  // There's one parcel for each part of a delivery that's in one of its lots, and no other.
-  claim every part in result {
-    is_in_shipment(book, part.place, shipment) and is_in_book(book, part)
-  }
-
-  claim every id: Int {
-    every place: Place {
-      times_found(result, id, place)
-        == if is_in_shipment(book, place, shipment) and bags_of(book, id, place) > 0 {
-          1
-        } else {
-          0
-        }
-    }
-  }
-
+  claim is_cargo_of(book, shipment, result)
   claim every amount: Amount {
     amount_in(result, amount) == amount_aboard(book, shipment, amount)
   }
@@ -159,8 +161,8 @@ pub fn cargo_of(book: Book, shipment: Int) -> List<Parcel> {
     invariant every id: Int {
       every place: Place {
         times_found(cargo, id, place)
-          == if place is :lot(done) and lots[..at].has(done) and bags_of(book, id, place) > 0 {
-            1
+          == if place is :lot(done) and lots[..at].has(done) {
+            parcels_due(book, id, place)
           } else {
             0
           }
