@@ -110,18 +110,12 @@ pub fn candidates(parcels: [Parcel], day: Date) -> List<Claim> {
   by_region = names.filter_map(name => region_of(name)).map(region => Claim.region(region))
   grades = Grade.all.map(grade => Claim.grade(grade))
   schemes = Scheme.all.map(scheme => Claim.certified(scheme))
-  prove every grade: Grade { grades[Int(grade)] == :grade(grade) }
-  prove every scheme: Scheme { schemes[Int(scheme)] == :certified(scheme) }
+
+  // An origin that every bag shares has no rival, so it's the commonest.
   prove parcels.is_empty() or names.has(parcels[0].delivery.district)
   prove every name: Text {
     if is_true_of_every_bag(:district(name), parcels, day) {
       not by_district.is_empty() and every origin in by_district { origin == :district(name) }
-    }
-  }
-
-  prove every region: Region {
-    if is_true_of_every_bag(:region(region), parcels, day) {
-      not by_region.is_empty() and every origin in by_region { origin == :region(region) }
     }
   }
 

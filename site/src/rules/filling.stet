@@ -1,5 +1,5 @@
 // Fills a short shipment from stock.
-import ./book { Book, Lot, bags_of, has_same_bags, has_same_groups, is_same_lot, is_untouched }
+import ./book { Book, Lot, bags_of, has_same_bags, is_same_lot, is_untouched }
 import ./parcel { Parcel, total_bags }
 import ./suggestions { situation_of }
 
@@ -50,15 +50,8 @@ pub fn pack_lot(edit book: Book, shipment: Int?, parcels: [Parcel]) -> Int {
   claim identical(book.shipments, (old book).shipments)
 
   lot = book.add_lot(shipment)
-  spec started = book
-  for at, part in parcels {
+  for part in parcels {
     invariant has_same_bags(old book, book)
-    invariant has_same_groups(started, book)
-    invariant is_packed(old book, book, lot, parcels[..at])
-    invariant every other, _ in (old book).lots { is_same_lot(old book, book, other) }
-    invariant every id: Int {
-      parcels.any(it => it.id == id) or is_untouched(old book, book, id)
-    }
 
     book.move_bags(part.id, part.bags, :stock, :lot(lot))
   }

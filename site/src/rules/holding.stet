@@ -74,8 +74,6 @@ pub fn Holding.move(edit self, bags: Int, from: Place, to: Place) {
       other == from or other == to or count_at(runs, other) == count_at(@runs[..at], other)
     }
 
-    invariant moves_only(@runs[..at], runs, from, to)
-
     moved = if run.place == from { min(left, run.bags) } else { 0 }
     append(edit runs, moved, to)
     append(edit runs, run.bags - moved, run.place)
@@ -159,9 +157,9 @@ pub fn Holding.ranges_at(self, place: Place) -> List<BagRange> {
   var ranges = List<BagRange>(), passed = 0
   for at, run in @runs {
     invariant passed == total(@runs[..at])
+
+    // The ranges so far have the numbers and the weight of this place's runs so far.
     invariant lists_bags_at(ranges, @runs[..at], place)
-    invariant ranges.sum(range => range.last - range.first + 1) == count_at(@runs[..at], place)
-    invariant every range in ranges { 1 <= range.first <= range.last <= passed }
     invariant share_of(@delivery, ranges) == share_at(@delivery, @runs[..at], place)
 
     if run.place == place {

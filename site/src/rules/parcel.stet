@@ -177,6 +177,7 @@ pub fn cargo_of(book: Book, shipment: Int) -> List<Parcel> {
     cargo.append(parcels_at(book, :lot(lot)))
   }
 
+  // A delivery that's aboard has a run in one of these lots, and so has a parcel.
   prove lots == book.lots.keys().filter(lot => is_in_shipment(book, :lot(lot), shipment))
   prove every id, held in book.holdings {
     every run in held.runs {
