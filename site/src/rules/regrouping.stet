@@ -35,7 +35,8 @@ pub fn apply(edit book: Book, step: Regrouping) -> Node {
   claim identical(book.shipments, (old book).shipments)
   claim every lot, _ in (old book).lots { involves(step, lot) or is_same_lot(old book, book, lot) }
   claim if step is :bags(id, _, _, _) {
-    every other: Int { other == id or is_untouched(old book, book, other) }
+    (every lot, was in (old book).lots { book.lots.get(lot) == was })
+      and every other: Int { other == id or is_untouched(old book, book, other) }
   }
 
   claim if succeeds {
