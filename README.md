@@ -38,37 +38,87 @@ The brief leaves these open, and this is what the page does for now.
   4%, 8% and 6%. A district that isn't on the list can be typed, and then has no region.
 - **Is there a tolerance on the count?** No. A contract is met by exactly the bags that it orders.
 - **Is a shipment locked once it has sailed?** No. Its printed list is the record.
+- **Can a backup with one mistake be restored?** No. It's refused whole, and the page names the
+  first mistake, to be mended in the file.
 
 ## The rules, and what's proved
 
-The rules are in site/src/rules. The proofs are about calls that return, and not about what the
-views draw.
+The rules are in site/src/rules. The proofs are about calls that return. They stop short of the
+views, so what's drawn, which rule a button calls, saving and Undo are only tested.
 
-**Splitting or regrouping preserves the exact number of bags.** It's proved that a delivery's parts
-always add up to its count, and that no move, split, swap, packing or breaking up of a lot, or
-removal of a shipment changes any delivery's count. No bag is left in a lot that has gone, and no
-lot in a shipment that has gone. A move of bags is made whenever they're there and have somewhere to
-go, and moves exactly that many. Which bag numbers move, that the parts' weights add up, and the
-totals on the screen are only tested.
+**Splitting or regrouping preserves the exact number of bags.**
+- Proved: a delivery's parts always add up to its count, and no move, split, swap, packing or
+  breaking up of a lot, or removal of a shipment changes that count. No bag is left in a lot that
+  has gone, and no lot in a shipment that has gone.
+- Only tested: the totals on the screen.
+
+**A regrouping moves the bags that it names, and no others.**
+- Proved: a move, a swap, and packing or breaking up a lot each move exactly as many bags of each
+  delivery as they say. Other deliveries are untouched. Every other lot keeps its shipment and the
+  very same numbered bags. For a swap, that's every lot outside its own shipment. The book makes a
+  move whenever the bags are there and have somewhere to go.
+- Only tested: that the lowest numbers move first, that a good drag, swap or new lot is accepted,
+  and that a refused move leaves no empty lot behind.
+
+**A shipment is judged on exactly the bags that the book has in its lots.**
+- Proved: its cargo has each part of a delivery that's in those lots once, and nothing else. Each
+  part has the delivery's record, and its own true count, weight and bag numbers. A shipment's line
+  in the outline has that cargo, and the shipping date.
+- Only tested: that every shipment, lot and part has a line, and what the lines for the last two and
+  for stock hold.
+
+**A split loses no weight.**
+- Proved: the parts' weights add up to exactly the delivery's. A part differs from its share by bag
+  count by less than 0.1 kg for each run of numbers that it has.
+- Only tested: that the preview of a swap or a filling has the weights that the move will give.
 
 **A shipment is called certified only if every delivery has a certificate valid on the shipping
-date.** It's proved that if a shipment's cargo is found certified on a day, then each delivery with
-even one bag in any of its lots has that scheme's certificate for that day. The first and last days
-count. It's also proved that a group in which they all have one is found certified, and an empty one
-isn't. That the outline and the packing list ask about the shipping date is only tested.
+date.**
+- Proved: a group is certified just when it has some bags, and each has that scheme's certificate
+  for the day. The first and last days count, and a certificate with no number never does. One
+  uncertified bag in any of a shipment's lots is enough to lose the claim.
+- Only tested: that the packing list is given the shipping date.
 
-**A missing reading never counts as a pass.** It's proved that no limit is met, and no grade given,
-while any bag lacks a reading that it needs. With all the readings there, an average passes just
-when the exact mean by weight is within the limit, and a worst value just when each reading is.
-Sharing a split delivery's weight among its parts, and reading the forms and CSV files, are only
-tested.
+**“True of every bag” is true of every bag.**
+- Proved: the claims that survive are exactly those of district, region, grade and certification for
+  which every bag qualifies, and an empty group has none. The packing list has all of them, except
+  Grade II beside Grade I. Each is true of every bag that the book has in the shipment.
+- Only tested: which region a district is in, and the claims' wording.
 
-**“Meets contract” can be relied on.** It's proved that a cargo with that status has exactly the
-bags ordered, and that each has the readings that the contract limits, an allowed district, and
-every required certificate on the shipping date.
+**A missing reading never counts as a pass.**
+- Proved: no limit is met, and no grade given, while any bag lacks a reading that it needs. With all
+  the readings there, an average passes just when the exact mean by weight is within the limit, and
+  a worst value just when each reading is. A group's rounded figure is within a limit just when the
+  group passes. A reading that's left blank stays missing.
+- Only tested: reading a number's digits, and which field or CSV column is which reading.
 
-**A swap keeps the shipment's count, and breaks no term that was met.** That's checked on every
-call, and it's proved that a refused swap changes nothing.
+**“Meets contract” can be relied on.**
+- Proved: a shipment has that status just when the bags that the book has in its lots are as many as
+  were ordered, are within every limit, come from allowed districts, and have every required
+  certificate on the shipping date.
+- Only tested: which of the other statuses it gets, and that a contract has the terms that were
+  typed.
+
+**The packing list traces each bag.**
+- Proved: each numbered bag in the shipment is in exactly one row, and no other bag is in any. A row
+  has its part's waybill, society, district, count, weight and moisture.
+- Only tested: writing the numbers out, as in “1–3, 7”, a row's lot, code and certificates, and the
+  CSV file.
+
+**A waybill is entered only once, and a backup is held to the forms' rules.** Those are that no two
+waybills are the same, whatever the case of A to Z, and none has a space at either end; no waybill,
+society, district, certificate number, buyer, contract number or destination is blank; no percentage
+is over 100; and no certificate ends before it starts.
+- Proved: a file that reads as a book is accepted just when it keeps those rules. Neither the forms,
+  a CSV file nor a regrouping can break them in a book that keeps them. A refused CSV file adds
+  nothing.
+- Checked whenever the book is opened or changed: the same rules. The page used to restore any
+  backup, so a book that was saved with such a mistake still opens, with a notice that names it.
+- Only tested: that a backup reads back as the book that it was made from, and that the forms accept
+  good entries.
+
+**A swap keeps the shipment's count, and breaks no term that was met.**
+- Checked on every call. It's proved that a refused swap changes nothing.
 
 Naming the spoilers, and the searches for swaps and fillings, are only tested, by examples and on
 generated books. The searches take the best step each time, so they can miss a combination that
