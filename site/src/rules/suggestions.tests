@@ -1,4 +1,5 @@
 import ./book { Refusal }
+import ./delivery { Delivery }
 import ./fixtures {
   Demands, Recipe, certified, from_district, limited, loaded, order, reading, sound,
 }
@@ -29,6 +30,19 @@ test "the best swap replaces every bad bag, keeps the claims and spares certifie
   book = loaded(limited(order(20), :slaty, 3.0), [reading(sound(20), :slaty, 5.0)], stock)
   expect suggested(book).map(swap => (swap.incoming, swap.bags))
     == [(5, 20), (4, 20), (3, 20), (2, 19)]
+}
+
+test "a split delivery isn't offered in place of itself" {
+  damp = Delivery { ..reading(sound(72), :moisture, 8.0), weight: 4540.0 }
+  var book = loaded(limited(order(22), :moisture, 7.5), [damp])
+  book.move_bags(1, 50, :lot(1), :stock)
+  expect suggested(book) == []
+}
+
+test "wetter cocoa isn't offered because its bags are lighter" {
+  heavy = Delivery { ..reading(sound(40), :moisture, 9.5), weight: 2640.0 }
+  book = loaded(limited(order(40), :moisture, 7.5), [heavy], [reading(sound(40), :moisture, 9.6)])
+  expect suggested(book) == []
 }
 
 test "every suggestion is accepted, and does just what it said" (
