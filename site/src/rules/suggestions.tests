@@ -1,5 +1,7 @@
+import ./blend { combined }
 import ./book { Refusal }
-import ./delivery { Delivery }
+import ./contract { Limit }
+import ./delivery { Delivery, Tenths }
 import ./fixtures {
   Demands, Recipe, certified, from_district, limited, loaded, order, reading, sound,
 }
@@ -71,4 +73,42 @@ test "every suggestion is accepted, and does just what it said" (
       expect (term.verdict(shipment, after) == :met) == (was_met or effect.mended.has(term))
     }
   }
+}
+
+test "every suggestion brings in better cocoa, and puts no average further over its limit" (
+  aboard: List<Recipe>,
+  stock: List<Recipe>,
+  demands: Demands,
+) {
+  shipment = Demands { ..demands, averages: true }.shipment(40)
+  book = loaded(shipment, aboard.map(it => uneven(it)), (stock + aboard).map(it => uneven(it)))
+  now = situation_of(book, 1) else panic("there's a shipment")
+  for spoiler in spoilers(shipment, now.cargo) {
+    for swap in now.swaps_for(spoiler) {
+      offered = now.stock.first_where(it => it.id == swap.incoming) else panic("it's from stock")
+      expect spoiler.must_go()
+        or spoiler.faults.any(
+          fault => fault is :above(limit, _)
+            and shown([offered], limit) < shown([spoiler.parcel], limit)
+        )
+      var swapped = copy book
+      swap.carry_out(edit swapped)
+      after = cargo_of(swapped, 1)
+      for limit, most in shipment.contract.limits {
+        if combined(now.cargo, limit) is some(before) {
+          expect shown(after, limit) <= max(before.units, most.units * 10)
+        }
+      }
+    }
+  }
+}
+
+// Its bags weigh from 50 to 77 kg, so that a trade of bag for bag changes the cargo's weight.
+fn uneven(recipe: Recipe) -> Delivery {
+  made = recipe.delivery()
+  Delivery { ..made, weight: Tenths.units(made.bags * (500 + recipe.heaviness * 30) + recipe.size) }
+}
+
+fn shown(parcels: [Parcel], limit: Limit) -> Int {
+  combined(parcels, limit)?.units else panic("the readings are there")
 }
