@@ -88,11 +88,24 @@ pub fn combined(parcels: [Parcel], limit: Limit) -> Hundredths? {
   })
 }
 
-// How hard the parcels that have a reading pull an average above its limit, or below it if this is
-// negative. It can be added up parcel by parcel, as an average can't.
-pub fn pull(parcels: [Parcel], measure: Measure, most: Figure) -> Int {
-  parcels.sum(part => {
-    figure = part.delivery.readings.get(measure) else return 0
-    part.weight * (figure.units - most.units)
-  })
+// How hard the parcels that have a reading pull an average above its limit, or below it if `amount`
+// is negative, and what they weigh. Both can be added up parcel by parcel, as an average can't. The
+// average is `amount / weight` over its limit.
+pub data Pull { amount: Int = 0, weight: Int = 0 }
+
+pub fn pull(parcels: [Parcel], measure: Measure, most: Figure) -> Pull {
+  var total = Pull {}
+  for part in parcels {
+    figure = part.delivery.readings.get(measure) else continue
+    total.amount += part.weight * (figure.units - most.units)
+    total.weight += part.weight
+  }
+
+  total
+}
+
+// The average is within its limit, or else it's no higher than before and no harder to dilute.
+pub fn Pull.is_no_worse_than(self, before: Pull) -> Bool {
+  if @amount <= 0 { return true }
+  @amount <= before.amount and i128(@amount) * before.weight <= i128(before.amount) * @weight
 }

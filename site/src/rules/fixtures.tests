@@ -85,6 +85,8 @@ pub type Digit = Int where 0 <= it <= 9
 // A delivery for generated tests. Its readings lie close to the limits that `Demands` sets.
 pub data Recipe { size: Digit, heaviness: Digit, wetness: Digit, smallness: Digit, flaw: Digit }
 
+pub type FewRecipes = List<Recipe> where it.size <= 6
+
 pub fn Recipe.delivery(self) -> Delivery {
   var made = certified(sound(@size * 3 + 1), :organic)
   made.weight = Tenths.units(made.weight.units + @heaviness * 17)

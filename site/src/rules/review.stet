@@ -1,5 +1,5 @@
 // Holds a cargo to each term of its contract, and finds the parcels that are to blame.
-import ./blend { Verdict, is_above, judge, keeps_limit, pull }
+import ./blend { Pull, Verdict, is_above, judge, keeps_limit, pull }
 import ./book { Book }
 import ./claims { Claim }
 import ./contract { Contract, Limit, Shipment }
@@ -104,11 +104,11 @@ pub fn Term.fault(self, shipment: Shipment, part: Parcel) -> Fault? {
 }
 
 // How hard these parcels pull above this term's limit. It's 0 for a term that isn't an average.
-pub fn Term.excess(self, parcels: [Parcel]) -> Int {
+pub fn Term.excess(self, parcels: [Parcel]) -> Pull {
   if self is :limit(limit, most) and limit.method == :average {
     pull(parcels, limit.measure, most)
   } else {
-    0
+    Pull {}
   }
 }
 
@@ -121,7 +121,7 @@ pub fn Spoiler.must_go(self) -> Bool { @faults.any(fault => not fault.can_be_dil
 pub fn spoilers(shipment: Shipment, cargo: [Parcel]) -> List<Spoiler> {
   var found = cargo.map(part => Spoiler { parcel: part, faults: [] })
   for term in terms_of(shipment.contract) {
-    is_diluted = term.excess(cargo) <= 0
+    is_diluted = term.excess(cargo).amount <= 0
     for edit suspect in found {
       fault = term.fault(shipment, suspect.parcel) else continue
       if is_diluted and fault.can_be_diluted() { continue }

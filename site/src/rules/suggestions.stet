@@ -1,4 +1,5 @@
 // Searches the stock for bags to swap with those that spoil a contract.
+import ./blend { Pull, is_above }
 import ./book { Book }
 import ./claims { Claim, surviving }
 import ./contract { Shipment }
@@ -12,7 +13,7 @@ pub data Situation {
   shipment: Shipment,
   cargo: List<Parcel>,
   claims: List<Claim>,
-  excess: Map<Term, Int>,
+  excess: Map<Term, Pull>,
   stock: List<Parcel>,
 }
 
@@ -53,6 +54,7 @@ pub fn Situation.swaps_for(self, spoiler: Spoiler) -> List<Swap> {
 fn Situation.bags_to_trade(self, spoiler: Spoiler, offered: Parcel) -> Int? {
   var low = 1, high = Int(min(spoiler.parcel.bags, offered.bags))
   if spoiler.must_go() { return high }
+  if not reads_better(offered, spoiler) { return none }
   least = @left_after(spoiler, offered, high)
   if least >= blamed_excess(spoiler, @excess) { return none }
   while low < high {
@@ -63,26 +65,42 @@ fn Situation.bags_to_trade(self, spoiler: Spoiler, offered: Parcel) -> Int? {
   high
 }
 
+// Lighter bags pull less on an average, but that alone doesn't make them better cocoa.
+fn reads_better(offered: Parcel, spoiler: Spoiler) -> Bool {
+  spoiler.faults.any(
+    fault => fault is :above(limit, _)
+      and offered.delivery.readings.get(limit.measure) is some(figure)
+      and is_above(spoiler.parcel, limit.measure, figure)
+  )
+}
+
 fn Situation.left_after(self, spoiler: Spoiler, offered: Parcel, bags: Int) -> Int {
   blamed_excess(spoiler, @excess_after(spoiler.parcel.first(bags), offered.first(bags)))
 }
 
-fn blamed_excess(spoiler: Spoiler, excess: Map<Term, Int>) -> Int {
+fn blamed_excess(spoiler: Spoiler, excess: Map<Term, Pull>) -> Int {
   spoiler.faults.sum(fault => {
     :above(limit, most) = fault else return 0
-    max(0, excess.get(:limit(limit, most)) else 0)
+    max(0, excess.get(:limit(limit, most))?.amount else 0)
   })
 }
 
-pub fn Situation.excess_after(self, removed: [Parcel], added: [Parcel]) -> Map<Term, Int> {
+pub fn Situation.excess_after(self, removed: [Parcel], added: [Parcel]) -> Map<Term, Pull> {
   var after = @excess
-  for term, edit amount in after { amount += term.excess(added) - term.excess(removed) }
+  for term, edit total in after {
+    (gained, lost) = (term.excess(added), term.excess(removed))
+    total.amount += gained.amount - lost.amount
+    total.weight += gained.weight - lost.weight
+  }
+
   after
 }
 
 // No average goes over its limit, or further over it.
-pub fn Situation.is_no_worse(self, after: Map<Term, Int>) -> Bool {
-  after.all((term, amount) => amount <= max(0, @excess.get(term) else 0))
+pub fn Situation.is_no_worse(self, after: Map<Term, Pull>) -> Bool {
+  after.all(
+    (term, total) => total.is_no_worse_than(@excess.get(term) else panic("it has the same terms"))
+  )
 }
 
 // The claims that a parcel would lose the shipment, its certificates, and the day that it came in.

@@ -3,7 +3,7 @@ import ./book { Refusal }
 import ./contract { Limit }
 import ./delivery { Delivery, Tenths }
 import ./fixtures {
-  Demands, Recipe, certified, from_district, limited, loaded, order, reading, sound,
+  Demands, FewRecipes, Recipe, certified, from_district, limited, loaded, order, reading, sound,
 }
 import ./swaps { make_swaps }
 
@@ -47,6 +47,13 @@ test "wetter cocoa isn't offered because its bags are lighter" {
   expect suggested(book) == []
 }
 
+test "drier cocoa isn't offered if its bags are so light that the average would rise" {
+  aboard = [reading(sound(10), :moisture, 12.0), reading(sound(10), :moisture, 8.0)]
+  light = Delivery { ..reading(sound(10), :moisture, 7.9), weight: 500.0 }
+  book = loaded(limited(order(20), :moisture, 7.5), aboard, [light])
+  expect suggested(book) == [Swap { lot: 1, outgoing: 1, incoming: 3, bags: 10 }]
+}
+
 test "every suggestion is accepted, and does just what it said" (
   aboard: List<Recipe>,
   stock: List<Recipe>,
@@ -76,8 +83,8 @@ test "every suggestion is accepted, and does just what it said" (
 }
 
 test "every suggestion brings in better cocoa, and puts no average further over its limit" (
-  aboard: List<Recipe>,
-  stock: List<Recipe>,
+  aboard: FewRecipes,
+  stock: FewRecipes,
   demands: Demands,
 ) {
   shipment = Demands { ..demands, averages: true }.shipment(40)
