@@ -1,4 +1,4 @@
-import ./fixtures { Demands, Recipe, limited, loaded, order, reading, sound }
+import ./fixtures { Demands, Recipe, certified, limited, loaded, order, reading, sound }
 import ./parcel { cargo_of }
 import ./swaps { make_swaps }
 
@@ -11,6 +11,15 @@ test "a plan draws on several deliveries, and uses no bag twice" {
     == [(1, 3, 10), (2, 4, 6), (2, 3, 4)]
   expect enough.outcome == :ready
   expect plan_swaps(loaded(shipment, [bad, bad], [sound(19)]), 1)?.outcome == some(:spoiled)
+}
+
+test "dry bags that have to go are replaced along with the damp ones that they carried" {
+  var shipment = limited(order(20), :moisture, 7.5)
+  shipment.contract.schemes = [:organic]
+  damp = certified(reading(sound(10), :moisture, 8.0), :organic)
+  good = certified(reading(sound(500), :moisture, 7.2), :organic)
+  plan = plan_swaps(loaded(shipment, [sound(10), damp], [good]), 1)
+  expect plan?.outcome == some(:ready)
 }
 
 test "a plan is accepted, and ends as it promised" (
