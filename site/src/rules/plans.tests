@@ -1,6 +1,8 @@
-import ./fixtures { Demands, Recipe, certified, limited, loaded, order, reading, sound }
+import ./fixtures { Demands, FewRecipes, Recipe, certified, limited, loaded, order, reading, sound }
 import ./parcel { cargo_of }
+import ./review { is_ready }
 import ./swaps { make_swaps }
+import ./delivery { Delivery }
 
 test "a plan draws on several deliveries, and uses no bag twice" {
   bad = reading(sound(10), :slaty, 5.0)
@@ -33,4 +35,26 @@ test "a plan is accepted, and ends as it promised" (
   plan = plan_swaps(book, 1) else return
   make_swaps(edit book, 1, plan.swaps)
   expect status_of(shipment, cargo_of(book, 1)) == plan.outcome
+}
+
+test "a plan meets the contract whenever faultless stock could replace the cargo" (
+  aboard: FewRecipes,
+  stock: FewRecipes,
+  spare: Recipe,
+  demands: Demands,
+) {
+  deliveries = aboard.map(it => it.delivery())
+  if deliveries.is_empty() { return }
+  shipment = demands.shipment(deliveries.sum(it => Int(it.bags)))
+
+  // This keeps every term, though perhaps only just.
+  within = Recipe { ..spare, wetness: spare.wetness % 4, smallness: spare.smallness % 7, flaw: 0 }
+  enough = Delivery {
+    ..certified(sound(shipment.contract.bags), :organic),
+    readings: within.delivery().readings,
+  }
+
+  var book = loaded(shipment, deliveries, stock.map(it => it.delivery()) + [enough])
+  make_swaps(edit book, 1, plan_swaps(book, 1)?.swaps else [])
+  expect is_ready(shipment, cargo_of(book, 1))
 }
