@@ -2,7 +2,7 @@
 // combination that would work.
 import ./book { Book }
 import ./claims { Claim }
-import ./review { Status, spoilers, status_of }
+import ./review { Status, spoilers, status_of, terms_of }
 import ./suggestions { Situation, situation_of }
 import ./swaps { Swap }
 
@@ -13,7 +13,20 @@ const most_swaps = 20
 // that they'd cost it.
 pub data Plan { swaps: List<Swap>, outcome: Status, lost: List<Claim> }
 
+// The first choice is a plan in which no step does any harm. If that falls short, replacing the
+// spoilers outright may put an average over its limit on the way, so it has to end well.
 pub fn plan_swaps(book: Book, id: Int) -> Plan? {
+  careful = plan_by(book, id, now => harmless_swap(now))
+  if clears_every_fault(careful) { return careful }
+  outright = plan_by(book, id, now => outright_swap(now))
+  if clears_every_fault(outright) { outright } else { careful }
+}
+
+fn clears_every_fault(plan: Plan?) -> Bool {
+  plan is some(found) and found.outcome is not (:spoiled | :untested)
+}
+
+fn plan_by(book: Book, id: Int, next_swap: fn(Situation) -> Swap?) -> Plan? {
   var trial = copy book, swaps = List<Swap>()
   var now = try situation_of(book, id)
   held = now.claims
@@ -31,11 +44,22 @@ pub fn plan_swaps(book: Book, id: Int) -> Plan? {
 
 // The parcels that have to go come first, since their going may mend an average too. The largest
 // of those gets first pick of the stock.
-fn next_swap(now: Situation) -> Swap? {
+fn harmless_swap(now: Situation) -> Swap? {
   for spoiler in spoilers(now.shipment, now.cargo)
       .sorted_by(it => (not it.must_go(), -it.parcel.bags)) {
     if now.swaps_for(spoiler).first() is some(best) { return best }
   }
 
   none
+}
+
+// Trades as much as it can of the largest spoiler for stock that keeps every term by itself.
+fn outright_swap(now: Situation) -> Swap? {
+  spoiler = try spoilers(now.shipment, now.cargo).min_by(it => (not it.must_go(), -it.parcel.bags))
+  outgoing = spoiler.parcel
+  :lot(lot) = outgoing.place else panic("a cargo is in lots")
+  terms = terms_of(now.shipment.contract)
+  faultless = now.stock.filter(part => terms.all(term => term.fault(now.shipment, part) is none))
+  offered = try faultless.min_by(part => (-min(part.bags, outgoing.bags), now.cost_of(part)))
+  Swap { lot, outgoing: outgoing.id, incoming: offered.id, bags: min(offered.bags, outgoing.bags) }
 }

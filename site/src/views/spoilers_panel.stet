@@ -64,7 +64,7 @@ view SpoilerCard(id: Int, spoiler: Spoiler, now: Situation) {
     </h4>
     <Faults spoiler={spoiler} ships_on={now.shipment.ships_on}/>
     if @offers.is_empty() {
-      <p class="muted">"No swap that would help was found in the stock."</p>
+      <p class="muted">"No swap that would help by itself was found in the stock."</p>
     }
     for swap in @offers[..min(@offers.size, most_offers)] key swap {
       if now.effect_of(swap) is some(effect) {

@@ -47,5 +47,5 @@ test "with no suitable stock, the page says so" {
   tab.drag(line("stock-delivery-17"), line("lot-3"))
   tab.click(line("shipment-2"))
   expect tab.is_visible("It's from Tepa, which the contract doesn't allow.")
-  expect tab.is_visible("No swap that would help was found in the stock.")
+  expect tab.is_visible("No swap that would help by itself was found in the stock.")
 }
