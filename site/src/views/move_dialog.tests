@@ -59,3 +59,13 @@ test "the warning goes by the shipping date of the place that the bags would go 
   expect tab.texts(css(".cost"))
     == ["Lot 2 would lose: Fairtrade certified, Rainforest Alliance certified."]
 }
+
+test "a move into an empty lot warns of what its shipment would lose" {
+  tab = open_office()
+  tab.drag(line("stock-delivery-17"), line("shipment-2"))
+  tab.drag(line("lot-6-delivery-17"), line("stock"))
+  tab.click("Move or split")
+  tab.type("To", "Lot 6 in S-2")
+  expect tab.texts(css(".cost"))
+    == ["S-2 Kitano Chocolate would lose: Suhum district, Eastern region, Organic certified."]
+}
