@@ -1,8 +1,9 @@
 // The moves that a clerk makes in the outline, and what a drop on each kind of line means.
 import ./book { Book, Lot, bags_of, has_same_bags, is_same_lot, is_untouched }
+import ./claims { Claim, surviving }
 import ./holding { Place }
 import ./outline { Line, Node }
-import ./parcel { total_bags }
+import ./parcel { Parcel, total_bags }
 import ./words
 
 // A new lot is made in the given shipment, or in none.
@@ -98,6 +99,18 @@ pub fn destination_at(node: Node) -> Destination? {
     :lot(id) => :place(:lot(id))
     :stock => :place(:stock)
     :parcel(_, _) => none
+  }
+}
+
+// The claims that a move would cost, and the title of the group that would lose them.
+pub data Loss { title: Text, claims: List<Claim> }
+
+pub fn loss_from_move(lines: Map<Text, Line>, part: Parcel, target: Node) -> Loss {
+  group = lines.get(target.id()) else panic("the target is in the outline")
+  held = surviving(group.parcels, group.day)
+  Loss {
+    title: group.title,
+    claims: held.filter(it => not it.is_true_of(part.delivery, group.day)),
   }
 }
 

@@ -1,10 +1,9 @@
 // Moves some or all of a parcel's bags, and says beforehand which claims that would cost.
 import widgets/dialog
 import ../office
-import ../rules/claims { surviving }
 import ../rules/outline { Line, node_at }
 import ../rules/parcel { Parcel }
-import ../rules/regrouping { destination_at }
+import ../rules/regrouping { destination_at, loss_from_move }
 import ../rules/words
 
 pub view MoveDialog(part: Parcel, on.close) {
@@ -71,14 +70,13 @@ fn option_label(line: Line) -> Text {
 }
 
 view Cost(part: Parcel, target: Line) {
-  lost = surviving(target.parcels, target.day)
-    .filter(said => not said.is_true_of(part.delivery, target.day))
+  loss = loss_from_move(office.lines, part, target.node)
 
-  <p class="alert cost" class.warning={not lost.is_empty()} role="status">
-    if lost.is_empty() {
-      "{target.title} would lose no claims."
+  <p class="alert cost" class.warning={not loss.claims.is_empty()} role="status">
+    if loss.claims.is_empty() {
+      "{loss.title} would lose no claims."
     } else {
-      "{target.title} would lose: {words.claim_names(lost)}."
+      "{loss.title} would lose: {words.claim_names(loss.claims)}."
     }
   </p>
 }
