@@ -136,6 +136,17 @@ pub fn surviving(parcels: [Parcel], day: Date) -> List<Claim> {
   candidates(parcels, day).filter(candidate => candidate.survives(parcels, day))
 }
 
+// The claims that a group would lose if these parcels joined it.
+pub fn lost_by_adding(group: [Parcel], added: [Parcel], day: Date) -> List<Claim> {
+  claim every said: Claim {
+    result.has(said)
+      == (is_true_of_every_bag(said, group, day)
+        and not is_true_of_every_bag(said, group + added, day))
+  }
+
+  surviving(group, day).filter(said => added.any(part => not said.is_true_of(part.delivery, day)))
+}
+
 pub fn Claim.qualifying_bags(self, parcels: [Parcel], day: Date) -> Int {
   parcels.sum(part => if @is_true_of(part.delivery, day) { Int(part.bags) } else { 0 })
 }

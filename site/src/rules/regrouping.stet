@@ -1,6 +1,6 @@
 // The moves that a clerk makes in the outline, and what a drop on each kind of line means.
 import ./book { Book, Lot, bags_of, has_same_bags, is_same_lot, is_untouched }
-import ./claims { Claim, surviving }
+import ./claims { Claim, lost_by_adding }
 import ./holding { Place }
 import ./outline { Line, Node }
 import ./parcel { Parcel, total_bags }
@@ -107,11 +107,13 @@ pub data Loss { title: Text, claims: List<Claim> }
 
 pub fn loss_from_move(lines: Map<Text, Line>, part: Parcel, target: Node) -> Loss {
   group = lines.get(target.id()) else panic("the target is in the outline")
-  held = surviving(group.parcels, group.day)
-  Loss {
-    title: group.title,
-    claims: held.filter(it => not it.is_true_of(part.delivery, group.day)),
+
+  // A lot with bags has all its shipment's claims. An empty one has none, so its shipment answers.
+  if group.parcels.is_empty() and group.parent is some(:shipment(id)) {
+    return loss_from_move(lines, part, :shipment(id))
   }
+
+  Loss { title: group.title, claims: lost_by_adding(group.parcels, [part], group.day) }
 }
 
 pub fn Regrouping.report(self) -> Text {

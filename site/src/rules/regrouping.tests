@@ -1,3 +1,4 @@
+import ./claims { surviving }
 import ./fixtures { Recipe, day, loaded, order }
 import ./outline { lines_of }
 import ./parcel { parts_of }

@@ -1,11 +1,14 @@
 // Offers to fill a short shipment from stock.
 import icons { Icon }
 import ../office
+import ../rules/claims { lost_by_adding }
 import ../rules/filling { plan_filling }
+import ../rules/outline { Line }
 import ../rules/parcel { total_bags }
 import ../rules/words
+import ./marks { Losses }
 
-pub view FillingCard(id: Int, wanted: Int) {
+pub view FillingCard(id: Int, line: Line, wanted: Int) {
   live picked = plan_filling(office.book, id)
 
   <div class="plan filling">
@@ -18,6 +21,7 @@ pub view FillingCard(id: Int, wanted: Int) {
           "Stock can supply {words.bags(total_bags(@picked))}, from {words.delivery_codes(@picked)}."
         }
       </p>
+      <Losses lost={lost_by_adding(line.parcels, @picked, line.day)}/>
     </div>
     if not @picked.is_empty() {
       <button class="primary" on.click={office.pack(id, @picked)}>

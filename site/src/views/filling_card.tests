@@ -23,3 +23,13 @@ test "stock that's untested or out of limits is left, even if the shipment stays
   expect tab.texts(css(".filling :is(strong, p)"))
     == ["This shipment is 61 bags short.", "No stock that suits its contract was found."]
 }
+
+test "a filling says first which claims it would cost" {
+  tab = open_office()
+  begin_shipment(tab, bags: "100")
+  tab.click("Save")
+  tab.drag(line("stock-delivery-14"), line("shipment-4"))
+  tab.click(line("shipment-4"))
+  expect tab.texts(css(".filling :is(p, .warning)"))
+    == ["Stock can supply 40 bags, from D-15.", "Loses Juaboso district"]
+}

@@ -83,3 +83,9 @@ pub view SchemeMarks(parcels: [Parcel], day: Date) {
     }
   }
 }
+
+pub view Losses(lost: [Claim]) {
+  if not lost.is_empty() {
+    <small class="warning">"Loses {words.claim_names(lost)}"</small>
+  }
+}

@@ -43,7 +43,7 @@ pub view ShipmentDetails(id: Int, shipment: Shipment, line: Line) {
 
   wanted = shipment.contract.bags - total_bags(line.parcels)
 
-  if wanted > 0 { <FillingCard id={id} wanted={wanted}/> }
+  if wanted > 0 { <FillingCard id={id} line={line} wanted={wanted}/> }
   if wanted < 0 {
     <p class="plan">
       "This shipment is {words.bags(-wanted)} over. Choose a delivery, and move some of it out."

@@ -2,13 +2,13 @@
 import icons { Icon }
 import time { Date }
 import ../office
-import ../rules/claims { Claim }
 import ../rules/findings { explain, term_name }
 import ../rules/plans { Plan, plan_swaps }
 import ../rules/review { Spoiler, Status }
 import ../rules/suggestions { Effect, Situation, situation_of }
 import ../rules/swaps { Swap }
 import ../rules/words
+import ./marks { Losses }
 
 const most_offers = 3
 
@@ -91,12 +91,6 @@ view Offer(swap: Swap, effect: Effect, on.accept) {
       "Swap"
     </button>
   </div>
-}
-
-view Losses(lost: [Claim]) {
-  if not lost.is_empty() {
-    <small class="warning">"Loses {words.claim_names(lost)}"</small>
-  }
 }
 
 pub view Faults(spoiler: Spoiler, ships_on: Date) {

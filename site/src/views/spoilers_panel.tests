@@ -30,7 +30,7 @@ test "an offer says what it mends and what it loses" {
   tab.drag(line("lot-4-delivery-11"), line("lot-5"))
   tab.click(line("shipment-3"))
   expect tab.texts(css(".offer .warning"))[0] == "Loses Rainforest Alliance certified"
-  expect tab.texts(css(".plan .warning")) == ["Loses Rainforest Alliance certified"]
+  expect tab.texts(css(".plan:not(.filling) .warning")) == ["Loses Rainforest Alliance certified"]
 }
 
 test "a double click makes one swap, though another offer moves under the pointer" {
