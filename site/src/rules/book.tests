@@ -37,6 +37,13 @@ test "a waybill is entered only once" {
   expect book.correct(second, sound(5, "WB-1")) fails Refusal.waybill_taken("WB-1")
 }
 
+test "a waybill that only looks the same isn't new either" {
+  var book = Book()
+  _ = book.receive(sound(5, "Ɔ 1"))
+  again = each("Ɔ 1\u{200e}", "Ɔ\u{a0}1", "Ɔ  1", "ɔ 1")
+  expect book.receive(sound(5, again)) fails Refusal.waybill_taken(_)
+}
+
 test "a count is corrected only while the bags are together" {
   var book = split_book()
   expect book.correct(1, sound(41)) fails Refusal.count_of_split_delivery

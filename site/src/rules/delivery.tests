@@ -17,7 +17,7 @@ test "a renewal is found, but doesn't cover the gap before it" {
 
 test "a certificate with no number is never valid, and doesn't hide one that is" {
   var given = certified(sound(10), :organic)
-  given.certificates[0].number = each("", " ", "\u{200b}")
+  given.certificates[0].number = each("", " ", "\u{200b}", "\u{200e}")
   expect given.certificate_on(:organic, day("2027-03-14")) is none
   renewed = certified(given, :organic, from: "2027-03-01")
   expect renewed.certificate_on(:organic, day("2027-03-14"))?.number == "C-2027-03-01"

@@ -12,3 +12,9 @@ test "a district that's only spaces is blank" {
 
   expect entry.parse() fails Mistake { message: "District can't be blank." }
 }
+
+test "a pasted district is the one that it looks like" {
+  district = each("Sefwi\u{a0}Wiawso", "Sefwi Wiawso\u{200e}")
+  entry = DeliveryEntry { ..DeliveryEntry.from(sound(1)), district }
+  expect entry.parse().district == "Sefwi Wiawso"
+}
