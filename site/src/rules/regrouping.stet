@@ -106,11 +106,11 @@ pub fn destination_at(node: Node) -> Destination? {
 pub data Loss { title: Text, claims: List<Claim> }
 
 pub fn loss_from_move(lines: Map<Text, Line>, part: Parcel, target: Node) -> Loss {
-  group = lines.get(target.id()) else panic("the target is in the outline")
+  var group = lines.get(target.id()) else panic("the target is in the outline")
 
   // A lot with bags has all its shipment's claims. An empty one has none, so its shipment answers.
   if group.parcels.is_empty() and group.parent is some(:shipment(id)) {
-    return loss_from_move(lines, part, :shipment(id))
+    group = lines.get(Node.shipment(id).id()) else panic("so is its shipment")
   }
 
   Loss { title: group.title, claims: lost_by_adding(group.parcels, [part], group.day) }
