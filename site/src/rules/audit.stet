@@ -7,19 +7,20 @@ import unicode
 import ./book { Book, has_distinct_waybills, has_same_bags }
 import ./contract { Limit, Shipment }
 import ./delivery { Delivery, Figure, Measure, Scheme }
+import ./spelling { key_of, looks_blank }
 
 // With a space at its end, a waybill could pass for a new one.
 pub spec fn is_sound_delivery(given: Delivery) -> Bool {
-  not (given.waybill.is_blank() or given.society.is_blank() or given.district.is_blank())
+  not (looks_blank(given.waybill) or looks_blank(given.society) or looks_blank(given.district))
     and unicode.trim(given.waybill) == given.waybill
     and (every measure, figure in given.readings { is_possible(measure, figure) })
     and every held in given.certificates {
-      not held.number.is_blank() and held.valid_from <= held.valid_until
+      not looks_blank(held.number) and held.valid_from <= held.valid_until
     }
 }
 
 pub spec fn is_sound_shipment(given: Shipment) -> Bool {
-  not (given.buyer.is_blank() or given.reference.is_blank() or given.destination.is_blank())
+  not (looks_blank(given.buyer) or looks_blank(given.reference) or looks_blank(given.destination))
     and every limit, most in given.contract.limits { is_possible(limit.measure, most) }
 }
 
@@ -82,16 +83,16 @@ pub fn first_flaw(book: Book) -> Flaw? {
 fn slip_in_delivery(given: Delivery) -> Slip? {
   claim (result is none) == is_sound_delivery(given)
 
-  if given.waybill.is_blank() { return :blank("waybill") }
-  if given.society.is_blank() { return :blank("society") }
-  if given.district.is_blank() { return :blank("district") }
+  if looks_blank(given.waybill) { return :blank("waybill") }
+  if looks_blank(given.society) { return :blank("society") }
+  if looks_blank(given.district) { return :blank("district") }
   if unicode.trim(given.waybill) != given.waybill { return :padded_waybill }
   for measure, figure in given.readings {
     if figure.units > measure.most * 10 { return :impossible_reading(measure, figure) }
   }
 
   for held in given.certificates {
-    if held.number.is_blank() { return :unnumbered(held.scheme) }
+    if looks_blank(held.number) { return :unnumbered(held.scheme) }
     if held.valid_until < held.valid_from { return :ends_before_start(held.scheme) }
   }
 
@@ -101,9 +102,9 @@ fn slip_in_delivery(given: Delivery) -> Slip? {
 fn slip_in_shipment(given: Shipment) -> Slip? {
   claim (result is none) == is_sound_shipment(given)
 
-  if given.buyer.is_blank() { return :blank("buyer") }
-  if given.reference.is_blank() { return :blank("contract number") }
-  if given.destination.is_blank() { return :blank("destination") }
+  if looks_blank(given.buyer) { return :blank("buyer") }
+  if looks_blank(given.reference) { return :blank("contract number") }
+  if looks_blank(given.destination) { return :blank("destination") }
   for limit, most in given.contract.limits {
     if most.units > limit.measure.most * 10 { return :impossible_limit(limit, most) }
   }
@@ -119,14 +120,14 @@ fn repeated_waybill(book: Book) -> Flaw? {
     invariant every spelling, earlier in seen {
       not _rest.has(earlier)
         and book.holdings.get(earlier) is some(other)
-        and other.delivery.waybill.lower_ascii() == spelling
+        and key_of(other.delivery.waybill) == spelling
     }
 
     invariant every earlier, other in book.holdings {
-      _rest.has(earlier) or seen.get(other.delivery.waybill.lower_ascii()) == earlier
+      _rest.has(earlier) or seen.get(key_of(other.delivery.waybill)) == earlier
     }
 
-    waybill = held.delivery.waybill.lower_ascii()
+    waybill = key_of(held.delivery.waybill)
     if seen.get(waybill) is some(first) { return :delivery(id, :same_waybill_as(first)) }
     seen[waybill] = id
   }

@@ -17,6 +17,7 @@ fn complaint(was: Str, edited: Str) -> Text {
 test complaint {
   "WB-2", "WB-1"             => "D-02 has the same waybill as D-01."
   "WB-2", "wb-1"             => "D-02 has the same waybill as D-01."
+  "WB-2", "WB-1\u{200e}"     => "D-02 has the same waybill as D-01."
   "WB-2", "WB-1 "            => "D-02 has a space before or after its waybill."
   "WB-2", "WB-11"            => ""
   "WB-2", ""                 => "D-02 has no waybill."
@@ -28,6 +29,7 @@ test complaint {
   ",1.0]", ",100.1]"         => "D-01 has a reading of 100.1% for mouldy beans."
   ",95.0]", ",1000]"         => ""
   "C-2027-01-01", ""         => "D-01 has no number on its Organic certificate."
+  "C-2027-01-01", "\u{200e}" => "D-01 has no number on its Organic certificate."
   "2027-12-31", "2026-12-31" => "D-01 has an end before the start on its Organic certificate."
   "2027-12-31", "2027-01-01" => ""
   "1562.5", "24.9"           => "unreadable"

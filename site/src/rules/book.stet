@@ -3,6 +3,7 @@ import json { Json }
 import ./contract { Shipment }
 import ./delivery { Delivery }
 import ./holding { Holding, Place, count_at, place_of_bag }
+import ./spelling { key_of }
 
 pub type Refusal =
   | gone
@@ -103,7 +104,7 @@ pub fn Book.lots_in(self, shipment: Int?) -> List<Int> {
 }
 
 pub spec fn has_waybill(held: Holding, waybill: Str) -> Bool {
-  held.delivery.waybill.equals_no_case_ascii(waybill)
+  key_of(held.delivery.waybill) == key_of(waybill)
 }
 
 // A waybill can be entered only once, so that its bags aren't counted twice.
@@ -140,8 +141,9 @@ pub fn Book.with_waybill(self, waybill: Str) -> Int? {
     @holdings.get(id) is some(held) and has_waybill(held, waybill)
   }
 
+  wanted = key_of(waybill)
   for id, held in @holdings {
-    if held.delivery.waybill.equals_no_case_ascii(waybill) { return id }
+    if key_of(held.delivery.waybill) == wanted { return id }
   }
 
   none

@@ -1,6 +1,7 @@
 // What the office knows about a delivery, wherever its bags are now.
 import json { Json }
 import time { Date }
+import ./spelling { looks_blank }
 
 // These limits are far above any real load. They keep every sum of products exact.
 pub const max_bags = 100_000
@@ -53,7 +54,7 @@ pub spec fn tenths_of(delivery: Delivery, measure: Measure) -> Int {
 // valid.
 pub spec fn is_valid_for(held: Certificate, scheme: Scheme, day: Date) -> Bool {
   held.scheme == scheme
-    and not held.number.is_blank()
+    and not looks_blank(held.number)
     and held.valid_from <= day <= held.valid_until
 }
 
@@ -71,7 +72,7 @@ pub fn Delivery.certificate_on(self, scheme: Scheme, day: Date) -> Certificate? 
 }
 
 pub fn Certificate.covers(self, day: Date) -> Bool {
-  @valid_from <= day <= @valid_until and not @number.is_blank()
+  @valid_from <= day <= @valid_until and not looks_blank(@number)
 }
 
 // The weight of the first `count` bags, in tenths of a kilogram. A delivery is weighed whole, so

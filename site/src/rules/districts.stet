@@ -1,6 +1,6 @@
 // The cocoa districts that the page offers. A clerk can type any other, which then has no region.
 import text_search
-import unicode
+import ./spelling { key_of }
 
 pub table Region | label: Str {
   ashanti        | "Ashanti"
@@ -46,7 +46,7 @@ pub fn region_of(district: Str) -> Region? { regions.get(district) }
 
 // Gives a name one spelling, so that "sefwi  wiawso" and "SEFWI WIAWSO" are the same district.
 pub fn respell(typed: Str) -> Text {
-  unicode.lower(unicode.trim(typed)).words().list().map(word => capitalize(word)).join(" ")
+  key_of(typed).words().list().map(word => capitalize(word)).join(" ")
 }
 
 fn capitalize(word: Str) -> Text {

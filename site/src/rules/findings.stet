@@ -7,6 +7,7 @@ import ./contract { Limit, Shipment }
 import ./delivery { Delivery, Scheme }
 import ./parcel { Parcel, total_bags }
 import ./review { Fault, Term, terms_of }
+import ./spelling { looks_blank }
 import ./words
 
 // `position` is the term's place in `terms_of`.
@@ -105,7 +106,10 @@ pub fn explain(fault: Fault, given: Delivery, ships_on: Date) -> Text {
 
 fn explain_certificate(scheme: Scheme, given: Delivery, ships_on: Date) -> Text {
   held = given.certificates.filter(it => it.scheme == scheme)
-  if held.any(it => it.number.is_blank()) { return "Its {scheme.label} certificate has no number." }
+  if held.any(it => looks_blank(it.number)) {
+    return "Its {scheme.label} certificate has no number."
+  }
+
   if held.map(it => it.valid_until).filter(day => day < ships_on).max() is some(last_day) {
     return "Its {scheme.label} certificate ends on {words.date(last_day)}, before the shipping date."
   }

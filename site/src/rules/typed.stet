@@ -2,14 +2,15 @@
 import time { Date }
 import unicode
 import ./delivery { BagCount, Figure, Tenths, max_bags }
+import ./spelling { looks_blank }
 
 pub data Mistake { message: Text }
 
 pub fn words(text: Str, label: Str) -> Text {
-  claim if succeeds { not result.is_blank() and unicode.trim(result) == result }
+  claim if succeeds { not looks_blank(result) and unicode.trim(result) == result }
 
   trimmed = unicode.trim(text)
-  if trimmed.is_blank() { fail Mistake { message: "{label} can't be blank." } }
+  if looks_blank(trimmed) { fail Mistake { message: "{label} can't be blank." } }
   trimmed
 }
 

@@ -6,6 +6,7 @@ import ../office
 import ../rules/delivery { Certificate, Measure }
 import ../rules/outline { Line }
 import ../rules/parcel { Parcel, parts_of }
+import ../rules/spelling { looks_blank }
 import ../rules/words
 import ./dialogs
 import ./spoilers_panel { Faults }
@@ -113,7 +114,7 @@ view CertificateRow(held: Certificate, day: Date) {
     </div>
     if held.covers(day) {
       <span class="badge success">"Valid"</span>
-    } else if held.number.is_blank() {
+    } else if looks_blank(held.number) {
       <span class="badge danger">"No number"</span>
     } else {
       <span class="badge danger">
