@@ -65,6 +65,10 @@ test "a number is read as the page writes it, or else refused" {
   }
 }
 
+test "a decimal comma with three places isn't taken for a thousands mark" {
+  expect tenths(each("5012,500", "0,075"), "Weight", 10_000_000) fails Mistake { .. }
+}
+
 test "a space of no width is still blank" {
   expect words("\u{200b}", "Number") fails Mistake { message: "Number can't be blank." }
 }
