@@ -69,6 +69,18 @@ test "a decimal comma with three places isn't taken for a thousands mark" {
   expect tenths(each("5012,500", "0,075"), "Weight", 10_000_000) fails Mistake { .. }
 }
 
+test "a comma is taken just where the page would write one" {
+  for size in 1..=8 {
+    for code in 0..Int(3).pow(size) {
+      text = List.filled_by(size, at => ["0", "1", ","][code / Int(3).pow(at) % 3]).join("")
+      number = text.replace(",", "").to_int() else continue
+      taken = some(tenths(text, "Weight", 99_999_999).units) catch _ { none }
+      is_well_written = not text.has(',') or text == number.with_commas()
+      expect (text, taken) == (text, if is_well_written { some(number * 10) } else { none })
+    }
+  }
+}
+
 test "a space of no width is still blank" {
   expect words("\u{200b}", "Number") fails Mistake { message: "Number can't be blank." }
 }
