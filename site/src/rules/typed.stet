@@ -45,13 +45,8 @@ pub fn figure(text: Str, label: Str, most: Int) -> Figure? {
 // Drops the commas from "5,012.0", but not from "7,5", which would then be read as 75.
 fn ungrouped(text: Str) -> Text {
   (whole, fraction) = text.trim().cut('.')
-  groups = whole.split(',').list()
-  digits: Text = if groups[1..].all(group => group.size == 3) {
-    whole.replace(",", "")
-  } else {
-    whole
-  }
-
+  bare = whole.replace(",", "")
+  digits: Text = if bare.to_int()?.with_commas() == whole { bare } else { whole }
   if fraction is some(places) { "{digits}.{places}" } else { digits }
 }
 
