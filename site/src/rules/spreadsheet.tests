@@ -21,6 +21,10 @@ test "a file with a mistake adds nothing, and says where the mistake is" {
   expect complaint(template()) == "That file has no deliveries in it."
 }
 
+test "the empty columns that a spreadsheet leaves at the right are passed over" {
+  expect complaint("{heading},,\n{row},,") == ""
+}
+
 test "any text is either taken or explained" (text: Text) {
   _ = complaint(text)
   _ = complaint("{heading},moisture\n{row},{text}")
