@@ -25,6 +25,26 @@ test "the empty columns that a spreadsheet leaves at the right are passed over" 
   expect complaint("{heading},,\n{row},,") == ""
 }
 
+test "an unnamed column changes nothing, unless it has something that would be lost" (
+  extras: List<(u8, Bool)>,
+) {
+  var names = heading.split(',').list(), cells = row.split(',').list()
+  for (pick, is_filled) in extras {
+    at = Int(pick) % (names.size + 1)
+    names.insert(at, "")
+    cells.insert(at, if is_filled { "7.5" } else { "" })
+  }
+
+  text = "{names.join(",")}\n{cells.join(",")}"
+  if extras.any(it => it.1) {
+    expect complaint(text) == "Line 2: “7.5” is in a column that has no heading."
+  } else {
+    var padded = Book(), plain = Book()
+    expect receive_all(edit padded, text) == receive_all(edit plain, "{heading}\n{row}")
+    expect padded == plain
+  }
+}
+
 test "any text is either taken or explained" (text: Text) {
   _ = complaint(text)
   _ = complaint("{heading},moisture\n{row},{text}")
