@@ -67,12 +67,18 @@ fn check_columns(names: [Text]) {
     fail Mistake { message: "The file needs a column called “{absent}”." }
   }
 
-  if names.first_where(name => not columns().has(name)) is some(unknown) {
+  if names.first_where(name => not (name.is_empty() or columns().has(name))) is some(unknown) {
     fail Mistake { message: "The template has no column called “{unknown}”." }
   }
 }
 
 fn entry_at(sheet: csv.Reader) -> DeliveryEntry {
+  for at, name in sheet.names {
+    if name.is_empty() and not sheet.row[at].is_blank() {
+      fail Mistake { message: "“{sheet.row[at]}” is in a column that has no heading." }
+    }
+  }
+
   DeliveryEntry {
     waybill: cell(sheet, "waybill"),
     society: cell(sheet, "society"),
