@@ -59,6 +59,8 @@ pub fn read_backup(text: Str) -> Book {
   claim if succeeds { is_sound(result) }
   claim if json.try_decode<Book>(text) is some(saved) and is_sound(saved) {
     succeeds and identical(result, saved)
+  } else {
+    fails
   }
 
   restored = json.try_decode<Book>(text) else fail BadBackup.unreadable

@@ -162,6 +162,11 @@ pub fn Book.correct(edit self, id: Int, delivery: Delivery) {
     @holdings.get(id)?.runs == was.runs
   }
 
+  // Even a new count takes the delivery out of no lot, and puts it in none.
+  claim every place: Place {
+    (bags_of(self, id, place) > 0) == (bags_of(old self, id, place) > 0)
+  }
+
   claim every other: Int { other == id or is_untouched(old self, self, other) }
   claim has_same_groups(old self, self)
 

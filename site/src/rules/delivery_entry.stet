@@ -45,6 +45,13 @@ pub fn DeliveryEntry.from(given: Delivery) -> DeliveryEntry {
 pub fn DeliveryEntry.parse(self) -> Delivery {
   claim if succeeds { is_sound_delivery(result) }
 
+  // A blank is never taken for a reading, nor a reading for a blank.
+  claim if succeeds {
+    every measure: Measure {
+      result.readings.has(measure) == not @readings[Int(measure)].is_blank()
+    }
+  }
+
   waybill = typed.words(@waybill, "Waybill")
   society = typed.words(@society, "Society")
   district = typed.words(districts.respell(@district), "District")
@@ -66,7 +73,6 @@ fn parse_readings(texts: [Text]) -> Map<Measure, Figure> {
     every measure, figure in result { is_possible(measure, figure) }
   }
 
-  // A blank is never taken for a reading, nor a reading for a blank.
   claim if succeeds {
     every measure: Measure { result.has(measure) == not texts[Int(measure)].is_blank() }
   }

@@ -1,7 +1,7 @@
 // Takes deliveries from a spreadsheet, by the same checks as the form.
 import csv
 import ./audit { is_sound }
-import ./book { Book, Refusal }
+import ./book { Book, Refusal, has_same_groups, is_untouched }
 import ./delivery { Measure, Scheme }
 import ./delivery_entry { CertificateEntry, DeliveryEntry }
 import ./typed { Mistake }
@@ -24,6 +24,11 @@ pub fn template() -> Text { "{columns().join(",")}\r\n" }
 pub fn receive_all(edit book: Book, text: Str) -> Int {
   claim if fails { identical(book, old book) }
   claim if is_sound(old book) { is_sound(book) }
+
+  // Nothing that was in the book changes, and it gains as many deliveries as the clerk is told.
+  claim has_same_groups(old book, book)
+  claim every id, _ in (old book).holdings { is_untouched(old book, book, id) }
+  claim if succeeds { book.holdings.size == (old book).holdings.size + result }
 
   var trial = copy book
   count = receive_rows(edit trial, text) catch csv.ParseError(error) {
