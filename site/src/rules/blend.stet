@@ -93,7 +93,18 @@ pub fn combined(parcels: [Parcel], limit: Limit) -> Hundredths? {
 // average is `amount / weight` over its limit.
 pub data Pull { amount: Int = 0, weight: Int = 0 }
 
+// This is above 0 just when the mean by weight of the readings that were taken is over `most`.
+pub spec fn pull_of(parcels: [Parcel], measure: Measure, most: Figure) -> Int {
+  parcels.sum(part => if part.delivery.readings.has(measure) {
+    part.weight * (tenths_of(part.delivery, measure) - most.units)
+  } else {
+    0
+  })
+}
+
 pub fn pull(parcels: [Parcel], measure: Measure, most: Figure) -> Pull {
+  claim result.amount == pull_of(parcels, measure, most)
+
   var total = Pull {}
   for part in parcels {
     figure = part.delivery.readings.get(measure) else continue

@@ -1,9 +1,9 @@
 // Holds a cargo to each term of its contract, and finds the parcels that are to blame.
-import ./blend { Pull, Verdict, is_above, judge, keeps_limit, pull }
+import ./blend { Pull, Verdict, is_above, judge, keeps_limit, pull, pull_of }
 import ./book { Book }
 import ./claims { Claim }
 import ./contract { Contract, Limit, Shipment }
-import ./delivery { Delivery, Figure, Measure, Scheme, has_valid_certificate }
+import ./delivery { Delivery, Figure, Measure, Scheme, has_valid_certificate, tenths_of }
 import ./parcel { Parcel, amount_aboard, amount_in, cargo_of, is_aboard, total_bags }
 
 pub type Term = count | limit(Limit, Figure) | origin | certified(Scheme)
@@ -30,6 +30,18 @@ pub fn terms_of(contract: Contract) -> List<Term> {
 }
 
 pub fn Term.verdict(self, shipment: Shipment, cargo: [Parcel]) -> Verdict {
+  // A term's “Pass” is true by itself, even while another term holds the shipment up.
+  claim if result == :met {
+    match self {
+      :count => amount_in(cargo, :bags) == shipment.contract.bags
+      :limit(limit, most) => keeps_limit(cargo, limit, most)
+      :origin => every part in cargo { shipment.contract.districts.has(part.delivery.district) }
+      :certified(scheme) => every part in cargo {
+        has_valid_certificate(part.delivery, scheme, shipment.ships_on)
+      }
+    }
+  }
+
   if cargo.is_empty() and self != :count { return :unknown }
   is_met = match self {
     :count => total_bags(cargo) == shipment.contract.bags
@@ -118,19 +130,51 @@ pub fn Spoiler.must_go(self) -> Bool { @faults.any(fault => not fault.can_be_dil
 
 // A parcel is blamed for an average only while the readings that were taken put that over its
 // limit.
+spec fn is_to_blame(given: Delivery, shipment: Shipment, cargo: [Parcel]) -> Bool {
+  not is_acceptable(given, shipment) or any limit, most in shipment.contract.limits {
+    tenths_of(given, limit.measure) > most.units and pull_of(cargo, limit.measure, most) > 0
+  }
+}
+
 pub fn spoilers(shipment: Shipment, cargo: [Parcel]) -> List<Spoiler> {
-  var found = cargo.map(part => Spoiler { parcel: part, faults: [] })
-  for term in terms_of(shipment.contract) {
-    is_diluted = term.excess(cargo).amount <= 0
-    for edit suspect in found {
-      fault = term.fault(shipment, suspect.parcel) else continue
-      if is_diluted and fault.can_be_diluted() { continue }
-      if not suspect.faults.has(fault) { suspect.faults.push(fault) }
+  claim every spoiler in result {
+    cargo.has(spoiler.parcel) and is_to_blame(spoiler.parcel.delivery, shipment, cargo)
+  }
+
+  claim every part in cargo {
+    if is_to_blame(part.delivery, shipment, cargo) {
+      any spoiler in result { spoiler.parcel == part }
     }
   }
 
-  found.retain(suspect => not suspect.faults.is_empty())
+  terms = terms_of(shipment.contract)
+  exceeded = terms.filter(term => term.excess(cargo).amount > 0)
+  var found = List<Spoiler>()
+  for part in cargo {
+    faults = faults_of(part, shipment, terms, exceeded)
+    prove faults.is_empty() != is_to_blame(part.delivery, shipment, cargo)
+    if not faults.is_empty() { found.push(Spoiler { parcel: part, faults }) }
+  }
+
   found
+}
+
+// `exceeded` has those of the terms that are averages, and are over their limits.
+fn faults_of(part: Parcel, shipment: Shipment, terms: [Term], exceeded: [Term]) -> List<Fault> {
+  claim result.is_empty() == every term in terms {
+    if term.fault(shipment, part) is some(fault) {
+      fault.can_be_diluted() and not exceeded.has(term)
+    }
+  }
+
+  var faults = List<Fault>()
+  for term in terms {
+    fault = term.fault(shipment, part) else continue
+    if fault.can_be_diluted() and not exceeded.has(term) { continue }
+    if not faults.has(fault) { faults.push(fault) }
+  }
+
+  faults
 }
 
 // The one thing to say about a shipment, with the worst news first.
