@@ -122,6 +122,7 @@ pub fn Book.receive(edit self, delivery: Delivery) -> Int {
   claim if fails { identical(self, old self) }
   claim if succeeds {
     not (old @holdings).has(result)
+      and @holdings.size == (old @holdings).size + 1
       and identical(@holdings.get(result)?.delivery, some(delivery))
       and bags_of(self, result, :stock) == delivery.bags
       and every other: Int { other == result or is_untouched(old self, self, other) }

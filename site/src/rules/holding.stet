@@ -70,6 +70,8 @@ pub fn Holding.move(edit self, bags: Int, from: Place, to: Place) {
     invariant total(runs) == total(@runs[..at])
     invariant count_at(runs, from) == count_at(@runs[..at], from) - (bags - left)
     invariant count_at(runs, to) == count_at(@runs[..at], to) + (bags - left)
+
+    // Every other place keeps its count.
     invariant every other: Place {
       other == from or other == to or count_at(runs, other) == count_at(@runs[..at], other)
     }

@@ -49,6 +49,7 @@ fn receive_rows(edit book: Book, text: Str) -> Int {
   check_columns(sheet.names)
   while sheet.next() {
     invariant if is_sound(old book) { is_sound(book) }
+    invariant book.holdings.size == (old book).holdings.size + count
 
     if sheet.row.all(it => it.is_blank()) { continue }
     _ = book.receive(entry_at(sheet).parse()) catch failure {
