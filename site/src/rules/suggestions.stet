@@ -57,6 +57,9 @@ fn Situation.bags_to_trade(self, spoiler: Spoiler, offered: Parcel) -> Int? {
   if not reads_better(offered, spoiler) { return none }
   least = @left_after(spoiler, offered, high)
   if least >= blamed_excess(spoiler, @excess) { return none }
+
+  // In a large shipment every bag is usually needed, and there's nothing to search for.
+  if @left_after(spoiler, offered, high - 1) > least { return high }
   while low < high {
     middle = (low + high) / 2
     if @left_after(spoiler, offered, middle) <= least { high = middle } else { low = middle + 1 }
