@@ -29,17 +29,33 @@ tab changes the book.
 
 ## Open questions
 
-The brief leaves these open, and this is what the page does for now.
+The brief leaves these open, and this is what the page does for now. The first four can each put
+“Meets contract” on a shipment that doesn't deserve it, so settle them before real use.
 
+- **Is a moisture or bean count of 0 a reading?** Yes, and it passes. If the office's sheets have 0
+  for “not taken”, it should be refused.
+- **How heavy can a bag be?** There's no limit. So 50120 for 5012.0 is taken, and outweighs the
+  other deliveries in an average. A range for a bag's weight would catch that.
+- **Can cocoa ship before it's received?** Yes. The two dates aren't compared, though that could be
+  a term of every contract.
+- **Can real deliveries be added to the sample?** Yes. Its notice goes at the first change, and its
+  invented stock is then offered for real shipments. The page could ask to empty the book first.
 - **Is a mix of schemes certified?** No. Each scheme is its own claim, so a Fairtrade delivery and
   an Organic one make a shipment that's neither.
 - **Are the grades and districts the office's own?** They weren't checked against an official
   source. Grade I allows 3% each of mouldy, slaty and otherwise defective beans, and Grade II allows
   4%, 8% and 6%. A district that isn't on the list can be typed, and then has no region.
 - **Is there a tolerance on the count?** No. A contract is met by exactly the bags that it orders.
-- **Is a shipment locked once it has sailed?** No. Its printed list is the record.
+- **Is a shipment locked once it has sailed?** No. Its printed list is the record, and a later edit
+  changes a reprint.
 - **Can a backup with one mistake be restored?** No. It's refused whole, and the page names the
   first mistake, to be mended in the file.
+- **Are WB-1, WB 1 and WB1 one waybill?** No, three. Punctuation could be ignored, as case is.
+- **Should Escape ask before it closes a form?** It doesn't, and what was typed is lost.
+- **Should a saved book that can't be read be offered as a file?** It isn't. The next change saves
+  over it, and leaves a copy under “book.unread” in the browser's storage, for a programmer to get.
+- **Should every waybill in the packing list's CSV file be marked as text?** Only those that look
+  like numbers are, since Excel shows the mark. So it can take one such as MAR12 for a date.
 
 ## The rules, and what's proved
 
@@ -83,7 +99,9 @@ date.**
 - Proved: the claims that survive are exactly those of district, region, grade and certification for
   which every bag qualifies, and an empty group has none. The packing list has all of them, except
   Grade II beside Grade I. Each is true of every bag that the book has in the shipment.
-- Only tested: which region a district is in, and the claims' wording.
+- Proved: the claims that adding bags is said to cost a group are just those that it would lose.
+- Only tested: which region a district is in, the claims' wording, which group a move's warning is
+  about, and what a swap is said to cost.
 
 **A missing reading never counts as a pass.**
 - Proved: no limit is met, and no grade given, while any bag lacks a reading that it needs. With all
@@ -95,9 +113,15 @@ date.**
 **“Meets contract” can be relied on.**
 - Proved: a shipment has that status just when the bags that the book has in its lots are as many as
   were ordered, are within every limit, come from allowed districts, and have every required
-  certificate on the shipping date.
+  certificate on the shipping date. A term that passes is kept, even while another isn't.
 - Only tested: which of the other statuses it gets, and that a contract has the terms that were
   typed.
+
+**The deliveries that spoil a contract are named.**
+- Proved: a part of the cargo is named just when it lacks a reading or a certificate that the
+  contract needs, is from a district that's ruled out, or is over a limit. For an average, that's
+  only while the readings taken put the average over too.
+- Only tested: the reasons that are given, and that the outline shows this list.
 
 **The packing list traces each bag.**
 - Proved: each numbered bag in the shipment is in exactly one row, and no other bag is in any. A row
@@ -106,32 +130,37 @@ date.**
   CSV file.
 
 **A waybill is entered only once, and a backup is held to the forms' rules.** Those are that no two
-waybills are the same, whatever the case of A to Z, and none has a space at either end; no waybill,
-society, district, certificate number, buyer, contract number or destination is blank; no percentage
-is over 100; and no certificate ends before it starts.
+waybills look the same, and none has a space at either end; no waybill, society, district,
+certificate number, buyer, contract number or destination looks blank; no percentage is over 100;
+and no certificate ends before it starts.
 - Proved: a file that reads as a book is accepted just when it keeps those rules. Neither the forms,
   a CSV file nor a regrouping can break them in a book that keeps them. A refused CSV file adds
-  nothing.
+  nothing. One that's taken changes nothing that was there, and adds as many deliveries as it says.
+  Correcting a delivery takes it out of no lot.
 - Checked whenever the book is opened or changed: the same rules. The page used to restore any
   backup, so a book that was saved with such a mistake still opens, with a notice that names it.
-- Only tested: that a backup reads back as the book that it was made from, and that the forms accept
-  good entries.
+- Only tested: that a backup reads back as the book that it was made from, that the forms accept
+  good entries, and what looks the same or blank. That ignores case, the kind and length of a space,
+  and characters that don't show.
 
 **A swap keeps the shipment's count, and breaks no term that was met.**
 - Checked on every call. It's proved that a refused swap changes nothing.
 
-Naming the spoilers, and the searches for swaps and fillings, are only tested, by examples and on
-generated books. The searches take the best step each time, so they can miss a combination that
-would work. Page tests read back the outline, the sacks, the terms and the packing list, and try
-mistakes in forms, a canceled drag, double clicks and two tabs at once. Printing to PDF was checked
-by hand, and so was a book of 1,000 deliveries, in which the clicks tried took under half a second.
+The searches for swaps and fillings are only tested, by examples and on generated books. A swap
+that's offered by itself brings in better cocoa, and puts no average further over its limit. A plan
+meets the contract if stock that keeps every term can replace the spoilers in 20 swaps. Otherwise,
+since the searches take the best step each time, they can miss a blend that would work.
+
+Page tests read back the outline, the sacks, the terms and the packing list, and try mistakes in
+forms, a canceled drag, double clicks and two tabs at once. Printing to PDF was checked by hand, and
+so was a book of 1,000 deliveries. Most clicks there took under half a second, but opening a
+shipment with 250 damp deliveries took 3 to 4 seconds in a test build.
 
 ## Other things that you'll notice
 
 - Moisture and bean count are averaged by weight. Highest moisture and the three defects take the
   worst value. An average is shown rounded up, so one that fails never looks as if it passes.
 - A missing reading holds up only the contracts that limit it.
-- A delivery is blamed for an average only while the readings taken put that over its limit.
 - Certificates of bags that are in no shipment are judged on today's date.
 - Unassigned stock means bags in no lot. Swaps never draw on a lot that's waiting for a shipment.
 - A delivery's bags are numbered from 1, and the lowest numbers move first. Part of a delivery has
@@ -139,7 +168,9 @@ by hand, and so was a book of 1,000 deliveries, in which the clicks tried took u
 - A waybill can be entered only once, and a count can be corrected only while its bags are together.
 - A delivery or a contract has at most 100,000 bags, a bag weighs at least 1 kg, and weights and
   readings have one decimal place.
-- A CSV file is taken whole or not at all.
+- A CSV file is taken whole or not at all. A column with no heading has to be empty.
+- A comma in a number can only mark thousands, as in 5,012.5.
+- In Deliveries, a search unticks the rows that it hides.
 - The packing list of a shipment that doesn't meet its contract is marked as a draft.
 - If two tabs save within a few milliseconds of each other, the browser can lose one of the changes.
 
