@@ -148,7 +148,7 @@ and no certificate ends before it starts.
 
 The searches for swaps and fillings are only tested, by examples and on generated books. A swap
 that's offered by itself brings in better cocoa, and puts no average further over its limit. A plan
-meets the contract if stock that keeps every term can replace the spoilers in 20 swaps. Otherwise,
+meets the contract if stock that keeps every term could replace its cargo in 20 swaps. Otherwise,
 since the searches take the best step each time, they can miss a blend that would work.
 
 Page tests read back the outline, the sacks, the terms and the packing list, and try mistakes in
