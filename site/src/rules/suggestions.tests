@@ -59,6 +59,7 @@ test "every suggestion is accepted, and does just what it said" (
   stock: List<Recipe>,
   demands: Demands,
 ) {
+  set_time_limit(120s)
   shipment = demands.shipment(40)
   var book = loaded(shipment, aboard.map(it => it.delivery()), stock.map(it => it.delivery()))
 

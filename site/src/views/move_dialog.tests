@@ -69,3 +69,14 @@ test "a move into an empty lot warns of what its shipment would lose" {
   expect tab.texts(css(".cost"))
     == ["S-2 Kitano Chocolate would lose: Suhum district, Eastern region, Organic certified."]
 }
+
+test "a move's warning goes when another tab breaks up the lot that it was about" {
+  (first, second) = (open_office(), open_office())
+  first.click(line("stock-delivery-17"))
+  first.click("Move or split")
+  first.type("To", "Lot 3 in S-2")
+  expect first.count(css(".cost")) == 1
+  second.drag(line("lot-3"), line("stock"))
+  first.click("Move bags")
+  expect first.count(css(".cost")) == 0 and first.is_visible("Choose where the bags go.")
+}
