@@ -27,3 +27,7 @@ pub fn begin_shipment(tab: BrowserTab, bags: Str) {
   tab.type("Shipping date", "2027-04-02")
   tab.type("Bags ordered", bags)
 }
+
+pub fn says_sample(tab: BrowserTab) -> Bool {
+  tab.count(css(".notice"), showing: "This is an invented sample.") == 1
+}
