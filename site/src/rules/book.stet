@@ -16,8 +16,9 @@ pub type Refusal =
 
 pub data Lot { shipment: Int? }
 
-// Each kind of thing is numbered from 1, and a deleted one's number isn't used again. The fields
-// have no defaults, or any JSON file would read as an empty book.
+// Each kind of thing is numbered from 1, and a deleted one's number isn't used again. Only the last
+// field has a default, or any JSON file would read as an empty book. A book that was saved before
+// there was such a field is the clerk's own.
 pub type Book {
   pub readonly holdings: Map<Int, Holding>,
   pub readonly lots: Map<Int, Lot>,
@@ -25,6 +26,7 @@ pub type Book {
   last_delivery: Int,
   last_lot: Int,
   last_shipment: Int,
+  pub readonly is_sample: Bool = false,
 }
   // No bag is stranded in a lot that has gone, and no lot in a shipment that has gone.
   claim every _, held in @holdings {
@@ -53,10 +55,13 @@ pub fn Book.new() -> Book {
   }
 }
 
+// Says that all of it is invented. Nothing takes this mark off again.
+pub fn Book.mark_as_sample(edit self) { @is_sample = true }
+
 // Both books have the same deliveries with the same counts. Since a holding's parts add up to its
-// count, no bag has been made or lost between the two.
+// count, no bag has been made or lost between the two. Nor has an invented one become real.
 pub spec fn has_same_bags(before: Book, after: Book) -> Bool {
-  every id: Int {
+  after.is_sample == before.is_sample and every id: Int {
     after.holdings.get(id)?.delivery == before.holdings.get(id)?.delivery
   }
 }
@@ -117,7 +122,9 @@ pub spec fn has_distinct_waybills(book: Book) -> Bool {
 }
 
 pub fn Book.receive(edit self, delivery: Delivery) -> Int {
-  claim fails == any _, held in old @holdings { has_waybill(held, delivery.waybill) }
+  claim @is_sample == old @is_sample
+  claim fails
+    == (@is_sample or any _, held in old @holdings { has_waybill(held, delivery.waybill) })
   claim if has_distinct_waybills(old self) { has_distinct_waybills(self) }
   claim if fails { identical(self, old self) }
   claim if succeeds {
@@ -281,9 +288,13 @@ pub fn Book.break_up_lot(edit self, lot: Int) {
 pub fn Book.add_shipment(edit self, shipment: Shipment) -> Int {
   claim identical(@holdings, old @holdings)
   claim identical(@lots, old @lots)
-  claim not (old @shipments).has(result) and @shipments.get(result) == shipment
-  claim every other: Int {
-    other == result or @shipments.get(other) == (old @shipments).get(other)
+  claim @is_sample == old @is_sample
+  claim fails == @is_sample
+  claim if fails { identical(self, old self) }
+  claim if succeeds {
+    not (old @shipments).has(result) and @shipments.get(result) == shipment and every other: Int {
+      other == result or @shipments.get(other) == (old @shipments).get(other)
+    }
   }
 
   @last_shipment += 1

@@ -52,6 +52,8 @@ const rows: List<Row> = [
 ]
 
 pub fn sample_book(today: Date) -> Book {
+  claim result.is_sample
+
   build(today) catch _ { panic("the sample breaks a rule of the book") }
 }
 

@@ -24,6 +24,7 @@ pub fn template() -> Text { "{columns().join(",")}\r\n" }
 pub fn receive_all(edit book: Book, text: Str) -> Int {
   claim if fails { identical(book, old book) }
   claim if is_sound(old book) { is_sound(book) }
+  claim if (old book).is_sample { fails }
 
   // Nothing that was in the book changes, and it gains as many deliveries as the clerk is told.
   claim has_same_groups(old book, book)
