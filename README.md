@@ -16,6 +16,7 @@ Chromium.
 ## Using it
 
 The first visit shows an invented sample. Press **Make 3 swaps**, and watch S-1 get its claims back.
+New delivery, New shipment and a CSV import first ask to leave it for an empty book.
 
 - **Regroup** by dragging a delivery into a lot, or a lot into a shipment. **Move or split** moves
   just some of the bags, and says first which claims that would cost.
@@ -29,7 +30,7 @@ tab changes the book.
 
 ## Open questions
 
-The brief leaves these open, and this is what the page does for now. The first four can each put
+The brief leaves these open, and this is what the page does for now. The first three can each put
 “Meets contract” on a shipment that doesn't deserve it, so settle them before real use.
 
 - **Is a moisture or bean count of 0 a reading?** Yes, and it passes. If the office's sheets have 0
@@ -38,8 +39,6 @@ The brief leaves these open, and this is what the page does for now. The first f
   other deliveries in an average. A range for a bag's weight would catch that.
 - **Can cocoa ship before it's received?** Yes. The two dates aren't compared, though that could be
   a term of every contract.
-- **Can real deliveries be added to the sample?** Yes. Its notice goes at the first change, and its
-  invented stock is then offered for real shipments. The page could ask to empty the book first.
 - **Is a mix of schemes certified?** No. Each scheme is its own claim, so a Fairtrade delivery and
   an Organic one make a shipment that's neither.
 - **Are the grades and districts the office's own?** They weren't checked against an official
@@ -143,6 +142,12 @@ and no certificate ends before it starts.
   good entries, and what looks the same or blank. That ignores case, the kind and length of a space,
   and characters that don't show.
 
+**Invented stock never joins the clerk's own deliveries and contracts.**
+- Proved: the sample is marked as such, and no move, swap or packing takes the mark off. A marked
+  book refuses every new delivery, new shipment and CSV file.
+- Only tested: that the mark lasts through an edit, a deletion, a reload and a backup, that the
+  notice and the packing lists show it, and the question that starts an empty book.
+
 **A swap keeps the shipment's count, and breaks no term that was met.**
 - Checked on every call. It's proved that a refused swap changes nothing.
 
@@ -170,6 +175,10 @@ shipment with 250 damp deliveries took 3 to 4 seconds in a test build.
   readings have one decimal place.
 - A CSV file is taken whole or not at all. A column with no heading has to be empty.
 - A comma in a number can only mark thousands, as in 5,012.5.
+- The sample can be edited, and is still the sample. Its packing lists say “Sample”, which a CSV
+  file has in its name and in a line above the headings.
+- A book or a backup that was saved before the sample was marked counts as the clerk's own, even if
+  it began as the sample.
 - In Deliveries, a search unticks the rows that it hides.
 - The packing list of a shipment that doesn't meet its contract is marked as a draft.
 - If two tabs save within a few milliseconds of each other, the browser can lose one of the changes.

@@ -1,7 +1,7 @@
 import json
 import test_tabs { css, open_blank_tab, wait }
 import ./rules/fixtures { certified, loaded, order, sound }
-import ./steps { bag_totals, figures, line, open_office }
+import ./steps { bag_totals, figures, line, open_office, open_own_book }
 
 with test_tabs
 
@@ -97,5 +97,6 @@ test "after a move is undone, the same delivery is still selected" {
 
 test "clicking and typing at random breaks nothing" {
   set_time_limit(120s)
-  open_office().run_random_steps(40)
+  tab = if each(true, false) { open_office() } else { open_own_book() }
+  tab.run_random_steps(40)
 }

@@ -3,6 +3,7 @@ import locale
 import storage
 import time { Date }
 import extra/undo { History }
+import widgets/dialog
 import widgets/toasts
 import ./rules/audit { first_flaw }
 import ./rules/book { Book, Refusal }
@@ -37,7 +38,6 @@ live saved =
 pub live book = @saved.value
 pub live is_unreadable = @saved.is_unreadable
 pub live flaw = first_flaw(@book)
-pub live is_first_visit = @saved.found is none
 pub live can_undo = @history.can_undo()
 pub live can_redo = @history.can_redo()
 pub live lines = lines_of(@book, @today)
@@ -84,6 +84,24 @@ pub fn redo() {
   @saved.read_again()
   var restored = copy @book
   if @history.redo(edit restored) { @saved.set(restored) }
+}
+
+// Comes before anything new is entered. Returns false if the clerk would rather keep the sample.
+pub fn leave_sample() -> Bool {
+  @saved.read_again()
+  if not @book.is_sample { return true }
+  if not await dialog.confirm(
+    "Start an empty book?",
+    "Your own deliveries and shipments can't go in the sample. Files can load it again.",
+    accept: "Start my own book",
+    decline: "Keep the sample",
+  ) {
+    return false
+  }
+
+  // Another tab may have started one while the question was open.
+  change(newest => if newest.is_sample { newest = Book() })
+  true
 }
 
 // Makes the move and follows it, or else says why it can't be made.

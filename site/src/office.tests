@@ -1,5 +1,5 @@
 import test_tabs { BrowserTab, css }
-import ./steps { bag_totals, open_office, says_sample }
+import ./steps { bag_totals, begin_shipment, open_office, open_own_book, says_sample }
 
 with test_tabs
 
@@ -52,4 +52,59 @@ test "an import into the sample asks first, and goes into an empty book" {
   expect bag_totals(tab) == "10 bags: 0 in shipments, 0 waiting, 10 in stock"
   expect tab.texts(css(".top .title")) == ["Lots without a shipment", "Unassigned stock"]
   expect not says_sample(tab)
+}
+
+test "a new delivery or shipment asks to leave the sample, and goes on in an empty book" {
+  (button, field) = each(("New delivery", "Waybill"), ("New shipment", "Buyer"))
+  tab = open_office()
+  tab.click(button)
+  tab.click("Keep the sample")
+  expect tab.count(css("dialog")) == 0 and tab.stored(:unsent, "book") is none
+  tab.click(button)
+  tab.click("Start my own book")
+  expect tab.is_focused(field) and not says_sample(tab)
+  expect bag_totals(tab) == "0 bags: 0 in shipments, 0 waiting, 0 in stock"
+  tab.click("Cancel")
+  tab.click("Undo")
+  expect says_sample(tab) and bag_totals(tab).starts_with("1,229 bags")
+}
+
+test "the sample keeps its notice when it's edited, or parts of it are deleted" {
+  tab = open_office()
+  tab.click("Edit contract")
+  tab.type("Buyer", "Maison Noir")
+  tab.click("Save")
+  tab.click("D-03, 48 bags in Lot 1")
+  tab.click("Edit")
+  tab.type("Society", "Ebenezer")
+  tab.click("Save")
+  for button in ["Delete delivery", "Delete shipment"] {
+    tab.click(button)
+    tab.click("Delete")
+  }
+
+  expect says_sample(tab)
+  expect bag_totals(tab) == "1,181 bags: 400 in shipments, 452 waiting, 329 in stock"
+}
+
+test "leaving the sample doesn't empty a book that another tab has started meanwhile" {
+  (first, second) = (open_office(), open_office())
+  first.click("New shipment")
+  second.click("Files")
+  import_delivery(second)
+  second.click("Start my own book")
+  first.click("Start my own book")
+  expect bag_totals(first) == "10 bags: 0 in shipments, 0 waiting, 10 in stock"
+}
+
+test "a form that's open when another tab loads the sample isn't saved into that" {
+  (first, second) = (open_own_book(), open_office())
+  expect not says_sample(first)
+  begin_shipment(first, bags: "100")
+  second.click("Files")
+  second.click("Load the sample")
+  second.click("Replace")
+  first.click("Save")
+  expect first.has_text(css(".problem"), "The book is now the sample")
+  expect second.count(css(".line .badge")) == 3
 }

@@ -1,5 +1,8 @@
 // Steps and questions that the page's tests share.
+import json
 import test_tabs { BrowserTab, css, open_blank_tab }
+import ./rules/fixtures { day }
+import ./rules/sample { sample_book }
 
 pub fn line(id: Str, part: Str = ".title") -> Text { css("[data-line={id}] {part}") }
 
@@ -14,6 +17,20 @@ pub fn open_office() -> BrowserTab {
   tab.resize(1440, 1400)
   tab.visit("/")
   tab
+}
+
+// The page with this text as its saved book.
+pub fn open_saved(text: Str) -> BrowserTab {
+  tab = open_office()
+  tab.store(:unsent, "book", text)
+  tab.reload()
+  tab
+}
+
+// The sample's cocoa and contracts, as the page saved them before it marked the sample. That makes
+// them the clerk's own.
+pub fn open_own_book() -> BrowserTab {
+  open_saved(json.encode(sample_book(day("2027-03-01"))).replace(`,"is_sample":true`, ""))
 }
 
 pub fn bag_totals(tab: BrowserTab) -> Text { tab.texts(css(".tally")).join("") }

@@ -13,6 +13,7 @@ pub type Refusal =
   | waybill_taken(Text)
   | count_of_split_delivery
   | harmful_swap
+  | into_sample
 
 pub data Lot { shipment: Int? }
 
@@ -137,6 +138,7 @@ pub fn Book.receive(edit self, delivery: Delivery) -> Int {
 
   claim has_same_groups(old self, self)
 
+  if @is_sample { fail Refusal.into_sample }
   if @with_waybill(delivery.waybill) is not none { fail Refusal.waybill_taken(delivery.waybill) }
   @last_delivery += 1
   @holdings[@last_delivery] = Holding(delivery, :stock)
@@ -297,6 +299,7 @@ pub fn Book.add_shipment(edit self, shipment: Shipment) -> Int {
     }
   }
 
+  if @is_sample { fail Refusal.into_sample }
   @last_shipment += 1
   @shipments[@last_shipment] = shipment
   @last_shipment

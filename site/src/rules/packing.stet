@@ -112,8 +112,11 @@ pub proof fn no_bag_belies_a_printed_claim(book: Book, shipment: Int, ships_on: 
   }
 }
 
-pub fn packing_csv(rows: [PackingRow]) -> Text {
+pub const sample_warning = "Sample. This cocoa is invented, and can't be shipped."
+
+pub fn packing_csv(rows: [PackingRow], is_sample: Bool) -> Text {
   var sheet = csv.Writer.for_people(',')
+  if is_sample { sheet.write_row([sample_warning]) }
   sheet.write_header<PackingRow>()
   for row in rows {
     sheet.write_record(row) catch _ { panic("each field has a column") }

@@ -66,6 +66,7 @@ fn build(today: Date) -> Book {
   pack(edit book, 2, [7, 8])
   pack(edit book, 3, [9, 10, 11])
   pack(edit book, none, [12, 13])
+  book.mark_as_sample()
   book
 }
 

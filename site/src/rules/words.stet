@@ -83,6 +83,8 @@ pub fn refusal(reason: Refusal) -> Text {
     :gone => "That's no longer in the book. It may have been changed in another tab."
     :harmful_swap => "That swap would now break a term of the contract."
     :changed => "Another tab has changed this since you opened it. Cancel, and open it again."
+    :into_sample =>
+      "The book is now the sample, which takes nothing new. Start your own from Files."
     :same_place => "Those bags are there already."
     :too_few_bags => "There aren't that many bags there."
     :waybill_taken(waybill) => "Waybill {waybill} is already in the book."

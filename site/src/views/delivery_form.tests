@@ -1,5 +1,5 @@
 import test_tabs { BrowserTab, css, role }
-import ../steps { bag_totals, figures, line, open_office }
+import ../steps { bag_totals, figures, line, open_office, open_own_book }
 
 with test_tabs
 
@@ -19,7 +19,7 @@ fn problem_on_saving(tab: BrowserTab) -> Text {
 }
 
 test "a new delivery goes to stock, and its blank readings stay missing" {
-  tab = open_office()
+  tab = open_own_book()
   begin_delivery(tab)
   tab.double_click("Save")
   expect figures(tab, "stock-delivery-20") == "16 | missing | Tepa | none"
@@ -28,7 +28,7 @@ test "a new delivery goes to stock, and its blank readings stay missing" {
 }
 
 test "a mistake is explained, and a form that's given up leaves nothing behind" {
-  tab = open_office()
+  tab = open_own_book()
   begin_delivery(tab)
   tab.type("Moisture (%)", "7,5")
   expect problem_on_saving(tab).starts_with("Moisture must be a number from 0 to 100")
@@ -90,7 +90,7 @@ test "deleting a delivery asks first" {
 }
 
 test "in a short window, a mistake shows without scrolling" {
-  tab = open_office()
+  tab = open_own_book()
   tab.resize(390, 500)
   tab.click("New delivery")
   tab.press_in("Waybill", "enter")

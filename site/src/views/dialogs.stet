@@ -23,7 +23,12 @@ pub type Purpose =
 
 var current: Purpose? = none
 
-pub fn open(purpose: Purpose) { @current = purpose }
+pub action open(purpose: Purpose) {
+  skip if running
+
+  if purpose is (:new_delivery | :new_shipment) and not await office.leave_sample() { return }
+  @current = purpose
+}
 
 fn close() { @current = none }
 

@@ -17,6 +17,7 @@ pub view FilesDialog(on.close) {
   action import_deliveries(file: File) {
     queue if running
 
+    if not await office.leave_sample() { return }
     text = await Files.read_text(file) else {
       @problem = "Nothing was added. Save the sheet as “CSV UTF-8”, and try again."
       return

@@ -1,10 +1,10 @@
 import test_tabs { css }
-import ../steps { bag_totals, figures, open_office }
+import ../steps { bag_totals, figures, open_office, open_own_book }
 
 with test_tabs
 
 test "a spreadsheet's deliveries are added once, however often it's dropped" {
-  tab = open_office()
+  tab = open_own_book()
   sheet = spreadsheet.template()
     + "WB-9,Ebenezer,kade,2027-02-27,16,1000,7.4,98,1,5,1,,,,,,,GH-9,2027-01-01,2027-12-31"
   tab.add_file("new.csv", "text/csv", sheet.bytes)

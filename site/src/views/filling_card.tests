@@ -1,10 +1,10 @@
 import test_tabs { css }
-import ../steps { begin_shipment, line, open_office }
+import ../steps { begin_shipment, line, open_own_book }
 
 with test_tabs
 
 test "a new shipment is filled from stock, with the uncertified cocoa first" {
-  tab = open_office()
+  tab = open_own_book()
   begin_shipment(tab, bags: "100")
   tab.click("Save")
   expect tab.texts(css(".filling p")) == ["Stock can supply 100 bags, from D-17, D-14."]
@@ -14,7 +14,7 @@ test "a new shipment is filled from stock, with the uncertified cocoa first" {
 }
 
 test "stock that's untested or out of limits is left, even if the shipment stays short" {
-  tab = open_office()
+  tab = open_own_book()
   begin_shipment(tab, bags: "300")
   tab.click("Save")
   tab.drag(line("stock-delivery-17"), line("shipment-4"))
@@ -25,7 +25,7 @@ test "stock that's untested or out of limits is left, even if the shipment stays
 }
 
 test "a filling says first which claims it would cost" {
-  tab = open_office()
+  tab = open_own_book()
   begin_shipment(tab, bags: "100")
   tab.click("Save")
   tab.drag(line("stock-delivery-14"), line("shipment-4"))

@@ -60,13 +60,14 @@ view Notice() {
     <p class="notice" role="alert">
       "{words.flaw(found)} Edit or delete it, or a backup of this book can't be restored."
     </p>
-  } else if office.is_first_visit {
-    <p class="notice">
-      "This is an invented sample. Drag a delivery into another lot, and see which claims survive. To start your own book, open Files."
-    </p>
-  } else if office.book.holdings.is_empty() {
+  } else if office.book.holdings.is_empty() and not office.book.is_sample {
     <p class="notice">
       "There's no cocoa in this book yet. Press New delivery, or bring in a spreadsheet from Files."
+    </p>
+  }
+  if office.book.is_sample {
+    <p class="notice">
+      "This is an invented sample. Drag a delivery into another lot, and see which claims survive. To start your own book, open Files."
     </p>
   }
 }

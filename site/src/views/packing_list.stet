@@ -7,7 +7,7 @@ import ../office
 import ../rules/claims
 import ../rules/contract { Shipment }
 import ../rules/findings { findings_of }
-import ../rules/packing { PackingRow, packing_csv, packing_rows, printed_claims }
+import ../rules/packing { PackingRow, packing_csv, packing_rows, printed_claims, sample_warning }
 import ../rules/parcel { Parcel }
 import ../rules/review { is_ready }
 import ../rules/words
@@ -16,18 +16,15 @@ import ./marks { QualityFacts }
 pub view PackingList(id: Int, shipment: Shipment, cargo: [Parcel], on.close) {
   live rows = packing_rows(cargo, shipment.ships_on)
   live is_draft = not is_ready(shipment, cargo)
-  live file_name = if @is_draft {
-    "DRAFT-packing-list-S-{id}.csv"
-  } else {
-    "packing-list-S-{id}.csv"
-  }
-
+  live is_sample = office.book.is_sample
+  live kind = (if @is_sample { "Sample-" } else { "" }) + (if @is_draft { "DRAFT-" } else { "" })
+  live file_name = "{@kind}packing-list-S-{id}.csv"
   live claimed = printed_claims(cargo, shipment.ships_on)
 
   <dialog.Dialog aria-label="Packing list" class="packing" on.close={on.close()}>
     <div class="row tools">
       <button class="primary" on.click={Window.print()}><Icon name={icons.printer}/>"Print"</button>
-      <button on.click={Files.download(File([packing_csv(@rows)], @file_name))}>
+      <button on.click={Files.download(File([packing_csv(@rows, @is_sample)], @file_name))}>
         <Icon name={icons.download}/>"Download CSV"
       </button>
       <button class="ghost end" on.click={on.close()}>"Close"</button>
@@ -36,6 +33,7 @@ pub view PackingList(id: Int, shipment: Shipment, cargo: [Parcel], on.close) {
       <header>
         <h2>"Packing list S-{id}"</h2><p>"Ghana cocoa beans · Issued {words.date(office.today)}"</p>
       </header>
+      if @is_sample { <p class="sample">{sample_warning}</p> }
       if @is_draft {
         unmet = findings_of(shipment, cargo).filter(it => it.verdict != :met).map(it => it.term)
         <p class="draft">"DRAFT. These terms of the contract aren't met: {unmet.join(", ")}."</p>

@@ -1,12 +1,12 @@
 import json
 import test_tabs { css }
 import ../rules/fixtures { loaded, order, sound }
-import ../steps { line, open_office }
+import ../steps { line, open_office, open_own_book }
 
 with test_tabs
 
 test "the packing list traces every bag, including those of a split delivery" {
-  tab = open_office()
+  tab = open_own_book()
   tab.click(line("shipment-3"))
   tab.click("Make 1 swap")
   tab.click("Packing list")
@@ -24,14 +24,14 @@ test "the packing list traces every bag, including those of a split delivery" {
   expect tab.is_visible("Total: 240 bags · 15,035.3 kg")
   expect tab.texts(css(".quality dd"))
     == ["7.50%", "8.00%", "100.75 per 100 g", "2.70%", "5.30%", "2.00%"]
-  expect tab.count(css(".draft")) == 0
+  expect tab.count(css(".draft, .sample")) == 0
   tab.click("Download CSV")
   expect tab.downloads()[0].text().lines()[4]
     == "Lot 4,D-17,WB-48418,Adwuma Pa,Tepa,1–15,15,935.6,6.7,"
 }
 
 test "a list for a spoiled shipment prints as a draft, and isn't called certified" {
-  tab = open_office()
+  tab = open_own_book()
   tab.click("Packing list")
   tab.click("Download CSV")
   expect tab.downloads()[0].name == "DRAFT-packing-list-S-1.csv"

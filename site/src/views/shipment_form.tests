@@ -1,10 +1,10 @@
 import test_tabs { css, role }
-import ../steps { bag_totals, begin_shipment, figures, line, open_office }
+import ../steps { bag_totals, begin_shipment, figures, line, open_office, open_own_book }
 
 with test_tabs
 
 test "a new shipment has just the terms that were entered, and passes none while it's empty" {
-  tab = open_office()
+  tab = open_own_book()
   begin_shipment(tab, bags: "100")
   tab.type("Slaty beans (%)", "")
   tab.type("Mouldy beans (%)", "low")
