@@ -1,7 +1,7 @@
 import json
 import test_tabs { css, open_blank_tab, wait }
 import ./rules/fixtures { certified, loaded, order, sound }
-import ./steps { bag_totals, figures, line, open_office, open_own_book }
+import ./steps { bag_totals, figures, line, open_office, open_own_book, open_saved }
 
 with test_tabs
 
@@ -80,6 +80,38 @@ test "a book that was saved with a repeated waybill still opens, and says so unt
   tab.type("Waybill", "WB-2")
   tab.click("Save")
   expect tab.count(css(".notice")) == 0 and tab.stored(:unsent, "book") == saved
+}
+
+// The page saved this when it still took 0 for a reading. D-01 has no defects.
+const book_with_zero = `{"holdings":[[1,{"delivery":{"waybill":"WB-1","society":"Nkabom",`
+  + `"district":"Tepa","received":"2027-01-04","bags":100,"weight":6250.0,"readings":[`
+  + `["moisture",0.0],["bean_count",0.0],["mouldy",0.0],["slaty",0.0],["other_defects",0.0]],`
+  + `"certificates":[]},"runs":[{"bags":100,"place":{"lot":1}}]}],[2,{"delivery":{`
+  + `"waybill":"WB-2","society":"Nkabom","district":"Tepa","received":"2027-01-04","bags":100,`
+  + `"weight":6250.0,"readings":[["moisture",8.0]],"certificates":[]},`
+  + `"runs":[{"bags":100,"place":{"lot":1}}]}]],"lots":[[1,{"shipment":1}]],"shipments":[[1,{`
+  + `"buyer":"Amstel","reference":"C-1","destination":"Amsterdam","ships_on":"2027-02-01",`
+  + `"contract":{"bags":200,"limits":[["moisture",7.5]],"districts":[],"schemes":[]}}]],`
+  + `"last_delivery":2,"last_lot":1,"last_shipment":1}`
+
+test "a moisture of 0 is a missing reading, whether it was saved or is typed" {
+  tab = open_saved(book_with_zero)
+  if each(false, true) {
+    tab.click(line("lot-1-delivery-1"))
+    tab.click("Edit")
+    tab.type("Moisture (%)", "0")
+    tab.click("Save")
+    tab.click(line("shipment-1"))
+  }
+
+  expect tab.texts(css(".details header .badge")) == ["Reading missing"]
+  expect figures(tab, "shipment-1") == "200 | missing | Tepa | none"
+  expect tab.texts(css(".spoiler :is(h4 button, .faults li)"))[..2]
+    == ["D-01 Nkabom", "It has no reading for moisture."]
+  expect figures(tab, "lot-1-delivery-1") == "100 | missing | Tepa | I"
+  tab.click(line("lot-1-delivery-1"))
+  expect tab.texts(css(".facts dd")) == ["missing", "missing", "0.0%", "0.0%", "0.0%"]
+  expect tab.count(css(".notice")) == 0
 }
 
 test "the help gives the limits of each grade" {
