@@ -1,5 +1,8 @@
+import ./delivery { Tenths }
+import ./delivery_entry { DeliveryEntry }
 import ./fixtures { certified, day, limited, loaded, order, sound }
 import ./sample { sample_book }
+import ./spreadsheet { receive_all }
 import ./words
 
 // What a clerk is told of a backup with this edit, which is nothing if it's restored.
@@ -43,4 +46,30 @@ test complaint {
 test "the sample and an empty book are restored as they were" {
   book = each(Book(), sample_book(day("2027-03-01")))
   expect read_backup(json.encode(book)) == book
+}
+
+// The delivery that each way into the book makes of this text for one reading.
+fn entered_with(measure: Measure, text: Str) -> List<Delivery> {
+  var entry = DeliveryEntry.from(sound(2))
+  entry.readings = Measure.all.map(other => if other == measure { "{text}" } else { "" })
+  var imported = Book()
+  heading = "waybill,society,district,received,bags,net_kg,{measure.name}"
+  _ = receive_all(edit imported, "{heading}\nWB-1,Nkabom,Tepa,2027-01-04,2,125,{text}")
+
+  bare = DeliveryEntry { ..entry, readings: List.filled(Measure.all.size, "") }.parse()
+  written = if text.is_empty() { "" } else { "[\"{measure.name}\",{text}]" }
+  saved = json.encode(loaded(order(2), [bare])).replace(`"readings":[]`, "\"readings\":[{written}]")
+  books = [imported, read_backup(saved), json.decode<Book>(saved)]
+  books.map(book => book.holdings.values()[0].delivery) + [entry.parse()]
+}
+
+test "by every way in, a moisture or bean count of 0 is a blank, and any other figure is kept" {
+  (measure, text) = (each(Measure.all), each("0", "0.0", "0.1", "7"))
+  for given in entered_with(measure, text) {
+    if measure is (:moisture | :bean_count) and text is ("0" | "0.0") {
+      expect given == entered_with(measure, "")[0]
+    } else {
+      expect given.readings.get(measure)?.units == Tenths.read(text)?.units
+    }
+  }
 }

@@ -76,6 +76,15 @@ pub fn is_ready(shipment: Shipment, cargo: [Parcel]) -> Bool {
     }
   }
 
+  // Nor does it rest on a moisture or a bean count of 0, which no cocoa has.
+  claim if result {
+    every limit, _ in shipment.contract.limits {
+      if limit.measure is (:moisture | :bean_count) {
+        every part in cargo { tenths_of(part.delivery, limit.measure) > 0 }
+      }
+    }
+  }
+
   claim if result {
     every limit, most in shipment.contract.limits { keeps_limit(cargo, limit, most) }
   }
