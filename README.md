@@ -30,11 +30,9 @@ tab changes the book.
 
 ## Open questions
 
-The brief leaves these open, and this is what the page does for now. The first three can each put
+The brief leaves these open, and this is what the page does for now. The first two can each put
 “Meets contract” on a shipment that doesn't deserve it, so settle them before real use.
 
-- **Is a moisture or bean count of 0 a reading?** Yes, and it passes. If the office's sheets have 0
-  for “not taken”, it should be refused.
 - **How heavy can a bag be?** There's no limit. So 50120 for 5012.0 is taken, and outweighs the
   other deliveries in an average. A range for a bag's weight would catch that.
 - **Can cocoa ship before it's received?** Yes. The two dates aren't compared, though that could be
@@ -102,12 +100,16 @@ date.**
 - Only tested: which region a district is in, the claims' wording, which group a move's warning is
   about, and what a swap is said to cost.
 
-**A missing reading never counts as a pass.**
+**A missing reading never counts as a pass.** A moisture or bean count of 0 means “not taken”, and
+is treated as a blank. For the three defects, 0 is a reading.
 - Proved: no limit is met, and no grade given, while any bag lacks a reading that it needs. With all
   the readings there, an average passes just when the exact mean by weight is within the limit, and
   a worst value just when each reading is. A group's rounded figure is within a limit just when the
   group passes. A reading that's left blank stays missing.
-- Only tested: reading a number's digits, and which field or CSV column is which reading.
+- Proved: no delivery has a moisture or bean count of 0, wherever it came from, so “Meets contract”
+  never rests on one. Any other figure is kept.
+- Only tested: reading a number's digits, which field or CSV column is which reading, and that a
+  backup or a saved book with such a 0 still opens.
 
 **“Meets contract” can be relied on.**
 - Proved: a shipment has that status just when the bags that the book has in its lots are as many as

@@ -13,7 +13,7 @@ import ./spelling { key_of, looks_blank }
 pub spec fn is_sound_delivery(given: Delivery) -> Bool {
   not (looks_blank(given.waybill) or looks_blank(given.society) or looks_blank(given.district))
     and unicode.trim(given.waybill) == given.waybill
-    and (every measure, figure in given.readings { is_possible(measure, figure) })
+    and (every measure, figure in given.readings.taken { is_possible(measure, figure) })
     and every held in given.certificates {
       not looks_blank(held.number) and held.valid_from <= held.valid_until
     }
@@ -89,7 +89,7 @@ fn slip_in_delivery(given: Delivery) -> Slip? {
   if looks_blank(given.society) { return :blank("society") }
   if looks_blank(given.district) { return :blank("district") }
   if unicode.trim(given.waybill) != given.waybill { return :padded_waybill }
-  for measure, figure in given.readings {
+  for measure, figure in given.readings.taken {
     if figure.units > measure.most * 10 { return :impossible_reading(measure, figure) }
   }
 

@@ -22,6 +22,41 @@ pub table Measure | label: Str      | unit: Str    | most: Int {
   other_defects   | "Other defects" | "%"          | 100
 }
 
+// The office's sheets have 0 for a moisture or a bean count that wasn't taken. A defect can be 0.
+pub fn is_reading(measure: Measure, figure: Figure) -> Bool {
+  figure > 0.0 or measure is not (:moisture | :bean_count)
+}
+
+// A measure that's left out hasn't been taken.
+pub type Readings { pub readonly taken: Map<Measure, Figure> }
+  claim every measure, figure in @taken { is_reading(measure, figure) }
+
+pub fn Readings.new(figures: Map<Measure, Figure>) -> Readings {
+  claim every measure: Measure {
+    result.get(measure)
+      == if figures.get(measure) is some(figure) and is_reading(measure, figure) {
+        some(figure)
+      } else {
+        none
+      }
+  }
+
+  var taken = copy figures
+  taken.retain((measure, figure) => is_reading(measure, figure))
+  Readings { taken }
+}
+
+pub fn Readings.get(self, measure: Measure) -> Figure? { @taken.get(measure) }
+
+pub fn Readings.has(self, measure: Measure) -> Bool { @taken.has(measure) }
+
+// A 0 in a backup or an older saved book is dropped as it's read.
+pub Readings is StandIn {
+  fn stand_in(self) -> Map<Measure, Figure> { copy @taken }
+
+  fn from_stand_in(take figures: Map<Measure, Figure>) -> Readings? { Readings(figures) }
+}
+
 pub table Scheme | label: Str            | initials: Str {
   fairtrade      | "Fairtrade"           | "FT"
   rainforest     | "Rainforest Alliance" | "RA"
@@ -30,8 +65,7 @@ pub table Scheme | label: Str            | initials: Str {
 
 pub data Certificate { scheme: Scheme, number: Text, valid_from: Date, valid_until: Date }
 
-// A measure that `readings` leaves out hasn't been taken. Every bag weighs at least a kilogram, so
-// none can drop out of an average.
+// Every bag weighs at least a kilogram, so none can drop out of an average.
 pub data Delivery {
   waybill: Text,
   society: Text,
@@ -39,7 +73,7 @@ pub data Delivery {
   received: Date,
   bags: BagCount,
   weight: Kilograms,
-  readings: Map<Measure, Figure>,
+  readings: Readings,
   certificates: List<Certificate>,
 } where weight.units >= bags * 10
 

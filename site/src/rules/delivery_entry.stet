@@ -1,6 +1,8 @@
 // A delivery as it's typed, before anything in it has been checked.
 import ./audit { is_possible, is_sound_delivery }
-import ./delivery { Certificate, Delivery, Figure, Measure, Scheme, max_kilograms }
+import ./delivery {
+  Certificate, Delivery, Figure, Measure, Readings, Scheme, is_reading, max_kilograms,
+}
 import ./districts
 import ./typed { Mistake }
 
@@ -41,6 +43,13 @@ pub fn DeliveryEntry.from(given: Delivery) -> DeliveryEntry {
   }
 }
 
+spec fn gives_reading(text: Str, measure: Measure) -> Bool {
+  not text.is_blank()
+    and typed.figure(text, measure.label, measure.most) returns found
+    and found is some(figure)
+    and is_reading(measure, figure)
+}
+
 // Fails with the first mistake.
 pub fn DeliveryEntry.parse(self) -> Delivery {
   claim if succeeds { is_sound_delivery(result) }
@@ -48,7 +57,7 @@ pub fn DeliveryEntry.parse(self) -> Delivery {
   // A blank is never taken for a reading, nor a reading for a blank.
   claim if succeeds {
     every measure: Measure {
-      result.readings.has(measure) == not @readings[Int(measure)].is_blank()
+      result.readings.has(measure) == gives_reading(@readings[Int(measure)], measure)
     }
   }
 
@@ -67,20 +76,23 @@ pub fn DeliveryEntry.parse(self) -> Delivery {
   Delivery { waybill, society, district, received, bags, weight, readings, certificates }
 }
 
-fn parse_readings(texts: [Text]) -> Map<Measure, Figure> {
+fn parse_readings(texts: [Text]) -> Readings {
   require texts.size == Measure.all.size
   claim if succeeds {
-    every measure, figure in result { is_possible(measure, figure) }
+    every measure, figure in result.taken { is_possible(measure, figure) }
   }
 
   claim if succeeds {
-    every measure: Measure { result.has(measure) == not texts[Int(measure)].is_blank() }
+    every measure: Measure {
+      result.has(measure) == gives_reading(texts[Int(measure)], measure)
+    }
   }
 
   var readings = Map<Measure, Figure>()
   for at, measure in Measure.all {
     invariant every other: Measure {
-      readings.has(other) == (Int(other) < at and not texts[Int(other)].is_blank())
+      (readings.get(other) is some(figure) and is_reading(other, figure))
+        == (Int(other) < at and gives_reading(texts[Int(other)], other))
     }
 
     if typed.figure(texts[at], measure.label, measure.most) is some(figure) {
@@ -88,7 +100,7 @@ fn parse_readings(texts: [Text]) -> Map<Measure, Figure> {
     }
   }
 
-  readings
+  Readings(readings)
 }
 
 fn CertificateEntry.parse(self) -> Certificate {

@@ -2,7 +2,7 @@
 import time { Date }
 import ./book { Book }
 import ./contract { Contract, Limit, Shipment }
-import ./delivery { BagCount, Certificate, Delivery, Figure, Measure, Scheme, Tenths }
+import ./delivery { BagCount, Certificate, Delivery, Figure, Measure, Readings, Scheme, Tenths }
 
 pub fn day(text: Str) -> Date { Date.parse(text) else panic("that isn't a date") }
 
@@ -19,18 +19,15 @@ pub fn sound(bags: BagCount, waybill: Str = "WB-1") -> Delivery {
     received: day("2027-01-04"),
     bags,
     weight: Tenths.units(bags * 625),
-    readings,
+    readings: Readings(readings),
     certificates: [],
   }
 }
 
 pub fn reading(take given: Delivery, measure: Measure, figure: Figure?) -> Delivery {
-  if figure is some(taken) {
-    given.readings[measure] = taken
-  } else {
-    _ = given.readings.swap_remove(measure)
-  }
-
+  var figures = copy given.readings.taken
+  if figure is some(taken) { figures[measure] = taken } else { _ = figures.swap_remove(measure) }
+  given.readings = Readings(figures)
   given
 }
 
@@ -90,8 +87,8 @@ pub type FewRecipes = List<Recipe> where it.size <= 6
 pub fn Recipe.delivery(self) -> Delivery {
   var made = certified(sound(@size * 3 + 1), :organic)
   made.weight = Tenths.units(made.weight.units + @heaviness * 17)
-  made.readings[:moisture] = Tenths.units(68 + @wetness * 2)
-  made.readings[:bean_count] = Tenths.units(940 + @smallness * 10)
+  made = reading(made, :moisture, Figure(Tenths.units(68 + @wetness * 2)))
+  made = reading(made, :bean_count, Figure(Tenths.units(940 + @smallness * 10)))
   match @flaw {
     1 => reading(made, :moisture, none)
     2 => from_district(made, "Suhum")

@@ -2,7 +2,7 @@
 import time { Date }
 import ./book { Book }
 import ./contract { Contract, Limit, Shipment, usual_limits }
-import ./delivery { BagCount, Certificate, Delivery, Figure, Kilograms, Measure, Scheme }
+import ./delivery { BagCount, Certificate, Delivery, Figure, Kilograms, Measure, Readings, Scheme }
 
 // `readings` is in the order of `Measure.all`, and a certificate ends in `days_left`.
 type Row {
@@ -95,7 +95,7 @@ fn Row.delivery(self, index: Int, today: Date) -> Delivery {
     received: shift(today, index - rows.size),
     bags: @bags,
     weight: @weight,
-    readings,
+    readings: Readings(readings),
     certificates,
   }
 }

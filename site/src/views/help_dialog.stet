@@ -30,7 +30,10 @@ pub view HelpDialog(on.close) {
       "A certificate is judged on the shipping date, or on today's for bags in no shipment."
     </p>
     <h3>"Missing readings"</h3>
-    <p>"A reading that hasn't been taken never passes. Edit the delivery to enter it."</p>
+    <p>
+      "A reading that hasn't been taken never passes. Edit the delivery to enter it. "
+      "A moisture or bean count of 0 counts as not taken."
+    </p>
     <footer><button on.click={on.close()}>"Close"</button></footer>
   </dialog.Dialog>
 }
