@@ -82,6 +82,16 @@ test "a book that was saved with a repeated waybill still opens, and says so unt
   expect tab.count(css(".notice")) == 0 and tab.stored(:unsent, "book") == saved
 }
 
+test "a book that was saved with a slipped decimal point still opens, and says so until it's mended" {
+  tab = open_saved(json.encode(loaded(order(80), [sound(80)])).replace("5000.0", "50120.0"))
+  expect tab.has_text(css(".notice"), "D-01 has bags that don't average from 50 to 75 kg.")
+  tab.click(line("lot-1-delivery-1"))
+  tab.click("Edit")
+  tab.type("Net weight (kg)", "5012.0")
+  tab.click("Save")
+  expect tab.count(css(".notice")) == 0 and tab.is_visible("80 bags · 5,012.0 kg")
+}
+
 // The page saved this when it still took 0 for a reading. D-01 has no defects.
 const book_with_zero = `{"holdings":[[1,{"delivery":{"waybill":"WB-1","society":"Nkabom",`
   + `"district":"Tepa","received":"2027-01-04","bags":100,"weight":6250.0,"readings":[`

@@ -97,3 +97,20 @@ test "in a short window, a mistake shows without scrolling" {
   message = tab.bounding_box(css(".problem"))
   expect message.y + message.height <= 500.0
 }
+
+test "a weight is taken only if the bags average from 50 to 75 kg" {
+  tab = open_own_book()
+  begin_delivery(tab)
+  tab.type(role(:field, "Bags"), "80")
+  for weight in ["50120", "3,999.9", "6,000.1"] {
+    tab.type("Net weight (kg)", weight)
+    expect problem_on_saving(tab)
+      == "Net weight must be a number from 4,000 to 6,000, with at most one decimal place. "
+        + "Bags must average from 50 to 75 kg."
+  }
+
+  weight = each("4,000.0", "6,000.0")
+  tab.type("Net weight (kg)", weight)
+  tab.click("Save")
+  expect tab.texts(css(".whereabouts .number")) == ["80 bags · {weight} kg"]
+}
