@@ -9,10 +9,11 @@ import ./contract { Limit, Shipment }
 import ./delivery { Delivery, Figure, Measure, Scheme }
 import ./spelling { key_of, looks_blank }
 
-// With a space at its end, a waybill could pass for a new one.
+// With a space at its end, a waybill could pass for a new one. A bag weighs from 50 to 75 kg.
 pub spec fn is_sound_delivery(given: Delivery) -> Bool {
   not (looks_blank(given.waybill) or looks_blank(given.society) or looks_blank(given.district))
     and unicode.trim(given.waybill) == given.waybill
+    and given.bags * 500 <= given.weight.units <= given.bags * 750
     and (every measure, figure in given.readings.taken { is_possible(measure, figure) })
     and every held in given.certificates {
       not looks_blank(held.number) and held.valid_from <= held.valid_until

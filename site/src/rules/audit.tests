@@ -1,4 +1,4 @@
-import ./delivery { Tenths }
+import ./delivery { BagCount, Tenths }
 import ./delivery_entry { DeliveryEntry }
 import ./fixtures { certified, day, limited, loaded, order, sound }
 import ./sample { sample_book }
@@ -70,6 +70,33 @@ test "by every way in, a moisture or bean count of 0 is a blank, and any other f
       expect given == entered_with(measure, "")[0]
     } else {
       expect given.readings.get(measure)?.units == Tenths.read(text)?.units
+    }
+  }
+}
+
+// What the form, a CSV file and a backup each say of this weight, which is nothing if it's taken.
+fn complaints_of_weight(bags: BagCount, weight: Tenths) -> List<Text> {
+  entry = DeliveryEntry { ..DeliveryEntry.from(sound(bags)), weight: "{weight}" }
+  sheet = "waybill,society,district,received,bags,net_kg\n"
+    + "WB-8,Adom,Tepa,2027-01-04,2,125\nWB-9,Adom,Tepa,2027-01-04,{bags},{weight}"
+  saved = json.encode(loaded(order(1), [], [sound(bags)]))
+    .replace("\"weight\":{sound(bags).weight}", "\"weight\":{weight}")
+  var book = Book(), said = List<Text>.filled(3, "")
+  _ = entry.parse() catch mistake { said[0] = mistake.message }
+  _ = receive_all(edit book, sheet) catch mistake { said[1] = mistake.message }
+  _ = read_backup(saved) catch reason { said[2] = words.bad_backup(reason) }
+  expect book.holdings.size == if said[1].is_empty() { 2 } else { 0 }
+  said
+}
+
+test "every way in takes just the weights of 50 to 75 kg a bag, and gives that range" (
+  bags: BagCount,
+  drawn: i32,
+) {
+  (least, most) = (bags * 500, bags * 750)
+  for tenths in [least - 1, least, most, most + 1, 0, bags * 6, bags * 6265, Int(drawn)] {
+    for said in complaints_of_weight(bags, Tenths.units(tenths)) {
+      expect if least <= tenths <= most { said == "" } else { said.contains("from 50 to 75 kg") }
     }
   }
 }
