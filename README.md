@@ -30,11 +30,9 @@ tab changes the book.
 
 ## Open questions
 
-The brief leaves these open, and this is what the page does for now. The first two can each put
+The brief leaves these open, and this is what the page does for now. The first can put
 “Meets contract” on a shipment that doesn't deserve it, so settle them before real use.
 
-- **How heavy can a bag be?** There's no limit. So 50120 for 5012.0 is taken, and outweighs the
-  other deliveries in an average. A range for a bag's weight would catch that.
 - **Can cocoa ship before it's received?** Yes. The two dates aren't compared, though that could be
   a term of every contract.
 - **Is a mix of schemes certified?** No. Each scheme is its own claim, so a Fairtrade delivery and
@@ -133,13 +131,14 @@ is treated as a blank. For the three defects, 0 is a reading.
 **A waybill is entered only once, and a backup is held to the forms' rules.** Those are that no two
 waybills look the same, and none has a space at either end; no waybill, society, district,
 certificate number, buyer, contract number or destination looks blank; no percentage is over 100;
-and no certificate ends before it starts.
+a delivery's bags average from 50 to 75 kg, inclusive; and no certificate ends before it starts.
 - Proved: a file that reads as a book is accepted just when it keeps those rules. Neither the forms,
   a CSV file nor a regrouping can break them in a book that keeps them. A refused CSV file adds
   nothing. One that's taken changes nothing that was there, and adds as many deliveries as it says.
   Correcting a delivery takes it out of no lot.
 - Checked whenever the book is opened or changed: the same rules. The page used to restore any
   backup, so a book that was saved with such a mistake still opens, with a notice that names it.
+  Until it's mended, a wrong weight still counts in its shipment's averages.
 - Only tested: that a backup reads back as the book that it was made from, that the forms accept
   good entries, and what looks the same or blank. That ignores case, the kind and length of a space,
   and characters that don't show.
@@ -173,8 +172,8 @@ shipment with 250 damp deliveries took 3 to 4 seconds in a test build.
 - A delivery's bags are numbered from 1, and the lowest numbers move first. Part of a delivery has
   its share of the weight, to 0.1 kg, and the whole delivery's readings.
 - A waybill can be entered only once, and a count can be corrected only while its bags are together.
-- A delivery or a contract has at most 100,000 bags, a bag weighs at least 1 kg, and weights and
-  readings have one decimal place.
+- A delivery or a contract has at most 100,000 bags, and weights and readings have one decimal
+  place.
 - A CSV file is taken whole or not at all. A column with no heading has to be empty.
 - A comma in a number can only mark thousands, as in 5,012.5.
 - The sample can be edited, and is still the sample. Its packing lists say “Sample”, which a CSV

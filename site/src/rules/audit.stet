@@ -2,11 +2,11 @@
 //
 // These rules aren't on the saved types. The page used to restore such files, and a book that was
 // saved from one has to go on opening, so that the clerk can correct it.
-import json
+import json { Json }
 import unicode
 import ./book { Book, has_distinct_waybills, has_same_bags }
 import ./contract { Limit, Shipment }
-import ./delivery { Delivery, Figure, Measure, Scheme }
+import ./delivery { BagCount, Delivery, Figure, Measure, Scheme, Tenths, is_likely_weight }
 import ./spelling { key_of, looks_blank }
 
 // With a space at its end, a waybill could pass for a new one. A bag weighs from 50 to 75 kg.
@@ -47,6 +47,7 @@ pub type Slip =
   | blank(Text)
   | padded_waybill
   | same_waybill_as(Int)
+  | unlikely_weight
   | impossible_reading(Measure, Figure)
   | impossible_limit(Limit, Figure)
   | unnumbered(Scheme)
@@ -64,9 +65,26 @@ pub fn read_backup(text: Str) -> Book {
     fails
   }
 
-  restored = json.try_decode<Book>(text) else fail BadBackup.unreadable
+  restored = json.try_decode<Book>(text) else fail why_unreadable(text)
   if first_flaw(restored) is some(flaw) { fail BadBackup.flawed(flaw) }
   restored
+}
+
+// A book can't even be read with a weight that's far out, such as 50.1 kg for 80 bags. These read
+// just a backup's weights, so that the clerk is still given the range.
+data Weighing { bags: BagCount, weight: Tenths }
+data WeighedHolding { delivery: Weighing }
+data WeighedBook is Json { holdings: Map<Int, WeighedHolding> }
+
+fn why_unreadable(text: Str) -> BadBackup {
+  weighed = json.try_decode<WeighedBook>(text) else return :unreadable
+  for id, held in weighed.holdings {
+    if not is_likely_weight(held.delivery.bags, held.delivery.weight) {
+      return :flawed(:delivery(id, :unlikely_weight))
+    }
+  }
+
+  :unreadable
 }
 
 pub fn first_flaw(book: Book) -> Flaw? {
@@ -90,6 +108,7 @@ fn slip_in_delivery(given: Delivery) -> Slip? {
   if looks_blank(given.society) { return :blank("society") }
   if looks_blank(given.district) { return :blank("district") }
   if unicode.trim(given.waybill) != given.waybill { return :padded_waybill }
+  if not is_likely_weight(given.bags, given.weight) { return :unlikely_weight }
   for measure, figure in given.readings.taken {
     if figure.units > measure.most * 10 { return :impossible_reading(measure, figure) }
   }

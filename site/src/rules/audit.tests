@@ -35,7 +35,7 @@ test complaint {
   "C-2027-01-01", "\u{200e}" => "D-01 has no number on its Organic certificate."
   "2027-12-31", "2026-12-31" => "D-01 has an end before the start on its Organic certificate."
   "2027-12-31", "2027-01-01" => ""
-  "1562.5", "24.9"           => "unreadable"
+  "1562.5", "24.9"           => "D-01 has bags that don't average from 50 to 75 kg."
   "Amstel", ""               => "S-1 has no buyer."
   "C-1", ""                  => "S-1 has no contract number."
   "Amsterdam", ""            => "S-1 has no destination."
@@ -72,6 +72,12 @@ test "by every way in, a moisture or bean count of 0 is a blank, and any other f
       expect given.readings.get(measure)?.units == Tenths.read(text)?.units
     }
   }
+}
+
+test "80 bags may weigh 4,000.0 or 6,000.0 kg, but not a tenth beyond, or ten times as much" {
+  expect complaints_of_weight(80, each(4000.0, 6000.0)) == ["", "", ""]
+  expect complaints_of_weight(80, each(3999.9, 6000.1, 50120.0, 50.1))[2]
+    == "That backup wasn't restored. D-01 has bags that don't average from 50 to 75 kg."
 }
 
 // What the form, a CSV file and a backup each say of this weight, which is nothing if it's taken.

@@ -3,9 +3,9 @@ import json { Json }
 import time { Date }
 import ./spelling { looks_blank }
 
-// These limits are far above any real load. They keep every sum of products exact.
+// This limit and the one on weight are far above any real load. They keep every sum of products
+// exact.
 pub const max_bags = 100_000
-pub const max_kilograms = 10_000_000
 
 pub type BagCount = Int where 1 <= it <= max_bags
 pub type Tenths = Decimal(1)
@@ -13,6 +13,14 @@ pub type Kilograms = Tenths where 0 <= it <= 10_000_000
 
 // A reading, or a contract's limit on one.
 pub type Figure = Tenths where 0 <= it <= 1000
+
+// What a delivery's bags may weigh on average, in kilograms.
+pub const lightest_bag = 50
+pub const heaviest_bag = 75
+
+pub fn is_likely_weight(bags: BagCount, weight: Tenths) -> Bool {
+  bags * lightest_bag * 10 <= weight.units <= bags * heaviest_bag * 10
+}
 
 pub table Measure | label: Str      | unit: Str    | most: Int {
   moisture        | "Moisture"      | "%"          | 100

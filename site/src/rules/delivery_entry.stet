@@ -1,8 +1,6 @@
 // A delivery as it's typed, before anything in it has been checked.
 import ./audit { is_possible, is_sound_delivery }
-import ./delivery {
-  Certificate, Delivery, Figure, Measure, Readings, Scheme, is_reading, max_kilograms,
-}
+import ./delivery { Certificate, Delivery, Figure, Measure, Readings, Scheme, is_reading }
 import ./districts
 import ./typed { Mistake }
 
@@ -66,11 +64,7 @@ pub fn DeliveryEntry.parse(self) -> Delivery {
   district = typed.words(districts.respell(@district), "District")
   received = typed.date(@received, "Received")
   bags = typed.bags(@bags)
-  weight = typed.tenths(@weight, "Net weight", max_kilograms)
-  if weight.units < bags * 10 {
-    fail Mistake { message: "Net weight must be at least 1 kg for each bag." }
-  }
-
+  weight = typed.weight(@weight, bags)
   readings = parse_readings(@readings)
   certificates = @certificates.map(entry => entry.parse())
   Delivery { waybill, society, district, received, bags, weight, readings, certificates }

@@ -2,8 +2,15 @@ import unicode
 import ./book { Book, Refusal }
 import ./fixtures { Digit, Recipe, certified, sound }
 
-test "a delivery that's opened and saved again is unchanged" (recipe: Recipe) {
-  expect DeliveryEntry.from(recipe.delivery()).parse() == recipe.delivery()
+test "a delivery that's opened and saved again is unchanged, if its weight is allowed" (
+  recipe: Recipe,
+) {
+  given = recipe.delivery()
+  if given.weight.units <= given.bags * 750 {
+    expect DeliveryEntry.from(given).parse() == given
+  } else {
+    expect DeliveryEntry.from(given).parse() fails Mistake { .. }
+  }
 }
 
 test "a district that's only spaces is blank" {

@@ -1,5 +1,8 @@
-import ./delivery { Tenths, max_bags, max_kilograms }
+import ./delivery { Tenths, max_bags }
 import ./fixtures { loaded, order, sound }
+
+// An older saved book can have any weight from 1 kg a bag up to this.
+const max_kilograms = 10_000_000
 
 test "the lightest and the heaviest deliveries split without losing any weight" {
   weight = each(max_bags * 10, max_bags * 11 - 1, max_kilograms * 10 - 1, max_kilograms * 10)

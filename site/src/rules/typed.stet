@@ -1,7 +1,9 @@
 // Reads what a clerk has typed. Text that can't be read is a mistake, and is never taken for blank.
 import time { Date }
 import unicode
-import ./delivery { BagCount, Figure, Tenths, max_bags }
+import ./delivery {
+  BagCount, Figure, Kilograms, Tenths, heaviest_bag, is_likely_weight, lightest_bag, max_bags,
+}
 import ./spelling { looks_blank }
 
 pub data Mistake { message: Text }
@@ -23,15 +25,17 @@ pub fn bags(text: Str) -> BagCount {
     else fail Mistake { message: "Bags must be a whole number from 1 to {max_bags.with_commas()}." }
 }
 
-pub fn tenths(text: Str, label: Str, most: Int) -> Tenths {
-  digits = ungrouped(text)
-
-  // Tenths.read would also take an exponent, which here can only be a slip.
-  is_plain = digits.bytes.all(byte => byte is '0'..='9' | '.')
-  if is_plain and Tenths.read(digits) is some(number) and number.units <= most * 10 {
-    return number
+pub fn weight(text: Str, count: BagCount) -> Kilograms {
+  if plain_number(text) is some(number) and is_likely_weight(count, number) { return number }
+  (least, most) = ((count * lightest_bag).with_commas(), (count * heaviest_bag).with_commas())
+  fail Mistake {
+    message: "Net weight must be a number from {least} to {most}, with at most one decimal place. "
+      + "Bags must average from {lightest_bag} to {heaviest_bag} kg.",
   }
+}
 
+pub fn tenths(text: Str, label: Str, most: Int) -> Tenths {
+  if plain_number(text) is some(number) and number.units <= most * 10 { return number }
   fail Mistake {
     message: "{label} must be a number from 0 to {most.with_commas()}, with at most one decimal place.",
   }
@@ -40,6 +44,12 @@ pub fn tenths(text: Str, label: Str, most: Int) -> Tenths {
 // Returns none for a blank.
 pub fn figure(text: Str, label: Str, most: Int) -> Figure? {
   if text.is_blank() { none } else { Figure(tenths(text, label, most)) }
+}
+
+// Tenths.read would also take an exponent, which here can only be a slip.
+fn plain_number(text: Str) -> Tenths? {
+  digits = ungrouped(text)
+  if digits.bytes.all(byte => byte is '0'..='9' | '.') { Tenths.read(digits) } else { none }
 }
 
 // Drops the commas from "5,012.0", but not from "7,5", which would then be read as 75.

@@ -5,7 +5,7 @@ import ./audit { BadBackup, Flaw, Slip }
 import ./book { Refusal }
 import ./claims { Claim }
 import ./contract { Shipment }
-import ./delivery { Delivery, Measure }
+import ./delivery { Delivery, Measure, heaviest_bag, lightest_bag }
 import ./holding { BagRange, Place }
 import ./parcel { Parcel, total_bags, total_weight }
 import ./review { Status }
@@ -112,6 +112,7 @@ fn slip(made: Slip) -> Text {
     :blank(field) => "no {field}"
     :padded_waybill => "a space before or after its waybill"
     :same_waybill_as(id) => "the same waybill as {delivery_code(id)}"
+    :unlikely_weight => "bags that don't average from {lightest_bag} to {heaviest_bag} kg"
     :impossible_reading(measure, figure) =>
       "a reading of {figure}{measure.unit} for {measure.label.lower_ascii()}"
     :impossible_limit(limit, most) =>
