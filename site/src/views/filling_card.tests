@@ -1,5 +1,9 @@
+import json
 import test_tabs { css }
-import ../steps { begin_shipment, line, open_own_book }
+import ../rules/contract { Shipment }
+import ../rules/delivery { Delivery }
+import ../rules/fixtures { day, limited, loaded, order, sound }
+import ../steps { begin_shipment, line, open_own_book, open_saved }
 
 with test_tabs
 
@@ -32,4 +36,23 @@ test "a filling says first which claims it would cost" {
   tab.click(line("shipment-4"))
   expect tab.texts(css(".filling :is(p, .warning)"))
     == ["Stock can supply 40 bags, from D-15.", "Loses Juaboso district"]
+}
+
+test "cocoa that's received after the shipping date isn't offered, and spoils the contract" {
+  shipment = Shipment { ..limited(order(100), :moisture, 7.5), ships_on: day("2027-01-18") }
+  late = Delivery { ..sound(100), received: day("2027-01-19") }
+  tab = open_saved(json.encode(loaded(shipment, [], [late])))
+  expect tab.texts(css(".filling p")) == ["No stock that suits its contract was found."]
+  tab.drag(line("stock-delivery-1"), line("lot-1"))
+  tab.click(line("shipment-1"))
+  expect tab.texts(css(".details header .badge")) == ["Breaks contract"]
+  expect tab.texts(css(".spoiler :is(h4 button, .faults li)"))
+    == ["D-01 Nkabom", "It was received on 19 Jan 2027, after the shipping date."]
+  tab.click("Packing list")
+  expect tab.texts(css(".draft")) == ["DRAFT. These terms of the contract aren't met: Received."]
+  tab.click("Close")
+  tab.click("Edit contract")
+  tab.type("Shipping date", "2027-01-19")
+  tab.click("Save")
+  expect tab.texts(css(".details header .badge")) == ["Meets contract"]
 }
