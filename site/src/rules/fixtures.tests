@@ -93,6 +93,8 @@ pub fn Recipe.delivery(self) -> Delivery {
     1 => reading(made, :moisture, none)
     2 => from_district(made, "Suhum")
     3 => Delivery { ..made, certificates: [] }
+    4 => Delivery { ..made, received: day("2027-02-01") }  // That's the day that `order` sails.
+    5 => Delivery { ..made, received: day("2027-02-02") }
     else => made
   }
 }

@@ -1,4 +1,5 @@
 import ./fixtures { Demands, FewRecipes, Recipe, certified, limited, loaded, order, reading, sound }
+import ./filling { plan_filling }
 import ./parcel { cargo_of }
 import ./review { is_ready }
 import ./swaps { make_swaps }
@@ -57,4 +58,19 @@ test "a plan meets the contract whenever faultless stock could replace the cargo
   var book = loaded(shipment, deliveries, stock.map(it => it.delivery()) + [enough])
   make_swaps(edit book, 1, plan_swaps(book, 1)?.swaps else [])
   expect is_ready(shipment, cargo_of(book, 1))
+}
+
+test "no swap, plan or filling brings in cocoa that comes after the ship has gone" (
+  aboard: FewRecipes,
+  stock: FewRecipes,
+  demands: Demands,
+) {
+  shipment = demands.shipment(100)
+  book = loaded(shipment, aboard.map(it => it.delivery()), stock.map(it => it.delivery()))
+  now = situation_of(book, 1) else panic("there's a shipment")
+  singles = spoilers(shipment, now.cargo).flat_map(spoiler => now.swaps_for(spoiler))
+  swaps = singles + (plan_swaps(book, 1)?.swaps else [])
+  for id in swaps.map(it => it.incoming) + plan_filling(book, 1).map(it => it.id) {
+    expect book.holdings.get(id) is some(held) and held.delivery.received <= shipment.ships_on
+  }
 }

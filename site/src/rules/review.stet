@@ -57,6 +57,7 @@ pub spec fn meets_contract(shipment: Shipment, cargo: [Parcel]) -> Bool {
   amount_in(cargo, :bags) == shipment.contract.bags
     and (every limit, most in shipment.contract.limits { keeps_limit(cargo, limit, most) })
     and every part in cargo { has_origin_and_certificates(part.delivery, shipment) }
+    and every part in cargo { part.delivery.received <= shipment.ships_on }
 }
 
 pub spec fn has_origin_and_certificates(given: Delivery, shipment: Shipment) -> Bool {
@@ -100,6 +101,9 @@ pub fn is_ready(shipment: Shipment, cargo: [Parcel]) -> Bool {
       }
     }
   }
+
+  // No bag sails before it has come in, whatever the contract says.
+  claim if result { every part in cargo { part.delivery.received <= shipment.ships_on } }
 
   // Nothing else holds a shipment up.
   claim result == meets_contract(shipment, cargo)
@@ -219,7 +223,7 @@ pub spec fn is_fit_to_sail(book: Book, id: Int, shipment: Shipment) -> Bool {
 
 // A delivery may be over the limit on an average, but it has to keep every other term by itself.
 spec fn is_acceptable(given: Delivery, shipment: Shipment) -> Bool {
-  has_origin_and_certificates(given, shipment) and every limit, most in shipment.contract.limits {
+  has_origin_and_certificates(given, shipment) and given.received <= shipment.ships_on and every limit, most in shipment.contract.limits {
     given.readings.get(limit.measure) is some(figure)
       and (limit.method == :average or figure <= most)
   }

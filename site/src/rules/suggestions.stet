@@ -18,6 +18,11 @@ pub data Situation {
 }
 
 pub fn situation_of(book: Book, id: Int) -> Situation? {
+  claim if result is some(now) {
+    book.shipments.get(id) == now.shipment
+      and every part in now.stock { part.delivery.received <= now.shipment.ships_on }
+  }
+
   shipment = try book.shipments.get(id)
   (cargo, terms) = (cargo_of(book, id), terms_of(shipment.contract))
   averages = terms.filter(term => term is :limit(limit, _) and limit.method == :average)
