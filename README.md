@@ -30,11 +30,8 @@ tab changes the book.
 
 ## Open questions
 
-The brief leaves these open, and this is what the page does for now. The first can put
-“Meets contract” on a shipment that doesn't deserve it, so settle them before real use.
+The brief leaves these open, and this is what the page does for now.
 
-- **Can cocoa ship before it's received?** Yes. The two dates aren't compared, though that could be
-  a term of every contract.
 - **Is a mix of schemes certified?** No. Each scheme is its own claim, so a Fairtrade delivery and
   an Organic one make a shipment that's neither.
 - **Are the grades and districts the office's own?** They weren't checked against an official
@@ -111,15 +108,16 @@ is treated as a blank. For the three defects, 0 is a reading.
 
 **“Meets contract” can be relied on.**
 - Proved: a shipment has that status just when the bags that the book has in its lots are as many as
-  were ordered, are within every limit, come from allowed districts, and have every required
-  certificate on the shipping date. A term that passes is kept, even while another isn't.
+  were ordered, are within every limit, come from allowed districts, were received on or before the
+  shipping date, and have every required certificate on that date. A term that passes is kept, even
+  while another isn't.
 - Only tested: which of the other statuses it gets, and that a contract has the terms that were
   typed.
 
 **The deliveries that spoil a contract are named.**
 - Proved: a part of the cargo is named just when it lacks a reading or a certificate that the
-  contract needs, is from a district that's ruled out, or is over a limit. For an average, that's
-  only while the readings taken put the average over too.
+  contract needs, is from a district that's ruled out, was received after the shipping date, or is
+  over a limit. For an average, that's only while the readings taken put the average over too.
 - Only tested: the reasons that are given, and that the outline shows this list.
 
 **The packing list traces each bag.**
@@ -151,6 +149,10 @@ a delivery's bags average from 50 to 75 kg, inclusive; and no certificate ends b
 
 **A swap keeps the shipment's count, and breaks no term that was met.**
 - Checked on every call. It's proved that a refused swap changes nothing.
+
+**Cocoa that's received after the shipping date is never offered for that shipment.** The clerk can
+still move it there by hand.
+- Proved: the stock that the searches are given has none. That they offer nothing else is tested.
 
 The searches for swaps and fillings are only tested, by examples and on generated books. A swap
 that's offered by itself brings in better cocoa, and puts no average further over its limit. A plan

@@ -44,6 +44,7 @@ pub fn term_name(term: Term) -> Text {
     :limit(limit, _) => limit.label
     :origin => "District"
     :certified(scheme) => scheme.label
+    :in_time => "Received"
   }
 }
 
@@ -51,7 +52,7 @@ fn rule(term: Term) -> Text {
   match term {
     :count => "added up"
     :limit(limit, _) => if limit.method == :average { "averaged by weight" } else { "worst value" }
-    :origin | :certified(_) => "every bag"
+    :origin | :certified(_) | :in_time => "every bag"
   }
 }
 
@@ -61,6 +62,7 @@ fn wanted(term: Term, shipment: Shipment) -> Text {
     :limit(limit, most) => "≤ {most}{limit.measure.unit}"
     :origin => shipment.contract.districts.join(", ")
     :certified(_) => "Valid on {words.date(shipment.ships_on)}"
+    :in_time => "By {words.date(shipment.ships_on)}"
   }
 }
 
@@ -70,7 +72,7 @@ fn found(term: Term, shipment: Shipment, cargo: [Parcel]) -> Text {
     :count => all_bags.with_commas()
     _ if cargo.is_empty() => "no bags"
     :limit(limit, _) => figure(cargo, limit)
-    :origin | :certified(_) => {
+    :origin | :certified(_) | :in_time => {
       good_bags = total_bags(cargo.filter(part => term.fault(shipment, part) is none))
       "{good_bags.with_commas()} of {words.bags(all_bags)}"
     }
@@ -101,6 +103,7 @@ pub fn explain(fault: Fault, given: Delivery, ships_on: Date) -> Text {
     }
     :wrong_district => "It's from {given.district}, which the contract doesn't allow."
     :uncertified(scheme) => explain_certificate(scheme, given, ships_on)
+    :late => "It was received on {words.date(given.received)}, after the shipping date."
   }
 }
 

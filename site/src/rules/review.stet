@@ -6,16 +6,17 @@ import ./contract { Contract, Limit, Shipment }
 import ./delivery { Delivery, Figure, Measure, Scheme, has_valid_certificate, tenths_of }
 import ./parcel { Parcel, amount_aboard, amount_in, cargo_of, is_aboard, total_bags }
 
-pub type Term = count | limit(Limit, Figure) | origin | certified(Scheme)
+// Every contract has `in_time`, which is that its cocoa is received by the shipping date.
+pub type Term = count | limit(Limit, Figure) | origin | certified(Scheme) | in_time
 
 pub fn terms_of(contract: Contract) -> List<Term> {
-  claim result.has(:count)
+  claim result.has(:count) and result.has(:in_time)
   claim every limit, most in contract.limits { result.has(:limit(limit, most)) }
   claim contract.districts.is_empty() or result.has(:origin)
   claim every scheme in contract.schemes { result.has(:certified(scheme)) }
   claim every term in result {
     match term {
-      :count => true
+      :count | :in_time => true
       :limit(limit, most) => contract.limits.get(limit) == most
       :origin => not contract.districts.is_empty()
       :certified(scheme) => contract.schemes.has(scheme)
@@ -26,6 +27,7 @@ pub fn terms_of(contract: Contract) -> List<Term> {
   for limit, most in contract.limits { terms.push(:limit(limit, most)) }
   if not contract.districts.is_empty() { terms.push(:origin) }
   for scheme in contract.schemes { terms.push(:certified(scheme)) }
+  terms.push(:in_time)
   terms
 }
 
@@ -39,6 +41,7 @@ pub fn Term.verdict(self, shipment: Shipment, cargo: [Parcel]) -> Verdict {
       :certified(scheme) => every part in cargo {
         has_valid_certificate(part.delivery, scheme, shipment.ships_on)
       }
+      :in_time => every part in cargo { part.delivery.received <= shipment.ships_on }
     }
   }
 
@@ -48,6 +51,7 @@ pub fn Term.verdict(self, shipment: Shipment, cargo: [Parcel]) -> Verdict {
     :limit(limit, most) => return judge(cargo, limit, most)
     :origin => cargo.all(part => shipment.contract.districts.has(part.delivery.district))
     :certified(scheme) => Claim.certified(scheme).survives(cargo, shipment.ships_on)
+    :in_time => cargo.all(part => part.delivery.received <= shipment.ships_on)
   }
 
   if is_met { :met } else { :broken }
@@ -103,7 +107,9 @@ pub fn is_ready(shipment: Shipment, cargo: [Parcel]) -> Bool {
   }
 
   // No bag sails before it has come in, whatever the contract says.
-  claim if result { every part in cargo { part.delivery.received <= shipment.ships_on } }
+  claim if result {
+    every part in cargo { part.delivery.received <= shipment.ships_on }
+  }
 
   // Nothing else holds a shipment up.
   claim result == meets_contract(shipment, cargo)
@@ -111,7 +117,12 @@ pub fn is_ready(shipment: Shipment, cargo: [Parcel]) -> Bool {
   terms_of(shipment.contract).all(term => term.verdict(shipment, cargo) == :met)
 }
 
-pub type Fault = missing(Measure) | above(Limit, Figure) | wrong_district | uncertified(Scheme)
+pub type Fault =
+  | missing(Measure)
+  | above(Limit, Figure)
+  | wrong_district
+  | uncertified(Scheme)
+  | late
 
 // Other cocoa can make up for a reading that's above an average's limit, but for no other fault.
 pub fn Fault.can_be_diluted(self) -> Bool { self is :above(limit, _) and limit.method == :average }
@@ -124,7 +135,8 @@ pub fn Term.fault(self, shipment: Shipment, part: Parcel) -> Fault? {
     :origin if not shipment.contract.districts.has(part.delivery.district) => :wrong_district
     :certified(scheme) if part.delivery.certificate_on(scheme, shipment.ships_on) is none =>
       :uncertified(scheme)
-    :count | :limit(_, _) | :origin | :certified(_) => none
+    :in_time if part.delivery.received > shipment.ships_on => :late
+    :count | :limit(_, _) | :origin | :certified(_) | :in_time => none
   }
 }
 
@@ -223,10 +235,12 @@ pub spec fn is_fit_to_sail(book: Book, id: Int, shipment: Shipment) -> Bool {
 
 // A delivery may be over the limit on an average, but it has to keep every other term by itself.
 spec fn is_acceptable(given: Delivery, shipment: Shipment) -> Bool {
-  has_origin_and_certificates(given, shipment) and given.received <= shipment.ships_on and every limit, most in shipment.contract.limits {
-    given.readings.get(limit.measure) is some(figure)
-      and (limit.method == :average or figure <= most)
-  }
+  has_origin_and_certificates(given, shipment)
+    and given.received <= shipment.ships_on
+    and every limit, most in shipment.contract.limits {
+      given.readings.get(limit.measure) is some(figure)
+        and (limit.method == :average or figure <= most)
+    }
 }
 
 pub proof fn the_status_is_true_of_the_book(book: Book, id: Int, shipment: Shipment) {

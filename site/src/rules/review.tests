@@ -1,7 +1,7 @@
 import ./blend { combined }
 import ./delivery { Delivery }
 import ./fixtures {
-  Demands, Recipe, certified, from_district, limited, loaded, order, reading, sound,
+  Demands, Recipe, certified, day, from_district, limited, loaded, order, reading, sound,
 }
 import ./parcel { cargo_of }
 
@@ -65,6 +65,17 @@ test "a wrong district and a certificate that starts too late are both named" {
   stray = from_district(certified(sound(5), :organic, from: "2027-02-02"), "Suhum")
   parcels = cargo([certified(sound(5), :organic), stray])
   expect blamed(shipment, parcels) == [(2, [:wrong_district, :uncertified(:organic)])]
+}
+
+test "one late bag breaks a contract that sets no terms, even a short or an untested one" {
+  parcels = cargo([
+    reading(sound(9), :moisture, none),
+    Delivery { ..sound(1), received: day(each("2027-02-02", "9999-12-31")) },
+  ])
+  expect blamed(order(10), parcels) == [(2, [:late])]
+  for shipment in [order(10), order(20), limited(order(10), :moisture, 7.5)] {
+    expect status_of(shipment, parcels) == :spoiled
+  }
 }
 
 test "a full shipment is ready exactly when nobody is blamed" (

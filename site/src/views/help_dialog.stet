@@ -29,6 +29,8 @@ pub view HelpDialog(on.close) {
       "District, region and certificates: Fairtrade (FT), Rainforest Alliance (RA) and Organic (ORG). "
       "A certificate is judged on the shipping date, or on today's for bags in no shipment."
     </p>
+    <h3>"Received in time"</h3>
+    <p>"Cocoa that's received after the shipping date breaks every contract."</p>
     <h3>"Missing readings"</h3>
     <p>
       "A reading that hasn't been taken never passes. Edit the delivery to enter it. "

@@ -18,6 +18,7 @@ test "each term has its limit, its figure and its verdict" {
       "Other defects | ≤ 3.0% | 1.30% | Pass",
       "District | Bodi, Juaboso, Sefwi Wiawso | 400 of 400 bags | Pass",
       "Fairtrade | Valid on 13 Mar 2027 | 352 of 400 bags | Fail",
+      "Received | By 13 Mar 2027 | 400 of 400 bags | Pass",
     ]
 }
 

@@ -24,8 +24,9 @@ test "a new shipment has just the terms that were entered, and passes none while
     "Other defects ≤ 3.0%",
     "District Tepa, New Town",
     "Organic Valid on 2 Apr 2027",
+    "Received By 2 Apr 2027",
   ]
-  expect tab.texts(css(".terms .badge")) == ["Fail"] + List<Text>.filled(7, "Unknown")
+  expect tab.texts(css(".terms .badge")) == ["Fail"] + List<Text>.filled(8, "Unknown")
 }
 
 test "a shipment that's delayed past a certificate's last day is no longer certified" {
