@@ -1,4 +1,6 @@
+import json
 import test_tabs { BrowserTab, css }
+import ./rules/fixtures { loaded, order, sound }
 import ./steps { bag_totals, begin_shipment, open_office, open_own_book, says_sample }
 
 with test_tabs
@@ -107,4 +109,38 @@ test "a form that's open when another tab loads the sample isn't saved into that
   first.click("Save")
   expect first.has_text(css(".problem"), "The book is now the sample")
   expect second.count(css(".line .badge")) == 3
+}
+
+// Cuts the end off a saved book, and reloads. Returns the whole text and what's left of it.
+fn damage_book(tab: BrowserTab) -> (Text, Text) {
+  whole = json.encode(loaded(order(10), [Delivery { ..sound(10), society: "Ɔdɔ  Na\nEye" }]))
+  cut = whole.first_bytes(whole.size - 9)
+  tab.store(:unsent, "book", cut)
+  tab.reload()
+  (whole, cut)
+}
+
+fn warns_of_unread(tab: BrowserTab) -> Bool {
+  tab.count(css(".notice"), showing: "The saved book couldn't be read") == 1
+}
+
+test "a book that can't be read is offered as a file, until the clerk confirms replacing it" {
+  tab = open_office()
+  (whole, cut) = damage_book(tab)
+  tab.click("Make 3 swaps")
+  expect tab.texts(css(".details header .badge")) == ["Meets contract"]
+  for round in 0..2 {
+    expect warns_of_unread(tab) and says_sample(tab)
+    tab.click("Download the unread book")
+    expect tab.downloads()[round].text() == cut
+    tab.reload()
+  }
+
+  tab.add_file("good.json", "application/json", whole.bytes)
+  tab.click("Files")
+  tab.type(css(".backup input"), "good.json")
+  expect tab.has_text(css("dialog.confirm"), "saves over the book that couldn't be read")
+  tab.click("Replace")
+  expect tab.count(css(".notice")) == 0 and tab.stored(:unsent, "book") == whole
+  expect tab.is_disabled("Undo")
 }
