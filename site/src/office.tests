@@ -1,7 +1,7 @@
 import json
 import test_tabs { BrowserTab, css }
 import ./rules/fixtures { loaded, order, sound }
-import ./steps { bag_totals, begin_shipment, open_office, open_own_book, says_sample }
+import ./steps { bag_totals, begin_shipment, line, open_office, open_own_book, says_sample }
 
 with test_tabs
 
@@ -143,4 +143,51 @@ test "a book that can't be read is offered as a file, until the clerk confirms r
   tab.click("Replace")
   expect tab.count(css(".notice")) == 0 and tab.stored(:unsent, "book") == whole
   expect tab.is_disabled("Undo")
+}
+
+// The presses of each way to change the book, short of agreeing to replace it.
+const attempts: List<List<Text>> = [
+  ["Make 3 swaps", "Undo", "Redo"],
+  ["Edit contract", "Save"],
+  ["Delete shipment", "Delete"],
+  ["D-03, 48 bags in Lot 1", "Edit", "Remove certificate 1", "Save"],
+  ["D-03, 48 bags in Lot 1", "Delete delivery", "Delete"],
+  [line("lot-1"), "Break up"],
+  ["D-03, 48 bags in Lot 1", "Delete delivery", "Delete", line("shipment-1"), "Add them as a lot"],
+  ["New delivery", "Keep the sample"],
+  ["New shipment", "Keep the sample"],
+  ["Files", "Start an empty book", "Cancel"],
+  ["Files", "Load the sample", "Cancel"],
+]
+
+test "nothing but a yes saves over a book that can't be read, even if the page wasn't told of it" {
+  set_time_limit(180s)
+  tab = open_office()
+  tab.store(:unsent, "book", "damaged", is_heard: each(true, false))
+  for target in each(attempts) {
+    tab.click(target)
+    expect tab.stored(:unsent, "book") == "damaged"
+  }
+
+  expect warns_of_unread(tab)
+}
+
+test "a yes doesn't save over an unreadable book that came after the question" {
+  (first, second) = (open_office(), open_office())
+  if each(false, true) { _ = damage_book(first) }
+  presses =
+    each(["New delivery", "Start my own book"][..], ["Files", "Start an empty book", "Replace"][..])
+  for target in presses[..presses.size - 1] { first.click(target) }
+  second.store(:unsent, "book", "damaged")
+  first.click(presses[presses.size - 1])
+  expect first.stored(:unsent, "book") == "damaged"
+  expect warns_of_unread(first) and says_sample(first) and first.count(css("dialog.entry")) == 0
+}
+
+test "Undo doesn't save over a book that has become unreadable" {
+  tab = open_office()
+  tab.click("Make 3 swaps")
+  tab.store(:unsent, "book", "damaged", is_heard: false)
+  tab.click("Undo")
+  expect tab.stored(:unsent, "book") == "damaged" and warns_of_unread(tab)
 }
