@@ -44,8 +44,6 @@ The brief leaves these open, and this is what the page does for now.
   first mistake, to be mended in the file.
 - **Are WB-1, WB 1 and WB1 one waybill?** No, three. Punctuation could be ignored, as case is.
 - **Should Escape ask before it closes a form?** It doesn't, and what was typed is lost.
-- **Should a saved book that can't be read be offered as a file?** It isn't. The next change saves
-  over it, and leaves a copy under “book.unread” in the browser's storage, for a programmer to get.
 - **Should every waybill in the packing list's CSV file be marked as text?** Only those that look
   like numbers are, since Excel shows the mark. So it can take one such as MAR12 for a date.
 
@@ -146,6 +144,12 @@ a delivery's bags average from 50 to 75 kg, inclusive; and no certificate ends b
   book refuses every new delivery, new shipment and CSV file.
 - Only tested: that the mark lasts through an edit, a deletion, a reload and a backup, that the
   notice and the packing lists show it, and the question that starts an empty book.
+
+**A saved book that can't be read is never saved over until the clerk agrees.** A warning offers its
+text as a file. Meanwhile the page shows the sample, and changes to that last only until a reload.
+Replacing the unread book can't be undone.
+- Proved: the function that replaces it is called only after a yes.
+- Only tested: that no other change saves over it, the question's wording, and the file.
 
 **A swap keeps the shipment's count, and breaks no term that was met.**
 - Checked on every call. It's proved that a refused swap changes nothing.

@@ -10,6 +10,9 @@ import ./views/masthead { Masthead }
 import ./views/register_screen { RegisterScreen }
 import ./views/workbench { Workbench }
 
+// The one function that's meant to replace an unreadable book is called only after a yes.
+claim before office.save_over_unread(_, _, _) { dialog.confirm returned true }
+
 type Shortcut = undo | redo
 
 view Page() {

@@ -22,6 +22,8 @@ pub table Screen | label: Str {
   register       | "Deliveries"
 }
 
+const saved_key = "book"
+
 pub var screen = Screen.outline
 pub var today = local_date()
 var chosen: Node? = none
@@ -31,11 +33,15 @@ pub var shows_details = false
 
 var history = History<Book>.new(max_steps: 100)
 
+// While the saved book can't be read, the sample is shown, and changes to that are kept only here.
+var unsaved: Book? = none
+
 // Undo would erase another tab's work, so its history ends there.
 live saved =
-  storage.slot("book", sample_book(@today), area: :unsent, on.outside_change: @history.clear())
+  storage.slot(saved_key, sample_book(@today), area: :unsent, on.outside_change: forget_changes())
 
-pub live book = @saved.value
+pub live book = if @is_unreadable and @unsaved is some(changed) { changed } else { @saved.value }
+
 pub live is_unreadable = @saved.is_unreadable
 pub live flaw = first_flaw(@book)
 pub live can_undo = @history.can_undo()
@@ -63,8 +69,27 @@ pub fn show(next: Screen) { @screen = next }
 
 pub fn show_outline() { @shows_details = false }
 
+fn forget_changes() {
+  @history.clear()
+  @unsaved = none
+}
+
+// The saved text as it is now, if that can't be read as a book.
+pub fn unread_text() -> Text? {
+  @saved.read_again()
+  if @is_unreadable { Storage.get(:unsent, saved_key) } else { none }
+}
+
 // Every change to the book goes through here, as one step to undo. One that fails isn't saved.
 pub fn change<R: Owned, E>(make: pure fn(edit Book) -> R fails E) -> R fails E {
+  if unread_text() is not none {
+    var changed = copy @book
+    outcome = make(edit changed)
+    if changed != @book { @history.record(@book) }
+    @unsaved = changed
+    return outcome
+  }
+
   (before, answer) = @saved.change(newest => {
     untouched = copy newest
     (untouched, make(edit newest))
@@ -77,30 +102,77 @@ pub fn change<R: Owned, E>(make: pure fn(edit Book) -> R fails E) -> R fails E {
 pub fn undo() {
   @saved.read_again()
   var restored = copy @book
-  if @history.undo(edit restored) { @saved.set(restored) }
+  if @history.undo(edit restored) { keep(restored) }
 }
 
 pub fn redo() {
   @saved.read_again()
   var restored = copy @book
-  if @history.redo(edit restored) { @saved.set(restored) }
+  if @history.redo(edit restored) { keep(restored) }
 }
 
-// Comes before anything new is entered. Returns false if the clerk would rather keep the sample.
-pub fn leave_sample() -> Bool {
-  @saved.read_again()
-  if not @book.is_sample { return true }
+fn keep(take next: Book) {
+  if @is_unreadable { @unsaved = next } else { @saved.set(next) }
+}
+
+// Asks first, and returns false if the book stays.
+pub fn replace_book(next: Book, name: Str) -> Bool {
+  unread = unread_text()
   if not await dialog.confirm(
-    "Start an empty book?",
-    "Your own deliveries and shipments can't go in the sample. Files can load it again.",
-    accept: "Start my own book",
-    decline: "Keep the sample",
+    "Replace this book with {name}?",
+    if unread is none {
+      "Undo can bring this one back, until the page is closed or reloaded."
+    } else {
+      unread_warning
+    },
+    accept: "Replace",
+    is_destructive: true,
   ) {
     return false
   }
 
+  if unread_text() is some(text) { return save_over_unread(text, unread, next) }
+  change(newest => newest = copy next)
+  true
+}
+
+// Comes before anything new is entered. Returns false if the clerk would rather keep the sample.
+pub fn leave_sample() -> Bool {
+  unread = unread_text()
+  if not @book.is_sample { return true }
+  if not await dialog.confirm(
+    "Start an empty book?",
+    if unread is none {
+      "Your own deliveries and shipments can't go in the sample. Files can load it again."
+    } else {
+      unread_warning
+    },
+    accept: "Start my own book",
+    decline: "Keep the sample",
+    is_destructive: unread is not none,
+  ) {
+    return false
+  }
+
+  if unread_text() is some(text) { return save_over_unread(text, unread, Book()) }
+
   // Another tab may have started one while the question was open.
   change(newest => if newest.is_sample { newest = Book() })
+  true
+}
+
+const unread_warning = "This saves over the book that couldn't be read, and can't be undone. "
+  + "To keep that, download it from the warning first."
+
+// `agreed` is what the clerk was asked about. That yes doesn't cover a text that has come since.
+fn save_over_unread(text: Str, agreed: Text?, next: Book) -> Bool {
+  if agreed != text {
+    toasts.show("The saved book has changed, and can't be read. It wasn't replaced.", kind: :error)
+    return false
+  }
+
+  forget_changes()
+  @saved.set(next)
   true
 }
 

@@ -191,3 +191,36 @@ test "Undo doesn't save over a book that has become unreadable" {
   tab.click("Undo")
   expect tab.stored(:unsent, "book") == "damaged" and warns_of_unread(tab)
 }
+
+test "leaving the sample warns of a book that can't be read, and then goes on in a saved one" {
+  tab = open_office()
+  _ = damage_book(tab)
+  tab.click("Make 3 swaps")
+  tab.click("Files")
+  import_delivery(tab)
+  expect tab.has_text(css("dialog.confirm"), "saves over the book that couldn't be read")
+  tab.click("Start my own book")
+  tab.reload()
+  expect bag_totals(tab) == "10 bags: 0 in shipments, 0 waiting, 10 in stock"
+  expect tab.count(css(".notice")) == 0
+}
+
+test "a book that another tab mends takes the place of the sample, and of its changes" {
+  tab = open_office()
+  (whole, _) = damage_book(tab)
+  tab.click("Make 3 swaps")
+  tab.store(:unsent, "book", whole)
+  expect bag_totals(tab) == "10 bags: 10 in shipments, 0 waiting, 0 in stock"
+  expect tab.count(css(".notice")) == 0 and tab.is_disabled("Undo")
+}
+
+test "the warning and its file stay if the book that was to replace it can't be saved" {
+  tab = open_office()
+  (_, cut) = damage_book(tab)
+  tab.set_storage_full(true)
+  tab.click("New delivery")
+  tab.click("Start my own book")
+  tab.click("Cancel")
+  tab.click("Download the unread book")
+  expect tab.downloads()[0].text() == cut
+}

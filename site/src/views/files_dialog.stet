@@ -51,18 +51,7 @@ pub view FilesDialog(on.close) {
   action replace_with(next: Book, name: Text) {
     skip if running
 
-    detail = "Undo can bring this one back, until the page is closed or reloaded."
-    if not await dialog.confirm(
-      "Replace this book with {name}?",
-      detail,
-      accept: "Replace",
-      is_destructive: true,
-    ) {
-      return
-    }
-
-    office.change(newest => newest = copy next)
-    await on.close()
+    if await office.replace_book(next, name) { await on.close() }
   }
 
   <dialog.Dialog aria-label="Files" class="topics" on.close={on.close()}>

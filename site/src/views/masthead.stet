@@ -1,3 +1,4 @@
+import browser
 import icons { Icon }
 import widgets/tabs
 import ../office { Screen }
@@ -54,7 +55,9 @@ view Opener(purpose: Purpose, label: Str, children: view()) {
 view Notice() {
   if office.is_unreadable {
     <p class="notice" role="alert">
-      "The saved book couldn't be read, so this is the sample. Restore a backup from Files."
+      "The saved book couldn't be read, and nothing is saved until you replace it. "
+      "Restore a backup from Files. "
+      <button class="link" on.click={download_unread()}>"Download the unread book"</button>
     </p>
   } else if office.flaw is some(found) {
     <p class="notice" role="alert">
@@ -70,4 +73,9 @@ view Notice() {
       "This is an invented sample. Drag a delivery into another lot, and see which claims survive. To start your own book, open Files."
     </p>
   }
+}
+
+fn download_unread() {
+  text = office.unread_text() else return
+  Files.download(File([text], "cocoa-unread-{office.today}.json"))
 }
