@@ -114,3 +114,19 @@ test "a weight is taken only if the bags average from 50 to 75 kg" {
   tab.click("Save")
   expect tab.texts(css(".whereabouts .number")) == ["80 bags · {weight} kg"]
 }
+
+test "Escape closes an untouched form, but asks before it drops what was typed" {
+  tab = open_own_book()
+  tab.click("New delivery")
+  tab.press("escape")
+  expect tab.count(css("dialog")) == 0
+  tab.click("New delivery")
+  tab.type("Waybill", "WB-7")
+  tab.press("escape")
+  expect tab.is_visible("Discard what you've typed?")
+  tab.click("Keep editing")
+  expect tab.value("Waybill") == "WB-7"
+  tab.press("escape")
+  tab.click("Discard")
+  expect tab.count(css("dialog")) == 0 and tab.is_disabled("Undo")
+}
