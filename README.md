@@ -43,7 +43,6 @@ The brief leaves these open, and this is what the page does for now.
 - **Can a backup with one mistake be restored?** No. It's refused whole, and the page names the
   first mistake, to be mended in the file.
 - **Are WB-1, WB 1 and WB1 one waybill?** No, three. Punctuation could be ignored, as case is.
-- **Should Escape ask before it closes a form?** It doesn't, and what was typed is lost.
 - **Should every waybill in the packing list's CSV file be marked as text?** Only those that look
   like numbers are, since Excel shows the mark. So it can take one such as MAR12 for a date.
 
@@ -186,6 +185,8 @@ shipment with 250 damp deliveries took 3 to 4 seconds in a test build.
   file has in its name and in a line above the headings.
 - A book or a backup that was saved before the sample was marked counts as the clerk's own, even if
   it began as the sample.
+- Escape asks before it closes a delivery or a contract that has been changed. Cancel doesn't. A
+  date counts as a change once it's complete.
 - In Deliveries, a search unticks the rows that it hides.
 - The packing list of a shipment that doesn't meet its contract is marked as a draft.
 - If two tabs save within a few milliseconds of each other, the browser can lose one of the changes.

@@ -18,6 +18,7 @@ pub view DeliveryForm(existing: (Int, Delivery)?, on.close) {
     DeliveryEntry { received: "{office.today}" }
   }
 
+  var first_entry = @entry
   var problem: Text? = none
 
   fn save() {
@@ -39,7 +40,13 @@ pub view DeliveryForm(existing: (Int, Delivery)?, on.close) {
     "Enter a delivery"
   }
 
-  <FormDialog title={title} problem={@problem} on.save={save()} on.close={on.close()}>
+  <FormDialog
+    title={title}
+    problem={@problem}
+    is_changed={@entry != @first_entry}
+    on.save={save()}
+    on.close={on.close()}
+  >
     <div class="fields">
       <label>"Waybill" <input value={edit @entry.waybill}/></label>
       <label>"Society" <input value={edit @entry.society}/></label>

@@ -55,6 +55,9 @@ test "Escape doesn't ask about a change that was taken back" {
 test "however often Escape is pressed, what was typed stays" {
   tab = open_form(["New shipment"])
   tab.type("Buyer", "Maison Noir")
-  for _ in 0..6 { tab.press("escape") }
+
+  // The second one answers the question, and the third asks it again.
+  for _ in 0..7 { tab.press("escape") }
+  tab.click("Keep editing")
   expect tab.value("Buyer") == "Maison Noir" and tab.count(css("dialog.confirm")) == 0
 }

@@ -18,6 +18,8 @@ pub view ShipmentForm(existing: (Int, Shipment)?, on.close) {
     ShipmentEntry {}
   }
 
+  var first_entry = @entry
+  var district_search = ""
   var problem: Text? = none
 
   fn save() {
@@ -35,7 +37,13 @@ pub view ShipmentForm(existing: (Int, Shipment)?, on.close) {
 
   title = if existing is some((id, _)) { "Edit S-{id} and its contract" } else { "Open a shipment" }
 
-  <FormDialog title={title} problem={@problem} on.save={save()} on.close={on.close()}>
+  <FormDialog
+    title={title}
+    problem={@problem}
+    is_changed={@entry != @first_entry or not @district_search.is_empty()}
+    on.save={save()}
+    on.close={on.close()}
+  >
     <div class="fields">
       <label>"Buyer" <input value={edit @entry.buyer}/></label>
       <label>"Contract number" <input value={edit @entry.reference}/></label>
@@ -63,14 +71,12 @@ pub view ShipmentForm(existing: (Int, Shipment)?, on.close) {
           <label><input type="checkbox" checked={edit @entry.requires[at]}/>{scheme.label}</label>
         }
       </div>
-      <DistrictsField names={edit @entry.districts}/>
+      <DistrictsField names={edit @entry.districts} search={edit @district_search}/>
     </fieldset>
   </FormDialog>
 }
 
-view DistrictsField(edit names: List<Text>) {
-  var search = ""
-
+view DistrictsField(edit names: List<Text>, edit search: Text) {
   <div class="labelled">
     <label for="districts">"Allowed districts"</label>
     <MultiSelect
