@@ -2,8 +2,8 @@ import json
 import test_tabs { css }
 import ../rules/contract { Shipment }
 import ../rules/delivery { Delivery }
-import ../rules/fixtures { day, limited, loaded, order, sound }
-import ../steps { begin_shipment, line, open_own_book, open_saved }
+import ../rules/fixtures { day, limited, loaded, order, reading, sound }
+import ../steps { begin_shipment, figures, line, open_own_book, open_saved }
 
 with test_tabs
 
@@ -55,4 +55,16 @@ test "cocoa that's received after the shipping date isn't offered, and spoils th
   tab.type("Shipping date", "2027-01-19")
   tab.click("Save")
   expect tab.texts(css(".details header .badge")) == ["Meets contract"]
+}
+
+test "as much damp cocoa is taken as the dry can carry" {
+  stock = [reading(sound(100), :moisture, 7.2), reading(sound(150), :moisture, 7.8)]
+  tab = open_saved(json.encode(loaded(limited(order(250), :moisture, 7.5), [], stock)))
+  expect tab.texts(css(".filling p")) == ["Stock can supply 200 bags, from D-01, D-02."]
+  tab.click("Add them as a lot")
+  expect figures(tab, "lot-2-delivery-1") == "100 | 7.20% | Tepa | I"
+  expect figures(tab, "lot-2-delivery-2") == "100 | 7.80% | Tepa | I"
+  expect figures(tab, "shipment-1") == "200 | 7.50% | Tepa | I"
+  expect tab.texts(css(".details header .badge")) == ["50 bags short"]
+  expect tab.texts(css(".filling p")) == ["No stock that suits its contract was found."]
 }
