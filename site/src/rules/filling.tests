@@ -1,5 +1,5 @@
-import ./fixtures { Demands, Recipe, limited, loaded, order, reading, sound }
-import ./parcel { cargo_of }
+import ./fixtures { Demands, FewRecipes, Recipe, limited, loaded, order, reading, sound }
+import ./parcel { cargo_of, parcels_at }
 import ./review { status_of }
 
 test "damp cocoa is used once there's dry cocoa to carry it" {
@@ -14,4 +14,24 @@ test "filling never spoils or overfills a shipment" (stock: List<Recipe>, demand
   picked = plan_filling(book, 1)
   _ = pack_lot(edit book, 1, picked)
   expect status_of(shipment, cargo_of(book, 1)) is :ready | :short(_)
+}
+
+test "a filling stops short only when any one more bag would spoil the shipment" (
+  aboard: FewRecipes,
+  stock: FewRecipes,
+  demands: Demands,
+) {
+  shipment = Demands { ..demands, averages: true }.shipment(90)
+  var book = loaded(shipment, aboard.map(it => it.delivery()), stock.map(it => it.delivery()))
+  was_sound = status_of(shipment, cargo_of(book, 1)) is :short(_)
+  lot = pack_lot(edit book, 1, plan_filling(book, 1))
+  expect plan_filling(book, 1).is_empty()
+  status = status_of(shipment, cargo_of(book, 1))
+  if was_sound { expect status is (:ready | :short(_)) }
+  if total_bags(cargo_of(book, 1)) >= 90 { return }
+  for part in parcels_at(book, :stock) {
+    var fuller = copy book
+    fuller.move_bags(part.id, 1, :stock, :lot(lot))
+    expect status_of(shipment, cargo_of(fuller, 1)) is (:spoiled | :untested)
+  }
 }
