@@ -162,6 +162,11 @@ that's offered by itself brings in better cocoa, and puts no average further ove
 meets the contract if stock that keeps every term could replace its cargo in 20 swaps. Otherwise,
 since the searches take the best step each time, they can miss a blend that would work.
 
+A filling takes whole deliveries first, and then as much of one as fits. It stops short only when no
+single further bag would fit. It isn't a full search, so **a better blend can be missed.** For 20
+bags at 7.5%, with 10 at 7.0, 5 at 8.4 and 10 at 8.0 in stock, it can offer 16, though leaving out
+the five would give 20.
+
 Page tests read back the outline, the sacks, the terms and the packing list, and try mistakes in
 forms, a canceled drag, double clicks and two tabs at once. Printing to PDF was checked by hand, and
 so was a book of 1,000 deliveries. Most clicks there took under half a second, but opening a

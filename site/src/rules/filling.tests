@@ -8,6 +8,20 @@ test "damp cocoa is used once there's dry cocoa to carry it" {
   expect plan_filling(book, 1).map(part => (part.id, Int(part.bags))) == [(2, 10), (1, 8)]
 }
 
+test "two deliveries that each make up for the other are taken by turns, and listed once" {
+  shipment = limited(limited(order(50), :moisture, 7.5), :bean_count, 100.0)
+  (dry, damp) = (reading(sound(20), :bean_count, 105.0), reading(sound(20), :moisture, 8.0))
+  book = loaded(shipment, [reading(sound(1), :bean_count, 100.0)], [dry, damp])
+  expect plan_filling(book, 1).map(part => (part.id, Int(part.bags))) == [(3, 20), (2, 20)]
+}
+
+// README.md gives this example. Ten at 7.0 and ten at 8.0 would have made 20.
+test "a filling doesn't go back on a choice, so it can miss a better blend" {
+  stock = [sound(10), reading(sound(5), :moisture, 8.4), reading(sound(10), :moisture, 8.0)]
+  book = loaded(limited(order(20), :moisture, 7.5), [], stock)
+  expect plan_filling(book, 1).map(part => (part.id, Int(part.bags))) == [(1, 10), (2, 5), (3, 1)]
+}
+
 test "filling never spoils or overfills a shipment" (stock: List<Recipe>, demands: Demands) {
   shipment = demands.shipment(40)
   var book = loaded(shipment, [], stock.map(it => it.delivery()))
