@@ -27,3 +27,12 @@ test "ticked stock becomes a lot, but bags that are in a lot don't" {
   tab.click(role(:tab, "Outline"))
   expect figures(tab, "lot-6") == "105 | 7.13% | Western North | I | FT | RA"
 }
+
+test "at 1440 by 900, “D-03 Boafo Ye Na” takes one line" {
+  tab = open_office()
+  tab.resize(1440, 900)
+  tab.click(role(:tab, "Deliveries"))
+  one_line = tab.bounding_box(css("tbody button", text: "D-02 Adom")).height
+  expect one_line < 30.0
+  expect tab.bounding_box(css("tbody button", text: "D-03 Boafo Ye Na")).height == one_line
+}
