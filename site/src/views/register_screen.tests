@@ -36,3 +36,16 @@ test "at 1440 by 900, “D-03 Boafo Ye Na” takes one line" {
   expect one_line < 30.0
   expect tab.bounding_box(css("tbody button", text: "D-03 Boafo Ye Na")).height == one_line
 }
+
+// The test's browser draws no scroll bar, so the narrower window stands for one that has it.
+test "each of the sample's names takes one line, with every column in view" {
+  tab = open_office()
+  width = each(1440, 1420)
+  tab.resize(width, 900)
+  tab.click(role(:tab, "Deliveries"))
+  names = tab.texts(css("tbody button"))
+  expect names.size == 19 and tab.texts(css("th")).count(it => it != "") == 13
+  expect names.filter(name => tab.bounding_box(css("tbody button", text: name)).height > 30.0) == []
+  last = tab.bounding_box(css("tbody tr:first-child .marks"))
+  expect last.x + last.width <= F64(width) and not tab.overflows_horizontally(css(".data-table"))
+}
