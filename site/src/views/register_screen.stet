@@ -54,7 +54,7 @@ pub view RegisterScreen() {
       view cell(row, field) {
         text = @table.cell_text(row, field)
         match field {
-          "delivery" => <button class="link" on.click={office.select_by_id(row.line)}>
+          "delivery" => <button class="link name" on.click={office.select_by_id(row.line)}>
             {text}
           </button>
           "weight" => "{words.kilograms(row.weight.units)}"
