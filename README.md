@@ -28,28 +28,28 @@ New delivery, New shipment and a CSV import first ask to leave it for an empty b
 The book is saved in the browser. Undo goes back 100 steps, until the page is reloaded or another
 tab changes the book.
 
-## Open questions
+## Rules and limits that the owner has settled
 
-The brief leaves these open, and this is what the page does for now.
-
-- **Is a mix of schemes certified?** No. Each scheme is its own claim, so a Fairtrade delivery and
-  an Organic one make a shipment that's neither.
-- **Are the grades and districts the office's own?** They weren't checked against an official
-  source. Grade I allows 3% each of mouldy, slaty and otherwise defective beans, and Grade II allows
-  4%, 8% and 6%. A district that isn't on the list can be typed, and then has no region.
-- **Is there a tolerance on the count?** No. A contract is met by exactly the bags that it orders.
-- **Is a shipment locked once it has sailed?** No. Its printed list is the record, and a later edit
-  changes a reprint.
-- **Can a backup with one mistake be restored?** No. It's refused whole, and the page names the
-  first mistake, to be mended in the file.
-- **Are WB-1, WB 1 and WB1 one waybill?** No, three. Punctuation could be ignored, as case is.
-- **Should every waybill in the packing list's CSV file be marked as text?** Only those that look
-  like numbers are, since Excel shows the mark. So it can take one such as MAR12 for a date.
+- **A mix of schemes isn't certified.** Each scheme is its own claim, so a Fairtrade delivery and an
+  Organic one make a shipment that's neither.
+- **The grades and districts haven't been checked** against an official source. Grade I allows 3%
+  each of mouldy, slaty and otherwise defective beans, and Grade II allows 4%, 8% and 6%. A district
+  that isn't on the list can be typed, and then has no region.
+- **The count is exact.** A contract is met by just the bags that it orders.
+- **Sailing locks nothing.** The printed list is the record, and a later edit changes a reprint.
+- **A backup with a mistake is refused whole.** The page names the first mistake, to be mended in
+  the file.
+- **WB-1, WB 1 and WB1 are three waybills.** Case is ignored, but punctuation isn't.
+- **The packing list's CSV file marks a waybill as text only if it looks like a number,** since
+  Excel shows the mark. So Excel can take one such as MAR12 for a date.
+- **If two tabs save within a few milliseconds of each other,** the browser can lose one of the
+  changes.
 
 ## The rules, and what's proved
 
-The rules are in site/src/rules. The proofs are about calls that return. They stop short of the
-views, so what's drawn, which rule a button calls, saving and Undo are only tested.
+The rules are in site/src/rules. The proofs are about calls that return. Apart from one on replacing
+an unreadable book, they stop short of the views. So what's drawn, which rule a button calls, saving
+and Undo are only tested.
 
 **Splitting or regrouping preserves the exact number of bags.**
 - Proved: a delivery's parts always add up to its count, and no move, split, swap, packing or
@@ -194,7 +194,6 @@ shipment with 250 damp deliveries took 3 to 4 seconds in a test build.
   date counts as a change once it's complete.
 - In Deliveries, a search unticks the rows that it hides.
 - The packing list of a shipment that doesn't meet its contract is marked as a draft.
-- If two tabs save within a few milliseconds of each other, the browser can lose one of the changes.
 
 ## Stet's parts
 
