@@ -99,9 +99,9 @@ is treated as a blank. For the three defects, 0 is a reading.
   a worst value just when each reading is. A group's rounded figure is within a limit just when the
   group passes. A reading that's left blank stays missing.
 - Proved: no delivery has a moisture or bean count of 0, wherever it came from, so “Meets contract”
-  never rests on one. Any other figure is kept.
-- Only tested: reading a number's digits, which field or CSV column is which reading, and that a
-  backup or a saved book with such a 0 still opens.
+  never rests on one.
+- Only tested: reading a number's digits, which field or CSV column is which reading, that any other
+  figure is kept, and that a backup or a saved book with such a 0 still opens.
 
 **“Meets contract” can be relied on.**
 - Proved: a shipment has that status just when the bags that the book has in its lots are as many as
