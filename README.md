@@ -28,6 +28,22 @@ New delivery, New shipment and a CSV import first ask to leave it for an empty b
 The book is saved in the browser. Undo goes back 100 steps, until the page is reloaded or another
 tab changes the book.
 
+## Sailing
+
+- **Mark as sailed** needs the vessel, the bill of lading number and the day it left, which can't be
+  after today. That day becomes the shipping date, and the shipment has to meet its contract on it.
+- **Sailing issues the packing list,** which stays the same from then on. A shipment's issues are
+  numbered from 1. Before that, its list is provisional.
+- **A sailed shipment is locked.** No bag or lot can leave or join it, and it can't be edited or
+  deleted. A delivery with sailed bags can't be deleted, and its waybill, count and weight are fixed.
+- **Its other facts can be corrected.** The shipment then shows each as issued and as now, and is
+  flagged if a term or a printed claim would now fail. None of that goes on the list.
+- **Sailed** has a row for each issue, with the latest day first, and within a day the latest issued.
+  It's searched by buyer, contract number, vessel, bill of lading or waybill.
+- **Cancel sailing** needs a reason, and puts the shipment back in the outline. Its list stays for
+  good, marked “Cancelled”. That locks nothing, and is never flagged.
+- **A backup is refused** if a sailed shipment's bags differ from those on its list.
+
 ## Rules and limits that the owner has settled
 
 - **A mix of schemes isn't certified.** Each scheme is its own claim, so a Fairtrade delivery and an
@@ -36,7 +52,8 @@ tab changes the book.
   each of mouldy, slaty and otherwise defective beans, and Grade II allows 4%, 8% and 6%. A district
   that isn't on the list can be typed, and then has no region.
 - **The count is exact.** A contract is met by just the bags that it orders.
-- **Sailing locks nothing.** The printed list is the record, and a later edit changes a reprint.
+- **An older book's mistake, such as a weight of 50120, leaves a shipment's status as it is.** But
+  the shipment can't sail while it or any of its deliveries has one.
 - **A backup with a mistake is refused whole.** The page names the first mistake, to be mended in
   the file.
 - **WB-1, WB 1 and WB1 are three waybills.** Case is ignored, but punctuation isn't.
