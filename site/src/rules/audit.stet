@@ -7,6 +7,7 @@ import unicode
 import ./book { Book, has_distinct_waybills, has_same_bags }
 import ./contract { Limit, Shipment }
 import ./delivery { BagCount, Delivery, Figure, Measure, Scheme, Tenths, is_likely_weight }
+import ./parcel { Parcel }
 import ./spelling { key_of, looks_blank }
 
 // With a space at its end, a waybill could pass for a new one. A bag weighs from 50 to 75 kg.
@@ -99,6 +100,24 @@ pub fn first_flaw(book: Book) -> Flaw? {
   }
 
   repeated_waybill(book)
+}
+
+// A mistake in the shipment or in a delivery of its cargo, whatever others the book has.
+pub fn first_flaw_aboard(book: Book, id: Int, cargo: [Parcel]) -> Flaw? {
+  if book.shipments.get(id) is some(shipment) and slip_in_shipment(shipment) is some(slip) {
+    return :shipment(id, slip)
+  }
+
+  spellings = book.holdings.map((other, held) => (other, key_of(held.delivery.waybill)))
+  for part in cargo {
+    if slip_in_delivery(part.delivery) is some(slip) { return :delivery(part.id, slip) }
+    waybill = key_of(part.delivery.waybill)
+    if spellings.first_where(it => it.0 != part.id and it.1 == waybill) is some((other, _)) {
+      return :delivery(part.id, :same_waybill_as(other))
+    }
+  }
+
+  none
 }
 
 fn slip_in_delivery(given: Delivery) -> Slip? {

@@ -1,8 +1,13 @@
 // The office's record of deliveries, lots and shipments, and every way that it can change.
 import json { Json }
+import time { Date }
+import ./audit { Flaw }
 import ./contract { Shipment }
 import ./delivery { Delivery }
 import ./holding { Holding, Place, count_at, place_of_bag }
+import ./issue { Issue, Voyage }
+import ./review { Term }
+import ./sailing { next_issue }
 import ./spelling { key_of }
 
 pub type Refusal =
@@ -14,12 +19,17 @@ pub type Refusal =
   | count_of_split_delivery
   | harmful_swap
   | into_sample
+  | sailed(shipment: Int)
+  | after_today
+  | flawed(Flaw)
+  | unmet(List<Term>)
 
 pub data Lot { shipment: Int? }
 
 // Each kind of thing is numbered from 1, and a deleted one's number isn't used again. Only the last
-// field has a default, or any JSON file would read as an empty book. A book that was saved before
-// there was such a field is the clerk's own.
+// two fields have defaults, or any JSON file would read as an empty book. A book that was saved
+// before there were such fields is the clerk's own, and has nothing sailed. `issues` is in the
+// order of issue.
 pub type Book {
   pub readonly holdings: Map<Int, Holding>,
   pub readonly lots: Map<Int, Lot>,
@@ -28,6 +38,7 @@ pub type Book {
   last_lot: Int,
   last_shipment: Int,
   pub readonly is_sample: Bool = false,
+  pub readonly issues: List<Issue> = [],
 }
   // No bag is stranded in a lot that has gone, and no lot in a shipment that has gone.
   claim every _, held in @holdings {
@@ -335,4 +346,17 @@ pub fn Book.remove_shipment(edit self, id: Int) {
   }
 
   @shipments.retain((other, _) => other != id)
+}
+
+pub fn Book.has_sailed(self, shipment: Int) -> Bool {
+  @issues.any(issue => issue.id == shipment and issue.stands())
+}
+
+// The shipment left on `day`, which becomes its shipping date. Returns the number of its new issue.
+pub fn Book.sail(edit self, id: Int, voyage: Voyage, day: Date, today: Date) -> Int {
+  issue = next_issue(self, id, voyage, day, today)
+  number = issue.number
+  @shipments[id] = issue.shipment
+  @issues.push(issue)
+  number
 }

@@ -3,6 +3,7 @@ import time { Date }
 import ./book { Book }
 import ./contract { Contract, Limit, Shipment }
 import ./delivery { BagCount, Certificate, Delivery, Figure, Measure, Readings, Scheme, Tenths }
+import ./issue { Voyage }
 
 pub fn day(text: Str) -> Date { Date.parse(text) else panic("that isn't a date") }
 
@@ -75,6 +76,36 @@ pub fn loaded(shipment: Shipment, aboard: [Delivery], stock: [Delivery] = []) ->
 pub fn limited(take shipment: Shipment, limit: Limit, most: Figure) -> Shipment {
   shipment.contract.limits[limit] = most
   shipment
+}
+
+// On 8 January 2027, S-1 is ready to sail with all of D-01 and bags 1–100 of D-02 in Lot 1.
+pub fn at_the_quay() -> Book {
+  var shipment = limited(order(200), :moisture, 7.5)
+  shipment.ships_on = day("2027-01-04")
+  shipment.contract.schemes = [:fairtrade]
+  deliveries = [sound(100), reading(sound(150), :moisture, 7.4)].map(given => Delivery {
+    ..certified(given, :fairtrade, from: "2026-01-01", until: "2027-01-05"),
+    received: day("2026-12-01"),
+  })
+
+  var book = loaded(shipment, [], deliveries)
+  for id in [1, 2] { book.move_bags(id, 100, :stock, :lot(1)) }
+  book
+}
+
+pub fn sail_on(edit book: Book, left: Str, id: Int = 1) -> Int {
+  book.sail(id, Voyage { vessel: "Volta Star", bill: "BL-77" }, day(left), day("2027-01-08"))
+}
+
+// The same book, after S-1 has left on 5 January.
+pub fn at_sea() -> Book {
+  var book = at_the_quay()
+  _ = sail_on(edit book, "2027-01-05")
+  book
+}
+
+pub fn delivery_in(book: Book, id: Int) -> Delivery {
+  book.holdings.get(id)?.delivery else panic("there's no such delivery")
 }
 
 pub type Digit = Int where 0 <= it <= 9

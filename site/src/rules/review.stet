@@ -117,6 +117,11 @@ pub fn is_ready(shipment: Shipment, cargo: [Parcel]) -> Bool {
   terms_of(shipment.contract).all(term => term.verdict(shipment, cargo) == :met)
 }
 
+// A term whose reading is missing isn't met.
+pub fn unmet_terms(shipment: Shipment, cargo: [Parcel]) -> List<Term> {
+  terms_of(shipment.contract).filter(term => term.verdict(shipment, cargo) != :met)
+}
+
 pub type Fault =
   | missing(Measure)
   | above(Limit, Figure)

@@ -6,6 +6,7 @@ import ./book { Refusal }
 import ./claims { Claim }
 import ./contract { Shipment }
 import ./delivery { Delivery, Measure, heaviest_bag, lightest_bag }
+import ./findings { term_name }
 import ./holding { BagRange, Place }
 import ./parcel { Parcel, total_bags, total_weight }
 import ./review { Status }
@@ -90,6 +91,11 @@ pub fn refusal(reason: Refusal) -> Text {
     :waybill_taken(waybill) => "Waybill {waybill} is already in the book."
     :count_of_split_delivery =>
       "This delivery is split. Bring its bags together before you change their count."
+    :sailed(id) => "S-{id} has sailed, so it can't change, and no bag or lot can leave or join it."
+    :after_today => "The day it left can't be after today."
+    :flawed(found) => "{flaw(found)} Correct that before the shipment sails."
+    :unmet(terms) => "On that day, these terms of the contract aren't met: "
+      + "{terms.map(term => term_name(term)).join(", ")}."
   }
 }
 
