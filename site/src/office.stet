@@ -221,9 +221,10 @@ pub fn save_shipment(existing: (Int, Shipment)?, entered: Shipment) {
   }
 
   change(newest => {
+    newest.refuse_if_sailed(id)
     if newest.shipments.get(id) != seen { fail Refusal.changed }
     newest.amend_shipment(id, entered)
   })
 }
 
-fn complain(refusal: Refusal) { toasts.show(words.refusal(refusal), kind: :error) }
+pub fn complain(refusal: Refusal) { toasts.show(words.refusal(refusal), kind: :error) }

@@ -20,6 +20,7 @@ pub type Refusal =
   | harmful_swap
   | into_sample
   | sailed(shipment: Int)
+  | sailed_bags(shipment: Int)
   | after_today
   | flawed(Flaw)
   | unmet(List<Term>)
@@ -192,6 +193,7 @@ pub fn Book.correct(edit self, id: Int, delivery: Delivery) {
   claim has_same_groups(old self, self)
 
   held = @holdings.get(id) else fail Refusal.gone
+  if not held.delivery.is_same_load(delivery) { @refuse_if_bags_sailed(id) }
   if (@with_waybill(delivery.waybill) else id) != id {
     fail Refusal.waybill_taken(delivery.waybill)
   }
@@ -200,10 +202,12 @@ pub fn Book.correct(edit self, id: Int, delivery: Delivery) {
 }
 
 pub fn Book.remove_delivery(edit self, id: Int) {
-  claim not @holdings.has(id)
+  claim fails == has_sailed_bags(old self, id)
+  claim if fails { identical(self, old self) } else { not @holdings.has(id) }
   claim every other: Int { other == id or is_untouched(old self, self, other) }
   claim has_same_groups(old self, self)
 
+  @refuse_if_bags_sailed(id)
   @holdings.retain((other, _) => other != id)
 }
 
@@ -211,9 +215,11 @@ pub fn Book.move_bags(edit self, id: Int, bags: Int, from: Place, to: Place) {
   claim has_same_bags(old self, self)
   claim if fails { identical(self, old self) }
 
-  // A move is made whenever the bags are there and have somewhere to go, and it moves just those.
+  // A move is made whenever the bags are there and have somewhere to go, unless either place has
+  // sailed. It moves just those bags.
   claim succeeds
     == (from != to
+      and not (is_at_sea(old self, from) or is_at_sea(old self, to))
       and (if to is :lot(lot) { @lots.has(lot) })
       and 1 <= bags <= bags_of(old self, id, from))
   claim if succeeds {
@@ -229,6 +235,8 @@ pub fn Book.move_bags(edit self, id: Int, bags: Int, from: Place, to: Place) {
 
   claim has_same_groups(old self, self)
 
+  @refuse_if_sailed(@shipment_at(from))
+  @refuse_if_sailed(@shipment_at(to))
   if from == to { fail Refusal.same_place }
   if to is :lot(lot) and not @lots.has(lot) { fail Refusal.gone }
   edit held = @holdings.get(id) else fail Refusal.gone
@@ -239,7 +247,7 @@ pub fn Book.move_bags(edit self, id: Int, bags: Int, from: Place, to: Place) {
 pub fn Book.add_lot(edit self, shipment: Int?) -> Int {
   claim identical(@holdings, old @holdings)
   claim identical(@shipments, old @shipments)
-  claim succeeds == (if shipment is some(id) { @shipments.has(id) })
+  claim succeeds == (if shipment is some(id) { is_in_port(old self, id) })
   claim if fails { identical(self, old self) }
   claim if succeeds {
     not (old @lots).has(result) and @lots.get(result) == Lot { shipment } and every other: Int {
@@ -248,6 +256,7 @@ pub fn Book.add_lot(edit self, shipment: Int?) -> Int {
   }
 
   if shipment is some(id) and not @shipments.has(id) { fail Refusal.gone }
+  @refuse_if_sailed(shipment)
   @last_lot += 1
   @lots[@last_lot] = Lot { shipment }
   @last_lot
@@ -256,24 +265,33 @@ pub fn Book.add_lot(edit self, shipment: Int?) -> Int {
 pub fn Book.move_lot(edit self, lot: Int, shipment: Int?) {
   claim identical(@holdings, old @holdings)
   claim identical(@shipments, old @shipments)
-  claim succeeds == ((old @lots).has(lot) and if shipment is some(id) { @shipments.has(id) })
+  claim succeeds
+    == ((old @lots).has(lot)
+      and not is_at_sea(old self, :lot(lot))
+      and if shipment is some(id) { is_in_port(old self, id) })
   claim if fails { identical(self, old self) } else { @lots.get(lot) == Lot { shipment } }
   claim every other: Int { other == lot or @lots.get(other) == (old @lots).get(other) }
 
   if not @lots.has(lot) { fail Refusal.gone }
   if shipment is some(id) and not @shipments.has(id) { fail Refusal.gone }
+  @refuse_if_sailed(@shipment_at(:lot(lot)))
+  @refuse_if_sailed(shipment)
   @lots[lot] = Lot { shipment }
 }
 
 // The lot's bags go back to stock.
 pub fn Book.break_up_lot(edit self, lot: Int) {
   claim has_same_bags(old self, self)
-  claim every id: Int {
-    bags_of(self, id, :stock) == bags_of(old self, id, :stock) + bags_of(old self, id, :lot(lot))
+  claim fails == is_at_sea(old self, :lot(lot))
+  claim if fails { identical(self, old self) }
+  claim if succeeds {
+    every id: Int {
+      bags_of(self, id, :stock) == bags_of(old self, id, :stock) + bags_of(old self, id, :lot(lot))
+    }
   }
 
   // The lot goes, and every other keeps its bags and its shipment.
-  claim not @lots.has(lot)
+  claim if succeeds { not @lots.has(lot) }
   claim every other: Int { other == lot or is_same_lot(old self, self, other) }
   claim every id: Int {
     bags_of(old self, id, :lot(lot)) > 0 or is_untouched(old self, self, id)
@@ -281,6 +299,7 @@ pub fn Book.break_up_lot(edit self, lot: Int) {
 
   claim identical(@shipments, old @shipments)
 
+  @refuse_if_sailed(@shipment_at(:lot(lot)))
   for _, edit held in @holdings {
     invariant every id: Int {
       @holdings.get(id)?.delivery == (old @holdings).get(id)?.delivery
@@ -319,28 +338,33 @@ pub fn Book.add_shipment(edit self, shipment: Shipment) -> Int {
 pub fn Book.amend_shipment(edit self, id: Int, shipment: Shipment) {
   claim identical(@holdings, old @holdings)
   claim identical(@lots, old @lots)
-  claim succeeds == (old @shipments).has(id)
+  claim succeeds == is_in_port(old self, id)
   claim if fails { identical(self, old self) } else { @shipments.get(id) == shipment }
   claim every other: Int {
     other == id or @shipments.get(other) == (old @shipments).get(other)
   }
 
   if not @shipments.has(id) { fail Refusal.gone }
+  @refuse_if_sailed(id)
   @shipments[id] = shipment
 }
 
 // The shipment's lots stay whole, and wait for another.
 pub fn Book.remove_shipment(edit self, id: Int) {
   claim identical(@holdings, old @holdings)
-  claim every number, was in old @lots {
-    @lots.get(number) == if was.shipment == id { Lot { shipment: none } } else { was }
+  claim fails == (old self).has_sailed(id)
+  claim if fails { identical(self, old self) } else { not @shipments.has(id) }
+  claim if succeeds {
+    every number, was in old @lots {
+      @lots.get(number) == if was.shipment == id { Lot { shipment: none } } else { was }
+    }
   }
 
-  claim not @shipments.has(id)
   claim every other: Int {
     other == id or @shipments.get(other) == (old @shipments).get(other)
   }
 
+  @refuse_if_sailed(id)
   for _, edit lot in @lots {
     if lot.shipment == id { lot.shipment = none }
   }
@@ -350,6 +374,43 @@ pub fn Book.remove_shipment(edit self, id: Int) {
 
 pub fn Book.has_sailed(self, shipment: Int) -> Bool {
   @issues.any(issue => issue.id == shipment and issue.stands())
+}
+
+// The shipment is in the book, and hasn't sailed.
+pub spec fn is_in_port(book: Book, id: Int) -> Bool {
+  book.shipments.has(id) and not book.has_sailed(id)
+}
+
+// The place is a lot in a shipment that has sailed.
+pub spec fn is_at_sea(book: Book, place: Place) -> Bool {
+  place is :lot(lot) and book.lots.get(lot)?.shipment is some(id) and book.has_sailed(id)
+}
+
+spec fn has_sailed_bags(book: Book, id: Int) -> Bool {
+  book.holdings.get(id) is some(held) and any run in held.runs { is_at_sea(book, run.place) }
+}
+
+fn Book.shipment_at(self, place: Place) -> Int? {
+  if place is :lot(lot) { @lots.get(lot)?.shipment } else { none }
+}
+
+// The shipment that the bags in this place have sailed in, if they have.
+pub fn Book.sailed_from(self, place: Place) -> Int? {
+  id = try @shipment_at(place)
+  if @has_sailed(id) { id } else { none }
+}
+
+pub fn Book.refuse_if_sailed(self, shipment: Int?) {
+  if shipment is some(id) and @has_sailed(id) { fail Refusal.sailed(id) }
+}
+
+pub fn Book.refuse_if_bags_sailed(self, delivery: Int) {
+  claim fails == has_sailed_bags(self, delivery)
+
+  held = @holdings.get(delivery) else return
+  for run in held.runs {
+    if @sailed_from(run.place) is some(id) { fail Refusal.sailed_bags(id) }
+  }
 }
 
 // The shipment left on `day`, which becomes its shipping date. Returns the number of its new issue.

@@ -87,6 +87,11 @@ pub data Delivery {
 
 pub Delivery is Json
 
+// These are the facts that can't be corrected once any of the bags have sailed.
+pub fn Delivery.is_same_load(self, other: Delivery) -> Bool {
+  @waybill == other.waybill and @bags == other.bags and @weight == other.weight
+}
+
 // A reading in tenths. Each claim that uses this says too that the reading is there.
 pub spec fn tenths_of(delivery: Delivery, measure: Measure) -> Int {
   delivery.readings.get(measure)?.units else 0

@@ -11,7 +11,7 @@ import ./review { is_ready, unmet_terms }
 // The list that the shipment gets if it left on `day`. Fails if it may not sail.
 pub fn next_issue(book: Book, id: Int, voyage: Voyage, day: Date, today: Date) -> Issue {
   planned = book.shipments.get(id) else fail Refusal.gone
-  if book.has_sailed(id) { fail Refusal.sailed(id) }
+  book.refuse_if_sailed(id)
   if day > today { fail Refusal.after_today }
   (shipment, cargo) = (Shipment { ..planned, ships_on: day }, cargo_of(book, id))
   if first_flaw_aboard(book, id, cargo) is some(flaw) { fail Refusal.flawed(flaw) }

@@ -1,5 +1,8 @@
 import json
-import ./fixtures { at_sea, at_the_quay, day, delivery_in, reading, sail_on, sound }
+import ./delivery { Delivery }
+import ./filling { pack_lot, plan_filling }
+import ./fixtures { at_sea, at_the_quay, day, delivery_in, order, reading, sail_on, sound }
+import ./swaps { Swap, make_swaps }
 import ./words
 
 test "sailing sets the shipping date, and issues a list of the cargo as it is" {
@@ -65,4 +68,49 @@ test objection_with {
   "WB-3", "wb-2"      => "D-02 has the same waybill as D-03."
   "WB-4", "WB-3"      => ""
   "562.5", "5625.0"   => ""
+}
+
+test "no bag or lot leaves or joins a sailed shipment, which can't be edited or deleted" {
+  var book = at_sea()
+  (other, waiting) = (book.add_shipment(order(5)), book.add_lot(none))
+  before = copy book
+  expect book.move_bags(1, 1, :lot(1), :stock) fails Refusal.sailed(1)
+  expect book.move_bags(2, 1, :stock, :lot(1)) fails Refusal.sailed(1)
+  expect book.move_lot(1, each(none, some(other))) fails Refusal.sailed(1)
+  expect book.move_lot(waiting, 1) fails Refusal.sailed(1)
+  expect book.add_lot(1) fails Refusal.sailed(1)
+  expect book.break_up_lot(1) fails Refusal.sailed(1)
+  expect book.amend_shipment(1, order(200)) fails Refusal.sailed(1)
+  expect book.remove_shipment(1) fails Refusal.sailed(1)
+  swap = Swap { lot: 1, outgoing: 1, incoming: 2, bags: 1 }
+  expect make_swaps(edit book, 1, [swap]) fails Refusal.sailed(1)
+  expect book == before
+}
+
+test "a delivery with sailed bags stays, and keeps its waybill, count and weight" {
+  var book = at_sea()
+  id = each(1, 2)
+  given = delivery_in(book, id)
+  expect book.remove_delivery(id) fails Refusal.sailed_bags(1)
+  for changed in [
+    Delivery { ..given, waybill: given.waybill.lower_ascii() },
+    Delivery { ..given, bags: given.bags + 1 },
+    Delivery { ..given, weight: given.weight + 0.1 },
+  ] {
+    expect book.correct(id, changed) fails Refusal.sailed_bags(1)
+  }
+
+  expect book == at_sea()
+  book.correct(id, Delivery { ..given, society: "Odo" })
+  expect delivery_in(book, id).society == "Odo" and book.issues == at_sea().issues
+}
+
+test "filling offers just the bags that stayed behind, and they move as before" {
+  var book = at_sea()
+  id = book.add_shipment(Shipment { ..order(100), ships_on: day("2027-01-20") })
+  lot = pack_lot(edit book, id, plan_filling(book, id))
+  expect cargo_of(book, id).map(part => (part.id, words.bag_numbers(part.ranges)))
+    == [(2, "101–150")]
+  book.break_up_lot(lot)
+  expect book.holdings == at_sea().holdings
 }

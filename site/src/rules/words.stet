@@ -92,6 +92,8 @@ pub fn refusal(reason: Refusal) -> Text {
     :count_of_split_delivery =>
       "This delivery is split. Bring its bags together before you change their count."
     :sailed(id) => "S-{id} has sailed, so it can't change, and no bag or lot can leave or join it."
+    :sailed_bags(id) => "Bags of this delivery have sailed in S-{id}. "
+      + "It can't be deleted, and its waybill, count and weight can't change."
     :after_today => "The day it left can't be after today."
     :flawed(found) => "{flaw(found)} Correct that before the shipment sails."
     :unmet(terms) => "On that day, these terms of the contract aren't met: "

@@ -70,6 +70,7 @@ pub view ParcelDetails(part: Parcel, line: Line) {
 action ask_to_delete(id: Int, bags: Int) {
   skip if running
 
+  office.book.refuse_if_bags_sailed(id) catch refusal { return office.complain(refusal) }
   detail = "That takes {words.bags(bags)} out of the book, wherever they are."
   if await dialog.confirm(
     "Delete {words.delivery_code(id)}?",
@@ -77,7 +78,7 @@ action ask_to_delete(id: Int, bags: Int) {
     accept: "Delete",
     is_destructive: true,
   ) {
-    office.change(book => book.remove_delivery(id))
+    office.change(book => book.remove_delivery(id)) catch refusal { office.complain(refusal) }
   }
 }
 

@@ -59,6 +59,6 @@ action ask_to_delete(id: Int) {
 
   detail = "Its lots stay whole, and wait for another shipment."
   if await dialog.confirm("Delete S-{id}?", detail, accept: "Delete", is_destructive: true) {
-    office.change(book => book.remove_shipment(id))
+    office.change(book => book.remove_shipment(id)) catch refusal { office.complain(refusal) }
   }
 }
