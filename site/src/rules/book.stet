@@ -5,7 +5,7 @@ import ./audit { Flaw }
 import ./contract { Shipment }
 import ./delivery { Delivery }
 import ./holding { Holding, Place, count_at, place_of_bag }
-import ./issue { Issue, Voyage }
+import ./issue { Cancellation, Issue, Voyage }
 import ./review { Term }
 import ./sailing { next_issue }
 import ./spelling { key_of }
@@ -420,4 +420,11 @@ pub fn Book.sail(edit self, id: Int, voyage: Voyage, day: Date, today: Date) -> 
   @shipments[id] = issue.shipment
   @issues.push(issue)
   number
+}
+
+// `seen` is the list that the clerk means, so one that another tab has issued since isn't
+// cancelled.
+pub fn Book.cancel_sailing(edit self, seen: Issue, cancellation: Cancellation) {
+  at = @issues.find_where(issue => issue.stands() and issue == seen) else fail Refusal.changed
+  @issues[at].cancelled = cancellation
 }

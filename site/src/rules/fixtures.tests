@@ -3,7 +3,7 @@ import time { Date }
 import ./book { Book }
 import ./contract { Contract, Limit, Shipment }
 import ./delivery { BagCount, Certificate, Delivery, Figure, Measure, Readings, Scheme, Tenths }
-import ./issue { Voyage }
+import ./issue { Cancellation, Voyage }
 
 pub fn day(text: Str) -> Date { Date.parse(text) else panic("that isn't a date") }
 
@@ -102,6 +102,12 @@ pub fn at_sea() -> Book {
   var book = at_the_quay()
   _ = sail_on(edit book, "2027-01-05")
   book
+}
+
+// Cancels the sailing that was issued last.
+pub fn call_back(edit book: Book) {
+  last = copy book.issues[book.issues.size - 1]
+  book.cancel_sailing(last, Cancellation { day: day("2027-01-08"), reason: "Wrong readings" })
 }
 
 pub fn delivery_in(book: Book, id: Int) -> Delivery {

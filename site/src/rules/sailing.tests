@@ -1,7 +1,10 @@
 import json
 import ./delivery { Delivery }
 import ./filling { pack_lot, plan_filling }
-import ./fixtures { at_sea, at_the_quay, day, delivery_in, order, reading, sail_on, sound }
+import ./fixtures {
+  at_sea, at_the_quay, call_back, day, delivery_in, order, reading, sail_on, sound,
+}
+import ./issue { Cancellation }
 import ./swaps { Swap, make_swaps }
 import ./words
 
@@ -113,4 +116,31 @@ test "filling offers just the bags that stayed behind, and they move as before" 
     == [(2, "101–150")]
   book.break_up_lot(lot)
   expect book.holdings == at_sea().holdings
+}
+
+test "cancelling only marks the list, which outlasts its shipment and deliveries" {
+  var book = at_sea()
+  call_back(edit book)
+  mark = Cancellation { day: day("2027-01-08"), reason: "Wrong readings" }
+  marked: List<Issue> = [Issue { ..at_sea().issues[0], cancelled: mark }]
+  expect book.issues == marked and not book.has_sailed(1)
+  expect (book.holdings, book.lots, book.shipments)
+    == (at_sea().holdings, at_sea().lots, at_sea().shipments)
+  book.remove_shipment(1)
+  book.remove_delivery(1)
+  book.break_up_lot(1)
+  expect book.issues == marked
+}
+
+test "each shipment counts its own issues, and only the list that was seen is cancelled" {
+  var book = at_sea()
+  call_back(edit book)
+  expect call_back(edit book) fails Refusal.changed
+  expect sail_on(edit book, "2027-01-05") == 2
+  mark = Cancellation { day: day("2027-01-09"), reason: "Late" }
+  expect book.cancel_sailing(at_sea().issues[0], mark) fails Refusal.changed
+  other = book.add_shipment(order(50))
+  _ = pack_lot(edit book, other, plan_filling(book, other))
+  expect sail_on(edit book, "2027-01-08", id: other) == 1
+  expect book.issues.map(issue => issue.stands()) == [false, true, true]
 }
