@@ -7,6 +7,7 @@ import unicode
 import ./book { Book, has_distinct_waybills, has_same_bags }
 import ./contract { Limit, Shipment }
 import ./delivery { BagCount, Delivery, Figure, Measure, Scheme, Tenths, is_likely_weight }
+import ./issue_audit { first_flawed_issue }
 import ./parcel { Parcel }
 import ./spelling { key_of, looks_blank }
 
@@ -53,14 +54,26 @@ pub type Slip =
   | impossible_limit(Limit, Figure)
   | unnumbered(Scheme)
   | ends_before_start(Scheme)
+  | out_of_turn
+  | issued_before_sailing
+  | unmet_contract
+  | false_claim
 
-pub type Flaw = delivery(Int, Slip) | shipment(Int, Slip)
+pub type Flaw =
+  | delivery(Int, Slip)
+  | shipment(Int, Slip)
+  | issue(shipment: Int, number: Int, slip: Slip)
+  | unlike_its_list(shipment: Int)
+
+spec fn has_sound_issues(book: Book) -> Bool { first_flawed_issue(book) is none }
 
 pub type BadBackup = unreadable | flawed(Flaw)
 
 pub fn read_backup(text: Str) -> Book {
   claim if succeeds { is_sound(result) }
-  claim if json.try_decode<Book>(text) is some(saved) and is_sound(saved) {
+  claim if json.try_decode<Book>(text) is some(saved)
+      and is_sound(saved)
+      and has_sound_issues(saved) {
     succeeds and identical(result, saved)
   } else {
     fails
@@ -89,7 +102,7 @@ fn why_unreadable(text: Str) -> BadBackup {
 }
 
 pub fn first_flaw(book: Book) -> Flaw? {
-  claim (result is none) == is_sound(book)
+  claim (result is none) == (is_sound(book) and has_sound_issues(book))
 
   for id, held in book.holdings {
     if slip_in_delivery(held.delivery) is some(slip) { return :delivery(id, slip) }
@@ -99,7 +112,8 @@ pub fn first_flaw(book: Book) -> Flaw? {
     if slip_in_shipment(shipment) is some(slip) { return :shipment(id, slip) }
   }
 
-  repeated_waybill(book)
+  if repeated_waybill(book) is some(flaw) { return flaw }
+  first_flawed_issue(book)
 }
 
 // A mistake in the shipment or in a delivery of its cargo, whatever others the book has.
@@ -120,7 +134,7 @@ pub fn first_flaw_aboard(book: Book, id: Int, cargo: [Parcel]) -> Flaw? {
   none
 }
 
-fn slip_in_delivery(given: Delivery) -> Slip? {
+pub fn slip_in_delivery(given: Delivery) -> Slip? {
   claim (result is none) == is_sound_delivery(given)
 
   if looks_blank(given.waybill) { return :blank("waybill") }
@@ -140,7 +154,7 @@ fn slip_in_delivery(given: Delivery) -> Slip? {
   none
 }
 
-fn slip_in_shipment(given: Shipment) -> Slip? {
+pub fn slip_in_shipment(given: Shipment) -> Slip? {
   claim (result is none) == is_sound_shipment(given)
 
   if looks_blank(given.buyer) { return :blank("buyer") }

@@ -112,6 +112,9 @@ pub fn flaw(found: Flaw) -> Text {
   match found {
     :delivery(id, made) => "{delivery_code(id)} has {slip(made)}."
     :shipment(id, made) => "S-{id} has {slip(made)}."
+    :issue(id, number, made) => "Issue {number} of S-{id}'s packing list has {slip(made)}."
+    :unlike_its_list(id) =>
+      "S-{id} has sailed, but its bags or details differ from its packing list."
   }
 }
 
@@ -127,6 +130,10 @@ fn slip(made: Slip) -> Text {
       "a limit of {most}{limit.measure.unit} on {limit.label.lower_ascii()}"
     :unnumbered(scheme) => "no number on its {scheme.label} certificate"
     :ends_before_start(scheme) => "an end before the start on its {scheme.label} certificate"
+    :out_of_turn => "the wrong number, or follows one that isn't cancelled"
+    :issued_before_sailing => "a shipping date after its date of issue"
+    :unmet_contract => "a cargo that doesn't meet its contract"
+    :false_claim => "a claim that isn't true of every bag"
   }
 }
 

@@ -61,7 +61,12 @@ view Notice() {
     </p>
   } else if office.flaw is some(found) {
     <p class="notice" role="alert">
-      "{words.flaw(found)} Edit or delete it, or a backup of this book can't be restored."
+      "{words.flaw(found)} "
+      if found is (:delivery(_, _) | :shipment(_, _)) {
+        "Edit or delete it, or a backup of this book can't be restored."
+      } else {
+        "A backup of this book can't be restored until that's mended in the file."
+      }
     </p>
   } else if office.book.holdings.is_empty() and not office.book.is_sample {
     <p class="notice">

@@ -1,0 +1,87 @@
+// Finds an issued list that no sailing would have made, in a book that came from a file.
+import ./audit { Flaw, Slip, slip_in_delivery, slip_in_shipment }
+import ./book { Book }
+import ./holding { BagRange }
+import ./issue { Issue }
+import ./parcel { Parcel, cargo_of }
+import ./review { is_ready }
+import ./spelling { looks_blank }
+
+pub fn first_flawed_issue(book: Book) -> Flaw? {
+  for at, issue in book.issues {
+    if issue.stands() and not agrees_with(book, issue) { return :unlike_its_list(issue.id) }
+    if slip_in_issue(issue, book.issues[..at]) is some(slip) {
+      return :issue(issue.id, issue.number, slip)
+    }
+  }
+
+  none
+}
+
+fn slip_in_issue(issue: Issue, earlier: [Issue]) -> Slip? {
+  (shipment, cargo) = (issue.shipment, issue.cargo)
+  if looks_blank(issue.voyage.vessel) { return :blank("vessel") }
+  if looks_blank(issue.voyage.bill) { return :blank("bill of lading") }
+  if issue.cancelled is some(mark) and looks_blank(mark.reason) {
+    return :blank("reason for its cancellation")
+  }
+
+  if issue.number != earlier.count(other => other.id == issue.id) + 1
+      or earlier.any(other => other.id == issue.id and other.stands()) {
+    return :out_of_turn
+  }
+
+  if shipment.ships_on > issue.issued_on { return :issued_before_sailing }
+  if slip_in_shipment(shipment) is some(slip) { return slip }
+  for part in cargo {
+    if slip_in_delivery(part.delivery) is some(slip) { return slip }
+  }
+
+  if not is_ready(shipment, cargo) { return :unmet_contract }
+
+  // A list keeps its region and grade, even if the tables that gave them are corrected one day.
+  for said in issue.claims {
+    if said is not (:region(_) | :grade(_)) and not said.survives(cargo, shipment.ships_on) {
+      return :false_claim
+    }
+  }
+
+  none
+}
+
+// The book has the shipment as it's listed, with the very same bags.
+fn agrees_with(book: Book, issue: Issue) -> Bool {
+  cargo = cargo_of(book, issue.id)
+  if book.shipments.get(issue.id) != issue.shipment or cargo.size != issue.cargo.size {
+    return false
+  }
+
+  for at, part in cargo {
+    if not are_same_bags(part, issue.cargo[at]) { return false }
+  }
+
+  true
+}
+
+fn are_same_bags(part: Parcel, listed: Parcel) -> Bool {
+  (part.id, part.place, part.bags, part.weight)
+      == (listed.id, listed.place, listed.bags, listed.weight)
+    and part.delivery.is_same_load(listed.delivery)
+    and joined(part.ranges) == joined(listed.ranges)
+}
+
+// A file that was mended by hand can have "1–4, 5–9", which the delivery's next move makes "1–9".
+fn joined(ranges: [BagRange]) -> List<BagRange> {
+  var whole = List<BagRange>()
+  for range in ranges {
+    if whole.last() is some(before)
+        and before.first <= before.last < range.first <= range.last
+        and before.last + 1 == range.first {
+      whole[whole.size - 1].last = range.last
+    } else {
+      whole.push(range)
+    }
+  }
+
+  whole
+}
