@@ -1,6 +1,7 @@
 // Steps and questions that the page's tests share.
 import json
 import test_tabs { BrowserTab, css, open_blank_tab }
+import ./rules/book { Book }
 import ./rules/fixtures { day }
 import ./rules/sample { sample_book }
 
@@ -26,6 +27,8 @@ pub fn open_saved(text: Str) -> BrowserTab {
   tab.reload()
   tab
 }
+
+pub fn open_book(book: Book) -> BrowserTab { open_saved(json.encode(book)) }
 
 // The sample's cocoa and contracts, as the page saved them before it marked the sample. That makes
 // them the clerk's own.

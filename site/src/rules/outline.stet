@@ -27,7 +27,8 @@ pub fn node_at(place: Place) -> Node {
 }
 
 // Certificates are judged on `day`, which is the shipping date, or today outside a shipment.
-// `blamed` has those of the parcels that spoil their shipment's contract.
+// `blamed` has those of the parcels that spoil their shipment's contract. A line that has sailed
+// isn't drawn in the outline, but Deliveries still lists its parcels.
 pub data Line {
   node: Node,
   parent: Node? = none,
@@ -36,6 +37,7 @@ pub data Line {
   day: Date,
   blamed: List<Spoiler> = [],
   status: Status? = none,
+  sailed_in: Int? = none,
 }
 
 // A shipment's line has the shipment's own cargo, and judges it by its contract on its shipping
@@ -45,6 +47,7 @@ spec fn is_faithful(book: Book, line: Line) -> Bool {
   shipment = book.shipments.get(id) else return false
   is_cargo_of(book, id, line.parcels)
     and line.day == shipment.ships_on
+    and (line.sailed_in is not none) == book.has_sailed(id)
     and (line.status == some(:ready)) == meets_contract(shipment, line.parcels)
 }
 
@@ -64,6 +67,7 @@ pub fn lines_of(book: Book, today: Date) -> Map<Text, Line> {
       day: shipment.ships_on,
       blamed: spoilers(shipment, cargo),
       status: status_of(shipment, cargo),
+      sailed_in: if book.has_sailed(id) { id } else { none },
     }
 
     lines.append(top.with_lots(book.lots_in(id)))
@@ -120,22 +124,39 @@ fn Line.with_parcels(self) -> List<Line> {
 
 fn Line.child(self, node: Node, title: Str, parcels: [Parcel]) -> Line {
   blamed = @blamed.filter(spoiler => parcels.has(spoiler.parcel))
-  Line { node, parent: @node, title, parcels, day: @day, blamed }
+  Line { node, parent: @node, title, parcels, day: @day, blamed, sailed_in: @sailed_in }
+}
+
+// The lines that the outline draws, which are the only places that bags can be moved to.
+pub fn unsailed(lines: Map<Text, Line>) -> List<Line> {
+  var drawn = List<Line>()
+  for _, line in lines {
+    if line.sailed_in is none { drawn.push(line) }
+  }
+
+  drawn
 }
 
 // The line for this node. If that has gone, it's the same delivery elsewhere, or else the first.
+// Sailed bags can still be selected, so that their delivery can be corrected.
 pub fn nearest_line(lines: Map<Text, Line>, node: Node?) -> Line {
-  if node is some(wanted) and lines.get(wanted.id()) is some(line) { return line }
-  listed = lines.values()
+  if node is some(wanted)
+      and lines.get(wanted.id()) is some(line)
+      and (line.sailed_in is none or wanted is :parcel(_, _)) {
+    return line
+  }
+
+  listed = unsailed(lines)
   some(:parcel(id, _)) = node else return listed[0]
   listed.first_where(line => line.node is :parcel(other, _) and other == id) else listed[0]
 }
 
 // Where all the bags are. The total is from the waybills, so a reader can check the parts by it.
 pub fn tally(book: Book, lines: Map<Text, Line>) -> Text {
-  var shipped = 0, waiting = 0, stock = 0
+  var sailed = 0, shipped = 0, waiting = 0, stock = 0
   for _, line in lines {
     match line.node {
+      :shipment(_) if line.sailed_in is not none => sailed += total_bags(line.parcels)
       :shipment(_) => shipped += total_bags(line.parcels)
       :waiting => waiting += total_bags(line.parcels)
       :stock => stock += total_bags(line.parcels)
@@ -144,6 +165,7 @@ pub fn tally(book: Book, lines: Map<Text, Line>) -> Text {
   }
 
   received = book.holdings.values().sum(held => Int(held.delivery.bags))
-  "{words.bags(received)}: {shipped.with_commas()} in shipments, "
+  gone: Text = if sailed > 0 { "{sailed.with_commas()} sailed, " } else { "" }
+  "{words.bags(received)}: {gone}{shipped.with_commas()} in shipments, "
     + "{waiting.with_commas()} waiting, {stock.with_commas()} in stock"
 }

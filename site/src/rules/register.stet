@@ -27,7 +27,7 @@ pub data RegisterRow {
 pub RegisterRow is fields.Fields
 
 pub fn register_of(book: Book) -> List<RegisterRow> {
-  book.holdings.keys().flat_map(id => parts_of(book, id)).map(part => row_of(part))
+  book.holdings.keys().flat_map(id => parts_of(book, id)).map(part => row_of(book, part))
 }
 
 pub fn parcels_in(lines: Map<Text, Line>, rows: [RegisterRow]) -> List<Parcel> {
@@ -39,14 +39,14 @@ pub fn parcels_in(lines: Map<Text, Line>, rows: [RegisterRow]) -> List<Parcel> {
   parcels
 }
 
-fn row_of(part: Parcel) -> RegisterRow {
+fn row_of(book: Book, part: Parcel) -> RegisterRow {
   given = part.delivery
   RegisterRow {
     line: Node.parcel(part.id, part.place).id(),
     delivery: words.delivery_name(part),
     waybill: given.waybill,
     district: given.district,
-    place: words.place(part.place),
+    place: words.whereabouts(book, part.place),
     received: given.received,
     bags: part.bags,
     weight: Tenths.units(part.weight),

@@ -2,7 +2,7 @@
 import time { Date }
 import zone
 import ./audit { BadBackup, Flaw, Slip }
-import ./book { Refusal }
+import ./book { Book, Refusal }
 import ./claims { Claim }
 import ./contract { Shipment }
 import ./delivery { Delivery, Measure, heaviest_bag, lightest_bag }
@@ -23,6 +23,10 @@ pub fn place(at: Place) -> Text {
     :stock => "Unassigned stock"
     :lot(id) => "Lot {id}"
   }
+}
+
+pub fn whereabouts(book: Book, at: Place) -> Text {
+  if book.sailed_from(at) is some(id) { "Sailed in S-{id}" } else { place(at) }
 }
 
 pub fn bags(count: Int) -> Text { count.with_noun("bag", "bags") }

@@ -13,6 +13,7 @@ pub view LotDetails(id: Int, line: Line) {
       <menus.Menu>
         view label() { <Icon name={icons.ship}/>"Move lot" }
         for target, shipment in office.book.shipments key target {
+          if office.book.has_sailed(target) { continue }
           <menus.MenuItem
             disabled={line.parent == some(:shipment(target))}
             on.click={office.regroup(:lot(id, target))}

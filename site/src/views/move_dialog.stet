@@ -1,7 +1,7 @@
 // Moves some or all of a parcel's bags, and says beforehand which claims that would cost.
 import widgets/dialog
 import ../office
-import ../rules/outline { Line, node_at }
+import ../rules/outline { Line, node_at, unsailed }
 import ../rules/parcel { Parcel }
 import ../rules/regrouping { destination_at, loss_from_move }
 import ../rules/words
@@ -11,7 +11,7 @@ pub view MoveDialog(part: Parcel, on.close) {
   var target_id = ""
   var problem: Text? = none
 
-  live targets = office.lines.values()
+  live targets = unsailed(office.lines)
     .filter(line => destination_at(line.node) is not none and line.node != node_at(part.place))
   live target: Line? = office.lines.get(@target_id)
 

@@ -8,14 +8,14 @@ import widgets/toasts
 import ../office
 import ../rules/blend { combined }
 import ../rules/claims
-import ../rules/outline { Line, tally }
+import ../rules/outline { Line, tally, unsailed }
 import ../rules/parcel { total_bags }
 import ../rules/regrouping { Regrouping, drop_into }
 import ./marks { GradeMark, OriginMark, SchemeMarks, StatusBadge }
 
 pub view OutlinePane() {
   live content =
-    trees.from_records(office.lines.values(), line => item_of(line), line => line.parent?.id())
+    trees.from_records(unsailed(office.lines), line => item_of(line), line => line.parent?.id())
   live tree = tree_view.tree(
     @content,
     selected: office.selected.node.id(),

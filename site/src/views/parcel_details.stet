@@ -22,9 +22,11 @@ pub view ParcelDetails(part: Parcel, line: Line) {
       </p>
     </hgroup>
     <div class="row">
-      <button on.click={dialogs.open(:move(part.id, part.place))}>
-        <Icon name={icons.split}/>"Move or split"
-      </button>
+      if line.sailed_in is none {
+        <button on.click={dialogs.open(:move(part.id, part.place))}>
+          <Icon name={icons.split}/>"Move or split"
+        </button>
+      }
       <button on.click={dialogs.open(:edit_delivery(part.id))}>
         <Icon name={icons.pencil}/>"Edit"
       </button>
@@ -38,7 +40,7 @@ pub view ParcelDetails(part: Parcel, line: Line) {
       </button>
     </div>
   </header>
-  if line.blamed.first() is some(spoiler) {
+  if line.sailed_in is none and line.blamed.first() is some(spoiler) {
     <div class="alert danger">
       <div>
         <strong>"These bags spoil their shipment's contract."</strong>
@@ -92,10 +94,10 @@ view Whereabouts(part: Parcel) {
         <li>
           <div>
             if other.place == part.place {
-              <strong>{words.place(other.place)}</strong>
+              <strong>{words.whereabouts(office.book, other.place)}</strong>
             } else {
               <button class="link" on.click={office.select(:parcel(other.id, other.place))}>
-                {words.place(other.place)}
+                {words.whereabouts(office.book, other.place)}
               </button>
             }
             <small>"Numbered {words.bag_numbers(other.ranges)}"</small>

@@ -46,6 +46,8 @@ pub view RegisterScreen() {
             "Tick stock to make a lot"
           } else if @are_all_in_stock {
             "Make a lot of {words.bags(total_bags(@ticked))}"
+          } else if @ticked.any(part => office.book.sailed_from(part.place) is not none) {
+            "Some have sailed"
           } else {
             "Some are in a lot already"
           }
