@@ -376,6 +376,11 @@ pub fn Book.has_sailed(self, shipment: Int) -> Bool {
   @issues.any(issue => issue.id == shipment and issue.stands())
 }
 
+// The list of the shipment's sailing, unless that's cancelled.
+pub fn Book.standing_issue(self, shipment: Int) -> Issue? {
+  @issues.first_where(issue => issue.id == shipment and issue.stands())
+}
+
 // The shipment is in the book, and hasn't sailed.
 pub spec fn is_in_port(book: Book, id: Int) -> Bool {
   book.shipments.has(id) and not book.has_sailed(id)

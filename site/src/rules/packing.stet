@@ -24,7 +24,7 @@ pub data PackingRow {
 }
 
 pub PackingRow is fields.Fields
-PackingRow is csv.Csv
+pub PackingRow is csv.Csv
 
 spec fn is_row_for(row: PackingRow, part: Parcel) -> Bool {
   row.waybill == part.delivery.waybill
@@ -110,17 +110,4 @@ pub proof fn no_bag_belies_a_printed_claim(book: Book, shipment: Int, ships_on: 
       }
     }
   }
-}
-
-pub const sample_warning = "Sample. This cocoa is invented, and can't be shipped."
-
-pub fn packing_csv(rows: [PackingRow], is_sample: Bool) -> Text {
-  var sheet = csv.Writer.for_people(',')
-  if is_sample { sheet.write_row([sample_warning]) }
-  sheet.write_header<PackingRow>()
-  for row in rows {
-    sheet.write_record(row) catch _ { panic("each field has a column") }
-  }
-
-  "\u{feff}{sheet.take_text()}"  // Excel needs this mark to read UTF-8.
 }

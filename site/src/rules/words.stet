@@ -8,8 +8,9 @@ import ./contract { Shipment }
 import ./delivery { Delivery, Measure, heaviest_bag, lightest_bag }
 import ./findings { term_name }
 import ./holding { BagRange, Place }
+import ./issue { Cancellation }
 import ./parcel { Parcel, total_bags, total_weight }
-import ./review { Status }
+import ./review { Status, Term }
 import ./swaps { Swap }
 
 pub fn delivery_code(id: Int) -> Text { "D-{id.zero_pad(2)}" }
@@ -45,6 +46,10 @@ pub fn claim_name(said: Claim) -> Text {
 }
 
 pub fn claim_names(listed: [Claim]) -> Text { listed.map(said => claim_name(said)).join(", ") }
+
+pub fn term_names(terms: [Term]) -> Text { terms.map(term => term_name(term)).join(", ") }
+
+pub fn cancellation(mark: Cancellation) -> Text { "Cancelled on {date(mark.day)}: {mark.reason}" }
 
 pub fn status(found: Status) -> Text {
   match found {
@@ -100,8 +105,7 @@ pub fn refusal(reason: Refusal) -> Text {
       + "It can't be deleted, and its waybill, count and weight can't change."
     :after_today => "The day it left can't be after today."
     :flawed(found) => "{flaw(found)} Correct that before the shipment sails."
-    :unmet(terms) => "On that day, these terms of the contract aren't met: "
-      + "{terms.map(term => term_name(term)).join(", ")}."
+    :unmet(terms) => "On that day, these terms of the contract aren't met: {term_names(terms)}."
   }
 }
 

@@ -2,7 +2,8 @@
 import widgets/dialog
 import ../office
 import ../rules/holding { Place }
-import ../rules/parcel { cargo_of, parts_of }
+import ../rules/parcel { parts_of }
+import ../rules/sheet { sheet_of }
 import ../rules/words
 import ./delivery_form { DeliveryForm }
 import ./files_dialog { FilesDialog }
@@ -55,13 +56,8 @@ pub view OpenDialog() {
     } else {
       <Gone/>
     }
-    some(:packing_list(id)) => if office.book.shipments.get(id) is some(shipment) {
-      <PackingList
-        id={id}
-        shipment={shipment}
-        cargo={cargo_of(office.book, id)}
-        on.close={close()}
-      />
+    some(:packing_list(id)) => if sheet_of(office.book, id, office.today) is some(sheet) {
+      <PackingList sheet={sheet} on.close={close()}/>
     } else {
       <Gone/>
     }

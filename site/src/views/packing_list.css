@@ -5,10 +5,11 @@
 .paper :global(td.wrap) { min-width: 0 }
 .tools { margin-bottom: 1rem }
 .paper { display: flex; flex-direction: column; gap: 0.9rem }
+.parties, .stamp { overflow-wrap: anywhere }
 .paper > header { display: flex; flex-wrap: wrap; align-items: baseline; justify-content: space-between; padding-bottom: 0.4rem; border-bottom: 3px double var(--foreground) }
 h2 { margin: 0; font-size: 1.7rem }
 p { max-width: none; margin: 0 }
-.draft, .sample { padding: 0.5rem 0.75rem; border: 2px solid var(--bad); color: var(--bad); font-weight: 650 }
+.draft, .stamp { padding: 0.5rem 0.75rem; border: 2px solid var(--bad); color: var(--bad); font-weight: 650 }
 .valid { display: block; white-space: pre-line }
 .total { font-weight: 700; text-align: end }
 .signatures { display: flex; gap: 3rem; padding-top: 2.5rem; break-inside: avoid }

@@ -3,55 +3,43 @@ import browser
 import icons { Icon }
 import extra/data_table { Query, column }
 import widgets/dialog
-import ../office
-import ../rules/claims
-import ../rules/contract { Shipment }
-import ../rules/findings { findings_of }
-import ../rules/packing { PackingRow, packing_csv, packing_rows, printed_claims, sample_warning }
-import ../rules/parcel { Parcel }
-import ../rules/review { is_ready }
+import ../rules/packing { PackingRow }
+import ../rules/sheet { Sheet }
 import ../rules/words
 import ./marks { QualityFacts }
 
-pub view PackingList(id: Int, shipment: Shipment, cargo: [Parcel], on.close) {
-  live rows = packing_rows(cargo, shipment.ships_on)
-  live is_draft = not is_ready(shipment, cargo)
-  live is_sample = office.book.is_sample
-  live kind = (if @is_sample { "Sample-" } else { "" }) + (if @is_draft { "DRAFT-" } else { "" })
-  live file_name = "{@kind}packing-list-S-{id}.csv"
-  live claimed = printed_claims(cargo, shipment.ships_on)
-
+pub view PackingList(sheet: Sheet, on.close) {
   <dialog.Dialog aria-label="Packing list" class="packing" on.close={on.close()}>
     <div class="row tools">
       <button class="primary" on.click={Window.print()}><Icon name={icons.printer}/>"Print"</button>
-      <button on.click={Files.download(File([packing_csv(@rows, @is_sample)], @file_name))}>
+      <button on.click={Files.download(File([sheet.csv()], sheet.file_name))}>
         <Icon name={icons.download}/>"Download CSV"
       </button>
       <button class="ghost end" on.click={on.close()}>"Close"</button>
     </div>
     <div class="paper">
       <header>
-        <h2>"Packing list S-{id}"</h2><p>"Ghana cocoa beans · Issued {words.date(office.today)}"</p>
+        <h2>{sheet.title}</h2><p>"Ghana cocoa beans · {sheet.stage} {words.date(sheet.dated)}"</p>
       </header>
-      if @is_sample { <p class="sample">{sample_warning}</p> }
-      if @is_draft {
-        unmet = findings_of(shipment, cargo).filter(it => it.verdict != :met).map(it => it.term)
-        <p class="draft">"DRAFT. These terms of the contract aren't met: {unmet.join(", ")}."</p>
+      for warning in sheet.warnings { <p class="stamp">{warning}</p> }
+      if not sheet.unmet.is_empty() {
+        <p class="draft">
+          "DRAFT. These terms of the contract aren't met: {words.term_names(sheet.unmet)}."
+        </p>
       }
       <dl class="facts parties">
-        <div><dt>"Buyer"</dt><dd>{shipment.buyer}</dd></div>
-        <div><dt>"Contract"</dt><dd>{shipment.reference}</dd></div>
-        <div><dt>"Destination"</dt><dd>{shipment.destination}</dd></div>
-        <div><dt>"Shipping date"</dt><dd>{words.date(shipment.ships_on)}</dd></div>
+        for (label, value) in sheet.particulars key label {
+          <div><dt>{label}</dt><dd>{value}</dd></div>
+        }
       </dl>
-      <PackingTable rows={@rows}/>
-      <p class="total">"Total: {words.amount(cargo)}"</p>
-      <QualityFacts parcels={cargo}/>
+      <PackingTable rows={sheet.rows}/>
+      <p class="total">"Total: {words.amount(sheet.cargo)}"</p>
+      <QualityFacts parcels={sheet.cargo}/>
       <p class="claimed">
-        if @claimed.is_empty() {
+        if sheet.claims.is_empty() {
           "No claim is true of every bag."
         } else {
-          "True of every bag: {words.claim_names(@claimed)}."
+          "True of every bag: {words.claim_names(sheet.claims)}."
         }
       </p>
       <small class="muted">

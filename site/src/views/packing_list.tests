@@ -1,7 +1,7 @@
 import json
 import test_tabs { css }
-import ../rules/fixtures { loaded, order, sound }
-import ../steps { line, open_office, open_own_book }
+import ../rules/fixtures { at_sea, at_the_quay, loaded, order, sound }
+import ../steps { line, open_book, open_office, open_own_book }
 
 with test_tabs
 
@@ -10,6 +10,7 @@ test "the packing list traces every bag, including those of a split delivery" {
   tab.click(line("shipment-3"))
   tab.click("Make 1 swap")
   tab.click("Packing list")
+  expect tab.is_visible("Ghana cocoa beans · Provisional 1 Mar 2027")
   expect tab.texts(css(".parties dd")) == ["Elbe Grinders", "EG-5540", "Hamburg", "27 Mar 2027"]
   expect tab.texts(css(".packing tbody td"))
       .filter(it => it != "")
@@ -24,7 +25,7 @@ test "the packing list traces every bag, including those of a split delivery" {
   expect tab.is_visible("Total: 240 bags · 15,035.3 kg")
   expect tab.texts(css(".quality dd"))
     == ["7.50%", "8.00%", "100.75 per 100 g", "2.70%", "5.30%", "2.00%"]
-  expect tab.count(css(".draft, .sample")) == 0
+  expect tab.count(css(".draft, .stamp")) == 0
   tab.click("Download CSV")
   expect tab.downloads()[0].text().lines()[4]
     == "Lot 4,D-17,WB-48418,Adwuma Pa,Tepa,1–15,15,935.6,6.7,"
@@ -61,4 +62,13 @@ test "a long packing list leaves out no row" {
   tab.click("Packing list")
   expect tab.count(css(".packing tbody tr")) == 120
   expect tab.is_visible("Total: 6,000 bags · 375,000.0 kg")
+}
+
+test "a provisional list that's open gives way to the one that another tab issues" {
+  tab = open_book(at_the_quay())
+  tab.click("Packing list")
+  tab.store(:unsent, "book", json.encode(at_sea()))
+  expect tab.is_visible("Ghana cocoa beans · Issued 8 Jan 2027")
+  expect tab.texts(css(".parties dd"))
+    == ["Amstel", "C-1", "Amsterdam", "5 Jan 2027", "Volta Star", "BL-77", "1"]
 }

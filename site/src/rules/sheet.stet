@@ -1,0 +1,100 @@
+// All that a packing list says, on paper and in its CSV file.
+import csv
+import time { Date }
+import ./book { Book }
+import ./claims { Claim }
+import ./contract { Shipment }
+import ./issue { Issue }
+import ./packing { PackingRow, packing_rows, printed_claims }
+import ./parcel { Parcel, cargo_of }
+import ./review { Term, unmet_terms }
+import ./words
+
+// `stage` goes before `dated`, as in “Issued 8 Jan 2027”. With any `unmet` term, it's a draft.
+pub data Sheet {
+  title: Text,
+  stage: Text,
+  dated: Date,
+  warnings: List<Text>,
+  unmet: List<Term>,
+  particulars: List<(Text, Text)>,
+  cargo: List<Parcel>,
+  rows: List<PackingRow>,
+  claims: List<Claim>,
+  file_name: Text,
+}
+
+// The shipment's issued list if it has sailed, or else a provisional one.
+pub fn sheet_of(book: Book, id: Int, today: Date) -> Sheet? {
+  if book.standing_issue(id) is some(issue) { return issued_sheet(issue, book.is_sample) }
+  (shipment, cargo) = (try book.shipments.get(id), cargo_of(book, id))
+  unmet = unmet_terms(shipment, cargo)
+  kind = if unmet.is_empty() { "" } else { "DRAFT-" }
+  Sheet {
+    title: "Packing list S-{id}",
+    stage: "Provisional",
+    dated: today,
+    warnings: sample_warnings(book.is_sample),
+    unmet,
+    particulars: particulars_of(shipment),
+    cargo,
+    rows: packing_rows(cargo, shipment.ships_on),
+    claims: printed_claims(cargo, shipment.ships_on),
+    file_name: file_name("{kind}packing-list-S-{id}", book.is_sample),
+  }
+}
+
+// This is given neither the book nor today's date, so that every reprint is the same.
+pub fn issued_sheet(issue: Issue, is_sample: Bool) -> Sheet {
+  var warnings = sample_warnings(is_sample), particulars = particulars_of(issue.shipment)
+  if issue.cancelled is some(mark) { warnings.push(words.cancellation(mark)) }
+  particulars.push(("Vessel", issue.voyage.vessel))
+  particulars.push(("Bill of lading", issue.voyage.bill))
+  particulars.push(("Issue", "{issue.number}"))
+  kind = if issue.stands() { "" } else { "CANCELLED-" }
+  Sheet {
+    title: "Packing list S-{issue.id}",
+    stage: "Issued",
+    dated: issue.issued_on,
+    warnings,
+    unmet: [],
+    particulars,
+    cargo: issue.cargo,
+    rows: packing_rows(issue.cargo, issue.shipment.ships_on),
+    claims: issue.claims,
+    file_name: file_name("{kind}packing-list-S-{issue.id}-issue-{issue.number}", is_sample),
+  }
+}
+
+fn sample_warnings(is_sample: Bool) -> List<Text> {
+  if is_sample { ["Sample. This cocoa is invented, and can't be shipped."] } else { [] }
+}
+
+fn file_name(stem: Str, is_sample: Bool) -> Text {
+  if is_sample { "Sample-{stem}.csv" } else { "{stem}.csv" }
+}
+
+fn particulars_of(shipment: Shipment) -> List<(Text, Text)> {
+  [
+    ("Buyer", shipment.buyer),
+    ("Contract", shipment.reference),
+    ("Destination", shipment.destination),
+    ("Shipping date", words.date(shipment.ships_on)),
+  ]
+}
+
+// Only a warning goes above the headings, so that a good list still opens as a plain table.
+pub fn Sheet.csv(self) -> Text {
+  var table = csv.Writer.for_people(',')
+  for warning in @warnings { table.write_row([warning]) }
+  table.write_header<PackingRow>()
+  for row in @rows {
+    table.write_record(row) catch _ { panic("each field has a column") }
+  }
+
+  var foot = csv.Writer.for_people(',', columns: [:general, :words])
+  foot.write_row([@title])
+  foot.write_row([@stage, words.date(@dated)])
+  for (label, value) in @particulars { foot.write_row([label, value]) }
+  "\u{feff}{table.take_text()}\r\n{foot.take_text()}"  // Excel needs this mark to read UTF-8.
+}

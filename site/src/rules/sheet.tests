@@ -1,0 +1,54 @@
+import ./fixtures { at_sea, at_the_quay, call_back, day }
+
+const listed_rows: List<Text> = [
+  "\u{feff}lot,delivery,waybill,society,district,bag_numbers,bags,net_kg,moisture,certificates",
+  "Lot 1,D-01,WB-1,Nkabom,Tepa,1–100,100,6250.0,7.0,FT C-2026-01-01 to 5 Jan 2027",
+  "Lot 1,D-02,WB-2,Nkabom,Tepa,1–100,100,6250.0,7.4,FT C-2026-01-01 to 5 Jan 2027",
+  "",
+  "Packing list S-1",
+]
+
+fn csv_lines(sheet: Sheet) -> List<Text> {
+  sheet.csv().split_text("\r\n").list().map(line => "{line}")
+}
+
+test "an issued list's file has its rows, and then its date, parties, voyage and number" {
+  sheet = issued_sheet(at_sea().issues[0], false)
+  expect sheet.file_name == "packing-list-S-1-issue-1.csv"
+  expect csv_lines(sheet)[..5] == listed_rows
+  expect csv_lines(sheet)[5..] == [
+    "Issued,8 Jan 2027",
+    "Buyer,Amstel",
+    "Contract,C-1",
+    "Destination,Amsterdam",
+    "Shipping date,5 Jan 2027",
+    "Vessel,Volta Star",
+    "Bill of lading,BL-77",
+    "Issue,1",
+    "",
+  ]
+}
+
+test "before sailing, the file says “Provisional”" {
+  sheet = sheet_of(at_the_quay(), 1, day("2027-01-07")) else panic("S-1 is in the book")
+  expect csv_lines(sheet)[..6] == listed_rows + ["Provisional,7 Jan 2027"]
+  expect not sheet.csv().contains("Issue") and sheet.file_name == "packing-list-S-1.csv"
+}
+
+test "cancelling adds one line to the file, and a word to its name" {
+  var book = at_sea()
+  call_back(edit book)
+  is_sample = each(false, true)
+  (before, after) =
+    (issued_sheet(at_sea().issues[0], is_sample), issued_sheet(book.issues[0], is_sample))
+  mark = "Cancelled on 8 Jan 2027: Wrong readings\r\n"
+  expect after.csv().contains(mark) and after.csv().replace(mark, "") == before.csv()
+  expect after.file_name == before.file_name.replace("packing", "CANCELLED-packing")
+}
+
+test "a spreadsheet won't run a vessel's name, or drop the zeros of a bill of lading" {
+  var issue = copy at_sea().issues[0]
+  (issue.voyage.vessel, issue.voyage.bill) = ("=1+1", "0077")
+  text = issued_sheet(issue, false).csv()
+  expect text.contains("'=1+1") and text.contains("'0077")
+}
