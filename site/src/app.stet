@@ -8,6 +8,7 @@ import ./office
 import ./views/dialogs { OpenDialog }
 import ./views/masthead { Masthead }
 import ./views/register_screen { RegisterScreen }
+import ./views/sailed_screen { SailedScreen }
 import ./views/workbench { Workbench }
 
 // The one function that's meant to replace an unreadable book is called only after a yes.
@@ -36,6 +37,7 @@ view Page() {
         match office.screen {
           :outline => <Workbench/>
           :register => <RegisterScreen/>
+          :sailed => <SailedScreen/>
         }
       </tabs.Panel>
     </main>

@@ -10,6 +10,7 @@ import ./rules/book { Book, Refusal }
 import ./rules/contract { Shipment }
 import ./rules/delivery { Delivery }
 import ./rules/filling { pack_lot }
+import ./rules/issue { Issue }
 import ./rules/outline { Line, Node, lines_of, nearest_line }
 import ./rules/parcel { Parcel, total_bags }
 import ./rules/regrouping { Regrouping }
@@ -20,6 +21,7 @@ import ./rules/words
 pub table Screen | label: Str {
   outline        | "Outline"
   register       | "Deliveries"
+  sailed         | "Sailed"
 }
 
 const saved_key = "book"
@@ -27,6 +29,9 @@ const saved_key = "book"
 pub var screen = Screen.outline
 pub var today = local_date()
 var chosen: Node? = none
+
+// The shipment and the number of the issue that's open in Sailed.
+var opened: (Int, Int)? = none
 
 // This matters only in a window that has no room for the outline and the details together.
 pub var shows_details = false
@@ -49,6 +54,12 @@ pub live can_redo = @history.can_redo()
 pub live lines = lines_of(@book, @today)
 pub live selected: Line = nearest_line(@lines, @chosen)
 
+pub live open_issue: Issue? = if @opened is some((id, number)) {
+  @book.issue(id, number)
+} else {
+  none
+}
+
 fn local_date() -> Date { locale.local_date(Clock.now()) else time.date(Clock.now()) }
 
 // A certificate can lapse while the page stays open overnight.
@@ -65,7 +76,9 @@ pub fn select_by_id(id: Str) {
   if @lines.get(id) is some(line) { select(line.node) }
 }
 
-pub fn show(next: Screen) { @screen = next }
+pub fn show(next: Screen) { (@screen, @opened) = (next, none) }
+
+pub fn show_issue(id: Int, number: Int) { (@screen, @opened) = (:sailed, (id, number)) }
 
 pub fn show_outline() { @shows_details = false }
 

@@ -1,6 +1,6 @@
 // Steps and questions that the page's tests share.
 import json
-import test_tabs { BrowserTab, css, open_blank_tab }
+import test_tabs { BrowserTab, css, open_blank_tab, role }
 import ./rules/book { Book }
 import ./rules/fixtures { day }
 import ./rules/sample { sample_book }
@@ -50,4 +50,10 @@ pub fn begin_shipment(tab: BrowserTab, bags: Str) {
 
 pub fn says_sample(tab: BrowserTab) -> Bool {
   tab.count(css(".notice"), showing: "This is an invented sample.") == 1
+}
+
+// Goes to Sailed, and reads its table.
+pub fn sailed_rows(tab: BrowserTab) -> List<Text> {
+  tab.click(role(:tab, "Sailed"))
+  tab.texts(css(".sailed tr:has(.link) td")).chunks(7).map(row => row.join("|"))
 }

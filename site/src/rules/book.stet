@@ -381,6 +381,10 @@ pub fn Book.standing_issue(self, shipment: Int) -> Issue? {
   @issues.first_where(issue => issue.id == shipment and issue.stands())
 }
 
+pub fn Book.issue(self, shipment: Int, number: Int) -> Issue? {
+  @issues.first_where(issue => issue.id == shipment and issue.number == number)
+}
+
 // The shipment is in the book, and hasn't sailed.
 pub spec fn is_in_port(book: Book, id: Int) -> Bool {
   book.shipments.has(id) and not book.has_sailed(id)

@@ -3,7 +3,7 @@ import widgets/dialog
 import ../office
 import ../rules/holding { Place }
 import ../rules/parcel { parts_of }
-import ../rules/sheet { sheet_of }
+import ../rules/sheet { issued_sheet, sheet_of }
 import ../rules/words
 import ./delivery_form { DeliveryForm }
 import ./files_dialog { FilesDialog }
@@ -15,6 +15,7 @@ import ./shipment_form { ShipmentForm }
 pub type Purpose =
   | move(Int, Place)
   | packing_list(Int)
+  | issued_list(shipment: Int, number: Int)
   | new_delivery
   | edit_delivery(Int)
   | new_shipment
@@ -58,6 +59,11 @@ pub view OpenDialog() {
     }
     some(:packing_list(id)) => if sheet_of(office.book, id, office.today) is some(sheet) {
       <PackingList sheet={sheet} on.close={close()}/>
+    } else {
+      <Gone/>
+    }
+    some(:issued_list(id, number)) => if office.book.issue(id, number) is some(issue) {
+      <PackingList sheet={issued_sheet(issue, office.book.is_sample)} on.close={close()}/>
     } else {
       <Gone/>
     }
