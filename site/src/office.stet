@@ -10,7 +10,7 @@ import ./rules/book { Book, Refusal }
 import ./rules/contract { Shipment }
 import ./rules/delivery { Delivery }
 import ./rules/filling { pack_lot }
-import ./rules/issue { Issue }
+import ./rules/issue { Cancellation, Issue, Voyage }
 import ./rules/outline { Line, Node, lines_of, nearest_line }
 import ./rules/parcel { Parcel, total_bags }
 import ./rules/regrouping { Regrouping }
@@ -238,6 +238,25 @@ pub fn save_shipment(existing: (Int, Shipment)?, entered: Shipment) {
     if newest.shipments.get(id) != seen { fail Refusal.changed }
     newest.amend_shipment(id, entered)
   })
+}
+
+// `seen` is the shipment that the form began with.
+pub fn sail(id: Int, seen: Shipment, voyage: Voyage, day: Date) {
+  issued_on = local_date()
+  number = change(newest => {
+    newest.refuse_if_sailed(id)
+    if newest.shipments.get(id) != seen { fail Refusal.changed }
+    newest.sail(id, voyage, day, issued_on)
+  })
+
+  show_issue(id, number)
+  toasts.show("S-{id} has sailed, and its packing list is issued.", kind: :success)
+}
+
+pub fn cancel_sailing(seen: Issue, reason: Str) {
+  mark = Cancellation { day: local_date(), reason }
+  change(newest => newest.cancel_sailing(seen, mark))
+  select(:shipment(seen.id))
 }
 
 pub fn complain(refusal: Refusal) { toasts.show(words.refusal(refusal), kind: :error) }

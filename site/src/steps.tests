@@ -57,3 +57,36 @@ pub fn sailed_rows(tab: BrowserTab) -> List<Text> {
   tab.click(role(:tab, "Sailed"))
   tab.texts(css(".sailed tr:has(.link) td")).chunks(7).map(row => row.join("|"))
 }
+
+// A test's clock can start here instead, at 09:00 on 8 January 2027.
+pub const eighth_of_january = 1_799_398_800_000
+
+pub data ReadList { paper: Text, file: Text, file_name: Text }
+
+// Opens a list from Sailed, and reads it as it's printed and as it's downloaded.
+pub fn read_list(tab: BrowserTab, issue: Str) -> ReadList {
+  tab.click(role(:tab, "Sailed"))
+  if tab.is_visible("Back to Sailed") { tab.click("Back to Sailed") }
+  tab.click(issue)
+  tab.click("Download CSV")
+  tab.set_printing(true)
+  paper = tab.texts(css(".paper")).join("")
+  tab.set_printing(false)
+  tab.click("Close")
+  file = tab.downloads().reversed()[0]
+  ReadList { paper, file: file.text(), file_name: file.name }
+}
+
+// Opens the form of one of the fixtures' deliveries, wherever its bags are.
+pub fn edit_delivery(tab: BrowserTab, id: Int) {
+  tab.click(role(:tab, "Deliveries"))
+  tab.type(css("input[type=search]"), "WB-{id}")
+  tab.click(css("tbody tr:first-child .name"))
+  tab.click("Edit")
+}
+
+pub fn correct(tab: BrowserTab, id: Int, field: Str, text: Str) {
+  edit_delivery(tab, id)
+  tab.type(role(:field, field), text)
+  tab.click("Save")
+}

@@ -10,12 +10,15 @@ import ./files_dialog { FilesDialog }
 import ./help_dialog { HelpDialog }
 import ./move_dialog { MoveDialog }
 import ./packing_list { PackingList }
+import ./sailing_forms { CancellationForm, SailingForm }
 import ./shipment_form { ShipmentForm }
 
 pub type Purpose =
   | move(Int, Place)
   | packing_list(Int)
   | issued_list(shipment: Int, number: Int)
+  | sail(Int)
+  | cancel_sailing(shipment: Int, number: Int)
   | new_delivery
   | edit_delivery(Int)
   | new_shipment
@@ -64,6 +67,16 @@ pub view OpenDialog() {
     }
     some(:issued_list(id, number)) => if office.book.issue(id, number) is some(issue) {
       <PackingList sheet={issued_sheet(issue, office.book.is_sample)} on.close={close()}/>
+    } else {
+      <Gone/>
+    }
+    some(:sail(id)) => if office.book.shipments.get(id) is some(shipment) {
+      <SailingForm id={id} shipment={shipment} on.close={close()}/>
+    } else {
+      <Gone/>
+    }
+    some(:cancel_sailing(id, number)) => if office.book.issue(id, number) is some(issue) {
+      <CancellationForm issue={issue} on.close={close()}/>
     } else {
       <Gone/>
     }

@@ -7,6 +7,8 @@ pub view FormDialog(
   title: Str,
   problem: Text?,
   is_changed: Bool,
+  accept: Str = "Save",
+  decline: Str = "Cancel",
   on.save,
   on.close,
   children: view(),
@@ -31,8 +33,8 @@ pub view FormDialog(
       children()
       if problem is some(message) { <p class="alert danger problem" role="alert">{message}</p> }
       <footer>
-        <button type="button" on.click={on.close()}>"Cancel"</button>
-        <button class="primary">"Save"</button>
+        <button type="button" on.click={on.close()}>{decline}</button>
+        <button class="primary">{accept}</button>
       </footer>
     </form>
   </dialog.AlertDialog>

@@ -36,6 +36,11 @@ pub view HelpDialog(on.close) {
       "A reading that hasn't been taken never passes. Edit the delivery to enter it. "
       "A moisture or bean count of 0 counts as not taken."
     </p>
+    <h3>"Sailing"</h3>
+    <p>
+      "“Mark as sailed” issues a shipment's packing list and locks its bags. Find it again under "
+      "Sailed, where a mistaken sailing can be cancelled."
+    </p>
     <footer><button on.click={on.close()}>"Close"</button></footer>
   </dialog.Dialog>
 }

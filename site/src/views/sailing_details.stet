@@ -20,6 +20,11 @@ pub view SailingDetails(issue: Issue) {
         <button on.click={dialogs.open(:issued_list(issue.id, issue.number))}>
           <Icon name={icons.printer}/>"Packing list"
         </button>
+        if issue.stands() {
+          <button on.click={dialogs.open(:cancel_sailing(issue.id, issue.number))}>
+            <Icon name={icons.ban}/>"Cancel sailing"
+          </button>
+        }
       </div>
     </header>
     if issue.cancelled is some(mark) { <p class="alert">{words.cancellation(mark)}</p> }

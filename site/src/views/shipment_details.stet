@@ -27,6 +27,9 @@ pub view ShipmentDetails(id: Int, shipment: Shipment, line: Line) {
       <button on.click={dialogs.open(:packing_list(id))}>
         <Icon name={icons.printer}/>"Packing list"
       </button>
+      <button on.click={dialogs.open(:sail(id))}>
+        <Icon name={icons.anchor}/>"Mark as sailed"
+      </button>
       <button on.click={dialogs.open(:edit_shipment(id))}>
         <Icon name={icons.pencil}/>"Edit contract"
       </button>
