@@ -2,10 +2,12 @@
 import fields
 import time { Date }
 import ./book { Book }
+import ./corrections { flag_on }
 import ./issue { Issue }
 import ./parcel { total_bags }
 
-// `id` is the shipment's, and `reason` is why the sailing was cancelled.
+// `id` is the shipment's, `reason` is why the sailing was cancelled, and `flag` names what it would
+// now fail.
 pub data SailedRow {
   id: Int,
   number: Int,
@@ -17,19 +19,20 @@ pub data SailedRow {
   day: Date,
   bags: Int,
   reason: Text?,
+  flag: Text?,
 }
 
 pub SailedRow is fields.Fields
 
 // The latest day comes first, and within a day the latest issued.
 pub fn issue_rows(book: Book) -> List<SailedRow> {
-  var rows = book.issues.map(issue => row_of(issue))
+  var rows = book.issues.map(issue => row_of(book, issue))
   rows.sort_by(row => row.day)
   rows.reverse()
   rows
 }
 
-fn row_of(issue: Issue) -> SailedRow {
+fn row_of(book: Book, issue: Issue) -> SailedRow {
   SailedRow {
     id: issue.id,
     number: issue.number,
@@ -41,5 +44,6 @@ fn row_of(issue: Issue) -> SailedRow {
     day: issue.shipment.ships_on,
     bags: total_bags(issue.cargo),
     reason: issue.cancelled?.reason,
+    flag: flag_on(book, issue)?.names(),
   }
 }

@@ -9,6 +9,7 @@ import ../rules/parcel { Parcel, parts_of }
 import ../rules/spelling { looks_blank }
 import ../rules/words
 import ./dialogs
+import ./flag_alert { FlagAlert }
 import ./spoilers_panel { Faults }
 
 pub view ParcelDetails(part: Parcel, line: Line) {
@@ -47,6 +48,9 @@ pub view ParcelDetails(part: Parcel, line: Line) {
         <Faults spoiler={spoiler} ships_on={line.day}/>
       </div>
     </div>
+  }
+  for issue in office.book.issues key (issue.id, issue.number) {
+    if issue.cargo.any(sent => sent.id == part.id) { <FlagAlert issue={issue}/> }
   }
   <Whereabouts part={part}/>
   <section>

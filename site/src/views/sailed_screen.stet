@@ -30,7 +30,7 @@ view SailedTable() {
     column("day", "Sailed on", sortable: false, searchable: false),
     column("bags", "Bags", sortable: false, searchable: false),
     column("list", "Packing list", has_data: false),
-    column("flag", "Flag", cell_class: "wrap", has_data: false),
+    column("flag", "Flag", sortable: false, cell_class: "wrap", searchable: false),
   ]
   live table = data_table.table(issue_rows(office.book), row => "{row.id}-{row.number}", @columns)
 
@@ -56,6 +56,8 @@ view SailedTable() {
         </button>
         "flag" => if row.reason is some(reason) {
           <span><span class="badge">"Cancelled"</span>" "<small>{reason}</small></span>
+        } else if row.flag is some(names) {
+          <span><span class="badge danger">"Warn the buyer"</span>" "<small>{names}</small></span>
         }
         else => "{@table.cell_text(row, field)}"
       }

@@ -1,9 +1,12 @@
 // One issue of a packing list, and what has become of its shipment since.
 import icons { Icon }
+import extra/data_table { Query, column }
 import ../office
+import ../rules/corrections { corrections_to }
 import ../rules/issue { Issue }
 import ../rules/words
 import ./dialogs
+import ./flag_alert { FlagAlert }
 
 pub view SailingDetails(issue: Issue) {
   shipment = issue.shipment
@@ -28,14 +31,34 @@ pub view SailingDetails(issue: Issue) {
       </div>
     </header>
     if issue.cancelled is some(mark) { <p class="alert">{words.cancellation(mark)}</p> }
+    <FlagAlert issue={issue}/>
     <dl class="facts">
       <div><dt>"Contract"</dt><dd>{shipment.reference}</dd></div>
       <div><dt>"Vessel"</dt><dd>{issue.voyage.vessel}</dd></div>
       <div><dt>"Bill of lading"</dt><dd>{issue.voyage.bill}</dd></div>
       <div><dt>"Issue {issue.number}"</dt><dd>{words.date(issue.issued_on)}</dd></div>
     </dl>
+    <Corrections issue={issue}/>
     if issue.stands() { <Cargo issue={issue}/> }
   </article>
+}
+
+view Corrections(issue: Issue) {
+  live columns = [
+    column("delivery", "Delivery", sortable: false),
+    column("fact", "Fact", sortable: false),
+    column("issued", "As issued", sortable: false, cell_class: "wrap"),
+    column("now", "Now", sortable: false, cell_class: "wrap"),
+  ]
+  live rows = corrections_to(office.book, issue)
+  live one_page = Query { page_size: max(1, @rows.size) }
+  live table = data_table.table(@rows, row => "{row.delivery} {row.fact}", @columns, @one_page)
+
+  if @rows.is_empty() { return }
+  <section>
+    <h3>"Corrected since it was issued"<small>"None of this is on the list."</small></h3>
+    <data_table.Table table={@table} label="Corrections" class="corrections"/>
+  </section>
 }
 
 view Cargo(issue: Issue) {
