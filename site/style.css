@@ -39,7 +39,8 @@
 }
 
 @media (width < 40rem) {
-  .masthead { gap: 0 0.5rem; padding: 0.5rem 0.75rem 0.25rem }
+  .masthead { gap: 0; padding: 0.5rem 0.75rem 0.25rem }
+  .masthead [role=tablist] { gap: 0.7rem }
   .masthead h1 { width: 100% }
 }
 

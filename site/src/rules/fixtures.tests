@@ -104,6 +104,29 @@ pub fn at_sea() -> Book {
   book
 }
 
+// S-1 to S-100 have sailed with ten deliveries each. S-101 is ready to, and D-1011 is in stock.
+pub fn busy_season() -> Book {
+  var book = Book()
+  given = certified(certified(sound(80), :fairtrade), :organic)
+  for count in 1..=101 {
+    id = book.add_shipment(Shipment {
+      ..limited(order(800), :moisture, 7.5),
+      reference: "C-{count}",
+    })
+
+    lot = book.add_lot(id)
+    for _ in 0..10 {
+      added = book.receive(Delivery { ..given, waybill: "WB-{book.holdings.size + 1}" })
+      book.move_bags(added, 80, :stock, :lot(lot))
+    }
+
+    if count <= 100 { _ = sail_on(edit book, "2027-01-05", id: id) }
+  }
+
+  _ = book.receive(Delivery { ..given, waybill: "WB-1011" })
+  book
+}
+
 // Cancels the sailing that was issued last.
 pub fn call_back(edit book: Book) {
   last = copy book.issues[book.issues.size - 1]

@@ -1,6 +1,6 @@
 // Every list that has been issued, in a table to search, or else the one that's been opened.
 import icons { Icon }
-import extra/data_table { DataTable, column }
+import extra/data_table { column }
 import ../office
 import ../rules/sailed { issue_rows }
 import ../rules/words
@@ -35,7 +35,8 @@ view SailedTable() {
   live table = data_table.table(issue_rows(office.book), row => "{row.id}-{row.number}", @columns)
 
   <p class="muted">"Search by buyer, contract number, vessel, bill of lading or waybill."</p>
-  <DataTable
+  <data_table.Search table={@table}/>
+  <data_table.Table
     table={@table}
     label="Sailed shipments"
     empty="Nothing has sailed yet. Select a shipment in the outline, and press Mark as sailed."
@@ -62,5 +63,6 @@ view SailedTable() {
         else => "{@table.cell_text(row, field)}"
       }
     }
-  </DataTable>
+  </data_table.Table>
+  <data_table.Footer table={@table}/>
 }

@@ -1,8 +1,8 @@
 import test_tabs { BrowserTab, css, role }
 import ../rules/book { Book }
 import ../rules/contract { Shipment }
-import ../rules/fixtures { at_sea, at_the_quay, call_back, order, sail_on }
-import ../steps { open_book, sailed_rows }
+import ../rules/fixtures { at_sea, at_the_quay, busy_season, call_back, order, sail_on }
+import ../steps { bag_totals, correct, open_book, sailed_rows }
 
 with test_tabs
 
@@ -54,4 +54,26 @@ test "a row opens its list or its shipment, and the search is still there afterw
   expect tab.texts(css(".sent small")) == ["Lot 2 · WB-2 · Numbered 101–150"]
   tab.click("Back to Sailed")
   expect tab.value(css("input[type=search]")) == "foods"
+}
+
+test "among 100 sailed shipments, a waybill finds the one that its correction has flagged" {
+  set_time_limit(180s)
+  tab = open_book(busy_season())
+  expect bag_totals(tab) == "80,880 bags: 80,000 sailed, 800 in shipments, 0 waiting, 80 in stock"
+  correct(tab, 345, "Moisture (%)", "12.1")
+  expect sailed_rows(tab)[0] == "S-100 Amstel|C-100|Volta Star BL-77|5 Jan 2027|800|Issue 1|"
+  expect rows_found(tab, "wb-345") == 1
+  expect sailed_rows(tab)
+    == ["S-35 Amstel|C-35|Volta Star BL-77|5 Jan 2027|800|Issue 1|Warn the buyer Average moisture"]
+}
+
+test "Sailed and a sailing's details fit a phone, under a masthead of two rows" {
+  tab = open_book(three_issues())
+  tab.resize(390, 800)
+  correct(tab, 1, "Moisture (%)", "9.9")
+  expect sailed_rows(tab).size == 3 and tab.bounding_box(css(".masthead")).height < 90.0
+  expect not tab.overflows_horizontally(css("html"))
+    and not tab.overflows_horizontally(css(".sailed"))
+  tab.click(css("tbody tr:first-child .link"))
+  expect tab.is_visible(css(".flag")) and not tab.overflows_horizontally(css(".details"))
 }

@@ -158,6 +158,9 @@ test "a sample's shipment can sail, and Undo takes back a sailing or a cancellat
   tab = open_office()
   tab.click(line("shipment-2"))
   sail(tab, "2027-01-08")
+  tab.press("ctrl+z")
+  expect tab.has_text(css(".sailed"), "Nothing has sailed yet.")
+  tab.click("Redo")
   tab.click("Cancel sailing")
   cancel_sailing(tab, "Wrong vessel")
   tab.click("Undo")
