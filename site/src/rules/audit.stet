@@ -4,11 +4,12 @@
 // saved from one has to go on opening, so that the clerk can correct it.
 import json { Json }
 import unicode
-import ./book { Book, has_distinct_waybills, has_same_bags }
+import ./book { Book, has_distinct_waybills, has_same_bags, has_waybill }
 import ./contract { Limit, Shipment }
 import ./delivery { BagCount, Delivery, Figure, Measure, Scheme, Tenths, is_likely_weight }
 import ./issue_audit { first_flawed_issue }
-import ./parcel { Parcel }
+import ./parcel { is_aboard }
+import ./sailed_proofs { is_as_listed }
 import ./spelling { key_of, looks_blank }
 
 // With a space at its end, a waybill could pass for a new one. A bag weighs from 50 to 75 kg.
@@ -38,7 +39,7 @@ pub spec fn is_sound(book: Book) -> Bool {
     and every _, shipment in book.shipments { is_sound_shipment(shipment) }
 }
 
-// Each regrouping claims both of these, so none can make a book whose backup would be refused.
+// Each regrouping claims both of these, so none can break the forms' rules.
 pub proof fn regrouping_keeps_a_book_sound(before: Book, after: Book) {
   require has_same_bags(before, after), identical(after.shipments, before.shipments)
   claim if is_sound(before) { is_sound(after) }
@@ -71,6 +72,12 @@ pub type BadBackup = unreadable | flawed(Flaw)
 
 pub fn read_backup(text: Str) -> Book {
   claim if succeeds { is_sound(result) }
+  claim if succeeds {
+    every issue in result.issues {
+      if issue.stands() { is_as_listed(result, issue) }
+    }
+  }
+
   claim if json.try_decode<Book>(text) is some(saved)
       and is_sound(saved)
       and has_sound_issues(saved) {
@@ -116,18 +123,30 @@ pub fn first_flaw(book: Book) -> Flaw? {
   first_flawed_issue(book)
 }
 
-// A mistake in the shipment or in a delivery of its cargo, whatever others the book has.
-pub fn first_flaw_aboard(book: Book, id: Int, cargo: [Parcel]) -> Flaw? {
+pub spec fn has_no_mistake_aboard(book: Book, id: Int) -> Bool {
+  (if book.shipments.get(id) is some(shipment) { is_sound_shipment(shipment) })
+    and every number, held in book.holdings {
+      if is_aboard(book, held, id) {
+        is_sound_delivery(held.delivery) and every other_number, other in book.holdings {
+          other_number == number or not has_waybill(other, held.delivery.waybill)
+        }
+      }
+    }
+}
+
+// A mistake in the shipment or in any of its deliveries, whatever others the book has.
+pub fn first_flaw_aboard(book: Book, id: Int) -> Flaw? {
+  claim (result is none) == has_no_mistake_aboard(book, id)
+
   if book.shipments.get(id) is some(shipment) and slip_in_shipment(shipment) is some(slip) {
     return :shipment(id, slip)
   }
 
-  spellings = book.holdings.map((other, held) => (other, key_of(held.delivery.waybill)))
-  for part in cargo {
-    if slip_in_delivery(part.delivery) is some(slip) { return :delivery(part.id, slip) }
-    waybill = key_of(part.delivery.waybill)
-    if spellings.first_where(it => it.0 != part.id and it.1 == waybill) is some((other, _)) {
-      return :delivery(part.id, :same_waybill_as(other))
+  for number, held in book.holdings {
+    if not held.runs.any(run => book.shipment_at(run.place) == id) { continue }
+    if slip_in_delivery(held.delivery) is some(slip) { return :delivery(number, slip) }
+    if book.with_waybill(held.delivery.waybill, besides: number) is some(other) {
+      return :delivery(number, :same_waybill_as(other))
     }
   }
 

@@ -7,7 +7,8 @@ import ./delivery { Delivery }
 import ./holding { Holding, Place, count_at, place_of_bag }
 import ./issue { Cancellation, Issue, Voyage }
 import ./review { Term }
-import ./sailing { next_issue }
+import ./sailed_proofs { is_as_listed, keeps_every_list, keeps_what_has_sailed }
+import ./sailing { is_next_issue, next_issue }
 import ./spelling { key_of }
 
 pub type Refusal =
@@ -54,6 +55,11 @@ pub type Book {
   claim every id, _ in @holdings { id <= @last_delivery }
   claim every id, _ in @lots { id <= @last_lot }
   claim every id, _ in @shipments { id <= @last_shipment }
+  claim every issue in @issues { issue.id <= @last_shipment }
+  // No change, including one that's added later, alters an issued list or what has sailed.
+  claim every method { keeps_every_list(old self, self) }
+  claim every method { keeps_what_has_sailed(old self, self) }
+  claim every method except [sail, cancel_sailing] { identical(@issues, old @issues) }
 
 pub Book is Json
 
@@ -157,15 +163,16 @@ pub fn Book.receive(edit self, delivery: Delivery) -> Int {
   @last_delivery
 }
 
-pub fn Book.with_waybill(self, waybill: Str) -> Int? {
-  claim (result is none) == every _, held in @holdings { not has_waybill(held, waybill) }
+pub fn Book.with_waybill(self, waybill: Str, besides: Int? = none) -> Int? {
+  claim (result is none)
+    == every id, held in @holdings { id == besides or not has_waybill(held, waybill) }
   claim if result is some(id) {
     @holdings.get(id) is some(held) and has_waybill(held, waybill)
   }
 
   wanted = key_of(waybill)
   for id, held in @holdings {
-    if key_of(held.delivery.waybill) == wanted { return id }
+    if id != besides and key_of(held.delivery.waybill) == wanted { return id }
   }
 
   none
@@ -399,7 +406,7 @@ spec fn has_sailed_bags(book: Book, id: Int) -> Bool {
   book.holdings.get(id) is some(held) and any run in held.runs { is_at_sea(book, run.place) }
 }
 
-fn Book.shipment_at(self, place: Place) -> Int? {
+pub fn Book.shipment_at(self, place: Place) -> Int? {
   if place is :lot(lot) { @lots.get(lot)?.shipment } else { none }
 }
 
@@ -424,6 +431,18 @@ pub fn Book.refuse_if_bags_sailed(self, delivery: Int) {
 
 // The shipment left on `day`, which becomes its shipping date. Returns the number of its new issue.
 pub fn Book.sail(edit self, id: Int, voyage: Voyage, day: Date, today: Date) -> Int {
+  claim identical(@holdings, old @holdings) and identical(@lots, old @lots)
+  claim @is_sample == old @is_sample
+  claim if fails { identical(self, old self) }
+  claim if succeeds {
+    @issues.size == (old @issues).size + 1
+      and identical(@issues[..@issues.size - 1], (old @issues)[..])
+      and @issues.last() is some(issued)
+      and is_next_issue(old self, issued, id, voyage, day, today)
+      and @shipments.get(id) == issued.shipment
+      and is_as_listed(self, issued)
+  }
+
   issue = next_issue(self, id, voyage, day, today)
   number = issue.number
   @shipments[id] = issue.shipment
@@ -434,6 +453,17 @@ pub fn Book.sail(edit self, id: Int, voyage: Voyage, day: Date, today: Date) -> 
 // `seen` is the list that the clerk means, so one that another tab has issued since isn't
 // cancelled.
 pub fn Book.cancel_sailing(edit self, seen: Issue, cancellation: Cancellation) {
+  claim identical(self, Book { ..old self, issues: @issues })
+  claim succeeds == (seen.stands() and (old @issues).has(seen))
+  claim if fails { identical(self, old self) }
+  claim @issues.size == (old @issues).size and every at, was in old @issues {
+    identical(@issues[at], was) or (was == seen and @issues[at].cancelled == cancellation)
+  }
+
+  claim if succeeds {
+    any issue in @issues { issue == Issue { ..seen, cancelled: cancellation } }
+  }
+
   at = @issues.find_where(issue => issue.stands() and issue == seen) else fail Refusal.changed
   @issues[at].cancelled = cancellation
 }

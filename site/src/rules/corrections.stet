@@ -1,18 +1,32 @@
 // What has been corrected since a list was issued, and whether the buyer should be warned.
 import fields
 import ./book { Book }
-import ./claims { Claim }
+import ./claims { Claim, is_true_of_every_bag }
 import ./delivery { Delivery, Measure, Scheme }
 import ./findings { Finding, findings_of }
 import ./issue { Issue }
 import ./parcel { cargo_of }
-import ./review { is_ready }
+import ./review { is_ready, meets_contract }
 import ./words
 
 // The facts of a delivery that can still change after its bags have sailed.
 type Fact = society | district | received | reading(Measure) | certificates(Scheme)
 
+spec fn has_changed(fact: Fact, was: Delivery, now: Delivery) -> Bool {
+  match fact {
+    :society => was.society != now.society
+    :district => was.district != now.district
+    :received => was.received != now.received
+    :reading(measure) => was.readings.get(measure) != now.readings.get(measure)
+    :certificates(scheme) => any held in was.certificates + now.certificates {
+      held.scheme == scheme and was.certificates.has(held) != now.certificates.has(held)
+    }
+  }
+}
+
 fn changed_facts(was: Delivery, now: Delivery) -> List<Fact> {
+  claim every fact: Fact { result.has(fact) == has_changed(fact, was, now) }
+
   var facts = List<Fact>()
   if was.society != now.society { facts.push(:society) }
   if was.district != now.district { facts.push(:district) }
@@ -87,6 +101,15 @@ pub fn corrections_to(book: Book, issue: Issue) -> List<Correction> {
 pub data Flag { terms: List<Finding>, claims: List<Claim> }
 
 pub fn flag_on(book: Book, issue: Issue) -> Flag? {
+  // A buyer is warned just when the book's bags no longer meet the contract, or bear out the list.
+  claim if cargo_of(book, issue.id) returns now {
+    (result is not none)
+      == (issue.stands()
+        and not (meets_contract(issue.shipment, now) and every said in issue.claims {
+          is_true_of_every_bag(said, now, issue.shipment.ships_on)
+        }))
+  }
+
   if not issue.stands() { return none }
   (shipment, cargo) = (issue.shipment, cargo_of(book, issue.id))
   lost = issue.claims.filter(said => not said.survives(cargo, shipment.ships_on))

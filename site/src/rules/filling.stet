@@ -1,6 +1,7 @@
 // Fills a short shipment from stock.
 import ./book { Book, Lot, bags_of, has_same_bags, is_same_lot, is_untouched }
 import ./parcel { Parcel, total_bags }
+import ./sailed_proofs { keeps_what_has_sailed }
 import ./suggestions { Situation, situation_of }
 
 // Picks stock until the count is reached, or not one more bag would keep the averages within their
@@ -67,6 +68,7 @@ spec fn is_packed(before: Book, after: Book, lot: Int, parcels: [Parcel]) -> Boo
 // Makes a new lot of these parcels from stock.
 pub fn pack_lot(edit book: Book, shipment: Int?, parcels: [Parcel]) -> Int {
   claim has_same_bags(old book, book)
+  claim identical(book.issues, (old book).issues) and keeps_what_has_sailed(old book, book)
   claim if succeeds {
     not (old book).lots.has(result)
       and book.lots.get(result) == Lot { shipment }

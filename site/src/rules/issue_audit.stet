@@ -1,13 +1,23 @@
 // Finds an issued list that no sailing would have made, in a book that came from a file.
 import ./audit { Flaw, Slip, slip_in_delivery, slip_in_shipment }
 import ./book { Book }
-import ./holding { BagRange }
+import ./holding { BagRange, times_listed }
 import ./issue { Issue }
+import ./packing { each_bag_is_in_one_row, times_packed }
 import ./parcel { Parcel, cargo_of }
-import ./review { is_ready }
+import ./review { is_ready, meets_contract }
+import ./sailed_proofs { has_bag, is_as_listed }
 import ./spelling { looks_blank }
 
 pub fn first_flawed_issue(book: Book) -> Flaw? {
+  claim book.issues.size > 0 or result is none
+  claim if result is none {
+    every issue in book.issues {
+      meets_contract(issue.shipment, issue.cargo)
+        and if issue.stands() { is_as_listed(book, issue) }
+    }
+  }
+
   for at, issue in book.issues {
     if issue.stands() and not agrees_with(book, issue) { return :unlike_its_list(issue.id) }
     if slip_in_issue(issue, book.issues[..at]) is some(slip) {
@@ -51,13 +61,29 @@ fn slip_in_issue(issue: Issue, earlier: [Issue]) -> Slip? {
 
 // The book has the shipment as it's listed, with the very same bags.
 fn agrees_with(book: Book, issue: Issue) -> Bool {
+  claim if result { is_as_listed(book, issue) }
+
   cargo = cargo_of(book, issue.id)
   if book.shipments.get(issue.id) != issue.shipment or cargo.size != issue.cargo.size {
     return false
   }
 
   for at, part in cargo {
+    invariant every id: Int {
+      every number: Int {
+        times_packed(issue.cargo[..at], id, number) == times_packed(cargo[..at], id, number)
+      }
+    }
+
     if not are_same_bags(part, issue.cargo[at]) { return false }
+  }
+
+  prove every id: Int {
+    every number: Int {
+      times_packed(cargo, id, number) == if has_bag(book, issue.id, id, number) { 1 } else { 0 }
+    }
+  } by {
+    each_bag_is_in_one_row(book, issue.id, id, number)
   }
 
   true
@@ -72,6 +98,8 @@ fn are_same_bags(part: Parcel, listed: Parcel) -> Bool {
 
 // A file that was mended by hand can have "1–4, 5–9", which the delivery's next move makes "1–9".
 fn joined(ranges: [BagRange]) -> List<BagRange> {
+  claim every number: Int { times_listed(result, number) == times_listed(ranges, number) }
+
   var whole = List<BagRange>()
   for range in ranges {
     if whole.last() is some(before)

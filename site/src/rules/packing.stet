@@ -60,7 +60,7 @@ pub fn packing_rows(cargo: [Parcel], ships_on: Date) -> List<PackingRow> {
 }
 
 // How often this numbered bag of a delivery comes up in a cargo.
-spec fn times_packed(cargo: [Parcel], id: Int, number: Int) -> Int {
+pub spec fn times_packed(cargo: [Parcel], id: Int, number: Int) -> Int {
   cargo.sum(part => if part.id == id { times_listed(part.ranges, number) } else { 0 })
 }
 

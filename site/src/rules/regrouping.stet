@@ -4,6 +4,7 @@ import ./claims { Claim, lost_by_adding }
 import ./holding { Place }
 import ./outline { Line, Node }
 import ./parcel { Parcel, total_bags }
+import ./sailed_proofs { keeps_what_has_sailed }
 import ./words
 
 // A new lot is made in the given shipment, or in none.
@@ -33,6 +34,7 @@ spec fn is_destination(before: Book, after: Book, to: Destination, place: Place)
 // Returns the line where the bags are afterward.
 pub fn apply(edit book: Book, step: Regrouping) -> Node {
   claim has_same_bags(old book, book)
+  claim identical(book.issues, (old book).issues) and keeps_what_has_sailed(old book, book)
   claim identical(book.shipments, (old book).shipments)
   claim every lot, _ in (old book).lots { involves(step, lot) or is_same_lot(old book, book, lot) }
   claim if step is :bags(id, _, _, _) {

@@ -4,6 +4,7 @@ import ./audit { is_sound }
 import ./book { Book, Refusal, has_same_groups, is_untouched }
 import ./delivery { Measure, Scheme }
 import ./delivery_entry { CertificateEntry, DeliveryEntry }
+import ./sailed_proofs { keeps_what_has_sailed }
 import ./typed { Mistake }
 import ./words
 
@@ -25,6 +26,7 @@ pub fn receive_all(edit book: Book, text: Str) -> Int {
   claim if fails { identical(book, old book) }
   claim if is_sound(old book) { is_sound(book) }
   claim if (old book).is_sample { fails }
+  claim identical(book.issues, (old book).issues) and keeps_what_has_sailed(old book, book)
 
   // Nothing that was in the book changes, and it gains as many deliveries as the clerk is told.
   claim has_same_groups(old book, book)

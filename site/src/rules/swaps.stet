@@ -5,6 +5,7 @@ import ./contract { Shipment }
 import ./holding { Place }
 import ./parcel { Parcel, amount_aboard, cargo_of, total_bags }
 import ./review { terms_of }
+import ./sailed_proofs { keeps_what_has_sailed }
 
 pub data Swap { lot: Int, outgoing: Int, incoming: Int, bags: Int }
 
@@ -58,6 +59,7 @@ spec fn names(swaps: [Swap], delivery: Int) -> Bool {
 pub fn make_swaps(edit book: Book, id: Int, swaps: [Swap]) {
   claim has_same_bags(old book, book)
   claim if fails { identical(book, old book) }
+  claim identical(book.issues, (old book).issues) and keeps_what_has_sailed(old book, book)
 
   // The bags that the swaps list are moved, and no others.
   claim if succeeds { differs_by(old book, book, swaps) }
@@ -77,6 +79,7 @@ pub fn make_swaps(edit book: Book, id: Int, swaps: [Swap]) {
   for at, swap in swaps {
     invariant has_same_bags(book, trial)
     invariant has_same_groups(book, trial)
+    invariant identical(trial.issues, book.issues) and keeps_what_has_sailed(book, trial)
     invariant differs_by(book, trial, swaps[..at])
     invariant every other: Int { names(swaps, other) or is_untouched(book, trial, other) }
     invariant every lot: Int {
