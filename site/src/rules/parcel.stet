@@ -109,6 +109,7 @@ pub fn parcels_at(book: Book, place: Place) -> List<Parcel> {
   var parcels = List<Parcel>()
   spec var done = 0
   for id, held in book.holdings {
+    // `done` counts the deliveries that have been looked at.
     invariant done == book.holdings.size - _rest.size()
     invariant every amount: Amount {
       amount_in(parcels, amount) == amount_at(book.holdings.values()[..done], place, amount)

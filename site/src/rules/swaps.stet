@@ -81,6 +81,8 @@ pub fn make_swaps(edit book: Book, id: Int, swaps: [Swap]) {
     invariant has_same_groups(book, trial)
     invariant identical(trial.issues, book.issues) and keeps_what_has_sailed(book, trial)
     invariant differs_by(book, trial, swaps[..at])
+
+    // No delivery that the swaps don't name has been touched, nor any other shipment's lot.
     invariant every other: Int { names(swaps, other) or is_untouched(book, trial, other) }
     invariant every lot: Int {
       book.lots.get(lot)?.shipment == id or is_same_lot(book, trial, lot)
