@@ -432,6 +432,10 @@ pub fn Book.refuse_if_bags_sailed(self, delivery: Int) {
 // The shipment left on `day`, which becomes its shipping date. Returns the number of its new issue.
 pub fn Book.sail(edit self, id: Int, voyage: Voyage, day: Date, today: Date) -> Int {
   claim identical(@holdings, old @holdings) and identical(@lots, old @lots)
+  claim every other: Int {
+    other == id or @shipments.get(other) == (old @shipments).get(other)
+  }
+
   claim @is_sample == old @is_sample
   claim if fails { identical(self, old self) }
   claim if succeeds {

@@ -67,6 +67,13 @@ test "among 100 sailed shipments, a waybill finds the one that its correction ha
     == ["S-35 Amstel|C-35|Volta Star BL-77|5 Jan 2027|800|Issue 1|Warn the buyer Average moisture"]
 }
 
+test "clicking and typing at random in a book with sailings breaks nothing" {
+  set_time_limit(120s)
+  tab = open_book(three_issues())
+  tab.click(role(:tab, "Sailed"))
+  tab.run_random_steps(40)
+}
+
 test "Sailed and a sailing's details fit a phone, under a masthead of two rows" {
   tab = open_book(three_issues())
   tab.resize(390, 800)
