@@ -23,6 +23,7 @@ New delivery, New shipment and a CSV import first ask to leave it for an empty b
 - **Select a shipment** to see its claims, its contract's terms, what spoils them and what could be
   swapped in. A short shipment can be filled from stock. **Packing list** prints or downloads.
 - **Deliveries** is a table to search and sort, where you can tick stock to make a lot.
+- **Mark as sailed** when a shipment has left, and find its list again under **Sailed**.
 - **Files** imports deliveries from CSV, makes and restores backups, and starts an empty book.
 
 The book is saved in the browser. Undo goes back 100 steps, until the page is reloaded or another
@@ -35,14 +36,16 @@ tab changes the book.
 - **Sailing issues the packing list,** which stays the same from then on. A shipment's issues are
   numbered from 1. Before that, its list is provisional.
 - **A sailed shipment is locked.** No bag or lot can leave or join it, and it can't be edited or
-  deleted. A delivery with sailed bags can't be deleted, and its waybill, count and weight are fixed.
+  deleted. A delivery with sailed bags can't be deleted, and its waybill, count and weight are
+  fixed.
 - **Its other facts can be corrected.** The shipment then shows each as issued and as now, and is
   flagged if a term or a printed claim would now fail. None of that goes on the list.
-- **Sailed** has a row for each issue, with the latest day first, and within a day the latest issued.
-  It's searched by buyer, contract number, vessel, bill of lading or waybill.
+- **Sailed** has a row for each issue, with the latest day first, and within a day the latest
+  issued. It's searched by buyer, contract number, vessel, bill of lading or waybill.
 - **Cancel sailing** needs a reason, and puts the shipment back in the outline. Its list stays for
   good, marked “Cancelled”. That locks nothing, and is never flagged.
-- **A backup is refused** if a sailed shipment's bags differ from those on its list.
+- **A backup is refused** if a sailed shipment's bags differ from those on its list, or if it has a
+  list that no sailing would have made, such as one with no vessel or an unmet contract.
 
 ## Rules and limits that the owner has settled
 
@@ -78,7 +81,7 @@ and Undo are only tested.
 - Proved: a move, a swap, and packing or breaking up a lot each move exactly as many bags of each
   delivery as they say. Other deliveries are untouched. Every other lot keeps its shipment and the
   very same numbered bags. For a swap, that's every lot outside its own shipment. The book makes a
-  move whenever the bags are there and have somewhere to go.
+  move whenever the bags are there and have somewhere to go, unless either place has sailed.
 - Only tested: that the lowest numbers move first, that a good drag, swap or new lot is accepted,
   and that a refused move leaves no empty lot behind.
 
@@ -86,8 +89,8 @@ and Undo are only tested.
 - Proved: its cargo has each part of a delivery that's in those lots once, and nothing else. Each
   part has the delivery's record, and its own true count, weight and bag numbers. A shipment's line
   in the outline has that cargo, and the shipping date.
-- Only tested: that every shipment, lot and part has a line, and what the lines for the last two and
-  for stock hold.
+- Only tested: that every shipment, lot and part that hasn't sailed has a line, and what the lines
+  for the last two and for stock hold.
 
 **A split loses no weight.**
 - Proved: the parts' weights add up to exactly the delivery's. A part differs from its share by bag
@@ -140,14 +143,44 @@ is treated as a blank. For the three defects, 0 is a reading.
 - Only tested: writing the numbers out, as in “1–3, 7”, a row's lot, code and certificates, and the
   CSV file.
 
+**Short of Undo or replacing the whole book, an issued list never changes or disappears.**
+- Proved: no change to the book alters or removes the record of a list. Sailing adds one. Cancelling
+  only marks the list that was asked for, once, and leaves the rest of the book as it is.
+- Only tested: that the printout and the CSV file are made from that record and the sample's mark
+  alone, that it lasts through a reload and a backup, and the rows, order and search of Sailed.
+
+**While a sailing stands, its bags are exactly those on its list, and none is offered or shipped
+again.**
+- Proved: a new list has each numbered bag of its shipment once, and no other, and so does each
+  standing list of a backup that's accepted. No change to the book then alters that shipment, its
+  lots or their numbered bags, or deletes one of its deliveries, or changes their waybills, counts
+  or weights. So none of those bags is in stock, or on another shipment's standing list.
+- Checked whenever the book is opened or changed: the same match. If the browser's storage was
+  edited by hand to break it, the book still opens, with a notice.
+- Only tested: the places that the page offers, the name in a refusal, that a delivery's other facts
+  can be corrected, that cancelling unlocks, and that a backup with sailings is accepted.
+
+**A shipment sails only if it meets its contract on the day it left.**
+- Proved: it sails just when it hasn't already, the day isn't after today, the bags in its lots meet
+  the contract on that day, and neither it nor any of its deliveries has a mistake. Otherwise
+  nothing changes. Its list has that day, the voyage and the next number, and each claim on it is
+  true of every bag.
+- Only tested: that blanks are refused, which terms are named, and that the page gives today's date.
+
+**A correction that matters to a buyer is flagged.**
+- Proved: a list is flagged just when it isn't cancelled, and its shipment's bags, as the book now
+  has them, break the contract or a claim on the list. Comparing a delivery as issued and as now
+  finds just the facts that differ, among its society, district, day, readings and certificates.
+- Only tested: that each delivery is compared, the wording, and the names that a flag gives.
+
 **A waybill is entered only once, and a backup is held to the forms' rules.** Those are that no two
 waybills look the same, and none has a space at either end; no waybill, society, district,
 certificate number, buyer, contract number or destination looks blank; no percentage is over 100;
 a delivery's bags average from 50 to 75 kg, inclusive; and no certificate ends before it starts.
-- Proved: a file that reads as a book is accepted just when it keeps those rules. Neither the forms,
-  a CSV file nor a regrouping can break them in a book that keeps them. A refused CSV file adds
-  nothing. One that's taken changes nothing that was there, and adds as many deliveries as it says.
-  Correcting a delivery takes it out of no lot.
+- Proved: a file that reads as a book is accepted just when it keeps those rules, and any lists in
+  it pass their check. Neither the forms, a CSV file nor a regrouping can break those rules in a
+  book that keeps them. A refused CSV file adds nothing. One that's taken changes nothing that was
+  there, and adds as many deliveries as it says. Correcting a delivery takes it out of no lot.
 - Checked whenever the book is opened or changed: the same rules. The page used to restore any
   backup, so a book that was saved with such a mistake still opens, with a notice that names it.
   Until it's mended, a wrong weight still counts in its shipment's averages.
@@ -187,7 +220,8 @@ the five would give 20.
 Page tests read back the outline, the sacks, the terms and the packing list, and try mistakes in
 forms, a canceled drag, double clicks and two tabs at once. Printing to PDF was checked by hand, and
 so was a book of 1,000 deliveries. Most clicks there took under half a second, but opening a
-shipment with 250 damp deliveries took 3 to 4 seconds in a test build.
+shipment with 250 damp deliveries took 3 to 4 seconds in a test build. With 100 sailed shipments
+of ten deliveries each, no click took over 0.3 seconds in the built page, on a desktop machine.
 
 ## Other things that you'll notice
 
@@ -211,6 +245,16 @@ shipment with 250 damp deliveries took 3 to 4 seconds in a test build.
   date counts as a change once it's complete.
 - In Deliveries, a search unticks the rows that it hides.
 - The packing list of a shipment that doesn't meet its contract is marked as a draft.
+- A list's CSV file gives its date, parties, voyage and issue number below the rows, after an empty
+  line. “Cancelled” goes above the headings, and in the file's name.
+- A delivery whose bags have all sailed is reached from Deliveries, or from its sailing. Its page
+  shows any flag too. A reading that's corrected to a blank fails a term that limits it.
+- Two deliveries of an older book that share a waybill both hold up a sailing.
+- The bag total mentions sailed bags only when there are some.
+- Lists are kept for good, and 100 sailed shipments of ten deliveries take about 1.1 MB of the 5 MB
+  that a browser allows. The page says so if a change can't be saved.
+- A tab that still runs the page from before sailings drops every list when it saves, so reload any
+  that's open.
 
 ## Stet's parts
 
@@ -218,4 +262,5 @@ The page uses the starter's look, tree_view with movable, data_table, panes, und
 dialog, toasts, tabs, menus, tooltips, shortcuts and combobox. It leaves out extra/sortable, since
 bags move between the levels of a tree and their order means nothing. The outline's columns are in
 tree rows and not in a data_table, whose groups are one level deep. Below 900 pixels the panes give
-way to one view at a time.
+way to one view at a time. Sailed leaves out the table's column chooser, so that every field stays
+in the search.
