@@ -47,6 +47,22 @@ tab changes the book.
 - **A backup is refused** if a sailed shipment's bags differ from those on its list, or if it has a
   list that no sailing would have made, such as one with no vessel or an unmet contract.
 
+## Containers, seals and lot totals
+
+- **Container and seal,** on a lot's page, takes two numbers. Both are free text, either may be
+  blank, and spaces at either end are dropped. Lots may share them. They affect no status or claim,
+  and aren't needed to sail.
+- **They stay with the lot,** wherever it or its bags move. A new lot has neither, nor has one from
+  an older book, and Break up discards them.
+- **The packing list's Lots table** has a line for each lot with bags, lowest number first, with its
+  container, seal, bags and net weight. A blank shows as a dash. The CSV file has `container` and
+  `seal` at the end of each row, and no totals.
+- **Sailing puts the numbers on the issued list, and locks them.** To add or mend one afterward,
+  cancel the sailing and sail again. The cancelled list keeps the numbers that it had. A backup is
+  refused if a sailed lot's numbers differ from those on its list.
+- **A list that was issued before lots had these numbers stays as it was issued,** with no Lots
+  table and no new columns, since an issued list never changes. Its shipment's next issue has both.
+
 ## Rules and limits that the owner has settled
 
 - **A mix of schemes isn't certified.** Each scheme is its own claim, so a Fairtrade delivery and an
