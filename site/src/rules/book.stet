@@ -10,6 +10,7 @@ import ./review { Term }
 import ./sailed_proofs { is_as_listed, keeps_every_list, keeps_what_has_sailed }
 import ./sailing { is_next_issue, next_issue }
 import ./spelling { key_of }
+import ./stowage { Stowage }
 
 pub type Refusal =
   | gone
@@ -26,7 +27,7 @@ pub type Refusal =
   | flawed(Flaw)
   | unmet(List<Term>)
 
-pub data Lot { shipment: Int? }
+pub data Lot { shipment: Int?, stowage: Stowage = Stowage {} }
 
 // Each kind of thing is numbered from 1, and a deleted one's number isn't used again. Only the last
 // two fields have defaults, or any JSON file would read as an empty book. A book that was saved
@@ -60,6 +61,10 @@ pub type Book {
   claim every method { keeps_every_list(old self, self) }
   claim every method { keeps_what_has_sailed(old self, self) }
   claim every method except [sail, cancel_sailing] { identical(@issues, old @issues) }
+  // Nor does any but one alter a lot's container or seal, or give a new lot either.
+  claim every method except [stow] {
+    every id, lot in @lots { lot.stowage == (old self).stowage_of(id) }
+  }
 
 pub Book is Json
 
@@ -113,7 +118,7 @@ pub spec fn holds_the_same(before: Book, after: Book, place: Place) -> Bool {
   }
 }
 
-// The lot is in the same shipment, with the same bags.
+// The lot is in the same shipment, with the same bags, container and seal.
 pub spec fn is_same_lot(before: Book, after: Book, lot: Int) -> Bool {
   after.lots.get(lot) == before.lots.get(lot) and holds_the_same(before, after, :lot(lot))
 }
@@ -124,8 +129,11 @@ pub fn Book.lots_in(self, shipment: Int?) -> List<Int> {
     result.has(id) == (@lots.get(id) is some(lot) and lot.shipment == shipment)
   }
 
-  @lots.keys().filter(id => @lots.get(id) == Lot { shipment })
+  @lots.keys().filter(id => @lots.get(id) is some(lot) and lot.shipment == shipment)
 }
+
+// A lot that isn't in the book has neither number.
+pub fn Book.stowage_of(self, lot: Int) -> Stowage { @lots.get(lot)?.stowage else Stowage {} }
 
 pub spec fn has_waybill(held: Holding, waybill: Str) -> Bool {
   key_of(held.delivery.waybill) == key_of(waybill)
@@ -276,14 +284,34 @@ pub fn Book.move_lot(edit self, lot: Int, shipment: Int?) {
     == ((old @lots).has(lot)
       and not is_at_sea(old self, :lot(lot))
       and if shipment is some(id) { is_in_port(old self, id) })
-  claim if fails { identical(self, old self) } else { @lots.get(lot) == Lot { shipment } }
+  claim if fails {
+    identical(self, old self)
+  } else {
+    @lots.get(lot) == Lot { shipment, stowage: (old self).stowage_of(lot) }
+  }
+
   claim every other: Int { other == lot or @lots.get(other) == (old @lots).get(other) }
 
   if not @lots.has(lot) { fail Refusal.gone }
   if shipment is some(id) and not @shipments.has(id) { fail Refusal.gone }
   @refuse_if_sailed(@shipment_at(:lot(lot)))
   @refuse_if_sailed(shipment)
-  @lots[lot] = Lot { shipment }
+  @lots[lot] = Lot { shipment, stowage: @stowage_of(lot) }
+}
+
+// Enters, changes or clears a lot's container and seal.
+pub fn Book.stow(edit self, lot: Int, stowage: Stowage) {
+  claim succeeds == ((old @lots).has(lot) and not is_at_sea(old self, :lot(lot)))
+  claim if fails { identical(self, old self) } else { @stowage_of(lot) == stowage }
+
+  // No bag moves, the lot stays in its shipment, and no other lot changes.
+  claim identical(self, Book { ..old self, lots: @lots })
+  claim @lots.get(lot)?.shipment == (old @lots).get(lot)?.shipment
+  claim every other: Int { other == lot or is_same_lot(old self, self, other) }
+
+  @refuse_if_sailed(@shipment_at(:lot(lot)))
+  edit found = @lots.get(lot) else fail Refusal.gone
+  found.stowage = stowage
 }
 
 // The lot's bags go back to stock.
@@ -363,7 +391,7 @@ pub fn Book.remove_shipment(edit self, id: Int) {
   claim if fails { identical(self, old self) } else { not @shipments.has(id) }
   claim if succeeds {
     every number, was in old @lots {
-      @lots.get(number) == if was.shipment == id { Lot { shipment: none } } else { was }
+      @lots.get(number) == if was.shipment == id { Lot { ..was, shipment: none } } else { was }
     }
   }
 

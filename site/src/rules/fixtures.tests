@@ -2,8 +2,11 @@
 import time { Date }
 import ./book { Book }
 import ./contract { Contract, Limit, Shipment }
-import ./delivery { BagCount, Certificate, Delivery, Figure, Measure, Readings, Scheme, Tenths }
+import ./delivery {
+  BagCount, Certificate, Delivery, Figure, Kilograms, Measure, Readings, Scheme, Tenths,
+}
 import ./issue { Cancellation, Voyage }
+import ./stowage { Stowage }
 
 pub fn day(text: Str) -> Date { Date.parse(text) else panic("that isn't a date") }
 
@@ -101,6 +104,37 @@ pub fn sail_on(edit book: Book, left: Str, id: Int = 1) -> Int {
 pub fn at_sea() -> Book {
   var book = at_the_quay()
   _ = sail_on(edit book, "2027-01-05")
+  book
+}
+
+// S-1 orders 300 bags for 8 January 2027. Lot 1 has D-01 and bags 1–100 of D-02, and Lot 2 has the
+// other 50 and D-03. S-2 has no lots.
+pub fn two_lots() -> Book {
+  shipment = Shipment { ..order(300), ships_on: day("2027-01-08") }
+  loads: List<(BagCount, Kilograms)> = [(100, 6250.0), (150, 9380.0), (50, 3120.0)]
+  var book = loaded(shipment, [], loads.map(((bags, weight)) => Delivery {
+    ..sound(bags),
+    weight,
+    received: day("2026-12-01"),
+  }))
+
+  _ = book.add_lot(1)
+  _ = book.add_shipment(order(50))
+  for (id, bags, lot) in [(1, 100, 1), (2, 100, 1), (2, 50, 2), (3, 50, 2)] {
+    book.move_bags(id, bags, :stock, :lot(lot))
+  }
+
+  book
+}
+
+pub const sealed = Stowage { container: "MSKU1234565", seal: "004821" }
+pub const unsealed = Stowage { container: "TGHU7654320" }
+
+// The same book, once both lots are in containers.
+pub fn in_containers() -> Book {
+  var book = two_lots()
+  book.stow(1, sealed)
+  book.stow(2, unsealed)
   book
 }
 

@@ -26,7 +26,7 @@ test "a backup is refused if a sailed shipment's bags aren't those on its list" 
       `{"bags":100,"place":{"lot":1}},{"bags":50,"place":"stock"}`,
       `{"bags":50,"place":"stock"},{"bags":100,"place":{"lot":1}}`,
     ),
-    (`{"shipment":1}`, "\{}"),
+    (`"shipment":1,`, ""),
     (`"last":100`, `"last":101`),
     ("WB-2", "WB-3"),
     ("9375.0", "9375.1"),

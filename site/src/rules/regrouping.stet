@@ -48,8 +48,9 @@ pub fn apply(edit book: Book, step: Regrouping) -> Node {
         and is_destination(old book, book, to, target)
         and bags_of(book, id, from) == bags_of(old book, id, from) - count
         and bags_of(book, id, target) == bags_of(old book, id, target) + count
-      :lot(lot, shipment) =>
-        book.lots.get(lot) == Lot { shipment } and identical(book.holdings, (old book).holdings)
+      :lot(lot, shipment) => book.lots.get(lot)
+          == Lot { shipment, stowage: (old book).stowage_of(lot) }
+        and identical(book.holdings, (old book).holdings)
       :break_up(lot) => not book.lots.has(lot)
     }
   }
