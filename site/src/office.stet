@@ -15,6 +15,7 @@ import ./rules/outline { Line, Node, lines_of, nearest_line }
 import ./rules/parcel { Parcel, total_bags }
 import ./rules/regrouping { Regrouping }
 import ./rules/sample { sample_book }
+import ./rules/stowage { Stowage }
 import ./rules/swaps { Swap, make_swaps }
 import ./rules/words
 
@@ -237,6 +238,16 @@ pub fn save_shipment(existing: (Int, Shipment)?, entered: Shipment) {
     newest.refuse_if_sailed(id)
     if newest.shipments.get(id) != seen { fail Refusal.changed }
     newest.amend_shipment(id, entered)
+  })
+}
+
+// `seen` has the numbers that the form began with.
+pub fn stow(lot: Int, seen: Stowage, entered: Stowage) {
+  change(newest => {
+    found = newest.lots.get(lot) else fail Refusal.gone
+    newest.refuse_if_sailed(found.shipment)
+    if found.stowage != seen { fail Refusal.changed }
+    newest.stow(lot, entered)
   })
 }
 

@@ -90,3 +90,11 @@ pub fn correct(tab: BrowserTab, id: Int, field: Str, text: Str) {
   tab.type(role(:field, field), text)
   tab.click("Save")
 }
+
+pub fn stow(tab: BrowserTab, lot: Int, container: Str, seal: Str) {
+  tab.click(line("lot-{lot}"))
+  tab.click("Container and seal")
+  tab.type("Container number", container)
+  tab.type("Seal number", seal)
+  tab.click("Save")
+}

@@ -11,6 +11,7 @@ import ./holding { BagRange, Place }
 import ./issue { Cancellation }
 import ./parcel { Parcel, total_bags, total_weight }
 import ./review { Status, Term }
+import ./spelling { looks_blank }
 import ./swaps { Swap }
 
 pub fn delivery_code(id: Int) -> Text { "D-{id.zero_pad(2)}" }
@@ -31,6 +32,10 @@ pub fn whereabouts(book: Book, at: Place) -> Text {
 }
 
 pub fn bags(count: Int) -> Text { count.with_noun("bag", "bags") }
+
+pub fn or_dash(text: Str) -> Text {
+  if looks_blank(text) { "—" } else { text }
+}
 
 // The month is named, so that a buyer abroad can't take it for the day.
 pub fn date(day: Date) -> Text { zone.format("%-d %b %Y", day.start_of_day()) }

@@ -12,9 +12,11 @@ import ./move_dialog { MoveDialog }
 import ./packing_list { PackingList }
 import ./sailing_forms { CancellationForm, SailingForm }
 import ./shipment_form { ShipmentForm }
+import ./stowage_form { StowageForm }
 
 pub type Purpose =
   | move(Int, Place)
+  | stow(lot: Int)
   | packing_list(Int)
   | issued_list(shipment: Int, number: Int)
   | sail(Int)
@@ -45,6 +47,11 @@ pub view OpenDialog() {
     some(:move(id, place)) => if parts_of(office.book, id).first_where(it => it.place == place)
         is some(part) {
       <MoveDialog part={part} on.close={close()}/>
+    } else {
+      <Gone/>
+    }
+    some(:stow(id)) => if office.book.lots.get(id) is some(lot) {
+      <StowageForm lot={id} stowage={lot.stowage} on.close={close()}/>
     } else {
       <Gone/>
     }

@@ -4,12 +4,18 @@ import ../office
 import ../rules/outline { Line }
 import ../rules/words
 import ./claims_panel { ClaimsPanel }
+import ./dialogs
 import ./marks { QualityFacts }
 
 pub view LotDetails(id: Int, line: Line) {
+  stowage = office.book.stowage_of(id)
+
   <header>
     <hgroup><h2>{line.title}</h2><p>{words.amount(line.parcels)}</p></hgroup>
     <div class="row">
+      <button on.click={dialogs.open(:stow(id))}>
+        <Icon name={icons.container}/>"Container and seal"
+      </button>
       <menus.Menu>
         view label() { <Icon name={icons.ship}/>"Move lot" }
         for target, shipment in office.book.shipments key target {
@@ -33,6 +39,10 @@ pub view LotDetails(id: Int, line: Line) {
       </button>
     </div>
   </header>
+  <dl class="facts stowage">
+    <div><dt>"Container"</dt><dd>{words.or_dash(stowage.container)}</dd></div>
+    <div><dt>"Seal"</dt><dd>{words.or_dash(stowage.seal)}</dd></div>
+  </dl>
   <ClaimsPanel line={line}/>
   if not line.parcels.is_empty() {
     <section><h3>"Quality of the lot"</h3><QualityFacts parcels={line.parcels}/></section>
