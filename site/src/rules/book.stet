@@ -10,7 +10,7 @@ import ./review { Term }
 import ./sailed_proofs { is_as_listed, keeps_every_list, keeps_what_has_sailed }
 import ./sailing { is_next_issue, next_issue }
 import ./spelling { key_of }
-import ./stowage { Stowage }
+import ./stowage { Stowage, StowageByLot }
 
 pub type Refusal =
   | gone
@@ -134,6 +134,14 @@ pub fn Book.lots_in(self, shipment: Int?) -> List<Int> {
 
 // A lot that isn't in the book has neither number.
 pub fn Book.stowage_of(self, lot: Int) -> Stowage { @lots.get(lot)?.stowage else Stowage {} }
+
+pub fn Book.stowage_in(self, shipment: Int) -> StowageByLot {
+  claim every id, lot in @lots {
+    if lot.shipment == shipment { result.get(id) == lot.stowage }
+  }
+
+  Map.of(@lots_in(shipment), lot => (lot, @stowage_of(lot)))
+}
 
 pub spec fn has_waybill(held: Holding, waybill: Str) -> Bool {
   key_of(held.delivery.waybill) == key_of(waybill)

@@ -3,6 +3,7 @@ import time { Date }
 import ./claims { Claim }
 import ./contract { Shipment }
 import ./parcel { Parcel }
+import ./stowage { StowageByLot }
 
 // `bill` is the number of the bill of lading.
 pub data Voyage { vessel: Text, bill: Text }
@@ -10,7 +11,8 @@ pub data Voyage { vessel: Text, bill: Text }
 pub data Cancellation { day: Date, reason: Text }
 
 // It has its own copy of all that it prints, so nothing that happens to the book can change that.
-// `id` is the shipment's, whose shipping date here is the day it left.
+// `id` is the shipment's, whose shipping date here is the day it left. `stowage` is none on a list
+// that was issued before lots had containers, which has to go on printing as it did then.
 pub data Issue {
   id: Int,
   number: Int,
@@ -19,6 +21,7 @@ pub data Issue {
   shipment: Shipment,
   cargo: List<Parcel>,
   claims: List<Claim>,
+  stowage: StowageByLot?,
   cancelled: Cancellation?,
 }
 

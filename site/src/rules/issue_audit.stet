@@ -6,15 +6,18 @@ import ./issue { Issue }
 import ./packing { each_bag_is_in_one_row, times_packed }
 import ./parcel { Parcel, cargo_of }
 import ./review { is_ready, meets_contract }
-import ./sailed_proofs { has_bag, is_as_listed }
+import ./sailed_proofs { has_bag, is_as_listed, is_stowed_as_listed }
 import ./spelling { looks_blank }
+import ./stowage { Stowage }
 
 pub fn first_flawed_issue(book: Book) -> Flaw? {
   claim book.issues.size > 0 or result is none
   claim if result is none {
     every issue in book.issues {
       meets_contract(issue.shipment, issue.cargo)
-        and if issue.stands() { is_as_listed(book, issue) }
+        and if issue.stands() {
+          is_as_listed(book, issue) and is_stowed_as_listed(book, issue)
+        }
     }
   }
 
@@ -59,9 +62,18 @@ fn slip_in_issue(issue: Issue, earlier: [Issue]) -> Slip? {
   none
 }
 
-// The book has the shipment as it's listed, with the very same bags.
+// The book has the shipment as it's listed, with the very same bags, containers and seals.
 fn agrees_with(book: Book, issue: Issue) -> Bool {
-  claim if result { is_as_listed(book, issue) }
+  claim if result {
+    is_as_listed(book, issue) and is_stowed_as_listed(book, issue)
+  }
+
+  if book.lots.any(
+    (id, lot) => lot.shipment == issue.id
+      and lot.stowage != (issue.stowage?.get(id) else Stowage {})
+  ) {
+    return false
+  }
 
   cargo = cargo_of(book, issue.id)
   if book.shipments.get(issue.id) != issue.shipment or cargo.size != issue.cargo.size {

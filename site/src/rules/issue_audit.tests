@@ -1,6 +1,6 @@
 import json
 import ./audit { read_backup }
-import ./fixtures { at_sea, at_the_quay, call_back, sail_on }
+import ./fixtures { at_sea, at_the_quay, call_back, in_containers, sail_on }
 import ./words
 
 // What a clerk is told of a backup whose last `was` is edited, which is nothing if it's restored.
@@ -35,6 +35,21 @@ test "a backup is refused if a sailed shipment's bags aren't those on its list" 
   )
   expect complaint(at_sea(), was, edited)
     == "S-1 has sailed, but its bags or details differ from its packing list."
+}
+
+test "a backup is refused if a sailed lot's numbers aren't those on its list, unless that's cancelled" {
+  var book = in_containers()
+  _ = sail_on(edit book, "2027-01-08")
+  (was, edited) = each(
+    ("004821", "4821"),
+    ("TGHU7654320", ""),
+    (`"stowage":{"container":"MSKU`, `"stowage":{"container":"CMAU`),
+    (`"stowage":[`, `"unknown":[`),
+  )
+  expect complaint(book, was, edited)
+    == "S-1 has sailed, but its bags or details differ from its packing list."
+  call_back(edit book)
+  expect complaint(book, was, edited) == ""
 }
 
 test "a cancelled list holds no bags" {

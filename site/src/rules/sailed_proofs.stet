@@ -3,6 +3,7 @@ import ./book { Book, is_same_lot, where_is }
 import ./issue { Issue }
 import ./packing { times_packed }
 import ./parcel { is_aboard, is_in_shipment }
+import ./stowage { Stowage }
 
 // Every list is still there, in its place and as it was. One that stood may have gained a mark.
 pub spec fn keeps_every_list(before: Book, after: Book) -> Bool {
@@ -13,8 +14,8 @@ pub spec fn keeps_every_list(before: Book, after: Book) -> Bool {
   }
 }
 
-// The shipment has the same details and lots, with the same numbered bags. Each of its deliveries
-// is still there, with the same waybill, count and weight.
+// The shipment has the same details and lots, with the same numbered bags, containers and seals.
+// Each of its deliveries is still there, with the same waybill, count and weight.
 spec fn is_left_alone(before: Book, after: Book, id: Int) -> Bool {
   after.shipments.get(id) == before.shipments.get(id)
     and (every lot: Int {
@@ -52,10 +53,18 @@ pub spec fn is_as_listed(book: Book, issue: Issue) -> Bool {
   }
 }
 
+// The list has the container and seal of each of the shipment's lots. An older list has neither.
+pub spec fn is_stowed_as_listed(book: Book, issue: Issue) -> Bool {
+  every id, lot in book.lots {
+    if lot.shipment == issue.id { lot.stowage == (issue.stowage?.get(id) else Stowage {}) }
+  }
+}
+
 // A new sailing and a restored backup are as listed, and every change keeps what has sailed.
 pub proof fn a_sailing_stays_as_listed(before: Book, after: Book, issue: Issue) {
   require before.issues.has(issue), issue.cancelled is none, keeps_what_has_sailed(before, after)
   claim if is_as_listed(before, issue) { is_as_listed(after, issue) }
+  claim if is_stowed_as_listed(before, issue) { is_stowed_as_listed(after, issue) }
 }
 
 // Swaps and fillings draw only on stock, and a list has only the bags of its own shipment.

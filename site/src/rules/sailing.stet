@@ -8,7 +8,7 @@ import ./issue { Issue, Voyage }
 import ./packing { each_bag_is_in_one_row, printed_claims, times_packed }
 import ./parcel { cargo_of, is_cargo_of }
 import ./review { is_fit_to_sail, status_of, the_status_is_true_of_the_book, unmet_terms }
-import ./sailed_proofs { has_bag, is_as_listed }
+import ./sailed_proofs { has_bag, is_as_listed, is_stowed_as_listed }
 
 // The list has the shipment's own cargo, which met the contract on the day it left.
 pub spec fn is_next_issue(
@@ -25,6 +25,8 @@ pub spec fn is_next_issue(
     and issue.number == book.issues.count(earlier => earlier.id == id) + 1
     and issue.stands()
     and is_cargo_of(book, id, issue.cargo)
+    and issue.stowage is not none
+    and is_stowed_as_listed(book, issue)
     and may_sail(book, id, day, today)
     and every said in issue.claims { is_true_of_every_bag(said, issue.cargo, day) }
 }
@@ -68,6 +70,7 @@ pub fn next_issue(book: Book, id: Int, voyage: Voyage, day: Date, today: Date) -
     shipment,
     cargo,
     claims: printed_claims(cargo, day),
+    stowage: book.stowage_in(id),
     cancelled: none,
   }
 }

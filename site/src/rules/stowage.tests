@@ -37,3 +37,15 @@ test "a sailed lot's numbers are locked until its sailing is cancelled" {
   book.stow(2, sealed)
   expect book.stowage_of(2) == sealed
 }
+
+test "each issue keeps the numbers that its own shipment's lots had when it sailed" {
+  var book = in_containers()
+  book.stow(book.add_lot(2), sealed)
+  _ = sail_on(edit book, "2027-01-08")
+  call_back(edit book)
+  book.stow(2, sealed)
+  _ = sail_on(edit book, "2027-01-08")
+  expect book.issues[0].stowage?.values() == some([sealed, unsealed])
+  expect book.issues[1].stowage?.values() == some([sealed, sealed])
+  expect read_backup(json.encode(book)) == book
+}
