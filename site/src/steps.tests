@@ -98,3 +98,8 @@ pub fn stow(tab: BrowserTab, lot: Int, container: Str, seal: Str) {
   tab.type("Seal number", seal)
   tab.click("Save")
 }
+
+// Reads the Lots table of the packing list that's open.
+pub fn lot_lines(tab: BrowserTab) -> List<Text> {
+  tab.texts(css(".lots tbody td")).chunks(5).map(row => row.join("|"))
+}

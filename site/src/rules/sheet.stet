@@ -5,12 +5,15 @@ import ./book { Book }
 import ./claims { Claim }
 import ./contract { Shipment }
 import ./issue { Issue }
+import ./lot_totals { LotLine, lot_lines }
 import ./packing { PackingRow, packing_rows, printed_claims }
 import ./parcel { Parcel, cargo_of }
 import ./review { Term, unmet_terms }
+import ./stowage { StowageByLot }
 import ./words
 
 // `stage` goes before `dated`, as in “Issued 8 Jan 2027”. With any `unmet` term, it's a draft.
+// `stowage` is none if it was issued before lots had containers.
 pub data Sheet {
   title: Text,
   stage: Text,
@@ -20,6 +23,7 @@ pub data Sheet {
   particulars: List<(Text, Text)>,
   cargo: List<Parcel>,
   rows: List<PackingRow>,
+  stowage: StowageByLot?,
   claims: List<Claim>,
   file_name: Text,
 }
@@ -39,6 +43,7 @@ pub fn sheet_of(book: Book, id: Int, today: Date) -> Sheet? {
     particulars: particulars_of(shipment),
     cargo,
     rows: packing_rows(cargo, shipment.ships_on),
+    stowage: book.stowage_in(id),
     claims: printed_claims(cargo, shipment.ships_on),
     file_name: file_name("{kind}packing-list-S-{id}", book.is_sample),
   }
@@ -61,6 +66,7 @@ pub fn issued_sheet(issue: Issue, is_sample: Bool) -> Sheet {
     particulars,
     cargo: issue.cargo,
     rows: packing_rows(issue.cargo, issue.shipment.ships_on),
+    stowage: issue.stowage,
     claims: issue.claims,
     file_name: file_name("{kind}packing-list-S-{issue.id}-issue-{issue.number}", is_sample),
   }
@@ -82,6 +88,9 @@ fn particulars_of(shipment: Shipment) -> List<(Text, Text)> {
     ("Shipping date", words.date(shipment.ships_on)),
   ]
 }
+
+// A list that was issued with no Lots table is reprinted with none.
+pub fn Sheet.lots(self) -> List<LotLine>? { lot_lines(@cargo, try @stowage) }
 
 // Only a warning goes above the headings, so that a good list still opens as a plain table.
 pub fn Sheet.csv(self) -> Text {

@@ -3,11 +3,14 @@
 }
 
 .paper :global(td.wrap) { min-width: 0 }
+.lots :global(td.wrap) { overflow-wrap: anywhere }
+.lots :global(:is(th, td:not(.wrap))) { white-space: nowrap }
 .tools { margin-bottom: 1rem }
 .paper { display: flex; flex-direction: column; gap: 0.9rem }
 .parties, .stamp { overflow-wrap: anywhere }
 .paper > header { display: flex; flex-wrap: wrap; align-items: baseline; justify-content: space-between; padding-bottom: 0.4rem; border-bottom: 3px double var(--foreground) }
 h2 { margin: 0; font-size: 1.7rem }
+h3 { margin: 0 0 0.4rem; font-size: 1.05rem; break-after: avoid }
 p { max-width: none; margin: 0 }
 .draft, .stamp { padding: 0.5rem 0.75rem; border: 2px solid var(--bad); color: var(--bad); font-weight: 650 }
 .valid { display: block; white-space: pre-line }

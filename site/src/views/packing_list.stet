@@ -3,6 +3,7 @@ import browser
 import icons { Icon }
 import extra/data_table { Query, column }
 import widgets/dialog
+import ../rules/lot_totals { LotLine }
 import ../rules/packing { PackingRow }
 import ../rules/sheet { Sheet }
 import ../rules/words
@@ -33,6 +34,7 @@ pub view PackingList(sheet: Sheet, on.close) {
         }
       </dl>
       <PackingTable rows={sheet.rows}/>
+      if sheet.lots() is some(lines) { <LotsTable lines={lines}/> }
       <p class="total">"Total: {words.amount(sheet.cargo)}"</p>
       <QualityFacts parcels={sheet.cargo}/>
       <p class="claimed">
@@ -66,7 +68,7 @@ view PackingTable(rows: List<PackingRow>) {
   live one_page = Query { page_size: max(1, rows.size) }
   live table = data_table.table(rows, row => "{row.lot} {row.delivery}", @columns, @one_page)
 
-  <data_table.Table table={@table} label="Bags in the shipment">
+  <data_table.Table table={@table} label="Bags in the shipment" class="traced">
     view cell(row, field) {
       match field {
         "delivery" => <p>{row.delivery}<br/><small>{row.waybill}</small></p>
@@ -80,4 +82,31 @@ view PackingTable(rows: List<PackingRow>) {
       }
     }
   </data_table.Table>
+}
+
+view LotsTable(lines: List<LotLine>) {
+  live columns = [
+    column("lot", "Lot", sortable: false),
+    column("container", "Container", sortable: false, cell_class: "wrap"),
+    column("seal", "Seal", sortable: false, cell_class: "wrap"),
+    column("bags", "Bags", sortable: false),
+    column("weight", "Net weight", sortable: false),
+  ]
+  live one_page = Query { page_size: max(1, lines.size) }
+  live table = data_table.table(lines, line => words.place(line.lot), @columns, @one_page)
+
+  <section class="lots">
+    <h3>"Lots"</h3>
+    <data_table.Table table={@table} label="Lots" empty="No lot has any bags.">
+      view cell(line, field) {
+        match field {
+          "lot" => "{words.place(line.lot)}"
+          "container" => "{words.or_dash(line.container)}"
+          "seal" => "{words.or_dash(line.seal)}"
+          "weight" => "{words.kilograms(line.weight)}"
+          else => "{@table.cell_text(line, field)}"
+        }
+      }
+    </data_table.Table>
+  </section>
 }

@@ -1,7 +1,8 @@
 import json
 import test_tabs { css }
-import ../rules/fixtures { at_sea, at_the_quay, loaded, order, sound }
-import ../steps { line, open_book, open_office, open_own_book }
+import ../rules/fixtures { at_sea, at_the_quay, in_containers, loaded, order, sound, two_lots }
+import ../rules/stowage { Stowage }
+import ../steps { line, lot_lines, open_book, open_office, open_own_book }
 
 with test_tabs
 
@@ -12,7 +13,7 @@ test "the packing list traces every bag, including those of a split delivery" {
   tab.click("Packing list")
   expect tab.is_visible("Ghana cocoa beans · Provisional 1 Mar 2027")
   expect tab.texts(css(".parties dd")) == ["Elbe Grinders", "EG-5540", "Hamburg", "27 Mar 2027"]
-  expect tab.texts(css(".packing tbody td"))
+  expect tab.texts(css(".traced tbody td"))
       .filter(it => it != "")
       .chunks(8)
       .map(row => row.join("|"))
@@ -60,7 +61,7 @@ test "a long packing list leaves out no row" {
   tab.store(:unsent, "book", json.encode(loaded(order(6000), List.filled(120, sound(50)))))
   expect tab.is_visible("Each sack stands for up to 10 bags.")
   tab.click("Packing list")
-  expect tab.count(css(".packing tbody tr")) == 120
+  expect tab.count(css(".traced tbody tr")) == 120
   expect tab.is_visible("Total: 6,000 bags · 375,000.0 kg")
 }
 
@@ -71,4 +72,45 @@ test "a provisional list that's open gives way to the one that another tab issue
   expect tab.is_visible("Ghana cocoa beans · Issued 8 Jan 2027")
   expect tab.texts(css(".parties dd"))
     == ["Amstel", "C-1", "Amsterdam", "5 Jan 2027", "Volta Star", "BL-77", "1"]
+}
+
+test "the Lots table is between the rows and the total, even with no container entered" {
+  tab = open_book(two_lots())
+  tab.click("Packing list")
+  expect lot_lines(tab) == ["Lot 1|—|—|200|12,503.3 kg", "Lot 2|—|—|100|6,246.7 kg"]
+  paper = tab.texts(css(".paper")).join("")
+  expect paper.contains("none Lots Lot Container Seal Bags Net weight Lot 1")
+  expect paper.contains("6,246.7 kg Total: 300 bags · 18,750.0 kg")
+  tab.click("Close")
+  tab.click(line("shipment-2"))
+  tab.click("Packing list")
+  expect tab.has_text(css(".lots"), "No lot has any bags.")
+}
+
+test "a long Lots table leaves out no line" {
+  var book = loaded(order(30), [sound(30)])
+  for _ in 0..29 { book.move_bags(1, 1, :lot(1), :lot(book.add_lot(1))) }
+  tab = open_book(book)
+  tab.click("Packing list")
+  expect lot_lines(tab) == List.filled_by(30, at => "Lot {at + 1}|—|—|1|62.5 kg")
+}
+
+test "even very long numbers fit A4 and a phone" {
+  var book = in_containers()
+  book.stow(1, Stowage { container: "MSKU1234565/".repeat(9), seal: "0123456789".repeat(8) })
+  (tab, is_printed) = (open_book(book), each(true, false))
+  width = if is_printed { 718 } else { 390 }
+  tab.click(line("lot-1"))
+  tab.resize(width, 800)
+  expect not tab.overflows_horizontally(css(".details"))
+  tab.click("Back to the outline")
+  tab.click(line("shipment-1"))
+  tab.click("Packing list")
+  tab.set_printing(is_printed)
+  for column in 2..=5 {
+    cell = tab.bounding_box(css(".lots tr:first-child td:nth-child({column})"))
+    expect cell.x + cell.width <= F64(width)
+  }
+
+  expect not tab.overflows_horizontally(css(".lots table"))
 }

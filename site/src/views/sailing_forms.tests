@@ -135,7 +135,7 @@ test "a cancelled list outlasts its shipment and its delivery, and goes into a b
   restore_backup(tab)
   tab.type(css("input[type=search]"), "WB-1")
   tab.click("Issue 1 of S-1")
-  expect tab.texts(css(".packing tbody td:nth-child(2)")) == ["D-01 WB-1", "D-02 WB-2"]
+  expect tab.texts(css(".traced tbody td:nth-child(2)")) == ["D-01 WB-1", "D-02 WB-2"]
 }
 
 test "an older book opens with nothing sailed, and its mistake has to be corrected first" {
