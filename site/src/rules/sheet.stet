@@ -1,5 +1,6 @@
 // All that a packing list says, on paper and in its CSV file.
 import csv
+import format { Flat }
 import time { Date }
 import ./book { Book }
 import ./claims { Claim }
@@ -9,7 +10,7 @@ import ./lot_totals { LotLine, lot_lines }
 import ./packing { PackingRow, packing_rows, printed_claims }
 import ./parcel { Parcel, cargo_of }
 import ./review { Term, unmet_terms }
-import ./stowage { StowageByLot }
+import ./stowage { Stowage, StowageByLot, stowage_at }
 import ./words
 
 // `stage` goes before `dated`, as in “Issued 8 Jan 2027”. With any `unmet` term, it's a draft.
@@ -92,14 +93,30 @@ fn particulars_of(shipment: Shipment) -> List<(Text, Text)> {
 // A list that was issued with no Lots table is reprinted with none.
 pub fn Sheet.lots(self) -> List<LotLine>? { lot_lines(@cargo, try @stowage) }
 
+data StowedRow is csv.Csv { row: Flat<PackingRow>, stowage: Flat<Stowage> }
+
+fn Sheet.write_rows(self, edit table: csv.Writer) {
+  // A list that was issued with no containers keeps the columns that it had.
+  listed = @stowage else {
+    table.write_header<PackingRow>()
+    for row in @rows { table.write_record(row) }
+    return
+  }
+
+  table.write_header<StowedRow>()
+  for at, part in @cargo {
+    table.write_record(StowedRow {
+      row: Flat(@rows[at]),
+      stowage: Flat(stowage_at(listed, part.place)),
+    })
+  }
+}
+
 // Only a warning goes above the headings, so that a good list still opens as a plain table.
 pub fn Sheet.csv(self) -> Text {
   var table = csv.Writer.for_people(',')
   for warning in @warnings { table.write_row([warning]) }
-  table.write_header<PackingRow>()
-  for row in @rows {
-    table.write_record(row) catch _ { panic("each field has a column") }
-  }
+  @write_rows(edit table) catch _ { panic("each field has a column") }
 
   var foot = csv.Writer.for_people(',', columns: [:general, :words])
   foot.write_row([@title])

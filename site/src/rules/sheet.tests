@@ -1,9 +1,13 @@
-import ./fixtures { at_sea, at_the_quay, call_back, day }
+import ./delivery { Delivery }
+import ./fixtures {
+  at_sea, at_the_quay, call_back, day, delivery_in, in_containers, sail_on, two_lots,
+}
 
 const listed_rows: List<Text> = [
-  "\u{feff}lot,delivery,waybill,society,district,bag_numbers,bags,net_kg,moisture,certificates",
-  "Lot 1,D-01,WB-1,Nkabom,Tepa,1–100,100,6250.0,7.0,FT C-2026-01-01 to 5 Jan 2027",
-  "Lot 1,D-02,WB-2,Nkabom,Tepa,1–100,100,6250.0,7.4,FT C-2026-01-01 to 5 Jan 2027",
+  "\u{feff}lot,delivery,waybill,society,district,bag_numbers,bags,net_kg,moisture,certificates,"
+    + "container,seal",
+  "Lot 1,D-01,WB-1,Nkabom,Tepa,1–100,100,6250.0,7.0,FT C-2026-01-01 to 5 Jan 2027,,",
+  "Lot 1,D-02,WB-2,Nkabom,Tepa,1–100,100,6250.0,7.4,FT C-2026-01-01 to 5 Jan 2027,,",
   "",
   "Packing list S-1",
 ]
@@ -51,4 +55,40 @@ test "a spreadsheet won't run a vessel's name, or drop the zeros of a bill of la
   (issue.voyage.vessel, issue.voyage.bill) = ("=1+1", "0077")
   text = issued_sheet(issue, false).csv()
   expect text.contains("'=1+1") and text.contains("'0077")
+}
+
+// The lines of S-1's file between the headings and the block at its foot.
+fn rows_in_file(book: Book) -> List<Text> {
+  lines = csv_lines(sheet_of(book, 1, day("2027-01-08")) else panic("S-1 is in the book"))
+  lines[1..lines.find("Packing list S-1") else panic("it has a foot")]
+}
+
+test "each row ends in its lot's numbers or in empty cells, and no line has totals" {
+  rows = [
+    "Lot 1,D-01,WB-1,Nkabom,Tepa,1–100,100,6250.0,7.0,",
+    "Lot 1,D-02,WB-2,Nkabom,Tepa,1–100,100,6253.3,7.0,",
+    "Lot 2,D-02,WB-2,Nkabom,Tepa,101–150,50,3126.7,7.0,",
+    "Lot 2,D-03,WB-3,Nkabom,Tepa,1–50,50,3120.0,7.0,",
+  ]
+  expect rows_in_file(two_lots()) == rows.map(row => "{row},,") + [""]
+  var book = in_containers()
+  if each(false, true) { _ = sail_on(edit book, "2027-01-08") }
+
+  // The writer puts quotes around every cell of a row in which it marks one.
+  expect rows_in_file(book).map(row => row.replace(`"`, "")) == [
+    "{rows[0]},MSKU1234565,'004821",
+    "{rows[1]},MSKU1234565,'004821",
+    "{rows[2]},TGHU7654320,",
+    "{rows[3]},TGHU7654320,",
+    "",
+  ]
+}
+
+test "a container or a seal is written just as a waybill is" {
+  text = each("004821", "4821", "123456789012", "1E5", "=1+1", "A,B", `A"B`)
+  var book = two_lots()
+  book.correct(1, Delivery { ..delivery_in(book, 1), waybill: text })
+  book.stow(1, Stowage { container: text, seal: text })
+  cells = csv.rows(rows_in_file(book)[0], ',')[0]
+  expect cells[10..] == [cells[2], cells[2]] and csv.unescape_formula(cells[2]) == text
 }

@@ -29,7 +29,7 @@ test "the packing list traces every bag, including those of a split delivery" {
   expect tab.count(css(".draft, .stamp")) == 0
   tab.click("Download CSV")
   expect tab.downloads()[0].text().lines()[4]
-    == "Lot 4,D-17,WB-48418,Adwuma Pa,Tepa,1–15,15,935.6,6.7,"
+    == "Lot 4,D-17,WB-48418,Adwuma Pa,Tepa,1–15,15,935.6,6.7,,,"
 }
 
 test "a list for a spoiled shipment prints as a draft, and isn't called certified" {
