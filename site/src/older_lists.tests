@@ -2,7 +2,8 @@
 import json
 import test_tabs
 import ./rules/audit { read_backup }
-import ./steps { ReadList, open_saved, read_list }
+import ./rules/fixtures { call_back, sail_on, sealed }
+import ./steps { ReadList, open_book, open_saved, read_list }
 
 with test_tabs
 
@@ -68,4 +69,18 @@ const as_issued = ReadList {
 test "a list that was issued before lots had containers is the same, even once it's saved again" {
   tab = open_saved(each(Text(older_book), json.encode(read_backup(older_book))))
   expect read_list(tab, "Issue 1 of S-1") == as_issued
+}
+
+test "cancelling such a list only marks it, and the next issue has the table and the columns" {
+  var book = read_backup(older_book)
+  call_back(edit book)
+  book.stow(1, sealed)
+  _ = sail_on(edit book, "2027-01-05")
+  tab = open_book(read_backup(json.encode(book)))
+  (first, second) = (read_list(tab, "Issue 1 of S-1"), read_list(tab, "Issue 2 of S-1"))
+  mark = "Cancelled on 8 Jan 2027: Wrong readings"
+  expect first.paper.replace("{mark} ", "") == as_issued.paper
+  expect first.file.replace("{mark}\r\n", "") == as_issued.file
+  expect second.paper.contains("Lot 1 MSKU1234565 004821 200 12,500.0 kg")
+  expect second.file.contains("certificates,container,seal")
 }

@@ -18,6 +18,7 @@ type Step =
   | move(Id, u8, Spot, Spot)
   | move_lot(Spot, Id?)
   | break_up(Spot)
+  | stow(Spot, u8)
   | dampen(Id, u8)
   | reweigh(Id)
   | remove_delivery(Id)
@@ -34,6 +35,7 @@ fn take_step(edit book: Book, step: Step) {
     :move(id, bags, from, to) => book.move_bags(id, bags % 50, place_of(from), place_of(to))
     :move_lot(lot, shipment) => book.move_lot(lot, shipment)
     :break_up(lot) => book.break_up_lot(lot)
+    :stow(lot, number) => book.stow(lot, Stowage { container: "C{number}", seal: "0{number}" })
     :dampen(id, by) => {
       given = book.holdings.get(id)?.delivery else return
       book.correct(id, reading(given, :moisture, Figure(Tenths.units(68 + by % 16))))

@@ -36,6 +36,10 @@ pub view HelpDialog(on.close) {
       "A reading that hasn't been taken never passes. Edit the delivery to enter it. "
       "A moisture or bean count of 0 counts as not taken."
     </p>
+    <h3>"Containers and seals"</h3>
+    <p>
+      "Select a lot and press “Container and seal”. The packing list has both, with each lot's totals."
+    </p>
     <h3>"Sailing"</h3>
     <p>
       "“Mark as sailed” issues a shipment's packing list and locks its bags. Find it again under "

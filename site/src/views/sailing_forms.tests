@@ -1,10 +1,10 @@
 import clock { FakeClock }
 import json
 import test_tabs { BrowserTab, css, role, wait }
-import ../rules/fixtures { at_sea, at_the_quay, call_back, sail_on }
+import ../rules/fixtures { at_sea, at_the_quay, call_back, sail_on, two_lots }
 import ../steps {
   bag_totals, line, open_book, open_office, open_saved, sailed_rows, read_list, correct,
-  eighth_of_january,
+  eighth_of_january, lot_lines, stow,
 }
 
 with Clock = FakeClock { ms: eighth_of_january }
@@ -210,4 +210,38 @@ test "Escape asks before it drops what's typed for a sailing or a cancellation" 
   tab.type(role(:field, field), text)
   tab.press("escape")
   expect tab.count(css("dialog.confirm")) == 1
+}
+
+// The lines of S-1's Lots table, and then the headings and rows of its file.
+fn lots_and_rows(tab: BrowserTab) -> List<Text> {
+  tab.click("Packing list")
+  tab.click("Download CSV")
+  lines = lot_lines(tab)
+  tab.click("Close")
+  lines + tab.downloads().reversed()[0].text().lines()[..5].map(row => "{row}")
+}
+
+test "containers and seals last through a reload and a backup, and go on the issued list" {
+  set_time_limit(120s)
+  tab = open_book(two_lots())
+  stow(tab, 1, " MSKU1234565 ", "004821")
+  stow(tab, 2, "TGHU7654320", "")
+  tab.click(line("shipment-1"))
+  expect tab.texts(css(".details header .badge")) == ["Meets contract"]
+  entered = lots_and_rows(tab)
+  expect entered[..2]
+    == ["Lot 1|MSKU1234565|004821|200|12,503.3 kg", "Lot 2|TGHU7654320|—|100|6,246.7 kg"]
+  tab.reload()
+  expect lots_and_rows(tab) == entered
+  restore_backup(tab)
+  tab.click(role(:tab, "Outline"))
+  expect lots_and_rows(tab) == entered
+  sail(tab, "2027-01-08")
+  expect lots_and_rows(tab) == entered
+  tab.click("Cancel sailing")
+  cancel_sailing(tab, "Wrong seal")
+  cancelled = read_list(tab, "Issue 1 of S-1")
+  tab.click(role(:tab, "Outline"))
+  stow(tab, 1, "MSKU1234565", "004822")
+  expect cancelled.paper.contains("004821") and read_list(tab, "Issue 1 of S-1") == cancelled
 }
