@@ -1,7 +1,7 @@
 // The packing list's Lots table, by which a buyer checks each container.
 import fields
 import ./holding { Place }
-import ./parcel { Parcel, total_bags, total_weight }
+import ./parcel { Parcel, amount_in, total_bags, total_weight }
 import ./stowage { Stowage, StowageByLot, stowage_at }
 
 // `weight` is in tenths of a kilogram.
@@ -33,7 +33,24 @@ pub fn lot_lines(cargo: [Parcel], stowage: StowageByLot) -> List<LotLine> {
   claim every at in 1..result.size { number_of(result[at - 1].lot) <= number_of(result[at].lot) }
 
   var lines = Map<Place, LotLine>()
-  for part in cargo {
+  for at, part in cargo {
+    invariant every place, kept in lines {
+      kept.lot == place
+        and adds_up_its_rows(kept, cargo[..at])
+        and Stowage { container: kept.container, seal: kept.seal } == stowage_at(stowage, place)
+    }
+
+    invariant every place: Place {
+      lines.has(place) == cargo[..at].any(done => done.place == place)
+    }
+
+    invariant every place: Place {
+      lines.values().count(kept => kept.lot == place) == if lines.has(place) { 1 } else { 0 }
+    }
+
+    invariant lines.values().sum(kept => kept.bags) == amount_in(cargo[..at], :bags)
+    invariant lines.values().sum(kept => kept.weight) == amount_in(cargo[..at], :weight)
+
     Stowage { container, seal } = stowage_at(stowage, part.place)
     edit line = lines.get_or_insert(part.place, LotLine { lot: part.place, container, seal })
     line.bags += part.bags

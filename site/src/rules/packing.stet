@@ -27,7 +27,8 @@ pub PackingRow is fields.Fields
 pub PackingRow is csv.Csv
 
 spec fn is_row_for(row: PackingRow, part: Parcel) -> Bool {
-  row.waybill == part.delivery.waybill
+  row.lot == words.place(part.place)
+    and row.waybill == part.delivery.waybill
     and row.society == part.delivery.society
     and row.district == part.delivery.district
     and row.bag_numbers == words.bag_numbers(part.ranges)
