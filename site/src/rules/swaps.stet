@@ -78,6 +78,8 @@ pub fn make_swaps(edit book: Book, id: Int, swaps: [Swap]) {
   var trial = copy book
   for at, swap in swaps {
     invariant has_same_bags(book, trial)
+
+    // Only bags move, so each lot keeps its shipment, container and seal.
     invariant has_same_groups(book, trial)
     invariant identical(trial.issues, book.issues) and keeps_what_has_sailed(book, trial)
     invariant differs_by(book, trial, swaps[..at])
