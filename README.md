@@ -22,6 +22,7 @@ New delivery, New shipment and a CSV import first ask to leave it for an empty b
   just some of the bags, and says first which claims that would cost.
 - **Select a shipment** to see its claims, its contract's terms, what spoils them and what could be
   swapped in. A short shipment can be filled from stock. **Packing list** prints or downloads.
+- **Select a lot** to enter its container and seal, which go on the packing list with its totals.
 - **Deliveries** is a table to search and sort, where you can tick stock to make a lot.
 - **Mark as sailed** when a shipment has left, and find its list again under **Sailed**.
 - **Files** imports deliveries from CSV, makes and restores backups, and starts an empty book.
@@ -155,15 +156,32 @@ is treated as a blank. For the three defects, 0 is a reading.
 
 **The packing list traces each bag.**
 - Proved: each numbered bag in the shipment is in exactly one row, and no other bag is in any. A row
-  has its part's waybill, society, district, count, weight and moisture.
-- Only tested: writing the numbers out, as in “1–3, 7”, a row's lot, code and certificates, and the
-  CSV file.
+  has its part's lot, waybill, society, district, count, weight and moisture.
+- Only tested: writing the numbers out, as in “1–3, 7”, a row's code and certificates, and the CSV
+  file.
+
+**A lot's line has exactly the bags and weight of its rows, and the lines add up to the grand
+total.**
+- Proved: each lot in a cargo has one line, and no other lot has any. A line has the bags and weight
+  of the cargo's parts in that lot, and the lines add up to the cargo's. The lowest number is first.
+- Only tested: that the rows, the lines and the total are given the same cargo, that a line or a
+  CSV row shows its own lot's container and seal, and the dashes.
+
+**Entering a container or a seal moves no bag, and changes no other lot.**
+- Proved: the book takes the numbers just when the lot is there and hasn't sailed, and nothing else
+  in it changes. No move, sailing or other change alters the numbers of a lot that remains, and a
+  new lot has neither.
+- Proved: a new list records the numbers of its shipment's lots, which can't change while the
+  sailing stands. A backup is accepted only if its sailed lots have the numbers on their lists.
+- Only tested: dropping spaces, that no status or claim changes, Undo, a form that another tab has
+  overtaken, and that the numbers last through a reload and a backup.
 
 **Short of Undo or replacing the whole book, an issued list never changes or disappears.**
 - Proved: no change to the book alters or removes the record of a list. Sailing adds one. Cancelling
   only marks the list that was asked for, once, and leaves the rest of the book as it is.
 - Only tested: that the printout and the CSV file are made from that record and the sample's mark
-  alone, that it lasts through a reload and a backup, and the rows, order and search of Sailed.
+  alone, that it lasts through a reload and a backup, that a list from before containers reads as it
+  did, and the rows, order and search of Sailed.
 
 **While a sailing stands, its bags are exactly those on its list, and none is offered or shipped
 again.**
@@ -237,7 +255,8 @@ Page tests read back the outline, the sacks, the terms and the packing list, and
 forms, a canceled drag, double clicks and two tabs at once. Printing to PDF was checked by hand, and
 so was a book of 1,000 deliveries. Most clicks there took under half a second, but opening a
 shipment with 250 damp deliveries took 3 to 4 seconds in a test build. With 100 sailed shipments
-of ten deliveries each, no click took over 0.3 seconds in the built page, on a desktop machine.
+of ten deliveries each, no click took over 0.3 seconds in the built page, on a desktop machine. A
+list of 100,000 bags, in 1,250 rows and 250 lots, took 2.4 seconds to open.
 
 ## Other things that you'll notice
 
@@ -269,8 +288,9 @@ of ten deliveries each, no click took over 0.3 seconds in the built page, on a d
 - The bag total mentions sailed bags only when there are some.
 - Lists are kept for good, and 100 sailed shipments of ten deliveries take about 1.1 MB of the 5 MB
   that a browser allows. The page says so if a change can't be saved.
-- A tab that still runs the page from before sailings drops every list when it saves, so reload any
-  that's open.
+- A tab that still runs the page from before sailings drops every list when it saves. One from
+  before containers drops every container and seal, and the Lots table of each issued list. So
+  reload any that's open.
 
 ## Stet's parts
 
