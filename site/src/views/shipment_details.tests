@@ -56,7 +56,7 @@ test "a lot shows its own averages and worst values" {
   tab = open_office()
   tab.click(line("lot-5"))
   expect tab.texts(css(".facts dd"))
-    == ["7.29%", "7.40%", "99.76 per 100 g", "2.00%", "2.30%", "1.30%"]
+    == ["—", "—", "7.29%", "7.40%", "99.76 per 100 g", "2.00%", "2.30%", "1.30%"]
 }
 
 test "the verdicts stay in view on a small laptop" {
