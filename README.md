@@ -46,7 +46,8 @@ tab changes the book.
 - **Cancel sailing** needs a reason, and puts the shipment back in the outline. Its list stays for
   good, marked “Cancelled”. That locks nothing, and is never flagged.
 - **A backup is refused** if a sailed shipment's bags differ from those on its list, or if it has a
-  list that no sailing would have made, such as one with no vessel or an unmet contract.
+  list that no sailing would have made, such as one with no vessel or an unmet contract. But a false
+  grade or region on a list gets through. Sailed flags that, unless the list is cancelled.
 
 ## Containers, seals and lot totals
 
@@ -84,21 +85,30 @@ tab changes the book.
 
 ## The rules, and what's proved
 
-The rules are in site/src/rules. The proofs are about calls that return. Apart from one on replacing
-an unreadable book, they stop short of the views. So what's drawn, which rule a button calls, saving
-and Undo are only tested.
+The rules are in site/src/rules. Here the *book* is all that the page has saved, and a *part* is
+those bags of one delivery that are in one place. A shipment's *cargo* is the parts in its lots. A
+sailing and its list *stand* until they're cancelled.
+
+The proofs say that an answer is right, but not that it comes quickly, or at all. These gaps are
+shared by all the rules, and are only tested:
+- **The screen:** what's drawn, what each button or drag does, saving and Undo. The one exception is
+  the question before an unreadable book is replaced.
+- **Putting a packing list together,** on paper or as a CSV file. Its rows, lot totals and claims
+  are each proved right for the cargo and day that they're given. It's only tested that the printed
+  list gives them the whole cargo and the shipping date, and leaves none of them out.
+- **What each limit means:** which reading it's on, and whether it takes the average or the worst.
 
 **Splitting or regrouping preserves the exact number of bags.**
 - Proved: a delivery's parts always add up to its count, and no move, split, swap, packing or
   breaking up of a lot, or removal of a shipment changes that count. No bag is left in a lot that
   has gone, and no lot in a shipment that has gone.
-- Only tested: the totals on the screen.
+- Only tested: the totals under the outline.
 
 **A regrouping moves the bags that it names, and no others.**
 - Proved: a move, a swap, and packing or breaking up a lot each move exactly as many bags of each
   delivery as they say. Other deliveries are untouched. Every other lot keeps its shipment and the
-  very same numbered bags. For a swap, that's every lot outside its own shipment. The book makes a
-  move whenever the bags are there and have somewhere to go, unless either place has sailed.
+  very same numbered bags, though for a swap that's proved only of lots outside its shipment. A move
+  to stock or to another lot is accepted whenever the bags are there, and neither place has sailed.
 - Only tested: that the lowest numbers move first, that a good drag, swap or new lot is accepted,
   and that a refused move leaves no empty lot behind.
 
@@ -106,12 +116,12 @@ and Undo are only tested.
 - Proved: its cargo has each part of a delivery that's in those lots once, and nothing else. Each
   part has the delivery's record, and its own true count, weight and bag numbers. A shipment's line
   in the outline has that cargo, and the shipping date.
-- Only tested: that every shipment, lot and part that hasn't sailed has a line, and what the lines
-  for the last two and for stock hold.
+- Only tested: that the outline leaves out nothing but what has sailed, and that the lines for lots,
+  parts and stock have the right bags.
 
 **A split loses no weight.**
-- Proved: the parts' weights add up to exactly the delivery's. A part differs from its share by bag
-  count by less than 0.1 kg for each run of numbers that it has.
+- Proved: the parts' weights add up to exactly the delivery's. Each part gets its share by bag
+  count, to within 0.1 kg for each unbroken run of bag numbers in it.
 - Only tested: that the preview of a swap or a filling has the weights that the move will give.
 
 **A shipment is called certified only if every delivery has a certificate valid on the shipping
@@ -119,13 +129,12 @@ date.**
 - Proved: a group is certified just when it has some bags, and each has that scheme's certificate
   for the day. The first and last days count, and a certificate with no number never does. One
   uncertified bag in any of a shipment's lots is enough to lose the claim.
-- Only tested: that the packing list is given the shipping date.
 
 **“True of every bag” is true of every bag.**
-- Proved: the claims that survive are exactly those of district, region, grade and certification for
-  which every bag qualifies, and an empty group has none. The packing list has all of them, except
-  Grade II beside Grade I. Each is true of every bag that the book has in the shipment.
-- Proved: the claims that adding bags is said to cost a group are just those that it would lose.
+- Proved: a claim of district, region, grade or certification survives just when every bag
+  qualifies, and an empty group has none. The claims that are picked for a packing list are all
+  those, except Grade II beside Grade I. An issued list's claims were true when it was issued.
+- Proved: a warning about adding bags to a group names just the claims that the group would lose.
 - Only tested: which region a district is in, the claims' wording, which group a move's warning is
   about, and what a swap is said to cost.
 
@@ -133,8 +142,8 @@ date.**
 is treated as a blank. For the three defects, 0 is a reading.
 - Proved: no limit is met, and no grade given, while any bag lacks a reading that it needs. With all
   the readings there, an average passes just when the exact mean by weight is within the limit, and
-  a worst value just when each reading is. A group's rounded figure is within a limit just when the
-  group passes. A reading that's left blank stays missing.
+  a worst value just when each reading is. Rounding never makes a pass look like a fail, or a fail
+  like a pass. A reading that's left blank stays missing.
 - Proved: no delivery has a moisture or bean count of 0, wherever it came from, so “Meets contract”
   never rests on one.
 - Only tested: reading a number's digits, which field or CSV column is which reading, that any other
@@ -143,8 +152,8 @@ is treated as a blank. For the three defects, 0 is a reading.
 **“Meets contract” can be relied on.**
 - Proved: a shipment has that status just when the bags that the book has in its lots are as many as
   were ordered, are within every limit, come from allowed districts, were received on or before the
-  shipping date, and have every required certificate on that date. A term that passes is kept, even
-  while another isn't.
+  shipping date, and have every required certificate on that date. “Pass” beside a term is true,
+  even while another term fails.
 - Only tested: which of the other statuses it gets, and that a contract has the terms that were
   typed.
 
@@ -157,15 +166,13 @@ is treated as a blank. For the three defects, 0 is a reading.
 **The packing list traces each bag.**
 - Proved: each numbered bag in the shipment is in exactly one row, and no other bag is in any. A row
   has its part's lot, waybill, society, district, count, weight and moisture.
-- Only tested: writing the numbers out, as in “1–3, 7”, a row's code and certificates, and the CSV
-  file.
+- Only tested: writing the numbers out, as in “1–3, 7”, and a row's delivery code and certificates.
 
 **A lot's line has exactly the bags and weight of its rows, and the lines add up to the grand
 total.**
 - Proved: each lot in a cargo has one line, and no other lot has any. A line has the bags and weight
   of the cargo's parts in that lot, and the lines add up to the cargo's. The lowest number is first.
-- Only tested: that the rows, the lines and the total are given the same cargo, that a line or a
-  CSV row shows its own lot's container and seal, and the dashes.
+- Only tested: that a line or a CSV row shows its own lot's container and seal, and the dashes.
 
 **Entering a container or a seal moves no bag, and changes no other lot.**
 - Proved: the book takes the numbers just when the lot is there and hasn't sailed, and nothing else
@@ -179,9 +186,9 @@ total.**
 **Short of Undo or replacing the whole book, an issued list never changes or disappears.**
 - Proved: no change to the book alters or removes the record of a list. Sailing adds one. Cancelling
   only marks the list that was asked for, once, and leaves the rest of the book as it is.
-- Only tested: that the printout and the CSV file are made from that record and the sample's mark
-  alone, that it lasts through a reload and a backup, that a list from before containers reads as it
-  did, and the rows, order and search of Sailed.
+- Only tested: that every reprint and CSV file of a list is the same, even of one from before
+  containers; that a list lasts through a reload and a backup; and the rows, order and search of
+  Sailed.
 
 **While a sailing stands, its bags are exactly those on its list, and none is offered or shipped
 again.**
@@ -189,38 +196,44 @@ again.**
   standing list of a backup that's accepted. No change to the book then alters that shipment, its
   lots or their numbered bags, or deletes one of its deliveries, or changes their waybills, counts
   or weights. So none of those bags is in stock, or on another shipment's standing list.
-- Checked whenever the book is opened or changed: the same match. If the browser's storage was
-  edited by hand to break it, the book still opens, with a notice.
+- Checked whenever the book is opened or changed: that each standing list matches its shipment's
+  bags. If the browser's storage was edited by hand to break that, the book opens with a notice.
 - Only tested: the places that the page offers, the name in a refusal, that a delivery's other facts
   can be corrected, that cancelling unlocks, and that a backup with sailings is accepted.
 
 **A shipment sails only if it meets its contract on the day it left.**
-- Proved: it sails just when it hasn't already, the day isn't after today, the bags in its lots meet
-  the contract on that day, and neither it nor any of its deliveries has a mistake. Otherwise
-  nothing changes. Its list has that day, the voyage and the next number, and each claim on it is
-  true of every bag.
-- Only tested: that blanks are refused, which terms are named, and that the page gives today's date.
+- Proved: it sails only if it hasn't already, the day isn't after today, the bags in its lots meet
+  the contract on that day, and neither it nor any of its deliveries breaks the forms' rules, below.
+  A refusal changes nothing. Its list has that day, the vessel, the bill of lading and the next
+  issue number, and each claim on it is true of every bag.
+- Only tested: that it does sail when all that holds, that blanks are refused, which terms a refusal
+  names, and that the page gives today's date.
 
 **A correction that matters to a buyer is flagged.**
-- Proved: a list is flagged just when it isn't cancelled, and its shipment's bags, as the book now
-  has them, break the contract or a claim on the list. Comparing a delivery as issued and as now
-  finds just the facts that differ, among its society, district, day, readings and certificates.
+- Proved: a standing list is flagged just when its bags, as corrected, break the contract or
+  something that it calls “True of every bag”. So no other correction raises a flag, even the loss
+  of a certificate that's printed in one row.
+- Proved: comparing a delivery as issued and as now finds just the facts that differ, among its
+  society, district, day received, readings and certificates.
 - Only tested: that each delivery is compared, the wording, and the names that a flag gives.
 
 **A waybill is entered only once, and a backup is held to the forms' rules.** Those are that no two
 waybills look the same, and none has a space at either end; no waybill, society, district,
 certificate number, buyer, contract number or destination looks blank; no percentage is over 100;
 a delivery's bags average from 50 to 75 kg, inclusive; and no certificate ends before it starts.
-- Proved: a file that reads as a book is accepted just when it keeps those rules, and any lists in
-  it pass their check. Neither the forms, a CSV file nor a regrouping can break those rules in a
-  book that keeps them. A refused CSV file adds nothing. One that's taken changes nothing that was
-  there, and adds as many deliveries as it says. Correcting a delivery takes it out of no lot.
+- Proved: a backup is accepted only if it keeps those rules. One that can be read, keeps them and
+  has no issued lists is always accepted. Neither the forms, a CSV file nor a regrouping can break
+  those rules in a book that keeps them. Correcting a delivery takes it out of no lot.
+- Proved: a refused CSV file adds nothing. One that's taken changes nothing that was there, and adds
+  as many deliveries as the page says.
 - Checked whenever the book is opened or changed: the same rules. The page used to restore any
   backup, so a book that was saved with such a mistake still opens, with a notice that names it.
   Until it's mended, a wrong weight still counts in its shipment's averages.
-- Only tested: that a backup reads back as the book that it was made from, that the forms accept
-  good entries, and what looks the same or blank. That ignores case, the kind and length of a space,
-  and characters that don't show.
+- Only tested: that no row of a CSV file is skipped, that a backup reads back as the book that it
+  was made from, that one is refused for a list's missing vessel, wrong number or false certificate
+  claim, and that the forms accept good entries.
+- Only tested: which texts look the same or blank. That ignores case, the kind and length of a
+  space, and characters that don't show.
 
 **Invented stock never joins the clerk's own deliveries and contracts.**
 - Proved: the sample is marked as such, and no move, swap or packing takes the mark off. A marked
@@ -231,11 +244,12 @@ a delivery's bags average from 50 to 75 kg, inclusive; and no certificate ends b
 **A saved book that can't be read is never saved over until the clerk agrees.** A warning offers its
 text as a file. Meanwhile the page shows the sample, and changes to that last only until a reload.
 Replacing the unread book can't be undone.
-- Proved: the function that replaces it is called only after a yes.
+- Proved: the step that replaces it is taken only after the clerk has answered yes.
 - Only tested: that no other change saves over it, the question's wording, and the file.
 
 **A swap keeps the shipment's count, and breaks no term that was met.**
-- Checked on every call. It's proved that a refused swap changes nothing.
+- Checked each time: a swap that would break this rule is refused. It's proved that a refused swap
+  changes nothing.
 
 **Cocoa that's received after the shipping date is never offered for that shipment.** The clerk can
 still move it there by hand.
