@@ -71,3 +71,66 @@ I saw each of these. They look deliberate, or README.md allows them, but they co
 README.md warns that a tab with the page from before containers drops them when it saves. In my
 try, that tab couldn't save at all once the new page had been opened, and said so. Nothing was lost.
 I didn't try going back to the old page, or Excel, or two saves within milliseconds.
+
+## 8 January 2027, a second review, at 0116b5d
+
+I read the rules and the views, and drove the built page in desktop Chromium, where the first review
+hadn't looked. I tried books up to the 5 MB limit, a failed save beside a second tab, a large damaged
+book, a killed browser, the Back button, and a page left open past midnight. I also tried moves by
+keyboard, Ctrl+Z inside dialogs, the districts field, the years 0 to 9999, control characters, a
+backup with a byte-order mark, printing in dark mode and over several pages, and widths of 320 and
+360 pixels. Importing 2,000 rows, or filling 100,000 bags, took 2 seconds at most.
+
+On 120 random books I pressed every swap, plan and filling that was offered, 549 in all. Each lost
+just the claims that it named, and broke no term that was met. Each swap's “Mends”, and each plan's
+“would meet the contract”, was right. I didn't retry the first review's bugs, whose code hasn't
+changed. Nor did I try Excel, a real phone or another browser.
+
+### Bugs, worst first
+
+Both need a large book, which an office will come to have, since lists are kept for good. Here a
+delivery is 80 bags with five readings and one certificate, and a sailed shipment has ten of them.
+
+**1. After a save has failed, Undo erases a sailing that another tab has saved.**
+- Input: a book of 601 sailed shipments, which leaves about 9 KB of storage. S-602 has 60 deliveries
+  and S-603 has two, and both meet their contracts. Open two tabs. In the first, sail S-602, and the
+  page says “Your changes couldn't be saved on this device”. In the second, sail S-603, which fits
+  and is saved. Go back to the first, and press Undo to take back the step that failed.
+- Right: S-603's list stays. README.md says that Undo goes back only until another tab changes the
+  book. The two saves were seconds apart, so the limit on saving at once doesn't cover this.
+- Seen: the first tab went on showing S-603 as not sailed, and Undo stayed on. Pressing it cleared
+  the warning, and took the saved lists from 602 to 601. S-603's list was gone from both tabs, even
+  after a reload, and its 160 bags were unlocked. Neither tab said so. A small book with storage
+  nearly full did the same, after a CSV import that didn't fit.
+
+**2. A damaged book that takes over half the storage can't be replaced, so nothing can be saved.**
+- Input: a book of 350 sailed shipments, which takes 3.0 MB, and a good backup of it. Cut the last
+  nine characters off the saved book, and reload. Restore the backup, and press Replace.
+- Right: the backup is saved and the warning goes, as happens with 300 shipments, or 2.6 MB. The
+  warning itself says to restore a backup, the clerk has agreed, and this book fitted before.
+- Seen: the book appears, but the warning stays, with “Your changes couldn't be saved on this
+  device”. A reload brings back the sample. Start an empty book fails in the same way, and so does
+  restoring again after that. I found no way out from within the page.
+- A smaller book is replaced, but the room that it took isn't given back. After the same steps with
+  200 shipments, or 1.7 MB, a book of 450, or 3.9 MB, couldn't be saved. It is in a fresh browser.
+
+### For the owner to decide
+
+- **Should every printed page say which list it is, and that it's cancelled?** With 20 deliveries,
+  the list takes two A4 pages. The second has the containers, seals, total, claims and signatures,
+  but no shipment, issue number or “Cancelled”. By itself, it passes for part of a good list.
+- **Should Enter in an empty “Allowed districts” add Agona?** Click the field and press Enter, or
+  type “Offinso,” and press Enter. Agona is added, as the first on the list, though Enter after a
+  finished name saves the form. It shows before Save, but if it's missed, Agona cocoa “Meets
+  contract”.
+- **Should a CSV cell with a line break in it be refused?** In a file that's typed by hand, give two
+  neighbouring rows a bare `"` as their society, for “ditto”. They're read as one delivery, with the
+  first's waybill and the second's bags and readings. My three rows, of 250 bags, came in as two
+  deliveries of 200 in all, and sailed. That's a correct reading of CSV, but a row is lost.
+- **Should a CSV file be refused for a year such as 0027?** The form refuses it as a certificate's
+  start. A file with 0027-03-01, for 2027, is taken, and the certificate counts as valid in January.
+- **Should Sailed put an exact match first?** Among 100 lists, “WB-7” found 14, and the rows don't
+  show which has that waybill. A vessel's name that ends in “Star 3” found all 100, though only 14
+  were on it. The others were on Star 0 to Star 6, and had a 3 in a waybill.
+- **Do you need phones that are 320 pixels wide?** There the outline cuts every shipment's name to
+  “S-…”. At 360 pixels, the sample's can be told apart.
