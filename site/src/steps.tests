@@ -36,6 +36,15 @@ pub fn open_own_book() -> BrowserTab {
   open_saved(json.encode(sample_book(day("2027-03-01"))).replace(`,"is_sample":true`, ""))
 }
 
+// Chromium lets a site store this many characters.
+pub const storage_size = 5 * 1024 * 1024
+
+// Fills the storage, but for the saved book and about this many characters.
+pub fn leave_room(tab: BrowserTab, room: Int) {
+  used = tab.stored(:unsent, "book")?.size else 0
+  tab.store(:device, "ballast", "x".repeat(storage_size - used - room))
+}
+
 pub fn bag_totals(tab: BrowserTab) -> Text { tab.texts(css(".tally")).join("") }
 
 // Fills in all that a new shipment needs, and leaves its form open.
@@ -60,6 +69,14 @@ pub fn sailed_rows(tab: BrowserTab) -> List<Text> {
 
 // A test's clock can start here instead, at 09:00 on 8 January 2027.
 pub const eighth_of_january = 1_799_398_800_000
+
+pub fn sail(tab: BrowserTab, day: Str, vessel: Str = "Volta Star", bill: Str = "BL-77") {
+  if tab.count(css("dialog.entry")) == 0 { tab.click("Mark as sailed") }
+  tab.type(role(:field, "Vessel"), vessel)
+  tab.type("Bill of lading number", bill)
+  tab.type("Day it left", day)
+  tab.click("Issue the packing list")
+}
 
 pub data ReadList { paper: Text, file: Text, file_name: Text }
 

@@ -161,6 +161,25 @@ pub fn busy_season() -> Book {
   book
 }
 
+// 80 bags of Fairtrade cocoa that came in on 3 January 2027.
+pub fn truckload() -> Delivery {
+  Delivery { ..certified(sound(80), :fairtrade), received: day("2027-01-03") }
+}
+
+// Each shipment has one lot of this many truckloads, and meets its contract.
+pub fn shipments_of(truckloads: [Int]) -> Book {
+  var book = Book()
+  for count in truckloads {
+    lot = book.add_lot(book.add_shipment(order(count * 80)))
+    for _ in 0..count {
+      id = book.receive(Delivery { ..truckload(), waybill: "WB-{book.holdings.size + 1}" })
+      book.move_bags(id, 80, :stock, :lot(lot))
+    }
+  }
+
+  book
+}
+
 // Cancels the sailing that was issued last.
 pub fn call_back(edit book: Book) {
   last = copy book.issues[book.issues.size - 1]

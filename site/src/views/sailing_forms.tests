@@ -4,19 +4,11 @@ import test_tabs { BrowserTab, css, role, wait }
 import ../rules/fixtures { at_sea, at_the_quay, call_back, sail_on, two_lots }
 import ../steps {
   bag_totals, line, open_book, open_office, open_saved, sailed_rows, read_list, correct,
-  eighth_of_january, lot_lines, stow,
+  eighth_of_january, lot_lines, sail, stow,
 }
 
 with Clock = FakeClock { ms: eighth_of_january }
 with test_tabs
-
-fn sail(tab: BrowserTab, day: Str, vessel: Str = "Volta Star", bill: Str = "BL-77") {
-  if tab.count(css("dialog.entry")) == 0 { tab.click("Mark as sailed") }
-  tab.type(role(:field, "Vessel"), vessel)
-  tab.type("Bill of lading number", bill)
-  tab.type("Day it left", day)
-  tab.click("Issue the packing list")
-}
 
 fn cancel_sailing(tab: BrowserTab, reason: Str) {
   if tab.count(css("dialog.entry")) == 0 {
