@@ -1,9 +1,13 @@
 // What the page does when the browser has no room for a change.
 import clock { FakeClock }
-import test_tabs { BrowserTab, css, role }
-import ./rules/fixtures { shipments_of }
+import json
+import test_tabs { BrowserTab, css, in_row, role, wait }
+import ./rules/book { Book }
+import ./rules/delivery { Delivery }
+import ./rules/fixtures { limited, order, reading, sail_on, shipments_of, truckload }
 import ./steps {
-  bag_totals, eighth_of_january, leave_room, line, open_book, open_office, sail, sailed_rows, stow,
+  bag_totals, begin_shipment, correct, eighth_of_january, leave_room, line, open_book, open_office,
+  restore, sail, sailed_rows, stow,
 }
 
 with Clock = FakeClock { ms: eighth_of_january }
@@ -13,6 +17,14 @@ fn open_nearly_full() -> BrowserTab {
   tab = open_book(shipments_of([60, 2]))
   leave_room(tab, 9000)
   tab
+}
+
+fn import_deliveries(tab: BrowserTab, count: Int) {
+  rows = List.filled_by(count, at => "N-{at},Nkabom,Tepa,2027-01-03,80,5000\n")
+  sheet = "waybill,society,district,received,bags,net_kg\n{rows.join("")}"
+  tab.add_file("new.csv", "text/csv", sheet.bytes)
+  tab.click("Files")
+  tab.drop_files(css(".drop-zone"), ["new.csv"])
 }
 
 test "a sailing that can't be saved is refused, and leaves nothing to undo over another tab's" {
@@ -44,11 +56,7 @@ test "an import that can't be saved is refused, and a change that fits is then o
   set_time_limit(120s)
   tab = open_nearly_full()
   before = tab.stored(:unsent, "book")
-  rows = List.filled_by(100, at => "N-{at},Nkabom,Tepa,2027-01-03,80,5000\n")
-  sheet = "waybill,society,district,received,bags,net_kg\n{rows.join("")}"
-  tab.add_file("new.csv", "text/csv", sheet.bytes)
-  tab.click("Files")
-  tab.drop_files(css(".drop-zone"), ["new.csv"])
+  import_deliveries(tab, 100)
   expect bag_totals(tab).starts_with("4,960 bags")
   expect tab.has_text(css(".problem"), "couldn't be saved")
   if each(true, false) { tab.reload() } else { tab.click("Close") }
@@ -58,4 +66,165 @@ test "an import that can't be saved is refused, and a change that fits is then o
   expect (tab.stored(:unsent, "book") else "").contains("MSKU1234565")
   tab.click("Undo")
   expect tab.stored(:unsent, "book") == before and tab.is_disabled("Undo")
+}
+
+// S-1 is 80 bags short and too damp, S-2 can sail, and S-3 has sailed. D-04 is in stock.
+fn working_book() -> Book {
+  var book = shipments_of([1, 1, 1])
+  book.amend_shipment(1, limited(order(160), :moisture, 7.5))
+  book.correct(1, reading(truckload(), :moisture, 8.0))
+  _ = book.receive(Delivery { ..truckload(), waybill: "WB-4" })
+  _ = sail_on(edit book, "2027-01-05", id: 3)
+  book
+}
+
+type Change =
+  | drag
+  | split
+  | move_lot
+  | break_up
+  | swap
+  | fill
+  | make_lot
+  | stow
+  | new_delivery
+  | correct
+  | delete_delivery
+  | import_file
+  | new_shipment
+  | amend
+  | delete_shipment
+  | sail
+  | cancel_sailing
+  | restore
+  | start_empty
+  | load_sample
+  | leave_sample
+  | undo
+  | redo
+
+fn click_each(tab: BrowserTab, targets: [Text]) {
+  for target in targets { tab.click(target) }
+}
+
+fn open_before(change: Change) -> BrowserTab {
+  if change == :leave_sample { return open_office() }
+  tab = open_book(working_book())
+  if change is :undo | :redo {
+    stow(tab, 1, "MSKU1234565", "")
+    tab.click(line("shipment-1"))
+  }
+
+  if change == :redo { tab.click("Undo") }
+  tab
+}
+
+fn attempt(tab: BrowserTab, change: Change) {
+  match change {
+    :drag => tab.drag(line("stock-delivery-4"), line("lot-1"))
+    :split => {
+      click_each(tab, [line("stock-delivery-4"), "Move or split"])
+      tab.type("Bags to move", "10")
+      tab.type(role(:field, "To"), "Lot 1 in S-1")
+      tab.click("Move bags")
+    }
+    :move_lot => click_each(tab, [line("lot-1"), "Move lot", role(:menuitem, "S-2 Amstel")])
+    :break_up => click_each(tab, [line("lot-1"), "Break up"])
+    :swap => tab.click("Make 1 swap")
+    :fill => tab.click("Add them as a lot")
+    :make_lot => click_each(tab, [
+      role(:tab, "Deliveries"),
+      in_row("D-04 Nkabom", role(:checkbox)),
+      "Make a lot of 80 bags",
+    ])
+    :stow => stow(tab, 1, "MSKU1234565", "")
+    :new_delivery => {
+      tab.click("New delivery")
+      for (field, text) in [
+        ("Waybill", "WB-9"), ("Society", "Adom"), ("Bags", "8"), ("Net weight (kg)", "500"),
+        ("District", "Tepa"),
+      ] {
+        tab.type(role(:field, field), text)
+      }
+
+      tab.press("enter")
+    }
+    :correct => correct(tab, 4, "Society", "Adom")
+    :delete_delivery => click_each(tab, [line("stock-delivery-4"), "Delete delivery", "Delete"])
+    :import_file => import_deliveries(tab, 1)
+    :new_shipment => {
+      begin_shipment(tab, bags: "80")
+      tab.click("Save")
+    }
+    :amend => {
+      tab.click("Edit contract")
+      tab.type("Bags ordered", "80")
+      tab.click("Save")
+    }
+    :delete_shipment => click_each(tab, ["Delete shipment", "Delete"])
+    :sail => {
+      tab.click(line("shipment-2"))
+      sail(tab, "2027-01-05")
+    }
+    :cancel_sailing => {
+      click_each(tab, [role(:tab, "Sailed"), "S-3 Amstel", "Cancel sailing"])
+      tab.type("Reason", "Wrong seal")
+      tab.click("Cancel the sailing")
+    }
+    :restore => restore(tab, json.encode(shipments_of([2])))
+    :start_empty => click_each(tab, ["Files", "Start an empty book", "Replace"])
+    :load_sample => click_each(tab, ["Files", "Load the sample", "Replace"])
+    :leave_sample => click_each(tab, ["New delivery", "Start my own book"])
+    :undo => tab.click("Undo")
+    :redo => tab.click("Redo")
+  }
+}
+
+// The whole book as the tab has it, and which of Undo and Redo are on.
+fn state_of(tab: BrowserTab) -> (Text, Bool, Bool) {
+  if tab.count(css("dialog")) > 0 { tab.click(css("dialog footer button:not(.primary)")) }
+  click_each(tab, ["Files", "Download a backup", "Close"])
+  (tab.downloads().reversed()[0].text(), tab.is_enabled("Undo"), tab.is_enabled("Redo"))
+}
+
+test "whatever can't be saved is refused with the reason, and leaves the tab as it was" {
+  set_time_limit(300s)
+  change = each(Change.all)
+  tab = open_before(change)
+  before = state_of(tab)
+  tab.set_storage_full(true)
+  attempt(tab, change)
+  said = tab.texts(css(".problem, .toasts [data-kind]"))
+  expect state_of(tab) == before
+  expect said.size == 1 and said[0].contains("couldn't be saved")
+
+  // It still hears another tab, and has nothing to undo over that.
+  tab.set_storage_full(false)
+  theirs = json.encode(shipments_of([3]))
+  tab.store(:unsent, "book", theirs)
+  expect state_of(tab) == (theirs, false, false)
+}
+
+test "after a refusal, neither Undo nor Redo erases a save that the tab wasn't told of" {
+  change = each(Change.undo, :redo)
+  tab = open_before(change)
+  tab.set_storage_full(true)
+  attempt(tab, each(change, :delete_shipment))
+  tab.set_storage_full(false)
+  theirs = json.encode(shipments_of([3]))
+  tab.store(:unsent, "book", theirs, is_heard: false)
+  attempt(tab, change)
+  expect tab.stored(:unsent, "book") == theirs
+  expect state_of(tab) == (theirs, false, false)
+}
+
+test "a change that was refused isn't saved later, by itself or along with another" {
+  tab = open_book(working_book())
+  tab.set_storage_full(true)
+  attempt(tab, :delete_delivery)
+  tab.set_storage_full(false)
+  wait(2m)
+  if each(false, true) { stow(tab, 1, "MSKU1234565", "") }
+  tab.reload()
+  expect bag_totals(tab) == "320 bags: 80 sailed, 160 in shipments, 0 waiting, 80 in stock"
 }

@@ -78,6 +78,14 @@ pub fn sail(tab: BrowserTab, day: Str, vessel: Str = "Volta Star", bill: Str = "
   tab.click("Issue the packing list")
 }
 
+// Restores a backup, and agrees to replace the book.
+pub fn restore(tab: BrowserTab, backup: Str) {
+  tab.add_file("backup.json", "application/json", backup.bytes)
+  if tab.count(css("dialog")) == 0 { tab.click("Files") }
+  tab.type(css(".backup input"), "backup.json")
+  tab.click("Replace")
+}
+
 pub data ReadList { paper: Text, file: Text, file_name: Text }
 
 // Opens a list from Sailed, and reads it as it's printed and as it's downloaded.
