@@ -28,7 +28,7 @@ New delivery, New shipment and a CSV import first ask to leave it for an empty b
 - **Files** imports deliveries from CSV, makes and restores backups, and starts an empty book.
 
 The book is saved in the browser. Undo goes back 100 steps, until the page is reloaded or another
-tab changes the book.
+tab changes the book. A change that can't be saved is refused, and so is such an Undo or Redo.
 
 ## Sailing
 
@@ -247,6 +247,14 @@ Replacing the unread book can't be undone.
 - Proved: the step that replaces it is taken only after the clerk has answered yes.
 - Only tested: that no other change saves over it, the question's wording, and the file.
 
+**The page never says that it has made a change that it couldn't save, and Undo never erases what
+another tab has saved.** Trying things on the sample while the saved book can't be read saves
+nothing, and a warning says so.
+- Proved: a green notice of success comes only after a change that wasn't refused.
+- Only tested: that each kind of change is refused when it can't be saved, with the reason and no
+  other notice; that the page then shows the saved book, has no new step to undo and still hears
+  other tabs; and that another tab's save ends Undo and Redo.
+
 **A swap keeps the shipment's count, and breaks no term that was met.**
 - Checked each time: a swap that would break this rule is refused. It's proved that a refused swap
   changes nothing.
@@ -301,7 +309,7 @@ list of 100,000 bags, in 1,250 rows and 250 lots, took 2.4 seconds to open.
 - Two deliveries of an older book that share a waybill both hold up a sailing.
 - The bag total mentions sailed bags only when there are some.
 - Lists are kept for good, and 100 sailed shipments of ten deliveries take about 1.1 MB of the 5 MB
-  that a browser allows. The page says so if a change can't be saved.
+  that a browser allows.
 - A tab that still runs the page from before sailings drops every list when it saves. One from
   before containers drops every container and seal, and the Lots table of each issued list. So
   reload any that's open.

@@ -14,6 +14,9 @@ import ./views/workbench { Workbench }
 // The one function that's meant to replace an unreadable book is called only after a yes.
 claim before office.save_over_unread(_, _, _) { dialog.confirm returned true }
 
+// A notice of success comes only after a change that wasn't refused.
+claim before toasts.show(_, kind, _) { kind != :success or office.change returned _ }
+
 type Shortcut = undo | redo
 
 view Page() {

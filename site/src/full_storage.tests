@@ -228,3 +228,24 @@ test "a change that was refused isn't saved later, by itself or along with anoth
   tab.reload()
   expect bag_totals(tab) == "320 bags: 80 sailed, 160 in shipments, 0 waiting, 80 in stock"
 }
+
+test "a change that was refused is saved when it's tried again with room" {
+  tab = open_book(working_book())
+  for is_full in [true, true, false] {
+    tab.set_storage_full(is_full)
+    attempt(tab, :delete_delivery)
+    expect tab.is_disabled("Undo") == is_full
+  }
+
+  tab.reload()
+  expect bag_totals(tab) == "240 bags: 80 sailed, 160 in shipments, 0 waiting, 0 in stock"
+}
+
+test "the clerk's own book takes no change once its saved text can't be read" {
+  tab = open_book(working_book())
+  before = state_of(tab)
+  tab.store(:unsent, "book", "damaged", is_heard: each(true, false))
+  attempt(tab, :sail)
+  expect tab.has_text(css(".problem"), "couldn't be saved")
+  expect state_of(tab) == before and tab.stored(:unsent, "book") == "damaged"
+}

@@ -1,4 +1,5 @@
 // The page's state: the book, which is saved in the browser, and the line that's selected.
+import json
 import locale
 import storage
 import time { Date }
@@ -42,13 +43,34 @@ var history = History<Book>.new(max_steps: 100)
 // While the saved book can't be read, the sample is shown, and changes to that are kept only here.
 var unsaved: Book? = none
 
-// Undo would erase another tab's work, so its history ends there.
-live saved =
-  storage.slot(saved_key, sample_book(@today), area: :unsent, on.outside_change: forget_changes())
+// What the browser had stored when this tab last looked, or last saved.
+var saved_text = Storage.get(:unsent, saved_key)
 
-pub live book = if @is_unreadable and @unsaved is some(changed) { changed } else { @saved.value }
+live slot = storage.slot(
+  saved_key,
+  sample_book(@today),
+  area: :unsent,
+  shows_notice: false,
+  on.outside_change: read_again(),
+)
 
-pub live is_unreadable = @saved.is_unreadable
+live other_tabs = storage.watch(saved_key, on.outside_change: read_again())
+
+// After a save has failed, the slot holds the book that was refused, and ignores other tabs. So
+// until the next save, the book is read from the text.
+live saved: Book? = if @slot.has_failed {
+  json.try_decode<Book>(@saved_text else "")
+} else {
+  @slot.found
+}
+
+pub live is_unreadable = if @slot.has_failed {
+  @saved_text is not none and @saved is none
+} else {
+  @slot.is_unreadable
+}
+
+pub live book = @unsaved else @saved else sample_book(@today)
 pub live flaw = first_flaw(@book)
 pub live can_undo = @history.can_undo()
 pub live can_redo = @history.can_redo()
@@ -83,6 +105,15 @@ pub fn show_issue(id: Int, number: Int) { (@screen, @opened) = (:sailed, (id, nu
 
 pub fn show_outline() { @shows_details = false }
 
+// Undo would erase another tab's work, so its history ends there.
+fn read_again() {
+  @slot.read_again()
+  text = Storage.get(:unsent, saved_key)
+  if text == @saved_text { return }
+  @saved_text = text
+  forget_changes()
+}
+
 fn forget_changes() {
   @history.clear()
   @unsaved = none
@@ -90,43 +121,54 @@ fn forget_changes() {
 
 // The saved text as it is now, if that can't be read as a book.
 pub fn unread_text() -> Text? {
-  @saved.read_again()
-  if @is_unreadable { Storage.get(:unsent, saved_key) } else { none }
+  read_again()
+  if @is_unreadable { @saved_text } else { none }
 }
 
-// Every change to the book goes through here, as one step to undo. One that fails isn't saved.
-pub fn change<R: Owned, E>(make: pure fn(edit Book) -> R fails E) -> R fails E {
-  if unread_text() is not none {
-    var changed = copy @book
-    outcome = make(edit changed)
-    if changed != @book { @history.record(@book) }
-    @unsaved = changed
-    return outcome
-  }
-
-  (before, answer) = @saved.change(newest => {
-    untouched = copy newest
-    (untouched, make(edit newest))
-  })
-
-  if before != @book { @history.record(before) }
+// Every change to the book goes through here, as one step to undo. One that fails, or that can't
+// be saved, changes nothing.
+pub fn change<R: Owned, E>(make: pure fn(edit Book) -> R fails E | Refusal) -> R fails E | Refusal {
+  read_again()
+  before = copy @book
+  var changed = copy before
+  answer = make(edit changed)
+  keep(changed)
+  if changed != before { @history.record(before) }
   answer
 }
 
 pub fn undo() {
-  @saved.read_again()
+  read_again()
   var restored = copy @book
-  if @history.undo(edit restored) { keep(restored) }
+  if not @history.undo(edit restored) { return }
+  keep(restored) catch refusal {
+    @history.redo(edit restored)
+    complain(refusal)
+  }
 }
 
 pub fn redo() {
-  @saved.read_again()
+  read_again()
   var restored = copy @book
-  if @history.redo(edit restored) { keep(restored) }
+  if not @history.redo(edit restored) { return }
+  keep(restored) catch refusal {
+    @history.undo(edit restored)
+    complain(refusal)
+  }
 }
 
-fn keep(take next: Book) {
-  if @is_unreadable { @unsaved = next } else { @saved.set(next) }
+fn keep(next: Book) {
+  if not @is_unreadable { return save(next) }
+
+  // A tab that was open when the text was damaged still shows the clerk's own book.
+  if not @book.is_sample { fail Refusal.unreadable }
+  @unsaved = next
+}
+
+fn save(next: Book) {
+  @slot.set(next)
+  if @slot.has_failed { fail Refusal.not_saved }
+  @saved_text = Storage.get(:unsent, saved_key)
 }
 
 // Asks first, and returns false if the book stays.
@@ -168,10 +210,16 @@ pub fn leave_sample() -> Bool {
     return false
   }
 
-  if unread_text() is some(text) { return save_over_unread(text, unread, Book()) }
+  {
+    if unread_text() is some(text) { return save_over_unread(text, unread, Book()) }
 
-  // Another tab may have started one while the question was open.
-  change(newest => if newest.is_sample { newest = Book() })
+    // Another tab may have started one while the question was open.
+    change(newest => if newest.is_sample { newest = Book() })
+  } catch refusal {
+    complain(refusal)
+    return false
+  }
+
   true
 }
 
@@ -185,8 +233,8 @@ fn save_over_unread(text: Str, agreed: Text?, next: Book) -> Bool {
     return false
   }
 
+  save(next)
   forget_changes()
-  @saved.set(next)
   true
 }
 

@@ -220,7 +220,7 @@ test "the warning and its file stay if the book that was to replace it can't be 
   tab.set_storage_full(true)
   tab.click("New delivery")
   tab.click("Start my own book")
-  tab.click("Cancel")
+  expect tab.has_text(css(".toasts"), "couldn't be saved") and tab.count(css("dialog")) == 0
   tab.click("Download the unread book")
   expect tab.downloads()[0].text() == cut
 }

@@ -26,6 +26,8 @@ pub type Refusal =
   | after_today
   | flawed(Flaw)
   | unmet(List<Term>)
+  | not_saved
+  | unreadable
 
 pub data Lot { shipment: Int?, stowage: Stowage = Stowage {} }
 

@@ -111,6 +111,10 @@ pub fn refusal(reason: Refusal) -> Text {
     :after_today => "The day it left can't be after today."
     :flawed(found) => "{flaw(found)} Correct that before the shipment sails."
     :unmet(terms) => "On that day, these terms of the contract aren't met: {term_names(terms)}."
+    :not_saved => "That change couldn't be saved, so it wasn't made. "
+      + "The browser's storage may be full, or this tab may need a reload."
+    :unreadable => "That change couldn't be saved, so it wasn't made. "
+      + "The saved book can't be read. Download a backup of this one from Files, and restore it."
   }
 }
 

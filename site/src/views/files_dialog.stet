@@ -6,9 +6,10 @@ import widgets/dialog
 import widgets/toasts
 import ../office
 import ../rules/audit { read_backup }
-import ../rules/book { Book }
+import ../rules/book { Book, Refusal }
 import ../rules/sample { sample_book }
 import ../rules/spreadsheet
+import ../rules/typed { Mistake }
 import ../rules/words
 
 pub view FilesDialog(on.close) {
@@ -23,8 +24,13 @@ pub view FilesDialog(on.close) {
       return
     }
 
-    count = office.change(newest => spreadsheet.receive_all(edit newest, text)) catch mistake {
-      @problem = "Nothing was added. {mistake.message}"
+    count = office.change(newest => spreadsheet.receive_all(edit newest, text)) catch failure {
+      reason = match failure {
+        Mistake(mistake) => mistake.message
+        Refusal(refusal) => words.refusal(refusal)
+      }
+
+      @problem = "Nothing was added. {reason}"
       return
     }
 
@@ -51,7 +57,12 @@ pub view FilesDialog(on.close) {
   action replace_with(next: Book, name: Text) {
     skip if running
 
-    if await office.replace_book(next, name) { await on.close() }
+    is_replaced = await office.replace_book(next, name) catch refusal {
+      @problem = words.refusal(refusal)
+      return
+    }
+
+    if is_replaced { await on.close() }
   }
 
   <dialog.Dialog aria-label="Files" class="topics" on.close={on.close()}>
