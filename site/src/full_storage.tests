@@ -7,7 +7,7 @@ import ./rules/delivery { Delivery }
 import ./rules/fixtures { limited, order, reading, sail_on, shipments_of, truckload }
 import ./steps {
   bag_totals, begin_shipment, correct, eighth_of_january, leave_room, line, open_book, open_office,
-  restore, sail, sailed_rows, stow,
+  restore, sail, sailed_rows, stow, warns_of_unread,
 }
 
 with Clock = FakeClock { ms: eighth_of_january }
@@ -248,4 +248,51 @@ test "the clerk's own book takes no change once its saved text can't be read" {
   attempt(tab, :sail)
   expect tab.has_text(css(".problem"), "couldn't be saved")
   expect state_of(tab) == before and tab.stored(:unsent, "book") == "damaged"
+}
+
+fn all_stored(tab: BrowserTab) -> List<(Text, Text?)> {
+  tab.stored_keys(:unsent).map(key => (key, tab.stored(:unsent, key)))
+}
+
+// A browser with room for 30,000 characters, which has this text as its book. Under
+// `copy_key`, a copy that an earlier page left takes the rest.
+fn open_small_browser(text: Str, copy_key: Text?) -> BrowserTab {
+  tab = open_office()
+  leave_room(tab, 30_000)
+  tab.store(:unsent, "book", text)
+  if copy_key is some(key) { tab.store(:unsent, key, "x".repeat(29_000 - text.size)) }
+  tab.reload()
+  tab
+}
+
+test "a damaged book is replaced just when the new one would fit by itself, and then takes no room" {
+  set_time_limit(120s)
+  copy_key: Text? = each(none, some(Text("book.unread")), some(Text("book.replaced")))
+  tab = open_small_browser("x".repeat(each(5000, 20_000)), copy_key)
+  before = all_stored(tab)
+  backup = json.encode(shipments_of([each(1, 70, 90)]))
+  restore(tab, backup)
+  fits = backup.size < 29_000
+  expect fits or backup.size > 30_000
+  for _ in 0..2 {
+    expect all_stored(tab) == if fits { [("book", backup)] } else { before }
+    expect warns_of_unread(tab) != fits
+    tab.reload()
+  }
+}
+
+test "an empty book or the sample replaces a damaged one too, and leaves its room to the next" {
+  tab = open_small_browser("x".repeat(each(5000, 20_000)), none)
+  attempt(tab, each(Change.start_empty, :load_sample))
+  expect not warns_of_unread(tab) and tab.stored_keys(:unsent) == ["book"]
+  backup = json.encode(shipments_of([70]))
+  restore(tab, backup)
+  expect all_stored(tab) == [("book", backup)]
+}
+
+test "a damaged book that an earlier page replaced gives up its room" {
+  tab = open_small_browser(json.encode(shipments_of([1])), "book.unread")
+  backup = json.encode(shipments_of([70]))
+  restore(tab, backup)
+  expect all_stored(tab) == [("book", backup)]
 }

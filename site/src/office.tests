@@ -1,7 +1,7 @@
 import json
 import test_tabs { BrowserTab, css }
 import ./rules/fixtures { loaded, order, sound }
-import ./steps { bag_totals, begin_shipment, line, open_office, open_own_book, says_sample }
+import ./steps { bag_totals, begin_shipment, line, open_office, open_own_book, says_sample, warns_of_unread }
 
 with test_tabs
 
@@ -118,10 +118,6 @@ fn damage_book(tab: BrowserTab) -> (Text, Text) {
   tab.store(:unsent, "book", cut)
   tab.reload()
   (whole, cut)
-}
-
-fn warns_of_unread(tab: BrowserTab) -> Bool {
-  tab.count(css(".notice"), showing: "The saved book couldn't be read") == 1
 }
 
 test "a book that can't be read is offered as a file, until the clerk confirms replacing it" {

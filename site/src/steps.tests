@@ -37,7 +37,7 @@ pub fn open_own_book() -> BrowserTab {
 }
 
 // Chromium lets a site store this many characters.
-pub const storage_size = 5 * 1024 * 1024
+const storage_size = 5 * 1024 * 1024
 
 // Fills the storage, but for the saved book and about this many characters.
 pub fn leave_room(tab: BrowserTab, room: Int) {
@@ -59,6 +59,10 @@ pub fn begin_shipment(tab: BrowserTab, bags: Str) {
 
 pub fn says_sample(tab: BrowserTab) -> Bool {
   tab.count(css(".notice"), showing: "This is an invented sample.") == 1
+}
+
+pub fn warns_of_unread(tab: BrowserTab) -> Bool {
+  tab.count(css(".notice"), showing: "The saved book couldn't be read") == 1
 }
 
 // Goes to Sailed, and reads its table.
