@@ -241,11 +241,15 @@ a delivery's bags average from 50 to 75 kg, inclusive; and no certificate ends b
 - Only tested: that the mark lasts through an edit, a deletion, a reload and a backup, that the
   notice and the packing lists show it, and the question that starts an empty book.
 
-**A saved book that can't be read is never saved over until the clerk agrees.** A warning offers its
-text as a file. Meanwhile the page shows the sample, and changes to that last only until a reload.
-Replacing the unread book can't be undone.
+**A saved book that can't be read is lost only when the clerk has agreed, and its replacement is
+saved.** A warning offers its text as a file. Meanwhile the page shows the sample, and changes to
+that last only until a reload. A tab that already had the clerk's own book open goes on showing it,
+so that it can be backed up, but refuses changes. Replacing the unread book can't be undone.
 - Proved: the step that replaces it is taken only after the clerk has answered yes.
 - Only tested: that no other change saves over it, the question's wording, and the file.
+- Only tested: that the replacement is saved if it would fit in a fresh browser, and the unread book
+  then takes no room. Otherwise the unread book stays. A copy that an earlier page kept when it
+  replaced one is dropped as soon as a save needs the room.
 
 **The page never says that it has made a change that it couldn't save, and Undo never erases what
 another tab has saved.** Trying things on the sample while the saved book can't be read saves

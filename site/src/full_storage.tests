@@ -296,3 +296,14 @@ test "a damaged book that an earlier page replaced gives up its room" {
   restore(tab, backup)
   expect all_stored(tab) == [("book", backup)]
 }
+
+test "a book that's damaged after a refusal can still be replaced, and then changed" {
+  tab = open_small_browser(json.encode(shipments_of([1])), none)
+  restore(tab, json.encode(shipments_of([90])))
+  tab.store(:unsent, "book", "x".repeat(20_000))
+  expect warns_of_unread(tab)
+  for backup in [json.encode(shipments_of([70])), json.encode(shipments_of([2]))] {
+    restore(tab, backup)
+    expect all_stored(tab) == [("book", backup)] and not warns_of_unread(tab)
+  }
+}

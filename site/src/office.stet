@@ -28,6 +28,9 @@ pub table Screen | label: Str {
 
 const saved_key = "book"
 
+// The slot keeps a copy under these keys of a text that it saves over and couldn't fully read.
+const copy_keys: List<Text> = ["{saved_key}.unread", "{saved_key}.replaced"]
+
 pub var screen = Screen.outline
 pub var today = local_date()
 var chosen: Node? = none
@@ -166,9 +169,22 @@ fn keep(next: Book) {
 }
 
 fn save(next: Book) {
-  @slot.set(next)
-  if @slot.has_failed { fail Refusal.not_saved }
+  if not try_to_save(next) { save_in_place_of_copies(() => try_to_save(next)) }
   @saved_text = Storage.get(:unsent, saved_key)
+}
+
+fn try_to_save(next: Book) -> Bool {
+  @slot.set(next)
+  not @slot.has_failed
+}
+
+// Gives a save the room of the slot's copies, which are put back if it fails even so.
+fn save_in_place_of_copies(attempt: fn() -> Bool) {
+  copies = copy_keys.map(key => (key, Storage.get(:unsent, key)))
+  for key in copy_keys { _ = Storage.set(:unsent, key, none) }
+  if attempt() { return }
+  for (key, text) in copies { _ = Storage.set(:unsent, key, text) }
+  fail Refusal.not_saved
 }
 
 // Asks first, and returns false if the book stays.
@@ -233,8 +249,9 @@ fn save_over_unread(text: Str, agreed: Text?, next: Book) -> Bool {
     return false
   }
 
-  save(next)
-  forget_changes()
+  // The slot would need room for both books, since it would copy the unread one first.
+  save_in_place_of_copies(() => Storage.set(:unsent, saved_key, json.encode(next)))
+  read_again()
   true
 }
 
