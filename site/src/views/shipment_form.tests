@@ -1,5 +1,6 @@
-import test_tabs { css, role }
-import ../steps { bag_totals, begin_shipment, figures, line, open_office, open_own_book }
+import test_tabs { BrowserTab, css, role }
+import ../rules/fixtures { from_district, loaded, order, truckload }
+import ../steps { bag_totals, begin_shipment, figures, line, open_book, open_office, open_own_book }
 
 with test_tabs
 
@@ -64,4 +65,31 @@ test "a form doesn't put back a shipping date that another tab has changed" {
   first.click("Save")
   expect first.has_text(css(".problem"), "Another tab has changed this")
   expect second.has_text(css(".details hgroup"), "on 1 Dec 2027")
+}
+
+fn open_agona() -> BrowserTab {
+  open_book(loaded(order(80), [from_district(truckload(), "Agona")]))
+}
+
+fn enter_districts(tab: BrowserTab) {
+  tab.click("Edit contract")
+  tab.click(css("#districts"))
+}
+
+// Presses Enter, saves if the form is still open, and reads the contract's districts.
+fn allowed_after_enter(tab: BrowserTab) -> Text {
+  tab.press("enter")
+  if tab.count(css("dialog")) > 0 { tab.click("Save") }
+  terms = tab.texts(css(".terms :is(b, .wanted)"))
+  if terms.find("District") is some(at) { terms[at + 1] } else { "any" }
+}
+
+test "Enter adds no district that wasn't chosen" {
+  tab = open_agona()
+  enter_districts(tab)
+  expect allowed_after_enter(tab) == "any"
+  enter_districts(tab)
+  tab.type(css("#districts"), "Offinso,")
+  expect allowed_after_enter(tab) == "Offinso"
+  expect tab.texts(css(".details header .badge")) == ["Breaks contract"]
 }
