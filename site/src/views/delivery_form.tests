@@ -27,6 +27,15 @@ test "a new delivery goes to stock, and its blank readings stay missing" {
   expect bag_totals(tab) == "1,245 bags: 800 in shipments, 100 waiting, 345 in stock"
 }
 
+test "Enter in an empty District picks none" {
+  tab = open_own_book()
+  begin_delivery(tab)
+  tab.type(css("#district"), "")
+  expect tab.is_visible(role(:option, "Agona"))
+  tab.press("enter")
+  expect tab.value(css("#district")) == "" and tab.has_text(css(".problem"), "District")
+}
+
 test "a mistake is explained, and a form that's given up leaves nothing behind" {
   tab = open_own_book()
   begin_delivery(tab)

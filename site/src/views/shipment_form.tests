@@ -93,3 +93,59 @@ test "Enter adds no district that wasn't chosen" {
   expect allowed_after_enter(tab) == "Offinso"
   expect tab.texts(css(".details header .badge")) == ["Breaks contract"]
 }
+
+// What a clerk can do in the field that leaves nothing typed there, and the district it chooses.
+table Gesture     | chooses: Str {
+  name_and_comma  | "Offinso"
+  start_and_enter | "Kade"
+  paste           | "New Town"
+  arrows          | "Agona"
+  mouse           | "Akim Oda"
+  type_and_erase  | ""
+  space           | ""
+  hover           | ""
+  arrow_and_leave | ""
+}
+
+fn make(tab: BrowserTab, gesture: Gesture) {
+  field = css("#districts")
+  match gesture {
+    :name_and_comma => tab.type(field, "Offinso,")
+    :start_and_enter => {
+      tab.type(field, "Kad")
+      tab.press("enter")
+    }
+    :paste => tab.paste(field, "New Town;")
+    :arrows => {
+      for key in ["down", "down", "up"] { tab.press(key) }
+      expect tab.texts(css("[role=option][aria-selected=true]")) == ["Agona"]
+      tab.press("enter")
+    }
+    :mouse => tab.click(role(:option, "Akim Oda"))
+    :type_and_erase => {
+      tab.type(field, "T")
+      for key in ["down", "backspace"] { tab.press(key) }
+    }
+    :space => tab.type(field, " ")
+    :hover => tab.hover(role(:option, "Agona Swedru"))
+    :arrow_and_leave => {
+      for key in ["down", "tab"] { tab.press(key) }
+      tab.click(field)
+    }
+  }
+}
+
+test "whatever comes before Enter, a contract allows just the districts that were chosen" {
+  set_time_limit(120s)
+  (tab, first) = (open_agona(), each(Gesture.name_and_comma, :arrows, :type_and_erase))
+  for second in Gesture.all.filter(it => it != first) {
+    enter_districts(tab)
+    make(tab, first)
+    tab.focus(role(:field, "Buyer"))
+    tab.click(css("#districts"))
+    make(tab, second)
+    chosen = [first.chooses, second.chooses].filter(it => not it.is_empty())
+    expect allowed_after_enter(tab) == if chosen.is_empty() { "any" } else { chosen.join(", ") }
+    if tab.is_enabled("Undo") { tab.click("Undo") }
+  }
+}
