@@ -304,6 +304,8 @@ list of 100,000 bags, in 1,250 rows and 250 lots, took 2.4 seconds to open.
   it began as the sample.
 - Escape asks before it closes a delivery or a contract that has been changed. Cancel doesn't. A
   date counts as a change once it's complete.
+- With nothing typed, the list under Allowed districts begins with “Any district” or “No other
+  district”, which adds none. So Enter adds a district only once the arrow keys have moved to it.
 - In Deliveries, a search unticks the rows that it hides.
 - The packing list of a shipment that doesn't meet its contract is marked as a draft.
 - A list's CSV file gives its date, parties, voyage and issue number below the rows, after an empty

@@ -5,6 +5,7 @@ import ../rules/contract { Limit, Shipment }
 import ../rules/delivery { Scheme }
 import ../rules/districts
 import ../rules/shipment_entry { ShipmentEntry }
+import ../rules/spelling { looks_blank }
 import ../rules/typed { Mistake }
 import ../rules/words
 import ./form_dialog { FormDialog }
@@ -82,7 +83,7 @@ view DistrictsField(edit names: List<Text>, edit search: Text) {
     <MultiSelect
       id="districts"
       chosen={as_options(@names)}
-      options={as_options(districts.matching(@search))}
+      options={offered(@search, @names)}
       allows_custom={true}
       no_options=""
       on.search={@search = value}
@@ -90,6 +91,14 @@ view DistrictsField(edit names: List<Text>, edit search: Text) {
     />
     <small class="muted">"With none chosen, any district will do."</small>
   </div>
+}
+
+// Enter picks the list's first option, so until something is typed, that's one that adds nothing.
+fn offered(search: Str, chosen: [Text]) -> List<Option> {
+  matches = as_options(districts.matching(search))
+  if not looks_blank(search) { return matches }
+  label = if chosen.is_empty() { "Any district" } else { "No other district" }
+  [Option { value: "", label }] + matches
 }
 
 fn as_options(names: [Text]) -> List<Option> {
@@ -100,7 +109,7 @@ fn names_of(options: [Option]) -> List<Text> {
   var names = List<Text>()
   for option in options {
     name = districts.respell(option.value)
-    if not names.has(name) { names.push(name) }
+    if not (name.is_empty() or names.has(name)) { names.push(name) }
   }
 
   names
