@@ -121,6 +121,23 @@ class Page {
 
   press(name) { return this.click("button", name); }
 
+  type(label, text) {
+    return this.run(`{
+      const field = ${all("label")}.find(it => it.innerText.trim() === ${JSON.stringify(label)}).control;
+      field.value = ${JSON.stringify(text)};
+      field.dispatchEvent(new Event("input", { bubbles: true }));
+    }`);
+  }
+
+  // The paper is A4 unless `options` say otherwise.
+  async print(options = {}) {
+    const { data } = await this.send("Page.printToPDF", {
+      paperWidth: 8.27, paperHeight: 11.69, ...options,
+    });
+
+    return Buffer.from(data, "base64");
+  }
+
   chooseFile(selector, text) {
     return this.run(`{
       const [field] = ${all(selector)}, chosen = new DataTransfer();
