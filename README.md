@@ -168,6 +168,12 @@ is treated as a blank. For the three defects, 0 is a reading.
   has its part's lot, waybill, society, district, count, weight and moisture.
 - Only tested: writing the numbers out, as in “1–3, 7”, and a row's delivery code and certificates.
 
+**Every printed page of a packing list says which list it belongs to, and whether that's
+cancelled.** Its head has the shipment, then the issue number or “Provisional”, and “Sample”,
+“Cancelled” or “DRAFT” if the first page does. Older lists have it too.
+- Only tested, by printing each kind of list to PDF in Chromium: that every page has it, and that no
+  row is covered or lost.
+
 **A lot's line has exactly the bags and weight of its rows, and the lines add up to the grand
 total.**
 - Proved: each lot in a cargo has one line, and no other lot has any. A line has the bags and weight

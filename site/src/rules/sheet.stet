@@ -14,9 +14,11 @@ import ./stowage { Stowage, StowageByLot, stowage_at }
 import ./words
 
 // `stage` goes before `dated`, as in “Issued 8 Jan 2027”. With any `unmet` term, it's a draft.
-// `stowage` is none if it was issued before lots had containers.
+// `stowage` is none if it was issued before lots had containers. `running_head` is printed at the
+// top of every page, so that none can pass for part of another list.
 pub data Sheet {
   title: Text,
+  running_head: Text,
   stage: Text,
   dated: Date,
   warnings: List<Text>,
@@ -37,6 +39,12 @@ pub fn sheet_of(book: Book, id: Int, today: Date) -> Sheet? {
   kind = if unmet.is_empty() { "" } else { "DRAFT-" }
   Sheet {
     title: "Packing list S-{id}",
+    running_head: running_head(
+      id,
+      "Provisional",
+      book.is_sample,
+      if unmet.is_empty() { none } else { "DRAFT" },
+    ),
     stage: "Provisional",
     dated: today,
     warnings: sample_warnings(book.is_sample),
@@ -60,6 +68,12 @@ pub fn issued_sheet(issue: Issue, is_sample: Bool) -> Sheet {
   kind = if issue.stands() { "" } else { "CANCELLED-" }
   Sheet {
     title: "Packing list S-{issue.id}",
+    running_head: running_head(
+      issue.id,
+      "Issue {issue.number}",
+      is_sample,
+      if issue.stands() { none } else { "Cancelled" },
+    ),
     stage: "Issued",
     dated: issue.issued_on,
     warnings,
@@ -71,6 +85,13 @@ pub fn issued_sheet(issue: Issue, is_sample: Bool) -> Sheet {
     claims: issue.claims,
     file_name: file_name("{kind}packing-list-S-{issue.id}-issue-{issue.number}", is_sample),
   }
+}
+
+fn running_head(id: Int, version: Str, is_sample: Bool, mark: Str?) -> Text {
+  var head = "Packing list S-{id} · {version}"
+  if is_sample { head.add(" · Sample") }
+  if mark is some(word) { head.add(" · {word}") }
+  head
 }
 
 fn sample_warnings(is_sample: Bool) -> List<Text> {

@@ -1,5 +1,6 @@
 @media screen {
   .packing { width: 58rem; max-width: calc(100vw - 1rem) }
+  .running-head { display: none }
 }
 
 .paper :global(td.wrap) { min-width: 0 }
@@ -22,6 +23,15 @@ p { max-width: none; margin: 0 }
   /* A dialog that's still fading in would print faintly. */
   .packing { opacity: 1; animation: none; transition: none }
   .tools { display: none }
+
+  /* Room below the signatures could spill onto a page of its own, which would have no head. */
+  .packing { padding-bottom: 0 }
+
+  /* A browser repeats a table's head on each page, and leaves room for it. */
+  .pages { display: table; width: 100%; table-layout: fixed }
+  .running-head { display: table-header-group; break-inside: avoid }
+  .running-head p { padding-bottom: 0.6rem; font-weight: 700; text-align: end }
+
   small { font-size: 8pt }
   .paper :global(:is(td, th)) { min-width: 0; padding-inline: 0.35rem; font-size: 9pt }
 }

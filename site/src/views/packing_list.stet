@@ -18,40 +18,47 @@ pub view PackingList(sheet: Sheet, on.close) {
       </button>
       <button class="ghost end" on.click={on.close()}>"Close"</button>
     </div>
-    <div class="paper">
-      <header>
-        <h2>{sheet.title}</h2><p>"Ghana cocoa beans · {sheet.stage} {words.date(sheet.dated)}"</p>
-      </header>
-      for warning in sheet.warnings { <p class="stamp">{warning}</p> }
-      if not sheet.unmet.is_empty() {
-        <p class="draft">
-          "DRAFT. These terms of the contract aren't met: {words.term_names(sheet.unmet)}."
-        </p>
-      }
-      <dl class="facts parties">
-        for (label, value) in sheet.particulars key label {
-          <div><dt>{label}</dt><dd>{value}</dd></div>
-        }
-      </dl>
-      <PackingTable rows={sheet.rows}/>
-      if sheet.lots() is some(lines) { <LotsTable lines={lines}/> }
-      <p class="total">"Total: {words.amount(sheet.cargo)}"</p>
-      <QualityFacts parcels={sheet.cargo}/>
-      <p class="claimed">
-        if sheet.claims.is_empty() {
-          "No claim is true of every bag."
-        } else {
-          "True of every bag: {words.claim_names(sheet.claims)}."
-        }
-      </p>
-      <small class="muted">
-        "FT is Fairtrade, RA is Rainforest Alliance and ORG is Organic. "
-        "The bean count is averaged by weight, and each defect is the worst delivery's. "
-        "Part of a delivery is given its share of the whole delivery's weight."
-      </small>
-      <div class="signatures"><span>"Prepared by"</span><span>"Checked by"</span></div>
+    <div class="pages">
+      <div class="running-head"><p>{sheet.running_head}</p></div>
+      <Paper sheet={sheet}/>
     </div>
   </dialog.Dialog>
+}
+
+view Paper(sheet: Sheet) {
+  <div class="paper">
+    <header>
+      <h2>{sheet.title}</h2><p>"Ghana cocoa beans · {sheet.stage} {words.date(sheet.dated)}"</p>
+    </header>
+    for warning in sheet.warnings { <p class="stamp">{warning}</p> }
+    if not sheet.unmet.is_empty() {
+      <p class="draft">
+        "DRAFT. These terms of the contract aren't met: {words.term_names(sheet.unmet)}."
+      </p>
+    }
+    <dl class="facts parties">
+      for (label, value) in sheet.particulars key label {
+        <div><dt>{label}</dt><dd>{value}</dd></div>
+      }
+    </dl>
+    <PackingTable rows={sheet.rows}/>
+    if sheet.lots() is some(lines) { <LotsTable lines={lines}/> }
+    <p class="total">"Total: {words.amount(sheet.cargo)}"</p>
+    <QualityFacts parcels={sheet.cargo}/>
+    <p class="claimed">
+      if sheet.claims.is_empty() {
+        "No claim is true of every bag."
+      } else {
+        "True of every bag: {words.claim_names(sheet.claims)}."
+      }
+    </p>
+    <small class="muted">
+      "FT is Fairtrade, RA is Rainforest Alliance and ORG is Organic. "
+      "The bean count is averaged by weight, and each defect is the worst delivery's. "
+      "Part of a delivery is given its share of the whole delivery's weight."
+    </small>
+    <div class="signatures"><span>"Prepared by"</span><span>"Checked by"</span></div>
+  </div>
 }
 
 view PackingTable(rows: List<PackingRow>) {

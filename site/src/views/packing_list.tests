@@ -44,6 +44,7 @@ test "a list for a spoiled shipment prints as a draft, and isn't called certifie
     css(".draft"),
     "met: Average moisture, Highest moisture, Mouldy beans, Fairtrade.",
   )
+  expect tab.texts(css(".running-head")) == ["Packing list S-1 · Provisional · DRAFT"]
   expect tab.texts(css(".valid"))[2] == "none"
   expect tab.texts(css(".claimed"))
     == ["True of every bag: Western North region, Grade II or better."]
@@ -52,7 +53,7 @@ test "a list for a spoiled shipment prints as a draft, and isn't called certifie
   tab.click("Close")
   tab.click("Make 3 swaps")
   tab.click("Packing list")
-  expect tab.is_visible("Print")
+  expect tab.is_visible("Print") and not tab.is_visible(css(".running-head"))
   expect tab.has_text(css(".claimed"), "region, Grade I, Fairtrade certified, Rainforest")
 }
 
