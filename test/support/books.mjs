@@ -4,21 +4,21 @@ export function numbered(count, make) {
   return Array.from({ length: count }, (_, at) => make(at + 1));
 }
 
-function delivery(id, { bags = 80, moisture = 7, beans = 95 } = {}) {
+function delivery(id, { bags = 80, moisture = 7, beans = 95, scheme = "fairtrade" } = {}) {
   return {
     waybill: `WB-${id}`, society: "Nkabom", district: "Tepa", received: "2027-01-03",
     bags, weight: bags * 62.5,
     readings: Object.entries({ moisture, bean_count: beans, mouldy: 1, slaty: 1, other_defects: 1 }),
     certificates: [
-      { scheme: "fairtrade", number: "GH-5396", valid_from: "2026-01-01", valid_until: "2027-12-31" },
+      { scheme, number: "GH-5396", valid_from: "2026-01-01", valid_until: "2027-12-31" },
     ],
   };
 }
 
-function order(bags, limits = []) {
+function order(bags, terms = {}) {
   return {
     buyer: "Amstel", reference: "C-1", destination: "Amsterdam", ships_on: "2027-01-05",
-    contract: { bags, limits, districts: [], schemes: [] },
+    contract: { bags, limits: [], districts: [], schemes: [], ...terms },
   };
 }
 
@@ -52,4 +52,16 @@ export function sailedBook(shipments, deliveries = 10) {
     issues.map(({ id, shipment }) => [id, shipment]),
     issues,
   );
+}
+
+// S-1 orders as many bags as are `aboard`, which go five deliveries to a lot. Each delivery is given
+// as just the facts that differ from the usual.
+export function loadedBook(terms, aboard, stock) {
+  const holdings = [...aboard, ...stock].map((facts, at) => held(
+    at + 1, delivery(at + 1, facts), at < aboard.length ? { lot: Math.floor(at / 5) + 1 } : "stock",
+  ));
+
+  const bags = holdings.slice(0, aboard.length).reduce((sum, [, it]) => sum + it.delivery.bags, 0);
+  const lots = numbered(Math.ceil(aboard.length / 5), id => [id, { shipment: 1 }]);
+  return book(holdings, lots, [[1, order(bags, terms)]], []);
 }

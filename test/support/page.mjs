@@ -97,6 +97,15 @@ class Page {
     await this.drawn();
   }
 
+  // How many seconds the page's own thread works during `step`. A busy machine adds little to that.
+  async secondsOf(step) {
+    await this.send("Performance.enable", { timeDomain: "threadTicks" });
+    await step();
+    const { metrics } = await this.send("Performance.getMetrics");
+    await this.send("Performance.disable");
+    return metrics.find(metric => metric.name === "TaskDuration").value;
+  }
+
   savedText() { return this.run(`localStorage.getItem(${bookKey})`); }
 
   store(text) { return this.run(`localStorage.setItem(${bookKey}, ${JSON.stringify(text)})`); }
