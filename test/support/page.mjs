@@ -69,7 +69,7 @@ function connect(chromium) {
 }
 
 class Page {
-  constructor(send, address) { Object.assign(this, { send, address }); }
+  constructor(send, address) { Object.assign(this, { send, address, loads: 0 }); }
 
   async run(expression) {
     const reply = await this.send("Runtime.evaluate", {
@@ -91,6 +91,7 @@ class Page {
   drawn() { return this.run("new Promise(done => requestAnimationFrame(() => setTimeout(done)))"); }
 
   async reload() {
+    this.loads += 1;
     await this.run("window.isOld = true");
     await this.send("Page.navigate", { url: this.address });
     await this.until(`!window.isOld && document.querySelector(".tally")`);
@@ -99,11 +100,15 @@ class Page {
 
   // How many seconds the page's own thread works during `step`. A busy machine adds little to that.
   async secondsOf(step) {
-    await this.send("Performance.enable", { timeDomain: "threadTicks" });
+    const worked = async () => {
+      const { metrics } = await this.send("Performance.getMetrics");
+      return metrics.find(metric => metric.name === "ThreadTime").value;
+    };
+
+    await this.send("Performance.enable");
+    const [before, loads] = [await worked(), this.loads];
     await step();
-    const { metrics } = await this.send("Performance.getMetrics");
-    await this.send("Performance.disable");
-    return metrics.find(metric => metric.name === "TaskDuration").value;
+    return await worked() - (this.loads === loads ? before : 0); // A reload starts the count again.
   }
 
   savedText() { return this.run(`localStorage.getItem(${bookKey})`); }
