@@ -9,7 +9,7 @@ It's written in Stet, whose pages are experimental. It has no server, and has be
 Chromium.
 
     stet run --watch    # serves the page
-    stet test           # needs Node 22.15 or later, and Chromium
+    stet test --scripts # needs Node 22.15 or later, and Chromium
     stet prove
     stet release        # writes the site to site/dist
 
@@ -275,8 +275,19 @@ still move it there by hand.
 
 The searches for swaps and fillings are only tested, by examples and on generated books. A swap
 that's offered by itself brings in better cocoa, and puts no average further over its limit. A plan
-meets the contract if stock that keeps every term could replace its cargo in 20 swaps. Otherwise,
-since the searches take the best step each time, they can miss a blend that would work.
+has at most 20 swaps, and takes the best one each time, so **it can fall short where other swaps
+would meet the contract.** A second plan goes on from its end, and may then meet it.
+
+**A very large shipment gets a shorter search for swaps.** Its status, terms and spoiling deliveries
+are always complete.
+- The search covers as many spoiling deliveries as 250,000 divided by the number aboard and
+  in stock, where each part of a split delivery counts as one. That's 250 with 400 aboard and 600 in
+  stock, and 86 with 1,400 and 1,500. Each set of faults takes its turn, in the outline's order. The
+  page says when it has left some out, and each of those has **Look for swaps**.
+- A plan's harmless swaps are for those deliveries too, picked again after each swap. Once it has
+  tried 100,000 pairs of deliveries in vain, it doesn't go back to one that had no swap.
+- Proved: the deliveries that are picked keep within that limit, or are just one, and none is left
+  out if they all fit. Which are picked, and how long it takes, are only tested.
 
 A filling takes whole deliveries first, and then as much of one as fits. It stops short only when no
 single further bag would fit. It isn't a full search, so **a better blend can be missed.** For 20
@@ -284,11 +295,13 @@ bags at 7.5%, with 10 at 7.0, 5 at 8.4 and 10 at 8.0 in stock, it can offer 16, 
 the five would give 20.
 
 Page tests read back the outline, the sacks, the terms and the packing list, and try mistakes in
-forms, a canceled drag, double clicks and two tabs at once. Printing to PDF was checked by hand, and
-so was a book of 1,000 deliveries. Most clicks there took under half a second, but opening a
-shipment with 250 damp deliveries took 3 to 4 seconds in a test build. With 100 sailed shipments
-of ten deliveries each, no click took over 0.3 seconds in the built page, on a desktop machine. A
-list of 100,000 bags, in 1,250 rows and 250 lots, took 2.4 seconds to open.
+forms, a canceled drag, double clicks, two tabs at once and full storage. The scripts in test/ print
+to PDF, replace damaged books of several megabytes, and time large shipments. On a desktop machine,
+the built page opens, selects or swaps in 1 to 2 seconds with 400 spoiling deliveries aboard and 600
+in stock, and in 2 to 3 with 1,400 and 1,500. With 5,000 and 7,000, which nearly fills the storage,
+each takes 16 to 19. With 100 sailed shipments of ten deliveries each, no click took over 0.3
+seconds in the built page, on a desktop machine. A list of 100,000 bags, in 1,250 rows and 250 lots,
+took 2.4 seconds to open.
 
 ## Other things that you'll notice
 

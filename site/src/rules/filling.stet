@@ -21,9 +21,8 @@ pub fn plan_filling(book: Book, id: Int) -> List<Parcel> {
     }
 
     bags = most_that_fit(now, offered, wanted)
-    (taken, left) = offered.split(bags)
-    now.excess = now.excess_after([], taken)
-    remainders.append(left)
+    now.excess = now.excess_after_adding(offered, bags)
+    remainders.append(offered.split(bags).1)
     counts.get_or_insert(offered.id, 0) += bags
     wanted -= bags
   }
@@ -38,7 +37,7 @@ pub fn plan_filling(book: Book, id: Int) -> List<Parcel> {
 }
 
 fn fits(now: Situation, offered: Parcel, bags: Int) -> Bool {
-  now.is_no_worse(now.excess_after([], offered.first(bags)))
+  now.is_no_worse(now.excess_after_adding(offered, bags))
 }
 
 // One bag is known to fit. Each pulls the same way, so if some number fit, then so do fewer.

@@ -180,6 +180,18 @@ pub fn shipments_of(truckloads: [Int]) -> Book {
   book
 }
 
+// S-1 is over both of its averages, with `each_kind` damp deliveries and then as many of small beans.
+// The stock can replace only the second kind without putting the bean count further over.
+pub fn over_both_averages(each_kind: Size, stock: Size) -> Book {
+  damp = reading(reading(sound(80), :moisture, 7.8), :bean_count, 99.0)
+  small = reading(reading(sound(60), :moisture, 7.4), :bean_count, 106.0)
+  loaded(
+    limited(limited(order(each_kind * 140), :moisture, 7.5), :bean_count, 100.0),
+    List.filled(each_kind, damp) + List.filled(each_kind, small),
+    List.filled(stock, reading(sound(80), :bean_count, 103.0)),
+  )
+}
+
 // Cancels the sailing that was issued last.
 pub fn call_back(edit book: Book) {
   last = copy book.issues[book.issues.size - 1]

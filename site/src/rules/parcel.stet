@@ -253,6 +253,19 @@ pub fn Parcel.split(self, count: Int) -> (List<Parcel>, List<Parcel>) {
 
 pub fn Parcel.first(self, count: Int) -> List<Parcel> { @split(count).0 }
 
+// What `first` would weigh. A search asks this too often to make the parcel each time.
+pub fn Parcel.weight_of_first(self, count: Int) -> Int {
+  if count >= @bags { return @weight }
+  var weight = 0, left = count
+  for range in @ranges {
+    last = min(range.first - 1 + left, range.last)
+    weight += @delivery.weight_of_first(last) - @delivery.weight_of_first(range.first - 1)
+    left -= last - (range.first - 1)
+  }
+
+  weight
+}
+
 // A parcel can't be empty, so this is a list of one or none.
 fn Parcel.only(self, ranges: [BagRange]) -> List<Parcel> {
   if ranges.is_empty() { return [] }

@@ -21,6 +21,7 @@ test "a split foretells the numbers and weights that the move will give" (extra:
   book.move_bags(1, 2, aside, :stock)
   count = each(1..=5)
   (taken, kept) = parcels_at(book, :stock)[0].split(count)
+  expect parcels_at(book, :stock)[0].weight_of_first(count) == total_weight(taken)
   book.move_bags(1, count, :stock, :lot(1))
   expect cargo_of(book, 1) == taken.map(part => Parcel { ..part, place: :lot(1) })
   expect parcels_at(book, :stock) == kept

@@ -1,4 +1,7 @@
-import ./fixtures { Demands, FewRecipes, Recipe, certified, limited, loaded, order, reading, sound }
+import ./fixtures {
+  Demands, FewRecipes, Recipe, certified, limited, loaded, order, over_both_averages, reading,
+  sound,
+}
 import ./filling { plan_filling }
 import ./parcel { cargo_of }
 import ./review { is_ready }
@@ -73,4 +76,16 @@ test "no swap, plan or filling brings in cocoa that comes after the ship has gon
   for id in swaps.map(it => it.incoming) + plan_filling(book, 1).map(it => it.id) {
     expect book.holdings.get(id) is some(held) and held.delivery.received <= shipment.ships_on
   }
+}
+
+test "a shortened search still finds a plan, though the stock can't help the first 260 spoilers" {
+  set_time_limit(120s)
+  var book = over_both_averages(260, 480)
+  now = situation_of(book, 1) else panic("there's a shipment")
+  shortlisted = now.shortlist(spoilers(now.shipment, now.cargo)).map(it => it.parcel.id)
+  expect shortlisted.sorted() == List.filled_by(250, at => if at < 125 { at + 1 } else { at + 136 })
+  plan = plan_swaps(book, 1) else panic("there's a plan")
+  expect plan.swaps.map(it => (it.outgoing, it.bags))[..2] == [(261, 60), (262, 60)]
+  expect plan.swaps.size == 20 and plan.outcome == :spoiled
+  make_swaps(edit book, 1, plan.swaps)
 }

@@ -3,8 +3,9 @@ import ./blend { Pull, is_above }
 import ./book { Book }
 import ./claims { Claim, surviving }
 import ./contract { Shipment }
+import ./delivery { Delivery }
 import ./parcel { Parcel, cargo_of, parcels_at }
-import ./review { Spoiler, Term, spoilers, terms_of }
+import ./review { Fault, Spoiler, Term, spoilers, terms_of }
 import ./swaps { Swap }
 
 // A shipment as it stands. `excess` is how hard the cargo pulls above each average's limit, and
@@ -36,6 +37,30 @@ pub fn situation_of(book: Book, id: Int) -> Situation? {
   }
 }
 
+// Finding a spoiler's swaps takes a look at each parcel in stock, and saying what they'd do takes
+// one at each aboard. This many looks take about a second.
+pub const most_looks = 250_000
+
+// The spoilers to find swaps for, which is all of them unless that would take too many looks. Then
+// each set of faults takes its turn, since the stock may be able to help with only one of them.
+pub fn Situation.shortlist(self, blamed: [Spoiler]) -> List<Spoiler> {
+  spec looks_each = @cargo.size + @stock.size
+  claim if blamed.size * looks_each <= most_looks { result == blamed }
+  claim result.size <= 1 or result.size * looks_each <= most_looks
+
+  if blamed.size * (@cargo.size + @stock.size) <= most_looks { return blamed }
+  var counts = Map<List<Fault>, Int>(), turns = List<(Int, Spoiler)>()
+  for spoiler in blamed {
+    edit count = counts.get_or_insert(spoiler.faults, 0)
+    count += 1
+    turns.push((count, spoiler))
+  }
+
+  turns.sort_by(pair => pair.0)
+  turns.truncate(max(1, most_looks / (@cargo.size + @stock.size)))
+  turns.map(pair => pair.1)
+}
+
 // The swaps that would help with this spoiler, best first. The best deals with the most of it, and
 // then costs the fewest claims, uses up the fewest certificates and takes the oldest cocoa.
 pub fn Situation.swaps_for(self, spoiler: Spoiler) -> List<Swap> {
@@ -44,7 +69,7 @@ pub fn Situation.swaps_for(self, spoiler: Spoiler) -> List<Swap> {
   var ranked = List<((Int, Cost), Swap)>()
   for offered in @stock {
     bags = @bags_to_trade(spoiler, offered) else continue
-    after = @excess_after(outgoing.first(bags), offered.first(bags))
+    after = @excess_after_swap(outgoing, offered, bags)
     if not @is_no_worse(after) { continue }
     left = if spoiler.must_go() { outgoing.bags - bags } else { blamed_excess(spoiler, after) }
     swap = Swap { lot, outgoing: outgoing.id, incoming: offered.id, bags }
@@ -83,7 +108,7 @@ fn reads_better(offered: Parcel, spoiler: Spoiler) -> Bool {
 }
 
 fn Situation.left_after(self, spoiler: Spoiler, offered: Parcel, bags: Int) -> Int {
-  blamed_excess(spoiler, @excess_after(spoiler.parcel.first(bags), offered.first(bags)))
+  blamed_excess(spoiler, @excess_after_swap(spoiler.parcel, offered, bags))
 }
 
 fn blamed_excess(spoiler: Spoiler, excess: Map<Term, Pull>) -> Int {
@@ -93,15 +118,31 @@ fn blamed_excess(spoiler: Spoiler, excess: Map<Term, Pull>) -> Int {
   })
 }
 
-pub fn Situation.excess_after(self, removed: [Parcel], added: [Parcel]) -> Map<Term, Pull> {
+pub fn Situation.excess_after_adding(self, offered: Parcel, bags: Int) -> Map<Term, Pull> {
   var after = @excess
-  for term, edit total in after {
-    (gained, lost) = (term.excess(added), term.excess(removed))
-    total.amount += gained.amount - lost.amount
-    total.weight += gained.weight - lost.weight
-  }
-
+  add_pull(edit after, offered.delivery, offered.weight_of_first(bags))
   after
+}
+
+fn Situation.excess_after_swap(
+  self,
+  outgoing: Parcel,
+  offered: Parcel,
+  bags: Int,
+) -> Map<Term, Pull> {
+  var after = @excess_after_adding(offered, bags)
+  add_pull(edit after, outgoing.delivery, -outgoing.weight_of_first(bags))
+  after
+}
+
+// `weight` is negative for cocoa that's taken out.
+fn add_pull(edit excess: Map<Term, Pull>, given: Delivery, weight: Int) {
+  for term, edit total in excess {
+    :limit(limit, most) = term else panic("only a limit has an average")
+    figure = given.readings.get(limit.measure) else continue
+    total.amount += weight * (figure.units - most.units)
+    total.weight += weight
+  }
 }
 
 // No average goes over its limit, or further over it.
@@ -127,7 +168,7 @@ pub fn Situation.effect_of(self, swap: Swap) -> Effect? {
   var after = offered.first(swap.bags)
   for part in @cargo {
     is_outgoing = part.id == swap.outgoing and part.place == :lot(swap.lot)
-    after.append(part.split(if is_outgoing { swap.bags } else { 0 }).1)
+    if is_outgoing { after.append(part.split(swap.bags).1) } else { after.push(part) }
   }
 
   Effect {

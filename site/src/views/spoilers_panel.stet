@@ -17,12 +17,19 @@ pub view SpoilersPanel(id: Int, blamed: [Spoiler]) {
   live plan = plan_swaps(office.book, id)
 
   now = @situation else return
+  shortlisted = Set.of(now.shortlist(blamed).map(it => (it.parcel.id, it.parcel.place)))
 
   <section>
     <h3>"What spoils the contract"</h3>
     if @plan is some(plan) { <PlanCard id={id} plan={plan}/> }
+    if shortlisted.size < blamed.size {
+      <p class="muted shortened">
+        "With so many deliveries, the search for swaps covered only {shortlisted.size.with_commas()} of these {blamed.size.with_commas()}."
+      </p>
+    }
     for spoiler in blamed key (spoiler.parcel.id, spoiler.parcel.place) {
-      <SpoilerCard id={id} spoiler={spoiler} now={now}/>
+      is_shortlisted = shortlisted.has((spoiler.parcel.id, spoiler.parcel.place))
+      <SpoilerCard id={id} spoiler={spoiler} now={now} is_shortlisted={is_shortlisted}/>
     }
   </section>
 }
@@ -50,8 +57,8 @@ table promise(outcome: Status) -> Str {
   :spoiled or :untested => "help, but not meet the contract"
 }
 
-view SpoilerCard(id: Int, spoiler: Spoiler, now: Situation) {
-  live offers = now.swaps_for(spoiler)
+view SpoilerCard(id: Int, spoiler: Spoiler, now: Situation, is_shortlisted: Bool) {
+  var is_asked = false
 
   part = spoiler.parcel
 
@@ -63,15 +70,25 @@ view SpoilerCard(id: Int, spoiler: Spoiler, now: Situation) {
       <small>"{words.bags(part.bags)} in {words.place(part.place)}"</small>
     </h4>
     <Faults spoiler={spoiler} ships_on={now.shipment.ships_on}/>
-    if @offers.is_empty() {
-      <p class="muted">"No swap that would help by itself was found in the stock."</p>
-    }
-    for swap in @offers[..min(@offers.size, most_offers)] key swap {
-      if now.effect_of(swap) is some(effect) {
-        <Offer swap={swap} effect={effect} on.accept={office.swap(id, [swap])}/>
-      }
+    if is_shortlisted or @is_asked {
+      <Offers id={id} spoiler={spoiler} now={now}/>
+    } else {
+      <p><button class="link" on.click={@is_asked = true}>"Look for swaps"</button></p>
     }
   </div>
+}
+
+view Offers(id: Int, spoiler: Spoiler, now: Situation) {
+  live offers = now.swaps_for(spoiler)
+
+  if @offers.is_empty() {
+    <p class="muted">"No swap that would help by itself was found in the stock."</p>
+  }
+  for swap in @offers[..min(@offers.size, most_offers)] key swap {
+    if now.effect_of(swap) is some(effect) {
+      <Offer swap={swap} effect={effect} on.accept={office.swap(id, [swap])}/>
+    }
+  }
 }
 
 view Offer(swap: Swap, effect: Effect, on.accept) {

@@ -1,5 +1,6 @@
 import test_tabs { css }
-import ../steps { bag_totals, figures, line, open_office }
+import ../rules/fixtures { over_both_averages }
+import ../steps { bag_totals, figures, line, open_book, open_office }
 
 with test_tabs
 
@@ -48,4 +49,17 @@ test "with no suitable stock, the page says so" {
   tab.click(line("shipment-2"))
   expect tab.is_visible("It's from Tepa, which the contract doesn't allow.")
   expect tab.is_visible("No swap that would help by itself was found in the stock.")
+}
+
+test "a shortened search says so, names every spoiler, and looks for any other's swaps when asked" {
+  set_time_limit(180s)
+  tab = open_book(over_both_averages(126, 748))
+  expect tab.texts(css(".shortened"))
+    == ["With so many deliveries, the search for swaps covered only 250 of these 252."]
+  expect tab.count(css(".spoiler")) == 252 and tab.count(css(".spoiler"), showing: "Look for") == 2
+  last = ".spoiler:last-child"
+  expect tab.count(css("{last} .offer")) == 0
+  tab.click(css("{last} p button"))
+  expect tab.texts(css("{last} .offer span"))
+    == ["60 bags of D-253 Nkabom", "60 bags of D-254 Nkabom", "60 bags of D-255 Nkabom"]
 }
