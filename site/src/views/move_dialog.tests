@@ -41,6 +41,22 @@ test "a move needs a place, and a count of bags that are there" {
   expect tab.is_disabled("Undo")
 }
 
+test "Move lot offers each place but the one that the lot is in" {
+  tab = open_office()
+  places: List<Text> = [
+    "S-1 Amstel Cacao",
+    "S-2 Kitano Chocolate",
+    "S-3 Elbe Grinders",
+    "No shipment",
+  ]
+  tab.click(line("lot-1"))
+  for at, here in places {
+    tab.click("Move lot")
+    expect places.filter(place => tab.is_disabled(role(:menuitem, place))) == [here]
+    tab.click(role(:menuitem, places[(at + 1) % places.size]))
+  }
+}
+
 test "a lot can be moved and broken up without dragging" {
   tab = open_office()
   tab.click(line("lot-5"))
