@@ -180,8 +180,8 @@ pub fn shipments_of(truckloads: [Int]) -> Book {
   book
 }
 
-// S-1 is over both of its averages, with `each_kind` damp deliveries and then as many of small beans.
-// The stock can replace only the second kind without putting the bean count further over.
+// S-1 is over both of its averages, with `each_kind` damp deliveries and then as many of small
+// beans. The stock can replace only the second kind without putting the bean count further over.
 pub fn over_both_averages(each_kind: Size, stock: Size) -> Book {
   damp = reading(reading(sound(80), :moisture, 7.8), :bean_count, 99.0)
   small = reading(reading(sound(60), :moisture, 7.4), :bean_count, 106.0)

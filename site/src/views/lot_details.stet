@@ -27,8 +27,9 @@ pub view LotDetails(id: Int, line: Line) {
             {words.shipment_name(target, shipment)}
           </menus.MenuItem>
         }
+        // In a built page, `== some(:waiting)` is true of a shipment too.
         <menus.MenuItem
-          disabled={line.parent == some(:waiting)}
+          disabled={line.parent is some(:waiting)}
           on.click={office.regroup(:lot(id, none))}
         >
           "No shipment"
