@@ -8,10 +8,10 @@ packing list that traces each numbered bag to its waybill.
 It's written in Stet, whose pages are experimental. It has no server, and has been tried only in
 Chromium.
 
-    stet run --watch    # serves the page
-    stet test --scripts # needs Node 22.15 or later, and Chromium
+    stet run --watch       # serves the page
+    stet test --scripts    # needs Node 22.15 or later, and Chromium
     stet prove
-    stet release        # writes the site to site/dist
+    stet release           # writes the site to site/dist
 
 ## Using it
 
@@ -82,6 +82,26 @@ tab changes the book. A change that can't be saved is refused, and so is such an
   Excel shows the mark. So Excel can take one such as MAR12 for a date.
 - **If two tabs save within a few milliseconds of each other,** the browser can lose one of the
   changes.
+- **Undo takes back a sailing without asking,** and leaves no cancelled copy. Sailing again then
+  gives a second list with the same issue number, which may differ from one that was sent.
+- **A Delete question that's left open** deletes whichever delivery has that code when it's
+  answered. If another tab has restored a backup meanwhile, that may be a different one.
+- **A certificate that's withdrawn after a sailing** raises no flag if it was only printed in a row,
+  and was neither required nor claimed of every bag. The list still shows it.
+- **A draft's CSV file says DRAFT only in its name.**
+- **A filling can find nothing though a blend would fill the order,** if each delivery in stock is
+  over one of the averages by itself.
+- **A district doesn't keep the capitals that were typed.** Bibiani-Anhwiaso-Bekwai is saved as
+  “Bibiani-anhwiaso-bekwai”, and Ɔbuasi as “ɔbuasi”.
+- **A CSV cell may have a line break in it.** So two neighbouring rows that each have a bare `"` for
+  “ditto” are read as one delivery.
+- **A CSV file may have a year such as 0027,** which the form refuses as a certificate's start.
+- **Sailed's search doesn't put an exact match first.** “WB-7” finds WB-70 too, and each word of a
+  search may match a different field.
+- **On a phone that's 320 pixels wide,** the outline cuts each shipment's name to “S-…”.
+- **The choices for containers, above, stand.** Sailing locks the numbers, and an older list gets no
+  Lots table. Nothing checks a number's form. On a phone the Lots table becomes cards, and in the
+  CSV file a row with a number that's marked as text has all its cells in quotes.
 
 ## The rules, and what's proved
 
@@ -91,8 +111,8 @@ sailing and its list *stand* until they're cancelled.
 
 The proofs say that an answer is right, but not that it comes quickly, or at all. These gaps are
 shared by all the rules, and are only tested:
-- **The screen:** what's drawn, what each button or drag does, saving and Undo. The one exception is
-  the question before an unreadable book is replaced.
+- **The screen:** what's drawn, what each button or drag does, saving and Undo. The exceptions are
+  the question before an unreadable book is replaced, and when a notice of success is shown.
 - **Putting a packing list together,** on paper or as a CSV file. Its rows, lot totals and claims
   are each proved right for the cargo and day that they're given. It's only tested that the printed
   list gives them the whole cargo and the shipping date, and leaves none of them out.
@@ -260,7 +280,8 @@ so that it can be backed up, but refuses changes. Replacing the unread book can'
 **The page never says that it has made a change that it couldn't save, and Undo never erases what
 another tab has saved.** Trying things on the sample while the saved book can't be read saves
 nothing, and a warning says so.
-- Proved: a green notice of success comes only after a change that wasn't refused.
+- Proved: the notice that a sailing, a swap, a new lot or an import has succeeded comes only after a
+  change that wasn't refused. The notice of a move is only tested.
 - Only tested: that each kind of change is refused when it can't be saved, with the reason and no
   other notice; that the page then shows the saved book, has no new step to undo and still hears
   other tabs; and that another tab's save ends Undo and Redo.
@@ -337,7 +358,7 @@ took 2.4 seconds to open.
   that a browser allows.
 - A tab that still runs the page from before sailings drops every list when it saves. One from
   before containers drops every container and seal, and the Lots table of each issued list. So
-  reload any that's open.
+  reload any that's open. Going back to such a page would drop them too.
 
 ## Stet's parts
 
