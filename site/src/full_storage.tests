@@ -5,6 +5,7 @@ import test_tabs { BrowserTab, css, in_row, role, wait }
 import ./rules/book { Book }
 import ./rules/delivery { Delivery }
 import ./rules/fixtures { limited, order, reading, sail_on, shipments_of, truckload }
+import ./rules/stowage { Stowage }
 import ./steps {
   bag_totals, begin_shipment, correct, eighth_of_january, leave_room, line, open_book, open_office,
   restore, sail, sailed_rows, stow, warns_of_unread,
@@ -306,4 +307,19 @@ test "a book that's damaged after a refusal can still be replaced, and then chan
     restore(tab, backup)
     expect all_stored(tab) == [("book", backup)] and not warns_of_unread(tab)
   }
+}
+
+test "after a refusal, a change is made to another tab's book, even one that takes theirs back" {
+  (first, second) = (open_book(working_book()), open_office())
+  first.set_storage_full(true)
+  attempt(first, :delete_delivery)
+  first.set_storage_full(false)
+  stow(second, 1, "MSKU1234565", "")
+  (lot, container) = each((1, ""), (2, "TGHU7654320"))
+  stow(first, lot, container, "")
+  var both = working_book()
+  both.stow(1, Stowage { container: "MSKU1234565" })
+  both.stow(lot, Stowage { container })
+  expect first.stored(:unsent, "book") == json.encode(both)
+  expect state_of(second) == (json.encode(both), false, false)
 }
