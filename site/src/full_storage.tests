@@ -251,6 +251,23 @@ test "the clerk's own book takes no change once its saved text can't be read" {
   expect state_of(tab) == before and tab.stored(:unsent, "book") == "damaged"
 }
 
+test "a tab that still has the clerk's own book can back it up, and restore it over the damaged one" {
+  tab = open_book(shipments_of([1]))
+  whole = json.encode(shipments_of([1]))
+  tab.store(:unsent, "book", whole.first_bytes(whole.size - 9), is_heard: each(true, false))
+  stow(tab, 1, "", "004821")
+  expect tab.texts(css(".problem")) == [
+    "That change couldn't be saved, so it wasn't made. The saved book can't be read. "
+      + "Download a backup of this one from Files, and restore it.",
+  ]
+  restore(tab, state_of(tab).0)
+  stow(tab, 1, "", "004821")
+  tab.reload()
+  expect tab.count(css(".notice")) == 0 and tab.texts(line("shipment-1", ".bags")) == ["80"]
+  tab.click(line("lot-1"))
+  expect tab.texts(css(".stowage dd")) == ["—", "004821"]
+}
+
 fn all_stored(tab: BrowserTab) -> List<(Text, Text?)> {
   tab.stored_keys(:unsent).map(key => (key, tab.stored(:unsent, key)))
 }

@@ -1,8 +1,8 @@
 // What the outline and Deliveries show and allow once S-1 has sailed.
 import json
 import test_tabs { css, in_row, role }
-import ./rules/fixtures { at_sea, at_the_quay, order }
-import ./steps { bag_totals, begin_shipment, line, open_book }
+import ./rules/fixtures { at_sea, at_the_quay, order, sail_on, shipments_of }
+import ./steps { bag_totals, begin_shipment, line, lot_lines, open_book, open_saved }
 
 with test_tabs
 
@@ -78,4 +78,20 @@ test "a change that was begun before another tab's sailing is refused, and names
   tab.click(presses[presses.size - 1])
   expect tab.screen().contains("S-1 has sailed") or tab.screen().contains("have sailed in S-1")
   expect tab.stored(:unsent, "book") == json.encode(at_sea())
+}
+
+test "a sailed lot that's given a seal by hand opens with a notice, and its list stays as issued" {
+  var book = shipments_of([1])
+  _ = sail_on(edit book, "2027-01-08")
+  unsealed = `{"shipment":1,"stowage":{"container":"","seal":""}}`
+  tab = open_saved(
+    json.encode(book).replace(unsealed, unsealed.replace(`"seal":""`, `"seal":"004821"`))
+  )
+  expect tab.texts(css(".notice")) == [
+    "S-1 has sailed, but its bags or details differ from its packing list. "
+      + "A backup of this book can't be restored until that's mended in the file.",
+  ]
+  tab.click(role(:tab, "Sailed"))
+  tab.click("Issue 1 of S-1")
+  expect lot_lines(tab) == ["Lot 1|—|—|80|5,000.0 kg"]
 }

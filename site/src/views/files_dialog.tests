@@ -1,5 +1,5 @@
 import test_tabs { css }
-import ../steps { bag_totals, figures, open_office, open_own_book }
+import ../steps { bag_totals, figures, line, open_office, open_own_book }
 
 with test_tabs
 
@@ -54,4 +54,21 @@ test "a backup that was edited into something that no form would take is refused
     expect tab.is_visible("That backup wasn't restored. {reason}")
     expect not tab.is_visible("Replace") and tab.stored(:unsent, "book") is none
   }
+}
+
+test "a spreadsheet is taken only by itself, and only in UTF-8" {
+  tab = open_office()
+  for target in ["Files", "Start an empty book", "Replace", "Files"] { tab.click(target) }
+  (start, end) =
+    ("waybill;society;district;received;bags;net_kg\nWB-1;Caf", ";Tepa;2027-01-03;80;5000")
+  for name in ["one.csv", "two.csv"] { tab.add_file(name, "text/csv", "{start}é{end}".bytes) }
+  tab.add_file("windows.csv", "text/csv", concat([start.bytes, [0xe9], end.bytes]))
+  tab.drop_files(css(".drop-zone"), ["one.csv", "two.csv"])
+  expect tab.texts(css(".problem")) == ["Add one file at a time."]
+  tab.drop_files(css(".drop-zone"), ["windows.csv"])
+  expect tab.texts(css(".problem"))
+    == ["Nothing was added. Save the sheet as “CSV UTF-8”, and try again."]
+  tab.drop_files(css(".drop-zone"), ["one.csv"])
+  expect tab.texts(line("stock-delivery-1")) == ["D-01 Café"]
+  expect bag_totals(tab) == "80 bags: 0 in shipments, 0 waiting, 80 in stock"
 }

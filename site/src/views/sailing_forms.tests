@@ -237,3 +237,32 @@ test "containers and seals last through a reload and a backup, and go on the iss
   stow(tab, 1, "MSKU1234565", "004822")
   expect cancelled.paper.contains("004821") and read_list(tab, "Issue 1 of S-1") == cancelled
 }
+
+// The head of the list that's open, and the name of its file.
+fn head_and_file_name(tab: BrowserTab) -> (Text, Text) {
+  tab.click("Download CSV")
+  tab.set_printing(true)
+  head = tab.texts(css(".running-head")).join("")
+  tab.set_printing(false)
+  tab.click("Close")
+  (head, tab.downloads().reversed()[0].name)
+}
+
+test "the sample's list has both of its marks, as a draft and once it's cancelled" {
+  set_time_limit(120s)
+  tab = open_office()
+  tab.click("Packing list")
+  expect head_and_file_name(tab)
+    == ("Packing list S-1 · Provisional · Sample · DRAFT", "Sample-DRAFT-packing-list-S-1.csv")
+  tab.click("Make 3 swaps")
+  sail(tab, "2027-01-08")
+  tab.click("Cancel sailing")
+  cancel_sailing(tab, "Wrong vessel")
+  tab.click(role(:tab, "Sailed"))
+  tab.click("Issue 1 of S-1")
+  expect head_and_file_name(tab)
+    == (
+      "Packing list S-1 · Issue 1 · Sample · Cancelled",
+      "Sample-CANCELLED-packing-list-S-1-issue-1.csv",
+    )
+}

@@ -1,5 +1,6 @@
 import test_tabs { css }
-import ../rules/fixtures { over_both_averages }
+import ../rules/delivery { BagCount }
+import ../rules/fixtures { certified, loaded, order, over_both_averages, sound }
 import ../steps { bag_totals, figures, line, open_book, open_office }
 
 with test_tabs
@@ -62,4 +63,23 @@ test "a shortened search says so, names every spoiler, and looks for any other's
   tab.click(css("{last} p button"))
   expect tab.texts(css("{last} .offer span"))
     == ["60 bags of D-253 Nkabom", "60 bags of D-254 Nkabom", "60 bags of D-255 Nkabom"]
+}
+
+// What the page says of 80 uncertified bags for an order of 75 Fairtrade, with this many in stock.
+fn advice_with(fairtrade_bags: BagCount) -> List<Text> {
+  var shipment = order(75)
+  shipment.contract.schemes = [:fairtrade]
+  tab = open_book(loaded(shipment, [sound(80)], [certified(sound(fairtrade_bags), :fairtrade)]))
+  tab.texts(css("p.plan, .plan :is(strong, li)"))
+}
+
+test "a plan for a shipment that's over its count promises no more than it does" {
+  over = "This shipment is 5 bags over. Choose a delivery, and move some of it out."
+  expect advice_with(80)
+    == [over, "1 swap with stock would meet every term but the count.", "80 bags of D-01 for D-02"]
+  expect advice_with(30) == [
+    over,
+    "1 swap with stock would help, but not meet the contract.",
+    "30 bags of D-01 for D-02",
+  ]
 }

@@ -1,6 +1,6 @@
 import json
 import test_tabs { BrowserTab, css }
-import ../rules/fixtures { in_containers, sail_on, two_lots }
+import ../rules/fixtures { in_containers, sail_on, shipments_of, two_lots }
 import ../steps { line, open_book, open_office, stow }
 
 with test_tabs
@@ -78,4 +78,14 @@ test "a seal is refused once another tab has sailed its lot, or broken it up" {
   if has_sailed or not is_heard { tab.click("Save") }
   expect tab.screen().contains(if has_sailed { "S-1 has sailed" } else { "no longer in the book" })
   expect tab.stored(:unsent, "book") == json.encode(book)
+}
+
+test "Undo goes back 100 steps and no further" {
+  set_time_limit(300s)
+  tab = open_book(shipments_of([1]))
+  for seal in 1..=101 { stow(tab, 1, "", "{seal}") }
+  for _ in 0..100 { tab.click("Undo") }
+  expect numbers_of(tab, 1) == ["—", "1"] and tab.is_disabled("Undo")
+  tab.press("ctrl+shift+z")
+  expect numbers_of(tab, 1) == ["—", "2"]
 }
