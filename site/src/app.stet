@@ -4,7 +4,8 @@ import widgets/shortcuts { Command }
 import widgets/tabs
 import widgets/toasts
 import widgets/tooltips
-import ./office
+import ./state/navigation
+import ./state/office
 import ./views/dialogs { OpenDialog }
 import ./views/masthead { Masthead }
 import ./views/register_screen { RegisterScreen }
@@ -37,7 +38,7 @@ view Page() {
     <Masthead/>
     <main>
       <tabs.Panel id="screens" class="screen">
-        match office.screen {
+        match navigation.screen {
           :outline => <Workbench/>
           :register => <RegisterScreen/>
           :sailed => <SailedScreen/>

@@ -1,10 +1,10 @@
 // A picture of a group's bags, and the claims that it keeps or loses.
 import icons { Icon }
-import ../office
 import ../rules/claims { Claim, candidates }
 import ../rules/outline { Line }
 import ../rules/parcel { Parcel, total_bags }
 import ../rules/words
+import ../state/navigation
 
 // Past this many, one sack in the picture stands for several bags.
 const most_sacks = 600
@@ -84,7 +84,7 @@ pub view Sacks(parcels: [Parcel], flagged: [Parcel]) {
         class.flagged={flagged.has(part)}
         aria-label="{code}, {words.bags(part.bags)} in {words.place(part.place)}"
         data-tip="{part.delivery.society}, {words.bags(part.bags)} in {words.place(part.place)}"
-        on.click={office.select(:parcel(part.id, part.place))}
+        on.click={navigation.select(:parcel(part.id, part.place))}
       >
         <span class="sacks" style.width="{count.ceil_div(10)}em">
           for at in 0..count key at { <i></i> }

@@ -1,12 +1,13 @@
 import icons { Icon }
 import widgets/combobox { Combobox }
-import ../office
 import ../rules/book { Refusal }
 import ../rules/delivery { Delivery, Measure, Scheme }
 import ../rules/delivery_entry { CertificateEntry, DeliveryEntry }
 import ../rules/districts
 import ../rules/typed { Mistake }
 import ../rules/words
+import ../state/calendar
+import ../state/commands
 import ./form_dialog { FormDialog }
 
 // `existing` is the delivery to correct and its id, or none for a new one.
@@ -15,14 +16,14 @@ pub view DeliveryForm(existing: (Int, Delivery)?, on.close) {
   var entry = if existing is some((_, given)) {
     DeliveryEntry.from(given)
   } else {
-    DeliveryEntry { received: "{office.today}" }
+    DeliveryEntry { received: "{calendar.today}" }
   }
 
   var first_entry = @entry
   var problem: Text? = none
 
   fn save() {
-    office.save_delivery(@opened_with, @entry.parse()) catch failure {
+    commands.save_delivery(@opened_with, @entry.parse()) catch failure {
       @problem = match failure {
         Mistake(mistake) => mistake.message
         Refusal(refusal) => words.refusal(refusal)

@@ -1,14 +1,15 @@
 // All about the selected line.
-import ../office
 import ../rules/outline { Line }
 import ../rules/words
+import ../state/navigation
+import ../state/office
 import ./claims_panel { Sacks }
 import ./lot_details { LotDetails }
 import ./parcel_details { ParcelDetails }
 import ./shipment_details { ShipmentDetails }
 
 pub view Details() {
-  line = office.selected
+  line = navigation.selected
 
   <article class="details" aria-label="Details" tabindex="-1" key={line.node.id()}>
     match line.node {

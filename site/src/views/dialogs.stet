@@ -1,10 +1,12 @@
 // The dialog that's open. It's drawn outside the panes, which are replaced when the window narrows.
 import widgets/dialog
-import ../office
 import ../rules/holding { Place }
 import ../rules/parcel { parts_of }
 import ../rules/sheet { issued_sheet, sheet_of }
 import ../rules/words
+import ../state/calendar
+import ../state/office
+import ../state/replacing
 import ./delivery_form { DeliveryForm }
 import ./files_dialog { FilesDialog }
 import ./help_dialog { HelpDialog }
@@ -33,7 +35,7 @@ var current: Purpose? = none
 pub action open(purpose: Purpose) {
   skip if running
 
-  if purpose is (:new_delivery | :new_shipment) and not await office.leave_sample() { return }
+  if purpose is (:new_delivery | :new_shipment) and not await replacing.leave_sample() { return }
   @current = purpose
 }
 
@@ -67,7 +69,7 @@ pub view OpenDialog() {
     } else {
       <Gone/>
     }
-    some(:packing_list(id)) => if sheet_of(office.book, id, office.today) is some(sheet) {
+    some(:packing_list(id)) => if sheet_of(office.book, id, calendar.today) is some(sheet) {
       <PackingList sheet={sheet} on.close={close()}/>
     } else {
       <Gone/>

@@ -4,13 +4,15 @@ import json
 import uploads { DropZone, FileButton }
 import widgets/dialog
 import widgets/toasts
-import ../office
 import ../rules/audit { read_backup }
 import ../rules/book { Book, Refusal }
 import ../rules/sample { sample_book }
 import ../rules/spreadsheet
 import ../rules/typed { Mistake }
 import ../rules/words
+import ../state/calendar
+import ../state/office
+import ../state/replacing
 
 pub view FilesDialog(on.close) {
   var problem: Text? = none
@@ -18,7 +20,7 @@ pub view FilesDialog(on.close) {
   action import_deliveries(file: File) {
     queue if running
 
-    if not await office.leave_sample() { return }
+    if not await replacing.leave_sample() { return }
     text = await Files.read_text(file) else {
       @problem = "Nothing was added. Save the sheet as “CSV UTF-8”, and try again."
       return
@@ -57,7 +59,7 @@ pub view FilesDialog(on.close) {
   action replace_with(next: Book, name: Text) {
     skip if running
 
-    is_replaced = await office.replace_book(next, name) catch refusal {
+    is_replaced = await replacing.replace_book(next, name) catch refusal {
       @problem = words.refusal(refusal)
       return
     }
@@ -86,7 +88,7 @@ pub view FilesDialog(on.close) {
     <p>"It's saved only in this browser, so keep a backup."</p>
     <div class="row backup">
       <button
-        on.click={Files.download(File([json.encode(office.book)], "cocoa-{office.today}.json"))}
+        on.click={Files.download(File([json.encode(office.book)], "cocoa-{calendar.today}.json"))}
       >
         "Download a backup"
       </button>
@@ -94,7 +96,7 @@ pub view FilesDialog(on.close) {
         "Restore a backup"
       </FileButton>
       <button on.click={replace_with(Book(), "an empty one")}>"Start an empty book"</button>
-      <button on.click={replace_with(sample_book(office.today), "the sample")}>
+      <button on.click={replace_with(sample_book(calendar.today), "the sample")}>
         "Load the sample"
       </button>
     </div>

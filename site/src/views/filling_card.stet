@@ -1,11 +1,12 @@
 // Offers to fill a short shipment from stock.
 import icons { Icon }
-import ../office
 import ../rules/claims { lost_by_adding }
 import ../rules/filling { plan_filling }
 import ../rules/outline { Line }
 import ../rules/parcel { total_bags }
 import ../rules/words
+import ../state/commands
+import ../state/office
 import ./marks { Losses }
 
 pub view FillingCard(id: Int, line: Line, wanted: Int) {
@@ -24,7 +25,7 @@ pub view FillingCard(id: Int, line: Line, wanted: Int) {
       <Losses lost={lost_by_adding(line.parcels, @picked, line.day)}/>
     </div>
     if not @picked.is_empty() {
-      <button class="primary" on.click={office.pack(id, @picked)}>
+      <button class="primary" on.click={commands.pack(id, @picked)}>
         <Icon name={icons.layers}/>"Add them as a lot"
       </button>
     }

@@ -1,8 +1,8 @@
 // Says what a sailed shipment would now fail, if anything, so that its buyer can be warned.
-import ../office
 import ../rules/corrections { flag_on }
 import ../rules/issue { Issue }
 import ../rules/words
+import ../state/office
 
 pub view FlagAlert(issue: Issue) {
   flag = flag_on(office.book, issue) else return

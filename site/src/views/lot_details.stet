@@ -1,8 +1,9 @@
 import icons { Icon }
 import widgets/menus
-import ../office
 import ../rules/outline { Line }
 import ../rules/words
+import ../state/commands
+import ../state/office
 import ./claims_panel { ClaimsPanel }
 import ./dialogs
 import ./marks { QualityFacts }
@@ -22,7 +23,7 @@ pub view LotDetails(id: Int, line: Line) {
           if office.book.has_sailed(target) { continue }
           <menus.MenuItem
             disabled={line.parent == some(:shipment(target))}
-            on.click={office.regroup(:lot(id, target))}
+            on.click={commands.regroup(:lot(id, target))}
           >
             {words.shipment_name(target, shipment)}
           </menus.MenuItem>
@@ -30,12 +31,12 @@ pub view LotDetails(id: Int, line: Line) {
         // In a built page, `== some(:waiting)` is true of a shipment too.
         <menus.MenuItem
           disabled={line.parent is some(:waiting)}
-          on.click={office.regroup(:lot(id, none))}
+          on.click={commands.regroup(:lot(id, none))}
         >
           "No shipment"
         </menus.MenuItem>
       </menus.Menu>
-      <button on.click={office.regroup(:break_up(id))}>
+      <button on.click={commands.regroup(:break_up(id))}>
         <Icon name={icons.ungroup}/>"Break up"
       </button>
     </div>

@@ -1,8 +1,10 @@
 import browser
 import icons { Icon }
 import widgets/tabs
-import ../office { Screen }
 import ../rules/words
+import ../state/calendar
+import ../state/navigation { Screen }
+import ../state/office
 import ./dialogs { Purpose }
 
 pub view Masthead() {
@@ -12,8 +14,8 @@ pub view Masthead() {
       id="screens"
       aria-label="Screens"
       items={Screen.all}
-      selected={office.screen}
-      on.select={office.show(value)}
+      selected={navigation.screen}
+      on.select={navigation.show(value)}
     >
       view label(screen) { "{screen.label}" }
     </tabs.Tabs>
@@ -82,5 +84,5 @@ view Notice() {
 
 fn download_unread() {
   text = office.unread_text() else return
-  Files.download(File([text], "cocoa-unread-{office.today}.json"))
+  Files.download(File([text], "cocoa-unread-{calendar.today}.json"))
 }

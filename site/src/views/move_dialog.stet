@@ -1,10 +1,11 @@
 // Moves some or all of a parcel's bags, and says beforehand which claims that would cost.
 import widgets/dialog
-import ../office
 import ../rules/outline { Line, node_at, unsailed }
 import ../rules/parcel { Parcel }
 import ../rules/regrouping { destination_at, loss_from_move }
 import ../rules/words
+import ../state/commands
+import ../state/office
 
 pub view MoveDialog(part: Parcel, on.close) {
   var count = "{part.bags}"
@@ -20,7 +21,7 @@ pub view MoveDialog(part: Parcel, on.close) {
     if not (1 <= bags <= part.bags) {
       @problem = "Enter a whole number of bags from 1 to {part.bags}."
     } else if @target is some(line) and destination_at(line.node) is some(to) {
-      office.regroup(:bags(part.id, bags, part.place, to))
+      commands.regroup(:bags(part.id, bags, part.place, to))
       on.close()
     } else {
       @problem = "Choose where the bags go."

@@ -5,12 +5,14 @@ import extra/tree_view
 import extra/tree_view/movable
 import extra/viewers/trees
 import widgets/toasts
-import ../office
 import ../rules/blend { combined }
 import ../rules/claims
 import ../rules/outline { Line, tally, unsailed }
 import ../rules/parcel { total_bags }
 import ../rules/regrouping { Regrouping, drop_into }
+import ../state/commands
+import ../state/navigation
+import ../state/office
 import ./marks { GradeMark, OriginMark, SchemeMarks, StatusBadge }
 
 pub view OutlinePane() {
@@ -18,9 +20,9 @@ pub view OutlinePane() {
     trees.from_records(unsailed(office.lines), line => item_of(line), line => line.parent?.id())
   live tree = tree_view.tree(
     @content,
-    selected: office.selected.node.id(),
+    selected: navigation.selected.node.id(),
     selects_branches: true,
-    on.select: office.select_by_id(value),
+    on.select: navigation.select_by_id(value),
   )
 
   <section class="outline" aria-label="Outline">
@@ -52,7 +54,7 @@ pub view OutlinePane() {
 
 fn drop(move: movable.Move) {
   if meaning_of(move) is some(step) {
-    office.regroup(step)
+    commands.regroup(step)
   } else {
     toasts.show("Drop a delivery into another lot, or a lot into another shipment.")
   }

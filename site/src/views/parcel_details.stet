@@ -2,12 +2,14 @@
 import icons { Icon }
 import time { Date }
 import widgets/dialog
-import ../office
 import ../rules/delivery { Certificate, Measure }
 import ../rules/outline { Line }
 import ../rules/parcel { Parcel, parts_of }
 import ../rules/spelling { looks_blank }
 import ../rules/words
+import ../state/commands
+import ../state/navigation
+import ../state/office
 import ./dialogs
 import ./flag_alert { FlagAlert }
 import ./spoilers_panel { Faults }
@@ -76,7 +78,7 @@ pub view ParcelDetails(part: Parcel, line: Line) {
 action ask_to_delete(id: Int, bags: Int) {
   skip if running
 
-  office.book.refuse_if_bags_sailed(id) catch refusal { return office.complain(refusal) }
+  office.book.refuse_if_bags_sailed(id) catch refusal { return commands.complain(refusal) }
   detail = "That takes {words.bags(bags)} out of the book, wherever they are."
   if await dialog.confirm(
     "Delete {words.delivery_code(id)}?",
@@ -84,7 +86,7 @@ action ask_to_delete(id: Int, bags: Int) {
     accept: "Delete",
     is_destructive: true,
   ) {
-    office.change(book => book.remove_delivery(id)) catch refusal { office.complain(refusal) }
+    office.change(book => book.remove_delivery(id)) catch refusal { commands.complain(refusal) }
   }
 }
 
@@ -100,7 +102,7 @@ view Whereabouts(part: Parcel) {
             if other.place == part.place {
               <strong>{words.whereabouts(office.book, other.place)}</strong>
             } else {
-              <button class="link" on.click={office.select(:parcel(other.id, other.place))}>
+              <button class="link" on.click={navigation.select(:parcel(other.id, other.place))}>
                 {words.whereabouts(office.book, other.place)}
               </button>
             }

@@ -1,10 +1,12 @@
 // Every delivery in one table, to search, sort and make lots from.
 import icons { Icon }
 import extra/data_table { DataTable, column }
-import ../office
 import ../rules/parcel { total_bags }
 import ../rules/register { parcels_in, register_of }
 import ../rules/words
+import ../state/commands
+import ../state/navigation
+import ../state/office
 import ./marks { SchemeMarks }
 
 pub view RegisterScreen() {
@@ -29,7 +31,7 @@ pub view RegisterScreen() {
   live are_all_in_stock = @ticked.all(part => part.place == :stock)
 
   fn make_lot() {
-    office.pack(none, @ticked)
+    commands.pack(none, @ticked)
     @table.clear_selection()
   }
 
@@ -56,7 +58,7 @@ pub view RegisterScreen() {
       view cell(row, field) {
         text = @table.cell_text(row, field)
         match field {
-          "delivery" => <button class="link name" on.click={office.select_by_id(row.line)}>
+          "delivery" => <button class="link name" on.click={navigation.select_by_id(row.line)}>
             {text}
           </button>
           "weight" => "{words.kilograms(row.weight.units)}"

@@ -1,20 +1,21 @@
 // Every list that has been issued, in a table to search, or else the one that's been opened.
 import icons { Icon }
 import extra/data_table { column }
-import ../office
 import ../rules/sailed { issue_rows }
 import ../rules/words
+import ../state/navigation
+import ../state/office
 import ./dialogs
 import ./sailing_details { SailingDetails }
 
 pub view SailedScreen() {
   // The table stays while it's hidden, and so keeps its search.
-  <section class="sailed" aria-label="Sailed" hidden={office.open_issue is not none}>
+  <section class="sailed" aria-label="Sailed" hidden={navigation.open_issue is not none}>
     <SailedTable/>
   </section>
-  if office.open_issue is some(issue) {
+  if navigation.open_issue is some(issue) {
     <div class="opened">
-      <button class="ghost" on.click={office.show(:sailed)}>
+      <button class="ghost" on.click={navigation.show(:sailed)}>
         <Icon name={icons.arrow_left}/>"Back to Sailed"
       </button>
       <SailingDetails issue={issue}/>
@@ -43,7 +44,7 @@ view SailedTable() {
   >
     view cell(row, field) {
       match field {
-        "buyer" => <button class="link" on.click={office.show_issue(row.id, row.number)}>
+        "buyer" => <button class="link" on.click={navigation.show_issue(row.id, row.number)}>
           "S-{row.id} {row.buyer}"
         </button>
         "vessel" => <span>{row.vessel}<br/><small class="muted">{row.bill}</small></span>

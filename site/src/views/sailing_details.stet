@@ -1,10 +1,11 @@
 // One issue of a packing list, and what has become of its shipment since.
 import icons { Icon }
 import extra/data_table { Query, column }
-import ../office
 import ../rules/corrections { corrections_to }
 import ../rules/issue { Issue }
 import ../rules/words
+import ../state/navigation
+import ../state/office
 import ./dialogs
 import ./flag_alert { FlagAlert }
 
@@ -68,7 +69,7 @@ view Cargo(issue: Issue) {
       for part in issue.cargo key (part.id, part.place) {
         <li>
           <div>
-            <button class="link" on.click={office.select(:parcel(part.id, part.place))}>
+            <button class="link" on.click={navigation.select(:parcel(part.id, part.place))}>
               {words.delivery_name(part)}
             </button>
             <small>

@@ -1,10 +1,10 @@
 // The forms that record a sailing, and that cancel one.
-import ../office
 import ../rules/book { Refusal }
 import ../rules/contract { Shipment }
 import ../rules/issue { Issue, Voyage }
 import ../rules/typed { Mistake }
 import ../rules/words
+import ../state/commands
 import ./form_dialog { FormDialog }
 
 pub view SailingForm(id: Int, shipment: Shipment, on.close) {
@@ -21,7 +21,7 @@ pub view SailingForm(id: Int, shipment: Shipment, on.close) {
         bill: typed.words(@bill, "Bill of lading number"),
       }
 
-      office.sail(id, @opened_with, voyage, typed.date(@day, "The day it left"))
+      commands.sail(id, @opened_with, voyage, typed.date(@day, "The day it left"))
     } catch failure {
       @problem = match failure {
         Mistake(mistake) => mistake.message
@@ -60,7 +60,7 @@ pub view CancellationForm(issue: Issue, on.close) {
   var problem: Text? = none
 
   fn save() {
-    office.cancel_sailing(@opened_with, typed.words(@reason, "Reason")) catch failure {
+    commands.cancel_sailing(@opened_with, typed.words(@reason, "Reason")) catch failure {
       @problem = match failure {
         Mistake(mistake) => mistake.message
         Refusal(refusal) => words.refusal(refusal)

@@ -1,10 +1,11 @@
 import icons { Icon }
 import widgets/dialog
-import ../office
 import ../rules/contract { Shipment }
 import ../rules/outline { Line }
 import ../rules/parcel { total_bags }
 import ../rules/words
+import ../state/commands
+import ../state/office
 import ./claims_panel { ClaimsPanel }
 import ./dialogs
 import ./filling_card { FillingCard }
@@ -62,6 +63,6 @@ action ask_to_delete(id: Int) {
 
   detail = "Its lots stay whole, and wait for another shipment."
   if await dialog.confirm("Delete S-{id}?", detail, accept: "Delete", is_destructive: true) {
-    office.change(book => book.remove_shipment(id)) catch refusal { office.complain(refusal) }
+    office.change(book => book.remove_shipment(id)) catch refusal { commands.complain(refusal) }
   }
 }

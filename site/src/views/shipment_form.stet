@@ -1,5 +1,4 @@
 import widgets/combobox { MultiSelect, Option }
-import ../office
 import ../rules/book { Refusal }
 import ../rules/contract { Limit, Shipment }
 import ../rules/delivery { Scheme }
@@ -8,6 +7,7 @@ import ../rules/shipment_entry { ShipmentEntry }
 import ../rules/spelling { looks_blank }
 import ../rules/typed { Mistake }
 import ../rules/words
+import ../state/commands
 import ./form_dialog { FormDialog }
 
 // `existing` is the shipment to amend and its id, or none for a new one.
@@ -24,7 +24,7 @@ pub view ShipmentForm(existing: (Int, Shipment)?, on.close) {
   var problem: Text? = none
 
   fn save() {
-    office.save_shipment(@opened_with, @entry.parse()) catch failure {
+    commands.save_shipment(@opened_with, @entry.parse()) catch failure {
       @problem = match failure {
         Mistake(mistake) => mistake.message
         Refusal(refusal) => words.refusal(refusal)

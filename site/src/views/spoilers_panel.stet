@@ -1,13 +1,15 @@
 // The deliveries that spoil a contract, why they do, and what could take their place.
 import icons { Icon }
 import time { Date }
-import ../office
 import ../rules/findings { explain, term_name }
 import ../rules/plans { Plan, plan_swaps }
 import ../rules/review { Spoiler, Status }
 import ../rules/suggestions { Effect, Situation, situation_of }
 import ../rules/swaps { Swap }
 import ../rules/words
+import ../state/commands
+import ../state/navigation
+import ../state/office
 import ./marks { Losses }
 
 const most_offers = 3
@@ -45,7 +47,7 @@ view PlanCard(id: Int, plan: Plan) {
       </ol>
       <Losses lost={plan.lost}/>
     </div>
-    <button class="primary" on.click={office.swap(id, plan.swaps)}>
+    <button class="primary" on.click={commands.swap(id, plan.swaps)}>
       <Icon name={icons.arrow_left_right}/>"Make {count}"
     </button>
   </div>
@@ -64,7 +66,7 @@ view SpoilerCard(id: Int, spoiler: Spoiler, now: Situation, is_shortlisted: Bool
 
   <div class="spoiler">
     <h4>
-      <button class="link" on.click={office.select(:parcel(part.id, part.place))}>
+      <button class="link" on.click={navigation.select(:parcel(part.id, part.place))}>
         {words.delivery_name(part)}
       </button>
       <small>"{words.bags(part.bags)} in {words.place(part.place)}"</small>
@@ -86,7 +88,7 @@ view Offers(id: Int, spoiler: Spoiler, now: Situation) {
   }
   for swap in @offers[..min(@offers.size, most_offers)] key swap {
     if now.effect_of(swap) is some(effect) {
-      <Offer swap={swap} effect={effect} on.accept={office.swap(id, [swap])}/>
+      <Offer swap={swap} effect={effect} on.accept={commands.swap(id, [swap])}/>
     }
   }
 }

@@ -1,6 +1,6 @@
-import ../office
 import ../rules/stowage { Stowage }
 import ../rules/words
+import ../state/commands
 import ./form_dialog { FormDialog }
 
 pub view StowageForm(lot: Int, stowage: Stowage, on.close) {
@@ -9,7 +9,7 @@ pub view StowageForm(lot: Int, stowage: Stowage, on.close) {
   var problem: Text? = none
 
   fn save() {
-    office.stow(lot, @opened_with, @entry.tidied()) catch refusal {
+    commands.stow(lot, @opened_with, @entry.tidied()) catch refusal {
       @problem = words.refusal(refusal)
       return
     }

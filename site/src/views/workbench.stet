@@ -1,7 +1,7 @@
 // The outline beside the selected line's details. A narrow window shows one of them at a time.
 import icons { Icon }
 import extra/panes { Pane, Panes }
-import ../office
+import ../state/navigation
 import ./details { Details }
 import ./outline_pane { OutlinePane }
 
@@ -26,10 +26,10 @@ pub view Workbench() {
       }
     </Panes>
   } else {
-    <div class="alone" hidden={office.shows_details}><OutlinePane/></div>
-    if office.shows_details {
+    <div class="alone" hidden={navigation.shows_details}><OutlinePane/></div>
+    if navigation.shows_details {
       <div class="alone with-back">
-        <button class="ghost" on.click={office.show_outline()}>
+        <button class="ghost" on.click={navigation.show_outline()}>
           <Icon name={icons.arrow_left}/>"Back to the outline"
         </button>
         <Details/>

@@ -2,11 +2,11 @@
 import clock { FakeClock }
 import json
 import test_tabs { BrowserTab, css, in_row, role, wait }
-import ./rules/book { Book }
-import ./rules/delivery { Delivery }
-import ./rules/fixtures { limited, order, reading, sail_on, shipments_of, truckload }
-import ./rules/stowage { Stowage }
-import ./steps {
+import ../rules/book { Book }
+import ../rules/delivery { Delivery }
+import ../rules/fixtures { limited, order, reading, sail_on, shipments_of, truckload }
+import ../rules/stowage { Stowage }
+import ../steps {
   bag_totals, begin_shipment, correct, eighth_of_january, leave_room, line, open_book, open_office,
   restore, sail, sailed_rows, stow, warns_of_unread,
 }

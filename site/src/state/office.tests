@@ -1,7 +1,8 @@
 import json
 import test_tabs { BrowserTab, css }
-import ./rules/fixtures { loaded, order, sound }
-import ./steps {
+import ../rules/delivery { Delivery }
+import ../rules/fixtures { loaded, order, sound }
+import ../steps {
   bag_totals, begin_shipment, line, open_office, open_own_book, says_sample, warns_of_unread,
 }
 
