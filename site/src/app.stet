@@ -4,8 +4,9 @@ import widgets/shortcuts { Command }
 import widgets/tabs
 import widgets/toasts
 import widgets/tooltips
+import ./state/commands
 import ./state/navigation
-import ./state/office
+import ./state/office { Direction }
 import ./views/dialogs { OpenDialog }
 import ./views/masthead { Masthead }
 import ./views/register_screen { RegisterScreen }
@@ -13,26 +14,19 @@ import ./views/sailed_screen { SailedScreen }
 import ./views/workbench { Workbench }
 
 // The one function that's meant to replace an unreadable book is called only after a yes.
-claim before office.save_over_unread(_, _, _) { dialog.confirm returned true }
+claim before office.save_over_unread(_) { dialog.confirm returned true }
 
 // A notice of success comes only after a change that wasn't refused.
 claim before toasts.show(_, kind, _) { kind != :success or office.change returned _ }
 
-type Shortcut = undo | redo
-
 view Page() {
   var listener = shortcuts.Listener()
-  live commands = [
-    Command { id: Shortcut.undo, label: "Undo", keys: "mod+z" },
-    Command { id: Shortcut.redo, label: "Redo", keys: "mod+shift+z" },
+  live keys = [
+    Command { id: Direction.undo, label: "Undo", keys: "mod+z" },
+    Command { id: Direction.redo, label: "Redo", keys: "mod+shift+z" },
   ]
 
-  fn press(key: KeyEvent) {
-    match @listener.press(key, @commands) else return {
-      :undo => office.undo()
-      :redo => office.redo()
-    }
-  }
+  fn press(key: KeyEvent) { commands.retrace(@listener.press(key, @keys) else return) }
 
   <div class="app" on.keydown={press(event)}>
     <Masthead/>

@@ -14,7 +14,11 @@ import ../rules/swaps { Swap, make_swaps }
 import ../rules/words
 import ./calendar
 import ./navigation
-import ./office
+import ./office { Direction }
+
+pub fn retrace(direction: Direction) {
+  office.retrace(direction) catch refusal { complain(refusal) }
+}
 
 // Makes the move and follows it, or else says why it can't be made.
 pub fn regroup(step: Regrouping) {

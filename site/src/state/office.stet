@@ -1,12 +1,10 @@
 // The book that the page shows, and the steps by which it changes.
 import extra/undo { History }
-import widgets/toasts
 import ../rules/audit { first_flaw }
 import ../rules/book { Book, Refusal }
 import ../rules/outline { lines_of }
 import ../rules/sample { sample_book }
 import ./calendar
-import ./commands { complain }
 import ./saved_book { saved_book }
 
 // Undo would erase another tab's work, so its history ends there.
@@ -29,16 +27,19 @@ fn forget_changes() {
   @unsaved = none
 }
 
+// Takes in what another tab has saved, even if this one hasn't been told of it yet.
+pub fn catch_up() { @saved.read_again() }
+
 // The saved text as it is now, if that can't be read as a book.
 pub fn unread_text() -> Text? {
-  @saved.read_again()
+  catch_up()
   if @is_unreadable { @saved.latest.text } else { none }
 }
 
 // Every change to the book goes through here, as one step to undo. One that fails, or that can't
 // be saved, changes nothing.
 pub fn change<R: Owned, E>(make: pure fn(edit Book) -> R fails E | Refusal) -> R fails E | Refusal {
-  @saved.read_again()
+  catch_up()
   before = copy @book
   var changed = copy before
   answer = make(edit changed)
@@ -47,23 +48,23 @@ pub fn change<R: Owned, E>(make: pure fn(edit Book) -> R fails E | Refusal) -> R
   answer
 }
 
-pub fn undo() {
-  @saved.read_again()
+pub type Direction = undo | redo
+
+// Takes one step back or forward. If that can't be saved, the history stays as it was too.
+pub fn retrace(direction: Direction) {
+  catch_up()
   var restored = copy @book
-  if not @history.undo(edit restored) { return }
+  if not step(direction, edit restored) { return }
   commit(restored) catch refusal {
-    @history.redo(edit restored)
-    complain(refusal)
+    _ = step(if direction == :undo { :redo } else { :undo }, edit restored)
+    fail refusal
   }
 }
 
-pub fn redo() {
-  @saved.read_again()
-  var restored = copy @book
-  if not @history.redo(edit restored) { return }
-  commit(restored) catch refusal {
-    @history.undo(edit restored)
-    complain(refusal)
+fn step(direction: Direction, edit version: Book) -> Bool {
+  match direction {
+    :undo => @history.undo(edit version)
+    :redo => @history.redo(edit version)
   }
 }
 
@@ -76,13 +77,5 @@ fn commit(next: Book) {
   @unsaved = next
 }
 
-// `agreed` is what the clerk was asked about. That yes doesn't cover a text that has come since.
-pub fn save_over_unread(text: Str, agreed: Text?, next: Book) -> Bool {
-  if agreed != text {
-    toasts.show("The saved book has changed, and can't be read. It wasn't replaced.", kind: :error)
-    return false
-  }
-
-  @saved.write_over_unreadable(next)
-  true
-}
+// This loses the unread text for good, so app.stet claims that it's called only after a yes.
+pub fn save_over_unread(next: Book) { @saved.write_over_unreadable(next) }

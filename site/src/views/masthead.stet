@@ -3,6 +3,7 @@ import icons { Icon }
 import widgets/tabs
 import ../rules/words
 import ../state/calendar
+import ../state/commands
 import ../state/navigation { Screen }
 import ../state/office
 import ./dialogs { Purpose }
@@ -29,7 +30,7 @@ pub view Masthead() {
         aria-label="Undo"
         data-tip="Undo"
         disabled={not office.can_undo}
-        on.click={office.undo()}
+        on.click={commands.retrace(:undo)}
       >
         <Icon name={icons.undo_2}/>
       </button>
@@ -38,7 +39,7 @@ pub view Masthead() {
         aria-label="Redo"
         data-tip="Redo"
         disabled={not office.can_redo}
-        on.click={office.redo()}
+        on.click={commands.retrace(:redo)}
       >
         <Icon name={icons.redo_2}/>
       </button>
