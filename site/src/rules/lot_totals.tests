@@ -55,7 +55,7 @@ test "after any moves, the lines are what a calculator makes of the printed rows
 
   sheet = sheet_of(book, 1, day("2027-01-08")) else panic("S-1 is in the book")
   expect lines_in(book) == ["Lot 1", "Lot 2", "Lot 3"].filter_map(lot => {
-    rows = sheet.rows.filter(row => row.lot == lot)
+    rows = sheet.rows().filter(row => row.lot == lot)
     if rows.is_empty() { return none }
     "{lot}|||{rows.sum(row => row.bags)}|{rows.sum(row => row.net_kg.units)}"
   })

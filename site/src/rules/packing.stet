@@ -40,24 +40,28 @@ spec fn is_row_for(row: PackingRow, part: Parcel) -> Bool {
 pub fn packing_rows(cargo: [Parcel], ships_on: Date) -> List<PackingRow> {
   claim result.size == cargo.size and every at, part in cargo { is_row_for(result[at], part) }
 
-  cargo.map(part => {
-    given = part.delivery
-    valid = Scheme.all.filter_map(scheme => given.certificate_on(scheme, ships_on))
-    PackingRow {
-      lot: words.place(part.place),
-      delivery: words.delivery_code(part.id),
-      waybill: given.waybill,
-      society: given.society,
-      district: given.district,
-      bag_numbers: words.bag_numbers(part.ranges),
-      bags: part.bags,
-      net_kg: Tenths.units(part.weight),
-      moisture: given.readings.get(:moisture),
-      certificates: valid
-        .map(held => "{held.scheme.initials} {held.number} to {words.date(held.valid_until)}")
-        .join("\n"),
-    }
-  })
+  cargo.map(part => packing_row(part, ships_on))
+}
+
+pub fn packing_row(part: Parcel, ships_on: Date) -> PackingRow {
+  claim is_row_for(result, part)
+
+  given = part.delivery
+  valid = Scheme.all.filter_map(scheme => given.certificate_on(scheme, ships_on))
+  PackingRow {
+    lot: words.place(part.place),
+    delivery: words.delivery_code(part.id),
+    waybill: given.waybill,
+    society: given.society,
+    district: given.district,
+    bag_numbers: words.bag_numbers(part.ranges),
+    bags: part.bags,
+    net_kg: Tenths.units(part.weight),
+    moisture: given.readings.get(:moisture),
+    certificates: valid
+      .map(held => "{held.scheme.initials} {held.number} to {words.date(held.valid_until)}")
+      .join("\n"),
+  }
 }
 
 // How often this numbered bag of a delivery comes up in a cargo.

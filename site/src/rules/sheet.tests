@@ -1,4 +1,5 @@
 import ./delivery { Delivery }
+import ./sample { sample_book }
 import ./fixtures {
   at_sea, at_the_quay, call_back, day, delivery_in, in_containers, sail_on, two_lots,
 }
@@ -18,7 +19,7 @@ fn csv_lines(sheet: Sheet) -> List<Text> {
 
 test "an issued list's file has its rows, and then its date, parties, voyage and number" {
   sheet = issued_sheet(at_sea().issues[0], false)
-  expect sheet.file_name == "packing-list-S-1-issue-1.csv"
+  expect sheet.file_name() == "packing-list-S-1-issue-1.csv"
   expect csv_lines(sheet)[..5] == listed_rows
   expect csv_lines(sheet)[5..] == [
     "Issued,8 Jan 2027",
@@ -36,7 +37,7 @@ test "an issued list's file has its rows, and then its date, parties, voyage and
 test "before sailing, the file says “Provisional”" {
   sheet = sheet_of(at_the_quay(), 1, day("2027-01-07")) else panic("S-1 is in the book")
   expect csv_lines(sheet)[..6] == listed_rows + ["Provisional,7 Jan 2027"]
-  expect not sheet.csv().contains("Issue") and sheet.file_name == "packing-list-S-1.csv"
+  expect not sheet.csv().contains("Issue") and sheet.file_name() == "packing-list-S-1.csv"
 }
 
 test "cancelling adds one line to the file, and a word to its name" {
@@ -47,7 +48,18 @@ test "cancelling adds one line to the file, and a word to its name" {
     (issued_sheet(at_sea().issues[0], is_sample), issued_sheet(book.issues[0], is_sample))
   mark = "Cancelled on 8 Jan 2027: Wrong readings\r\n"
   expect after.csv().contains(mark) and after.csv().replace(mark, "") == before.csv()
-  expect after.file_name == before.file_name.replace("packing", "CANCELLED-packing")
+  expect after.file_name() == before.file_name().replace("packing", "CANCELLED-packing")
+}
+
+test "a draft is marked in its head and its file's name, but only the sample's warning is in the file" {
+  today = day("2027-01-08")
+  sheet = sheet_of(sample_book(today), 3, today) else panic("S-3 is in the sample")
+  sample = "Sample. This cocoa is invented, and can't be shipped."
+  expect sheet.marks.map(mark => mark.warning)
+    == [sample, "DRAFT. These terms of the contract aren't met: Average moisture."]
+  expect sheet.running_head() == "Packing list S-3 · Provisional · Sample · DRAFT"
+  expect sheet.file_name() == "Sample-DRAFT-packing-list-S-3.csv"
+  expect csv_lines(sheet)[0].contains(sample) and not sheet.csv().contains("DRAFT")
 }
 
 test "a spreadsheet won't run a vessel's name, or drop the zeros of a bill of lading" {

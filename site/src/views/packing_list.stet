@@ -13,13 +13,13 @@ pub view PackingList(sheet: Sheet, on.close) {
   <dialog.Dialog aria-label="Packing list" class="packing" on.close={on.close()}>
     <div class="row tools">
       <button class="primary" on.click={Window.print()}><Icon name={icons.printer}/>"Print"</button>
-      <button on.click={Files.download(File([sheet.csv()], sheet.file_name))}>
+      <button on.click={Files.download(File([sheet.csv()], sheet.file_name()))}>
         <Icon name={icons.download}/>"Download CSV"
       </button>
       <button class="ghost end" on.click={on.close()}>"Close"</button>
     </div>
     <div class="pages">
-      <div class="running-head"><p>{sheet.running_head}</p></div>
+      <div class="running-head"><p>{sheet.running_head()}</p></div>
       <Paper sheet={sheet}/>
     </div>
   </dialog.Dialog>
@@ -28,20 +28,15 @@ pub view PackingList(sheet: Sheet, on.close) {
 view Paper(sheet: Sheet) {
   <div class="paper">
     <header>
-      <h2>{sheet.title}</h2><p>"Ghana cocoa beans · {sheet.stage} {words.date(sheet.dated)}"</p>
+      <h2>{sheet.title()}</h2><p>"Ghana cocoa beans · {sheet.stage()} {words.date(sheet.dated)}"</p>
     </header>
-    for warning in sheet.warnings { <p class="stamp">{warning}</p> }
-    if not sheet.unmet.is_empty() {
-      <p class="draft">
-        "DRAFT. These terms of the contract aren't met: {words.term_names(sheet.unmet)}."
-      </p>
-    }
+    for mark in sheet.marks key mark.kind { <p class={mark.kind.style}>{mark.warning}</p> }
     <dl class="facts parties">
       for (label, value) in sheet.particulars key label {
         <div><dt>{label}</dt><dd>{value}</dd></div>
       }
     </dl>
-    <PackingTable rows={sheet.rows}/>
+    <PackingTable rows={sheet.rows()}/>
     if sheet.lots() is some(lines) { <LotsTable lines={lines}/> }
     <p class="total">"Total: {words.amount(sheet.cargo)}"</p>
     <QualityFacts parcels={sheet.cargo}/>
