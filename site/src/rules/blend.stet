@@ -1,6 +1,6 @@
 // How the readings of several parcels combine, and whether the result is within a limit.
 import ./contract { Limit }
-import ./delivery { Figure, Measure, tenths_of }
+import ./delivery { Delivery, Figure, Measure, tenths_of }
 import ./parcel { Parcel, amount_in, total_weight }
 
 pub type Hundredths = Decimal(2)
@@ -107,12 +107,16 @@ pub fn pull(parcels: [Parcel], measure: Measure, most: Figure) -> Pull {
 
   var total = Pull {}
   for part in parcels {
-    figure = part.delivery.readings.get(measure) else continue
-    total.amount += part.weight * (figure.units - most.units)
-    total.weight += part.weight
+    total = total.plus(part.delivery, part.weight, measure, most)
   }
 
   total
+}
+
+// The pull with this much more of a delivery. `weight` is negative for cocoa that's taken out.
+pub fn Pull.plus(self, given: Delivery, weight: Int, measure: Measure, most: Figure) -> Pull {
+  figure = given.readings.get(measure) else return self
+  Pull { amount: @amount + weight * (figure.units - most.units), weight: @weight + weight }
 }
 
 // The average is within its limit, or else it's no higher than before and no harder to dilute.

@@ -2,7 +2,7 @@
 import ./book { Book, Lot, bags_of, has_same_bags, is_same_lot, is_untouched }
 import ./parcel { Parcel, total_bags }
 import ./sailed_proofs { keeps_what_has_sailed }
-import ./suggestions { Situation, situation_of }
+import ./situation { Situation, situation_of }
 
 // Picks stock until the count is reached, or not one more bag would keep the averages within their
 // limits. Damp cocoa that's passed over at first is tried again once drier cocoa is in. To split
@@ -21,7 +21,7 @@ pub fn plan_filling(book: Book, id: Int) -> List<Parcel> {
     }
 
     bags = most_that_fit(now, offered, wanted)
-    now.excess = now.excess_after_adding(offered, bags)
+    for edit average in now.averages { average.pull = average.pull_with(offered, bags) }
     remainders.append(offered.split(bags).1)
     counts.get_or_insert(offered.id, 0) += bags
     wanted -= bags
@@ -36,8 +36,9 @@ pub fn plan_filling(book: Book, id: Int) -> List<Parcel> {
   picked
 }
 
+// No average goes over its limit, or further over it.
 fn fits(now: Situation, offered: Parcel, bags: Int) -> Bool {
-  now.is_no_worse(now.excess_after_adding(offered, bags))
+  now.averages.all(it => it.pull_with(offered, bags).is_no_worse_than(it.pull))
 }
 
 // One bag is known to fit. Each pulls the same way, so if some number fit, then so do fewer.

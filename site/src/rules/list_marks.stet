@@ -6,18 +6,25 @@ import ./words
 
 // `warns_in_file` is whether the CSV file has the warning too, and `style` is its class on paper.
 pub table MarkKind | in_head: Text | in_file_name: Text | warns_in_file: Bool | style: Literal {
-  sample | "Sample" | "Sample" | true | "stamp"
-  draft | "DRAFT" | "DRAFT" | false | "draft"
-  cancelled | "Cancelled" | "CANCELLED" | true | "stamp"
+  sample           | "Sample"      | "Sample"           | true                | "stamp"
+  draft            | "DRAFT"       | "DRAFT"            | false               | "draft"
+  cancelled        | "Cancelled"   | "CANCELLED"        | true                | "stamp"
 }
 
 pub data Mark { kind: MarkKind, warning: Text }
 
 // The marks are in the order that they're printed.
-pub fn marks_of(is_sample: Bool, unmet: [Term] = [], cancelled: Cancellation? = none) -> List<Mark> {
+pub fn marks_of(
+  is_sample: Bool,
+  unmet: [Term] = [],
+  cancelled: Cancellation? = none,
+) -> List<Mark> {
   var marks = List<Mark>()
   if is_sample {
-    marks.push(Mark { kind: :sample, warning: "Sample. This cocoa is invented, and can't be shipped." })
+    marks.push(Mark {
+      kind: :sample,
+      warning: "Sample. This cocoa is invented, and can't be shipped.",
+    })
   }
 
   if not unmet.is_empty() {

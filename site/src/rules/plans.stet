@@ -4,7 +4,8 @@ import ./book { Book }
 import ./claims { Claim }
 import ./holding { Place }
 import ./review { Status, spoilers, status_of, terms_of }
-import ./suggestions { Situation, situation_of }
+import ./situation { Situation, situation_of }
+import ./suggestions { shortlist, swaps_for }
 import ./swaps { Swap }
 
 // A longer plan would be slow to find and too long to read. The next one goes on from its end.
@@ -50,11 +51,11 @@ fn plan_by(book: Book, id: Int, next_swap: fn(Situation) -> Swap?) -> Plan? {
 // The parcels that have to go come first, since their going may mend an average too. The largest
 // of those gets first pick of the stock. `misses` has a parcel each time that it has had no swap.
 fn harmless_swap(now: Situation, edit misses: List<(Int, Place)>) -> Swap? {
-  for spoiler in now.shortlist(spoilers(now.shipment, now.cargo))
+  for spoiler in shortlist(now, spoilers(now.shipment, now.cargo))
       .sorted_by(it => (not it.must_go(), -it.parcel.bags)) {
     tried = (spoiler.parcel.id, spoiler.parcel.place)
     if misses.size * now.stock.size > most_vain_tries and misses.has(tried) { continue }
-    if now.swaps_for(spoiler).first() is some(best) { return best }
+    if swaps_for(now, spoiler).first() is some(best) { return best }
     misses.push(tried)
   }
 

@@ -71,7 +71,7 @@ test "no swap, plan or filling brings in cocoa that comes after the ship has gon
   shipment = demands.shipment(100)
   book = loaded(shipment, aboard.map(it => it.delivery()), stock.map(it => it.delivery()))
   now = situation_of(book, 1) else panic("there's a shipment")
-  singles = spoilers(shipment, now.cargo).flat_map(spoiler => now.swaps_for(spoiler))
+  singles = spoilers(shipment, now.cargo).flat_map(spoiler => swaps_for(now, spoiler))
   swaps = singles + (plan_swaps(book, 1)?.swaps else [])
   for id in swaps.map(it => it.incoming) + plan_filling(book, 1).map(it => it.id) {
     expect book.holdings.get(id) is some(held) and held.delivery.received <= shipment.ships_on
@@ -82,7 +82,7 @@ test "a shortened search still finds a plan, though the stock can't help the fir
   set_time_limit(120s)
   var book = over_both_averages(260, 480)
   now = situation_of(book, 1) else panic("there's a shipment")
-  shortlisted = now.shortlist(spoilers(now.shipment, now.cargo)).map(it => it.parcel.id)
+  shortlisted = shortlist(now, spoilers(now.shipment, now.cargo)).map(it => it.parcel.id)
   expect shortlisted.sorted() == List.filled_by(250, at => if at < 125 { at + 1 } else { at + 136 })
   plan = plan_swaps(book, 1) else panic("there's a plan")
   expect plan.swaps.map(it => (it.outgoing, it.bags))[..2] == [(261, 60), (262, 60)]

@@ -1,15 +1,18 @@
 import ./blend { combined }
-import ./book { Refusal }
+import ./book { Book, Refusal }
 import ./contract { Limit }
 import ./delivery { Delivery, Tenths }
 import ./fixtures {
   Demands, FewRecipes, Recipe, certified, from_district, limited, loaded, order, reading, sound,
 }
+import ./parcel { cargo_of }
+import ./review { spoilers }
+import ./situation { situation_of }
 import ./swaps { make_swaps }
 
 fn suggested(book: Book) -> List<Swap> {
   now = situation_of(book, 1) else panic("there's a shipment")
-  spoilers(now.shipment, now.cargo).flat_map(spoiler => now.swaps_for(spoiler))
+  spoilers(now.shipment, now.cargo).flat_map(spoiler => swaps_for(now, spoiler))
 }
 
 test "an average is mended with the fewest bags" {
@@ -71,7 +74,7 @@ test "every suggestion is accepted, and does just what it said" (
 
   now = situation_of(book, 1) else panic("there's a shipment")
   for swap in suggested(book) {
-    effect = now.effect_of(swap) else panic("the swap is from this stock")
+    effect = effect_of(now, swap) else panic("the swap is from this stock")
     var swapped = copy book
     make_swaps(edit swapped, 1, [swap])
     after = cargo_of(swapped, 1)
@@ -92,7 +95,7 @@ test "every suggestion brings in better cocoa, and puts no average further over 
   book = loaded(shipment, aboard.map(it => uneven(it)), (stock + aboard).map(it => uneven(it)))
   now = situation_of(book, 1) else panic("there's a shipment")
   for spoiler in spoilers(shipment, now.cargo) {
-    for swap in now.swaps_for(spoiler) {
+    for swap in swaps_for(now, spoiler) {
       offered = now.stock.first_where(it => it.id == swap.incoming) else panic("it's from stock")
       expect spoiler.must_go()
         or spoiler.faults.any(

@@ -4,7 +4,8 @@ import time { Date }
 import ../rules/findings { explain, term_name }
 import ../rules/plans { Plan, plan_swaps }
 import ../rules/review { Spoiler, Status }
-import ../rules/suggestions { Effect, Situation, situation_of }
+import ../rules/situation { Situation, situation_of }
+import ../rules/suggestions { Effect, effect_of, shortlist, swaps_for }
 import ../rules/swaps { Swap }
 import ../rules/words
 import ../state/commands
@@ -19,7 +20,7 @@ pub view SpoilersPanel(id: Int, blamed: [Spoiler]) {
   live plan = plan_swaps(office.book, id)
 
   now = @situation else return
-  shortlisted = Set.of(now.shortlist(blamed).map(it => (it.parcel.id, it.parcel.place)))
+  shortlisted = Set.of(shortlist(now, blamed).map(it => (it.parcel.id, it.parcel.place)))
 
   <section>
     <h3>"What spoils the contract"</h3>
@@ -81,13 +82,13 @@ view SpoilerCard(id: Int, spoiler: Spoiler, now: Situation, is_shortlisted: Bool
 }
 
 view Offers(id: Int, spoiler: Spoiler, now: Situation) {
-  live offers = now.swaps_for(spoiler)
+  live offers = swaps_for(now, spoiler)
 
   if @offers.is_empty() {
     <p class="muted">"No swap that would help by itself was found in the stock."</p>
   }
   for swap in @offers[..min(@offers.size, most_offers)] key swap {
-    if now.effect_of(swap) is some(effect) {
+    if effect_of(now, swap) is some(effect) {
       <Offer swap={swap} effect={effect} on.accept={commands.swap(id, [swap])}/>
     }
   }
