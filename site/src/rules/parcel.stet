@@ -18,6 +18,11 @@ pub data Parcel {
   weight: Weight,
 }
 
+// This tells a parcel from every other in the book.
+pub data ParcelKey { id: Int, place: Place }
+
+pub fn Parcel.key(self) -> ParcelKey { ParcelKey { id: @id, place: @place } }
+
 // The parcel has the delivery's record, and the count, weight and numbers of all its bags in that
 // place.
 pub spec fn is_part_of(part: Parcel, held: Holding) -> Bool {

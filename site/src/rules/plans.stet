@@ -2,17 +2,11 @@
 // combination that would work.
 import ./book { Book }
 import ./claims { Claim }
-import ./holding { Place }
-import ./review { Status, spoilers, status_of, terms_of }
+import ./review { Spoiler, Status, spoilers, status_of, terms_of }
+import ./search_limits { Misses, most_swaps, shortlist }
 import ./situation { Situation, situation_of }
-import ./suggestions { shortlist, swaps_for }
+import ./suggestions { swaps_for }
 import ./swaps { Swap }
-
-// A longer plan would be slow to find and too long to read. The next one goes on from its end.
-const most_swaps = 20
-
-// Once a plan has tried this many parcels of stock in vain, it gives no spoiler a second try.
-const most_vain_tries = 100_000
 
 // `outcome` is the shipment's status once the swaps have been made, and `lost` has the claims
 // that they'd cost it.
@@ -21,7 +15,7 @@ pub data Plan { swaps: List<Swap>, outcome: Status, lost: List<Claim> }
 // The first choice is a plan in which no step does any harm. If that falls short, replacing the
 // spoilers outright may put an average over its limit on the way, so it has to end well.
 pub fn plan_swaps(book: Book, id: Int) -> Plan? {
-  var misses = List<(Int, Place)>()
+  var misses = Misses()
   careful = plan_by(book, id, now => harmless_swap(now, edit misses))
   if clears_every_fault(careful) { return careful }
   outright = plan_by(book, id, now => outright_swap(now))
@@ -49,22 +43,22 @@ fn plan_by(book: Book, id: Int, next_swap: fn(Situation) -> Swap?) -> Plan? {
 }
 
 // The parcels that have to go come first, since their going may mend an average too. The largest
-// of those gets first pick of the stock. `misses` has a parcel each time that it has had no swap.
-fn harmless_swap(now: Situation, edit misses: List<(Int, Place)>) -> Swap? {
-  for spoiler in shortlist(now, spoilers(now.shipment, now.cargo))
-      .sorted_by(it => (not it.must_go(), -it.parcel.bags)) {
-    tried = (spoiler.parcel.id, spoiler.parcel.place)
-    if misses.size * now.stock.size > most_vain_tries and misses.has(tried) { continue }
+// of those gets first pick of the stock.
+fn turn_of(spoiler: Spoiler) -> (Bool, Int) { (not spoiler.must_go(), -spoiler.parcel.bags) }
+
+fn harmless_swap(now: Situation, edit misses: Misses) -> Swap? {
+  for spoiler in shortlist(now, spoilers(now.shipment, now.cargo)).sorted_by(turn_of) {
+    if misses.rules_out(now, spoiler) { continue }
     if swaps_for(now, spoiler).first() is some(best) { return best }
-    misses.push(tried)
+    misses.record(spoiler)
   }
 
   none
 }
 
-// Trades as much as it can of the largest spoiler for stock that keeps every term by itself.
+// Trades as much as it can of the first spoiler for stock that keeps every term by itself.
 fn outright_swap(now: Situation) -> Swap? {
-  spoiler = try spoilers(now.shipment, now.cargo).min_by(it => (not it.must_go(), -it.parcel.bags))
+  spoiler = try spoilers(now.shipment, now.cargo).min_by(turn_of)
   outgoing = spoiler.parcel
   :lot(lot) = outgoing.place else panic("a cargo is in lots")
   terms = terms_of(now.shipment.contract)

@@ -3,33 +3,9 @@ import ./blend { is_above }
 import ./claims { Claim }
 import ./delivery { Measure }
 import ./parcel { Parcel }
-import ./review { Fault, Spoiler, Term, terms_of }
+import ./review { Spoiler, Term, terms_of }
 import ./situation { Average, Cost, Situation }
 import ./swaps { Swap }
-
-// Finding a spoiler's swaps takes a look at each parcel in stock, and saying what they'd do takes
-// one at each aboard. This many looks take about a second.
-pub const most_looks = 250_000
-
-// The spoilers to find swaps for, which is all of them unless that would take too many looks. Then
-// each set of faults takes its turn, since the stock may be able to help with only one of them.
-pub fn shortlist(now: Situation, blamed: [Spoiler]) -> List<Spoiler> {
-  spec looks_each = now.cargo.size + now.stock.size
-  claim if blamed.size * looks_each <= most_looks { result == blamed }
-  claim result.size <= 1 or result.size * looks_each <= most_looks
-
-  if blamed.size * (now.cargo.size + now.stock.size) <= most_looks { return blamed }
-  var counts = Map<List<Fault>, Int>(), turns = List<(Int, Spoiler)>()
-  for spoiler in blamed {
-    edit count = counts.get_or_insert(spoiler.faults, 0)
-    count += 1
-    turns.push((count, spoiler))
-  }
-
-  turns.sort_by(pair => pair.0)
-  turns.truncate(max(1, most_looks / (now.cargo.size + now.stock.size)))
-  turns.map(pair => pair.1)
-}
 
 // The swaps that would help with this spoiler, best first. The best deals with the most of it, and
 // then costs the least. None puts an average over its limit, or further over it.

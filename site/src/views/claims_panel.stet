@@ -76,7 +76,7 @@ pub view Sacks(parcels: [Parcel], flagged: [Parcel]) {
   scale = max(1, total_bags(parcels).ceil_div(most_sacks))
 
   <div class="floor">
-    for part in parcels key (part.id, part.place) {
+    for part in parcels key part.key() {
       count = Int(part.bags).ceil_div(scale)
       code = words.delivery_code(part.id)
       <button

@@ -66,7 +66,7 @@ view Cargo(issue: Issue) {
   <section>
     <h3>"What was sent"</h3>
     <ul class="list sent">
-      for part in issue.cargo key (part.id, part.place) {
+      for part in issue.cargo key part.key() {
         <li>
           <div>
             <button class="link" on.click={navigation.select(:parcel(part.id, part.place))}>

@@ -4,8 +4,9 @@ import time { Date }
 import ../rules/findings { explain, term_name }
 import ../rules/plans { Plan, plan_swaps }
 import ../rules/review { Spoiler, Status }
+import ../rules/search_limits { shortlist }
 import ../rules/situation { Situation, situation_of }
-import ../rules/suggestions { Effect, effect_of, shortlist, swaps_for }
+import ../rules/suggestions { Effect, effect_of, swaps_for }
 import ../rules/swaps { Swap }
 import ../rules/words
 import ../state/commands
@@ -20,7 +21,7 @@ pub view SpoilersPanel(id: Int, blamed: [Spoiler]) {
   live plan = plan_swaps(office.book, id)
 
   now = @situation else return
-  shortlisted = Set.of(shortlist(now, blamed).map(it => (it.parcel.id, it.parcel.place)))
+  shortlisted = Set.of(shortlist(now, blamed).map(it => it.parcel.key()))
 
   <section>
     <h3>"What spoils the contract"</h3>
@@ -30,8 +31,8 @@ pub view SpoilersPanel(id: Int, blamed: [Spoiler]) {
         "With so many deliveries, the search for swaps covered only {shortlisted.size.with_commas()} of these {blamed.size.with_commas()}."
       </p>
     }
-    for spoiler in blamed key (spoiler.parcel.id, spoiler.parcel.place) {
-      is_shortlisted = shortlisted.has((spoiler.parcel.id, spoiler.parcel.place))
+    for spoiler in blamed key spoiler.parcel.key() {
+      is_shortlisted = shortlisted.has(spoiler.parcel.key())
       <SpoilerCard id={id} spoiler={spoiler} now={now} is_shortlisted={is_shortlisted}/>
     }
   </section>
