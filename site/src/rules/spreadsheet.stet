@@ -1,7 +1,7 @@
 // Takes deliveries from a spreadsheet, by the same checks as the form.
 import csv
 import ./audit { is_sound }
-import ./book { Book, Refusal, has_same_groups, is_untouched }
+import ./book { Book, has_same_groups, is_untouched }
 import ./delivery { Measure, Scheme }
 import ./delivery_entry { CertificateEntry, DeliveryEntry }
 import ./sailed_proofs { keeps_what_has_sailed }
@@ -55,13 +55,8 @@ fn receive_rows(edit book: Book, text: Str) -> Int {
     invariant book.holdings.size == (old book).holdings.size + count
 
     if sheet.row.all(it => it.is_blank()) { continue }
-    _ = book.receive(entry_at(sheet).parse()) catch failure {
-      reason = match failure {
-        Mistake(mistake) => mistake.message
-        Refusal(refusal) => words.refusal(refusal)
-      }
-
-      fail Mistake { message: "Line {sheet.line}: {reason}" }
+    if words.problem_with(() => _ = book.receive(entry_at(sheet).parse())) is some(problem) {
+      fail Mistake { message: "Line {sheet.line}: {problem}" }
     }
 
     count += 1

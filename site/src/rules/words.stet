@@ -13,6 +13,7 @@ import ./parcel { Parcel, total_bags, total_weight }
 import ./review { Status, Term }
 import ./spelling { looks_blank }
 import ./swaps { Swap }
+import ./typed { Mistake }
 
 pub fn delivery_code(id: Int) -> Text { "D-{id.zero_pad(2)}" }
 
@@ -91,6 +92,18 @@ pub fn delivery_codes(parcels: [Parcel]) -> Text {
   } else {
     "{codes[..4].join(", ")} and {codes.size - 4} more"
   }
+}
+
+// Does the work. If that fails, this says what's wrong with the entry, or why the book refused it.
+pub fn problem_with(work: fn() fails Mistake | Refusal) -> Text? {
+  work() catch failure {
+    return match failure {
+      Mistake(mistake) => mistake.message
+      Refusal(reason) => refusal(reason)
+    }
+  }
+
+  none
 }
 
 pub fn refusal(reason: Refusal) -> Text {

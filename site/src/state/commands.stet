@@ -9,6 +9,7 @@ import ../rules/filling { pack_lot }
 import ../rules/issue { Cancellation, Issue, Voyage }
 import ../rules/parcel { Parcel, total_bags }
 import ../rules/regrouping { Regrouping }
+import ../rules/spreadsheet
 import ../rules/stowage { Stowage }
 import ../rules/swaps { Swap, make_swaps }
 import ../rules/words
@@ -44,6 +45,11 @@ pub fn pack(shipment: Int?, parcels: [Parcel]) {
   }
 
   toasts.show("Made Lot {lot} from {words.bags(total_bags(parcels))}.", kind: :success)
+}
+
+pub fn import_deliveries(sheet: Str) {
+  count = office.change(newest => spreadsheet.receive_all(edit newest, sheet))
+  toasts.show("Added {count.with_noun("delivery", "deliveries")} to stock.", kind: :success)
 }
 
 // `existing` is the id and the delivery that the form began with, or none for a new one.

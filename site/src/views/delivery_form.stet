@@ -1,10 +1,8 @@
 import icons { Icon }
 import widgets/combobox { Combobox }
-import ../rules/book { Refusal }
 import ../rules/delivery { Delivery, Measure, Scheme }
 import ../rules/delivery_entry { CertificateEntry, DeliveryEntry }
 import ../rules/districts
-import ../rules/typed { Mistake }
 import ../rules/words
 import ../state/calendar
 import ../state/commands
@@ -20,20 +18,6 @@ pub view DeliveryForm(existing: (Int, Delivery)?, on.close) {
   }
 
   var first_entry = @entry
-  var problem: Text? = none
-
-  fn save() {
-    commands.save_delivery(@opened_with, @entry.parse()) catch failure {
-      @problem = match failure {
-        Mistake(mistake) => mistake.message
-        Refusal(refusal) => words.refusal(refusal)
-      }
-
-      return
-    }
-
-    on.close()
-  }
 
   title = if existing is some((id, _)) {
     "Edit {words.delivery_code(id)}"
@@ -43,9 +27,8 @@ pub view DeliveryForm(existing: (Int, Delivery)?, on.close) {
 
   <FormDialog
     title={title}
-    problem={@problem}
     is_changed={@entry != @first_entry}
-    on.save={save()}
+    save={() => commands.save_delivery(@opened_with, @entry.parse())}
     on.close={on.close()}
   >
     <div class="fields">

@@ -3,14 +3,13 @@ import browser
 import json
 import uploads { DropZone, FileButton }
 import widgets/dialog
-import widgets/toasts
 import ../rules/audit { read_backup }
-import ../rules/book { Book, Refusal }
+import ../rules/book { Book }
 import ../rules/sample { sample_book }
 import ../rules/spreadsheet
-import ../rules/typed { Mistake }
 import ../rules/words
 import ../state/calendar
+import ../state/commands
 import ../state/office
 import ../state/replacing
 
@@ -26,17 +25,11 @@ pub view FilesDialog(on.close) {
       return
     }
 
-    count = office.change(newest => spreadsheet.receive_all(edit newest, text)) catch failure {
-      reason = match failure {
-        Mistake(mistake) => mistake.message
-        Refusal(refusal) => words.refusal(refusal)
-      }
-
+    if words.problem_with(() => commands.import_deliveries(text)) is some(reason) {
       @problem = "Nothing was added. {reason}"
       return
     }
 
-    toasts.show("Added {count.with_noun("delivery", "deliveries")} to stock.", kind: :success)
     await on.close()
   }
 

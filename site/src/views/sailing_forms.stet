@@ -1,8 +1,7 @@
 // The forms that record a sailing, and that cancel one.
-import ../rules/book { Refusal }
 import ../rules/contract { Shipment }
 import ../rules/issue { Issue, Voyage }
-import ../rules/typed { Mistake }
+import ../rules/typed
 import ../rules/words
 import ../state/commands
 import ./form_dialog { FormDialog }
@@ -12,34 +11,21 @@ pub view SailingForm(id: Int, shipment: Shipment, on.close) {
   var vessel = ""
   var bill = ""
   var day = ""
-  var problem: Text? = none
 
-  fn save() {
-    {
-      voyage = Voyage {
-        vessel: typed.words(@vessel, "Vessel"),
-        bill: typed.words(@bill, "Bill of lading number"),
-      }
-
-      commands.sail(id, @opened_with, voyage, typed.date(@day, "The day it left"))
-    } catch failure {
-      @problem = match failure {
-        Mistake(mistake) => mistake.message
-        Refusal(refusal) => words.refusal(refusal)
-      }
-
-      return
+  fn sail() {
+    voyage = Voyage {
+      vessel: typed.words(@vessel, "Vessel"),
+      bill: typed.words(@bill, "Bill of lading number"),
     }
 
-    on.close()
+    commands.sail(id, @opened_with, voyage, typed.date(@day, "The day it left"))
   }
 
   <FormDialog
     title="Mark S-{id} as sailed"
     accept="Issue the packing list"
-    problem={@problem}
     is_changed={not (@vessel.is_empty() and @bill.is_empty() and @day.is_empty())}
-    on.save={save()}
+    save={() => sail()}
     on.close={on.close()}
   >
     <p>
@@ -57,28 +43,13 @@ pub view SailingForm(id: Int, shipment: Shipment, on.close) {
 pub view CancellationForm(issue: Issue, on.close) {
   var opened_with = issue
   var reason = ""
-  var problem: Text? = none
-
-  fn save() {
-    commands.cancel_sailing(@opened_with, typed.words(@reason, "Reason")) catch failure {
-      @problem = match failure {
-        Mistake(mistake) => mistake.message
-        Refusal(refusal) => words.refusal(refusal)
-      }
-
-      return
-    }
-
-    on.close()
-  }
 
   <FormDialog
     title="Cancel the sailing of S-{issue.id}"
     accept="Cancel the sailing"
     decline="Close"
-    problem={@problem}
     is_changed={not @reason.is_empty()}
-    on.save={save()}
+    save={() => commands.cancel_sailing(@opened_with, typed.words(@reason, "Reason"))}
     on.close={on.close()}
   >
     <p>

@@ -1,12 +1,9 @@
 import widgets/combobox { MultiSelect, Option }
-import ../rules/book { Refusal }
 import ../rules/contract { Limit, Shipment }
 import ../rules/delivery { Scheme }
 import ../rules/districts
 import ../rules/shipment_entry { ShipmentEntry }
 import ../rules/spelling { looks_blank }
-import ../rules/typed { Mistake }
-import ../rules/words
 import ../state/commands
 import ./form_dialog { FormDialog }
 
@@ -21,28 +18,13 @@ pub view ShipmentForm(existing: (Int, Shipment)?, on.close) {
 
   var first_entry = @entry
   var district_search = ""
-  var problem: Text? = none
-
-  fn save() {
-    commands.save_shipment(@opened_with, @entry.parse()) catch failure {
-      @problem = match failure {
-        Mistake(mistake) => mistake.message
-        Refusal(refusal) => words.refusal(refusal)
-      }
-
-      return
-    }
-
-    on.close()
-  }
 
   title = if existing is some((id, _)) { "Edit S-{id} and its contract" } else { "Open a shipment" }
 
   <FormDialog
     title={title}
-    problem={@problem}
     is_changed={@entry != @first_entry or not @district_search.is_empty()}
-    on.save={save()}
+    save={() => commands.save_shipment(@opened_with, @entry.parse())}
     on.close={on.close()}
   >
     <div class="fields">
