@@ -9,7 +9,7 @@ import ./contract { Limit, Shipment }
 import ./delivery { BagCount, Delivery, Figure, Measure, Scheme, Tenths, is_likely_weight }
 import ./issue_audit { first_flawed_issue }
 import ./parcel { is_aboard }
-import ./sailed_proofs { is_as_listed, is_stowed_as_listed }
+import ./sailing_specs { is_as_listed, is_stowed_as_listed }
 import ./spelling { key_of, looks_blank }
 
 // With a space at its end, a waybill could pass for a new one. A bag weighs from 50 to 75 kg.

@@ -7,7 +7,7 @@ import ./delivery { Delivery }
 import ./holding { Holding, Place, count_at, place_of_bag }
 import ./issue { Cancellation, Issue, Voyage }
 import ./review { Term }
-import ./sailed_proofs { is_as_listed, keeps_every_list, keeps_what_has_sailed }
+import ./sailing_specs { is_as_listed, keeps_every_list, keeps_what_has_sailed }
 import ./sailing { is_next_issue, next_issue }
 import ./spelling { key_of }
 import ./stowage { Stowage, StowageByLot }

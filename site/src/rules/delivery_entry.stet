@@ -59,9 +59,9 @@ pub fn DeliveryEntry.parse(self) -> Delivery {
     }
   }
 
-  waybill = typed.words(@waybill, "Waybill")
-  society = typed.words(@society, "Society")
-  district = typed.words(districts.respell(@district), "District")
+  waybill = typed.required(@waybill, "Waybill")
+  society = typed.required(@society, "Society")
+  district = typed.required(districts.respell(@district), "District")
   received = typed.date(@received, "Received")
   bags = typed.bags(@bags)
   weight = typed.weight(@weight, bags)
@@ -99,7 +99,7 @@ fn parse_readings(texts: [Text]) -> Readings {
 
 fn CertificateEntry.parse(self) -> Certificate {
   name = "The {@scheme.label} certificate"
-  number = typed.words(@number, "{name}'s number")
+  number = typed.required(@number, "{name}'s number")
   valid_from = typed.date(@valid_from, "{name}'s start")
   valid_until = typed.date(@valid_until, "{name}'s end")
   if valid_until < valid_from { fail Mistake { message: "{name} ends before it starts." } }

@@ -1,7 +1,6 @@
 // Fills a short shipment from stock.
-import ./book { Book, Lot, bags_of, has_same_bags, is_same_lot, is_untouched }
+import ./book { Book }
 import ./parcel { Parcel, total_bags }
-import ./sailed_proofs { keeps_what_has_sailed }
 import ./situation { Situation, situation_of }
 
 // Picks stock until the count is reached, or not one more bag would keep the averages within their
@@ -51,44 +50,4 @@ fn most_that_fit(now: Situation, offered: Parcel, wanted: Int) -> Int {
   }
 
   low
-}
-
-spec fn bags_listed(parcels: [Parcel], id: Int) -> Int {
-  parcels.sum(part => if part.id == id { Int(part.bags) } else { 0 })
-}
-
-// The lot holds just these parcels' bags, and the stock has lost just those.
-spec fn is_packed(before: Book, after: Book, lot: Int, parcels: [Parcel]) -> Bool {
-  every id: Int {
-    bags_of(after, id, :lot(lot)) == bags_listed(parcels, id)
-      and bags_of(after, id, :stock) == bags_of(before, id, :stock) - bags_listed(parcels, id)
-  }
-}
-
-// Makes a new lot of these parcels from stock.
-pub fn pack_lot(edit book: Book, shipment: Int?, parcels: [Parcel]) -> Int {
-  claim has_same_bags(old book, book)
-  claim identical(book.issues, (old book).issues) and keeps_what_has_sailed(old book, book)
-  claim if succeeds {
-    not (old book).lots.has(result)
-      and book.lots.get(result) == Lot { shipment }
-      and is_packed(old book, book, result, parcels)
-  }
-
-  // No lot that was there already changes, and nor does a delivery that isn't listed.
-  claim every other, _ in (old book).lots { is_same_lot(old book, book, other) }
-  claim every id: Int {
-    parcels.any(part => part.id == id) or is_untouched(old book, book, id)
-  }
-
-  claim identical(book.shipments, (old book).shipments)
-
-  lot = book.add_lot(shipment)
-  for part in parcels {
-    invariant has_same_bags(old book, book)
-
-    book.move_bags(part.id, part.bags, :stock, :lot(lot))
-  }
-
-  lot
 }

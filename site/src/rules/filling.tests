@@ -1,5 +1,6 @@
 import ./fixtures { Demands, FewRecipes, Recipe, limited, loaded, order, reading, sound }
 import ./parcel { cargo_of, parcels_at }
+import ./regrouping { make_lot }
 import ./review { status_of }
 
 test "damp cocoa is used once there's dry cocoa to carry it" {
@@ -26,7 +27,7 @@ test "filling never spoils or overfills a shipment" (stock: List<Recipe>, demand
   shipment = demands.shipment(40)
   var book = loaded(shipment, [], stock.map(it => it.delivery()))
   picked = plan_filling(book, 1)
-  _ = pack_lot(edit book, 1, picked)
+  _ = make_lot(edit book, 1, picked)
   expect status_of(shipment, cargo_of(book, 1)) is :ready | :short(_)
 }
 
@@ -38,7 +39,7 @@ test "a filling stops short only when any one more bag would spoil the shipment"
   shipment = Demands { ..demands, averages: true }.shipment(90)
   var book = loaded(shipment, aboard.map(it => it.delivery()), stock.map(it => it.delivery()))
   was_sound = status_of(shipment, cargo_of(book, 1)) is :short(_)
-  lot = pack_lot(edit book, 1, plan_filling(book, 1))
+  lot = make_lot(edit book, 1, plan_filling(book, 1))
   expect plan_filling(book, 1).is_empty()
   status = status_of(shipment, cargo_of(book, 1))
   if was_sound { expect status is (:ready | :short(_)) }

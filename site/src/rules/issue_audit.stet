@@ -6,7 +6,7 @@ import ./issue { Issue }
 import ./packing { each_bag_is_in_one_row, times_packed }
 import ./parcel { Parcel, cargo_of }
 import ./review { is_ready, meets_contract }
-import ./sailed_proofs { has_bag, is_as_listed, is_stowed_as_listed }
+import ./sailing_specs { has_bag, is_as_listed, is_stowed_as_listed }
 import ./spelling { looks_blank }
 import ./stowage { Stowage }
 

@@ -1,10 +1,10 @@
-// The moves that a clerk makes in the outline, and what a drop on each kind of line means.
+// The moves that a clerk makes, and what a drop on each kind of line in the outline means.
 import ./book { Book, Lot, bags_of, has_same_bags, is_same_lot, is_untouched }
 import ./claims { Claim, lost_by_adding }
 import ./holding { Place }
 import ./outline { Line, Node }
 import ./parcel { Parcel, total_bags }
-import ./sailed_proofs { keeps_what_has_sailed }
+import ./sailing_specs { keeps_what_has_sailed }
 import ./words
 
 // A new lot is made in the given shipment, or in none.
@@ -74,6 +74,46 @@ pub fn apply(edit book: Book, step: Regrouping) -> Node {
       :stock
     }
   }
+}
+
+spec fn bags_listed(parcels: [Parcel], id: Int) -> Int {
+  parcels.sum(part => if part.id == id { Int(part.bags) } else { 0 })
+}
+
+// The lot holds just these parcels' bags, and the stock has lost just those.
+spec fn is_made_from(before: Book, after: Book, lot: Int, parcels: [Parcel]) -> Bool {
+  every id: Int {
+    bags_of(after, id, :lot(lot)) == bags_listed(parcels, id)
+      and bags_of(after, id, :stock) == bags_of(before, id, :stock) - bags_listed(parcels, id)
+  }
+}
+
+// Makes a new lot of these parcels from stock, which a filling has picked or the clerk has ticked.
+pub fn make_lot(edit book: Book, shipment: Int?, parcels: [Parcel]) -> Int {
+  claim has_same_bags(old book, book)
+  claim identical(book.issues, (old book).issues) and keeps_what_has_sailed(old book, book)
+  claim if succeeds {
+    not (old book).lots.has(result)
+      and book.lots.get(result) == Lot { shipment }
+      and is_made_from(old book, book, result, parcels)
+  }
+
+  // No lot that was there already changes, and nor does a delivery that isn't listed.
+  claim every other, _ in (old book).lots { is_same_lot(old book, book, other) }
+  claim every id: Int {
+    parcels.any(part => part.id == id) or is_untouched(old book, book, id)
+  }
+
+  claim identical(book.shipments, (old book).shipments)
+
+  lot = book.add_lot(shipment)
+  for part in parcels {
+    invariant has_same_bags(old book, book)
+
+    book.move_bags(part.id, part.bags, :stock, :lot(lot))
+  }
+
+  lot
 }
 
 // Returns none for a drop that would change nothing, or that has no meaning.

@@ -8,7 +8,7 @@ import ./issue { Issue, Voyage }
 import ./packing { each_bag_is_in_one_row, printed_claims, times_packed }
 import ./parcel { cargo_of, is_cargo_of }
 import ./review { is_fit_to_sail, status_of, the_status_is_true_of_the_book, unmet_terms }
-import ./sailed_proofs { has_bag, is_as_listed, is_stowed_as_listed }
+import ./sailing_specs { has_bag, is_as_listed, is_stowed_as_listed }
 
 // The list has the shipment's own cargo, which met the contract on the day it left.
 pub spec fn is_next_issue(

@@ -1,10 +1,11 @@
 import json
 import ./delivery { Delivery }
-import ./filling { pack_lot, plan_filling }
+import ./filling { plan_filling }
 import ./fixtures {
   at_sea, at_the_quay, call_back, day, delivery_in, order, reading, sail_on, sound,
 }
 import ./issue { Cancellation }
+import ./regrouping { make_lot }
 import ./swaps { Swap, make_swaps }
 import ./words
 
@@ -111,7 +112,7 @@ test "a delivery with sailed bags stays, and keeps its waybill, count and weight
 test "filling offers just the bags that stayed behind, and they move as before" {
   var book = at_sea()
   id = book.add_shipment(Shipment { ..order(100), ships_on: day("2027-01-20") })
-  lot = pack_lot(edit book, id, plan_filling(book, id))
+  lot = make_lot(edit book, id, plan_filling(book, id))
   expect cargo_of(book, id).map(part => (part.id, words.bag_numbers(part.ranges)))
     == [(2, "101–150")]
   book.break_up_lot(lot)
@@ -140,7 +141,7 @@ test "each shipment counts its own issues, and only the list that was seen is ca
   mark = Cancellation { day: day("2027-01-09"), reason: "Late" }
   expect book.cancel_sailing(at_sea().issues[0], mark) fails Refusal.changed
   other = book.add_shipment(order(50))
-  _ = pack_lot(edit book, other, plan_filling(book, other))
+  _ = make_lot(edit book, other, plan_filling(book, other))
   expect sail_on(edit book, "2027-01-08", id: other) == 1
   expect book.issues.map(issue => issue.stands()) == [false, true, true]
 }

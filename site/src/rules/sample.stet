@@ -61,16 +61,16 @@ fn build(today: Date) -> Book {
   var book = Book()
   for index, given in rows { _ = book.receive(given.delivery(index, today)) }
   for shipment in shipments(today) { _ = book.add_shipment(shipment) }
-  pack(edit book, 1, [1, 2, 3])
-  pack(edit book, 1, [4, 5, 6])
-  pack(edit book, 2, [7, 8])
-  pack(edit book, 3, [9, 10, 11])
-  pack(edit book, none, [12, 13])
+  load(edit book, 1, [1, 2, 3])
+  load(edit book, 1, [4, 5, 6])
+  load(edit book, 2, [7, 8])
+  load(edit book, 3, [9, 10, 11])
+  load(edit book, none, [12, 13])
   book.mark_as_sample()
   book
 }
 
-fn pack(edit book: Book, shipment: Int?, deliveries: [Int]) {
+fn load(edit book: Book, shipment: Int?, deliveries: [Int]) {
   lot = book.add_lot(shipment)
   for id in deliveries { book.move_bags(id, rows[id - 1].bags, :stock, :lot(lot)) }
 }

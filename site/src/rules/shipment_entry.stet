@@ -34,9 +34,9 @@ pub fn ShipmentEntry.parse(self) -> Shipment {
   claim if succeeds { is_sound_shipment(result) }
 
   Shipment {
-    buyer: typed.words(@buyer, "Buyer"),
-    reference: typed.words(@reference, "Contract number"),
-    destination: typed.words(@destination, "Destination"),
+    buyer: typed.required(@buyer, "Buyer"),
+    reference: typed.required(@reference, "Contract number"),
+    destination: typed.required(@destination, "Destination"),
     ships_on: typed.date(@ships_on, "Shipping date"),
     contract: @parse_contract(),
   }

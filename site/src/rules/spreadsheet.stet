@@ -4,7 +4,7 @@ import ./audit { is_sound }
 import ./book { Book, has_same_groups, is_untouched }
 import ./delivery { Measure, Scheme }
 import ./delivery_entry { CertificateEntry, DeliveryEntry }
-import ./sailed_proofs { keeps_what_has_sailed }
+import ./sailing_specs { keeps_what_has_sailed }
 import ./typed { Mistake }
 import ./words
 

@@ -5,7 +5,7 @@ import ./contract { Shipment }
 import ./holding { Place }
 import ./parcel { Parcel, amount_aboard, cargo_of, total_bags }
 import ./review { terms_of }
-import ./sailed_proofs { keeps_what_has_sailed }
+import ./sailing_specs { keeps_what_has_sailed }
 
 pub data Swap { lot: Int, outgoing: Int, incoming: Int, bags: Int }
 

@@ -8,7 +8,8 @@ import ./spelling { looks_blank }
 
 pub data Mistake { message: Text }
 
-pub fn words(text: Str, label: Str) -> Text {
+// Text that can't be left blank, without the spaces at its ends.
+pub fn required(text: Str, label: Str) -> Text {
   claim if succeeds { not looks_blank(result) and unicode.trim(result) == result }
 
   trimmed = unicode.trim(text)
@@ -87,5 +88,5 @@ test "a comma is taken just where the page would write one" {
 }
 
 test "a space of no width is still blank" {
-  expect words("\u{200b}", "Number") fails Mistake { message: "Number can't be blank." }
+  expect required("\u{200b}", "Number") fails Mistake { message: "Number can't be blank." }
 }

@@ -5,7 +5,6 @@ import widgets/toasts
 import ../rules/book { Refusal }
 import ../rules/contract { Shipment }
 import ../rules/delivery { Delivery }
-import ../rules/filling { pack_lot }
 import ../rules/issue { Cancellation, Issue, Voyage }
 import ../rules/parcel { Parcel, total_bags }
 import ../rules/regrouping { Regrouping }
@@ -39,8 +38,8 @@ pub fn swap(shipment: Int, swaps: [Swap]) {
   toasts.show("Swapped {words.bags(swaps.sum(it => it.bags))} with stock.", kind: :success)
 }
 
-pub fn pack(shipment: Int?, parcels: [Parcel]) {
-  lot = office.change(newest => pack_lot(edit newest, shipment, parcels)) catch refusal {
+pub fn make_lot(shipment: Int?, parcels: [Parcel]) {
+  lot = office.change(newest => regrouping.make_lot(edit newest, shipment, parcels)) catch refusal {
     return complain(refusal)
   }
 

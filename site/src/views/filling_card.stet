@@ -25,7 +25,7 @@ pub view FillingCard(id: Int, line: Line, wanted: Int) {
       <Losses lost={lost_by_adding(line.parcels, @picked, line.day)}/>
     </div>
     if not @picked.is_empty() {
-      <button class="primary" on.click={commands.pack(id, @picked)}>
+      <button class="primary" on.click={commands.make_lot(id, @picked)}>
         <Icon name={icons.layers}/>"Add them as a lot"
       </button>
     }

@@ -31,7 +31,7 @@ pub view RegisterScreen() {
   live are_all_in_stock = @ticked.all(part => part.place == :stock)
 
   fn make_lot() {
-    commands.pack(none, @ticked)
+    commands.make_lot(none, @ticked)
     @table.clear_selection()
   }
 

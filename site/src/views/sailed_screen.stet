@@ -1,7 +1,7 @@
 // Every list that has been issued, in a table to search, or else the one that's been opened.
 import icons { Icon }
 import extra/data_table { column }
-import ../rules/sailed { issue_rows }
+import ../rules/sailed_rows { issue_rows }
 import ../rules/words
 import ../state/navigation
 import ../state/office

@@ -14,8 +14,8 @@ pub view SailingForm(id: Int, shipment: Shipment, on.close) {
 
   fn sail() {
     voyage = Voyage {
-      vessel: typed.words(@vessel, "Vessel"),
-      bill: typed.words(@bill, "Bill of lading number"),
+      vessel: typed.required(@vessel, "Vessel"),
+      bill: typed.required(@bill, "Bill of lading number"),
     }
 
     commands.sail(id, @opened_with, voyage, typed.date(@day, "The day it left"))
@@ -49,7 +49,7 @@ pub view CancellationForm(issue: Issue, on.close) {
     accept="Cancel the sailing"
     decline="Close"
     is_changed={not @reason.is_empty()}
-    save={() => commands.cancel_sailing(@opened_with, typed.words(@reason, "Reason"))}
+    save={() => commands.cancel_sailing(@opened_with, typed.required(@reason, "Reason"))}
     on.close={on.close()}
   >
     <p>

@@ -6,7 +6,6 @@ import ../rules/delivery { Figure }
 import ../rules/findings { findings_of }
 import ../rules/parcel { Parcel }
 import ../rules/review { terms_of }
-import ../rules/words
 
 pub view TermsTable(shipment: Shipment, cargo: List<Parcel>) {
   live columns = [

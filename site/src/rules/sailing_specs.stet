@@ -1,4 +1,5 @@
-// What must hold of a sailing, whatever is done to the book afterward.
+// Defines what must hold of a sailing, whatever is done to the book afterward. Other files' claims
+// use these definitions, and the two lemmas at the end say what follows from them.
 import ./book { Book, is_same_lot, where_is }
 import ./issue { Issue }
 import ./packing { times_packed }
