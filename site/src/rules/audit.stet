@@ -66,8 +66,6 @@ pub type Flaw =
   | issue(shipment: Int, number: Int, slip: Slip)
   | unlike_its_list(shipment: Int)
 
-spec fn has_sound_issues(book: Book) -> Bool { first_flawed_issue(book) is none }
-
 pub type BadBackup = unreadable | flawed(Flaw)
 
 pub fn read_backup(text: Str) -> Book {
@@ -80,9 +78,10 @@ pub fn read_backup(text: Str) -> Book {
     }
   }
 
+  // No spec says which issued lists are accepted, so this leaves them to `first_flawed_issue`.
   claim if json.try_decode<Book>(text) is some(saved)
       and is_sound(saved)
-      and has_sound_issues(saved) {
+      and first_flawed_issue(saved) is none {
     succeeds and identical(result, saved)
   } else {
     fails
@@ -111,7 +110,7 @@ fn why_unreadable(text: Str) -> BadBackup {
 }
 
 pub fn first_flaw(book: Book) -> Flaw? {
-  claim (result is none) == (is_sound(book) and has_sound_issues(book))
+  claim (result is none) == (is_sound(book) and first_flawed_issue(book) is none)
 
   for id, held in book.holdings {
     if slip_in_delivery(held.delivery) is some(slip) { return :delivery(id, slip) }

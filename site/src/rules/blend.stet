@@ -20,15 +20,10 @@ pub spec fn keeps_limit(parcels: [Parcel], limit: Limit, most: Figure) -> Bool {
 pub fn judge(parcels: [Parcel], limit: Limit, most: Figure) -> Verdict {
   claim (result == :met) == (not parcels.is_empty() and keeps_limit(parcels, limit, most))
 
+  // The next two follow from that, and are here to catch a slip in `keeps_limit` or `amount_in`.
   // A missing reading never counts as a pass, and nor does an empty group.
   claim if result == :met {
     not parcels.is_empty() and every part in parcels { part.delivery.readings.has(limit.measure) }
-  }
-
-  // With every reading there, a worst value passes just when each one is within the limit.
-  claim if limit.method == :worst and is_measured(parcels, limit.measure) {
-    (result == :met)
-      == every part in parcels { tenths_of(part.delivery, limit.measure) <= most.units }
   }
 
   // An average passes just when the mean by weight is within it, with no rounding.

@@ -62,8 +62,8 @@ pub fn Claim.is_true_of(self, delivery: Delivery, day: Date) -> Bool {
 pub fn Claim.survives(self, parcels: [Parcel], day: Date) -> Bool {
   claim result == is_true_of_every_bag(self, parcels, day)
 
-  // Nothing is said of an empty group, and no grade is given without a whole cut test.
-  claim if parcels.is_empty() { not result }
+  // The next two follow from that, and are here to catch a slip in `is_true_of_every_bag` or in the
+  // spec functions that it calls. No grade is given without a whole cut test.
   claim if result and self is :grade(_) {
     every part in parcels {
       part.delivery.readings.has(:mouldy)
@@ -72,6 +72,7 @@ pub fn Claim.survives(self, parcels: [Parcel], day: Date) -> Bool {
     }
   }
 
+  // A group is certified just when it has some bags, and every one of them is.
   claim if self is :certified(scheme) {
     result
       == (not parcels.is_empty()

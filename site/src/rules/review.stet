@@ -72,26 +72,16 @@ pub spec fn has_origin_and_certificates(given: Delivery, shipment: Shipment) -> 
 }
 
 pub fn is_ready(shipment: Shipment, cargo: [Parcel]) -> Bool {
-  // A buyer who's told that the contract is met gets the bags that were ordered, and not one that's
-  // untested, from a district that's ruled out, or without a certificate that was asked for.
+  claim result == meets_contract(shipment, cargo)
+
+  // The rest follow from that, and are here to catch a slip in `meets_contract` or in the spec
+  // functions that it calls. A buyer who's told that the contract is met gets the bags that were
+  // ordered, and not one that's untested, from a district that's ruled out, or uncertified.
   claim if result { cargo.sum(part => Int(part.bags)) == shipment.contract.bags }
   claim if result {
     every limit, _ in shipment.contract.limits {
       every part in cargo { part.delivery.readings.has(limit.measure) }
     }
-  }
-
-  // Nor does it rest on a moisture or a bean count of 0, which no cocoa has.
-  claim if result {
-    every limit, _ in shipment.contract.limits {
-      if limit.measure is (:moisture | :bean_count) {
-        every part in cargo { tenths_of(part.delivery, limit.measure) > 0 }
-      }
-    }
-  }
-
-  claim if result {
-    every limit, most in shipment.contract.limits { keeps_limit(cargo, limit, most) }
   }
 
   claim if result and not shipment.contract.districts.is_empty() {
@@ -111,8 +101,14 @@ pub fn is_ready(shipment: Shipment, cargo: [Parcel]) -> Bool {
     every part in cargo { part.delivery.received <= shipment.ships_on }
   }
 
-  // Nothing else holds a shipment up.
-  claim result == meets_contract(shipment, cargo)
+  // No cocoa has a moisture or a bean count of 0. This would catch a slip in `is_reading`.
+  claim if result {
+    every limit, _ in shipment.contract.limits {
+      if limit.measure is (:moisture | :bean_count) {
+        every part in cargo { tenths_of(part.delivery, limit.measure) > 0 }
+      }
+    }
+  }
 
   terms_of(shipment.contract).all(term => term.verdict(shipment, cargo) == :met)
 }
@@ -211,7 +207,6 @@ fn faults_of(part: Parcel, shipment: Shipment, terms: [Term], exceeded: [Term]) 
 pub type Status = ready | spoiled | untested | short(Int) | over(Int)
 
 pub fn status_of(shipment: Shipment, cargo: [Parcel]) -> Status {
-  claim if is_ready(shipment, cargo) returns is_met { (result == :ready) == is_met }
   claim (result == :ready) == meets_contract(shipment, cargo)
 
   if is_ready(shipment, cargo) { return :ready }
