@@ -1,23 +1,19 @@
 import ./delivery { BagCount, Tenths }
 import ./delivery_entry { DeliveryEntry }
-import ./fixtures { certified, day, limited, loaded, order, sound }
+import ./fixtures { certified, complaint_about, day, limited, loaded, order, sound }
 import ./sample { sample_book }
 import ./spreadsheet { receive_all }
 import ./words
 
-// What a clerk is told of a backup with this edit, which is nothing if it's restored.
-fn complaint(was: Str, edited: Str) -> Text {
+// The complaint about a backup of two deliveries and a shipment, once each `was` is edited.
+fn flaw_after(was: Str, edited: Str) -> Text {
   shipment = limited(order(25), :wettest, 8.0)
   saved = json.encode(loaded(shipment, [certified(sound(25), :organic)], [sound(5)]))
   expect saved.contains(was)
-  _ = read_backup(saved.replace(was, edited)) catch reason {
-    return if reason is :flawed(found) { words.flaw(found) } else { "unreadable" }
-  }
-
-  ""
+  complaint_about(saved.replace(was, edited))
 }
 
-test complaint {
+test flaw_after {
   "WB-2", "WB-1"             => "D-02 has the same waybill as D-01."
   "WB-2", "wb-1"             => "D-02 has the same waybill as D-01."
   "WB-2", "WB-1\u{200e}"     => "D-02 has the same waybill as D-01."

@@ -1,5 +1,5 @@
 import json
-import ./fixtures { order, sound }
+import ./fixtures { order, place_of, sound }
 
 // Delivery 1 has 25 of its 40 bags in lot 1, which is in shipment 1.
 fn split_book() -> Book {
@@ -73,10 +73,6 @@ type Step =
   | move_lot(Id, Id?)
   | break_up(Id)
   | remove_shipment(Id)
-
-fn place_of(id: Id) -> Place {
-  if id == 0 { :stock } else { :lot(id) }
-}
 
 fn Book.take_step(edit self, step: Step) {
   match step {

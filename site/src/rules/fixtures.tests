@@ -1,12 +1,15 @@
 // Values that the rules' tests share.
 import time { Date }
+import ./audit { read_backup }
 import ./book { Book }
 import ./contract { Contract, Limit, Shipment }
 import ./delivery {
   BagCount, Certificate, Delivery, Figure, Kilograms, Measure, Readings, Scheme, Tenths,
 }
+import ./holding { Place }
 import ./issue { Cancellation, Voyage }
 import ./stowage { Stowage }
+import ./words
 
 pub fn day(text: Str) -> Date { Date.parse(text) else panic("that isn't a date") }
 
@@ -200,6 +203,30 @@ pub fn call_back(edit book: Book) {
 
 pub fn delivery_in(book: Book, id: Int) -> Delivery {
   book.holdings.get(id)?.delivery else panic("there's no such delivery")
+}
+
+// What a clerk is told of this backup, which is nothing if it's restored.
+pub fn complaint_about(backup: Str) -> Text {
+  _ = read_backup(backup) catch reason {
+    return if reason is :flawed(found) { words.flaw(found) } else { "unreadable" }
+  }
+
+  ""
+}
+
+// A place for generated tests. It's the stock if it's 0, and otherwise the lot with that number.
+pub type Spot = Int where 0 <= it <= 4
+
+pub fn place_of(spot: Spot) -> Place {
+  if spot == 0 { :stock } else { :lot(spot) }
+}
+
+// Lots 1 and 2 are in shipment 1, lot 3 is in shipment 2, and lot 4 is waiting. All are empty.
+pub fn four_lots(stock: [Delivery]) -> Book {
+  var book = loaded(order(1), [], stock)
+  shipments: List<Int?> = [1, book.add_shipment(order(1)), none]
+  for shipment in shipments { _ = book.add_lot(shipment) }
+  book
 }
 
 pub type Digit = Int where 0 <= it <= 9

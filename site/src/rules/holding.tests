@@ -1,9 +1,8 @@
 import ./delivery { Tenths }
-import ./fixtures { sound }
+import ./fixtures { Spot, place_of, sound }
 
-const all_places: List<Place> = [:stock, :lot(1), :lot(2)]
-
-type Spot = Int where 0 <= it <= 2
+// With only three places, most moves find some bags to move.
+type NearSpot = Spot where it <= 2
 
 test "a split takes the lowest numbers, and shares out an uneven weight exactly" {
   var held = Holding(Delivery { ..sound(3), weight: 190.0 }, :stock)
@@ -20,19 +19,23 @@ test "a split that's taken back leaves one run" {
   expect held.runs == [Run { bags: 40, place: :stock }]
 }
 
-test "runs agree with carrying the bags one by one" (moves: List<(u8, Spot, Spot)>, extra: u8) {
+test "runs agree with carrying the bags one by one" (
+  moves: List<(u8, NearSpot, NearSpot)>,
+  extra: u8,
+) {
   weight = 23 * 625 + Int(extra)
   var held = Holding(Delivery { ..sound(23), weight: Tenths.units(weight) }, :stock)
   var model = List.filled(23, Place.stock)
   for (wanted, from_spot, to_spot) in moves {
-    (from, to) = (all_places[from_spot], all_places[to_spot])
+    (from, to) = (place_of(from_spot), place_of(to_spot))
     if from == to { continue }
     bags = Int(wanted) % (model.count(place => place == from) + 1)
     held.move(bags, from, to)
     for _ in 0..bags { model[model.find(from) else panic("it was counted")] = to }
   }
 
-  for place in all_places {
+  places = [place_of(0), place_of(1), place_of(2)]
+  for place in places {
     expect held.bags_at(place) == model.count(it => it == place)
     expect held.places().has(place) == model.has(place)
     for index, actual in model {
@@ -40,5 +43,5 @@ test "runs agree with carrying the bags one by one" (moves: List<(u8, Spot, Spot
     }
   }
 
-  expect all_places.sum(place => held.weight_at(place)) == weight
+  expect places.sum(place => held.weight_at(place)) == weight
 }

@@ -1,18 +1,12 @@
 import json
 import ./audit { read_backup }
-import ./fixtures { at_sea, at_the_quay, call_back, in_containers, sail_on }
-import ./words
+import ./fixtures { at_sea, at_the_quay, call_back, complaint_about, in_containers, sail_on }
 
-// What a clerk is told of a backup whose last `was` is edited, which is nothing if it's restored.
-fn complaint(book: Book, was: Str, edited: Str) -> Text {
+// The book's backup, with its last `was` edited.
+fn edited_backup(book: Book, was: Str, edited: Str) -> Text {
   pieces = json.encode(book).split_text(was).list()
   expect pieces.size > 1
-  text = pieces[..pieces.size - 1].join(was) + edited + pieces[pieces.size - 1]
-  _ = read_backup(text) catch reason {
-    return if reason is :flawed(found) { words.flaw(found) } else { "unreadable" }
-  }
-
-  ""
+  pieces[..pieces.size - 1].join(was) + edited + pieces[pieces.size - 1]
 }
 
 const sailed_run = `{"bags":100,"place":{"lot":1}}`
@@ -33,7 +27,7 @@ test "a backup is refused if a sailed shipment's bags aren't those on its list" 
     ("62500", "62501"),
     ("Amstel", "Elbe"),
   )
-  expect complaint(at_sea(), was, edited)
+  expect complaint_about(edited_backup(at_sea(), was, edited))
     == "S-1 has sailed, but its bags or details differ from its packing list."
 }
 
@@ -46,25 +40,26 @@ test "a backup is refused if a sailed lot's numbers aren't those on its list, un
     (`"stowage":{"container":"MSKU`, `"stowage":{"container":"CMAU`),
     (`"stowage":[`, `"unknown":[`),
   )
-  expect complaint(book, was, edited)
+  expect complaint_about(edited_backup(book, was, edited))
     == "S-1 has sailed, but its bags or details differ from its packing list."
   call_back(edit book)
-  expect complaint(book, was, edited) == ""
+  expect complaint_about(edited_backup(book, was, edited)) == ""
 }
 
 test "a cancelled list holds no bags" {
   var book = at_sea()
   call_back(edit book)
-  expect complaint(book, sailed_run, `{"bags":100,"place":"stock"}`) == ""
+  expect complaint_about(edited_backup(book, sailed_run, `{"bags":100,"place":"stock"}`)) == ""
 }
 
-// The same, for an edit to the second of two cancelled lists.
+// The complaint about an edit to the second of two cancelled lists.
 fn slip_after(was: Str, edited: Str) -> Text {
   var book = at_sea()
   call_back(edit book)
   _ = sail_on(edit book, "2027-01-05")
   call_back(edit book)
-  complaint(book, was, edited).replace("Issue 2 of S-1's packing list has ", "")
+  complaint_about(edited_backup(book, was, edited))
+    .replace("Issue 2 of S-1's packing list has ", "")
 }
 
 test slip_after {
@@ -86,7 +81,8 @@ test "a shipment's issues are numbered in turn, and only its last can stand" {
   expect read_backup(json.encode(book)) == book
   mark = `,"cancelled":{"day":"2027-01-08","reason":"Wrong readings"}`
   for (was, edited) in [(`"number":2`, `"number":3`), (mark, "")] {
-    expect complaint(book, was, edited).contains("the wrong number, or follows one that isn't")
+    expect complaint_about(edited_backup(book, was, edited))
+      .contains("the wrong number, or follows one that isn't")
   }
 }
 

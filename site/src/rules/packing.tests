@@ -1,11 +1,5 @@
-import ./fixtures { certified, day, loaded, order, sound }
-import ./holding { Place }
+import ./fixtures { Spot, certified, day, four_lots, loaded, order, place_of, sound }
 import ./outline { lines_of, tally }
-
-// Lots 1 and 2 are in shipment 1, lot 3 is in shipment 2, and lot 4 is waiting.
-const all_places: List<Place> = [:stock, :lot(1), :lot(2), :lot(3), :lot(4)]
-
-type Spot = Int where 0 <= it <= 4
 
 data Bag { delivery: Int, number: Int, spot: Spot }
 
@@ -23,15 +17,13 @@ fn numbers_in(text: Str) -> List<Int> {
 test "the printed rows and the tally agree with carrying the bags one by one" (
   moves: List<(u8, u8, Spot)>,
 ) {
-  var book = loaded(order(1), [], [sound(12), sound(12)])
-  shipments: List<Int?> = [1, book.add_shipment(order(1)), none]
-  for shipment in shipments { _ = book.add_lot(shipment) }
+  var book = four_lots([sound(12), sound(12)])
   var bags = List.filled_by(24, at => Bag { delivery: at / 12 + 1, number: at % 12 + 1, spot: 0 })
   for (pick, wanted, to) in moves {
     Bag { delivery, spot: from, .. } = copy bags[pick % 24]
     if from == to { continue }
     var left = 1 + Int(wanted) % bags.count(bag => bag.delivery == delivery and bag.spot == from)
-    book.move_bags(delivery, left, all_places[from], all_places[to])
+    book.move_bags(delivery, left, place_of(from), place_of(to))
     for edit bag in bags {
       if bag.delivery == delivery and bag.spot == from and left > 0 {
         (bag.spot, left) = (to, left - 1)

@@ -1,21 +1,15 @@
 import ./claims { surviving }
-import ./fixtures { Recipe, day, loaded, order }
+import ./fixtures { Recipe, Spot, day, four_lots, place_of }
 import ./outline { lines_of }
 import ./parcel { parts_of }
 
-// Lots 1 and 2 are in shipment 1, lot 3 is in shipment 2, and lot 4 is waiting.
-const all_places: List<Place> = [:stock, :lot(1), :lot(2), :lot(3), :lot(4)]
-
-type Spot = Int where 0 <= it <= 4
 type Layout = List<(Recipe, Spot)> where 1 <= it.size <= 5
 
 test "a move's warning has just the claims that some lot or shipment then loses" (layout: Layout) {
-  var book = loaded(order(1), [], layout.map(it => it.0.delivery()))
-  shipments: List<Int?> = [1, book.add_shipment(order(1)), none]
-  for shipment in shipments { _ = book.add_lot(shipment) }
+  var book = four_lots(layout.map(it => it.0.delivery()))
   for at, (recipe, spot) in layout {
     if spot > 0 {
-      book.move_bags(at + 1, recipe.delivery().bags, :stock, all_places[spot])
+      book.move_bags(at + 1, recipe.delivery().bags, :stock, place_of(spot))
     }
   }
 

@@ -4,31 +4,28 @@ import ./audit { read_backup }
 import ./book { Refusal }
 import ./corrections { corrections_to, flag_on }
 import ./delivery { BagCount, Delivery, Figure, Tenths }
-import ./fixtures { at_sea, day, limited, order, reading, sail_on }
-import ./holding { Place }
+import ./fixtures { Spot, at_sea, day, limited, order, place_of, reading, sail_on }
 import ./issue { Cancellation }
 import ./outline { lines_of, tally }
 import ./parcel { cargo_of, total_bags }
 import ./sheet { issued_sheet }
 
 type Id = Int where 1 <= it <= 2
-type Spot = Int where 0 <= it <= 3
+
+// The book has three lots.
+type KnownSpot = Spot where it <= 3
 
 type Step =
-  | move(Id, u8, Spot, Spot)
-  | move_lot(Spot, Id?)
-  | break_up(Spot)
-  | stow(Spot, u8)
+  | move(Id, u8, KnownSpot, KnownSpot)
+  | move_lot(KnownSpot, Id?)
+  | break_up(KnownSpot)
+  | stow(KnownSpot, u8)
   | dampen(Id, u8)
   | reweigh(Id)
   | remove_delivery(Id)
   | remove_shipment(Id)
   | sail(Id)
   | cancel(Id)
-
-fn place_of(spot: Spot) -> Place {
-  if spot == 0 { :stock } else { :lot(spot) }
-}
 
 fn take_step(edit book: Book, step: Step) {
   match step {

@@ -1,7 +1,8 @@
 const heading = "Waybill,society,district,received,bags,net_kg"
 const row = "WB-1,Adom,Tepa,2027-01-04,2,125"
 
-fn complaint(text: Str) -> Text {
+// What a clerk is told of this file, which is nothing if it's taken.
+fn mistake_in(text: Str) -> Text {
   var book = Book()
   _ = receive_all(edit book, text) catch mistake {
     expect book == Book()
@@ -12,17 +13,17 @@ fn complaint(text: Str) -> Text {
 }
 
 test "a file with a mistake adds nothing, and says where the mistake is" {
-  expect complaint("{heading}\n{row}\n,,,,,\n") == ""
-  expect complaint("{heading}\n{row}\n{row}") == "Line 3: Waybill WB-1 is already in the book."
-  expect complaint("{heading},moldy\n{row},9") == "The template has no column called “moldy”."
-  expect complaint("{heading},organic_number\n{row},GH-1")
+  expect mistake_in("{heading}\n{row}\n,,,,,\n") == ""
+  expect mistake_in("{heading}\n{row}\n{row}") == "Line 3: Waybill WB-1 is already in the book."
+  expect mistake_in("{heading},moldy\n{row},9") == "The template has no column called “moldy”."
+  expect mistake_in("{heading},organic_number\n{row},GH-1")
     .starts_with("Line 2: The Organic certificate's start")
-  expect complaint("society\nAdom") == "The file needs a column called “waybill”."
-  expect complaint(template()) == "That file has no deliveries in it."
+  expect mistake_in("society\nAdom") == "The file needs a column called “waybill”."
+  expect mistake_in(template()) == "That file has no deliveries in it."
 }
 
 test "the empty columns that a spreadsheet leaves at the right are passed over" {
-  expect complaint("{heading},,\n{row},,") == ""
+  expect mistake_in("{heading},,\n{row},,") == ""
 }
 
 test "an unnamed column changes nothing, unless it has something that would be lost" (
@@ -37,7 +38,7 @@ test "an unnamed column changes nothing, unless it has something that would be l
 
   text = "{names.join(",")}\n{cells.join(",")}"
   if extras.any(it => it.1) {
-    expect complaint(text) == "Line 2: “7.5” is in a column that has no heading."
+    expect mistake_in(text) == "Line 2: “7.5” is in a column that has no heading."
   } else {
     var padded = Book(), plain = Book()
     expect receive_all(edit padded, text) == receive_all(edit plain, "{heading}\n{row}")
@@ -46,6 +47,6 @@ test "an unnamed column changes nothing, unless it has something that would be l
 }
 
 test "any text is either taken or explained" (text: Text) {
-  _ = complaint(text)
-  _ = complaint("{heading},moisture\n{row},{text}")
+  _ = mistake_in(text)
+  _ = mistake_in("{heading},moisture\n{row},{text}")
 }
