@@ -1,7 +1,7 @@
 // What the outline and Deliveries show and allow once S-1 has sailed.
 import json
 import test_tabs { css, in_row, role }
-import ./rules/fixtures { at_sea, at_the_quay, order, sail_on, shipments_of }
+import ./rules/fixtures { at_sea, at_the_quay, sail_on, shipments_of }
 import ./steps { bag_totals, begin_shipment, line, lot_lines, open_book, open_saved }
 
 with test_tabs

@@ -47,6 +47,10 @@ pub fn leave_room(tab: BrowserTab, room: Int) {
 
 pub fn bag_totals(tab: BrowserTab) -> Text { tab.texts(css(".tally")).join("") }
 
+pub fn click_each(tab: BrowserTab, targets: [Text]) {
+  for target in targets { tab.click(target) }
+}
+
 // Fills in all that a new shipment needs, and leaves its form open.
 pub fn begin_shipment(tab: BrowserTab, bags: Str) {
   tab.click("New shipment")
@@ -82,12 +86,47 @@ pub fn sail(tab: BrowserTab, day: Str, vessel: Str = "Volta Star", bill: Str = "
   tab.click("Issue the packing list")
 }
 
-// Restores a backup, and agrees to replace the book.
-pub fn restore(tab: BrowserTab, backup: Str) {
-  tab.add_file("backup.json", "application/json", backup.bytes)
+fn open_files(tab: BrowserTab) {
   if tab.count(css("dialog")) == 0 { tab.click("Files") }
+}
+
+pub fn import_sheet(tab: BrowserTab, sheet: Str) {
+  tab.add_file("new.csv", "text/csv", sheet.bytes)
+  open_files(tab)
+  tab.drop_files(css(".drop-zone"), ["new.csv"])
+}
+
+// Each of these has 80 bags.
+pub fn import_deliveries(tab: BrowserTab, count: Int) {
+  rows = List.filled_by(count, at => "N-{at},Nkabom,Tepa,2027-01-03,80,5000\n")
+  import_sheet(tab, "waybill,society,district,received,bags,net_kg\n{rows.join("")}")
+}
+
+pub fn download_backup(tab: BrowserTab) -> Text {
+  click_each(tab, ["Files", "Download a backup", "Close"])
+  tab.downloads().reversed()[0].text()
+}
+
+pub fn start_empty_book(tab: BrowserTab) {
+  click_each(tab, ["Files", "Start an empty book", "Replace"])
+}
+
+// Picks a backup to restore, and leaves the page's question or complaint open.
+pub fn choose_backup(tab: BrowserTab, backup: Str) {
+  tab.add_file("backup.json", "application/json", backup.bytes)
+  open_files(tab)
   tab.type(css(".backup input"), "backup.json")
+}
+
+pub fn restore(tab: BrowserTab, backup: Str) {
+  choose_backup(tab, backup)
   tab.click("Replace")
+}
+
+// Closes any dialog, and gives the whole book as the tab has it, and which of Undo and Redo are on.
+pub fn state_of(tab: BrowserTab) -> (Text, Bool, Bool) {
+  if tab.count(css("dialog")) > 0 { tab.click(css("dialog footer button:not(.primary)")) }
+  (download_backup(tab), tab.is_enabled("Undo"), tab.is_enabled("Redo"))
 }
 
 pub data ReadList { paper: Text, file: Text, file_name: Text }

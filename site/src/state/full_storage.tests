@@ -7,8 +7,9 @@ import ../rules/delivery { Delivery }
 import ../rules/fixtures { limited, order, reading, sail_on, shipments_of, truckload }
 import ../rules/stowage { Stowage }
 import ../steps {
-  bag_totals, begin_shipment, correct, eighth_of_january, leave_room, line, open_book, open_office,
-  restore, sail, sailed_rows, stow, warns_of_unread,
+  bag_totals, begin_shipment, click_each, correct, eighth_of_january, import_deliveries, leave_room,
+  line, open_book, open_office, restore, sail, sailed_rows, start_empty_book, state_of, stow,
+  warns_of_unread,
 }
 
 with Clock = FakeClock { ms: eighth_of_january }
@@ -18,14 +19,6 @@ fn open_nearly_full() -> BrowserTab {
   tab = open_book(shipments_of([60, 2]))
   leave_room(tab, 9000)
   tab
-}
-
-fn import_deliveries(tab: BrowserTab, count: Int) {
-  rows = List.filled_by(count, at => "N-{at},Nkabom,Tepa,2027-01-03,80,5000\n")
-  sheet = "waybill,society,district,received,bags,net_kg\n{rows.join("")}"
-  tab.add_file("new.csv", "text/csv", sheet.bytes)
-  tab.click("Files")
-  tab.drop_files(css(".drop-zone"), ["new.csv"])
 }
 
 test "a sailing that can't be saved is refused, and leaves nothing to undo over another tab's" {
@@ -104,10 +97,6 @@ type Change =
   | undo
   | redo
 
-fn click_each(tab: BrowserTab, targets: [Text]) {
-  for target in targets { tab.click(target) }
-}
-
 fn open_before(change: Change) -> BrowserTab {
   if change == :leave_sample { return open_office() }
   tab = open_book(working_book())
@@ -173,19 +162,12 @@ fn attempt(tab: BrowserTab, change: Change) {
       tab.click("Cancel the sailing")
     }
     :restore => restore(tab, json.encode(shipments_of([2])))
-    :start_empty => click_each(tab, ["Files", "Start an empty book", "Replace"])
+    :start_empty => start_empty_book(tab)
     :load_sample => click_each(tab, ["Files", "Load the sample", "Replace"])
     :leave_sample => click_each(tab, ["New delivery", "Start my own book"])
     :undo => tab.click("Undo")
     :redo => tab.click("Redo")
   }
-}
-
-// The whole book as the tab has it, and which of Undo and Redo are on.
-fn state_of(tab: BrowserTab) -> (Text, Bool, Bool) {
-  if tab.count(css("dialog")) > 0 { tab.click(css("dialog footer button:not(.primary)")) }
-  click_each(tab, ["Files", "Download a backup", "Close"])
-  (tab.downloads().reversed()[0].text(), tab.is_enabled("Undo"), tab.is_enabled("Redo"))
 }
 
 test "whatever can't be saved is refused with the reason, and leaves the tab as it was" {

@@ -3,33 +3,21 @@ import test_tabs { BrowserTab, css }
 import ../rules/delivery { Delivery }
 import ../rules/fixtures { loaded, order, sound }
 import ../steps {
-  bag_totals, begin_shipment, line, open_office, open_own_book, says_sample, warns_of_unread,
+  bag_totals, begin_shipment, choose_backup, click_each, download_backup, import_deliveries, line,
+  open_office, open_own_book, restore, says_sample, start_empty_book, warns_of_unread,
 }
 
 with test_tabs
-
-const one_delivery =
-  "waybill,society,district,received,bags,net_kg\nWB-9,Ebenezer,Kade,2027-02-27,10,625"
-
-fn import_delivery(tab: BrowserTab) {
-  tab.add_file("new.csv", "text/csv", one_delivery.bytes)
-  tab.drop_files(css(".drop-zone"), ["new.csv"])
-}
 
 test "the sample keeps its notice through a change, a reload and a backup" {
   tab = open_office()
   tab.click("Make 3 swaps")
   tab.reload()
   expect says_sample(tab)
-  tab.click("Files")
-  tab.click("Download a backup")
-  tab.add_file("sample.json", "application/json", tab.downloads()[0].text().bytes)
-  tab.click("Start an empty book")
-  tab.click("Replace")
+  backup = download_backup(tab)
+  start_empty_book(tab)
   expect not says_sample(tab)
-  tab.click("Files")
-  tab.type(css(".backup input"), "sample.json")
-  tab.click("Replace")
+  restore(tab, backup)
   expect says_sample(tab)
 }
 
@@ -47,14 +35,13 @@ test "the sample's packing list says so, in print and in its file" {
 
 test "an import into the sample asks first, and goes into an empty book" {
   tab = open_office()
-  tab.click("Files")
-  import_delivery(tab)
+  import_deliveries(tab, 1)
   expect bag_totals(tab).starts_with("1,229 bags")
   tab.click("Keep the sample")
   expect bag_totals(tab).starts_with("1,229 bags") and tab.stored(:unsent, "book") is none
-  import_delivery(tab)
+  import_deliveries(tab, 1)
   tab.click("Start my own book")
-  expect bag_totals(tab) == "10 bags: 0 in shipments, 0 waiting, 10 in stock"
+  expect bag_totals(tab) == "80 bags: 0 in shipments, 0 waiting, 80 in stock"
   expect tab.texts(css(".top .title")) == ["Lots without a shipment", "Unassigned stock"]
   expect not says_sample(tab)
 }
@@ -95,20 +82,17 @@ test "the sample keeps its notice when it's edited, or parts of it are deleted" 
 test "leaving the sample doesn't empty a book that another tab has started meanwhile" {
   (first, second) = (open_office(), open_office())
   first.click("New shipment")
-  second.click("Files")
-  import_delivery(second)
+  import_deliveries(second, 1)
   second.click("Start my own book")
   first.click("Start my own book")
-  expect bag_totals(first) == "10 bags: 0 in shipments, 0 waiting, 10 in stock"
+  expect bag_totals(first) == "80 bags: 0 in shipments, 0 waiting, 80 in stock"
 }
 
 test "a form that's open when another tab loads the sample isn't saved into that" {
   (first, second) = (open_own_book(), open_office())
   expect not says_sample(first)
   begin_shipment(first, bags: "100")
-  second.click("Files")
-  second.click("Load the sample")
-  second.click("Replace")
+  click_each(second, ["Files", "Load the sample", "Replace"])
   first.click("Save")
   expect first.has_text(css(".problem"), "The book is now the sample")
   expect second.count(css(".line .badge")) == 3
@@ -135,9 +119,7 @@ test "a book that can't be read is offered as a file, until the clerk confirms r
     tab.reload()
   }
 
-  tab.add_file("good.json", "application/json", whole.bytes)
-  tab.click("Files")
-  tab.type(css(".backup input"), "good.json")
+  choose_backup(tab, whole)
   expect tab.has_text(css("dialog.confirm"), "saves over the book that couldn't be read")
   tab.click("Replace")
   expect tab.count(css(".notice")) == 0 and tab.stored(:unsent, "book") == whole
@@ -195,12 +177,11 @@ test "leaving the sample warns of a book that can't be read, and then goes on in
   tab = open_office()
   _ = damage_book(tab)
   tab.click("Make 3 swaps")
-  tab.click("Files")
-  import_delivery(tab)
+  import_deliveries(tab, 1)
   expect tab.has_text(css("dialog.confirm"), "saves over the book that couldn't be read")
   tab.click("Start my own book")
   tab.reload()
-  expect bag_totals(tab) == "10 bags: 0 in shipments, 0 waiting, 10 in stock"
+  expect bag_totals(tab) == "80 bags: 0 in shipments, 0 waiting, 80 in stock"
   expect tab.count(css(".notice")) == 0
 }
 

@@ -1,5 +1,8 @@
 import test_tabs { css }
-import ../steps { bag_totals, figures, line, open_office, open_own_book }
+import ../steps {
+  bag_totals, choose_backup, download_backup, figures, import_sheet, line, open_office,
+  open_own_book, restore, start_empty_book,
+}
 
 with test_tabs
 
@@ -7,12 +10,7 @@ test "a spreadsheet's deliveries are added once, however often it's dropped" {
   tab = open_own_book()
   sheet = spreadsheet.template()
     + "WB-9,Ebenezer,kade,2027-02-27,16,1000,7.4,98,1,5,1,,,,,,,GH-9,2027-01-01,2027-12-31"
-  tab.add_file("new.csv", "text/csv", sheet.bytes)
-  for _ in 0..2 {
-    tab.click("Files")
-    tab.drop_files(css(".drop-zone"), ["new.csv"])
-  }
-
+  for _ in 0..2 { import_sheet(tab, sheet) }
   expect tab.is_visible("Nothing was added. Line 2: Waybill WB-9 is already in the book.")
   tab.click("Close")
   expect figures(tab, "stock-delivery-20") == "16 | 7.40% | Kade | II | ORG"
@@ -22,35 +20,25 @@ test "a spreadsheet's deliveries are added once, however often it's dropped" {
 test "a backup brings back an emptied book, but one that's a bag out is refused" {
   tab = open_office()
   tab.click("Make 3 swaps")
-  tab.click("Files")
-  tab.click("Download a backup")
-  backup = tab.downloads()[0].text()
-  tab.add_file("good.json", "application/json", backup.bytes)
-  tab.add_file("bad.json", "application/json", backup.replace(`"bags":12,`, `"bags":13,`).bytes)
-  tab.click("Start an empty book")
-  tab.click("Replace")
+  backup = download_backup(tab)
+  start_empty_book(tab)
   expect bag_totals(tab) == "0 bags: 0 in shipments, 0 waiting, 0 in stock"
-  tab.click("Files")
-  tab.type(css(".backup input"), "bad.json")
+  choose_backup(tab, backup.replace(`"bags":12,`, `"bags":13,`))
   expect tab.is_visible("That file isn't a backup from this page, or it's damaged.")
-  tab.type(css(".backup input"), "good.json")
-  tab.click("Replace")
+  restore(tab, backup)
   expect figures(tab, "shipment-1") == "400 | 7.17% | Western North | I | FT | RA"
 }
 
 test "a backup that was edited into something that no form would take is refused, with the reason" {
   tab = open_office()
-  tab.click("Files")
-  tab.click("Download a backup")
-  backup = tab.downloads()[0].text()
+  backup = download_backup(tab)
   edits = [
     ("WB-48223", "WB-48210", "D-02 has the same waybill as D-01."),
     (`["moisture",8.6]`, `["moisture",900]`, "D-05 has a reading of 900.0% for moisture."),
     ("GH-3174", "", "D-03 has no number on its Fairtrade certificate."),
   ]
-  for at, (was, edited, reason) in edits {
-    tab.add_file("{at}.json", "application/json", backup.replace(was, edited).bytes)
-    tab.type(css(".backup input"), "{at}.json")
+  for (was, edited, reason) in edits {
+    choose_backup(tab, backup.replace(was, edited))
     expect tab.is_visible("That backup wasn't restored. {reason}")
     expect not tab.is_visible("Replace") and tab.stored(:unsent, "book") is none
   }
@@ -58,7 +46,8 @@ test "a backup that was edited into something that no form would take is refused
 
 test "a spreadsheet is taken only by itself, and only in UTF-8" {
   tab = open_office()
-  for target in ["Files", "Start an empty book", "Replace", "Files"] { tab.click(target) }
+  start_empty_book(tab)
+  tab.click("Files")
   (start, end) =
     ("waybill;society;district;received;bags;net_kg\nWB-1;Caf", ";Tepa;2027-01-03;80;5000")
   for name in ["one.csv", "two.csv"] { tab.add_file(name, "text/csv", "{start}é{end}".bytes) }

@@ -1,5 +1,5 @@
 import test_tabs { BrowserTab, css, role }
-import ../steps { line, open_own_book }
+import ../steps { click_each, line, open_own_book }
 
 with test_tabs
 
@@ -12,7 +12,7 @@ const forms: List<List<Text>> = [
 
 fn open_form(presses: [Text]) -> BrowserTab {
   tab = open_own_book()
-  for target in presses { tab.click(target) }
+  click_each(tab, presses)
   tab
 }
 
@@ -32,7 +32,7 @@ test "in every form, Escape asks after a change to any one field, and not before
   labels = tab.texts(css(".entry label:not(:has(select))"))
   expect labels.size >= 11 and not escape_asks(tab)
   for label in labels {
-    for target in presses { tab.click(target) }
+    click_each(tab, presses)
     field = role(:field, label)
     if tab.count(field) == 0 {
       tab.click(role(:checkbox, label))

@@ -1,4 +1,4 @@
-import test_tabs { BrowserTab, css, role }
+import test_tabs { BrowserTab, css }
 import ../rules/fixtures { at_sea }
 import ../steps { correct, edit_delivery, figures, open_book, read_list, sailed_rows }
 

@@ -3,8 +3,8 @@ import json
 import test_tabs { BrowserTab, css, role, wait }
 import ../rules/fixtures { at_sea, at_the_quay, call_back, sail_on, two_lots }
 import ../steps {
-  bag_totals, line, open_book, open_office, open_saved, sailed_rows, read_list, correct,
-  eighth_of_january, lot_lines, sail, stow,
+  bag_totals, correct, download_backup, eighth_of_january, line, lot_lines, open_book, open_office,
+  open_saved, read_list, restore, sail, sailed_rows, start_empty_book, stow,
 }
 
 with Clock = FakeClock { ms: eighth_of_january }
@@ -21,16 +21,11 @@ fn cancel_sailing(tab: BrowserTab, reason: Str) {
   tab.click("Cancel the sailing")
 }
 
-fn restore_backup(tab: BrowserTab) {
-  tab.click("Files")
-  tab.click("Download a backup")
-  tab.add_file("book.json", "application/json", tab.downloads().reversed()[0].body)
-  tab.click("Start an empty book")
-  tab.click("Replace")
+fn empty_and_restore(tab: BrowserTab) {
+  backup = download_backup(tab)
+  start_empty_book(tab)
   expect sailed_rows(tab) == []
-  tab.click("Files")
-  tab.type(css(".backup input"), "book.json")
-  tab.click("Replace")
+  restore(tab, backup)
 }
 
 test "a sailing issues a list, which is the same on a later day and after a backup" {
@@ -53,7 +48,7 @@ test "a sailing issues a list, which is the same on a later day and after a back
   wait(25h)
   tab.reload()
   expect read_list(tab, "Issue 1 of S-1") == issued
-  restore_backup(tab)
+  empty_and_restore(tab)
   expect read_list(tab, "Issue 1 of S-1") == issued
 }
 
@@ -124,7 +119,7 @@ test "a cancelled list outlasts its shipment and its delivery, and goes into a b
   tab.click("Delete delivery")
   tab.click("Delete")
   expect bag_totals(tab) == "150 bags: 0 in shipments, 100 waiting, 50 in stock"
-  restore_backup(tab)
+  empty_and_restore(tab)
   tab.type(css("input[type=search]"), "WB-1")
   tab.click("Issue 1 of S-1")
   expect tab.texts(css(".traced tbody td:nth-child(2)")) == ["D-01 WB-1", "D-02 WB-2"]
@@ -225,7 +220,7 @@ test "containers and seals last through a reload and a backup, and go on the iss
     == ["Lot 1|MSKU1234565|004821|200|12,503.3 kg", "Lot 2|TGHU7654320|—|100|6,246.7 kg"]
   tab.reload()
   expect lots_and_rows(tab) == entered
-  restore_backup(tab)
+  empty_and_restore(tab)
   tab.click(role(:tab, "Outline"))
   expect lots_and_rows(tab) == entered
   sail(tab, "2027-01-08")
