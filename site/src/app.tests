@@ -62,13 +62,6 @@ test "a certificate in stock lapses while the page is open overnight" {
   expect figures(tab, "stock-delivery-1") == "10 | 7.00% | Tepa | I"
 }
 
-test "a saved book that can't be read is reported, and not passed off as a first visit" {
-  tab = open_office()
-  expect tab.has_text(css(".notice"), "This is an invented sample.")
-  tab.store(:unsent, "book", "damaged")
-  expect tab.has_text(css(".notice"), "The saved book couldn't be read")
-}
-
 test "a book that was saved with a repeated waybill still opens, and says so until it's mended" {
   tab = open_office()
   saved = json.encode(loaded(order(10), [sound(10)], [sound(5)]))

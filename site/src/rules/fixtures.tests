@@ -183,6 +183,16 @@ pub fn shipments_of(truckloads: [Int]) -> Book {
   book
 }
 
+// S-1 is 80 bags short and too damp, S-2 can sail, and S-3 has sailed. D-04 is in stock.
+pub fn working_book() -> Book {
+  var book = shipments_of([1, 1, 1])
+  book.amend_shipment(1, limited(order(160), :moisture, 7.5))
+  book.correct(1, reading(truckload(), :moisture, 8.0))
+  _ = book.receive(Delivery { ..truckload(), waybill: "WB-4" })
+  _ = sail_on(edit book, "2027-01-05", id: 3)
+  book
+}
+
 // S-1 is over both of its averages, with `each_kind` damp deliveries and then as many of small
 // beans. The stock can replace only the second kind without putting the bean count further over.
 pub fn over_both_averages(each_kind: Size, stock: Size) -> Book {

@@ -2,14 +2,11 @@
 import clock { FakeClock }
 import json
 import test_tabs { BrowserTab, css, in_row, role, wait }
-import ../rules/book { Book }
-import ../rules/delivery { Delivery }
-import ../rules/fixtures { limited, order, reading, sail_on, shipments_of, truckload }
+import ../rules/fixtures { shipments_of, working_book }
 import ../rules/stowage { Stowage }
 import ../steps {
   bag_totals, begin_shipment, click_each, correct, eighth_of_january, import_deliveries, leave_room,
   line, open_book, open_office, restore, sail, sailed_rows, start_empty_book, state_of, stow,
-  warns_of_unread,
 }
 
 with Clock = FakeClock { ms: eighth_of_january }
@@ -60,16 +57,6 @@ test "an import that can't be saved is refused, and a change that fits is then o
   expect (tab.stored(:unsent, "book") else "").contains("MSKU1234565")
   tab.click("Undo")
   expect tab.stored(:unsent, "book") == before and tab.is_disabled("Undo")
-}
-
-// S-1 is 80 bags short and too damp, S-2 can sail, and S-3 has sailed. D-04 is in stock.
-fn working_book() -> Book {
-  var book = shipments_of([1, 1, 1])
-  book.amend_shipment(1, limited(order(160), :moisture, 7.5))
-  book.correct(1, reading(truckload(), :moisture, 8.0))
-  _ = book.receive(Delivery { ..truckload(), waybill: "WB-4" })
-  _ = sail_on(edit book, "2027-01-05", id: 3)
-  book
 }
 
 type Change =
@@ -222,90 +209,6 @@ test "a change that was refused is saved when it's tried again with room" {
 
   tab.reload()
   expect bag_totals(tab) == "240 bags: 80 sailed, 160 in shipments, 0 waiting, 0 in stock"
-}
-
-test "the clerk's own book takes no change once its saved text can't be read" {
-  tab = open_book(working_book())
-  before = state_of(tab)
-  tab.store(:unsent, "book", "damaged", is_heard: each(true, false))
-  attempt(tab, :sail)
-  expect tab.has_text(css(".problem"), "couldn't be saved")
-  expect state_of(tab) == before and tab.stored(:unsent, "book") == "damaged"
-}
-
-test "a tab that still has the clerk's own book can back it up, and restore it over the damaged one" {
-  tab = open_book(shipments_of([1]))
-  whole = json.encode(shipments_of([1]))
-  tab.store(:unsent, "book", whole.first_bytes(whole.size - 9), is_heard: each(true, false))
-  stow(tab, 1, "", "004821")
-  expect tab.texts(css(".problem")) == [
-    "That change couldn't be saved, so it wasn't made. The saved book can't be read. "
-      + "Download a backup of this one from Files, and restore it.",
-  ]
-  restore(tab, state_of(tab).0)
-  stow(tab, 1, "", "004821")
-  tab.reload()
-  expect tab.count(css(".notice")) == 0 and tab.texts(line("shipment-1", ".bags")) == ["80"]
-  tab.click(line("lot-1"))
-  expect tab.texts(css(".stowage dd")) == ["—", "004821"]
-}
-
-fn all_stored(tab: BrowserTab) -> List<(Text, Text?)> {
-  tab.stored_keys(:unsent).map(key => (key, tab.stored(:unsent, key)))
-}
-
-// A browser with room for 30,000 characters, which has this text as its book. Under
-// `copy_key`, a copy that an earlier page left takes the rest.
-fn open_small_browser(text: Str, copy_key: Text?) -> BrowserTab {
-  tab = open_office()
-  leave_room(tab, 30_000)
-  tab.store(:unsent, "book", text)
-  if copy_key is some(key) { tab.store(:unsent, key, "x".repeat(29_000 - text.size)) }
-  tab.reload()
-  tab
-}
-
-test "a damaged book is replaced just when the new one would fit by itself, and then takes no room" {
-  set_time_limit(120s)
-  copy_key: Text? = each(none, some(Text("book.unread")), some(Text("book.replaced")))
-  tab = open_small_browser("x".repeat(each(5000, 20_000)), copy_key)
-  before = all_stored(tab)
-  backup = json.encode(shipments_of([each(1, 70, 90)]))
-  restore(tab, backup)
-  fits = backup.size < 29_000
-  expect fits or backup.size > 30_000
-  for _ in 0..2 {
-    expect all_stored(tab) == if fits { [("book", backup)] } else { before }
-    expect warns_of_unread(tab) != fits
-    tab.reload()
-  }
-}
-
-test "an empty book or the sample replaces a damaged one too, and leaves its room to the next" {
-  tab = open_small_browser("x".repeat(each(5000, 20_000)), none)
-  attempt(tab, each(Change.start_empty, :load_sample))
-  expect not warns_of_unread(tab) and tab.stored_keys(:unsent) == ["book"]
-  backup = json.encode(shipments_of([70]))
-  restore(tab, backup)
-  expect all_stored(tab) == [("book", backup)]
-}
-
-test "a damaged book that an earlier page replaced gives up its room" {
-  tab = open_small_browser(json.encode(shipments_of([1])), "book.unread")
-  backup = json.encode(shipments_of([70]))
-  restore(tab, backup)
-  expect all_stored(tab) == [("book", backup)]
-}
-
-test "a book that's damaged after a refusal can still be replaced, and then changed" {
-  tab = open_small_browser(json.encode(shipments_of([1])), none)
-  restore(tab, json.encode(shipments_of([90])))
-  tab.store(:unsent, "book", "x".repeat(20_000))
-  expect warns_of_unread(tab)
-  for backup in [json.encode(shipments_of([70])), json.encode(shipments_of([2]))] {
-    restore(tab, backup)
-    expect all_stored(tab) == [("book", backup)] and not warns_of_unread(tab)
-  }
 }
 
 test "after a refusal, a change is made to another tab's book, even one that takes theirs back" {

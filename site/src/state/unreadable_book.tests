@@ -1,101 +1,22 @@
+// What the page does when the saved book can't be read.
+import clock { FakeClock }
 import json
 import test_tabs { BrowserTab, css }
 import ../rules/delivery { Delivery }
-import ../rules/fixtures { loaded, order, sound }
+import ../rules/fixtures { loaded, order, shipments_of, sound, working_book }
 import ../steps {
-  bag_totals, begin_shipment, choose_backup, click_each, download_backup, import_deliveries, line,
-  open_office, open_own_book, restore, says_sample, start_empty_book, warns_of_unread,
+  bag_totals, choose_backup, click_each, eighth_of_january, import_deliveries, leave_room, line,
+  open_book, open_office, restore, sail, says_sample, state_of, stow, warns_of_unread,
 }
 
+with Clock = FakeClock { ms: eighth_of_january }
 with test_tabs
 
-test "the sample keeps its notice through a change, a reload and a backup" {
+test "a saved book that can't be read is reported, and not passed off as a first visit" {
   tab = open_office()
-  tab.click("Make 3 swaps")
-  tab.reload()
-  expect says_sample(tab)
-  backup = download_backup(tab)
-  start_empty_book(tab)
-  expect not says_sample(tab)
-  restore(tab, backup)
-  expect says_sample(tab)
-}
-
-test "the sample's packing list says so, in print and in its file" {
-  tab = open_office()
-  tab.click("Make 3 swaps")
-  tab.reload()
-  tab.click("Packing list")
-  tab.click("Download CSV")
-  expect tab.downloads()[0].text().lines()[0].contains("Sample")
-  expect tab.downloads()[0].name == "Sample-packing-list-S-1.csv"
-  tab.set_printing(true)
-  expect tab.has_text(css(".paper"), "Sample")
-}
-
-test "an import into the sample asks first, and goes into an empty book" {
-  tab = open_office()
-  import_deliveries(tab, 1)
-  expect bag_totals(tab).starts_with("1,229 bags")
-  tab.click("Keep the sample")
-  expect bag_totals(tab).starts_with("1,229 bags") and tab.stored(:unsent, "book") is none
-  import_deliveries(tab, 1)
-  tab.click("Start my own book")
-  expect bag_totals(tab) == "80 bags: 0 in shipments, 0 waiting, 80 in stock"
-  expect tab.texts(css(".top .title")) == ["Lots without a shipment", "Unassigned stock"]
-  expect not says_sample(tab)
-}
-
-test "a new delivery or shipment asks to leave the sample, and goes on in an empty book" {
-  (button, field) = each(("New delivery", "Waybill"), ("New shipment", "Buyer"))
-  tab = open_office()
-  tab.click(button)
-  tab.click("Keep the sample")
-  expect tab.count(css("dialog")) == 0 and tab.stored(:unsent, "book") is none
-  tab.click(button)
-  tab.click("Start my own book")
-  expect tab.is_focused(field) and not says_sample(tab)
-  expect bag_totals(tab) == "0 bags: 0 in shipments, 0 waiting, 0 in stock"
-  tab.click("Cancel")
-  tab.click("Undo")
-  expect says_sample(tab) and bag_totals(tab).starts_with("1,229 bags")
-}
-
-test "the sample keeps its notice when it's edited, or parts of it are deleted" {
-  tab = open_office()
-  tab.click("Edit contract")
-  tab.type("Buyer", "Maison Noir")
-  tab.click("Save")
-  tab.click("D-03, 48 bags in Lot 1")
-  tab.click("Edit")
-  tab.type("Society", "Ebenezer")
-  tab.click("Save")
-  for button in ["Delete delivery", "Delete shipment"] {
-    tab.click(button)
-    tab.click("Delete")
-  }
-
-  expect says_sample(tab)
-  expect bag_totals(tab) == "1,181 bags: 400 in shipments, 452 waiting, 329 in stock"
-}
-
-test "leaving the sample doesn't empty a book that another tab has started meanwhile" {
-  (first, second) = (open_office(), open_office())
-  first.click("New shipment")
-  import_deliveries(second, 1)
-  second.click("Start my own book")
-  first.click("Start my own book")
-  expect bag_totals(first) == "80 bags: 0 in shipments, 0 waiting, 80 in stock"
-}
-
-test "a form that's open when another tab loads the sample isn't saved into that" {
-  (first, second) = (open_own_book(), open_office())
-  expect not says_sample(first)
-  begin_shipment(first, bags: "100")
-  click_each(second, ["Files", "Load the sample", "Replace"])
-  first.click("Save")
-  expect first.has_text(css(".problem"), "The book is now the sample")
-  expect second.count(css(".line .badge")) == 3
+  expect tab.has_text(css(".notice"), "This is an invented sample.")
+  tab.store(:unsent, "book", "damaged")
+  expect tab.has_text(css(".notice"), "The saved book couldn't be read")
 }
 
 // Cuts the end off a saved book, and reloads. Returns the whole text and what's left of it.
@@ -203,4 +124,89 @@ test "the warning and its file stay if the book that was to replace it can't be 
   expect tab.has_text(css(".toasts"), "couldn't be saved") and tab.count(css("dialog")) == 0
   tab.click("Download the unread book")
   expect tab.downloads()[0].text() == cut
+}
+
+test "the clerk's own book takes no change once its saved text can't be read" {
+  tab = open_book(working_book())
+  before = state_of(tab)
+  tab.store(:unsent, "book", "damaged", is_heard: each(true, false))
+  tab.click(line("shipment-2"))
+  sail(tab, "2027-01-05")
+  expect tab.has_text(css(".problem"), "couldn't be saved")
+  expect state_of(tab) == before and tab.stored(:unsent, "book") == "damaged"
+}
+
+test "a tab that still has the clerk's own book can back it up, and restore it over the damaged one" {
+  tab = open_book(shipments_of([1]))
+  whole = json.encode(shipments_of([1]))
+  tab.store(:unsent, "book", whole.first_bytes(whole.size - 9), is_heard: each(true, false))
+  stow(tab, 1, "", "004821")
+  expect tab.texts(css(".problem")) == [
+    "That change couldn't be saved, so it wasn't made. The saved book can't be read. "
+      + "Download a backup of this one from Files, and restore it.",
+  ]
+  restore(tab, state_of(tab).0)
+  stow(tab, 1, "", "004821")
+  tab.reload()
+  expect tab.count(css(".notice")) == 0 and tab.texts(line("shipment-1", ".bags")) == ["80"]
+  tab.click(line("lot-1"))
+  expect tab.texts(css(".stowage dd")) == ["—", "004821"]
+}
+
+fn all_stored(tab: BrowserTab) -> List<(Text, Text?)> {
+  tab.stored_keys(:unsent).map(key => (key, tab.stored(:unsent, key)))
+}
+
+// A browser with room for 30,000 characters, which has this text as its book. Under
+// `copy_key`, a copy that an earlier page left takes the rest.
+fn open_small_browser(text: Str, copy_key: Text?) -> BrowserTab {
+  tab = open_office()
+  leave_room(tab, 30_000)
+  tab.store(:unsent, "book", text)
+  if copy_key is some(key) { tab.store(:unsent, key, "x".repeat(29_000 - text.size)) }
+  tab.reload()
+  tab
+}
+
+test "a damaged book is replaced just when the new one would fit by itself, and then takes no room" {
+  set_time_limit(120s)
+  copy_key: Text? = each(none, some(Text("book.unread")), some(Text("book.replaced")))
+  tab = open_small_browser("x".repeat(each(5000, 20_000)), copy_key)
+  before = all_stored(tab)
+  backup = json.encode(shipments_of([each(1, 70, 90)]))
+  restore(tab, backup)
+  fits = backup.size < 29_000
+  expect fits or backup.size > 30_000
+  for _ in 0..2 {
+    expect all_stored(tab) == if fits { [("book", backup)] } else { before }
+    expect warns_of_unread(tab) != fits
+    tab.reload()
+  }
+}
+
+test "an empty book or the sample replaces a damaged one too, and leaves its room to the next" {
+  tab = open_small_browser("x".repeat(each(5000, 20_000)), none)
+  click_each(tab, ["Files", each("Start an empty book", "Load the sample"), "Replace"])
+  expect not warns_of_unread(tab) and tab.stored_keys(:unsent) == ["book"]
+  backup = json.encode(shipments_of([70]))
+  restore(tab, backup)
+  expect all_stored(tab) == [("book", backup)]
+}
+
+test "a damaged book that an earlier page replaced gives up its room" {
+  tab = open_small_browser(json.encode(shipments_of([1])), "book.unread")
+  backup = json.encode(shipments_of([70]))
+  restore(tab, backup)
+  expect all_stored(tab) == [("book", backup)]
+}
+
+test "a book that's damaged after a refusal can still be replaced, and then changed" {
+  tab = open_small_browser(json.encode(shipments_of([1])), none)
+  restore(tab, json.encode(shipments_of([90])))
+  tab.store(:unsent, "book", "x".repeat(20_000))
+  expect warns_of_unread(tab)
+  for backup in [json.encode(shipments_of([70])), json.encode(shipments_of([2]))] {
+    restore(tab, backup)
+    expect all_stored(tab) == [("book", backup)] and not warns_of_unread(tab)
+  }
 }
