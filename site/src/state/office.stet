@@ -15,7 +15,7 @@ var history = History<Book>.new(max_steps: 100)
 // While the saved book can't be read, the sample is shown, and changes to that are kept only here.
 var unsaved: Book? = none
 
-pub live is_unreadable = @saved.latest.is_unreadable
+pub live is_unreadable = @saved.latest.unread is not none
 pub live book = @unsaved else @saved.latest.book else sample_book(calendar.today)
 pub live lines = lines_of(@book, calendar.today)
 pub live flaw = first_flaw(@book)
@@ -33,7 +33,7 @@ pub fn catch_up() { @saved.read_again() }
 // The saved text as it is now, if that can't be read as a book.
 pub fn unread_text() -> Text? {
   catch_up()
-  if @is_unreadable { @saved.latest.text } else { none }
+  @saved.latest.unread
 }
 
 // Every change to the book goes through here, as one step to undo. One that fails, or that can't

@@ -8,9 +8,9 @@ const book_key = "book"
 // The slot keeps a copy under these keys of a text that it saves over and couldn't fully read.
 const copy_keys: List<Text> = ["{book_key}.unread", "{book_key}.replaced"]
 
-// What the storage had when this tab last read it or wrote to it. If `text` is unreadable, `book`
-// may still have the one that the tab read before.
-pub data Saved { text: Text?, book: Book?, is_unreadable: Bool = false }
+// `unread` is the saved text, if that can't be read. `book` may then still have the one that this
+// tab read before.
+pub data Saved { book: Book?, unread: Text? }
 
 // `on.outside_change` runs when the storage is found to have a text that `write` didn't put there.
 pub helper saved_book(on.outside_change) {
@@ -25,31 +25,28 @@ pub helper saved_book(on.outside_change) {
   // The slot doesn't hear other tabs after a write has failed.
   live other_tabs = storage.watch(book_key, on.outside_change: read_again())
 
-  pub var latest = as_saved(stored_text())
+  // What the storage had when this tab last read it or wrote to it.
+  var text = stored_text()
+
+  // After a write has failed, the slot holds the book that was refused, until its next write.
+  pub live latest: Saved = if @slot.has_failed {
+    decode(@text)
+  } else {
+    Saved { book: @slot.found, unread: if @slot.is_unreadable { @text } else { none } }
+  }
 
   pub fn read_again() {
     @slot.read_again()
-    text = stored_text()
-    if text == @latest.text { return }
-    @latest = as_saved(text)
+    found = stored_text()
+    if found == @text { return }
+    @text = found
     on.outside_change()
-  }
-
-  // The slot has already read this text, unless its last write failed. It then holds the book that
-  // was refused, until its next write.
-  fn as_saved(text: Text?) -> Saved {
-    if not @slot.has_failed {
-      return Saved { text, book: @slot.found, is_unreadable: @slot.is_unreadable }
-    }
-
-    found = json.try_decode<Book>(text else "")
-    Saved { text, book: found, is_unreadable: text is not none and found is none }
   }
 
   // Fails, and leaves the storage as it was, if the browser won't take the book.
   pub fn write(next: Book) {
     if not slot_takes(next) { with_room_of_copies(() => slot_takes(next)) }
-    @latest = Saved { text: stored_text(), book: next }
+    @text = stored_text()
   }
 
   fn slot_takes(next: Book) -> Bool {
@@ -66,6 +63,11 @@ pub helper saved_book(on.outside_change) {
 }
 
 fn stored_text() -> Text? { Storage.get(:unsent, book_key) }
+
+fn decode(text: Text?) -> Saved {
+  book = json.try_decode<Book>(text else "")
+  Saved { book, unread: if book is none { text } else { none } }
+}
 
 // Drops the slot's copies to make room for a write. If that fails even so, they're put back.
 fn with_room_of_copies(is_written: fn() -> Bool) {
